@@ -1,0 +1,20 @@
+# Notes
+
+## Open questions
+SPEC.md is a short brief. These are the choices that its owner may want to change.
+- **What is the input?** One fragment on each line, in the letters A, C, G, T and N. FASTQ and FASTA
+  are refused, since their names and qualities would be lost without the user having asked.
+- **How short is "short"?** At most 65,535 letters. Memory can't be bounded without some limit.
+- **Who sets the bytes per fragment?** The user, with `--memory`. No program can run in a hundred
+  bytes, so a fixed allowance comes on top. Input that can't fit is refused.
+- **What is the mismatch limit measured against?** The consensus, both as it stands when the fragment
+  joins and as it's finally stored. An N always counts as a mismatch.
+
+## Rules that must always hold
+1. I get every fragment back exactly as often as it went in, on its original strand, with its errors
+   and Ns intact.
+2. When I ask for the order to be kept, the whole list comes back identical.
+3. No fragment is in a chain with more mismatches than the limit that I set.
+4. Memory stays within the bytes per fragment that I set, plus the fixed allowance.
+5. A damaged or incomplete archive is reported, and never passed off as my data.
+6. A run that fails leaves my files as they were.
