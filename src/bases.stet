@@ -112,3 +112,12 @@ pub inline fn spell(length: Size, edit text: List<u8>, packed_byte: fn(Int) -> u
 
 // Returns one of the bytes of the words, which holds four letters.
 pub fn byte_at(words: [u64], index: Size) -> u8 { u8.wrap(words[index / 8] >> (8 * (index % 8))) }
+
+// Calls `visit` with the index of each marked letter, in order.
+pub inline fn each_mark(marks: u64, visit: fn(Int)) {
+  var rest = marks
+  while rest != 0 {
+    visit(rest.trailing_zeros() / 2)
+    rest &= rest - 1
+  }
+}
