@@ -16,6 +16,14 @@ const spellings: List<u32> = List.filled_by(256, byte => {
 
 pub fn words_for(length: Size) -> Size { length.ceil_div(per_word) }
 
+pub fn code_of(letter: u8) -> u8 {
+  claim every code in 0..4 {
+    if letter == alphabet[code] { result == code }
+  }
+
+  ((letter >> 1) ^ (letter >> 2)) & 3
+}
+
 pub fn code_at(word: u64, index: Int) -> u8 {
   require 0 <= index < per_word
 
