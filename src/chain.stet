@@ -1,6 +1,6 @@
 // A chain of overlapping fragments, and how each differs from the chain's consensus.
 import ./bases
-import ./fragments { Fragment, Handle }
+import ./fragments { Fragment, Handle, Store }
 
 pub const max_span = 1 << 18
 
@@ -16,6 +16,15 @@ pub data Chain { consensus: List<u64>, span: Size, members: List<Member> }
 pub type Change = u8 where it <= 3
 
 pub const to_unknown: Change = 0
+
+pub fn fits(member: Member, consensus: [u64], store: Store, mismatch_limit: u8) -> Bool {
+  fragment = store.get(member.handle)
+  count_mismatches(fragment, consensus, member.position, member.is_reversed) <= mismatch_limit
+}
+
+pub spec fn is_within_limit(made: Chain, store: Store, mismatch_limit: u8) -> Bool {
+  every member in made.members { fits(member, made.consensus, store, mismatch_limit) }
+}
 
 // Counts the fragment's letters that aren't those of the consensus. An N is never one of those.
 pub inline fn count_mismatches(
