@@ -33,3 +33,35 @@ pub fn misread(edit rng: random.Rng, letters: [u8], is_reversed: Bool, errors: I
   for _ in 0..min(errors, text.size) { text[rng.below(text.size)] = "ACGTN"[rng.below(5)] }
   text
 }
+
+// The fragments of a sequencing run, from both strands, with up to `max_errors` errors in each.
+pub fn sequence(
+  edit rng: random.Rng,
+  genome: [u8],
+  count: Int,
+  shortest: Int,
+  longest: Int,
+  max_errors: Int,
+) -> List<List<u8>> {
+  List.filled_by(count, _ => {
+    length = shortest + rng.below(longest - shortest + 1)
+    start = rng.below(genome.size - length + 1)
+    is_reversed = rng.chance(0.5)
+    errors = rng.below(max_errors + 1)
+    misread(edit rng, genome[start..start + length], is_reversed, errors)
+  })
+}
+
+// A run with what makes chaining hard: repeats, a stretch that's its own reverse complement, a run
+// of one letter, duplicates, and fragments that are empty, shorter than a seed or full of errors.
+pub fn awkward_run(seed: Int, count: Int) -> List<List<u8>> {
+  var rng = random.new(seed)
+  repeat = random_letters(edit rng, 40)
+  between = random_letters(edit rng, 60)
+  genome = concat([repeat, between, repeat, other_strand(repeat), "A".repeat(40), "CA".repeat(20)])
+  var texts = sequence(edit rng, genome, count / 2, 0, 120, 12)
+  texts.append(sequence(edit rng, genome, count - count / 2, 60, 66, 2))
+  texts.append(texts.first_items(count / 8).list())
+  rng.shuffle(edit texts)
+  texts
+}
