@@ -1,8 +1,8 @@
 // An archive is a header, and then as many blocks as it takes to hold the header's count of
 // fragments. Numbers are little-endian.
 //
-//   header  "ORPK", the version, the mismatch limit (a byte each), the count and the digest of the
-//           fragments (8 bytes each), and a CRC-32C of all that
+//   header  "ORPK", the version, the mismatch limit, 1 if the order is kept and else 0 (a byte each),
+//           the count and the digest of the fragments (8 bytes each), and a CRC-32C of all that
 //   block   its size (4 bytes), its CRC-32C, and its bytes (see block.stet)
 import crc
 import xxh
@@ -11,7 +11,7 @@ import ./damage { Damage }
 
 const magic = "ORPK"
 const version = 1
-const header_size = 26
+const header_size = 27
 
 // A block takes at most two bytes for each letter, and twenty for each fragment.
 const max_block_size = 4 * block.max_letters
@@ -20,16 +20,17 @@ const max_block_size = 4 * block.max_letters
 // it's read and again as it's written, so it covers every step in between.
 pub data Tally { count: Size = 0, digest: u64 = 0 }
 
-pub fn Tally.add(edit self, text: [u8]) {
+// A fragment has a number if the order is kept, and the digest then covers that too.
+pub fn Tally.add(edit self, text: [u8], number: Size?) {
   @count += 1
-  @digest = @digest +% xxh.xxh64(text)
+  @digest = @digest +% xxh.xxh64(text, u64(number else 0))
 }
 
 pub data Header { settings: Settings, tally: Tally }
 
 pub fn Header.encode(self) -> List<u8> {
   var out = copy magic.bytes
-  out.extend([version, @settings.mismatch_limit])
+  out.extend([version, @settings.mismatch_limit, u8(@settings.is_ordered)])
   out.put_le64(u64(@tally.count))
   out.put_le64(@tally.digest)
   out.put_le32(crc.crc32c(0, out))
@@ -56,10 +57,11 @@ pub fn read_header<E>(next_bytes: fn(Size) -> List<u8> fails E) -> Header {
     fail Damage.bad_checksum
   }
 
-  count = u32.of(bytes.load_le64(6)) else fail Damage.malformed
+  count = u32.of(bytes.load_le64(7)) else fail Damage.malformed
+  if bytes[6] > 1 { fail Damage.malformed }
   Header {
-    settings: Settings { mismatch_limit: bytes[5] },
-    tally: Tally { count, digest: bytes.load_le64(14) },
+    settings: Settings { mismatch_limit: bytes[5], is_ordered: bytes[6] == 1 },
+    tally: Tally { count, digest: bytes.load_le64(15) },
   }
 }
 

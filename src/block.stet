@@ -20,7 +20,7 @@ const max_letter_bytes = 2 * (max_letters / 4 + max_fragments)
 pub data Block { chains: List<Chain> = [], loners: List<Handle> = [] }
 
 // What applies to all the blocks of an archive.
-pub data Settings { mismatch_limit: u8 }
+pub data Settings { mismatch_limit: u8, is_ordered: Bool }
 
 table Field      | max_count: Size       | max_number: u32 {
   // The numbers of chains and of loners, and then each chain's span and number of members.
@@ -35,12 +35,28 @@ table Field      | max_count: Size       | max_number: u32 {
   // How many letters lie between a mismatch, or a loner's N, and the one before it.
   gap            | max_letters           | fragments.max_length
   change         | max_letters           | 3
+  // If the order is kept, how far a fragment's number is past the one before it, going around from
+  // the archive's last to its first. That costs nothing for input that's already in chain order,
+  // and no more than the number itself for input that's shuffled.
+  step           | max_fragments         | 0xffff_ffff
 }
 
-type Encoder { letters: List<u8>, columns: List<column.Writer> }
+type Encoder {
+  settings: Settings,
+  // The number of fragments in the whole archive.
+  total: Size,
+  letters: List<u8> = [],
+  columns: List<column.Writer>,
+  last_number: Size = 0,
+}
 
-pub fn encode(block: Block, store: Store) -> List<u8> {
-  var encoder = Encoder { letters: [], columns: Field.all.map(_ => column.Writer.new()) }
+pub fn encode(block: Block, store: Store, settings: Settings) -> List<u8> {
+  var encoder = Encoder {
+    settings,
+    total: store.count,
+    columns: Field.all.map(_ => column.Writer.new()),
+  }
+
   encoder.put(:layout, block.chains.size)
   encoder.put(:layout, block.loners.size)
   for linked in block.chains { encoder.put_chain(linked, store) }
@@ -53,6 +69,14 @@ pub fn encode(block: Block, store: Store) -> List<u8> {
 }
 
 inline fn Encoder.put(edit self, field: Field, number: Int) { @columns[Int(field)].put(number) }
+
+fn Encoder.put_length_and_number(edit self, fragment: Fragment) {
+  @put(:length, fragment.length)
+  if @settings.is_ordered {
+    @put(:step, (fragment.number - @last_number).floor_mod(@total))
+    @last_number = fragment.number
+  }
+}
 
 fn Encoder.put_letters(edit self, words: [u64], length: Size) {
   end = @letters.size + length.ceil_div(4)
@@ -69,7 +93,7 @@ fn Encoder.put_chain(edit self, linked: Chain, store: Store) {
   for i, member in linked.members {
     if linked.members.get(i + 8) is some(later) { store.prefetch(later.handle) }
     fragment = store.get(member.handle)
-    @put(:length, fragment.length)
+    @put_length_and_number(fragment)
     @put(:shift, member.position - previous)
     @put(:strand, Int(member.is_reversed))
     previous = member.position
@@ -93,7 +117,7 @@ fn Encoder.put_chain(edit self, linked: Chain, store: Store) {
 }
 
 fn Encoder.put_loner(edit self, fragment: Fragment) {
-  @put(:length, fragment.length)
+  @put_length_and_number(fragment)
   @put_letters(fragment.letters, fragment.length)
 
   var count = 0, done = 0
@@ -109,6 +133,8 @@ fn Encoder.put_loner(edit self, fragment: Fragment) {
 // The decoder works on text, and shares none of the encoder's work on words and strands.
 type Decoder {
   settings: Settings,
+  total: Size,
+  last_number: Size = 0,
   letters: List<u8>,
   letters_used: Size = 0,
   columns: List<column.Reader>,
@@ -118,15 +144,17 @@ type Decoder {
   text: List<u8> = [],
 }
 
-// Calls `emit` with each fragment. It refuses a block in which a member is over the mismatch limit.
-pub fn decode<E>(bytes: [u8], settings: Settings, emit: fn([u8]) fails E) {
-  var decoder = Decoder.new(bytes, settings) catch cursor.Error(_) { fail Damage.malformed }
+// Calls `emit` with each fragment, and its number if the order is kept. `total` is the number of
+// fragments in the whole archive. It refuses a block in which a member is over the mismatch limit.
+pub fn decode<E>(bytes: [u8], settings: Settings, total: Size, emit: fn([u8], Size?) fails E) {
+  var decoder = Decoder.new(bytes, settings, total) catch cursor.Error(_) { fail Damage.malformed }
   chain_count = decoder.next(:layout, max_fragments)
   loner_count = decoder.next(:layout, max_fragments)
   for _ in 0..chain_count { decoder.read_chain(emit) }
   for _ in 0..loner_count {
     decoder.read_loner()
-    emit(decoder.text)
+    number = decoder.next_number()
+    emit(decoder.text, number)
   }
 
   is_finished = decoder.letters_used == decoder.letters.size
@@ -134,13 +162,13 @@ pub fn decode<E>(bytes: [u8], settings: Settings, emit: fn([u8]) fails E) {
   if not is_finished { fail Damage.malformed }
 }
 
-fn Decoder.new(bytes: [u8], settings: Settings) -> Decoder {
+fn Decoder.new(bytes: [u8], settings: Settings, total: Size) -> Decoder {
   var input = cursor.new(bytes)
   letters = entropy.decode(edit input, max_letter_bytes)
   columns =
     Field.all.map(field => column.Reader.decode(edit input, field.max_count, field.max_number))
   if not input.is_at_end() { fail Damage.malformed }
-  Decoder { settings, letters, columns }
+  Decoder { settings, total, letters, columns }
 }
 
 inline fn Decoder.next(edit self, field: Field, limit: Int) -> Size {
@@ -155,6 +183,13 @@ fn Decoder.next_length(edit self, limit: Int) -> Size {
   length
 }
 
+fn Decoder.next_number(edit self) -> Size? {
+  if not @settings.is_ordered { return none }
+  step = @next(:step, @total - 1)
+  @last_number = (@last_number + step) % @total
+  @last_number
+}
+
 fn Decoder.read_letters(edit self, length: Size) {
   packed =
     @letters.slice(@letters_used, @letters_used + length.ceil_div(4)) else fail Damage.malformed
@@ -162,7 +197,7 @@ fn Decoder.read_letters(edit self, length: Size) {
   @letters_used += packed.size
 }
 
-fn Decoder.read_chain<E>(edit self, emit: fn([u8]) fails E) {
+fn Decoder.read_chain<E>(edit self, emit: fn([u8], Size?) fails E) {
   span = @next(:layout, chain.max_span)
   member_count = @next(:layout, max_fragments)
   @read_letters(span)
@@ -185,7 +220,8 @@ fn Decoder.read_chain<E>(edit self, emit: fn([u8]) fails E) {
       done = offset + 1
     }
 
-    emit(@text)
+    number = @next_number()
+    emit(@text, number)
   }
 }
 

@@ -40,15 +40,29 @@ fn sample(seed: Int, chain_count: Int, loner_count: Int) -> Sample {
 
 fn decoded(bytes: [u8], mismatch_limit: u8) -> List<List<u8>> {
   var texts = List<List<u8>>()
-  decode(bytes, Settings { mismatch_limit }, text => texts.push(text))
+  decode(bytes, Settings { mismatch_limit, is_ordered: false }, 100, (text, _) => texts.push(text))
   texts
 }
 
-fn Sample.encoded(self) -> List<u8> { encode(@block, @store) }
+fn Sample.encoded(self) -> List<u8> {
+  encode(@block, @store, Settings { mismatch_limit: 5, is_ordered: false })
+}
 
 test "decoding undoes encoding" (seed: u32, chain_count: u8, loner_count: u8) {
   made = sample(seed, chain_count % 5, loner_count % 10)
   expect decoded(made.encoded(), 5) == made.texts
+}
+
+test "each fragment's number comes back if the order is kept" (seed: u32) {
+  var made = sample(seed, 2, 5), rng = random.new(seed), seen = Set<Size>()
+  rng.shuffle(edit made.block.loners)
+  made.block.chains.reverse()
+  settings = Settings { mismatch_limit: 5, is_ordered: true }
+  decode(encode(made.block, made.store, settings), settings, made.texts.size, (text, number) => {
+    expect number is some(found) and text == made.texts[found] and seen.add(found)
+  })
+
+  expect seen.size == made.texts.size
 }
 
 test "a member that's over the mismatch limit is refused" {

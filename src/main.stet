@@ -20,6 +20,7 @@ type Command =
   | unpack(archive: cli.FileOrDash, fragments: cli.FileOrDash)             // get the fragments back
 
 data PackOptions {
+  ordered: Bool,       // keep the original order, which takes about 3 more bytes for each fragment
   mismatches: u8 = 8,  // the most letters in which a fragment may differ from its chain
 }
 
@@ -37,7 +38,7 @@ fn check_distinct(input: Path?, output: Path?) {
 
 fn pack(input: Path?, output: Path?, options: PackOptions) {
   check_distinct(input, output)
-  var packer = Packer(Settings { mismatch_limit: options.mismatches })
+  var packer = Packer(Settings { mismatch_limit: options.mismatches, is_ordered: options.ordered })
   read_fragments(input, edit packer) catch Refusal(refusal) {
     fail BadLine { number: packer.count() + 1, refusal }
   }

@@ -17,7 +17,7 @@ fn refused(exit_code: Int, message: Str) -> CommandResult {
 
 test "fragments come back, through files or streams" with scenarios {
   with_tool(() => {
-    expect run_command("pack in packed") == CommandResult {}
+    expect run_command("pack in packed --ordered") == CommandResult {}
     expect run_command("unpack packed out") == CommandResult {}
     expect read_file("out") == reads
     expect run_command("unpack - -", input: saved_archive()) == CommandResult { stdout: reads }
@@ -30,6 +30,16 @@ test "line endings aren't part of a fragment, and no fragments make an archive t
       expect run_command("pack - packed", input: input) == CommandResult {}
       expect run_command("unpack packed -") == CommandResult { stdout: output }
     }
+  })
+}
+
+test "chains change the order, unless it's to be kept" with scenarios {
+  (left, right) = ("AAGCTTCAGGATCCGTTACGATCGGA\n", "CTTCAGGATCCGTTACGATCGGATTC\n")
+  with_tool(() => {
+    expect run_command("pack - packed", input: "{right}N\n{left}") == CommandResult {}
+    expect run_command("unpack packed -").stdout == "{left}{right}N\n"
+    expect run_command("pack - packed --ordered", input: "{right}N\n{left}") == CommandResult {}
+    expect run_command("unpack packed -").stdout == "{right}N\n{left}"
   })
 }
 

@@ -1,0 +1,77 @@
+// These tests pack fragments and unpack them again, in memory.
+import ./archive { Header }
+import ./block { Block, Settings }
+import ./packer { Packer }
+import ./samples { awkward_run }
+
+fn packed(texts: [List<u8>], settings: Settings) -> List<u8> {
+  var packer = Packer(settings), out = List<u8>()
+  for text in texts { packer.add(text) }
+  packer.finish(piece => out.extend(piece))
+  out
+}
+
+fn unpacked(bytes: [u8]) -> List<List<u8>> {
+  var at = 0, out = List<u8>()
+  unpack(
+    size => {
+      piece = bytes[at..].first_items(size).list()
+      at += piece.size
+      piece
+    },
+    piece => out.extend(piece),
+  )
+
+  out.split_inclusive('\n').map(line => line[..line.size - 1].list())
+}
+
+test "every fragment comes back exactly as often as it went in" (
+  seed: u32,
+  count: u8,
+  mismatch_limit: u8,
+) {
+  texts = awkward_run(seed, count)
+  expect unpacked(packed(texts, Settings { mismatch_limit, is_ordered: false })).sorted()
+    == texts.sorted()
+}
+
+test "when the order is kept, the whole list is identical" (
+  seed: u32,
+  count: u8,
+  mismatch_limit: u8,
+) {
+  texts = awkward_run(seed, count)
+  expect unpacked(packed(texts, Settings { mismatch_limit, is_ordered: true })) == texts
+}
+
+test "an archive that's cut anywhere, or has any bit flipped, is refused" {
+  bytes = packed(awkward_run(1, 8), Settings { mismatch_limit: 8, is_ordered: each(false, true) })
+  for at in 0..bytes.size {
+    expect unpacked(bytes[..at]) fails Damage.not_an_archive | Damage.cut_short
+    for bit in 0..8 {
+      var altered = copy bytes
+      altered[at] ^= u8(1) << bit
+      expect unpacked(altered) fails Damage(_)
+    }
+  }
+}
+
+// An ordered archive with right checksums, whose header is for `claimed` and whose block has
+// `held`.
+fn forged(claimed: [(Str, Size)], held: [(Str, Size)]) -> List<u8> {
+  settings = Settings { mismatch_limit: 0, is_ordered: true }
+  var tally = Tally {}, store = Store.new(), made = Block {}
+  for (text, number) in claimed { tally.add(text, number) }
+  for (text, number) in held { made.loners.push(store.add(text, number)) }
+  bytes = block.encode(made, store, settings)
+  concat([Header { settings, tally }.encode(), archive.block_prefix(bytes), bytes])
+}
+
+test "blocks that are sound in themselves are refused if they aren't what was packed" {
+  right: List<(Str, Size)> = [("A", 0), ("C", 1)]
+  expect unpacked(forged(right, [("C", 1), ("A", 0)])) == [['A'], ['C']]
+  expect unpacked(forged(right, [("A", 0), ("G", 1)])) fails Damage.wrong_fragments
+  expect unpacked(forged(right, [("C", 0), ("A", 1)])) fails Damage.wrong_fragments
+  expect unpacked(forged([("A", 0)], [("A", 0), ("A", 0)])) fails Damage.wrong_fragments
+  expect unpacked(forged([("A", 0), ("C", 0)], [("A", 0), ("C", 0)])) fails Damage.malformed
+}
