@@ -91,7 +91,7 @@ fn Encoder.put_chain(edit self, linked: Chain, store: Store) {
 
   var previous = u32(0)
   for i, member in linked.members {
-    if linked.members.get(i + 8) is some(later) { store.prefetch(later.handle) }
+    if linked.members.get(i + 16) is some(later) { store.prefetch(later.handle) }
     fragment = store.get(member.handle)
     @put_length_and_number(fragment)
     @put(:shift, member.position - previous)

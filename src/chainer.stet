@@ -7,7 +7,10 @@ import bitset { BitSet }
 import ./block { Block }
 import ./fragments { Fragment, Handle, Store }
 import ./pileup { Pileup }
-import ./seeds { Hit, Index }
+import ./seeds { Hit, Index, Key }
+
+// How many positions are looked up together. With more, they'd run ahead to where few have voted.
+const stride = 48
 
 // How much more a block can hold.
 pub data Room { fragments: Size = block.max_fragments, letters: Size = block.max_letters }
@@ -26,8 +29,20 @@ fn Ledger.take_fragment(edit self, handle: Handle, fragment: Fragment) {
   @room.letters -= fragment.length
 }
 
+// A position of the consensus that's being looked up. It's promising if it may find a free
+// fragment.
+data Probe { position: Int, key: Key, is_promising: Bool }
+
 // Every fragment before `next_start` has been taken.
-pub type Chainer { index: Index, pileup: Pileup, ledger: Ledger, next_start: Handle? }
+pub type Chainer {
+  index: Index,
+  pileup: Pileup,
+  ledger: Ledger,
+  next_start: Handle?,
+  // Scratch space for `gather`. A lead is the index of a probe and a fragment that it may find.
+  probes: List<Probe> = [],
+  leads: List<(Int, Handle)> = [],
+}
 
 // The other methods have to be given the same store.
 pub fn Chainer.new(store: Store, mismatch_limit: u8, per_end: seeds.PerEnd) -> Chainer {
@@ -68,25 +83,58 @@ fn Chainer.add_chain_from(edit self, handle: Handle, store: Store, edit made: Bl
   var low = pileup.origin, high = pileup.origin
   loop {
     while high + seeds.length <= @pileup.end {
-      @gather(high, store)
-      high += 1
+      next = min(high + stride, @pileup.end - seeds.length + 1)
+      @gather(high, next, store)
+      high = next
     }
 
     if low == @pileup.start { break }
     while low > @pileup.start {
-      low -= 1
-      @gather(low, store)
+      next = max(low - stride, @pileup.start)
+      @gather(next, low, store)
+      low = next
     }
   }
 
   if @pileup.finish(store, edit made.loners) is some(linked) { made.chains.push(linked) }
 }
 
-// Offers the chain every free fragment that has a seed at this position of the consensus.
-fn Chainer.gather(edit self, position: Int, store: Store) {
-  @index.search(seeds.key_at(@pileup.letters, position), hit => {
-    @ledger.taken.has(hit.handle) or offer(hit, position, store, edit @pileup, edit @ledger)
-  })
+// Offers the chain every free fragment that has a seed at one of these positions of the consensus.
+//
+// A lookup is four cache misses, each of which needs the one before. So each step is done for all
+// of the positions before the next is, and it prefetches what the next will read.
+fn Chainer.gather(edit self, low: Int, high: Int, store: Store) {
+  @probes.clear()
+  for position in low..high {
+    key = seeds.key_at(@pileup.letters, position)
+    @index.prefetch_bucket(key)
+    @probes.push(Probe { position, key, is_promising: false })
+  }
+
+  @probes.retain(probe => @index.may_have(probe.key))
+  for probe in @probes { @index.prefetch_entries(probe.key) }
+
+  @leads.clear()
+  for i, edit probe in @probes {
+    probe.is_promising = @index.preview(probe.key, handle => {
+      @ledger.taken.key().prefetch(handle / 64)
+      @leads.push((i, handle))
+    })
+  }
+
+  for (i, handle) in @leads {
+    if not @ledger.taken.has(handle) {
+      store.prefetch(handle)
+      @probes[i].is_promising = true
+    }
+  }
+
+  for probe in @probes {
+    if not probe.is_promising { continue }
+    @index.search(probe.key, hit => {
+      @ledger.taken.has(hit.handle) or offer(hit, probe.position, store, edit @pileup, edit @ledger)
+    })
+  }
 }
 
 fn offer(

@@ -126,7 +126,8 @@ pub fn Pileup.finish(edit self, store: Store, edit loners: List<Handle>) -> Chai
 
   @members.sort_by_int(member => member.position)
   var members = List<Member>()
-  for joined in @members {
+  for i, joined in @members {
+    if @members.get(i + 16) is some(later) { store.prefetch(later.handle) }
     member = Member { ..joined, position: u32(joined.position - @start) }
     if chain.fits(member, consensus, store, @mismatch_limit) {
       members.push(member)

@@ -12,11 +12,13 @@ pub const length = 21
 pub const max_per_end = 3
 pub type PerEnd = Int where 1 <= it <= max_per_end
 
-const entries_per_bucket = 4
+const entries_per_bucket = 6
 
 // A search gives up after this many entries that it can't use. Otherwise a seed that many unlike
 // fragments share, such as an adapter, would take quadratic time.
 const patience = 128
+
+const preview_size = 16
 
 // `is_flipped` says that the hash is that of the reverse complement.
 pub data Key { hash: u64, is_flipped: Bool }
@@ -30,6 +32,10 @@ pub inline fn key_at(words: [u64], position: Int) -> Key {
 
 // The bucket comes from the top of the hash, so these 12 bits tell apart the seeds that share one.
 fn Key.fingerprint(self) -> u16 { u16.wrap(@hash >> 20) >> 4 }
+
+fn filter_bits(fingerprint: u16) -> u32 {
+  (u32(1) << (fingerprint & 31)) | (u32(1) << ((fingerprint >> 5) & 31))
+}
 
 // The number of seeds in a fragment. They stop where those from the two ends would be the same
 // letters.
@@ -52,6 +58,8 @@ fn Entry.new(handle: Handle, seed: Int, key: Key) -> Entry {
   Entry { handle_low: u16.wrap(handle), handle_high: u16(handle >> 16), tag }
 }
 
+fn Entry.fingerprint(self) -> u16 { @tag >> 4 }
+
 fn Entry.handle(self) -> Handle { (u32(@handle_high) << 16) | u32(@handle_low) }
 
 // A fragment that probably has the seed that was looked up.
@@ -63,7 +71,8 @@ pub fn Hit.position(self, seed_position: Int, fragment_length: Size) -> Int {
   seed_position - if @is_reversed { fragment_length - length - offset } else { offset }
 }
 
-data Bucket { start: u32, end: u32 }
+// `filter` has the filter bits of all its entries, so most lookups that find nothing end here.
+data Bucket { start: u32, end: u32, filter: u32 }
 
 pub type Index { buckets: List<Bucket>, entries: List<Entry> }
 
@@ -72,23 +81,27 @@ pub fn Index.new(store: Store, per_end: PerEnd) -> Index {
   var total = 0
   store.each((_, fragment) => { total += count_in(fragment.length, per_end) })
 
-  var buckets = List.filled(1 + total / entries_per_bucket, Bucket { start: 0, end: 0 })
+  var buckets = List.filled(1 + total / entries_per_bucket, Bucket { start: 0, end: 0, filter: 0 })
   each_batch(store, per_end, buckets.size, batch => {
+    for (bucket, _) in batch { buckets.prefetch(bucket) }
     for (bucket, _) in batch { buckets[bucket].end += 1 }
   })
 
   var start = u32(0)
   for edit bucket in buckets {
     size = bucket.end
-    bucket = Bucket { start, end: start }
+    bucket = Bucket { start, end: start, filter: 0 }
     start += size
   }
 
   var entries = List.filled(total, Entry { handle_low: 0, handle_high: 0, tag: 0 })
   each_batch(store, per_end, buckets.size, batch => {
+    for (bucket, _) in batch { buckets.prefetch(bucket) }
+    for (bucket, _) in batch { entries.prefetch(buckets[bucket].end) }
     for (bucket, entry) in batch {
       entries[buckets[bucket].end] = entry
       buckets[bucket].end += 1
+      buckets[bucket].filter |= filter_bits(entry.fingerprint())
     }
   })
 
@@ -121,13 +134,41 @@ inline fn each_batch(
 
 fn bucket_of(key: Key, bucket_count: Size) -> Size { Int(key.hash.mul_high(u64(bucket_count))) }
 
+pub inline fn Index.prefetch_bucket(self, key: Key) {
+  @buckets.prefetch(bucket_of(key, @buckets.size))
+}
+
+// Returns false only if no fragment has this key.
+pub inline fn Index.may_have(self, key: Key) -> Bool {
+  bits = filter_bits(key.fingerprint())
+  @buckets[bucket_of(key, @buckets.size)].filter & bits == bits
+}
+
+pub inline fn Index.prefetch_entries(self, key: Key) {
+  bucket = @buckets[bucket_of(key, @buckets.size)]
+  @entries.prefetch(bucket.start)
+  @entries.prefetch(Int(bucket.end) - 1)
+}
+
+// Shows `visit` the first few fragments that a search would offer. Returns whether there may be
+// more.
+pub inline fn Index.preview(self, key: Key, visit: fn(Handle)) -> Bool {
+  bucket = @buckets[bucket_of(key, @buckets.size)]
+  entries = @entries[bucket.start..bucket.end]
+  for entry in entries.first_items(preview_size) {
+    if entry.fingerprint() == key.fingerprint() { visit(entry.handle()) }
+  }
+
+  entries.size > preview_size
+}
+
 // Offers `use_up` the fragments that have this key. It returns true for one that's no longer
 // needed, and that entry is then removed.
 pub inline fn Index.search(edit self, key: Key, use_up: fn(Hit) -> Bool) {
   edit bucket = @buckets[bucket_of(key, @buckets.size)]
   for at in Int(bucket.start)..bucket.end {
     entry = @entries[at]
-    if entry.tag >> 4 == key.fingerprint() {
+    if entry.fingerprint() == key.fingerprint() {
       is_reversed = (entry.tag & 1 == 1) != key.is_flipped
       if use_up(Hit { handle: entry.handle(), seed: u8((entry.tag >> 1) & 7), is_reversed }) {
         @entries[at] = @entries[bucket.start]

@@ -1,5 +1,5 @@
 import random
-import ./samples { other_strand, random_letters }
+import ./samples { awkward_run, other_strand, random_letters }
 
 fn key_of(text: [u8], position: Int = 0) -> Key {
   var words = List<u64>()
@@ -70,4 +70,17 @@ test "a search gives up only on entries that it can't use" {
   var index = Index(store_of(List.filled(500, copy "A".repeat(30).bytes)), 1)
   expect offered(edit index, key_of("T".repeat(21)), _ => false).size == patience
   expect offered(edit index, key_of("T".repeat(21)), _ => true).size == 1000
+}
+
+test "the filter and the preview hide nothing that a search offers" (seed: u32, count: u8) {
+  texts = awkward_run(seed, count % 64).filter(text => text.size >= length)
+  var index = Index(store_of(texts), 2)
+  for text in texts {
+    key = key_of(text)
+    var previewed = List<Handle>()
+    may_be_more = index.preview(key, handle => previewed.push(handle))
+    handles = offered(edit index, key, _ => false)
+    expect index.may_have(key)
+    expect if may_be_more { handles.starts_with(previewed) } else { handles == previewed }
+  }
 }
