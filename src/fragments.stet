@@ -20,7 +20,7 @@ pub data Fragment { number: u32, length: u16, letters: [u64], unknowns: [u64] }
 pub type Store { words: List<u64> = [], pub readonly count: Size = 0 }
 
 // Columns count from 1.
-pub type Refusal = bad_letter(column: Int) | too_long | store_full
+pub type Refusal = bad_letter(column: Int) | too_long | store_full | over_budget(bytes_each: Int)
 
 Refusal is Shown {
   fn text(self) -> LogLine {
@@ -28,6 +28,8 @@ Refusal is Shown {
       :bad_letter(column) => "column {column} isn't A, C, G, T or N"
       :too_long => "a fragment can have at most {max_length} letters"
       :store_full => "the fragments take more than 32 GiB when packed, so split the input"
+      :over_budget(bytes_each) =>
+        "the fragments so far need {bytes_each} bytes each, so raise --memory"
     }
   }
 }

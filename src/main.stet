@@ -22,10 +22,11 @@ type Command =
 data PackOptions {
   ordered: Bool,       // keep the original order, which takes about 3 more bytes for each fragment
   mismatches: u8 = 8,  // the most letters in which a fragment may differ from its chain
+  memory: u32 = 128,   // the most bytes of memory for each fragment, on top of a fixed 48 MiB
 }
 
 Options is cli.Cli { command as "COMMAND" }
-PackOptions is cli.Cli { mismatches as "--mismatches N" }
+PackOptions is cli.Cli { mismatches as "--mismatches N", memory as "--memory BYTES" }
 
 data BadLine { number: Int, refusal: Refusal }
 type SameFile {}
@@ -38,7 +39,10 @@ fn check_distinct(input: Path?, output: Path?) {
 
 fn pack(input: Path?, output: Path?, options: PackOptions) {
   check_distinct(input, output)
-  var packer = Packer(Settings { mismatch_limit: options.mismatches, is_ordered: options.ordered })
+  var packer = Packer(
+    Settings { mismatch_limit: options.mismatches, is_ordered: options.ordered },
+    options.memory,
+  )
   read_fragments(input, edit packer) catch Refusal(refusal) {
     fail BadLine { number: packer.count() + 1, refusal }
   }

@@ -58,6 +58,16 @@ test "a line that isn't a fragment is refused, and nothing is written" with scen
   })
 }
 
+test "fragments that don't fit in the memory are refused, and nothing is written" with scenarios {
+  // Each of these takes 4,097 words, and the first 126 fit in the fixed allowance.
+  input = "{"N".repeat(65_535)}\n".repeat(130)
+  with_tool(() => {
+    expect run_command("pack - packed --memory 100", input: input)
+      == refused(1, "line 127: the fragments so far need 33305 bytes each, so raise --memory")
+    expect read_file_bytes("packed") is none
+  })
+}
+
 test "a bad archive leaves the output as it was" with scenarios {
   with_tool(() => {
     expect run_command("pack in packed") == CommandResult {}

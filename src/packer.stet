@@ -3,17 +3,34 @@ import parallel
 import ./archive { Header, Tally }
 import ./block { Block, Settings }
 import ./chainer { Chainer }
-import ./fragments { Store }
+import ./fragments { Refusal, Store }
+import ./memory { Budget, Load }
 
-pub type Packer { settings: Settings, store: Store = Store.new(), tally: Tally = Tally {} }
+pub type Packer {
+  settings: Settings,
+  budget: Budget,
+  store: Store = Store.new(),
+  tally: Tally = Tally {},
+}
 
-pub fn Packer.new(settings: Settings) -> Packer { Packer { settings } }
+pub fn Packer.new(settings: Settings, budget: Budget) -> Packer { Packer { settings, budget } }
 
-pub fn Packer.count(self) -> Size { @store.count }
+// The number of lines that have been accepted.
+pub fn Packer.count(self) -> Size { @tally.count }
 
+fn Packer.load(self) -> Load {
+  Load { count: u32(@store.count), words: u32(@store.size_in_words()) }
+}
+
+// The input may be a stream that ends at any line, so the budget has to hold after each one. A
+// packer that has refused a line can't be used again.
 pub fn Packer.add(edit self, line: [u8]) {
   number = @store.count
   @store.add(line, number)
+  if memory.plan(@load(), @budget) is none {
+    fail Refusal.over_budget(@load().bytes(1).ceil_div(@store.count))
+  }
+
   @tally.add(line, if @settings.is_ordered { number } else { none })
 }
 
@@ -23,7 +40,8 @@ pub fn Packer.add(edit self, line: [u8]) {
 pub fn Packer.finish<E>(self, write: fn([u8]) fails E) {
   write(Header { settings: @settings, tally: @tally }.encode())
 
-  var chainer = Chainer(@store, @settings.mismatch_limit, 2), decoded = Tally {}
+  per_end = memory.plan(@load(), @budget) else panic("`add` has kept to the budget")
+  var chainer = Chainer(@store, @settings.mismatch_limit, per_end), decoded = Tally {}
   var next = chainer.next_block(@store)
   while next.take() is some(made) {
     // One core codes this block while another finds the chains for the next.

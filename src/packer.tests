@@ -2,7 +2,7 @@ import sim
 import tasks
 
 test "packing stops if the archive wouldn't give back what was read" {
-  var packer = Packer(Settings { mismatch_limit: 8, is_ordered: false })
+  var packer = Packer(Settings { mismatch_limit: 8, is_ordered: false }, 128)
   packer.add("ACGT")
   expect tasks.isolated(() => packer.finish(_ => {})) succeeds
 

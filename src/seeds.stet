@@ -9,10 +9,13 @@ import ./fragments { Handle, Store }
 // This is odd, so that no seed is its own reverse complement.
 pub const length = 21
 
-pub const max_per_end = 3
-pub type PerEnd = Int where 1 <= it <= max_per_end
+// A third seed at each end saved under 1% of the archive, and took a quarter more time.
+pub type PerEnd = Int where 1 <= it <= 2
 
 const entries_per_bucket = 6
+
+// An entry takes 6 bytes, and has its share of a bucket's 12.
+pub const bytes_per_entry = 6 + 12 / entries_per_bucket
 
 // A search gives up after this many entries that it can't use. Otherwise a seed that many unlike
 // fragments share, such as an adapter, would take quadratic time.

@@ -25,13 +25,12 @@ fn offered(edit index: Index, key: Key, is_used: fn(Handle) -> Bool) -> List<Han
 }
 
 test count_in {
-  20, 3  => 0
-  21, 3  => 2
-  42, 3  => 2
-  43, 3  => 4
+  20, 2  => 0
+  21, 2  => 2
+  42, 2  => 2
+  43, 2  => 4
   100, 1 => 2
   100, 2 => 4
-  100, 3 => 6
 }
 
 test "each seed finds its fragment's place and strand" (

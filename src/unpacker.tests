@@ -5,7 +5,7 @@ import ./packer { Packer }
 import ./samples { awkward_run }
 
 fn packed(texts: [List<u8>], settings: Settings) -> List<u8> {
-  var packer = Packer(settings), out = List<u8>()
+  var packer = Packer(settings, 128), out = List<u8>()
   for text in texts { packer.add(text) }
   packer.finish(piece => out.extend(piece))
   out
