@@ -1,0 +1,51 @@
+"""Prints input that strains the limits of a block, a chain or the index, for memory.sh.
+
+usage: python3 extremes.py KIND
+"""
+import random
+import sys
+
+rng = random.Random(1)
+
+
+def letters(count, alphabet=b"ACGT"):
+    return rng.randbytes(count).translate(alphabet * (256 // len(alphabet)))
+
+
+def empty():
+    return [b""] * 3_000_000
+
+
+def unknown():
+    """Every letter is an N, which has an entry in a column."""
+    return [b"N" * 100] * 200_000
+
+
+def half_unknown():
+    return (letters(100, b"ACGTNNNN") for _ in range(200_000))
+
+
+def identical():
+    """One bucket holds every entry, and each chain is as deep as a block allows."""
+    return [b"A" * 64] * 1_000_000
+
+
+def pairs():
+    """A block has as many chains as it can."""
+    for _ in range(150_000):
+        yield from [letters(64)] * 2
+
+
+def adapter():
+    """The fragments share both their ends, and nothing else."""
+    start, end = letters(42), letters(42)
+    return (start + letters(172) + end for _ in range(100_000))
+
+
+def longest():
+    genome = letters(3_000_000)
+    starts = (rng.randrange(len(genome) - 65_535) for _ in range(500))
+    return (genome[start:start + 65_535] for start in starts)
+
+
+sys.stdout.buffer.writelines(line + b"\n" for line in globals()[sys.argv[1]]())
