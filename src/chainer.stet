@@ -14,6 +14,7 @@ const stride = 48
 
 // How much more a block can hold.
 pub data Room { fragments: Size = block.max_fragments, letters: Size = block.max_letters }
+  where fragments <= block.max_fragments and letters <= block.max_letters
 
 fn Room.has_space_for(self, fragment: Fragment) -> Bool {
   @fragments > 0 and fragment.length <= @letters
@@ -67,7 +68,9 @@ pub fn Chainer.next_block(edit self, store: Store, room: Room = Room {}) -> Bloc
     @next_start = store.after(handle)
   }
 
-  if @ledger.room == room { none } else { made }
+  if @ledger.room != room { return made }
+  if @next_start is not none { panic("an empty block has room for any fragment") }
+  none
 }
 
 fn Chainer.add_chain_from(edit self, handle: Handle, store: Store, edit made: Block) {
