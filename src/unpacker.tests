@@ -1,4 +1,5 @@
 // These tests pack fragments and unpack them again, in memory.
+import codec
 import ./archive { Header }
 import ./block { Block, Settings }
 import ./packer { Packer }
@@ -74,4 +75,22 @@ test "blocks that are sound in themselves are refused if they aren't what was pa
   expect unpacked(forged(right, [("C", 0), ("A", 1)])) fails Damage.wrong_fragments
   expect unpacked(forged([("A", 0)], [("A", 0), ("A", 0)])) fails Damage.wrong_fragments
   expect unpacked(forged([("A", 0), ("C", 0)], [("A", 0), ("C", 0)])) fails Damage.malformed
+}
+
+// A round trip would still pass after a change to the format that made people's archives
+// unreadable.
+test "an archive that version 1 wrote can be read" {
+  bytes = try codec.from_hex(
+    "4f52504b0108010500000000000000bf26412b0f48a5d9e13a1df34600000060485406"
+      + "0900601fcae5939cf201c4040001011d040005001a1a1a1a0400040000000003000400"
+      + "0000000100040000010100000101010003001801020002000003000500000301020100"
+  )
+
+  expect unpacked(bytes).map(text => text.utf8_lossy()) == [
+    "AAGCTTCAGGATCCGTTACGATCGGA",
+    "GAATCCGATCGTAACGGATCCTGAAG",
+    "ACNT",
+    "AAGCTTCAGGATCCGTTACGATCGNA",
+    "ATGCTTCAGGATCCGTTACGATCGGA",
+  ]
 }
