@@ -18,3 +18,15 @@ SPEC.md is a short brief. These are the choices that its owner may want to chang
 4. Memory stays within the bytes per fragment that I set, plus the fixed allowance.
 5. A damaged or incomplete archive is reported, and never passed off as my data.
 6. A run that fails leaves my files as they were.
+
+## Other rules
+- An empty line is a fragment with no letters. Lower-case letters and other IUPAC codes are refused.
+- Line endings aren't data. CR LF, a missing last newline and a byte-order mark are accepted, and
+  every line comes back ending in LF.
+- The memory budget is an average, and has to hold after every line. So input that starts with many
+  long fragments can be refused even though short ones follow.
+- A fragment of under 21 letters never joins a chain, and nor does one with more Ns than the limit.
+- An archive holds at most 32 GiB of packed fragments, which is about 700 million of 150 letters.
+- The same input and options always give the same archive.
+- When `unpack` writes to a stream, it may print some fragments before it finds damage and exits with 1.
+- An output that's the same file as the input is refused. Any other file there is replaced.
