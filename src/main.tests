@@ -43,6 +43,17 @@ test "chains change the order, unless it's to be kept" with scenarios {
   })
 }
 
+test "--mismatches decides whether a fragment joins" with scenarios {
+  // Chains are unpacked before loners, so the N comes last only if the other two are chained.
+  pair = "AAGCTTCAGGATCCGTTACGATCGGA\nAAGCTTCAGGATCCGTTACGATCGCC\n"
+  with_tool(() => {
+    expect run_command("pack - packed --mismatches 2", input: "N\n{pair}") == CommandResult {}
+    expect run_command("unpack packed -").stdout == "{pair}N\n"
+    expect run_command("pack - packed --mismatches 1", input: "N\n{pair}") == CommandResult {}
+    expect run_command("unpack packed -").stdout == "N\n{pair}"
+  })
+}
+
 test "a line that isn't a fragment is refused, and nothing is written" with scenarios {
   with_tool(() => {
     expect run_command("pack - packed", input: "AC\nACgT\n")
