@@ -44,8 +44,12 @@ it hasn't been tried on a real run. Packing uses two cores.
 | 2 million of 150 letters | 5x | 0.3% | 302 MB | 18.2 MB | 3.1 s | 179 MB | 0.2 s |
 | 2 million of 100 letters | 0.2x | 1% | 202 MB | 47.1 MB | 4.7 s | 166 MB | 0.2 s |
 
-For the first, gzip gives 154 MB and xz 125 MB. The format is described at the top of
-src/archive.stet, src/block.stet, src/column.stet and src/entropy.stet.
+For the first, gzip gives 154 MB and xz 125 MB. Repeats slow packing down, most of all with a low
+mismatch limit: a million fragments of a made-up genome with many repeats took 3.6 s, and 36 s
+with `--mismatches 0`.
+
+The format is described at the top of src/archive.stet, src/block.stet, src/column.stet and
+src/entropy.stet.
 
 ## What's proved, checked and tested
 **Proved**
