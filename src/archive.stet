@@ -10,7 +10,7 @@ import ./block { Settings }
 import ./damage { Damage }
 
 const magic = "ORPK"
-const version = 1
+const version = 2
 const header_size = 27
 
 // A block takes at most two bytes for each letter, and twenty for each fragment.
@@ -51,7 +51,7 @@ pub fn block_prefix(bytes: [u8]) -> List<u8> {
 pub fn read_header<E>(next_bytes: fn(Size) -> List<u8> fails E) -> Header {
   bytes = next_bytes(header_size)
   if not bytes.starts_with(magic) { fail Damage.not_an_archive }
-  if bytes.get(4) is some(found) and found != version { fail Damage.unknown_version }
+  if bytes.get(4) is some(found) and not (1 <= found <= version) { fail Damage.unknown_version }
   if bytes.size < header_size { fail Damage.cut_short }
   if crc.crc32c(0, bytes[..header_size - 4]) != bytes.load_le32(header_size - 4) {
     fail Damage.bad_checksum

@@ -2,22 +2,31 @@
 // systems). The encoding starts with the string's size as a varint. Unless that's 0, a method
 // follows:
 //
-//   0  plain     the bytes as they are
-//   1  constant  the one value that they all have
-//   2  weighted  the highest value, a varint for the weight of each value up to it, a varint for the
-//                size of the code, and the code: the 64-bit state and then 32-bit refills
+//   0  plain        the bytes as they are
+//   1  constant     the one value that they all have
+//   2  serial       weights, and a code with one state
+//   3  interleaved  weights, and a code with four states, which take turns
+//
+// Weights are the highest value, and then a varint for each value up to it. A code is a varint for
+// its size, its 64-bit states, and then 32-bit refills.
 import cursor
 import leb128
 import ./damage { Damage }
 
 const plain = 0
 const constant = 1
-const weighted = 2
+const serial = 2
+const interleaved = 3
 
 const weight_bits = 14
 const total_weight = 1 << weight_bits
 
-// The state stays between this and 2^32 times as much. It starts and ends at this value.
+// Each step of a state waits for the one before, so several states keep the processor busy. They
+// take some bytes, which a short string is spared.
+const lanes = 4
+const min_interleaved_size = 1 << 13
+
+// A state stays between this and 2^32 times as much. It starts and ends at this value.
 const lowest_state: u64 = 1 << 31
 
 // The part of the total weight that stands for one value.
@@ -26,35 +35,61 @@ data Share { start: u16, weight: u16 }
 pub fn encode(symbols: [u8], edit out: List<u8>) {
   leb128.put(edit out, u64(symbols.size))
   first = symbols.first() else return
-
-  var counts = [0; 256]
-  for symbol in symbols { counts[symbol] += 1 }
-  if counts[first] == symbols.size {
+  if symbols[1..] == symbols[..symbols.size - 1] {
     out.extend([constant, first])
     return
   }
 
-  start = out.size
-  out.push(weighted)
-  encode_weighted(symbols, weights_for(counts, symbols.size), edit out)
-  if out.size - start > symbols.size {
-    out.truncate(start)
+  counts = count_values(symbols)
+  weights = weights_for(counts, symbols.size)
+  if estimate_size(counts, weights) >= F64(symbols.size) {
     out.push(plain)
     out.extend(symbols)
+  } else if symbols.size < min_interleaved_size {
+    out.push(serial)
+    encode_weighted<1>(symbols, weights, edit out)
+  } else {
+    out.push(interleaved)
+    encode_weighted<lanes>(symbols, weights, edit out)
   }
 }
 
-// Scales the counts so that they add up to the total weight, and none that occurs gets 0.
-fn weights_for(counts: [Int; 256], size: Size) -> List<u16> {
-  highest = counts.find_last_where(count => count > 0) else panic("there are symbols")
-  spare = total_weight - counts.count(count => count > 0)
-  var weights = counts[..highest + 1].map(count => {
-    if count == 0 { u16(0) } else { u16(1 + count * spare / size) }
-  })
+fn count_values(symbols: [u8]) -> List<Int> {
+  // With one table, a run of one value would wait on its own count.
+  var counts = [[0; 256]; lanes]
+  for turn in 0..symbols.size / lanes {
+    for lane in 0..lanes { counts[lane][symbols[turn * lanes + lane]] += 1 }
+  }
 
-  commonest = counts.find_max_by(count => count) else panic("there are counts")
-  weights[commonest] += u16(total_weight - weights.sum(weight => Int(weight)))
+  for symbol in symbols.last_items(symbols.size % lanes) { counts[0][symbol] += 1 }
+  List.filled_by(256, value => counts.sum(lane => lane[value]))
+}
+
+// Scales the counts so that they add up to the total weight, and none that occurs gets 0.
+fn weights_for(counts: [Int], size: Size) -> List<u16> {
+  highest = counts.find_last_where(count => count > 0) else panic("there are symbols")
+  var weights = List.filled(highest + 1, u16(0)), weight_left = total_weight, size_left = Int(size)
+
+  // The rarest go first, so that what they get above their share comes out of all the others.
+  for value in List.filled_by(highest + 1, i => i).sorted_by(i => counts[i]) {
+    if counts[value] == 0 { continue }
+    weights[value] = u16(max(1, (counts[value] * weight_left + size_left / 2) / size_left))
+    weight_left -= weights[value]
+    size_left -= counts[value]
+  }
+
   weights
+}
+
+fn estimate_size(counts: [Int], weights: [u16]) -> F64 {
+  var bits = 0.0
+  for value, weight in weights {
+    if weight > 0 {
+      bits += F64(counts[value]) * (F64(weight_bits) - F64(weight).log2())
+    }
+  }
+
+  bits / 8.0 + F64(weights.size + 10)
 }
 
 fn shares_for(weights: [u16]) -> [Share; 256] {
@@ -67,25 +102,64 @@ fn shares_for(weights: [u16]) -> [Share; 256] {
   shares
 }
 
-fn encode_weighted(symbols: [u8], weights: [u16], edit out: List<u8>) {
-  // The decoder undoes the last step first, so the symbols and the refills both go backward.
-  shares = shares_for(weights)
-  var state = lowest_state, refills = List<u32>()
-  for symbol in reverse symbols {
-    weight = u64(shares[symbol].weight)
-    if state >= weight << (63 - weight_bits) {
-      refills.push(u32.wrap(state))
-      state >>= 32
-    }
+// Divides any state by a weight, exactly, with a multiplication.
+data Divider { reciprocal: u64, shift: u8 where it < 64 }
 
-    state = ((state / weight) << weight_bits) + state % weight + u64(shares[symbol].start)
+fn Divider.new(weight: u16) -> Divider {
+  require weight > 0
+
+  shift = u64(weight - 1).bit_width()
+  Divider { reciprocal: u64(((i128(1) << (63 + shift)) + weight - 1) / weight), shift: u8(shift) }
+}
+
+fn Divider.quotient(self, state: u64) -> u64 { (2 * state).mul_high(@reciprocal) >> @shift }
+
+// `n` is the number of states.
+simd fn encode_weighted<n>(symbols: [u8], weights: [u16], edit out: List<u8>) {
+  shares = shares_for(weights)
+  var dividers = [Divider(1); 256]
+  for symbol, weight in weights {
+    if weight > 0 { dividers[symbol] = Divider(weight) }
   }
 
+  // The decoder undoes the last step first, so the symbols and the code both go backward. A symbol
+  // takes less than two bytes.
+  var code = List.filled(2 * symbols.size + 8 * n, u8(0)), at = Int(code.size)
+  var states = [lowest_state; n]
+  turns = symbols.size / n
+  for lane in reverse 0..n {
+    if symbols.get(turns * n + lane) is some(symbol) {
+      states[lane] = push_symbol(states[lane], shares[symbol], dividers[symbol], edit code, edit at)
+    }
+  }
+
+  for turn in reverse 0..turns {
+    for lane in reverse 0..n {
+      symbol = symbols[turn * n + lane]
+      states[lane] = push_symbol(states[lane], shares[symbol], dividers[symbol], edit code, edit at)
+    }
+  }
+
+  at -= 8 * n
+  for lane in 0..n { code.store_le64(at + 8 * lane, states[lane]) }
   out.push(u8(weights.size - 1))
   for weight in weights { leb128.put(edit out, weight) }
-  leb128.put(edit out, u64(8 + 4 * refills.size))
-  out.put_le64(state)
-  for refill in reverse refills { out.put_le32(refill) }
+  cursor.put_length_prefixed(edit out, code[at..])
+}
+
+// Whether a refill is needed can't be predicted, so one is always stored, and kept only if it is.
+inline fn push_symbol(
+  state: u64,
+  share: Share,
+  divider: Divider,
+  edit code: [u8],
+  edit at: Int,
+) -> u64 {
+  refills = Int(state >= u64(share.weight) << (63 - weight_bits))
+  code.store_le32(at - 4, u32.wrap(state))
+  at -= 4 * refills
+  rest = state >> (32 * refills)
+  rest + share.start + divider.quotient(rest) * (total_weight - share.weight)
 }
 
 // A few bytes can stand for any number of symbols, so the caller says how many it will accept.
@@ -98,9 +172,13 @@ pub fn decode(edit input: cursor.Cursor, max_size: Size) -> List<u8> {
   match input.u8() {
     entropy.plain => input.bytes(size).list()
     entropy.constant => List.filled(size, input.u8())
-    entropy.weighted => {
+    entropy.serial => {
       weights = read_weights(edit input)
-      decode_weighted(input.length_prefixed(), weights, size)
+      decode_weighted<1>(input.length_prefixed(), weights, size)
+    }
+    entropy.interleaved => {
+      weights = read_weights(edit input)
+      decode_weighted<lanes>(input.length_prefixed(), weights, size)
     }
     else => fail Damage.malformed
   }
@@ -113,7 +191,8 @@ fn read_weights(edit input: cursor.Cursor) -> List<u16> {
   weights
 }
 
-fn decode_weighted(code: [u8], weights: [u16], size: Size) -> List<u8> {
+// `n` is the number of states.
+simd fn decode_weighted<n>(code: [u8], weights: [u16], size: Size) -> List<u8> {
   claim if succeeds { result.size == size }
 
   shares = shares_for(weights)
@@ -122,21 +201,48 @@ fn decode_weighted(code: [u8], weights: [u16], size: Size) -> List<u8> {
     owners[share.start..share.start + share.weight].fill(u8(symbol))
   }
 
-  var state = code.le64(0) else fail Damage.malformed
-  if state >> 63 != 0 { fail Damage.malformed }
+  var states = [u64(0); n]
+  for lane in 0..n {
+    states[lane] = code.le64(8 * lane) else fail Damage.malformed
+    if states[lane] >> 63 != 0 { fail Damage.malformed }
+  }
 
-  var symbols = List.filled(size, u8(0)), at = 8
-  for edit symbol in symbols {
-    slot = state & (total_weight - 1)
-    symbol = owners[Int(slot)]
-    share = shares[symbol]
-    state = u64(share.weight) * (state >> weight_bits) + (slot - u64(share.start))
-    if state < lowest_state {
-      state = (state << 32) | u64(code.le32(at) else fail Damage.malformed)
-      at += 4
+  var symbols = List.filled(size, u8(0)), at = 8 * n
+  turns = size / n
+  for turn in 0..turns {
+    for lane in 0..n {
+      (symbols[turn * n + lane], states[lane]) =
+        pop_symbol(states[lane], owners, shares, code, edit at)
     }
   }
 
-  if state != lowest_state or at != code.size { fail Damage.malformed }
+  for lane in 0..n {
+    if turns * n + lane < size {
+      (symbols[turns * n + lane], states[lane]) =
+        pop_symbol(states[lane], owners, shares, code, edit at)
+    }
+
+    if states[lane] != lowest_state { fail Damage.malformed }
+  }
+
+  if at != code.size { fail Damage.malformed }
   symbols
+}
+
+// A refill is always read, and used only if it's needed. If one is used that the code doesn't have,
+// `at` ends up past the end.
+inline fn pop_symbol(
+  state: u64,
+  owners: [u8; total_weight],
+  shares: [Share; 256],
+  code: [u8],
+  edit at: Int,
+) -> (u8, u64) {
+  slot = state & (total_weight - 1)
+  symbol = owners[Int(slot)]
+  share = shares[symbol]
+  rest = u64(share.weight) * (state >> weight_bits) + (slot - u64(share.start))
+  refilled = (rest <<% 32) | u64(code.le32(at) else 0)
+  at += 4 * Int(rest < lowest_state)
+  (symbol, if rest < lowest_state { refilled } else { rest })
 }

@@ -1,3 +1,4 @@
+import codec
 import random
 
 fn encoded(symbols: [u8]) -> List<u8> {
@@ -43,8 +44,19 @@ test "a size above the caller's limit is refused" {
   expect decoded([6, 1, 7], 5) fails Damage.malformed
 }
 
+const pattern_sample = [u8(0), 0, 0, 1, 2].repeat(40)
+
+// That sample, as version 1 coded it.
+fn serial_sample() -> List<u8> {
+  hex = "c8010202e64ccd19cd1928b04baf1a1f480200babb761d162e384bff"
+    + "03e69c03f8526aa9fcef3a4399be0246962943057def26"
+  codec.from_hex(hex) else panic("it's hex")
+}
+
+expect decoded(serial_sample()) == pattern_sample
+
 test "a code that's cut short is refused, and a changed one doesn't panic" {
-  bytes = encoded([u8(0), 0, 0, 1, 2].repeat(40))
+  bytes = each(encoded(pattern_sample), serial_sample())
   for at in 0..bytes.size {
     expect decoded(bytes[..at]) fails cursor.Error { .. }
     for value in [u8(0), 1, 0x7f, 0x80, 0xff] {
@@ -52,5 +64,24 @@ test "a code that's cut short is refused, and a changed one doesn't panic" {
       changed[at] = value
       _ = decoded(changed) catch _ { [] }
     }
+  }
+}
+
+test "a divider is exact, even at the edges" (number: u16, bits: u64) {
+  weight = 1 + number % total_weight
+  top = u64.max_value() / 2
+  for state in [bits / 2, top, top.round_down(weight), top.round_down(weight) - 1] {
+    expect Divider(weight).quotient(state) == state / weight
+  }
+}
+
+test "a long string's states take turns, however many symbols are left over" {
+  symbols = pattern_sample.repeat(50)[..min_interleaved_size + each(0..lanes)].list()
+  bytes = encoded(symbols)
+  expect bytes[2] == interleaved and decoded(bytes) == symbols
+  for at in 0..bytes.size by 19 {
+    var changed = copy bytes
+    changed[at] ^= 0xff
+    expect (decoded(changed) catch _ { [] }) != symbols
   }
 }
