@@ -15,6 +15,16 @@ pub fn other_strand(text: [u8]) -> List<u8> {
   })
 }
 
+// Four letters to a byte, as an archive has them. An N becomes an A.
+pub fn plain_packed(text: [u8]) -> List<u8> {
+  var packed = List.filled(text.size.ceil_div(4), u8(0))
+  for i, letter in text {
+    packed[i / 4] |= u8("ACGT".find(letter) else 0) << (2 * (i % 4))
+  }
+
+  packed
+}
+
 // The offsets in a fragment at which it differs from a consensus, which has no N.
 pub fn plain_mismatches(
   text: [u8],

@@ -1,0 +1,177 @@
+// DNA letters at two bits each, with all the high bits in one plane and the low bits in another.
+//
+// A, C, G and T have the codes 0 to 3, so flipping both bits gives the complement. A vector turns
+// text into planes, or back, in a few instructions, and one load from each plane gets the letters
+// at any position.
+
+// How many letters are read at once. A load has 64 bits, and up to 7 come before the position.
+pub const window_size = 56
+
+// Spelling stores whole rows, so it needs this much room after the letters.
+pub const row_size = 64
+
+const padding = 8
+
+// The first letter is in the lowest bits. The bits above `window_size` mean nothing.
+pub data Window { high: u64, low: u64 }
+
+// Returns a bit for each of a window's first `count` letters, or for all of them if it has fewer.
+pub inline fn first_letters(count: Size) -> u64 { (u64(1) << min(count, window_size)) - 1 }
+
+pub inline fn Window.code_at(self, index: Int) -> u8 {
+  require 0 <= index < 64
+
+  u8(2 * ((@high >> index) & 1) + ((@low >> index) & 1))
+}
+
+// The XOR of each pair of codes, which is 0 where they agree and is the same on both strands.
+pub inline fn Window.changes(self, other: Window) -> Window {
+  Window { high: @high ^ other.high, low: @low ^ other.low }
+}
+
+// Sets a bit for each letter in which two windows differ.
+pub inline fn Window.differing(self, other: Window) -> u64 {
+  tested claim every i in 0..56 { (result >> i) & 1 == u64(@code_at(i) != other.code_at(i)) }
+
+  (@high ^ other.high) | (@low ^ other.low)
+}
+
+// Returns the same letters as they read on the other strand.
+pub inline fn Window.other_strand(self) -> Window {
+  tested claim every i in 0..56 { result.code_at(i) == 3 - @code_at(55 - i) }
+
+  Window { high: (~@high).reverse_bits() >> 8, low: (~@low).reverse_bits() >> 8 }
+}
+
+// Returns at least `window_size` bits of a plane, from `position` on.
+pub inline fn bits_at(plane: [u8], position: Int) -> u64 {
+  plane.load_le64(position >> 3) >> (position & 7)
+}
+
+// The bytes are the high plane and then the low one, with padding before and after the two. So a
+// window may start anywhere that overlaps the letters, though what lies outside them means nothing.
+pub type Planes { bytes: List<u8> }
+
+pub fn Planes.new(capacity: Size) -> Planes {
+  Planes { bytes: List.filled(2 * capacity.ceil_div(8) + 2 * padding, 0) }
+}
+
+// This takes no memory, and can't be read.
+pub fn Planes.empty() -> Planes { Planes { bytes: [] } }
+
+inline fn Planes.low_start(self) -> Size { @bytes.size / 2 }
+
+pub inline fn Planes.window(self, position: Int) -> Window {
+  byte = position >> 3
+  Window {
+    high: @bytes.load_le64(padding + byte) >> (position & 7),
+    low: @bytes.load_le64(@low_start() + byte) >> (position & 7),
+  }
+}
+
+// Fetches both ends of a stretch, which is all of a short one.
+pub inline fn Planes.prefetch(self, start: Int, end: Int) {
+  for position in [start, end + window_size] {
+    @bytes.prefetch(padding + (position >> 3))
+    @bytes.prefetch(@low_start() + (position >> 3))
+  }
+}
+
+// Sets the 64 letters from `64 * row` on, to every bit of `letters`.
+pub inline fn Planes.set_row(edit self, row: Size, letters: Window) {
+  @bytes.store_le64(padding + 8 * row, letters.high)
+  @bytes.store_le64(@low_start() + 8 * row, letters.low)
+}
+
+// Sets the letters from `start` to `end`, given a function for those at each position.
+pub inline fn Planes.fill(edit self, start: Size, end: Size, window_at: fn(Int) -> Window) {
+  for position in start..end by window_size {
+    letters = window_at(position)
+    mask = first_letters(end - position) << (position & 7)
+    for (plane, bits) in [(padding, letters.high), (@low_start(), letters.low)] {
+      at = plane + (position >> 3)
+      @bytes.store_le64(at, (@bytes.load_le64(at) & ~mask) | ((bits <<% (position & 7)) & mask))
+    }
+  }
+}
+
+// Overwrites the letters from `position` on with all that `source` has room for.
+pub fn Planes.copy_from(edit self, position: Size, source: Planes) {
+  require position % 8 == 0
+
+  size = source.low_start() - padding
+  for (to, from) in [(padding, padding), (@low_start(), source.low_start())] {
+    @bytes[to + position / 8..][..size].copy_from(source.bytes[from..from + size])
+  }
+}
+
+// Writes a stretch of the letters at the start of `text`, as it reads on either strand.
+pub inline fn Planes.spell(self, start: Size, length: Size, is_reversed: Bool, edit text: [u8]) {
+  // The strand is a coin toss, so this chooses between values and doesn't branch.
+  flip = u64(0) -% u64(is_reversed)
+  for done in 0..length by window_size {
+    letters = @window(start + if is_reversed { length - done - window_size } else { done })
+    high = (letters.high ^ flip) <<% (8 * Int(is_reversed))
+    low = (letters.low ^ flip) <<% (8 * Int(is_reversed))
+
+    var forward = [u8(0); row_size], backward = [u8(0); row_size]
+    for k in 0..row_size {
+      is_low = (low >> k) & 1 != 0
+      early: u8 = if is_low { 'C' } else { 'A' }
+      late: u8 = if is_low { 'T' } else { 'G' }
+      forward[k] = if (high >> k) & 1 != 0 { late } else { early }
+    }
+
+    for k in 0..row_size { backward[k] = forward[row_size - 1 - k] }
+    edit row = text[done..done + row_size]
+    for k in 0..row_size {
+      row[k] = if (flip >> k) & 1 != 0 { backward[k] } else { forward[k] }
+    }
+  }
+}
+
+// An archive has four letters in each byte, with the first in the lowest two bits.
+pub simd fn Planes.from_packed(packed: [u8]) -> Planes {
+  words = packed.size.ceil_div(8)
+  var planes = Planes(32 * words)
+  for i in 0..words {
+    word = packed.le64(8 * i) else packed[8 * i..].load_le64_padded()
+    planes.bytes.store_le32(padding + 4 * i, even_bits(word >> 1))
+    planes.bytes.store_le32(planes.low_start() + 4 * i, even_bits(word))
+  }
+
+  planes
+}
+
+// Appends `length` letters as an archive has them, given a function for those at each offset.
+pub inline fn put_packed(edit packed: List<u8>, length: Size, window_at: fn(Int) -> Window) {
+  end = packed.size + length.ceil_div(4)
+  for done in 0..length by 32 {
+    letters = window_at(done)
+    mask = first_letters(length - done)
+    packed.put_le64(
+      (spread(u32.wrap(letters.high & mask)) << 1) | spread(u32.wrap(letters.low & mask))
+    )
+  }
+
+  packed.truncate(end)
+}
+
+fn even_bits(word: u64) -> u32 {
+  var bits = word & 0x5555_5555_5555_5555
+  bits = (bits | (bits >> 1)) & 0x3333_3333_3333_3333
+  bits = (bits | (bits >> 2)) & 0x0f0f_0f0f_0f0f_0f0f
+  bits = (bits | (bits >> 4)) & 0x00ff_00ff_00ff_00ff
+  bits = (bits | (bits >> 8)) & 0x0000_ffff_0000_ffff
+  u32.wrap(bits | (bits >> 16))
+}
+
+// Puts a zero above each bit.
+fn spread(bits: u32) -> u64 {
+  var word = u64(bits)
+  word = (word | (word << 16)) & 0x0000_ffff_0000_ffff
+  word = (word | (word << 8)) & 0x00ff_00ff_00ff_00ff
+  word = (word | (word << 4)) & 0x0f0f_0f0f_0f0f_0f0f
+  word = (word | (word << 2)) & 0x3333_3333_3333_3333
+  (word | (word << 1)) & 0x5555_5555_5555_5555
+}
