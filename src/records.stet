@@ -1,0 +1,213 @@
+// Fragments in memory as a place and a few edits, which takes about ten bytes each.
+//
+// A record has 6 bytes for its place, and 1 each for its length and its number of edits. Then come
+// 4 for its number, if the order is kept, and 2 for each edit. A *long* record, for a fragment of
+// 255 letters or more, has 255 as that length. Its real length and count follow at 2 bytes each,
+// and its edits take 3.
+
+pub const max_length = 65_535
+pub const place_bits = 48
+
+// How a fragment's letter differs from the one at its place: the XOR of their codes, which is the
+// same on both strands. That's never 0 for a mismatch, so 0 stands for an N.
+pub type Change = u8 where it <= 3
+
+pub const to_unknown: Change = 0
+
+pub type Edit { bits: u32 }
+
+pub inline fn Edit.new(offset: Size, change: Change) -> Edit {
+  Edit { bits: u32(4 * offset + change) }
+}
+
+pub inline fn Edit.offset(self) -> Size { @bits >> 2 }
+pub inline fn Edit.change(self) -> Change { u8(@bits & 3) }
+
+const long_length = 255
+
+// Records and edits are copied in whole strides, since a loop that depends on their number is
+// mispredicted. So there's always this much room after them.
+const stride = 16
+const edits_per_stride = stride / 2
+
+// Scratch space for the edits of one fragment, in order.
+pub type Edits { items: List<Edit> = [], pub readonly count: Size = 0 }
+
+pub fn Edits.new() -> Edits { Edits { items: List.filled(edits_per_stride, Edit(0, 0)) } }
+
+pub inline fn Edits.clear_for(edit self, length: Size) {
+  if @items.size < length + edits_per_stride {
+    @items.grow_to(length + edits_per_stride, Edit(0, 0))
+  }
+
+  @count = 0
+}
+
+pub inline fn Edits.add_if(edit self, is_kept: Bool, item: Edit) {
+  @items[@count] = item
+  @count += Int(is_kept)
+}
+
+pub inline fn Edits.add(edit self, item: Edit) { @add_if(true, item) }
+pub inline fn Edits.all(self) -> [Edit] { @items[..@count] }
+
+// What the place means is up to the caller. The number is 0 unless the order is kept.
+pub data Head { place: u64, length: u16, number: u32 }
+
+pub type Record { pub head: Head, pub edit_count: u16, edit_size: u8, edit_bytes: [u8] }
+
+pub inline fn Record.edit_at(self, index: Size) -> Edit {
+  mask: u32 = if @edit_size == 2 { 0xffff } else { 0xff_ffff }
+  Edit { bits: @edit_bytes.load_le32(index * @edit_size) & mask }
+}
+
+// Returns the record that starts there, and where it ends.
+inline fn record_at(bytes: [u8], start: Size, has_numbers: Bool) -> (Record, Size) {
+  word = bytes.load_le64(start)
+  var length = u16(word & 0xff)
+  var edit_count = u16((word >> 8) & 0xff)
+  var edit_size = u8(2)
+  var at = start + 8
+  if length == long_length {
+    (length, edit_count, edit_size) = (bytes.load_le16(at), bytes.load_le16(at + 2), 3)
+    at += 4
+  }
+
+  var number = u32(0)
+  if has_numbers {
+    number = bytes.load_le32(at)
+    at += 4
+  }
+
+  head = Head { place: word >> 16, length, number }
+  (
+    Record { head, edit_count, edit_size, edit_bytes: bytes[at..] },
+    at + Int(edit_count) * edit_size,
+  )
+}
+
+// The most edits that a record of at most `size` bytes is sure to have room for.
+pub fn edits_within(size: Size, length: Size) -> Int {
+  if length < long_length { (size - 12) / 2 } else { (size - 16) / 3 }
+}
+
+pub type Records { has_numbers: Bool, bytes: List<u8> = [], size: Size = 0 }
+
+pub fn Records.new(has_numbers: Bool) -> Records { Records { has_numbers } }
+
+pub fn Records.size_in_bytes(self) -> Size { @size }
+
+pub inline fn Records.add(edit self, head: Head, edits: Edits) {
+  most = @size + 16 + 3 * edits.count + stride
+  if @bytes.size < most { @bytes.grow_to(most + 4096, 0) }
+
+  edit bytes = @bytes[@size..]
+  is_long = head.length >= long_length
+  sizes = if is_long { u64(long_length) } else { u64(head.length) | u64(edits.count << 8) }
+  bytes.store_le64(0, (head.place << 16) | sizes)
+
+  var at = 8
+  if is_long {
+    bytes.store_le16(at, head.length)
+    bytes.store_le16(at + 2, u16(edits.count))
+    at += 4
+  }
+
+  bytes.store_le32(at, head.number)
+  at += 4 * Int(@has_numbers)
+
+  edit_size = if is_long { 3 } else { 2 }
+  if is_long or edits.count > edits_per_stride {
+    for i, item in edits.all() { bytes.store_le32(at + edit_size * i, item.bits) }
+  } else {
+    items = edits.items[..edits_per_stride]
+    edit row = bytes[at..at + stride]
+    for k in 0..edits_per_stride { row.store_le16(2 * k, u16.wrap(items[k].bits)) }
+  }
+
+  @size += at + edit_size * edits.count
+}
+
+// Frees the spare room, for records that will be kept for long.
+pub fn Records.trim(edit self) { @bytes = @bytes.first_items(@size + stride).list() }
+
+// Calls `visit` with each record, and the address that `at` finds it by.
+pub inline fn Records.each(self, visit: fn(Size, Record)) {
+  var start: Size = 0
+  while start < @size {
+    (record, end) = record_at(@bytes, start, @has_numbers)
+    visit(start, record)
+    start = end
+  }
+}
+
+pub inline fn Records.at(self, address: Size) -> Record {
+  record_at(@bytes, address, @has_numbers).0
+}
+
+pub inline fn Records.set_place(edit self, address: Size, place: u64) {
+  @bytes.store_le64(address, (place << 16) | @bytes.load_le16(address))
+}
+
+// Records that have been sorted into numbered groups. A group that has any is followed by a stride.
+pub type Grouped { bytes: List<u8>, starts: List<u32> }
+
+pub fn Grouped.empty() -> Grouped { Grouped { bytes: [], starts: [] } }
+
+pub inline fn Grouped.new(sources: [Records], count: Size, group_of: fn(Head) -> Size) -> Grouped {
+  var ends = List.filled(count + 1, u32(0)), moves = List<(u32, u32)>()
+  for source in sources {
+    var start: Size = 0
+    while start < source.size {
+      (record, end) = record_at(source.bytes, start, source.has_numbers)
+      group = group_of(record.head)
+      ends[group] += u32(end - start)
+      moves.push((u32(group), u32(end - start)))
+      start = end
+    }
+  }
+
+  var total = u32(0)
+  for edit end in ends {
+    size = replace(edit end, total)
+    if size > 0 { total += size + stride }
+  }
+
+  starts = copy ends
+  var bytes = List.filled(total, u8(0)), moved = 0
+  for source in sources {
+    var from = 0
+    while from < source.size {
+      (group, size) = moves[moved]
+      for done in 0..Int(size) by stride {
+        bytes[ends[group] + done..][..stride].copy_from(source.bytes[from + done..][..stride])
+      }
+
+      ends[group] += size
+      from += size
+      moved += 1
+    }
+  }
+
+  Grouped { bytes, starts }
+}
+
+inline fn Grouped.bytes_of(self, group: Size) -> [u8] {
+  (start, next) = (@starts[group], @starts[group + 1])
+  @bytes[start..if next == start { start } else { next - stride }]
+}
+
+// Returns one group's records from all of the parts, in order.
+pub fn gather(parts: [Grouped], group: Size, has_numbers: Bool) -> Records {
+  var size: Size = 0, bytes = List<u8>()
+  for part in parts {
+    found = part.bytes_of(group)
+    found.prefetch(0)
+    size += found.size
+  }
+
+  bytes.reserve_exact(size + stride)
+  for part in parts { bytes.extend(part.bytes_of(group)) }
+  bytes.grow_by(stride, 0)
+  Records { has_numbers, bytes, size }
+}

@@ -1,0 +1,56 @@
+import random
+
+pub type Listed = (Head, List<Edit>)
+
+pub fn plain_records(kept: Records) -> List<Listed> {
+  var found = List<Listed>()
+  kept.each((_, record) => {
+    found.push((record.head, List.filled_by(record.edit_count, i => record.edit_at(i))))
+  })
+
+  found
+}
+
+pub fn records_of(items: [Listed], has_numbers: Bool) -> Records {
+  var kept = Records(has_numbers), edits = Edits.new()
+  for (head, listed) in items {
+    edits.clear_for(head.length)
+    for item in listed { edits.add(item) }
+    kept.add(head, edits)
+  }
+
+  kept.trim()
+  kept
+}
+
+fn sample(seed: Int, count: Int, has_numbers: Bool) -> List<Listed> {
+  var rng = random.new(seed)
+  List.filled_by(count, _ => {
+    length = [0, 1, 150, 254, 255, 256, max_length][rng.below(7)]
+    edit_count = min(length, [0, 1, 8, 9, 300][rng.below(5)])
+    number = if has_numbers { u32(rng.below(1 << 32)) } else { 0 }
+    head = Head { place: u64(rng.below(1 << place_bits)), length: u16(length), number }
+    (head, List.filled_by(edit_count, i => Edit(length - edit_count + i, u8(rng.below(4)))))
+  })
+}
+
+test "records come back as they were added" (seed: u32, count: u8, has_numbers: Bool) {
+  items = sample(seed, count % 32, has_numbers)
+  expect plain_records(records_of(items, has_numbers)) == items
+}
+
+test "a group has its own records, in order" (seed: u32, count: u8, has_numbers: Bool) {
+  items = sample(seed, count % 32, has_numbers)
+  sources = items.chunks(5).map(chunk => records_of(chunk, has_numbers))
+  parts = sources.chunks(2).map(chunk => Grouped(chunk, 4, head => Int(head.place % 4)))
+  for group in 0..4 {
+    expect plain_records(gather(parts, group, has_numbers))
+      == items.filter(((head, _)) => head.place % 4 == u64(group))
+  }
+}
+
+test "a record can be moved" {
+  var kept = records_of([(Head { place: 1, length: 9, number: 7 }, [Edit(3, 2)])], true)
+  kept.set_place(0, 5)
+  expect plain_records(kept) == [(Head { place: 5, length: 9, number: 7 }, [Edit(3, 2)])]
+}
