@@ -4,33 +4,32 @@
 //   header  "ORPK", the version, the mismatch limit, 1 if the order is kept and else 0 (a byte each),
 //           the count and the digest of the fragments (8 bytes each), and a CRC-32C of all that
 //   block   its size (4 bytes), its CRC-32C, and its bytes (see block.stet)
+//
+// Version 1 had another digest, and no interleaved entropy code.
 import crc
 import xxh
 import ./block { Settings }
 import ./damage { Damage }
+import ./tally { Tally }
 
 const magic = "ORPK"
-const version = 2
+const latest_version = 2
 const header_size = 27
 
 // A block takes at most two bytes for each letter, and twenty for each fragment.
 const max_block_size = 4 * block.max_letters
 
-// A summary of a list of fragments that doesn't depend on their order. It's taken from the text as
-// it's read and again as it's written, so it covers every step in between.
-pub data Tally { count: Size = 0, digest: u64 = 0 }
+pub data Header { settings: Settings, tally: Tally, version: u8 = latest_version }
 
-// A fragment has a number if the order is kept, and the digest then covers that too.
-pub fn Tally.add(edit self, text: [u8], number: Size?) {
-  @count += 1
-  @digest = @digest +% xxh.xxh64(text, u64(number else 0))
+// The hash that this archive's digest has for a fragment, which is at the start of `padded`.
+pub inline fn Header.hash(self, padded: [u8], length: Size, number: Size) -> u64 {
+  if @version == 1 { return xxh.xxh64(padded[..length], u64(number)) }
+  tally.numbered(tally.hash_line(padded, length), number)
 }
-
-pub data Header { settings: Settings, tally: Tally }
 
 pub fn Header.encode(self) -> List<u8> {
   var out = copy magic.bytes
-  out.extend([version, @settings.mismatch_limit, u8(@settings.is_ordered)])
+  out.extend([@version, @settings.mismatch_limit, u8(@settings.is_ordered)])
   out.put_le64(u64(@tally.count))
   out.put_le64(@tally.digest)
   out.put_le32(crc.crc32c(0, out))
@@ -51,7 +50,10 @@ pub fn block_prefix(bytes: [u8]) -> List<u8> {
 pub fn read_header<E>(next_bytes: fn(Size) -> List<u8> fails E) -> Header {
   bytes = next_bytes(header_size)
   if not bytes.starts_with(magic) { fail Damage.not_an_archive }
-  if bytes.get(4) is some(found) and not (1 <= found <= version) { fail Damage.unknown_version }
+  if bytes.get(4) is some(found) and not (1 <= found <= latest_version) {
+    fail Damage.unknown_version
+  }
+
   if bytes.size < header_size { fail Damage.cut_short }
   if crc.crc32c(0, bytes[..header_size - 4]) != bytes.load_le32(header_size - 4) {
     fail Damage.bad_checksum
@@ -62,6 +64,7 @@ pub fn read_header<E>(next_bytes: fn(Size) -> List<u8> fails E) -> Header {
   Header {
     settings: Settings { mismatch_limit: bytes[5], is_ordered: bytes[6] == 1 },
     tally: Tally { count, digest: bytes.load_le64(15) },
+    version: bytes[4],
   }
 }
 

@@ -1,5 +1,6 @@
 import random
 import ./chain { Member }
+import ./helpers { fragments_in }
 import ./samples { misread, random_letters }
 
 // A block and its store, with the texts that decoding should give.
@@ -39,9 +40,7 @@ fn sample(seed: Int, chain_count: Int, loner_count: Int) -> Sample {
 }
 
 fn decoded(bytes: [u8], mismatch_limit: u8) -> List<List<u8>> {
-  var texts = List<List<u8>>()
-  decode(bytes, Settings { mismatch_limit, is_ordered: false }, 100, (text, _) => texts.push(text))
-  texts
+  fragments_in(bytes, Settings { mismatch_limit, is_ordered: false }, 100).map(((text, _)) => text)
 }
 
 fn Sample.encoded(self) -> List<u8> {
@@ -58,9 +57,13 @@ test "each fragment's number comes back if the order is kept" (seed: u32) {
   rng.shuffle(edit made.block.loners)
   made.block.chains.reverse()
   settings = Settings { mismatch_limit: 5, is_ordered: true }
-  decode(encode(made.block, made.store, settings), settings, made.texts.size, (text, number) => {
-    expect number is some(found) and text == made.texts[found] and seen.add(found)
-  })
+  for (text, number) in fragments_in(
+    encode(made.block, made.store, settings),
+    settings,
+    made.texts.size,
+  ) {
+    expect text == made.texts[number] and seen.add(number)
+  }
 
   expect seen.size == made.texts.size
 }

@@ -10,60 +10,84 @@ import ./entropy
 
 const plane_count = 5
 
-pub type Writer { planes: [List<u8>; plane_count] }
-
-pub fn Writer.new() -> Writer { Writer { planes: [[], [], [], [], []] } }
-
-pub inline fn Writer.put(edit self, number: Int) {
-  var rest = u32(number), plane = 0
-  while rest >= 0x80 {
-    @planes[plane].push(u8.wrap(rest) | 0x80)
-    rest >>= 7
-    plane += 1
-  }
-
-  @planes[plane].push(u8(rest))
-}
-
-pub fn Writer.encode(self, edit out: List<u8>) {
-  for plane in @planes {
-    entropy.encode(plane, edit out)
-    if plane.is_empty() { break }
+pub inline fn encode<T: Plain>(items: [T], edit out: List<u8>, number_of: fn(T) -> u32) {
+  var rest = encode_plane(items, edit out, number_of), was_empty = items.is_empty()
+  for _ in 1..plane_count {
+    if was_empty { break }
+    was_empty = rest.is_empty()
+    rest = encode_plane(rest, edit out, number => number)
   }
 }
 
-pub type Reader { planes: [List<u8>; plane_count], used: [Size; plane_count] }
+// Writes each number's first byte, and returns what's left of those that have more.
+inline fn encode_plane<T: Plain>(
+  items: [T],
+  edit out: List<u8>,
+  number_of: fn(T) -> u32,
+) -> List<u32> {
+  plane = items.map(item => u8.wrap(number_of(item)) | (u8(number_of(item) >= 0x80) << 7))
+  entropy.encode(plane, edit out)
+  count = count_continued(plane)
+  if count == 0 { return [] }
+  if count == items.size { return items.map(item => number_of(item) >> 7) }
+
+  var rest = List.filled(count + 1, u32(0)), kept = 0
+  for item in items {
+    rest[kept] = number_of(item) >> 7
+    kept += Int(number_of(item) >= 0x80)
+  }
+
+  rest.truncate(count)
+  rest
+}
+
+simd fn count_continued(plane: [u8]) -> Size { plane.count(byte => byte >= 0x80) }
 
 // Reads a column of at most `max_count` numbers, none of which is above `max_number`.
-pub fn Reader.decode(edit input: cursor.Cursor, max_count: Size, max_number: u32) -> Reader {
-  var planes = Writer.new().planes
-  for index, edit plane in planes {
-    is_needed = index == 0 or max_number >> (7 * index) != 0
-    plane = entropy.decode(edit input, if is_needed { max_count } else { 0 })
-    if plane.is_empty() { break }
-  }
-
-  Reader { planes, used: [0; plane_count] }
+pub inline fn decode<T: Plain>(
+  edit input: cursor.Cursor,
+  max_count: Size,
+  max_number: u32,
+  item_of: fn(u32) -> T,
+) -> List<T> {
+  first = entropy.decode(edit input, max_count)
+  if first.is_empty() { return [] }
+  join(first, decode_rest(edit input, count_continued(first), 1), max_number, item_of)
 }
 
-// Returns the next number. The archive is damaged if there's none, or it's above `limit`.
-pub inline fn Reader.next(edit self, limit: Int) -> Size {
-  claim if succeeds { result <= limit }
-
-  var number: Size = 0
-  for plane in 0..plane_count {
-    byte = @planes[plane].get(@used[plane]) else break
-    @used[plane] += 1
-    number |= Int(byte & 0x7f) << (7 * plane)
-    if byte < 0x80 {
-      if number > limit { break }
-      return number
-    }
-  }
-
-  fail Damage.malformed
+// Reads the planes from `depth` on, which have what's left of `count` numbers.
+simd fn decode_rest(edit input: cursor.Cursor, count: Size, depth: Size) -> List<u32>
+    fails Damage | cursor.Error {
+  plane = if depth < plane_count { entropy.decode(edit input, count) } else { [] }
+  if plane.size != count { fail Damage.malformed }
+  if count == 0 { return [] }
+  join(
+    plane,
+    decode_rest(edit input, count_continued(plane), depth + 1),
+    u32.max_value(),
+    number => number,
+  )
 }
 
-pub fn Reader.is_finished(self) -> Bool {
-  every plane in 0..plane_count { @used[plane] == @planes[plane].size }
+// Undoes `encode_plane`.
+inline fn join<T: Plain>(
+  plane: [u8],
+  rest: [u32],
+  max_number: u32,
+  item_of: fn(u32) -> T,
+) -> List<T> {
+  if rest.is_empty() {
+    if plane.any(byte => byte > max_number) { fail Damage.malformed }
+    return plane.map(byte => item_of(byte))
+  }
+
+  var items = List.filled(plane.size, item_of(0)), used: Size = 0
+  for i, byte in plane {
+    number = u64(byte & 0x7f) + u64(byte & 0x80) * rest[min(used, rest.size - 1)]
+    if number > max_number { fail Damage.malformed }
+    items[i] = item_of(u32(number))
+    used += byte >> 7
+  }
+
+  items
 }

@@ -1,24 +1,41 @@
 fn encoded(numbers: [u32]) -> List<u8> {
-  var writer = Writer.new(), out = List<u8>()
-  for number in numbers { writer.put(number) }
-  writer.encode(edit out)
+  var out = List<u8>()
+  encode(numbers, edit out, number => number)
   out
 }
 
-fn reader_of(bytes: [u8], max_count: Size, max_number: u32 = u32.max_value()) -> Reader {
+fn decoded(bytes: [u8], max_count: Size, max_number: u32 = u32.max_value()) -> List<u32> {
   var input = cursor.new(bytes)
-  Reader.decode(edit input, max_count, max_number)
+  numbers = decode(edit input, max_count, max_number, number => number)
+  if not input.is_at_end() { fail Damage.trailing_bytes }
+  numbers
 }
 
-test "reading undoes writing" (numbers: List<u32>) {
-  var reader = reader_of(encoded(numbers), numbers.size)
+// Works a number at a time, as version 1 did.
+fn plain_encoded(numbers: [u32]) -> List<u8> {
+  var planes = List.filled(plane_count, List<u8>()), out = List<u8>()
   for number in numbers {
-    expect not reader.is_finished()
-    expect reader.next(number) == number
+    var rest = number, plane = 0
+    while rest >= 0x80 {
+      planes[plane].push(u8.wrap(rest) | 0x80)
+      rest >>= 7
+      plane += 1
+    }
+
+    planes[plane].push(u8(rest))
   }
 
-  expect reader.is_finished()
-  expect reader.next(u32.max_value()) fails Damage.malformed
+  for plane in planes {
+    entropy.encode(plane, edit out)
+    if plane.is_empty() { break }
+  }
+
+  out
+}
+
+test "reading undoes writing, which agrees with a plain version" (numbers: List<u32>) {
+  expect encoded(numbers) == plain_encoded(numbers)
+  expect decoded(encoded(numbers), numbers.size, numbers.max() else 0) == numbers
 }
 
 test "a number that never changes takes two constant planes and an empty one" {
@@ -26,8 +43,13 @@ test "a number that never changes takes two constant planes and an empty one" {
 }
 
 test "a number or a column that's too large is refused" {
-  var reader = reader_of(encoded([300]), 1)
-  expect reader.next(299) fails Damage.malformed
-  expect reader_of(encoded([1, 2]), 1) fails Damage.malformed
-  expect reader_of(encoded([128]), 1, 127) fails Damage.malformed
+  expect decoded(encoded([300]), 1, 299) fails Damage.malformed
+  expect decoded(encoded([2]), 1, 1) fails Damage.malformed
+  expect decoded(encoded([1, 2]), 1) fails Damage.malformed
+  expect decoded(encoded([128]), 1, 127) fails Damage.malformed
+}
+
+test "a plane that has too few bytes or too many is refused" {
+  expect decoded([2, 1, 0x80, 1, 1, 1, 0], 2) fails Damage.malformed
+  expect decoded([1, 1, 0x80, 2, 1, 1, 0], 2) fails Damage.malformed
 }

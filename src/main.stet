@@ -4,12 +4,15 @@
 // Exits with 1 if the input is refused, and with 2 for a wrong command line or a file that can't be
 // read or written.
 import cli
+import file_changes
 import io
+import parallel
 import ./block { Settings }
 import ./damage { Damage }
 import ./fragments { Refusal }
 import ./packer { Packer }
-import ./unpacker
+import ./pages { Lines }
+import ./unpacker { Unpacker }
 
 // Compresses short DNA fragments by chaining those that overlap. The fragments are lines of A, C,
 // G, T and N. A file can be - for standard input or output.
@@ -63,7 +66,42 @@ fn read_fragments(input: Path?, edit packer: Packer) {
 fn unpack(input: Path?, output: Path?) {
   check_distinct(input, output)
   var reader = io.reader_or_stdin(input)
-  io.save_or_print(output, write => unpacker.unpack(size => next_bytes(edit reader, size), write))
+  if output is some(path) and is_plain_file(path) {
+    file_changes.save_by_writer(path, (edit writer) => unpack_to_file(edit reader, edit writer))
+    return
+  }
+
+  io.save_or_print(output, write => {
+    var unpacker = Unpacker(size => next_bytes(edit reader, size)), texts = List<Lines>()
+    while unpacker.read(size => next_bytes(edit reader, size)) {
+      unpacker.spell(edit texts)
+      for lines in texts { write(lines.text()) }
+    }
+  })
+}
+
+// Whether this is a regular file or a free name. If that can't be told, saving will say why.
+fn is_plain_file(path: Path) -> Bool {
+  found = io.stat_no_follow(path) catch _ { return false }
+  (found?.kind else :file) is :file
+}
+
+// Unlike a stream, a file can be written while other cores spell the next lines.
+fn unpack_to_file(edit reader: io.Reader, edit writer: file_changes.Writer) {
+  var unpacker = Unpacker(size => next_bytes(edit reader, size))
+  var texts = List<Lines>(), next_texts = List<Lines>()
+  while unpacker.read(size => next_bytes(edit reader, size)) {
+    _ = parallel.both_complete(
+      () => {
+        for lines in texts { writer.add(lines.text()) }
+      },
+      () => unpacker.spell(edit next_texts),
+    )
+
+    swap(edit texts, edit next_texts)
+  }
+
+  for lines in texts { writer.add(lines.text()) }
 }
 
 fn next_bytes(edit reader: io.Reader, size: Size) -> List<u8> {

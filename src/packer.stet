@@ -1,10 +1,12 @@
 // Turns lines of letters into an archive.
 import parallel
-import ./archive { Header, Tally }
+import ./archive { Header }
 import ./block { Block, Settings }
 import ./chainer { Chainer }
 import ./fragments { Refusal, Store }
 import ./memory { Budget, Load }
+import ./pages
+import ./tally { Tally }
 
 pub type Packer {
   settings: Settings,
@@ -31,7 +33,8 @@ pub fn Packer.add(edit self, line: [u8]) {
     fail Refusal.over_budget(@load().bytes(1).ceil_div(@store.count))
   }
 
-  @tally.add(line, if @settings.is_ordered { number } else { none })
+  hash = tally.hash_line(concat([line, [u8(0); tally.row_size]]), line.size)
+  @tally.add(tally.numbered(hash, if @settings.is_ordered { number } else { 0 }))
 }
 
 // Passes the archive to `write`, a piece at a time. People delete what they've packed, so each
@@ -62,14 +65,10 @@ pub fn Packer.finish<E>(self, write: fn([u8]) fails E) {
 
 fn Packer.encode_and_tally(self, made: Block, edit decoded: Tally) -> List<u8> {
   bytes = block.encode(made, @store, @settings)
-  block.decode(
-    bytes,
-    @settings,
-    @store.count,
-    (text, number) => decoded.add(text, number),
-  ) catch _ {
+  header = Header { settings: @settings, tally: @tally }
+  decoded.add_all(pages.tally_block(bytes, header) catch _ {
     panic("a block that was just coded can't be decoded")
-  }
+  })
 
   bytes
 }

@@ -8,7 +8,6 @@ test "packing stops if the archive wouldn't give back what was read" {
 
   // This stands for a bug anywhere between reading a line and coding it.
   sim.allow_panics(1)
-  packer.tally = Tally {}
-  packer.tally.add("ACGA", none)
+  packer.tally.digest ^= 1
   expect tasks.isolated(() => packer.finish(_ => {})) fails tasks.StopReport { .. }
 }

@@ -97,10 +97,12 @@ pub fn Records.new(has_numbers: Bool) -> Records { Records { has_numbers } }
 
 pub fn Records.size_in_bytes(self) -> Size { @size }
 
-pub inline fn Records.add(edit self, head: Head, edits: Edits) {
-  most = @size + 16 + 3 * edits.count + stride
-  if @bytes.size < most { @bytes.grow_to(most + 4096, 0) }
+inline fn Records.make_room(edit self, size: Size) {
+  if @bytes.size < @size + size + stride { @bytes.grow_to(@size + size + 4096, 0) }
+}
 
+pub inline fn Records.add(edit self, head: Head, edits: Edits) {
+  @make_room(16 + 3 * edits.count)
   edit bytes = @bytes[@size..]
   is_long = head.length >= long_length
   sizes = if is_long { u64(long_length) } else { u64(head.length) | u64(edits.count << 8) }
@@ -126,6 +128,21 @@ pub inline fn Records.add(edit self, head: Head, edits: Edits) {
   }
 
   @size += at + edit_size * edits.count
+}
+
+// Adds a copy of one of `source`'s records, and returns its head.
+pub inline fn Records.add_from(edit self, source: Records, address: Size) -> Head {
+  require source.has_numbers == @has_numbers
+
+  (record, end) = record_at(source.bytes, address, @has_numbers)
+  @make_room(end - address)
+  copy_strides(edit @bytes[@size..], source.bytes[address..], end - address)
+  @size += end - address
+  record.head
+}
+
+inline fn copy_strides(edit to: [u8], from: [u8], size: Size) {
+  for done in 0..size by stride { to[done..done + stride].copy_from(from[done..done + stride]) }
 }
 
 // Frees the spare room, for records that will be kept for long.
@@ -179,9 +196,7 @@ pub inline fn Grouped.new(sources: [Records], count: Size, group_of: fn(Head) ->
     var from = 0
     while from < source.size {
       (group, size) = moves[moved]
-      for done in 0..Int(size) by stride {
-        bytes[ends[group] + done..][..stride].copy_from(source.bytes[from + done..][..stride])
-      }
+      copy_strides(edit bytes[ends[group]..], source.bytes[from..], size)
 
       ends[group] += size
       from += size

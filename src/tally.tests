@@ -1,9 +1,6 @@
 import random
+import ./helpers { hash_of }
 import ./samples { random_letters }
-
-pub fn hash_of(text: [u8], padding: u8 = 0) -> u64 {
-  hash_line(text.list() + List.filled(row_size, padding), text.size)
-}
 
 test "what follows a line doesn't change its hash" (text: List<u8>, padding: u8) {
   expect hash_of(text, padding) == hash_of(text)

@@ -4,6 +4,8 @@ import ./archive { Header }
 import ./block { Block, Settings }
 import ./packer { Packer }
 import ./samples { awkward_run }
+import ./helpers { hash_of }
+import ./fragments
 
 fn packed(texts: [List<u8>], settings: Settings) -> List<u8> {
   var packer = Packer(settings, 128), out = List<u8>()
@@ -12,16 +14,19 @@ fn packed(texts: [List<u8>], settings: Settings) -> List<u8> {
   out
 }
 
+fn next_piece(bytes: [u8], edit at: Int, size: Size) -> List<u8> {
+  piece = bytes[at..].first_items(size).list()
+  at += piece.size
+  piece
+}
+
 fn unpacked(bytes: [u8]) -> List<List<u8>> {
-  var at = 0, out = List<u8>()
-  unpack(
-    size => {
-      piece = bytes[at..].first_items(size).list()
-      at += piece.size
-      piece
-    },
-    piece => out.extend(piece),
-  )
+  var at = 0, out = List<u8>(), texts = List<Lines>()
+  var unpacker = Unpacker(size => next_piece(bytes, edit at, size))
+  while unpacker.read(size => next_piece(bytes, edit at, size)) {
+    unpacker.spell(edit texts)
+    for lines in texts { out.extend(lines.text()) }
+  }
 
   out.split_inclusive('\n').map(line => line[..line.size - 1].list())
 }
@@ -61,11 +66,11 @@ test "an archive that's cut anywhere, or has any bit flipped, is refused" {
 // `held`.
 fn forged(claimed: [(Str, Size)], held: [(Str, Size)]) -> List<u8> {
   settings = Settings { mismatch_limit: 0, is_ordered: true }
-  var tally = Tally {}, store = Store.new(), made = Block {}
-  for (text, number) in claimed { tally.add(text, number) }
+  var claims = Tally {}, store = fragments.Store.new(), made = Block {}
+  for (text, number) in claimed { claims.add(tally.numbered(hash_of(text), number)) }
   for (text, number) in held { made.loners.push(store.add(text, number)) }
   bytes = block.encode(made, store, settings)
-  concat([Header { settings, tally }.encode(), archive.block_prefix(bytes), bytes])
+  concat([Header { settings, tally: claims }.encode(), archive.block_prefix(bytes), bytes])
 }
 
 test "blocks that are sound in themselves are refused if they aren't what was packed" {
