@@ -1,7 +1,11 @@
 // Conversions between plain lists of letters and the program's types, for several modules' tests.
 import ./archive { Header }
+import ./batch { Batch }
 import ./block { Settings }
+import ./input { Piece }
 import ./pages { Lines }
+import ./planes { Planes }
+import ./samples { plain_packed }
 import ./tally { Tally }
 
 pub fn hash_of(text: [u8], padding: u8 = 0) -> u64 {
@@ -23,4 +27,35 @@ pub fn fragments_in(bytes: [u8], settings: Settings, total: Size) -> List<(List<
   }
 
   found
+}
+
+pub fn planes_of(text: [u8]) -> Planes { Planes.from_packed(plain_packed(text)) }
+
+pub fn spelled(letters: Planes, start: Size, length: Size, is_reversed: Bool = false) -> List<u8> {
+  var text = List.filled(length + planes.row_size, u8(0))
+  letters.spell(start, length, is_reversed, edit text)
+  text[..length].list()
+}
+
+pub fn piece_of(text: [u8], start: Size, size: Size) -> Piece {
+  input.read_piece(start, size, (at, edit buffer) => input.copy_into(edit buffer, text[at..]))
+}
+
+pub fn piece_of_lines(texts: [List<u8>]) -> Piece {
+  text = texts.flat_map(line => line + ['\n'])
+  piece_of(text, 0, text.size + 1)
+}
+
+pub fn batch_of(texts: [List<u8>]) -> Batch { piece_of_lines(texts).batch }
+
+pub fn texts_in(source: Batch, is_reversed: Bool = false) -> List<List<u8>> {
+  source.fragments.map(fragment => {
+    start = source.start_of(fragment, is_reversed)
+    var text = spelled(source.letters, start, fragment.length)
+    for i, edit letter in text {
+      if planes.bits_at(source.unknowns, start + i) & 1 == 1 { letter = 'N' }
+    }
+
+    text
+  })
 }

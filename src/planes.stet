@@ -10,6 +10,9 @@ pub const window_size = 56
 // Spelling stores whole rows, so it needs this much room after the letters.
 pub const row_size = 64
 
+// Letters can be mirrored only in multiples of this.
+pub const mirror_step = 8 * row_size
+
 const padding = 8
 
 // The first letter is in the lowest bits. The bits above `window_size` mean nothing.
@@ -77,10 +80,32 @@ pub inline fn Planes.prefetch(self, start: Int, end: Int) {
   }
 }
 
-// Sets the 64 letters from `64 * row` on, to every bit of `letters`.
-pub inline fn Planes.set_row(edit self, row: Size, letters: Window) {
-  @bytes.store_le64(padding + 8 * row, letters.high)
-  @bytes.store_le64(@low_start() + 8 * row, letters.low)
+// Sets the 64 letters from `position` on, to every bit of `letters`.
+pub inline fn Planes.store(edit self, position: Size, letters: Window) {
+  require position % 8 == 0
+
+  @bytes.store_le64(padding + position / 8, letters.high)
+  @bytes.store_le64(@low_start() + position / 8, letters.low)
+}
+
+// Makes the second half of the letters the other strand of the first.
+pub fn Planes.mirror(edit self) {
+  (middle, end) = (@low_start(), @bytes.size - padding)
+  mirror_plane(edit @bytes[padding..middle], u64.max_value())
+  mirror_plane(edit @bytes[middle..end], u64.max_value())
+}
+
+// Sets the second half of the bits to the first half backward, XORed with `flip`.
+pub simd fn mirror_plane(edit plane: [u8], flip: u64) {
+  require 4 * plane.size % mirror_step == 0
+
+  for start in 0..plane.size / 2 by row_size {
+    var words = [u64(0); 8]
+    source = plane[start..start + row_size]
+    for k in 0..8 { words[k] = source.load_le64(8 * k).reverse_bits() ^ flip }
+    edit target = plane[plane.size - start - row_size..][..row_size]
+    for k in 0..8 { target.store_le64(8 * k, words[7 - k]) }
+  }
 }
 
 // Sets the letters from `start` to `end`, given a function for those at each position.

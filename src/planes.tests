@@ -1,13 +1,6 @@
 import random
+import ./helpers { planes_of, spelled }
 import ./samples { other_strand, plain_packed, random_letters }
-
-pub fn planes_of(text: [u8]) -> Planes { Planes.from_packed(plain_packed(text)) }
-
-pub fn spelled(letters: Planes, start: Size, length: Size, is_reversed: Bool = false) -> List<u8> {
-  var text = List.filled(length + row_size, u8(0))
-  letters.spell(start, length, is_reversed, edit text)
-  text[..length].list()
-}
 
 test "the codes, worked by hand" {
   letters = Planes.from_packed([0b11_10_01_00]).window(0)

@@ -1,0 +1,106 @@
+// Some fragments that are being chained, on both strands, and a shelf for those that have to wait.
+import ./planes { Planes, Window, window_size }
+
+// `number` counts from the batch's `first_number`.
+pub data Fragment { start: u32, length: u16, number: u32 }
+
+// The letters from `span` on are the other strand of those before it. `unknowns` is a third plane,
+// which marks the Ns.
+pub data Batch {
+  span: Size,
+  letters: Planes,
+  unknowns: List<u8>,
+  fragments: List<Fragment> = [],
+  first_number: Size = 0,
+}
+
+// Once the first strand has been filled in, call `add_other_strand`.
+pub fn Batch.new(capacity: Size) -> Batch {
+  span = (capacity + planes.row_size).round_up(planes.mirror_step)
+  Batch { span, letters: Planes(2 * span), unknowns: List.filled(span / 4 + 8, 0) }
+}
+
+pub fn Batch.add_other_strand(edit self) {
+  @letters.mirror()
+  planes.mirror_plane(edit @unknowns[..@span / 4], 0)
+}
+
+pub inline fn Batch.start_of(self, fragment: Fragment, is_reversed: Bool) -> Int {
+  (forward, backward) = (Int(fragment.start), 2 * @span - fragment.start - fragment.length)
+  if is_reversed { backward } else { forward }
+}
+
+pub inline fn Batch.number_of(self, fragment: Fragment) -> u32 {
+  u32(@first_number + fragment.number)
+}
+
+pub inline fn Batch.count_unknowns(self, start: Int, end: Int) -> Int {
+  var count = 0
+  for at in start..end by window_size {
+    count += (planes.bits_at(@unknowns, at) & planes.first_letters(end - at)).count_ones()
+  }
+
+  count
+}
+
+// Keeps fragments in little more than two bits a letter. Each has its length, its number and a byte
+// that says whether it has an N. Then each of its windows has its high bits, its low bits and, if
+// there's an N, its marks for those, all in whole bytes.
+pub type Shelf { bytes: List<u8>, pub readonly count: Size, pub readonly letter_count: Size }
+
+const head_size = 7
+
+pub fn Shelf.size_in_bytes(self) -> Size { @bytes.size }
+
+pub simd fn Shelf.new(source: Batch, chosen: [Fragment]) -> Shelf {
+  letter_count = chosen.sum(fragment => Int(fragment.length))
+  var bytes = List.filled((head_size + 3) * chosen.size + 3 * letter_count / 8 + 8, u8(0)), at = 0
+  for fragment in chosen {
+    (start, end) = (Int(fragment.start), Int(fragment.start) + fragment.length)
+    has_unknowns = source.count_unknowns(start, end) > 0
+    bytes.store_le16(at, fragment.length)
+    bytes.store_le32(at + 2, source.number_of(fragment))
+    bytes[at + 6] = u8(has_unknowns)
+    at += head_size
+
+    for position in start..end by window_size {
+      size = min(end - position, window_size).ceil_div(8)
+      window = source.letters.window(position)
+      bytes.store_le64(at, window.high)
+      bytes.store_le64(at + size, window.low)
+      bytes.store_le64(at + 2 * size, planes.bits_at(source.unknowns, position))
+      at += size * (2 + Int(has_unknowns))
+    }
+  }
+
+  Shelf { bytes: bytes[..at + 8].list(), count: chosen.size, letter_count }
+}
+
+pub simd fn Shelf.batch(self) -> Batch {
+  var made = Batch(@letter_count + 7 * @count), at = 0, start = 0
+  made.fragments.reserve_exact(@count)
+  for _ in 0..@count {
+    length = @bytes.load_le16(at)
+    made.fragments.push(Fragment { start: u32(start), length, number: @bytes.load_le32(at + 2) })
+    has_unknowns = @bytes[at + 6] == 1
+    at += head_size
+
+    for done in 0..Int(length) by window_size {
+      size = min(length - done, window_size).ceil_div(8)
+      made.letters.store(start, Window {
+        high: @bytes.load_le64(at),
+        low: @bytes.load_le64(at + size),
+      })
+
+      made.unknowns.store_le64(
+        start / 8,
+        if has_unknowns { @bytes.load_le64(at + 2 * size) } else { 0 },
+      )
+      at += size * (2 + Int(has_unknowns))
+      start += 8 * size
+    }
+  }
+
+  made.add_other_strand()
+  made
+}

@@ -1,0 +1,18 @@
+import random
+import ./helpers { batch_of, texts_in }
+import ./samples { other_strand, random_letters }
+
+test "a shelf gives back the fragments that were chosen" (seed: u32, shapes: List<(u8, Bool)>) {
+  var rng = random.new(seed)
+  texts = shapes.map(((length, has_unknowns)) => {
+    random_letters(edit rng, length, if has_unknowns { "ACGTN" } else { "ACGT" })
+  })
+
+  source = Batch { ..batch_of(texts), first_number: 100 }
+  chosen = source.fragments.filter(_ => rng.chance(0.7))
+  back = Shelf(source, chosen).batch()
+  expect texts_in(back) == chosen.map(fragment => texts[fragment.number])
+  expect texts_in(back, is_reversed: true) == texts_in(back).map(text => other_strand(text))
+  expect back.fragments.map(fragment => back.number_of(fragment))
+    == chosen.map(fragment => fragment.number + 100)
+}

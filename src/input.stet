@@ -1,0 +1,131 @@
+// Reads lines of letters, in pieces that different cores can work on.
+//
+// A piece has the lines that start within its bytes. So the pieces, and with them the archive, are
+// the same whether the input is a file or a stream.
+import masks
+import ./batch { Batch, Fragment }
+import ./fragments { Refusal }
+import ./planes { Window, row_size }
+import ./records { max_length }
+import ./tally { Tally }
+
+pub const piece_size = 1 << 18
+
+// How far past a piece's end its last line is looked for: first a little, and then far enough for
+// the longest line, a byte-order mark and a CR LF.
+const usual_overrun = 1024
+pub const max_overrun = max_length + 6
+
+const byte_order_mark: [u8; 3] = [0xef, 0xbb, 0xbf]
+
+// If a line was refused, the rest is about the lines before it. Numbers count from 0.
+pub data Piece { batch: Batch, unnumbered: Tally, numbered: Tally, refusal: Refusal? }
+
+// `read_at` fills a buffer from an offset in the input, and returns how many bytes there were.
+pub inline fn read_piece<E>(
+  start: Size,
+  size: Size,
+  read_at: fn(Size, edit [u8]) -> Int fails E,
+) -> Piece {
+  // A line starts after an LF, so this begins a byte early.
+  from = max(start - 1, 0)
+  last = start + size - 1 - from
+  var text = List<u8>(), end = 0
+  for overrun in [usual_overrun, max_overrun] {
+    text.grow_to(last + overrun + row_size, 0)
+    end = read_at(from, edit text[..last + overrun])
+    if end <= last { break }
+    if text[last..end].find('\n') is some(found) {
+      end = last + found + 1
+      break
+    }
+  }
+
+  if start > 0 {
+    skipped = min(text[..end].find_or_end('\n') + 1, end)
+    return parse(text[skipped..], end - skipped)
+  }
+
+  if not text.starts_with(byte_order_mark) { return parse(text, end) }
+
+  // A mark alone is a line with no letters.
+  if end == byte_order_mark.size { (text[byte_order_mark.size], end) = ('\n', end + 1) }
+  parse(text[byte_order_mark.size..], end - byte_order_mark.size)
+}
+
+// Does the work of `read_at` for input that's in memory.
+pub fn copy_into(edit buffer: [u8], rest: [u8]) -> Size {
+  size = min(buffer.size, rest.size)
+  buffer[..size].copy_from(rest[..size])
+  size
+}
+
+// The text has a row of padding after its `size`.
+simd fn parse(text: [u8], size: Size) -> Piece {
+  var made = Batch(size)
+  pack_letters(text, size, edit made)
+  refusal = find_fragments(text[..size], edit made)
+
+  var unnumbered = Tally {}, numbered = Tally {}
+  for fragment in made.fragments {
+    hash = tally.hash_line(text[fragment.start..], fragment.length)
+    unnumbered.add(hash)
+    numbered.add(tally.numbered(hash, fragment.number))
+  }
+
+  made.add_other_strand()
+  Piece { batch: made, unnumbered, numbered, refusal }
+}
+
+// Packs the text with no regard for lines. All that isn't A, C, G or T is marked as unknown.
+inline fn pack_letters(text: [u8], size: Size, edit made: Batch) {
+  // Each of the four is at the index of its low four bits, and no other byte is.
+  known: [u8; 16] = [1, 'A', 0, 'C', 'T', 0, 0, 'G', 0, 0, 0, 0, 0, 0, 0, 0]
+  for start in 0..size by row_size {
+    source = text[start..start + row_size]
+    var row = [u8(0); row_size]
+    for k in 0..row_size { row[k] = source[k] }
+    high = masks.bitmask_x64(k => row[k] & 4 != 0)
+    made.letters.store(start, Window { high, low: high ^ masks.bitmask_x64(k => row[k] & 2 != 0) })
+    made.unknowns.store_le64(start / 8, masks.bitmask_x64(k => known[row[k] & 15] != row[k]))
+  }
+}
+
+// Only the bytes that are marked as unknown have to be looked at.
+inline fn find_fragments(text: [u8], edit made: Batch) -> Refusal? {
+  var start = 0
+  while start < text.size {
+    var end = next_mark(made.unknowns, start, text.size)
+    while text.get(end) == 'N' { end = next_mark(made.unknowns, end + 1, text.size) }
+
+    var next = end + 1
+    if end < text.size and text[end] != '\n' {
+      if not text[end..].starts_with("\r\n") { return refusal_of(text[start..], end - start) }
+      next += 1
+    }
+
+    length = u16.of(end - start) else return :too_long
+    made.fragments.push(Fragment { start: u32(start), length, number: u32(made.fragments.size) })
+    start = next
+  }
+
+  none
+}
+
+inline fn next_mark(plane: [u8], start: Int, end: Int) -> Int {
+  for at in start..end by planes.window_size {
+    marks = planes.bits_at(plane, at)
+    if marks & planes.first_letters(planes.window_size) != 0 {
+      return min(at + marks.trailing_zeros(), end)
+    }
+  }
+
+  end
+}
+
+// A line that's too long is reported as that, whatever is in it.
+fn refusal_of(rest: [u8], bad_offset: Size) -> Refusal {
+  (line, after) = rest.cut('\n')
+  length = line.size - Int(after is not none and line.ends_with("\r"))
+  if length > max_length { :too_long } else { :bad_letter(bad_offset + 1) }
+}
