@@ -2,6 +2,7 @@
 import ./archive { Header }
 import ./batch { Batch }
 import ./block { Settings }
+import ./draft { Draft, Growth }
 import ./input { Piece }
 import ./pages { Lines }
 import ./planes { Planes }
@@ -58,4 +59,17 @@ pub fn texts_in(source: Batch, is_reversed: Bool = false) -> List<List<u8>> {
 
     text
   })
+}
+
+pub fn adopt(edit chains: Draft, growth: Growth) {
+  var growths = [growth]
+  _ = chains.apply(edit growths)
+}
+
+// Each text is a chain of its own.
+pub fn draft_of(texts: [List<u8>]) -> Draft {
+  var made = Draft.new()
+  source = batch_of(texts)
+  for id, fragment in source.fragments { adopt(edit made, draft.start_chain(id, source, fragment)) }
+  made
 }

@@ -49,6 +49,25 @@ pub inline fn Edits.add_if(edit self, is_kept: Bool, item: Edit) {
 }
 
 pub inline fn Edits.add(edit self, item: Edit) { @add_if(true, item) }
+
+// Adds an edit for each bit that's set. There are seldom more than two, so that many are always
+// made.
+pub inline fn Edits.add_marked(edit self, marks: u64, edit_at: fn(Size) -> Edit) {
+  count = marks.count_ones()
+  var rest = marks
+  for i in 0..2 {
+    @items[@count + i] = edit_at(rest.trailing_zeros() % 64)
+    rest &= rest -% 1
+  }
+
+  for i in 2..count {
+    @items[@count + i] = edit_at(rest.trailing_zeros() % 64)
+    rest &= rest -% 1
+  }
+
+  @count += count
+}
+
 pub inline fn Edits.all(self) -> [Edit] { @items[..@count] }
 
 // What the place means is up to the caller. The number is 0 unless the order is kept.
