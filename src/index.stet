@@ -1,0 +1,194 @@
+// A hash table from the chains' seeds to their places.
+//
+// A seed belongs to the first place that had it. Any later copy is entered under its *long* hash,
+// so a lookup finds one place at most, however common a repeat is. A seed whose bucket is full is
+// left out, since a fragment has others.
+import parallel
+import ./draft { Chain, Draft, Growth, Place }
+import ./planes { Planes }
+import ./records { place_bits }
+import ./sampling { Key, Rarity }
+
+// A slot has 16 bits of the hash, which are never 0, and then a place.
+pub const slot_size = 8
+const bucket_size = 8
+
+// The top bits of a hash choose a part of the table, and different cores fill different parts.
+const part_bits = 4
+const part_count = 1 << part_bits
+
+pub type Index {
+  pub readonly rarity: Rarity,
+  slots: List<u64>,
+  // This includes those that were left out.
+  pub readonly seed_count: Size = 0,
+}
+
+data Seed { hash: u64, place: u64 }
+
+// Seeds that are waiting to be entered, for each part of the table.
+pub type Seeds { parts: List<List<Seed>> }
+
+pub fn Seeds.new() -> Seeds { Seeds { parts: List.filled(part_count, []) } }
+
+inline fn Seeds.add(edit self, id: Size, chain: Chain, at: Int) {
+  key = sampling.key_at(chain.letters, at)
+  place = Place { chain: id, offset: key.offset(at + chain.origin()), is_reversed: key.is_reversed }
+  @parts[Int(key.hash >> (64 - part_bits))].push(Seed { hash: key.hash, place: place.packed() })
+}
+
+simd fn Seeds.add_chain(edit self, id: Size, chain: Chain, rarity: Rarity) {
+  origin = chain.origin()
+  sampling.each_seed_of(
+    chain.letters,
+    chain.start - origin,
+    chain.end - origin,
+    rarity,
+    at => @add(id, chain, at),
+  )
+}
+
+// Adds the seeds that no chain had before.
+pub simd fn Seeds.add_growth(edit self, growth: Growth, rarity: Rarity) {
+  chain = growth.chain
+  if growth.new_start == chain.start and growth.new_end == chain.end {
+    return @add_chain(growth.place.chain, chain, rarity)
+  }
+
+  low = max(growth.new_start - sampling.length + 1, Int(chain.start)) - chain.origin()
+  high = min(growth.new_end, chain.end - sampling.length + 1) - chain.origin()
+  sampling.each_seed(chain.letters, low, high, rarity, at => @add(growth.place.chain, chain, at))
+}
+
+// This takes no memory, and can't be searched.
+pub fn Index.empty() -> Index { Index { rarity: 0, slots: [] } }
+
+pub fn Index.new(chains: Draft, rarity: Rarity, slot_count: Size) -> Index {
+  var made = Index { rarity, slots: List.filled(slot_count.round_up(part_count * bucket_size), 0) }
+
+  // Each job is a run of chains with some 8,000 seeds, so few of them are waiting at a time.
+  var jobs = List<(Size, Size)>(), first: Size = 0, letter_count = 0
+  for id, chain in chains.chains {
+    letter_count += chain.span()
+    if letter_count >= 8192 << rarity or id + 1 == chains.chains.size {
+      jobs.push((first, id + 1))
+      (first, letter_count) = (id + 1, 0)
+    }
+  }
+
+  for wave in jobs.chunks(32) {
+    made.insert(chains, parallel.map(wave, ((start, end)) => {
+      var seeds = Seeds.new()
+      for id in start..end { seeds.add_chain(id, chains.chains[id], rarity) }
+      seeds
+    }))
+  }
+
+  made
+}
+
+pub fn Index.slot_count(self) -> Size { @slots.size }
+
+inline fn bucket_start(hash: u64, slot_count: Size) -> Size {
+  Int(hash.mul_high(u64(slot_count / bucket_size))) * bucket_size
+}
+
+inline fn tag_of(hash: u64) -> u64 { ((hash >> 16) & 0xffff) | 1 }
+
+// Returns the slot that has this hash, or 0. A bucket has each tag once at most.
+inline fn find_in(bucket: [u64], hash: u64) -> u64 {
+  require bucket.size == bucket_size
+
+  var found = u64(0)
+  tag = tag_of(hash)
+  for k in 0..bucket_size {
+    found |= if bucket[k] >> place_bits == tag { bucket[k] } else { 0 }
+  }
+
+  found
+}
+
+// A long hash stays in its seed's part of the table.
+pub inline fn long_hash(letters: Planes, position: Int, key: Key) -> u64 {
+  low_bits = u64.max_value() >> part_bits
+  (key.hash & ~low_bits) | (sampling.long_hash_at(letters, position, key.is_reversed) & low_bits)
+}
+
+// The seeds have to be from the chains as they are now.
+pub fn Index.insert(edit self, chains: Draft, waiting: [Seeds]) {
+  slot_count = @slots.size
+  @seed_count += waiting.sum(seeds => seeds.parts.sum(part => part.size))
+  @slots.parallel_chunks(slot_count / part_count, (first, edit slots) => {
+    for seeds in waiting {
+      insert_part(edit slots, first, slot_count, seeds.parts[first / slots.size], chains)
+    }
+  })
+}
+
+const lookahead = 16
+
+simd fn insert_part(
+  edit slots: [u64],
+  first: Size,
+  slot_count: Size,
+  seeds: [Seed],
+  chains: Draft,
+) {
+  for i in -lookahead..seeds.size {
+    if seeds.get(i + lookahead) is some(later) {
+      prefetch_bucket(slots, bucket_start(later.hash, slot_count) - first)
+    }
+
+    seed = seeds.get(i) else continue
+    if enter(edit slots[bucket_start(seed.hash, slot_count) - first..][..bucket_size], seed) {
+      continue
+    }
+
+    place = Place.unpack(seed.place)
+    chain = chains.chains[place.chain]
+    start = place.start(sampling.length)
+    if start - sampling.flank < chain.start
+        or start + sampling.length + sampling.flank > chain.end {
+      continue
+    }
+
+    hash = long_hash(chain.letters, start - chain.origin(), Key {
+      hash: seed.hash,
+      is_reversed: place.is_reversed,
+    })
+
+    _ = enter(edit slots[bucket_start(hash, slot_count) - first..][..bucket_size], Seed {
+      ..seed,
+      hash,
+    })
+  }
+}
+
+// Returns false if another place has the hash.
+inline fn enter(edit bucket: [u64], seed: Seed) -> Bool {
+  if find_in(bucket, seed.hash) != 0 { return false }
+  var used = u8(0)
+  for k in 0..bucket_size {
+    used |= if bucket[k] != 0 { u8(1) << k } else { 0 }
+  }
+
+  if edit bucket.get(used.count_ones()) is some(slot) {
+    slot = (tag_of(seed.hash) << place_bits) | seed.place
+  }
+
+  true
+}
+
+inline fn prefetch_bucket(slots: [u64], start: Int) {
+  slots.prefetch(start)
+  slots.prefetch(start + bucket_size - 1)
+}
+
+pub inline fn Index.prefetch(self, hash: u64) {
+  prefetch_bucket(@slots, bucket_start(hash, @slots.size))
+}
+
+// Returns 0, or bits that unpack to the place of a seed that probably has this hash.
+pub inline fn Index.find(self, hash: u64) -> u64 {
+  find_in(@slots[bucket_start(hash, @slots.size)..][..bucket_size], hash)
+}

@@ -1,0 +1,44 @@
+import random
+import ./helpers { draft_of, planes_of }
+import ./samples { other_strand, random_letters }
+
+test "each seed finds its chain's place and strand" (
+  seed: u32,
+  size: u8,
+  rarity: Rarity,
+  is_reversed: Bool,
+) {
+  var rng = random.new(seed)
+  text = random_letters(edit rng, size)
+  made =
+    Index(draft_of([['A'], if is_reversed { other_strand(text) } else { text }]), rarity, 1 << 16)
+  letters = planes_of(text)
+  sampling.each_seed(letters, 0, text.size - sampling.length + 1, rarity, at => {
+    key = sampling.key_at(letters, at)
+    expect Place.unpack(made.find(key.hash)).of_whole(key.offset(at), key.is_reversed)
+      == Place { chain: 1, offset: if is_reversed { size } else { 0 }, is_reversed }
+  })
+}
+
+test "a repeated seed belongs to its first place, and its flanks find the others" {
+  var rng = random.new(1)
+  repeat = random_letters(edit rng, 21)
+  texts =
+    List.filled_by(3, _ => random_letters(edit rng, 17) + repeat + random_letters(edit rng, 17))
+  made = Index(draft_of(texts), 0, 1024)
+  key = sampling.key_at(planes_of(repeat), 0)
+  expect made.find(key.hash) != 0 and Place.unpack(made.find(key.hash)).chain == 0
+  for id in [1, 2] {
+    expect Place.unpack(made.find(long_hash(planes_of(texts[id]), 17, key))).chain == id
+  }
+
+  expect made.find(sampling.key_at(planes_of("A".repeat(21)), 0).hash) == 0
+}
+
+test "a table that's too small keeps the seeds that came first" {
+  var rng = random.new(1)
+  text = random_letters(edit rng, 2000)
+  made = Index(draft_of([text]), 0, 1)
+  expect made.find(sampling.key_at(planes_of(text), 0).hash) != 0
+  expect made.find(sampling.key_at(planes_of(text), 1970).hash) == 0
+}
