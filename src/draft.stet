@@ -33,6 +33,8 @@ pub inline fn Place.unpack(bits: u64) -> Place {
   }
 }
 
+pub inline fn Place.is_in_reach(self) -> Bool { -reach <= @offset < reach }
+
 // The lowest position that a sequence of this length covers.
 pub inline fn Place.start(self, length: Int) -> Int { @offset - length * Int(@is_reversed) }
 

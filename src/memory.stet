@@ -18,6 +18,9 @@ pub type Budget = u32
 // What the store holds.
 pub data Load { count: u32, words: u32 }
 
+// What even the smallest budget that's accepted has for a fragment of this length.
+pub fn least_bytes_for(length: Size) -> Size { 24 + 8 * length.ceil_div(32) }
+
 // The bytes for all that grows with the input.
 pub fn Load.bytes(self, per_end: PerEnd) -> Int {
   8 * Int(@words) + Int(@words).ceil_div(8) + seeds.bytes_per_entry * @max_seeds(per_end)

@@ -1,0 +1,291 @@
+// Finds the chains that a batch's fragments overlap. This only reads the chains, so every core can
+// search at once.
+//
+// A fragment hashes a seed at one end, then one at the other, and so on inward until it has found
+// its place. Most need only the first. A lookup is four cache misses, each of which needs the one
+// before, so each step is done for the whole batch before the next is, and prefetches what that
+// will read.
+import ./batch { Batch, Fragment }
+import ./block { Settings }
+import ./draft { Draft, Place }
+import ./index { Index }
+import ./memory
+import ./records { Edits, Head, Records }
+import ./sampling { Key }
+
+// A fragment that would change the chains: it overlaps none, or it sticks out of one or two.
+pub type Wish = start | extend(Place) | bridge(Place, Place)
+
+// `gain` is how many letters it would add, and `hashes` is where its seeds are in the findings'
+// list.
+pub data Request { fragment: Fragment, wish: Wish, gain: Size, hashes: (u32, u32) }
+
+// Members lie wholly within a chain. Misfits can join none, and have too little that's new to start
+// one.
+pub data Findings {
+  members: Records,
+  requests: List<Request> = [],
+  hashes: List<u32> = [],
+  misfits: List<Fragment> = [],
+}
+
+// A long fragment has too many seeds to try them all.
+const max_lookups = 96
+
+const nowhere = u64.max_value()
+
+// One fragment's search. The seeds from `low` to `high` in the batch are still to be tried.
+data Search {
+  fragment: Fragment,
+  low: i32,
+  high: i32,
+  // The seed that's being looked up.
+  position: i32 = -1,
+  hash: u64 = 0,
+  is_reversed: Bool = false,
+  is_long: Bool = false,
+  step: Step = :next_seed,
+  // How many of its seeds were in no chain, less how many were.
+  novelty: i16 = 0,
+  // These are packed places: one where it fits but sticks out, and the last where it didn't fit.
+  anchor: u64 = nowhere,
+  refused: u64 = nowhere,
+}
+
+type Step = next_seed | long_hash | finished
+
+// A place to try. It's the seed's at first, and then the fragment's.
+data Lead { search: u32, place: u64 }
+
+// Puts the bridges first and then the largest gains, since a chain takes one change at a time.
+pub simd fn search(source: Batch, chains: Draft, seeds: Index, settings: Settings) -> Findings {
+  var found = Findings { members: Records(settings.is_ordered) }
+  var searches = List<Search>(), leads = List<Lead>(), edits = Edits.new()
+  for fragments in source.fragments.chunks(2048) {
+    for fragment in fragments {
+      high = Int(fragment.start) + fragment.length - sampling.length + 1
+      searches.push(Search { fragment, low: i32(fragment.start), high: i32(high) })
+    }
+
+    for turn in 0..=max_lookups {
+      if searches.is_empty() { break }
+      var kept = 0
+      for i in 0..searches.size {
+        var next = searches[i]
+        if turn == max_lookups or not next.choose_seed(source, seeds, turn % 2 == 1) {
+          found.conclude(next, source, chains, seeds, settings)
+          continue
+        }
+
+        seeds.prefetch(next.hash)
+        searches[kept] = next
+        kept += 1
+      }
+
+      searches.truncate(kept)
+      find_leads(edit searches, chains, seeds, edit leads)
+      found.try_leads(edit searches, leads, source, chains, settings, edit edits)
+      drop_finished(edit searches)
+    }
+  }
+
+  found.requests.sort_by_int(request => if request.wish is :bridge(_, _) {
+    0
+  } else {
+    u64(request.gain).leading_zeros()
+  })
+
+  found
+}
+
+// Returns false if there's no seed left.
+inline fn Search.choose_seed(edit self, source: Batch, seeds: Index, is_from_end: Bool) -> Bool {
+  @is_long = @step is :long_hash
+  @step = :next_seed
+  if @is_long {
+    @hash =
+      index.long_hash(source.letters, @position, Key { hash: @hash, is_reversed: @is_reversed })
+    return true
+  }
+
+  next = if is_from_end {
+    sampling.last_seed(source.letters, @low, @high, seeds.rarity)
+  } else {
+    sampling.first_seed(source.letters, @low, @high, seeds.rarity)
+  }
+
+  if next is some(position) {
+    @position = i32(position)
+    if is_from_end { @high = @position } else { @low = @position + 1 }
+  } else {
+    // As in `sampling.each_seed_of`, the first seed stands in if the sample has none.
+    if @position >= 0 or @low >= @high { return false }
+    (@position, @high) = (@low, @low)
+  }
+
+  key = sampling.key_at(source.letters, @position)
+  (@hash, @is_reversed) = (key.hash, key.is_reversed)
+  true
+}
+
+simd fn find_leads(edit searches: [Search], chains: Draft, seeds: Index, edit leads: List<Lead>) {
+  leads.grow_to(searches.size, Lead { search: 0, place: 0 })
+  var count = 0
+  for i, edit next in searches {
+    place = seeds.find(next.hash)
+    chains.prefetch_home(Place.unpack(place))
+    leads[count] = Lead { search: u32(i), place }
+    count += Int(place != 0)
+    if next.is_long {
+      // If the flanks are new too, it was a false lead, and the seed counts as new after all.
+      next.novelty += 2 * i16(place == 0)
+    } else {
+      next.novelty += 1 - 2 * i16(place != 0)
+    }
+  }
+
+  var kept = 0
+  for i in 0..count {
+    lead = leads[i]
+    next = searches[lead.search]
+    key = Key { hash: next.hash, is_reversed: next.is_reversed }
+    place = chains.follow(Place.unpack(lead.place))
+      .of_whole(key.offset(Int(next.position) - next.fragment.start), key.is_reversed)
+    if not place.is_in_reach() { continue }
+    chains.chains.prefetch(place.chain)
+    leads[kept] = Lead { ..lead, place: place.packed() }
+    kept += Int((place.packed() != next.anchor) & (place.packed() != next.refused))
+  }
+
+  leads.truncate(kept)
+}
+
+const lookahead = 8
+
+simd fn Findings.try_leads(
+  edit self,
+  edit searches: [Search],
+  leads: [Lead],
+  source: Batch,
+  chains: Draft,
+  settings: Settings,
+  edit edits: Edits,
+) {
+  for i in -lookahead..leads.size {
+    if leads.get(i + lookahead) is some(later) {
+      ahead = Place.unpack(later.place)
+      size = searches[later.search].fragment.length
+      chains.chains[ahead.chain].prefetch(ahead.start(size), size)
+    }
+
+    lead = leads.get(i) else continue
+    edit next = searches[lead.search]
+    fragment = next.fragment
+    place = Place.unpack(lead.place)
+    chain = chains.chains[place.chain]
+    limit = edit_limit(fragment, settings)
+    overlap = chain.overlap(place.start(fragment.length), fragment.length)
+    if overlap == fragment.length and next.anchor == nowhere {
+      if chain.find_edits(source, fragment, place, limit, edit edits) {
+        @members.add(
+          Head { place: lead.place, length: fragment.length, number: source.number_of(fragment) },
+          edits,
+        )
+        next.step = :finished
+        continue
+      }
+    } else if chain.count_wrong(source, fragment, place)
+        <= (limit * overlap).ceil_div(fragment.length) {
+      // A short overlap is allowed only its share of the mismatches.
+      if next.anchor == nowhere {
+        next.anchor_at(place, chain)
+        continue
+      }
+
+      anchor = Place.unpack(next.anchor)
+      if anchor.chain != place.chain {
+        gain = max(next.overhang(chains) - overlap, 0)
+        @requests.push(Request { fragment, wish: :bridge(anchor, place), gain, hashes: (0, 0) })
+        next.step = :finished
+        continue
+      }
+    }
+
+    next.refuse(lead.place)
+  }
+}
+
+// From now on, only the seeds that stick out of this chain can find something new.
+inline fn Search.anchor_at(edit self, place: Place, chain: draft.Chain) {
+  @anchor = place.packed()
+  start = place.start(@fragment.length)
+  var before = chain.start - start, after = start + @fragment.length - chain.end
+  if place.is_reversed { swap(edit before, edit after) }
+  if before <= 0 {
+    @low = max(@low, i32(Int(@fragment.start) + @fragment.length - after - sampling.length + 1))
+  }
+
+  if after <= 0 { @high = min(@high, i32(@fragment.start + before)) }
+}
+
+inline fn Search.overhang(self, chains: Draft) -> Int {
+  anchor = Place.unpack(@anchor)
+  @fragment.length
+    - chains.chains[anchor.chain].overlap(anchor.start(@fragment.length), @fragment.length)
+}
+
+// The seed may be in a repeat, so it's tried again with its flanks.
+inline fn Search.refuse(edit self, place: u64) {
+  @refused = place
+  offset = Int(@position) - @fragment.start
+  has_flanks = sampling.flank <= offset <= Int(@fragment.length) - sampling.length - sampling.flank
+  if has_flanks and not @is_long { @step = :long_hash }
+}
+
+inline fn drop_finished(edit searches: List<Search>) {
+  var kept = 0
+  for i in 0..searches.size {
+    next = searches[i]
+    searches[kept] = next
+    kept += Int(next.step is not :finished)
+  }
+
+  searches.truncate(kept)
+}
+
+// Decides what's to become of a fragment that has no seed left to try.
+simd fn Findings.conclude(
+  edit self,
+  ended: Search,
+  source: Batch,
+  chains: Draft,
+  seeds: Index,
+  settings: Settings,
+) {
+  fragment = ended.fragment
+  (start, end) = (Int(fragment.start), Int(fragment.start) + fragment.length)
+  if source.count_unknowns(start, end) > edit_limit(fragment, settings)
+      or (ended.anchor == nowhere and ended.novelty <= 0) {
+    return @misfits.push(fragment)
+  }
+
+  first = u32(@hashes.size)
+  var wish = Wish.start, gain = Int(fragment.length)
+  if ended.anchor == nowhere {
+    sampling.each_seed_of(source.letters, start, end, seeds.rarity, position => {
+      @hashes.push(u32(sampling.key_at(source.letters, position).hash >> 32))
+    })
+  } else {
+    (wish, gain) = (:extend(Place.unpack(ended.anchor)), ended.overhang(chains))
+  }
+
+  @requests.push(Request { fragment, wish, gain, hashes: (first, u32(@hashes.size)) })
+}
+
+// A member's record has to fit in the memory that's set aside for the fragment.
+pub inline fn edit_limit(fragment: Fragment, settings: Settings) -> Int {
+  min(
+    Int(settings.mismatch_limit),
+    records.edits_within(memory.least_bytes_for(fragment.length), fragment.length),
+  )
+}

@@ -1,0 +1,65 @@
+import random
+import ./helpers { batch_of, draft_of }
+import ./samples { other_strand, random_letters }
+
+fn sample_genome() -> List<u8> {
+  var rng = random.new(1)
+  random_letters(edit rng, 1000)
+}
+
+fn findings_for(text: [u8], chain_texts: [List<u8>], mismatch_limit: u8 = 2) -> Findings {
+  chains = draft_of(chain_texts)
+  search(batch_of([text.list()]), chains, Index(chains, 2, 4096), Settings {
+    mismatch_limit,
+    is_ordered: false,
+  })
+}
+
+fn Findings.places(self) -> List<Place> {
+  var places = List<Place>()
+  @members.each((_, record) => places.push(Place.unpack(record.head.place)))
+  places
+}
+
+fn Findings.wishes(self) -> List<Wish> { @requests.map(request => request.wish) }
+
+fn with_errors(text: [u8], offsets: [Int]) -> List<u8> {
+  List.filled_by(text.size, i => if offsets.has(i) {
+    other_strand(text[i..i + 1])[0]
+  } else {
+    text[i]
+  })
+}
+
+test "a fragment lies within a chain, sticks out of one, bridges two or overlaps none" {
+  genome = sample_genome()
+  chains = [genome[..300].list(), genome[320..600].list()]
+  expect findings_for(other_strand(genome[400..500]), chains).places()
+    == [Place { chain: 1, offset: 180, is_reversed: true }]
+  expect findings_for(genome[550..650], chains).wishes()
+    == [:extend(Place { chain: 1, offset: 230, is_reversed: false })]
+  expect findings_for(genome[260..360], chains).wishes() == [
+    :bridge(
+      Place { chain: 0, offset: 260, is_reversed: false },
+      Place { chain: 1, offset: -60, is_reversed: false },
+    ),
+  ]
+  expect findings_for(genome[700..800], chains).wishes() == [:start]
+  expect findings_for(genome[700..720], chains).misfits.size == 1
+}
+
+test "a fragment joins at the limit and not above it, and an N counts" {
+  genome = sample_genome()
+  var text = with_errors(genome[100..250], [10, 140])
+  expect findings_for(text, [genome]).places().size == 1
+  text[0] = 'N'
+  expect findings_for(text, [genome]).misfits.size == 1
+  expect findings_for(text, [genome], 3).places().size == 1
+}
+
+test "a fragment finds its own copy of a repeat, though others own all its seeds" {
+  repeat = sample_genome()[..150].list()
+  copies = [with_errors(repeat, [30, 90]), with_errors(repeat, [60, 120]), repeat]
+  expect findings_for(repeat, copies, 0).places()
+    == [Place { chain: 2, offset: 0, is_reversed: false }]
+}
