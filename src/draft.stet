@@ -223,6 +223,12 @@ pub fn Draft.shorten_paths(edit self) {
   @shortened_at = @merges.size
 }
 
+// Returns the place at which more of a fragment overlaps its chain.
+pub fn Draft.better(self, first: Place, second: Place, length: Size) -> Place {
+  [first, second].max_by(place => @chains[place.chain].overlap(place.start(length), length))
+    else first
+}
+
 // Lengthens a chain by a fragment that sticks out of it. Returns none if it can't be that long.
 pub simd fn Draft.extend(self, source: Batch, fragment: Fragment, place: Place) -> Growth? {
   start = place.start(fragment.length)

@@ -16,7 +16,7 @@ import ./sampling { Key }
 // A fragment that would change the chains: it overlaps none, or it sticks out of one or two.
 pub type Wish = start | extend(Place) | bridge(Place, Place)
 
-// `gain` is how many letters it would add, and `hashes` is where its seeds are in the findings'
+// `gain` is how many letters it would add, and `hashes` is where its new seeds are in the findings'
 // list.
 pub data Request { fragment: Fragment, wish: Wish, gain: Size, hashes: (u32, u32) }
 
@@ -52,6 +52,11 @@ data Search {
   refused: u64 = nowhere,
 }
 
+inline fn Search.new(fragment: Fragment) -> Search {
+  high = Int(fragment.start) + fragment.length - sampling.length + 1
+  Search { fragment, low: i32(fragment.start), high: i32(high) }
+}
+
 type Step = next_seed | long_hash | finished
 
 // A place to try. It's the seed's at first, and then the fragment's.
@@ -62,10 +67,7 @@ pub simd fn search(source: Batch, chains: Draft, seeds: Index, settings: Setting
   var found = Findings { members: Records(settings.is_ordered) }
   var searches = List<Search>(), leads = List<Lead>(), edits = Edits.new()
   for fragments in source.fragments.chunks(2048) {
-    for fragment in fragments {
-      high = Int(fragment.start) + fragment.length - sampling.length + 1
-      searches.push(Search { fragment, low: i32(fragment.start), high: i32(high) })
-    }
+    for fragment in fragments { searches.push(Search(fragment)) }
 
     for turn in 0..=max_lookups {
       if searches.is_empty() { break }
@@ -272,14 +274,26 @@ simd fn Findings.conclude(
   first = u32(@hashes.size)
   var wish = Wish.start, gain = Int(fragment.length)
   if ended.anchor == nowhere {
-    sampling.each_seed_of(source.letters, start, end, seeds.rarity, position => {
-      @hashes.push(u32(sampling.key_at(source.letters, position).hash >> 32))
-    })
+    sampling.each_seed_of(source.letters, start, end, seeds.rarity, at => @note_seed(source, at))
   } else {
-    (wish, gain) = (:extend(Place.unpack(ended.anchor)), ended.overhang(chains))
+    anchor = Place.unpack(ended.anchor)
+    (wish, gain) = (:extend(anchor), ended.overhang(chains))
+    var outside = Search(fragment)
+    outside.anchor_at(anchor, chains.chains[anchor.chain])
+    sampling.each_seed(
+      source.letters,
+      outside.low,
+      outside.high,
+      seeds.rarity,
+      at => @note_seed(source, at),
+    )
   }
 
   @requests.push(Request { fragment, wish, gain, hashes: (first, u32(@hashes.size)) })
+}
+
+inline fn Findings.note_seed(edit self, source: Batch, position: Int) {
+  @hashes.push(u32(sampling.key_at(source.letters, position).hash >> 32))
 }
 
 // A member's record has to fit in the memory that's set aside for the fragment.
