@@ -4,6 +4,7 @@ import ./batch { Batch }
 import ./block { Settings }
 import ./draft { Draft, Growth }
 import ./input { Piece }
+import ./linker { Linked, Linker }
 import ./pages { Lines }
 import ./planes { Planes }
 import ./samples { plain_packed }
@@ -72,4 +73,15 @@ pub fn draft_of(texts: [List<u8>]) -> Draft {
   source = batch_of(texts)
   for id, fragment in source.fragments { adopt(edit made, draft.start_chain(id, source, fragment)) }
   made
+}
+
+// Chains the fragments in small batches, so that several compete in each round.
+pub fn linked(texts: [List<u8>], settings: Settings, allowed: Size = 1 << 24) -> Linked {
+  var made = Linker(settings), batches = List<Batch>()
+  for chunk in texts.chunks(7) {
+    batches.push(Batch { ..batch_of(chunk), first_number: 7 * batches.size })
+  }
+
+  made.add(batches, allowed)
+  made.finish(allowed)
 }

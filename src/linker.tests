@@ -1,12 +1,8 @@
 import random
-import ./helpers { batch_of, spelled }
+import ./helpers { linked, spelled }
 import ./samples { other_strand, random_letters, sequence }
 
-fn linked(texts: [List<u8>], allowed: Size = 1 << 24) -> Linked {
-  var linker = Linker(Settings { mismatch_limit: 0, is_ordered: false })
-  linker.add(texts.chunks(7).map(chunk => batch_of(chunk)), allowed)
-  linker.finish(allowed)
-}
+const exact = Settings { mismatch_limit: 0, is_ordered: false }
 
 test "fragments that tile a genome make one chain, whichever comes first" (seed: u32) {
   var rng = random.new(seed)
@@ -17,7 +13,7 @@ test "fragments that tile a genome make one chain, whichever comes first" (seed:
   })
 
   rng.shuffle(edit texts)
-  made = linked(texts)
+  made = linked(texts, exact)
   expect made.chains.live_count() == 1 and made.loners.is_empty()
   chain = try made.chains.chains.first_where(chain => chain.span() > 0)
   expect [genome, other_strand(genome)].has(
@@ -27,13 +23,13 @@ test "fragments that tile a genome make one chain, whichever comes first" (seed:
 
 test "duplicates start just one chain" {
   var rng = random.new(1)
-  made = linked(List.filled(30, random_letters(edit rng, 40, each("A", "ACGT"))))
+  made = linked(List.filled(30, random_letters(edit rng, 40, each("A", "ACGT"))), exact)
   expect made.chains.chains.size == 1 and made.loners.is_empty()
 }
 
 test "with no memory for chains, every fragment is a loner" {
   var rng = random.new(1)
   genome = random_letters(edit rng, 200)
-  made = linked(sequence(edit rng, genome, 20, 60, 60, 0), allowed: 0)
+  made = linked(sequence(edit rng, genome, 20, 60, 60, 0), exact, allowed: 0)
   expect made.chains.chains.is_empty() and made.loners.sum(shelf => shelf.count) == 20
 }

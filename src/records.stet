@@ -70,6 +70,28 @@ pub inline fn Edits.add_marked(edit self, marks: u64, edit_at: fn(Size) -> Edit)
 
 pub inline fn Edits.all(self) -> [Edit] { @items[..@count] }
 
+pub fn Edits.load(edit self, record: Record) {
+  @clear_for(record.head.length)
+  for i in 0..Int(record.edit_count) { @add(record.edit_at(i)) }
+}
+
+// Keeps the fragment the same when one of the letters that it's compared with changes.
+pub fn Edits.rebase(edit self, offset: Size, change: Change) {
+  require change != 0
+
+  at = @all().partition_point(item => item.offset() < offset)
+  if at == @count or @items[at].offset() != offset {
+    @items.copy_items(at, at + 1, @count - at)
+    @items[at] = Edit(offset, change)
+    @count += 1
+  } else if @items[at].change() == change {
+    @count -= 1
+    @items.copy_items(at + 1, at, @count - at)
+  } else if @items[at].change() != to_unknown {
+    @items[at] = Edit(offset, @items[at].change() ^ change)
+  }
+}
+
 // What the place means is up to the caller. The number is 0 unless the order is kept.
 pub data Head { place: u64, length: u16, number: u32 }
 
@@ -181,8 +203,15 @@ pub inline fn Records.at(self, address: Size) -> Record {
   record_at(@bytes, address, @has_numbers).0
 }
 
-pub inline fn Records.set_place(edit self, address: Size, place: u64) {
-  @bytes.store_le64(address, (place << 16) | @bytes.load_le16(address))
+// Gives each record the place that `new_place` returns for it.
+pub inline fn Records.move_each(edit self, new_place: fn(Record) -> u64) {
+  var start: Size = 0
+  while start < @size {
+    (record, end) = record_at(@bytes, start, @has_numbers)
+    place = new_place(record)
+    @bytes.store_le64(start, (place << 16) | @bytes.load_le16(start))
+    start = end
+  }
 }
 
 // Records that have been sorted into numbered groups. A group that has any is followed by a stride.

@@ -51,6 +51,14 @@ test "a group has its own records, in order" (seed: u32, count: u8, has_numbers:
 
 test "a record can be moved" {
   var kept = records_of([(Head { place: 1, length: 9, number: 7 }, [Edit(3, 2)])], true)
-  kept.set_place(0, 5)
+  kept.move_each(record => record.head.place + 4)
   expect plain_records(kept) == [(Head { place: 5, length: 9, number: 7 }, [Edit(3, 2)])]
+}
+
+test "a change to the letters adds, alters or removes an edit, and leaves an N" {
+  var edits = Edits.new()
+  edits.clear_for(10)
+  for item in [Edit(2, 1), Edit(4, 2), Edit(6, to_unknown)] { edits.add(item) }
+  for offset in [2, 3, 4, 6, 9] { edits.rebase(offset, 1) }
+  expect edits.all() == [Edit(3, 1), Edit(4, 3), Edit(6, to_unknown), Edit(9, 1)]
 }
