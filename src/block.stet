@@ -9,7 +9,8 @@ import ./column
 import ./damage { Damage }
 import ./entropy
 import ./fragments { Fragment, Handle, Store }
-import ./records
+import ./planes { Planes }
+import ./records { Edits, Head }
 
 // These keep the memory for one block fixed, both in packing and in unpacking.
 pub const max_fragments = 65_535
@@ -168,4 +169,119 @@ fn Encoder.put_loner(edit self, fragment: Fragment) {
   })
 
   @columns.unknown_counts.push(u16(count))
+}
+
+// Version 1 had no such limit, so the decoder accepts an edit for every letter.
+const max_edits = 1 << 18
+
+// What has been chosen for a block so far.
+pub data Load { fragments: Size = 0, letters: Size = 0, edits: Size = 0 }
+
+// Returns false, and changes nothing, if the block has no room for this fragment.
+pub inline fn Load.add(edit self, length: u16, edit_count: u16) -> Bool {
+  if @fragments == max_fragments
+      or @letters + length > max_letters
+      or @edits + edit_count > max_edits {
+    return false
+  }
+
+  self = Load { fragments: @fragments + 1, letters: @letters + length, edits: @edits + edit_count }
+  true
+}
+
+// Makes a block from members, in order of position, and then loners. Members that overlap make a
+// chain.
+pub type Writer {
+  settings: Settings,
+  // The number of fragments in the whole archive.
+  total: Size,
+  columns: Columns = Columns { layout: [0, 0] },
+  last_number: u32 = 0,
+  // These are about the chain that's being written.
+  chain_start: Size = 0,
+  pub readonly chain_end: Size = 0,
+  last_start: Size = 0,
+  member_count: u32 = 0,
+}
+
+pub fn Writer.new(settings: Settings, total: Size) -> Writer { Writer { settings, total } }
+
+// Returns false, and changes nothing, if the fragment is over the mismatch limit. Its edits count
+// along it as it's read.
+pub inline fn Writer.add_member(
+  edit self,
+  consensus: Planes,
+  start: Size,
+  is_reversed: Bool,
+  head: Head,
+  edits: Edits,
+) -> Bool {
+  if edits.count > @settings.mismatch_limit { return false }
+  if start >= @chain_end {
+    @end_chain(consensus)
+    (@chain_start, @last_start) = (start, start)
+  }
+
+  @columns.shifts.push(u32(start - @last_start))
+  @columns.strands.push(u8(is_reversed))
+  @columns.mismatch_counts.push(u8(edits.count))
+  @put_length_and_number(head.length, head.number)
+  @last_start = start
+  @chain_end = max(@chain_end, start + head.length)
+  @member_count += 1
+
+  var done: Size = 0
+  for item in edits.all() {
+    @columns.gaps.push(u16(item.offset() - done))
+    @columns.changes.push(item.change())
+    done = item.offset() + 1
+  }
+
+  true
+}
+
+// This has to be called after the last member.
+pub simd fn Writer.end_chain(edit self, consensus: Planes) {
+  if @member_count == 0 { return }
+  (start, span) = (@chain_start, @chain_end - @chain_start)
+  @columns.layout[0] += 1
+  @columns.layout.extend([u32(span), replace(edit @member_count, 0)])
+  planes.put_packed(edit @columns.letters, span, offset => consensus.window(start + offset))
+}
+
+// `unknowns` has the offset of each N, in order.
+pub inline fn Writer.add_loner(
+  edit self,
+  letters: Planes,
+  start: Size,
+  length: u16,
+  number: u32,
+  unknowns: [Size],
+) {
+  require @member_count == 0
+
+  @columns.layout[1] += 1
+  @columns.unknown_counts.push(u16(unknowns.size))
+  @put_length_and_number(length, number)
+  planes.put_packed(edit @columns.letters, length, offset => letters.window(start + offset))
+
+  var done: Size = 0
+  for offset in unknowns {
+    @columns.gaps.push(u16(offset - done))
+    done = offset + 1
+  }
+}
+
+inline fn Writer.put_length_and_number(edit self, length: u16, number: u32) {
+  @columns.lengths.push(length)
+  if @settings.is_ordered {
+    @columns.steps.push(u32(Int(number) - @last_number + @total * Int(number < @last_number)))
+    @last_number = number
+  }
+}
+
+pub fn Writer.finish(take self) -> Columns {
+  require @member_count == 0
+
+  take @columns
 }

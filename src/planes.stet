@@ -120,6 +120,14 @@ pub inline fn Planes.fill(edit self, start: Size, end: Size, window_at: fn(Int) 
   }
 }
 
+// XORs one letter's code with `bits`.
+pub inline fn Planes.change(edit self, position: Size, bits: u8) {
+  require bits <= 3
+
+  @bytes[padding + position / 8] ^= (bits >> 1) << (position % 8)
+  @bytes[@low_start() + position / 8] ^= (bits & 1) << (position % 8)
+}
+
 // Overwrites the letters from `position` on with all that `source` has room for.
 pub fn Planes.copy_from(edit self, position: Size, source: Planes) {
   require position % 8 == 0

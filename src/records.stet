@@ -199,6 +199,11 @@ pub inline fn Records.each(self, visit: fn(Size, Record)) {
   }
 }
 
+// Returns a record, and the address of the next.
+pub inline fn Records.read(self, address: Size) -> (Record, Size) {
+  record_at(@bytes, address, @has_numbers)
+}
+
 pub inline fn Records.at(self, address: Size) -> Record {
   record_at(@bytes, address, @has_numbers).0
 }
