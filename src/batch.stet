@@ -43,6 +43,19 @@ pub inline fn Batch.count_unknowns(self, start: Int, end: Int) -> Int {
   count
 }
 
+// Replaces `offsets` with those of the fragment's Ns.
+pub inline fn Batch.list_unknowns(self, fragment: Fragment, edit offsets: List<Size>) {
+  offsets.clear()
+  for done in 0..Int(fragment.length) by window_size {
+    var marks = planes.bits_at(@unknowns, fragment.start + done)
+      & planes.first_letters(fragment.length - done)
+    while marks != 0 {
+      offsets.push(done + marks.trailing_zeros())
+      marks &= marks - 1
+    }
+  }
+}
+
 // Keeps fragments in little more than two bits a letter. Each has its length, its number and a byte
 // that says whether it has an N. Then each of its windows has its high bits, its low bits and, if
 // there's an N, its marks for those, all in whole bytes.

@@ -3,23 +3,19 @@
 //
 // The letters are each chain's consensus and then each loner, all starting on a whole byte.
 import cursor
-import ./bases
-import ./chain { Chain, Change }
 import ./column
 import ./damage { Damage }
 import ./entropy
-import ./fragments { Fragment, Handle, Store }
 import ./planes { Planes }
 import ./records { Edits, Head }
 
 // These keep the memory for one block fixed, both in packing and in unpacking.
 pub const max_fragments = 65_535
 pub const max_letters = 1 << 22
+const max_span = 1 << 18
 
 // A loner's letters can also be in the consensus of a chain that it was dropped from.
 const max_letter_bytes = 2 * (max_letters / 4 + max_fragments)
-
-pub data Block { chains: List<Chain> = [], loners: List<Handle> = [] }
 
 // What applies to all the blocks of an archive.
 pub data Settings { mismatch_limit: u8, is_ordered: Bool }
@@ -65,9 +61,9 @@ pub simd fn Columns.decode(bytes: [u8], settings: Settings) -> Columns {
   var input = cursor.new(bytes)
   columns = (Columns {
     letters: entropy.decode(edit input, max_letter_bytes),
-    layout: column.decode(edit input, 2 + 2 * max_fragments, chain.max_span, number => number),
+    layout: column.decode(edit input, 2 + 2 * max_fragments, max_span, number => number),
     lengths: column.decode(edit input, max_fragments, records.max_length, number => u16(number)),
-    shifts: column.decode(edit input, max_fragments, chain.max_span, number => number),
+    shifts: column.decode(edit input, max_fragments, max_span, number => number),
     strands: column.decode(edit input, max_fragments, 1, number => u8(number)),
     mismatch_counts: column.decode(
       edit input,
@@ -90,85 +86,6 @@ pub simd fn Columns.decode(bytes: [u8], settings: Settings) -> Columns {
 
   if not input.is_at_end() { fail Damage.malformed }
   columns
-}
-
-type Encoder {
-  settings: Settings,
-  // The number of fragments in the whole archive.
-  total: Size,
-  columns: Columns = Columns {},
-  last_number: Size = 0,
-}
-
-pub fn encode(block: Block, store: Store, settings: Settings) -> List<u8> {
-  var encoder = Encoder { settings, total: store.count }
-
-  encoder.columns.layout.push(u32(block.chains.size))
-  encoder.columns.layout.push(u32(block.loners.size))
-  for linked in block.chains { encoder.put_chain(linked, store) }
-  for handle in block.loners { encoder.put_loner(store.get(handle)) }
-
-  encoder.columns.encode()
-}
-
-fn Encoder.put_length_and_number(edit self, fragment: Fragment) {
-  @columns.lengths.push(u16(fragment.length))
-  if @settings.is_ordered {
-    @columns.steps.push(u32((fragment.number - @last_number).floor_mod(@total)))
-    @last_number = fragment.number
-  }
-}
-
-fn Encoder.put_letters(edit self, words: [u64], length: Size) {
-  end = @columns.letters.size + length.ceil_div(4)
-  for word in words { @columns.letters.put_le64(word) }
-  @columns.letters.truncate(end)
-}
-
-fn Encoder.put_chain(edit self, linked: Chain, store: Store) {
-  @columns.layout.push(u32(linked.span))
-  @columns.layout.push(u32(linked.members.size))
-  @put_letters(linked.consensus, linked.span)
-
-  var previous = u32(0)
-  for i, member in linked.members {
-    if linked.members.get(i + 16) is some(later) { store.prefetch(later.handle) }
-    fragment = store.get(member.handle)
-    @put_length_and_number(fragment)
-    @columns.shifts.push(u32(member.position - previous))
-    @columns.strands.push(u8(Int(member.is_reversed)))
-    previous = member.position
-
-    var count = 0, done = 0
-    chain.each_mismatch(
-      fragment,
-      linked.consensus,
-      member.position,
-      member.is_reversed,
-      (offset, change) => {
-        @columns.gaps.push(u16(offset - done))
-        @columns.changes.push(u8(change))
-        done = offset + 1
-        count += 1
-      },
-    )
-
-    @columns.mismatch_counts.push(u8(count))
-  }
-}
-
-fn Encoder.put_loner(edit self, fragment: Fragment) {
-  @put_length_and_number(fragment)
-  @put_letters(fragment.letters, fragment.length)
-
-  var count = 0, done = 0
-  fragment.each_unknown(offset => {
-    @columns.gaps.push(u16(offset - done))
-    done = offset + 1
-    count += 1
-  })
-
-  @columns.unknown_counts.push(u16(count))
 }
 
 // Version 1 had no such limit, so the decoder accepts an edit for every letter.

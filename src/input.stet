@@ -4,7 +4,7 @@
 // the same whether the input is a file or a stream.
 import masks
 import ./batch { Batch, Fragment }
-import ./fragments { Refusal }
+import ./memory
 import ./planes { Window, row_size }
 import ./records { max_length }
 import ./tally { Tally }
@@ -18,8 +18,23 @@ pub const max_overrun = max_length + 6
 
 const byte_order_mark: [u8; 3] = [0xef, 0xbb, 0xbf]
 
+// Columns count from 1.
+pub type Refusal = bad_letter(column: Int) | too_long | too_many | over_budget(bytes_each: Int)
+
+Refusal is Shown {
+  fn text(self) -> LogLine {
+    match self {
+      :bad_letter(column) => "column {column} isn't A, C, G, T or N"
+      :too_long => "a fragment can have at most {max_length} letters"
+      :too_many => "the fragments take more than 32 GiB when packed, so split the input"
+      :over_budget(bytes_each) =>
+        "the fragments so far need {bytes_each} bytes each, so raise --memory"
+    }
+  }
+}
+
 // If a line was refused, the rest is about the lines before it. Numbers count from 0.
-pub data Piece { batch: Batch, unnumbered: Tally, numbered: Tally, refusal: Refusal? }
+pub data Piece { batch: Batch, words: Size, unnumbered: Tally, numbered: Tally, refusal: Refusal? }
 
 // `read_at` fills a buffer from an offset in the input, and returns how many bytes there were.
 pub inline fn read_piece<E>(
@@ -64,7 +79,8 @@ pub fn copy_into(edit buffer: [u8], rest: [u8]) -> Size {
 simd fn parse(text: [u8], size: Size) -> Piece {
   var made = Batch(size)
   pack_letters(text, size, edit made)
-  refusal = find_fragments(text[..size], edit made)
+  var words: Size = 0
+  refusal = find_fragments(text[..size], edit made, edit words)
 
   var unnumbered = Tally {}, numbered = Tally {}
   for fragment in made.fragments {
@@ -74,7 +90,7 @@ simd fn parse(text: [u8], size: Size) -> Piece {
   }
 
   made.add_other_strand()
-  Piece { batch: made, unnumbered, numbered, refusal }
+  Piece { batch: made, words, unnumbered, numbered, refusal }
 }
 
 // Packs the text with no regard for lines. All that isn't A, C, G or T is marked as unknown.
@@ -92,10 +108,11 @@ inline fn pack_letters(text: [u8], size: Size, edit made: Batch) {
 }
 
 // Only the bytes that are marked as unknown have to be looked at.
-inline fn find_fragments(text: [u8], edit made: Batch) -> Refusal? {
+inline fn find_fragments(text: [u8], edit made: Batch, edit words: Size) -> Refusal? {
   var start = 0
   while start < text.size {
     var end = next_mark(made.unknowns, start, text.size)
+    has_unknowns = text.get(end) == 'N'
     while text.get(end) == 'N' { end = next_mark(made.unknowns, end + 1, text.size) }
 
     var next = end + 1
@@ -106,6 +123,7 @@ inline fn find_fragments(text: [u8], edit made: Batch) -> Refusal? {
 
     length = u16.of(end - start) else return :too_long
     made.fragments.push(Fragment { start: u32(start), length, number: u32(made.fragments.size) })
+    words += memory.words_for(length, has_unknowns)
     start = next
   }
 

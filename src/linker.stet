@@ -52,7 +52,7 @@ pub fn Linker.add(edit self, take batches: List<Batch>, allowed: Size) {
 
   if @prepare_index(jobs, allowed, none) {
     @resume(edit jobs, round_letters / 2)
-    @run_round(jobs, allowed)
+    @run_round(edit jobs, allowed)
   } else {
     // Later fragments will bring more memory with them.
     for shelf in take parallel.map(jobs, job => Shelf(job.source, job.source.fragments)) {
@@ -66,7 +66,7 @@ pub fn Linker.finish(take self, allowed: Size) -> Linked {
     var jobs = List<Job>()
     @resume(edit jobs, round_letters)
     _ = @prepare_index(jobs, allowed, @postponed_letters)
-    @run_round(jobs, allowed)
+    @run_round(edit jobs, allowed)
   }
 
   Linked { chains: take @chains, members: take @members, loners: take @loners }
@@ -160,7 +160,7 @@ data Job {
   outdated: List<Chain> = [],
 }
 
-fn Linker.run_round(edit self, take jobs: List<Job>, allowed: Size) {
+fn Linker.run_round(edit self, edit jobs: [Job], allowed: Size) {
   jobs.parallel_each((_, edit job) => {
     job.found = search.search(job.source, @chains, @seeds, @settings)
   })

@@ -4,13 +4,14 @@
 // Exits with 1 if the input is refused, and with 2 for a wrong command line or a file that can't be
 // read or written.
 import cli
+import cores
 import file_changes
 import io
 import parallel
 import ./block { Settings }
 import ./damage { Damage }
-import ./fragments { Refusal }
-import ./packer { Packer }
+import ./input { Refusal, piece_size }
+import ./packer { Packer, pieces_per_round }
 import ./pages { Lines }
 import ./unpacker { Unpacker }
 
@@ -34,38 +35,85 @@ PackOptions is cli.Cli { mismatches as "--mismatches N", memory as "--memory BYT
 data BadLine { number: Int, refusal: Refusal }
 type SameFile {}
 
-fn check_distinct(input: Path?, output: Path?) {
-  if input is some(source) and output is some(target) and io.is_same_file(source, target) {
+fn check_distinct(source: Path?, output: Path?) {
+  if source is some(first) and output is some(second) and io.is_same_file(first, second) {
     fail SameFile {}
   }
 }
 
-fn pack(input: Path?, output: Path?, options: PackOptions) {
-  check_distinct(input, output)
+fn pack(source: Path?, output: Path?, options: PackOptions) {
+  check_distinct(source, output)
   var packer = Packer(
     Settings { mismatch_limit: options.mismatches, is_ordered: options.ordered },
     options.memory,
   )
-  read_fragments(input, edit packer) catch Refusal(refusal) {
+  read_fragments(source, edit packer) catch Refusal(refusal) {
     fail BadLine { number: packer.count() + 1, refusal }
   }
 
   io.save_or_print(output, write => packer.finish(write))
 }
 
-fn read_fragments(input: Path?, edit packer: Packer) {
-  // The limit leaves room for a byte-order mark and a CR LF.
-  io.reader_or_stdin(input).each_line(
-    fragments.max_length + 5,
-    line => packer.add(line),
-  ) catch io.Error { reason: :too_large, .. } {
-    fail Refusal.too_long
+const round_size = pieces_per_round * piece_size
+
+fn read_fragments(source: Path?, edit packer: Packer) {
+  opened = if source is some(path) { io.open(path) } else { io.open_stdin() }
+  file = take opened else return read_stream(io.stdin(), edit packer)
+  found = file.stat()
+  if found.kind is :file and found.size > piece_size {
+    read_in_parallel(file, found.size, edit packer)
+  } else {
+    read_stream(file.into_reader(), edit packer)
   }
 }
 
-fn unpack(input: Path?, output: Path?) {
-  check_distinct(input, output)
-  var reader = io.reader_or_stdin(input)
+// All cores read at once. As with a stream's reader, a file that has grown is read up to the size
+// that it had, and one that has shrunk is an error.
+fn read_in_parallel(file: io.File, size: Size, edit packer: Packer) {
+  for round in 0..size by round_size {
+    packer.add(cores.map(piece_starts(round, size), start => {
+      input.read_piece(start, piece_size, (at, edit buffer) => {
+        wanted = min(buffer.size, size - at)
+        if file.read_at(at, edit buffer[..wanted]) < wanted { fail file.error(:busy) }
+        wanted
+      })
+    }))
+  }
+}
+
+fn read_stream(take reader: io.Reader, edit packer: Packer) {
+  var round: Size = 0
+  loop {
+    // A piece also looks at the byte before it.
+    first = max(round - 1, 0)
+    end = first + reader.fill(round - first + round_size + input.max_overrun)
+    if end <= round { return }
+
+    text = reader.buffered()
+    packer.add(parallel.map(piece_starts(round, end), start => {
+      input.read_piece(
+        start,
+        piece_size,
+        (at, edit buffer) => input.copy_into(edit buffer, text[at - first..]),
+      )
+    }))
+
+    round += round_size
+    if end <= round { return }
+    reader.skip(round - 1 - first)
+  }
+}
+
+fn piece_starts(round: Size, end: Size) -> List<Size> {
+  List.filled_by(
+    min((end - round).ceil_div(piece_size), pieces_per_round),
+    i => round + i * piece_size,
+  )
+}
+
+fn unpack(source: Path?, output: Path?) {
+  check_distinct(source, output)
+  var reader = io.reader_or_stdin(source)
   if output is some(path) and is_plain_file(path) {
     file_changes.save_by_writer(path, (edit writer) => unpack_to_file(edit reader, edit writer))
     return
@@ -113,8 +161,8 @@ fn next_bytes(edit reader: io.Reader, size: Size) -> List<u8> {
 
 fn run(command: Command) {
   match command {
-    :pack(input, output, options) => pack(input.path(), output.path(), options)
-    :unpack(input, output) => unpack(input.path(), output.path())
+    :pack(source, output, options) => pack(source.path(), output.path(), options)
+    :unpack(source, output) => unpack(source.path(), output.path())
   }
 }
 

@@ -44,13 +44,14 @@ test "chains change the order, unless it's to be kept" with scenarios {
 }
 
 test "--mismatches decides whether a fragment joins" with scenarios {
-  // Chains are unpacked before loners, so the N comes last only if the other two are chained.
-  pair = "AAGCTTCAGGATCCGTTACGATCGGA\nAAGCTTCAGGATCCGTTACGATCGCC\n"
+  // Fragments that fit no draft are unpacked last, so the second precedes the N only if it joined.
+  (first, second) = ("AAGCTTCAGGATCCGTTACGATCGGA\n", "AAGCTTCAGGATCCGTTACGATCGCC\n")
+  pair = "{first}{second}"
   with_tool(() => {
     expect run_command("pack - packed --mismatches 2", input: "N\n{pair}") == CommandResult {}
     expect run_command("unpack packed -").stdout == "{pair}N\n"
     expect run_command("pack - packed --mismatches 1", input: "N\n{pair}") == CommandResult {}
-    expect run_command("unpack packed -").stdout == "N\n{pair}"
+    expect run_command("unpack packed -").stdout == "{first}N\n{second}"
   })
 }
 

@@ -1,74 +1,161 @@
-// Turns lines of letters into an archive.
+// Turns pieces of the input into an archive.
 import parallel
 import ./archive { Header }
-import ./block { Block, Settings }
-import ./chainer { Chainer }
-import ./fragments { Refusal, Store }
+import ./batch { Batch, Shelf }
+import ./block { Columns, Settings, Writer }
+import ./input { Piece, Refusal }
+import ./layout { Layout }
+import ./linker { Linker }
 import ./memory { Budget, Load }
 import ./pages
 import ./tally { Tally }
+import ./vote
+
+// The archive depends on which pieces are added together, so they always come this many at a time.
+pub const pieces_per_round = linker.round_letters / input.piece_size
 
 pub type Packer {
   settings: Settings,
   budget: Budget,
-  store: Store = Store.new(),
+  linker: Linker,
+  load: Load = Load {},
   tally: Tally = Tally {},
 }
 
-pub fn Packer.new(settings: Settings, budget: Budget) -> Packer { Packer { settings, budget } }
+pub fn Packer.new(settings: Settings, budget: Budget) -> Packer {
+  Packer { settings, budget, linker: Linker(settings) }
+}
 
 // The number of lines that have been accepted.
-pub fn Packer.count(self) -> Size { @tally.count }
+pub fn Packer.count(self) -> Size { @load.count }
 
-fn Packer.load(self) -> Load {
-  Load { count: u32(@store.count), words: u32(@store.size_in_words()) }
-}
-
-// The input may be a stream that ends at any line, so the budget has to hold after each one. A
-// packer that has refused a line can't be used again.
-pub fn Packer.add(edit self, line: [u8]) {
-  number = @store.count
-  @store.add(line, number)
-  if memory.plan(@load(), @budget) is none {
-    fail Refusal.over_budget(@load().bytes(1).ceil_div(@store.count))
+// A packer that has refused a line can't be used again.
+pub fn Packer.add(edit self, take pieces: List<Piece>) {
+  var batches = List<Batch>()
+  for piece in take pieces {
+    first_number = @count()
+    @accept(piece)
+    @tally.add_all(
+      if @settings.is_ordered {
+        piece.numbered.renumbered(first_number, piece.unnumbered)
+      } else {
+        piece.unnumbered
+      }
+    )
+    batches.push(Batch { ..take piece.batch, first_number })
   }
 
-  hash = tally.hash_line(concat([line, [u8(0); tally.row_size]]), line.size)
-  @tally.add(tally.numbered(hash, if @settings.is_ordered { number } else { 0 }))
+  @linker.add(batches, @load.allowed(@budget))
 }
+
+// The input may be a stream that ends at any line, so the budget has to hold after each one.
+fn Packer.accept(edit self, piece: Piece) {
+  whole = Load { count: @load.count + piece.batch.fragments.size, words: @load.words + piece.words }
+  if whole.words <= memory.max_words and whole.bytes() <= @load.allowed(@budget) {
+    @load = whole
+  } else {
+    for fragment in piece.batch.fragments {
+      has_unknowns =
+        piece.batch.count_unknowns(fragment.start, Int(fragment.start) + fragment.length) > 0
+      next = Load {
+        count: @load.count + 1,
+        words: @load.words + memory.words_for(fragment.length, has_unknowns),
+      }
+
+      if next.words > memory.max_words { fail Refusal.too_many }
+      if not next.fits(@budget) { fail Refusal.over_budget(next.bytes().ceil_div(next.count)) }
+      @load = next
+    }
+  }
+
+  if piece.refusal is some(refusal) { fail refusal }
+}
+
+// A region of the layout, or a run of the loners' shelves.
+type Job = region(Size) | loners(Size, Size)
+
+// Some blocks as they're written, and the tally of what they decode to.
+data Output { bytes: List<u8> = [], decoded: Tally = Tally {} }
 
 // Passes the archive to `write`, a piece at a time. People delete what they've packed, so each
 // block is decoded again here, and this doesn't return unless the fragments are those that were
 // added.
-pub fn Packer.finish<E>(self, write: fn([u8]) fails E) {
-  write(Header { settings: @settings, tally: @tally }.encode())
+pub fn Packer.finish<E>(edit self, write: fn([u8]) fails E) {
+  header = Header { settings: @settings, tally: @tally }
+  write(header.encode())
 
-  per_end = memory.plan(@load(), @budget) else panic("`add` has kept to the budget")
-  var chainer = Chainer(@store, @settings.mismatch_limit, per_end), decoded = Tally {}
-  var next = chainer.next_block(@store)
-  while next.take() is some(made) {
-    // One core codes this block while another finds the chains for the next.
-    (bytes, following) = parallel.both_complete(
-      () => @encode_and_tally(made, edit decoded),
-      () => chainer.next_block(@store),
-    )
+  allowed = @load.allowed(@budget)
+  linked = replace(edit @linker, Linker(@settings)).finish(allowed)
+  placed = Layout(take linked.chains, take linked.members, header.settings.is_ordered)
+  jobs = List.filled_by(placed.region_starts.size, i => Job.region(i)) + loner_jobs(linked.loners)
 
-    write(archive.block_prefix(bytes))
-    write(bytes)
-    next = following
+  var decoded = Tally {}
+  for wave in jobs.chunks(memory.blocks_at_once(header.tally.count)) {
+    for output in parallel.map(wave, job => run(job, placed, linked.loners, header)) {
+      write(output.bytes)
+      decoded.add_all(output.decoded)
+    }
   }
 
-  if decoded != @tally {
+  if decoded != header.tally {
     panic("the archive doesn't hold the fragments that were read")
   }
 }
 
-fn Packer.encode_and_tally(self, made: Block, edit decoded: Tally) -> List<u8> {
-  bytes = block.encode(made, @store, @settings)
-  header = Header { settings: @settings, tally: @tally }
-  decoded.add_all(pages.tally_block(bytes, header) catch _ {
+// Each job is about a block's worth.
+fn loner_jobs(shelves: [Shelf]) -> List<Job> {
+  var jobs = List<Job>(), first: Size = 0, letter_count = 0
+  for i, shelf in shelves {
+    letter_count += shelf.letter_count + shelf.count
+    if letter_count >= block.max_letters / 2 or i + 1 == shelves.size {
+      jobs.push(:loners(first, i + 1))
+      (first, letter_count) = (i + 1, 0)
+    }
+  }
+
+  jobs
+}
+
+fn run(job: Job, placed: Layout, shelves: [Shelf], header: Header) -> Output {
+  var output = Output {}
+  match job {
+    :region(region) => vote.each_block(
+      placed,
+      region,
+      header.settings,
+      header.tally.count,
+      made => output.add(made, header),
+    )
+    :loners(first, end) => output.add_loners(shelves[first..end], header)
+  }
+
+  output
+}
+
+simd fn Output.add_loners(edit self, shelves: [Shelf], header: Header) {
+  empty = Writer(header.settings, header.tally.count)
+  var writer = copy empty, load = block.Load {}, unknowns = List<Size>()
+  for shelf in shelves {
+    source = shelf.batch()
+    for fragment in source.fragments {
+      source.list_unknowns(fragment, edit unknowns)
+      while not load.add(fragment.length, u16(unknowns.size)) {
+        @add(replace(edit writer, empty).finish(), header)
+        load = block.Load {}
+      }
+
+      writer.add_loner(source.letters, fragment.start, fragment.length, fragment.number, unknowns)
+    }
+  }
+
+  @add(writer.finish(), header)
+}
+
+fn Output.add(edit self, made: Columns, header: Header) {
+  bytes = made.encode()
+  @bytes.append(archive.block_prefix(bytes))
+  @bytes.extend(bytes)
+  @decoded.add_all(pages.tally_block(bytes, header) catch _ {
     panic("a block that was just coded can't be decoded")
   })
-
-  bytes
 }

@@ -1,13 +1,23 @@
 import sim
 import tasks
+import ./helpers { piece_of }
+
+fn packer_of(text: Str) -> Packer {
+  var made = Packer(Settings { mismatch_limit: 8, is_ordered: false }, 128)
+  made.add([piece_of(text, 0, 100)])
+  made
+}
+
+// `claimed` is what the packer is made to believe that it read.
+fn finish_as(text: Str, claimed: Str) {
+  var made = Packer { ..packer_of(text), tally: packer_of(claimed).tally }
+  made.finish(_ => {})
+}
 
 test "packing stops if the archive wouldn't give back what was read" {
-  var packer = Packer(Settings { mismatch_limit: 8, is_ordered: false }, 128)
-  packer.add("ACGT")
-  expect tasks.isolated(() => packer.finish(_ => {})) succeeds
+  expect tasks.isolated(() => finish_as("ACGT", "ACGT")) succeeds
 
   // This stands for a bug anywhere between reading a line and coding it.
   sim.allow_panics(1)
-  packer.tally.digest ^= 1
-  expect tasks.isolated(() => packer.finish(_ => {})) fails tasks.StopReport { .. }
+  expect tasks.isolated(() => finish_as("ACGT", "ACGA")) fails tasks.StopReport { .. }
 }

@@ -1,15 +1,17 @@
 // These tests pack fragments and unpack them again, in memory.
 import codec
 import ./archive { Header }
-import ./block { Block, Settings }
+import ./block { Settings, Writer }
 import ./packer { Packer }
 import ./samples { awkward_run }
-import ./helpers { hash_of }
-import ./fragments
+import ./helpers { hash_of, piece_of_lines, planes_of }
 
 fn packed(texts: [List<u8>], settings: Settings) -> List<u8> {
   var packer = Packer(settings, 128), out = List<u8>()
-  for text in texts { packer.add(text) }
+  for round in texts.chunks(60) {
+    packer.add(round.chunks(20).map(lines => piece_of_lines(lines)))
+  }
+
   packer.finish(piece => out.extend(piece))
   out
 }
@@ -66,10 +68,13 @@ test "an archive that's cut anywhere, or has any bit flipped, is refused" {
 // `held`.
 fn forged(claimed: [(Str, Size)], held: [(Str, Size)]) -> List<u8> {
   settings = Settings { mismatch_limit: 0, is_ordered: true }
-  var claims = Tally {}, store = fragments.Store.new(), made = Block {}
+  var claims = Tally {}, writer = Writer(settings, held.size)
   for (text, number) in claimed { claims.add(tally.numbered(hash_of(text), number)) }
-  for (text, number) in held { made.loners.push(store.add(text, number)) }
-  bytes = block.encode(made, store, settings)
+  for (text, number) in held {
+    writer.add_loner(planes_of(text), 0, u16(text.size), u32(number), [])
+  }
+
+  bytes = writer.finish().encode()
   concat([Header { settings, tally: claims }.encode(), archive.block_prefix(bytes), bytes])
 }
 
