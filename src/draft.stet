@@ -196,8 +196,10 @@ pub type Draft {
   pub readonly merges: List<Merge> = [],
   pub readonly patches: List<Patch> = [],
   pub readonly letter_count: Size = 0,
-  // How many merges there were when `homes` last led straight to live chains.
+  // How many merges there were when `homes` last led straight to live chains, and a guess at the
+  // extra steps that `follow` has taken since.
   shortened_at: Size = 0,
+  detours: Size = 0,
 }
 
 pub fn Draft.new() -> Draft { Draft {} }
@@ -216,9 +218,12 @@ pub inline fn Draft.follow(self, place: Place) -> Place {
   }
 }
 
-// Makes `follow` take one step again, if enough merges have been made for that to pay.
-pub fn Draft.shorten_paths(edit self) {
-  if 16 * (@merges.size - @shortened_at) <= max(@live_count(), @chains.size / 16) { return }
+// Makes `follow` take one step again, once its detours have cost as much as that will. `calls` is
+// about how often it has been called since the last time that this was.
+pub fn Draft.shorten_paths(edit self, calls: Size) {
+  @detours += calls * (@merges.size - @shortened_at) / max(@live_count(), 1)
+  if @detours <= @chains.size / 2 { return }
+  @detours = 0
   @homes = parallel.map(@homes, home => @follow(Place.unpack(home)).packed())
   @shortened_at = @merges.size
 }

@@ -1,17 +1,19 @@
 // A hash table from the chains' seeds to their places.
 //
-// A seed belongs to the first place that had it. Any later copy is entered under its *long* hash,
-// so a lookup finds one place at most, however common a repeat is. A seed whose bucket is full is
-// left out, since a fragment has others.
+// A seed that turns up in a second place is marked as repeated, and each copy is entered under its
+// *long* hash. So a lookup finds one place at most, however common a repeat is. A seed whose bucket
+// is full is left out, since a fragment has others.
 import parallel
 import ./draft { Chain, Draft, Growth, Place }
 import ./planes { Planes }
 import ./records { place_bits }
 import ./sampling { Key, Rarity }
 
-// A slot has 16 bits of the hash, which are never 0, and then a place.
+// A slot has a tag of 15 bits from the hash, which is never 0, then that mark, and then a place.
 pub const slot_size = 8
 const bucket_size = 8
+const repeated_bit: u64 = 1 << place_bits
+const tag_shift = place_bits + 1
 
 // The top bits of a hash choose a part of the table, and different cores fill different parts.
 const part_bits = 4
@@ -93,7 +95,7 @@ inline fn bucket_start(hash: u64, slot_count: Size) -> Size {
   Int(hash.mul_high(u64(slot_count / bucket_size))) * bucket_size
 }
 
-inline fn tag_of(hash: u64) -> u64 { ((hash >> 16) & 0xffff) | 1 }
+inline fn tag_of(hash: u64) -> u64 { ((hash >> 16) & 0x7fff) | 1 }
 
 // Returns the slot that has this hash, or 0. A bucket has each tag once at most.
 inline fn find_in(bucket: [u64], hash: u64) -> u64 {
@@ -102,7 +104,7 @@ inline fn find_in(bucket: [u64], hash: u64) -> u64 {
   var found = u64(0)
   tag = tag_of(hash)
   for k in 0..bucket_size {
-    found |= if bucket[k] >> place_bits == tag { bucket[k] } else { 0 }
+    found |= if bucket[k] >> tag_shift == tag { bucket[k] } else { 0 }
   }
 
   found
@@ -125,8 +127,6 @@ pub fn Index.insert(edit self, chains: Draft, waiting: [Seeds]) {
   })
 }
 
-const lookahead = 16
-
 simd fn insert_part(
   edit slots: [u64],
   first: Size,
@@ -134,49 +134,65 @@ simd fn insert_part(
   seeds: [Seed],
   chains: Draft,
 ) {
-  for i in -lookahead..seeds.size {
-    if seeds.get(i + lookahead) is some(later) {
-      prefetch_bucket(slots, bucket_start(later.hash, slot_count) - first)
+  var repeated = List<Seed>()
+  for seeds_ahead in seeds.chunks(64) {
+    for seed in seeds_ahead {
+      prefetch_bucket(slots, bucket_start(seed.hash, slot_count) - first)
     }
 
-    seed = seeds.get(i) else continue
-    if enter(edit slots[bucket_start(seed.hash, slot_count) - first..][..bucket_size], seed) {
-      continue
+    for seed in seeds_ahead {
+      edit bucket = slots[bucket_start(seed.hash, slot_count) - first..][..bucket_size]
+      owner = enter(edit bucket, seed)
+      if owner == 0 { continue }
+
+      if not is_repeated(owner) {
+        for edit slot in bucket {
+          if slot == owner { slot |= repeated_bit }
+        }
+
+        repeated.push(Seed { ..seed, place: chains.follow(Place.unpack(owner)).packed() })
+      }
+
+      repeated.push(seed)
     }
+  }
 
-    place = Place.unpack(seed.place)
-    chain = chains.chains[place.chain]
-    start = place.start(sampling.length)
-    if start - sampling.flank < chain.start
-        or start + sampling.length + sampling.flank > chain.end {
-      continue
-    }
+  long_seeds = repeated.filter_map(seed => seed.with_flanks(chains))
+  for seed in long_seeds {
+    prefetch_bucket(slots, bucket_start(seed.hash, slot_count) - first)
+  }
 
-    hash = long_hash(chain.letters, start - chain.origin(), Key {
-      hash: seed.hash,
-      is_reversed: place.is_reversed,
-    })
-
-    _ = enter(edit slots[bucket_start(hash, slot_count) - first..][..bucket_size], Seed {
-      ..seed,
-      hash,
-    })
+  for seed in long_seeds {
+    _ = enter(edit slots[bucket_start(seed.hash, slot_count) - first..][..bucket_size], seed)
   }
 }
 
-// Returns false if another place has the hash.
-inline fn enter(edit bucket: [u64], seed: Seed) -> Bool {
-  if find_in(bucket, seed.hash) != 0 { return false }
+inline fn Seed.with_flanks(self, chains: Draft) -> Seed? {
+  place = Place.unpack(@place)
+  chain = chains.chains[place.chain]
+  start = place.start(sampling.length)
+  if start - sampling.flank < chain.start or start + sampling.length + sampling.flank > chain.end {
+    return none
+  }
+
+  key = Key { hash: @hash, is_reversed: place.is_reversed }
+  Seed { ..self, hash: long_hash(chain.letters, start - chain.origin(), key) }
+}
+
+// Returns the slot that already has the hash, or 0 if none does.
+inline fn enter(edit bucket: [u64], seed: Seed) -> u64 {
+  owner = find_in(bucket, seed.hash)
+  if owner != 0 { return owner }
   var used = u8(0)
   for k in 0..bucket_size {
     used |= if bucket[k] != 0 { u8(1) << k } else { 0 }
   }
 
   if edit bucket.get(used.count_ones()) is some(slot) {
-    slot = (tag_of(seed.hash) << place_bits) | seed.place
+    slot = (tag_of(seed.hash) << tag_shift) | seed.place
   }
 
-  true
+  0
 }
 
 inline fn prefetch_bucket(slots: [u64], start: Int) {
@@ -187,6 +203,8 @@ inline fn prefetch_bucket(slots: [u64], start: Int) {
 pub inline fn Index.prefetch(self, hash: u64) {
   prefetch_bucket(@slots, bucket_start(hash, @slots.size))
 }
+
+pub inline fn is_repeated(slot: u64) -> Bool { slot & repeated_bit != 0 }
 
 // Returns 0, or bits that unpack to the place of a seed that probably has this hash.
 pub inline fn Index.find(self, hash: u64) -> u64 {

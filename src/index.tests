@@ -20,16 +20,17 @@ test "each seed finds its chain's place and strand" (
   })
 }
 
-test "a repeated seed belongs to its first place, and its flanks find the others" {
+test "a repeated seed is marked, and its flanks find each copy" {
   var rng = random.new(1)
   repeat = random_letters(edit rng, 21)
   texts =
     List.filled_by(3, _ => random_letters(edit rng, 17) + repeat + random_letters(edit rng, 17))
   made = Index(draft_of(texts), 0, 1024)
   key = sampling.key_at(planes_of(repeat), 0)
-  expect made.find(key.hash) != 0 and Place.unpack(made.find(key.hash)).chain == 0
-  for id in [1, 2] {
-    expect Place.unpack(made.find(long_hash(planes_of(texts[id]), 17, key))).chain == id
+  expect is_repeated(made.find(key.hash))
+  for id, text in texts {
+    slot = made.find(long_hash(planes_of(text), 17, key))
+    expect slot != 0 and Place.unpack(slot).chain == id
   }
 
   expect made.find(sampling.key_at(planes_of("A".repeat(21)), 0).hash) == 0

@@ -17,10 +17,10 @@ pub const round_letters = 1 << 22
 // A fragment that has lost this many rounds to others becomes a loner.
 const max_tries = 24
 
-// What a chain and a letter of a draft are reckoned to take. These allow for old versions that the
-// allocator hasn't used again yet, and for the copies that `layout` makes.
-const bytes_per_chain = 112
-const letters_per_byte = 2
+// What the drafts take, with the allocator's rounding: this much for each chain that's been
+// started, and a byte for this many letters.
+const bytes_per_chain = 64
+const letters_per_byte = 3
 
 data Postponed { shelf: Shelf, tries: Size }
 
@@ -36,9 +36,9 @@ pub type Linker {
   // The size of the members, the loners and the postponed fragments.
   kept_bytes: Size = 0,
   postponed_letters: Size = 0,
-  // The last round's letters, and how many of them were new to the chains.
-  last_letters: Size = 1,
-  last_gain: Size = 1,
+  // The share of the last round's letters that were new, and how many the drafts had before it.
+  new_share: F64 = 1.0,
+  earlier_letters: Size = 0,
 }
 
 pub fn Linker.new(settings: Settings) -> Linker { Linker { settings } }
@@ -96,16 +96,22 @@ fn Linker.resume(edit self, edit jobs: List<Job>, letter_count: Size) {
   }))
 }
 
-fn Linker.used_bytes(self) -> Size {
-  @kept_bytes
-    + index.slot_size * @seeds.slot_count()
+fn Linker.used_bytes(self) -> Size { @kept_bytes + @draft_bytes() }
+
+fn Linker.draft_bytes(self) -> Size {
+  // The layout's copy of the drafts will take the index's place.
+  max(index.slot_size * @seeds.slot_count(), 16 * @chains.chains.size + @chains.letter_count / 4)
     + bytes_per_chain * @chains.chains.size
     + @chains.letter_count / letters_per_byte
 }
 
-// The table is meant to be five eighths full, and is made again when it's seven eighths.
-fn slots_for(letter_count: Size, rarity: Rarity) -> Size {
-  max((letter_count >> rarity) * 8 / 5, 1 << 14)
+// Returns how many letters the drafts are expected to have after this many more have been chained.
+// The share that wasn't new is the share of the genome that they had.
+fn Linker.forecast(self, letter_count: Size) -> Size {
+  genome_size = F64(@earlier_letters + round_letters / 64) / max(1.0 - @new_share, 1e-6)
+  missing = max(genome_size - F64(@chains.letter_count), genome_size * @new_share)
+  added = missing * (1.0 - (-F64(letter_count) / genome_size).exp())
+  @chains.letter_count + added.to_int_clamped(0, letter_count)
 }
 
 // A fragment should have a dozen or two seeds, or all of them while that makes only a small table.
@@ -118,33 +124,45 @@ fn rarity_for(fragment_length: Size, letter_count: Size) -> Rarity {
 // Once the input has ended, `letters_left` is known, and it makes do with the memory that there is.
 fn Linker.prepare_index(edit self, jobs: [Job], allowed: Size, letters_left: Size?) -> Bool {
   letter_count = jobs.sum(job => job.source.span)
-  needed = @chains.letter_count + letter_count * @last_gain / @last_letters
-  if letters_left is none and 2 * (needed - @chains.letter_count) > allowed - @used_bytes() {
-    return false
-  }
+  needed = @forecast(letter_count)
+  room = max(allowed - @used_bytes(), 0)
+  if letters_left is none and needed - @chains.letter_count > room { return false }
+  if needed >> @seeds.rarity < @seeds.slot_count() * 7 / 8 { return true }
 
-  if (needed >> @seeds.rarity) < @seeds.slot_count() * 7 / 8 { return true }
+  // A new table is planned to end up three quarters full, unless that's too large a leap.
+  planned = max(min(@forecast(letter_count + (letters_left else (1 << 40))), 4 * needed), needed)
+  length = max(letter_count / max(jobs.sum(job => job.source.fragments.size), 1), 1)
+  var rarity = rarity_for(length, planned), slot_count = (planned >> rarity) * 4 / 3 + min_slots
+  most = @seeds.slot_count() + room * 7 / 8 / index.slot_size
+  if letters_left is none and slot_count > most * 2 / 3 { return false }
 
-  // The share of a round that was new is the share of the genome that the chains lack.
-  genome_size = @chains.letter_count * @last_letters / max(@last_letters - @last_gain, 1)
-  var planned = genome_size.clamp(needed, 8 * needed)
-  if letters_left is some(left) { planned = min(planned, needed + left) }
-
-  var rarity =
-    rarity_for(letter_count / max(jobs.sum(job => job.source.fragments.size), 1), planned)
-  most = @seeds.slot_count() + max(allowed - @used_bytes(), 0) * 2 / 3 / index.slot_size
-  if slots_for(planned, rarity) > most {
-    if letters_left is none { return false }
-    for _ in 0..2 {
-      if slots_for(planned, rarity) > most { rarity = min(rarity + 1, 8) }
+  if letters_left is some(left) {
+    // Fragments free most of their shelves' memory as they join.
+    in_all = room + @draft_bytes() + left / 5
+    if letters_within(in_all, rarity, length) < @forecast(letter_count + left) {
+      rarity = min(rarity + 1, 8)
     }
 
-    if rarity <= @seeds.rarity and most < @seeds.slot_count() * 5 / 4 { return true }
+    slot_count = min(
+      min((planned >> rarity) * 4 / 3, letters_within(in_all, rarity, length) >> rarity),
+      most,
+    ) + min_slots
+    if rarity == @seeds.rarity and slot_count < @seeds.slot_count() * 9 / 8 { return true }
   }
 
   @seeds = Index.empty()  // The old table is freed first.
-  @seeds = Index(@chains, rarity, slots_for(planned, rarity).clamp(1, most + 1))
+  @seeds = Index(@chains, rarity, slot_count)
   true
+}
+
+const min_slots = 1 << 14
+
+// How many letters of drafts fit in some memory, together with a full index.
+fn letters_within(bytes: Size, rarity: Rarity, fragment_length: Size) -> Size {
+  per_thousand = 1000 / letters_per_byte
+    + 1000 * bytes_per_chain / fragment_length
+    + ((1000 * index.slot_size) >> rarity)
+  bytes / per_thousand * 1000
 }
 
 // One batch's part in a round.
@@ -190,7 +208,7 @@ fn Linker.run_round(edit self, edit jobs: [Job], allowed: Size) {
   }
 
   @seeds.insert(@chains, new_seeds)
-  @chains.shorten_paths()
+  @chains.shorten_paths(jobs.sum(job => job.source.fragments.size))
   jobs.parallel_each((_, edit job) => { (job.outdated, job.growths) = ([], []) })
 }
 
@@ -244,11 +262,11 @@ simd fn Linker.grant(edit self, edit jobs: [Job], free_bytes: Int) {
   }
 
   var room = free_bytes, next_id = @chains.chains.size
-  (@last_letters, @last_gain) = (1 + jobs.sum(job => job.source.span), 0)
+  var gain = 0
   for edit job in jobs {
     job.first_id = next_id
     for i, request in job.found.requests {
-      @last_gain += request.gain
+      gain += request.gain
       starts = request.wish is :start
       cost = request.gain / letters_per_byte + bytes_per_chain * Int(starts)
       if cost > room or (starts and next_id == draft.max_chains) {
@@ -266,6 +284,9 @@ simd fn Linker.grant(edit self, edit jobs: [Job], free_bytes: Int) {
       }
     }
   }
+
+  @new_share = min(F64(gain) / F64(1 + jobs.sum(job => job.found.letter_count)), 1.0)
+  @earlier_letters = @chains.letter_count
 }
 
 // Works out the changes that were granted, and makes their fragments members.

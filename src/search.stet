@@ -27,6 +27,7 @@ pub data Findings {
   requests: List<Request> = [],
   hashes: List<u32> = [],
   misfits: List<Fragment> = [],
+  letter_count: Size = 0,
 }
 
 // A long fragment has too many seeds to try them all.
@@ -43,9 +44,10 @@ data Search {
   position: i32 = -1,
   hash: u64 = 0,
   is_reversed: Bool = false,
-  is_long: Bool = false,
+  is_retry: Bool = false,
+  repeat_position: i32 = -1,
   step: Step = :next_seed,
-  // How many of its seeds were in no chain, less how many were.
+  // How many of its seeds were in no chain, less four for each that was.
   novelty: i16 = 0,
   // These are packed places: one where it fits but sticks out, and the last where it didn't fit.
   anchor: u64 = nowhere,
@@ -60,14 +62,17 @@ inline fn Search.new(fragment: Fragment) -> Search {
 type Step = next_seed | long_hash | finished
 
 // A place to try. It's the seed's at first, and then the fragment's.
-data Lead { search: u32, place: u64 }
+data Lead { search: u32, length: u16, place: u64 }
 
 // Puts the bridges first and then the largest gains, since a chain takes one change at a time.
 pub simd fn search(source: Batch, chains: Draft, seeds: Index, settings: Settings) -> Findings {
   var found = Findings { members: Records(settings.is_ordered) }
   var searches = List<Search>(), leads = List<Lead>(), edits = Edits.new()
-  for fragments in source.fragments.chunks(2048) {
-    for fragment in fragments { searches.push(Search(fragment)) }
+  for fragments in source.fragments.chunks(1024) {
+    for fragment in fragments {
+      searches.push(Search(fragment))
+      found.letter_count += fragment.length
+    }
 
     for turn in 0..=max_lookups {
       if searches.is_empty() { break }
@@ -79,7 +84,6 @@ pub simd fn search(source: Batch, chains: Draft, seeds: Index, settings: Setting
           continue
         }
 
-        seeds.prefetch(next.hash)
         searches[kept] = next
         kept += 1
       }
@@ -102,9 +106,9 @@ pub simd fn search(source: Batch, chains: Draft, seeds: Index, settings: Setting
 
 // Returns false if there's no seed left.
 inline fn Search.choose_seed(edit self, source: Batch, seeds: Index, is_from_end: Bool) -> Bool {
-  @is_long = @step is :long_hash
+  @is_retry = @step is :long_hash
   @step = :next_seed
-  if @is_long {
+  if @is_retry {
     @hash =
       index.long_hash(source.letters, @position, Key { hash: @hash, is_reversed: @is_reversed })
     return true
@@ -119,6 +123,9 @@ inline fn Search.choose_seed(edit self, source: Batch, seeds: Index, is_from_end
   if next is some(position) {
     @position = i32(position)
     if is_from_end { @high = @position } else { @low = @position + 1 }
+  } else if @repeat_position >= 0 and @anchor == nowhere {
+    // As a last resort, it may be close enough to the first copy of a repeat.
+    (@position, @is_retry) = (replace(edit @repeat_position, -1), true)
   } else {
     // As in `sampling.each_seed_of`, the first seed stands in if the sample has none.
     if @position >= 0 or @low >= @high { return false }
@@ -131,20 +138,24 @@ inline fn Search.choose_seed(edit self, source: Batch, seeds: Index, is_from_end
 }
 
 simd fn find_leads(edit searches: [Search], chains: Draft, seeds: Index, edit leads: List<Lead>) {
-  leads.grow_to(searches.size, Lead { search: 0, place: 0 })
+  leads.grow_to(searches.size, Lead { search: 0, length: 0, place: 0 })
+  for next in searches { seeds.prefetch(next.hash) }
+
   var count = 0
   for i, edit next in searches {
-    place = seeds.find(next.hash)
-    chains.prefetch_home(Place.unpack(place))
-    leads[count] = Lead { search: u32(i), place }
-    count += Int(place != 0)
-    if next.is_long {
-      // If the flanks are new too, it was a false lead, and the seed counts as new after all.
-      next.novelty += 2 * i16(place == 0)
-    } else {
-      next.novelty += 1 - 2 * i16(place != 0)
+    slot = seeds.find(next.hash)
+    if index.is_repeated(slot) and not next.is_retry {
+      if has_flanks(next.fragment, next.position) { next.step = :long_hash }
+      next.repeat_position = next.position
+      continue
     }
+
+    leads[count] = Lead { search: u32(i), length: next.fragment.length, place: slot }
+    count += Int(slot != 0)
+    next.novelty += 1 - 5 * i16(slot != 0)
   }
+
+  for lead in leads[..count] { chains.prefetch_home(Place.unpack(lead.place)) }
 
   var kept = 0
   for i in 0..count {
@@ -154,15 +165,17 @@ simd fn find_leads(edit searches: [Search], chains: Draft, seeds: Index, edit le
     place = chains.follow(Place.unpack(lead.place))
       .of_whole(key.offset(Int(next.position) - next.fragment.start), key.is_reversed)
     if not place.is_in_reach() { continue }
-    chains.chains.prefetch(place.chain)
     leads[kept] = Lead { ..lead, place: place.packed() }
     kept += Int((place.packed() != next.anchor) & (place.packed() != next.refused))
   }
 
   leads.truncate(kept)
+  for lead in leads { chains.chains.prefetch(Place.unpack(lead.place).chain) }
+  for lead in leads {
+    place = Place.unpack(lead.place)
+    chains.chains[place.chain].prefetch(place.start(lead.length), lead.length)
+  }
 }
-
-const lookahead = 8
 
 simd fn Findings.try_leads(
   edit self,
@@ -173,14 +186,7 @@ simd fn Findings.try_leads(
   settings: Settings,
   edit edits: Edits,
 ) {
-  for i in -lookahead..leads.size {
-    if leads.get(i + lookahead) is some(later) {
-      ahead = Place.unpack(later.place)
-      size = searches[later.search].fragment.length
-      chains.chains[ahead.chain].prefetch(ahead.start(size), size)
-    }
-
-    lead = leads.get(i) else continue
+  for lead in leads {
     edit next = searches[lead.search]
     fragment = next.fragment
     place = Place.unpack(lead.place)
@@ -213,7 +219,7 @@ simd fn Findings.try_leads(
       }
     }
 
-    next.refuse(lead.place)
+    next.refused = lead.place
   }
 }
 
@@ -236,12 +242,10 @@ inline fn Search.overhang(self, chains: Draft) -> Int {
     - chains.chains[anchor.chain].overlap(anchor.start(@fragment.length), @fragment.length)
 }
 
-// The seed may be in a repeat, so it's tried again with its flanks.
-inline fn Search.refuse(edit self, place: u64) {
-  @refused = place
-  offset = Int(@position) - @fragment.start
-  has_flanks = sampling.flank <= offset <= Int(@fragment.length) - sampling.length - sampling.flank
-  if has_flanks and not @is_long { @step = :long_hash }
+inline fn has_flanks(fragment: Fragment, position: Int) -> Bool {
+  sampling.flank
+    <= position - fragment.start
+    <= Int(fragment.length) - sampling.length - sampling.flank
 }
 
 inline fn drop_finished(edit searches: List<Search>) {
@@ -274,7 +278,13 @@ simd fn Findings.conclude(
   first = u32(@hashes.size)
   var wish = Wish.start, gain = Int(fragment.length)
   if ended.anchor == nowhere {
-    sampling.each_seed_of(source.letters, start, end, seeds.rarity, at => @note_seed(source, at))
+    sampling.each_seed_of(
+      source.letters,
+      start,
+      end,
+      seeds.rarity,
+      at => @note_seed(source, fragment, at, seeds),
+    )
   } else {
     anchor = Place.unpack(ended.anchor)
     (wish, gain) = (:extend(anchor), ended.overhang(chains))
@@ -285,15 +295,28 @@ simd fn Findings.conclude(
       outside.low,
       outside.high,
       seeds.rarity,
-      at => @note_seed(source, at),
+      at => @note_seed(source, fragment, at, seeds),
     )
   }
 
   @requests.push(Request { fragment, wish, gain, hashes: (first, u32(@hashes.size)) })
 }
 
-inline fn Findings.note_seed(edit self, source: Batch, position: Int) {
-  @hashes.push(u32(sampling.key_at(source.letters, position).hash >> 32))
+inline fn Findings.note_seed(
+  edit self,
+  source: Batch,
+  fragment: Fragment,
+  position: Int,
+  seeds: Index,
+) {
+  key = sampling.key_at(source.letters, position)
+  var hash = key.hash, slot = seeds.find(hash)
+  if index.is_repeated(slot) and has_flanks(fragment, position) {
+    hash = index.long_hash(source.letters, position, key)
+    slot = seeds.find(hash)
+  }
+
+  if slot == 0 { @hashes.push(u32(hash >> 32)) }
 }
 
 // A member's record has to fit in the memory that's set aside for the fragment.
