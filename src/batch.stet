@@ -63,9 +63,12 @@ pub type Shelf { bytes: List<u8>, pub readonly count: Size, pub readonly letter_
 
 const head_size = 7
 
+pub fn Shelf.empty() -> Shelf { Shelf { bytes: [], count: 0, letter_count: 0 } }
+
 pub fn Shelf.size_in_bytes(self) -> Size { @bytes.size }
 
 pub simd fn Shelf.new(source: Batch, chosen: [Fragment]) -> Shelf {
+  if chosen.is_empty() { return Shelf.empty() }
   letter_count = chosen.sum(fragment => Int(fragment.length))
   var bytes = List.filled((head_size + 3) * chosen.size + 3 * letter_count / 8 + 8, u8(0)), at = 0
   for fragment in chosen {

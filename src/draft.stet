@@ -255,9 +255,36 @@ pub simd fn Draft.bridge(
 
   is_first_longer = @chains[first.chain].span() >= @chains[second.chain].span()
   (place, other) = if is_first_longer { (first, second) } else { (second, first) }
-  kept = @chains[place.chain]
-  absorbed = @chains[other.chain]
+  @absorb(@chains[place.chain], source, fragment, place, other, limit)
+}
 
+// A chain stops growing if it takes the bad end of a fragment. This merges such a chain into the
+// one that has grown up to it, whose letters and the fragment's replace that end.
+pub simd fn Draft.mend(
+  self,
+  source: Batch,
+  fragment: Fragment,
+  place: Place,
+  spoiled: Place,
+) -> Growth? {
+  require place.chain != spoiled.chain
+
+  longer = try @extend(source, fragment, place)
+  merged = try @absorb(longer.chain, source, fragment, place, spoiled, fragment.length / 2)
+  Growth { ..merged, new_start: longer.new_start, new_end: longer.new_end }
+}
+
+// `kept` is a version of the chain at `place`.
+simd fn Draft.absorb(
+  self,
+  kept: Chain,
+  source: Batch,
+  fragment: Fragment,
+  place: Place,
+  other: Place,
+  limit: Int,
+) -> Growth? {
+  absorbed = @chains[other.chain]
   moved = place.of_whole(other.offset, other.is_reversed)
   start = moved.of_part(absorbed.start, false).start(absorbed.span())
   end = start + absorbed.span()

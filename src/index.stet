@@ -65,13 +65,14 @@ pub simd fn Seeds.add_growth(edit self, growth: Growth, rarity: Rarity) {
 // This takes no memory, and can't be searched.
 pub fn Index.empty() -> Index { Index { rarity: 0, slots: [] } }
 
-pub fn Index.new(chains: Draft, rarity: Rarity, slot_count: Size) -> Index {
+// Indexes the chains from `first_id` on.
+pub fn Index.new(chains: Draft, rarity: Rarity, slot_count: Size, first_id: Size = 0) -> Index {
   var made = Index { rarity, slots: List.filled(slot_count.round_up(part_count * bucket_size), 0) }
 
   // Each job is a run of chains with some 8,000 seeds, so few of them are waiting at a time.
-  var jobs = List<(Size, Size)>(), first: Size = 0, letter_count = 0
-  for id, chain in chains.chains {
-    letter_count += chain.span()
+  var jobs = List<(Size, Size)>(), first = first_id, letter_count = 0
+  for id in first_id..chains.chains.size {
+    letter_count += chains.chains[id].span()
     if letter_count >= 8192 << rarity or id + 1 == chains.chains.size {
       jobs.push((first, id + 1))
       (first, letter_count) = (id + 1, 0)
@@ -146,11 +147,14 @@ simd fn insert_part(
       if owner == 0 { continue }
 
       if not is_repeated(owner) {
+        // A mended chain has some of its old seeds again.
+        place = chains.follow(Place.unpack(owner)).packed()
+        if place == seed.place { continue }
         for edit slot in bucket {
           if slot == owner { slot |= repeated_bit }
         }
 
-        repeated.push(Seed { ..seed, place: chains.follow(Place.unpack(owner)).packed() })
+        repeated.push(Seed { ..seed, place })
       }
 
       repeated.push(seed)

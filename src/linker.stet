@@ -30,8 +30,12 @@ pub type Linker {
   settings: Settings,
   chains: Draft = Draft.new(),
   seeds: Index = Index.empty(),
+  // The index leaves out the chains before this one, which have this many letters.
+  first_id: Size = 0,
+  settled_letters: Size = 0,
   members: List<Records> = [],
   loners: List<Shelf> = [],
+  misfits: List<Shelf> = [],
   postponed: Deque<Postponed> = Deque(),
   // The size of the members, the loners and the postponed fragments.
   kept_bytes: Size = 0,
@@ -62,15 +66,33 @@ pub fn Linker.add(edit self, take batches: List<Batch>, allowed: Size) {
 }
 
 pub fn Linker.finish(take self, allowed: Size) -> Linked {
+  @drain(allowed)
+
+  // Misfits often overlap each other, as two with bad ends do. So they get a new index of their
+  // own.
+  (@first_id, @settled_letters) = (@chains.chains.size, @chains.letter_count)
+  (@seeds, @new_share, @earlier_letters) = (Index.empty(), 1.0, 0)
+  for shelf in @misfits.take() {
+    @kept_bytes -= shelf.size_in_bytes()
+    @postpone(shelf, max_tries - 4)
+  }
+
+  @drain(allowed)
+  @loners.append(@misfits.take())
+
+  Linked { chains: take @chains, members: take @members, loners: take @loners }
+}
+
+fn Linker.drain(edit self, allowed: Size) {
   while not @postponed.is_empty() {
     var jobs = List<Job>()
     @resume(edit jobs, round_letters)
     _ = @prepare_index(jobs, allowed, @postponed_letters)
     @run_round(edit jobs, allowed)
   }
-
-  Linked { chains: take @chains, members: take @members, loners: take @loners }
 }
+
+fn Linker.indexed_letters(self) -> Size { @chains.letter_count - @settled_letters }
 
 fn Linker.postpone(edit self, take shelf: Shelf, tries: Size) {
   if shelf.count == 0 { return }
@@ -109,9 +131,9 @@ fn Linker.draft_bytes(self) -> Size {
 // The share that wasn't new is the share of the genome that they had.
 fn Linker.forecast(self, letter_count: Size) -> Size {
   genome_size = F64(@earlier_letters + round_letters / 64) / max(1.0 - @new_share, 1e-6)
-  missing = max(genome_size - F64(@chains.letter_count), genome_size * @new_share)
+  missing = max(genome_size - F64(@indexed_letters()), genome_size * @new_share)
   added = missing * (1.0 - (-F64(letter_count) / genome_size).exp())
-  @chains.letter_count + added.to_int_clamped(0, letter_count)
+  @indexed_letters() + added.to_int_clamped(0, letter_count)
 }
 
 // A fragment should have a dozen or two seeds, or all of them while that makes only a small table.
@@ -126,7 +148,7 @@ fn Linker.prepare_index(edit self, jobs: [Job], allowed: Size, letters_left: Siz
   letter_count = jobs.sum(job => job.source.span)
   needed = @forecast(letter_count)
   room = max(allowed - @used_bytes(), 0)
-  if letters_left is none and needed - @chains.letter_count > room { return false }
+  if letters_left is none and needed - @indexed_letters() > room { return false }
   if needed >> @seeds.rarity < @seeds.slot_count() * 7 / 8 { return true }
 
   // A new table is planned to end up three quarters full, unless that's too large a leap.
@@ -151,7 +173,7 @@ fn Linker.prepare_index(edit self, jobs: [Job], allowed: Size, letters_left: Siz
   }
 
   @seeds = Index.empty()  // The old table is freed first.
-  @seeds = Index(@chains, rarity, slot_count)
+  @seeds = Index(@chains, rarity, slot_count, @first_id)
   true
 }
 
@@ -186,15 +208,12 @@ fn Linker.run_round(edit self, edit jobs: [Job], allowed: Size) {
   @grant(edit jobs, allowed - @used_bytes())
 
   var new_seeds = List.filled(jobs.size, Seeds.new())
-  var shelves = List.filled(jobs.size, List<Postponed>())
+  var shelves = List.filled(jobs.size, (Shelf.empty(), Shelf.empty()))
   parallel.each_index(jobs.size, i => {
     edit job = jobs[i]
     job.grow(@chains, @settings, @seeds.rarity, edit new_seeds[i])
     job.found.members.trim()
-    shelves[i] = [
-      Postponed { shelf: Shelf(job.source, job.refused), tries: job.tries + 1 },
-      Postponed { shelf: Shelf(job.source, job.found.misfits), tries: max_tries },
-    ]
+    shelves[i] = (Shelf(job.source, job.refused), Shelf(job.source, job.found.misfits))
   })
 
   for edit job in jobs {
@@ -203,8 +222,10 @@ fn Linker.run_round(edit self, edit jobs: [Job], allowed: Size) {
     @members.push(replace(edit job.found.members, Records(false)))
   }
 
-  for pair in take shelves {
-    for next in take pair { @postpone(take next.shelf, next.tries) }
+  for i, (refused, misfits) in take shelves {
+    @postpone(refused, jobs[i].tries + 1)
+    @kept_bytes += misfits.size_in_bytes()
+    if misfits.count > 0 { @misfits.push(misfits) }
   }
 
   @seeds.insert(@chains, new_seeds)
@@ -220,7 +241,7 @@ inline fn Promises.make(edit self, wish: Wish, hashes: [u32]) -> Bool {
   ids = match wish {
     :start => return @take_seeds(hashes)
     :extend(place) => [place.chain, place.chain]
-    :bridge(first, second) => [first.chain, second.chain]
+    :bridge(first, second) | :mend(first, second) => [first.chain, second.chain]
   }
 
   if ids.any(id => (@chains[id / 64] >> (id % 64)) & 1 == 1) or not @take_seeds(hashes) {
@@ -286,7 +307,7 @@ simd fn Linker.grant(edit self, edit jobs: [Job], free_bytes: Int) {
   }
 
   @new_share = min(F64(gain) / F64(1 + jobs.sum(job => job.found.letter_count)), 1.0)
-  @earlier_letters = @chains.letter_count
+  @earlier_letters = @indexed_letters()
 }
 
 // Works out the changes that were granted, and makes their fragments members.
@@ -306,6 +327,8 @@ simd fn Job.grow(
     grown: Growth? = match request.wish {
       :start => draft.start_chain(replace(edit next_id, next_id + 1), @source, fragment)
       :extend(place) => chains.extend(@source, fragment, place)
+      :mend(place, spoiled) =>
+        chains.mend(@source, fragment, place, spoiled) else chains.extend(@source, fragment, place)
       :bridge(first, second) => chains.bridge(@source, fragment, first, second, 2 * limit)
         else chains.extend(@source, fragment, chains.better(first, second, fragment.length))
     }

@@ -33,3 +33,21 @@ test "with no memory for chains, every fragment is a loner" {
   made = linked(sequence(edit rng, genome, 20, 60, 60, 0), exact, allowed: 0)
   expect made.chains.chains.is_empty() and made.loners.sum(shelf => shelf.count) == 20
 }
+
+test "two misfits that overlap make a chain of their own" {
+  var rng = random.new(1)
+  genome = random_letters(edit rng, 300)
+  misfit = genome[100..190].list() + random_letters(edit rng, 10)
+  made = linked([genome, misfit, misfit], exact)
+  expect made.chains.live_count() == 2 and made.loners.is_empty()
+}
+
+test "a chain that took a bad end is mended" {
+  var rng = random.new(1)
+  genome = random_letters(edit rng, 500)
+  spoiled = genome[..260].list() + random_letters(edit rng, 30)
+  made = linked([spoiled, genome[300..].list(), genome[230..330].list()], exact)
+  expect made.chains.live_count() == 1 and made.loners.is_empty()
+  chain = made.chains.chains[1]
+  expect spelled(chain.letters, chain.start - chain.origin(), chain.span()) == genome
+}

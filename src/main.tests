@@ -44,14 +44,14 @@ test "chains change the order, unless it's to be kept" with scenarios {
 }
 
 test "--mismatches decides whether a fragment joins" with scenarios {
-  // Fragments that fit no draft are unpacked last, so the second precedes the N only if it joined.
-  (first, second) = ("AAGCTTCAGGATCCGTTACGATCGGA\n", "AAGCTTCAGGATCCGTTACGATCGCC\n")
-  pair = "{first}{second}"
+  // A chain is unpacked from its start, so these two change places only if they're chained.
+  (left, right) = ("AAGCTTCAGGATCCGTTACGATCGGA\n", "CTTCAGGATCCGTTACGATCGCCTTC\n")
+  pair = "{right}{left}"
   with_tool(() => {
     expect run_command("pack - packed --mismatches 2", input: "N\n{pair}") == CommandResult {}
-    expect run_command("unpack packed -").stdout == "{pair}N\n"
+    expect run_command("unpack packed -").stdout == "{left}{right}N\n"
     expect run_command("pack - packed --mismatches 1", input: "N\n{pair}") == CommandResult {}
-    expect run_command("unpack packed -").stdout == "{first}N\n{second}"
+    expect run_command("unpack packed -").stdout == "{pair}N\n"
   })
 }
 

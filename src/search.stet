@@ -12,9 +12,11 @@ import ./index { Index }
 import ./memory
 import ./records { Edits, Head, Records }
 import ./sampling { Key }
+import ./planes
 
-// A fragment that would change the chains: it overlaps none, or it sticks out of one or two.
-pub type Wish = start | extend(Place) | bridge(Place, Place)
+// A fragment that would change the chains: it overlaps none, or it sticks out of one or two. If
+// it doesn't fit the end of the second, that end needs mending.
+pub type Wish = start | extend(Place) | bridge(Place, Place) | mend(Place, spoiled: Place)
 
 // `gain` is how many letters it would add, and `hashes` is where its new seeds are in the findings'
 // list.
@@ -288,6 +290,13 @@ simd fn Findings.conclude(
   } else {
     anchor = Place.unpack(ended.anchor)
     (wish, gain) = (:extend(anchor), ended.overhang(chains))
+    refused = Place.unpack(ended.refused)
+    if ended.refused != nowhere
+        and refused.chain != anchor.chain
+        and has_bad_end(chains.chains[refused.chain], source, fragment, refused) {
+      wish = :mend(anchor, refused)
+    }
+
     var outside = Search(fragment)
     outside.anchor_at(anchor, chains.chains[anchor.chain])
     sampling.each_seed(
@@ -300,6 +309,16 @@ simd fn Findings.conclude(
   }
 
   @requests.push(Request { fragment, wish, gain, hashes: (first, u32(@hashes.size)) })
+}
+
+// Whether the chain ends within a fragment that doesn't fit it, though the two start out the same.
+inline fn has_bad_end(chain: draft.Chain, source: Batch, fragment: Fragment, place: Place) -> Bool {
+  start = place.start(fragment.length)
+  if (start < chain.start) == (start + fragment.length > chain.end) { return false }
+
+  offset = if start < chain.start { fragment.length - sampling.length } else { 0 }
+  letters = source.letters.window(source.start_of(fragment, place.is_reversed) + offset)
+  chain.window(start + offset).differing(letters) & planes.first_letters(sampling.length) == 0
 }
 
 inline fn Findings.note_seed(
