@@ -63,6 +63,12 @@ pub inline fn Chain.prefetch(self, start: Int, length: Int) {
   @letters.prefetch(start - @origin(), start + length - @origin())
 }
 
+// How far the letters from `start` on are from the chain's nearer end. It's negative if they stick
+// out.
+pub inline fn Chain.margin(self, start: Int, length: Int) -> Int {
+  min(start - @start, @end - start - length)
+}
+
 // How many of the letters from `start` on lie within the chain.
 pub inline fn Chain.overlap(self, start: Int, length: Int) -> Int {
   min(start + length, Int(@end)) - max(start, Int(@start))

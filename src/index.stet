@@ -136,35 +136,35 @@ simd fn insert_part(
   chains: Draft,
 ) {
   var repeated = List<Seed>()
-  for seeds_ahead in seeds.chunks(64) {
-    for seed in seeds_ahead {
-      prefetch_bucket(slots, bucket_start(seed.hash, slot_count) - first)
-    }
+  for seed in seeds { slots.prefetch(bucket_start(seed.hash, slot_count) - first) }
+  for seed in seeds {
+    edit bucket = slots[bucket_start(seed.hash, slot_count) - first..][..bucket_size]
+    owner = enter(edit bucket, seed)
+    if owner == 0 { continue }
 
-    for seed in seeds_ahead {
-      edit bucket = slots[bucket_start(seed.hash, slot_count) - first..][..bucket_size]
-      owner = enter(edit bucket, seed)
-      if owner == 0 { continue }
-
-      if not is_repeated(owner) {
-        // A mended chain has some of its old seeds again.
-        place = chains.follow(Place.unpack(owner)).packed()
-        if place == seed.place { continue }
-        for edit slot in bucket {
-          if slot == owner { slot |= repeated_bit }
-        }
-
-        repeated.push(Seed { ..seed, place })
+    // A mended chain has some of its old seeds again.
+    if not is_repeated(owner) {
+      place = chains.follow(Place.unpack(owner))
+      if place.packed() == seed.place { continue }
+      for edit slot in bucket {
+        if slot == owner { slot |= repeated_bit }
       }
 
-      repeated.push(seed)
+      chains.chains.prefetch(place.chain)
+      repeated.push(Seed { ..seed, place: place.packed() })
     }
+
+    chains.chains.prefetch(Place.unpack(seed.place).chain)
+    repeated.push(seed)
+  }
+
+  for seed in repeated {
+    place = Place.unpack(seed.place)
+    chains.chains[place.chain].prefetch(place.start(sampling.length) - sampling.flank, 0)
   }
 
   long_seeds = repeated.filter_map(seed => seed.with_flanks(chains))
-  for seed in long_seeds {
-    prefetch_bucket(slots, bucket_start(seed.hash, slot_count) - first)
-  }
+  for seed in long_seeds { slots.prefetch(bucket_start(seed.hash, slot_count) - first) }
 
   for seed in long_seeds {
     _ = enter(edit slots[bucket_start(seed.hash, slot_count) - first..][..bucket_size], seed)
@@ -175,9 +175,7 @@ inline fn Seed.with_flanks(self, chains: Draft) -> Seed? {
   place = Place.unpack(@place)
   chain = chains.chains[place.chain]
   start = place.start(sampling.length)
-  if start - sampling.flank < chain.start or start + sampling.length + sampling.flank > chain.end {
-    return none
-  }
+  if not sampling.has_flanks(start, chain.start, chain.end) { return none }
 
   key = Key { hash: @hash, is_reversed: place.is_reversed }
   Seed { ..self, hash: long_hash(chain.letters, start - chain.origin(), key) }
@@ -199,14 +197,7 @@ inline fn enter(edit bucket: [u64], seed: Seed) -> u64 {
   0
 }
 
-inline fn prefetch_bucket(slots: [u64], start: Int) {
-  slots.prefetch(start)
-  slots.prefetch(start + bucket_size - 1)
-}
-
-pub inline fn Index.prefetch(self, hash: u64) {
-  prefetch_bucket(@slots, bucket_start(hash, @slots.size))
-}
+pub inline fn Index.prefetch(self, hash: u64) { @slots.prefetch(bucket_start(hash, @slots.size)) }
 
 pub inline fn is_repeated(slot: u64) -> Bool { slot & repeated_bit != 0 }
 

@@ -149,7 +149,7 @@ fn Linker.prepare_index(edit self, jobs: [Job], allowed: Size, letters_left: Siz
   needed = @forecast(letter_count)
   room = max(allowed - @used_bytes(), 0)
   if letters_left is none and needed - @indexed_letters() > room { return false }
-  if needed >> @seeds.rarity < @seeds.slot_count() * 7 / 8 { return true }
+  if needed >> @seeds.rarity < @seeds.slot_count() { return true }
 
   // A new table is planned to end up three quarters full, unless that's too large a leap.
   planned = max(min(@forecast(letter_count + (letters_left else (1 << 40))), 4 * needed), needed)
@@ -191,6 +191,7 @@ fn letters_within(bytes: Size, rarity: Rarity, fragment_length: Size) -> Size {
 data Job {
   source: Batch,
   tries: Size = 0,
+  letter_count: Size = 0,
   found: Findings,
   // These are indexes of requests. Those that start a chain get the ids from `first_id` on.
   granted: List<u32> = [],
@@ -203,6 +204,7 @@ data Job {
 fn Linker.run_round(edit self, edit jobs: [Job], allowed: Size) {
   jobs.parallel_each((_, edit job) => {
     job.found = search.search(job.source, @chains, @seeds, @settings)
+    job.letter_count = job.source.fragments.sum(fragment => Int(fragment.length))
   })
 
   @grant(edit jobs, allowed - @used_bytes())
@@ -306,7 +308,7 @@ simd fn Linker.grant(edit self, edit jobs: [Job], free_bytes: Int) {
     }
   }
 
-  @new_share = min(F64(gain) / F64(1 + jobs.sum(job => job.found.letter_count)), 1.0)
+  @new_share = min(F64(gain) / F64(1 + jobs.sum(job => job.letter_count)), 1.0)
   @earlier_letters = @indexed_letters()
 }
 

@@ -138,6 +138,9 @@ pub fn Records.new(has_numbers: Bool) -> Records { Records { has_numbers } }
 
 pub fn Records.size_in_bytes(self) -> Size { @size }
 
+// Makes room for this many typical records.
+pub fn Records.expect_about(edit self, count: Size) { @make_room(16 * count) }
+
 inline fn Records.make_room(edit self, size: Size) {
   if @bytes.size < @size + size + stride { @bytes.grow_to(@size + size + 4096, 0) }
 }

@@ -35,28 +35,13 @@ inline fn sampled(letters: Planes, start: Int, count: Size, rarity: Rarity) -> u
   marks
 }
 
-// These three look at the seeds that start from `low` to `high`.
-pub inline fn first_seed(letters: Planes, low: Int, high: Int, rarity: Rarity) -> Int? {
-  for start in low..high by group {
-    marks = sampled(letters, start, high - start, rarity)
-    if marks != 0 { return start + marks.trailing_zeros() }
-  }
-
-  none
+// Returns the first seed in the sample from `start` to `last`. If none is near, it returns one that
+// isn't in the sample.
+pub inline fn seed_near(letters: Planes, start: Int, last: Int, rarity: Rarity) -> Int {
+  start + sampled(letters, start, last - start + 1, rarity).trailing_zeros() % 64
 }
 
-pub inline fn last_seed(letters: Planes, low: Int, high: Int, rarity: Rarity) -> Int? {
-  var end = high
-  while end > low {
-    start = max(low, end - group)
-    marks = sampled(letters, start, end - start, rarity)
-    if marks != 0 { return start + 63 - marks.leading_zeros() }
-    end = start
-  }
-
-  none
-}
-
+// Visits the seeds that start from `low` to `high`.
 pub inline fn each_seed(letters: Planes, low: Int, high: Int, rarity: Rarity, visit: fn(Int)) {
   for start in low..high by group {
     var marks = sampled(letters, start, high - start, rarity)
@@ -95,6 +80,10 @@ pub inline fn key_at(letters: Planes, position: Int) -> Key {
   is_reversed = (high >> (length / 2)) & 1 == 1
   chosen = forward ^ ((forward ^ backward) & (u64(0) -% u64(is_reversed)))
   Key { hash: (chosen ^ (chosen >> 29)) *% golden, is_reversed }
+}
+
+pub inline fn has_flanks(position: Int, start: Int, end: Int) -> Bool {
+  start + flank <= position <= end - length - flank
 }
 
 // Hashes a seed together with its flanks, which have to be there.

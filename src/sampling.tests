@@ -19,8 +19,10 @@ test "both strands have the same seeds, with the same hashes" (
   last = text.size - length
   found = seeds_of(text, rarity)
   expect seeds_of(other_strand(text), rarity).reversed().map(position => last - position) == found
-  expect first_seed(forward, 0, last + 1, rarity) == found.first()
-  expect last_seed(forward, 0, last + 1, rarity) == found.last()
+  if last >= 0 {
+    expect seed_near(forward, 0, last, rarity)
+      == (found.first_where(position => position < group) else 0)
+  }
 
   for position in found {
     key = key_at(forward, position)

@@ -1,18 +1,19 @@
 // Finds the chains that a batch's fragments overlap. This only reads the chains, so every core can
 // search at once.
 //
-// A fragment hashes a seed at one end, then one at the other, and so on inward until it has found
-// its place. Most need only the first. A lookup is four cache misses, each of which needs the one
-// before, so each step is done for the whole batch before the next is, and prefetches what that
-// will read.
+// A fragment hashes a seed at one end, then one at the other, and then a few between. Most have
+// found their place by then. The rest look up all their seeds.
+//
+// A lookup is four cache misses, each of which needs the one before. So each step is done for many
+// fragments before the next is, after a short loop that prefetches what it will read.
 import ./batch { Batch, Fragment }
 import ./block { Settings }
 import ./draft { Draft, Place }
 import ./index { Index }
 import ./memory
+import ./planes { window_size }
 import ./records { Edits, Head, Records }
 import ./sampling { Key }
-import ./planes
 
 // A fragment that would change the chains: it overlaps none, or it sticks out of one or two. If
 // it doesn't fit the end of the second, that end needs mending.
@@ -29,313 +30,162 @@ pub data Findings {
   requests: List<Request> = [],
   hashes: List<u32> = [],
   misfits: List<Fragment> = [],
-  letter_count: Size = 0,
 }
 
-// A long fragment has too many seeds to try them all.
-const max_lookups = 96
+// The seed at `offset` in one of the batch's fragments. As the lookup goes on, `value` is its hash,
+// then its slot in the index, and then the fragment's packed place.
+data Probe { value: u64 = 0, fragment: u32 = 0, offset: u16 = 0, is_reversed: Bool = false }
 
-const nowhere = u64.max_value()
+type Searcher { source: read Batch, chains: read Draft, seeds: read Index, settings: Settings }
 
-// One fragment's search. The seeds from `low` to `high` in the batch are still to be tried.
-data Search {
-  fragment: Fragment,
-  low: i32,
-  high: i32,
-  // The seed that's being looked up.
-  position: i32 = -1,
-  hash: u64 = 0,
-  is_reversed: Bool = false,
-  is_retry: Bool = false,
-  repeat_position: i32 = -1,
-  step: Step = :next_seed,
-  // How many of its seeds were in no chain, less four for each that was.
-  novelty: i16 = 0,
-  // These are packed places: one where it fits but sticks out, and the last where it didn't fit.
-  anchor: u64 = nowhere,
-  refused: u64 = nowhere,
-}
+const fragments_at_once = 256
+const probes_at_once = 256
 
-inline fn Search.new(fragment: Fragment) -> Search {
-  high = Int(fragment.start) + fragment.length - sampling.length + 1
-  Search { fragment, low: i32(fragment.start), high: i32(high) }
-}
+// Where a fragment's first few seeds are, in eighths of its length.
+const quick_eighths = [0, 7, 4, 2, 6]
 
-type Step = next_seed | long_hash | finished
+// A long fragment tries only about this many seeds at each end.
+const max_seeds_per_end = 48
 
-// A place to try. It's the seed's at first, and then the fragment's.
-data Lead { search: u32, length: u16, place: u64 }
-
-// Puts the bridges first and then the largest gains, since a chain takes one change at a time.
-pub simd fn search(source: Batch, chains: Draft, seeds: Index, settings: Settings) -> Findings {
-  var found = Findings { members: Records(settings.is_ordered) }
-  var searches = List<Search>(), leads = List<Lead>(), edits = Edits.new()
-  for fragments in source.fragments.chunks(1024) {
-    for fragment in fragments {
-      searches.push(Search(fragment))
-      found.letter_count += fragment.length
+// The requests have the bridges first and then the largest gains, since a chain takes one change at
+// a time.
+pub fn search(source: Batch, chains: Draft, seeds: Index, settings: Settings) -> Findings {
+  searcher = Searcher { source, chains, seeds, settings }
+  var found = Findings { members: Records(settings.is_ordered) }, unplaced = List<u32>()
+  found.members.expect_about(source.fragments.size)
+  for first in 0..source.fragments.size by fragments_at_once {
+    count = min(source.fragments.size - first, fragments_at_once)
+    var pending = List.filled_by(count, i => u32(first + i))
+    for eighths in quick_eighths {
+      var probes = searcher.look_up_one_seed(edit pending, eighths)
+      searcher.locate(edit probes)
+      searcher.add_members(probes, edit found, edit unplaced)
     }
 
-    for turn in 0..=max_lookups {
-      if searches.is_empty() { break }
-      var kept = 0
-      for i in 0..searches.size {
-        var next = searches[i]
-        if turn == max_lookups or not next.choose_seed(source, seeds, turn % 2 == 1) {
-          found.conclude(next, source, chains, seeds, settings)
-          continue
-        }
-
-        searches[kept] = next
-        kept += 1
-      }
-
-      searches.truncate(kept)
-      find_leads(edit searches, chains, seeds, edit leads)
-      found.try_leads(edit searches, leads, source, chains, settings, edit edits)
-      drop_finished(edit searches)
-    }
+    unplaced.append(pending)
   }
 
-  found.requests.sort_by_int(request => if request.wish is :bridge(_, _) {
-    0
-  } else {
-    u64(request.gain).leading_zeros()
-  })
-
+  var rest = unplaced[..]
+  while not rest.is_empty() { rest = rest[searcher.search_fully(rest, edit found)..] }
+  found.requests.sort_by_int(request => urgency(request))
   found
 }
 
-// Returns false if there's no seed left.
-inline fn Search.choose_seed(edit self, source: Batch, seeds: Index, is_from_end: Bool) -> Bool {
-  @is_retry = @step is :long_hash
-  @step = :next_seed
-  if @is_retry {
-    @hash =
-      index.long_hash(source.letters, @position, Key { hash: @hash, is_reversed: @is_reversed })
-    return true
-  }
-
-  next = if is_from_end {
-    sampling.last_seed(source.letters, @low, @high, seeds.rarity)
-  } else {
-    sampling.first_seed(source.letters, @low, @high, seeds.rarity)
-  }
-
-  if next is some(position) {
-    @position = i32(position)
-    if is_from_end { @high = @position } else { @low = @position + 1 }
-  } else if @repeat_position >= 0 and @anchor == nowhere {
-    // As a last resort, it may be close enough to the first copy of a repeat.
-    (@position, @is_retry) = (replace(edit @repeat_position, -1), true)
-  } else {
-    // As in `sampling.each_seed_of`, the first seed stands in if the sample has none.
-    if @position >= 0 or @low >= @high { return false }
-    (@position, @high) = (@low, @low)
-  }
-
-  key = sampling.key_at(source.letters, @position)
-  (@hash, @is_reversed) = (key.hash, key.is_reversed)
-  true
+fn urgency(request: Request) -> Int {
+  if request.wish is :bridge(_, _) { 0 } else { u64(request.gain).leading_zeros() }
 }
 
-simd fn find_leads(edit searches: [Search], chains: Draft, seeds: Index, edit leads: List<Lead>) {
-  leads.grow_to(searches.size, Lead { search: 0, length: 0, place: 0 })
-  for next in searches { seeds.prefetch(next.hash) }
-
-  var count = 0
-  for i, edit next in searches {
-    slot = seeds.find(next.hash)
-    if index.is_repeated(slot) and not next.is_retry {
-      if has_flanks(next.fragment, next.position) { next.step = :long_hash }
-      next.repeat_position = next.position
-      continue
-    }
-
-    leads[count] = Lead { search: u32(i), length: next.fragment.length, place: slot }
-    count += Int(slot != 0)
-    next.novelty += 1 - 5 * i16(slot != 0)
-  }
-
-  for lead in leads[..count] { chains.prefetch_home(Place.unpack(lead.place)) }
-
-  var kept = 0
-  for i in 0..count {
-    lead = leads[i]
-    next = searches[lead.search]
-    key = Key { hash: next.hash, is_reversed: next.is_reversed }
-    place = chains.follow(Place.unpack(lead.place))
-      .of_whole(key.offset(Int(next.position) - next.fragment.start), key.is_reversed)
-    if not place.is_in_reach() { continue }
-    leads[kept] = Lead { ..lead, place: place.packed() }
-    kept += Int((place.packed() != next.anchor) & (place.packed() != next.refused))
-  }
-
-  leads.truncate(kept)
-  for lead in leads { chains.chains.prefetch(Place.unpack(lead.place).chain) }
-  for lead in leads {
-    place = Place.unpack(lead.place)
-    chains.chains[place.chain].prefetch(place.start(lead.length), lead.length)
+inline fn Searcher.probe(self, which: u32, start: Int, position: Int) -> Probe {
+  key = sampling.key_at(@source.letters, position)
+  Probe {
+    value: key.hash,
+    fragment: which,
+    offset: u16(position - start),
+    is_reversed: key.is_reversed,
   }
 }
 
-simd fn Findings.try_leads(
-  edit self,
-  edit searches: [Search],
-  leads: [Lead],
-  source: Batch,
-  chains: Draft,
-  settings: Settings,
-  edit edits: Edits,
-) {
-  for lead in leads {
-    edit next = searches[lead.search]
-    fragment = next.fragment
-    place = Place.unpack(lead.place)
-    chain = chains.chains[place.chain]
-    limit = edit_limit(fragment, settings)
-    overlap = chain.overlap(place.start(fragment.length), fragment.length)
-    if overlap == fragment.length and next.anchor == nowhere {
-      if chain.find_edits(source, fragment, place, limit, edit edits) {
-        @members.add(
-          Head { place: lead.place, length: fragment.length, number: source.number_of(fragment) },
-          edits,
-        )
-        next.step = :finished
-        continue
-      }
-    } else if chain.count_wrong(source, fragment, place)
-        <= (limit * overlap).ceil_div(fragment.length) {
-      // A short overlap is allowed only its share of the mismatches.
-      if next.anchor == nowhere {
-        next.anchor_at(place, chain)
-        continue
-      }
-
-      anchor = Place.unpack(next.anchor)
-      if anchor.chain != place.chain {
-        gain = max(next.overhang(chains) - overlap, 0)
-        @requests.push(Request { fragment, wish: :bridge(anchor, place), gain, hashes: (0, 0) })
-        next.step = :finished
-        continue
-      }
-    }
-
-    next.refused = lead.place
-  }
-}
-
-// From now on, only the seeds that stick out of this chain can find something new.
-inline fn Search.anchor_at(edit self, place: Place, chain: draft.Chain) {
-  @anchor = place.packed()
-  start = place.start(@fragment.length)
-  var before = chain.start - start, after = start + @fragment.length - chain.end
-  if place.is_reversed { swap(edit before, edit after) }
-  if before <= 0 {
-    @low = max(@low, i32(Int(@fragment.start) + @fragment.length - after - sampling.length + 1))
-  }
-
-  if after <= 0 { @high = min(@high, i32(@fragment.start + before)) }
-}
-
-inline fn Search.overhang(self, chains: Draft) -> Int {
-  anchor = Place.unpack(@anchor)
-  @fragment.length
-    - chains.chains[anchor.chain].overlap(anchor.start(@fragment.length), @fragment.length)
-}
-
-inline fn has_flanks(fragment: Fragment, position: Int) -> Bool {
-  sampling.flank
-    <= position - fragment.start
-    <= Int(fragment.length) - sampling.length - sampling.flank
-}
-
-inline fn drop_finished(edit searches: List<Search>) {
-  var kept = 0
-  for i in 0..searches.size {
-    next = searches[i]
-    searches[kept] = next
-    kept += Int(next.step is not :finished)
-  }
-
-  searches.truncate(kept)
-}
-
-// Decides what's to become of a fragment that has no seed left to try.
-simd fn Findings.conclude(
-  edit self,
-  ended: Search,
-  source: Batch,
-  chains: Draft,
-  seeds: Index,
-  settings: Settings,
-) {
-  fragment = ended.fragment
-  (start, end) = (Int(fragment.start), Int(fragment.start) + fragment.length)
-  if source.count_unknowns(start, end) > edit_limit(fragment, settings)
-      or (ended.anchor == nowhere and ended.novelty <= 0) {
-    return @misfits.push(fragment)
-  }
-
-  first = u32(@hashes.size)
-  var wish = Wish.start, gain = Int(fragment.length)
-  if ended.anchor == nowhere {
-    sampling.each_seed_of(
-      source.letters,
-      start,
-      end,
-      seeds.rarity,
-      at => @note_seed(source, fragment, at, seeds),
+// Returns the probes that found a seed with just one place, and takes those out of `pending`.
+simd fn Searcher.look_up_one_seed(self, edit pending: List<u32>, eighths: Int) -> List<Probe> {
+  var probes = List.filled(pending.size, Probe {})
+  for i, which in pending {
+    fragment = @source.fragments[which]
+    last = max(fragment.length - Int(sampling.length), 0)
+    position = sampling.seed_near(
+      @source.letters,
+      fragment.start + last * eighths / 8,
+      fragment.start + last,
+      @seeds.rarity,
     )
-  } else {
-    anchor = Place.unpack(ended.anchor)
-    (wish, gain) = (:extend(anchor), ended.overhang(chains))
-    refused = Place.unpack(ended.refused)
-    if ended.refused != nowhere
-        and refused.chain != anchor.chain
-        and has_bad_end(chains.chains[refused.chain], source, fragment, refused) {
-      wish = :mend(anchor, refused)
-    }
-
-    var outside = Search(fragment)
-    outside.anchor_at(anchor, chains.chains[anchor.chain])
-    sampling.each_seed(
-      source.letters,
-      outside.low,
-      outside.high,
-      seeds.rarity,
-      at => @note_seed(source, fragment, at, seeds),
-    )
+    probes[i] = @probe(which, fragment.start, position)
+    @seeds.prefetch(probes[i].value)
   }
 
-  @requests.push(Request { fragment, wish, gain, hashes: (first, u32(@hashes.size)) })
+  var hits = 0
+  for i in 0..probes.size {
+    probe = probes[i]
+    slot = @seeds.find(probe.value)
+    probes[hits] = Probe { ..probe, value: slot }
+    pending[i - hits] = probe.fragment
+    hits += Int((slot != 0) & (not index.is_repeated(slot)))
+  }
+
+  pending.truncate(probes.size - hits)
+  probes.truncate(hits)
+  probes
 }
 
-// Whether the chain ends within a fragment that doesn't fit it, though the two start out the same.
-inline fn has_bad_end(chain: draft.Chain, source: Batch, fragment: Fragment, place: Place) -> Bool {
-  start = place.start(fragment.length)
-  if (start < chain.start) == (start + fragment.length > chain.end) { return false }
+const nowhere = u64.max_value()
 
-  offset = if start < chain.start { fragment.length - sampling.length } else { 0 }
-  letters = source.letters.window(source.start_of(fragment, place.is_reversed) + offset)
-  chain.window(start + offset).differing(letters) & planes.first_letters(sampling.length) == 0
+// Turns each probe's slot into its fragment's place, or into nowhere if that's out of reach.
+simd fn Searcher.locate(self, edit probes: [Probe]) {
+  for probe in probes { @chains.prefetch_home(Place.unpack(probe.value)) }
+  for edit probe in probes {
+    place = probe.whole(@chains.follow(Place.unpack(probe.value)))
+    @chains.chains.prefetch(place.chain)
+    probe.value = if place.is_in_reach() { place.packed() } else { nowhere }
+  }
 }
 
-inline fn Findings.note_seed(
-  edit self,
-  source: Batch,
+inline fn Probe.key(self) -> Key { Key { hash: @value, is_reversed: @is_reversed } }
+
+// Where the fragment lies, given where its seed does.
+inline fn Probe.whole(self, seed: Place) -> Place {
+  seed.of_whole(@key().offset(@offset), @is_reversed)
+}
+
+inline fn Searcher.prefetch_letters(self, probe: Probe) {
+  if probe.value == nowhere { return }
+  place = Place.unpack(probe.value)
+  length = @source.fragments[probe.fragment].length
+  @chains.chains[place.chain].prefetch(place.start(length), length)
+}
+
+simd fn Searcher.add_members(
+  self,
+  located: [Probe],
+  edit found: Findings,
+  edit unplaced: List<u32>,
+) {
+  for probe in located { @prefetch_letters(probe) }
+
+  var edits = Edits.new()
+  for probe in located {
+    fragment = @source.fragments[probe.fragment]
+    if probe.value != nowhere {
+      if @add_member(fragment, probe.value, edit found.members, edit edits) { continue }
+
+      // Near a chain's end, it may still fit the next chain.
+      if @has_bad_end(fragment, Place.unpack(probe.value), fragment.length / 2) {
+        found.misfits.push(fragment)
+        continue
+      }
+    }
+
+    unplaced.push(probe.fragment)
+  }
+}
+
+// Returns false unless the fragment lies within the chain there, and fits it.
+inline fn Searcher.add_member(
+  self,
   fragment: Fragment,
-  position: Int,
-  seeds: Index,
-) {
-  key = sampling.key_at(source.letters, position)
-  var hash = key.hash, slot = seeds.find(hash)
-  if index.is_repeated(slot) and has_flanks(fragment, position) {
-    hash = index.long_hash(source.letters, position, key)
-    slot = seeds.find(hash)
+  packed: u64,
+  edit members: Records,
+  edit edits: Edits,
+) -> Bool {
+  place = Place.unpack(packed)
+  chain = @chains.chains[place.chain]
+  is_member = chain.margin(place.start(fragment.length), fragment.length) >= 0
+    and chain.find_edits(@source, fragment, place, edit_limit(fragment, @settings), edit edits)
+  if is_member {
+    members.add(
+      Head { place: packed, length: fragment.length, number: @source.number_of(fragment) },
+      edits,
+    )
   }
 
-  if slot == 0 { @hashes.push(u32(hash >> 32)) }
+  is_member
 }
 
 // A member's record has to fit in the memory that's set aside for the fragment.
@@ -344,4 +194,194 @@ pub inline fn edit_limit(fragment: Fragment, settings: Settings) -> Int {
     Int(settings.mismatch_limit),
     records.edits_within(memory.least_bytes_for(fragment.length), fragment.length),
   )
+}
+
+// Counts the mismatches in a few of a fragment's letters, from an offset along the chain.
+inline fn Searcher.mismatches_at(
+  self,
+  fragment: Fragment,
+  place: Place,
+  offset: Int,
+  count: Size,
+) -> Int {
+  letters = @source.letters.window(@source.start_of(fragment, place.is_reversed) + offset)
+  drafted = @chains.chains[place.chain].window(place.start(fragment.length) + offset)
+  (drafted.differing(letters) & planes.first_letters(count)).count_ones()
+}
+
+// These two are about a fragment that doesn't fit a place, though one of its ends does. Within
+// a chain, it's the fragment whose other end is bad, and it won't fit anywhere else.
+inline fn Searcher.has_bad_end(self, fragment: Fragment, place: Place, margin: Size) -> Bool {
+  length = Int(fragment.length)
+  length >= 2 * window_size
+    and @chains.chains[place.chain].margin(place.start(length), length) >= margin
+    and [0, length - window_size].any(
+      offset => @mismatches_at(fragment, place, offset, window_size) <= 2
+    )
+}
+
+// If the chain ends within the fragment, it's probably the chain's end that's bad.
+inline fn Searcher.meets_bad_end(self, fragment: Fragment, place: Place) -> Bool {
+  chain = @chains.chains[place.chain]
+  start = place.start(fragment.length)
+  if (start < chain.start) == (start + fragment.length > chain.end) { return false }
+  offset = if start < chain.start { fragment.length - sampling.length } else { 0 }
+  @mismatches_at(fragment, place, offset, sampling.length) == 0
+}
+
+// What all of a fragment's seeds found. Its leads are probes, each for another place than the last.
+data Survey { fragment: Fragment, leads: (u32, u32), hashes: (u32, u32), is_new: Bool }
+
+// Deals with as many of the first fragments as it can look up at once, and returns how many.
+simd fn Searcher.search_fully(self, unplaced: [u32], edit found: Findings) -> Size {
+  var probes = List<Probe>(), ends = List<Size>()
+  probes.reserve(2 * probes_at_once)
+  for which in unplaced {
+    @add_all_probes(which, edit probes)
+    ends.push(probes.size)
+    if max(probes.size, ends.size) >= probes_at_once { break }
+  }
+
+  slots = @look_up_all(edit probes)
+  var leads = List<Probe>(), surveys = List<Survey>(), start: Size = 0
+  for i, end in ends {
+    fragment = @source.fragments[unplaced[i]]
+    surveys.push(
+      survey(fragment, probes[start..end], slots[start..end], edit leads, edit found.hashes)
+    )
+    start = end
+  }
+
+  @locate(edit leads)
+  for lead in leads { @prefetch_letters(lead) }
+
+  var edits = Edits.new()
+  for next in surveys {
+    @decide(next, leads[next.leads.0..next.leads.1], edit found, edit edits)
+  }
+
+  surveys.size
+}
+
+inline fn Searcher.add_all_probes(self, which: u32, edit probes: List<Probe>) {
+  fragment = @source.fragments[which]
+  (start, end) = (Int(fragment.start), Int(fragment.start) + fragment.length)
+  reach = max_seeds_per_end << @seeds.rarity
+  is_long = fragment.length > 2 * (reach + sampling.length)
+  cut = if is_long {
+    (start + reach + sampling.length, end - reach - sampling.length)
+  } else {
+    (end, end)
+  }
+
+  for (low, high) in [(start, cut.0), (cut.1, end)] {
+    sampling.each_seed_of(@source.letters, low, high, @seeds.rarity, position => {
+      probe = @probe(which, start, position)
+      @seeds.prefetch(probe.value)
+      probes.push(probe)
+    })
+  }
+}
+
+// Returns each probe's slot. A repeated seed is looked up again with its flanks, if it has them,
+// and its probe gets that hash.
+simd fn Searcher.look_up_all(self, edit probes: [Probe]) -> List<u64> {
+  var slots = List.filled(probes.size, u64(0)), repeated = List<Size>()
+  for i, edit probe in probes {
+    slots[i] = @seeds.find(probe.value)
+    if not index.is_repeated(slots[i]) { continue }
+
+    fragment = @source.fragments[probe.fragment]
+    if sampling.has_flanks(probe.offset, 0, fragment.length) {
+      probe.value =
+        index.long_hash(@source.letters, Int(fragment.start) + probe.offset, probe.key())
+      @seeds.prefetch(probe.value)
+      repeated.push(i)
+    }
+  }
+
+  for i in repeated { slots[i] = @seeds.find(probes[i].value) }
+  slots
+}
+
+inline fn survey(
+  fragment: Fragment,
+  probes: [Probe],
+  slots: [u64],
+  edit leads: List<Probe>,
+  edit new_hashes: List<u32>,
+) -> Survey {
+  (first_lead, first_hash) = (leads.size, new_hashes.size)
+  var known = 0, last: Place? = none
+  for i, probe in probes {
+    if slots[i] == 0 {
+      new_hashes.push(u32(probe.value >> 32))
+    } else if not index.is_repeated(slots[i]) {
+      known += 1
+      place = probe.whole(Place.unpack(slots[i]))
+      if last != place { leads.push(Probe { ..probe, value: slots[i] }) }
+      last = place
+    }
+  }
+
+  // As a last resort, it may be close enough to the first copy of a repeat.
+  is_new = new_hashes.size - first_hash > known
+  if not is_new and slots.find_where(slot => index.is_repeated(slot)) is some(i) {
+    leads.push(Probe { ..probes[i], value: slots[i] })
+  }
+
+  Survey {
+    fragment,
+    leads: (u32(first_lead), u32(leads.size)),
+    hashes: (u32(first_hash), u32(new_hashes.size)),
+    is_new,
+  }
+}
+
+inline fn Searcher.decide(
+  self,
+  surveyed: Survey,
+  leads: [Probe],
+  edit found: Findings,
+  edit edits: Edits,
+) {
+  fragment = surveyed.fragment
+  length = Int(fragment.length)
+  limit = edit_limit(fragment, @settings)
+  if @source.count_unknowns(fragment.start, fragment.start + length) > limit {
+    return found.misfits.push(fragment)
+  }
+
+  var wish = Wish.start
+  var gain = length
+  var spoiled: Place? = none
+  var last = nowhere
+  var is_new = surveyed.is_new
+  for lead in leads {
+    if replace(edit last, lead.value) == lead.value or lead.value == nowhere { continue }
+    if wish is :start and @add_member(fragment, lead.value, edit found.members, edit edits) {
+      return
+    }
+
+    // A short overlap is allowed only its share of the mismatches.
+    place = Place.unpack(lead.value)
+    chain = @chains.chains[place.chain]
+    overlap = chain.overlap(place.start(length), length)
+    if (chain.count_wrong(@source, fragment, place) - 1) * length >= limit * overlap {
+      if @meets_bad_end(fragment, place) { spoiled = place }
+      if @has_bad_end(fragment, place, 0) { is_new = false }
+    } else if wish is :start {
+      (wish, gain) = (:extend(place), length - overlap)
+    } else if wish is :extend(first) and first.chain != place.chain {
+      (wish, gain) = (:bridge(first, place), max(gain - overlap, 0))
+      break
+    }
+  }
+
+  if wish is :extend(place) and spoiled is some(other) and other.chain != place.chain {
+    wish = :mend(place, other)
+  }
+
+  if wish is :start and not is_new { return found.misfits.push(fragment) }
+  found.requests.push(Request { fragment, wish, gain, hashes: surveyed.hashes })
 }
