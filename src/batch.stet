@@ -1,18 +1,11 @@
 // Some fragments that are being chained, on both strands, and a shelf for those that have to wait.
 import ./planes { Planes, Window, window_size }
 
-// `number` counts from the batch's `first_number`.
 pub data Fragment { start: u32, length: u16, number: u32 }
 
 // The letters from `span` on are the other strand of those before it. `unknowns` is a third plane,
 // which marks the Ns.
-pub data Batch {
-  span: Size,
-  letters: Planes,
-  unknowns: List<u8>,
-  fragments: List<Fragment> = [],
-  first_number: Size = 0,
-}
+pub data Batch { span: Size, letters: Planes, unknowns: List<u8>, fragments: List<Fragment> = [] }
 
 // Once the first strand has been filled in, call `add_other_strand`.
 pub fn Batch.new(capacity: Size) -> Batch {
@@ -28,10 +21,6 @@ pub fn Batch.add_other_strand(edit self) {
 pub inline fn Batch.start_of(self, fragment: Fragment, is_reversed: Bool) -> Int {
   (forward, backward) = (Int(fragment.start), 2 * @span - fragment.start - fragment.length)
   if is_reversed { backward } else { forward }
-}
-
-pub inline fn Batch.number_of(self, fragment: Fragment) -> u32 {
-  u32(@first_number + fragment.number)
 }
 
 pub inline fn Batch.count_unknowns(self, start: Int, end: Int) -> Int {
@@ -59,7 +48,13 @@ pub inline fn Batch.list_unknowns(self, fragment: Fragment, edit offsets: List<S
 // Keeps fragments in little more than two bits a letter. Each has its length, its number and a byte
 // that says whether it has an N. Then each of its windows has its high bits, its low bits and, if
 // there's an N, its marks for those, all in whole bytes.
-pub type Shelf { bytes: List<u8>, pub readonly count: Size, pub readonly letter_count: Size }
+pub type Shelf {
+  bytes: List<u8>,
+  pub readonly count: Size,
+  pub readonly letter_count: Size,
+  // This is added to each number.
+  pub first_number: Size = 0,
+}
 
 const head_size = 7
 
@@ -75,7 +70,7 @@ pub simd fn Shelf.new(source: Batch, chosen: [Fragment]) -> Shelf {
     (start, end) = (Int(fragment.start), Int(fragment.start) + fragment.length)
     has_unknowns = source.count_unknowns(start, end) > 0
     bytes.store_le16(at, fragment.length)
-    bytes.store_le32(at + 2, source.number_of(fragment))
+    bytes.store_le32(at + 2, fragment.number)
     bytes[at + 6] = u8(has_unknowns)
     at += head_size
 
@@ -97,7 +92,12 @@ pub simd fn Shelf.batch(self) -> Batch {
   made.fragments.reserve_exact(@count)
   for _ in 0..@count {
     length = @bytes.load_le16(at)
-    made.fragments.push(Fragment { start: u32(start), length, number: @bytes.load_le32(at + 2) })
+    made.fragments.push(Fragment {
+      start: u32(start),
+      length,
+      number: u32(@first_number + @bytes.load_le32(at + 2)),
+    })
+
     has_unknowns = @bytes[at + 6] == 1
     at += head_size
 

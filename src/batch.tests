@@ -8,11 +8,11 @@ test "a shelf gives back the fragments that were chosen" (seed: u32, shapes: Lis
     random_letters(edit rng, length, if has_unknowns { "ACGTN" } else { "ACGT" })
   })
 
-  source = Batch { ..batch_of(texts), first_number: 100 }
+  source = batch_of(texts)
   chosen = source.fragments.filter(_ => rng.chance(0.7))
-  back = Shelf(source, chosen).batch()
+  back = Shelf { ..Shelf(source, chosen), first_number: 100 }.batch()
   expect texts_in(back) == chosen.map(fragment => texts[fragment.number])
   expect texts_in(back, is_reversed: true) == texts_in(back).map(text => other_strand(text))
-  expect back.fragments.map(fragment => back.number_of(fragment))
+  expect back.fragments.map(fragment => fragment.number)
     == chosen.map(fragment => fragment.number + 100)
 }

@@ -77,11 +77,10 @@ pub fn draft_of(texts: [List<u8>]) -> Draft {
 
 // Chains the fragments in small batches, so that several compete in each round.
 pub fn linked(texts: [List<u8>], settings: Settings, allowed: Size = 1 << 24) -> Linked {
-  var made = Linker(settings), batches = List<Batch>()
-  for chunk in texts.chunks(7) {
-    batches.push(Batch { ..batch_of(chunk), first_number: 7 * batches.size })
+  var made = Linker(settings)
+  for first in 0..texts.size by 7 {
+    made.add(made.prepare(batch_of(texts[first..].first_items(7))), first)
   }
 
-  made.add(batches, allowed)
   made.finish(allowed)
 }

@@ -19,47 +19,63 @@ const tag_shift = place_bits + 1
 const part_bits = 4
 const part_count = 1 << part_bits
 
-pub type Index {
-  pub readonly rarity: Rarity,
-  slots: List<u64>,
-  // This includes those that were left out.
-  pub readonly seed_count: Size = 0,
-}
+pub type Index { pub readonly rarity: Rarity, slots: List<u64> }
 
 data Seed { hash: u64, place: u64 }
 
-// Seeds that are waiting to be entered, for each part of the table.
-pub type Seeds { parts: List<List<Seed>> }
+// Seeds that are waiting to be entered, sorted by their part of the table.
+pub type Seeds { sorted: List<Seed> = [], starts: [u32; part_count + 1] = [0; part_count + 1] }
 
-pub fn Seeds.new() -> Seeds { Seeds { parts: List.filled(part_count, []) } }
+pub fn Seeds.empty() -> Seeds { Seeds {} }
 
-inline fn Seeds.add(edit self, id: Size, chain: Chain, at: Int) {
-  key = sampling.key_at(chain.letters, at)
-  place = Place { chain: id, offset: key.offset(at + chain.origin()), is_reversed: key.is_reversed }
-  @parts[Int(key.hash >> (64 - part_bits))].push(Seed { hash: key.hash, place: place.packed() })
-}
+inline fn Seed.part(self) -> Size { Int(@hash >> (64 - part_bits)) }
 
-simd fn Seeds.add_chain(edit self, id: Size, chain: Chain, rarity: Rarity) {
-  origin = chain.origin()
-  sampling.each_seed_of(
-    chain.letters,
-    chain.start - origin,
-    chain.end - origin,
-    rarity,
-    at => @add(id, chain, at),
-  )
-}
+fn Seeds.new(seeds: [Seed]) -> Seeds {
+  var made = Seeds { sorted: seeds.list() }
+  for seed in seeds { made.starts[seed.part() + 1] += 1 }
+  for part in 0..part_count { made.starts[part + 1] += made.starts[part] }
 
-// Adds the seeds that no chain had before.
-pub simd fn Seeds.add_growth(edit self, growth: Growth, rarity: Rarity) {
-  chain = growth.chain
-  if growth.new_start == chain.start and growth.new_end == chain.end {
-    return @add_chain(growth.place.chain, chain, rarity)
+  var ends = copy made.starts
+  for seed in seeds {
+    made.sorted[ends[seed.part()]] = seed
+    ends[seed.part()] += 1
   }
 
-  low = max(growth.new_start - sampling.length + 1, Int(chain.start)) - chain.origin()
-  high = min(growth.new_end, chain.end - sampling.length + 1) - chain.origin()
-  sampling.each_seed(chain.letters, low, high, rarity, at => @add(growth.place.chain, chain, at))
+  made
+}
+
+fn Seeds.in_part(self, part: Size) -> [Seed] { @sorted[@starts[part]..@starts[part + 1]] }
+
+// `at` counts from the chain's origin.
+inline fn Seed.new(id: Size, chain: Chain, at: Int) -> Seed {
+  key = sampling.key_at(chain.letters, at)
+  place = Place { chain: id, offset: key.offset(at + chain.origin()), is_reversed: key.is_reversed }
+  Seed { hash: key.hash, place: place.packed() }
+}
+
+simd fn add_chain(edit seeds: List<Seed>, id: Size, chain: Chain, rarity: Rarity) {
+  (start, end) = (chain.start - chain.origin(), chain.end - chain.origin())
+  sampling.each_seed_of(chain.letters, start, end, rarity, at => seeds.push(Seed(id, chain, at)))
+}
+
+// Returns the seeds that no chain had before.
+pub simd fn Seeds.of_growths(growths: [Growth], rarity: Rarity) -> Seeds {
+  var seeds = List<Seed>()
+  seeds.reserve(16 * growths.size)
+  for growth in growths {
+    id = growth.place.chain
+    chain = growth.chain
+    if growth.new_start == chain.start and growth.new_end == chain.end {
+      add_chain(edit seeds, id, chain, rarity)
+      continue
+    }
+
+    low = max(growth.new_start - sampling.length + 1, Int(chain.start)) - chain.origin()
+    high = min(growth.new_end, chain.end - sampling.length + 1) - chain.origin()
+    sampling.each_seed(chain.letters, low, high, rarity, at => seeds.push(Seed(id, chain, at)))
+  }
+
+  Seeds(seeds)
 }
 
 // This takes no memory, and can't be searched.
@@ -81,9 +97,9 @@ pub fn Index.new(chains: Draft, rarity: Rarity, slot_count: Size, first_id: Size
 
   for wave in jobs.chunks(32) {
     made.insert(chains, parallel.map(wave, ((start, end)) => {
-      var seeds = Seeds.new()
-      for id in start..end { seeds.add_chain(id, chains.chains[id], rarity) }
-      seeds
+      var seeds = List<Seed>()
+      for id in start..end { add_chain(edit seeds, id, chains.chains[id], rarity) }
+      Seeds(seeds)
     }))
   }
 
@@ -120,10 +136,11 @@ pub inline fn long_hash(letters: Planes, position: Int, key: Key) -> u64 {
 // The seeds have to be from the chains as they are now.
 pub fn Index.insert(edit self, chains: Draft, waiting: [Seeds]) {
   slot_count = @slots.size
-  @seed_count += waiting.sum(seeds => seeds.parts.sum(part => part.size))
   @slots.parallel_chunks(slot_count / part_count, (first, edit slots) => {
-    for seeds in waiting {
-      insert_part(edit slots, first, slot_count, seeds.parts[first / slots.size], chains)
+    var seeds = List<Seed>()
+    for next in waiting { seeds.extend(next.in_part(first / slots.size)) }
+    for some_seeds in seeds.chunks(512) {
+      insert_part(edit slots, first, slot_count, some_seeds, chains)
     }
   })
 }

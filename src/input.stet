@@ -34,7 +34,16 @@ Refusal is Shown {
 }
 
 // If a line was refused, the rest is about the lines before it. Numbers count from 0.
-pub data Piece { batch: Batch, words: Size, unnumbered: Tally, numbered: Tally, refusal: Refusal? }
+// `words` has what each fragment counts for in the memory budget.
+pub data Summary {
+  words: List<u16>,
+  total_words: Size,
+  unnumbered: Tally,
+  numbered: Tally,
+  refusal: Refusal?,
+}
+
+pub data Piece { batch: Batch, summary: Summary }
 
 // `read_at` fills a buffer from an offset in the input, and returns how many bytes there were.
 pub inline fn read_piece<E>(
@@ -79,7 +88,7 @@ pub fn copy_into(edit buffer: [u8], rest: [u8]) -> Size {
 simd fn parse(text: [u8], size: Size) -> Piece {
   var made = Batch(size)
   pack_letters(text, size, edit made)
-  var words: Size = 0
+  var words = List<u16>()
   refusal = find_fragments(text[..size], edit made, edit words)
 
   var unnumbered = Tally {}, numbered = Tally {}
@@ -90,7 +99,8 @@ simd fn parse(text: [u8], size: Size) -> Piece {
   }
 
   made.add_other_strand()
-  Piece { batch: made, words, unnumbered, numbered, refusal }
+  total_words = words.sum(count => Int(count))
+  Piece { batch: made, summary: Summary { words, total_words, unnumbered, numbered, refusal } }
 }
 
 // Packs the text with no regard for lines. All that isn't A, C, G or T is marked as unknown.
@@ -108,7 +118,7 @@ inline fn pack_letters(text: [u8], size: Size, edit made: Batch) {
 }
 
 // Only the bytes that are marked as unknown have to be looked at.
-inline fn find_fragments(text: [u8], edit made: Batch, edit words: Size) -> Refusal? {
+inline fn find_fragments(text: [u8], edit made: Batch, edit words: List<u16>) -> Refusal? {
   var start = 0
   while start < text.size {
     var end = next_mark(made.unknowns, start, text.size)
@@ -123,7 +133,7 @@ inline fn find_fragments(text: [u8], edit made: Batch, edit words: Size) -> Refu
 
     length = u16.of(end - start) else return :too_long
     made.fragments.push(Fragment { start: u32(start), length, number: u32(made.fragments.size) })
-    words += memory.words_for(length, has_unknowns)
+    words.push(u16(memory.words_for(length, has_unknowns)))
     start = next
   }
 

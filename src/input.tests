@@ -25,7 +25,7 @@ fn read_in_pieces(text: [u8], size: Size) -> Outcome {
   for start in 0..text.size by size {
     piece = piece_of(text, start, size)
     texts.append(texts_in(piece.batch))
-    if piece.refusal is not none { return (texts, piece.refusal) }
+    if piece.summary.refusal is not none { return (texts, piece.summary.refusal) }
   }
 
   (texts, none)
@@ -63,12 +63,12 @@ test "every byte but the five letters and a line's end is refused" {
 test "the longest fragment, even if it starts at the end of a piece" {
   text = "AC\n{"A".repeat(each(65_534, 65_535, 65_536, 70_000))}{each("", "x")}\r\nG"
   expect read_in_pieces(text, 40_000) == plain_read(text)
-  expect piece_of(text, 0, 4).refusal == plain_read(text).1
+  expect piece_of(text, 0, 4).summary.refusal == plain_read(text).1
 }
 
 test "a piece has both strands, and the tally of its lines" {
   piece = piece_of("AACGN\r\nT", 0, 100)
   expect texts_in(piece.batch, is_reversed: true) == [other_strand("AACGN"), ['A']]
-  expect piece.unnumbered == Tally { count: 2, digest: hash_of("AACGN") +% hash_of("T") }
-  expect piece.numbered.digest == hash_of("AACGN") +% tally.numbered(hash_of("T"), 1)
+  expect piece.summary.unnumbered == Tally { count: 2, digest: hash_of("AACGN") +% hash_of("T") }
+  expect piece.summary.numbered.digest == hash_of("AACGN") +% tally.numbered(hash_of("T"), 1)
 }

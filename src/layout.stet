@@ -29,6 +29,12 @@ pub inline fn mirrored_if(should: Bool, offset: Int, length: Int) -> Int {
   offset + Int(should) * (length - 1 - 2 * offset)
 }
 
+// Some members of the drafts, whose numbers count from `first_number`.
+pub data Members { records: Records, first_number: Size }
+
+// The memory that it takes to lay these drafts out, on top of their own.
+pub fn bytes_for(chains: Draft) -> Size { 16 * chains.chains.size + chains.letter_count / 4 }
+
 pub type Layout {
   pub readonly letters: Planes,
   pub readonly region_starts: List<Size>,
@@ -40,9 +46,10 @@ pub fn Layout.members_of(self, region: Size) -> Records {
   records.gather(@parts, region, @has_numbers)
 }
 
-pub fn Layout.new(take chains: Draft, take members: List<Records>, has_numbers: Bool) -> Layout {
+pub fn Layout.new(take chains: Draft, take joined: List<Members>, has_numbers: Bool) -> Layout {
   var atlas = Atlas(chains)
-  weights = move_members(edit members, atlas, has_numbers)
+  var members = List<Records>()
+  weights = move_members(joined, edit members, atlas, has_numbers)
   (region_starts, regions) = cut_regions(weights)
   letters = replace(edit atlas, Atlas {}).letters
 
@@ -129,7 +136,12 @@ inline fn Atlas.home_after(edit self, merge: draft.Merge, own: [Patch]) -> Home 
 }
 
 // Gives each member its spot, and returns how much of a block the members in each bin would fill.
-fn move_members(edit members: List<Records>, atlas: Atlas, has_numbers: Bool) -> List<Int> {
+fn move_members(
+  take members: List<Members>,
+  edit moved: List<Records>,
+  atlas: Atlas,
+  has_numbers: Bool,
+) -> List<Int> {
   bin_count = atlas.span.ceil_div(bin_size)
   share = max(members.size.ceil_div(16), 1)
   var movers =
@@ -140,7 +152,8 @@ fn move_members(edit members: List<Records>, atlas: Atlas, has_numbers: Bool) ->
   })
 
   weights = List.filled_by(bin_count, bin => movers.sum(mover => mover.weights[bin]))
-  for mover in take movers { members.push(take mover.patched) }
+  for source in take members { moved.push(take source.records) }
+  for mover in take movers { moved.push(take mover.patched) }
   weights
 }
 
@@ -148,8 +161,9 @@ fn move_members(edit members: List<Records>, atlas: Atlas, has_numbers: Bool) ->
 // past the last bin, where no region has it.
 type Mover { weights: List<Int>, patched: Records, edits: Edits = Edits.new() }
 
-simd fn Mover.move_all(edit self, edit members: Records, atlas: Atlas) {
-  members.move_each(record => {
+simd fn Mover.move_all(edit self, edit members: Members, atlas: Atlas) {
+  members.records.each((_, record) => atlas.homes.prefetch(Place.unpack(record.head.place).chain))
+  members.records.move_each(u32(members.first_number), record => {
     place = Place.unpack(record.head.place)
     home = atlas.homes[place.chain]
     length = record.head.length

@@ -11,7 +11,7 @@ import parallel
 import ./block { Settings }
 import ./damage { Damage }
 import ./input { Refusal, piece_size }
-import ./packer { Packer, pieces_per_round }
+import ./packer { Packer }
 import ./pages { Lines }
 import ./unpacker { Unpacker }
 
@@ -54,8 +54,6 @@ fn pack(source: Path?, output: Path?, options: PackOptions) {
   io.save_or_print(output, write => packer.finish(write))
 }
 
-const round_size = pieces_per_round * piece_size
-
 fn read_fragments(source: Path?, edit packer: Packer) {
   opened = if source is some(path) { io.open(path) } else { io.open_stdin() }
   file = take opened else return read_stream(io.stdin(), edit packer)
@@ -70,45 +68,46 @@ fn read_fragments(source: Path?, edit packer: Packer) {
 // All cores read at once. As with a stream's reader, a file that has grown is read up to the size
 // that it had, and one that has shrunk is an error.
 fn read_in_parallel(file: io.File, size: Size, edit packer: Packer) {
-  for round in 0..size by round_size {
-    packer.add(cores.map(piece_starts(round, size), start => {
-      input.read_piece(start, piece_size, (at, edit buffer) => {
+  var done: Size = 0
+  while done < size {
+    starts = piece_starts(done, size, packer.pieces_wanted())
+    packer.add(cores.map(starts, start => {
+      packer.examine(input.read_piece(start, piece_size, (at, edit buffer) => {
         wanted = min(buffer.size, size - at)
         if file.read_at(at, edit buffer[..wanted]) < wanted { fail file.error(:busy) }
         wanted
-      })
+      }))
     }))
+
+    done += starts.size * piece_size
   }
 }
+
+const max_buffered_pieces = 16
 
 fn read_stream(take reader: io.Reader, edit packer: Packer) {
-  var round: Size = 0
+  var done: Size = 0
   loop {
     // A piece also looks at the byte before it.
-    first = max(round - 1, 0)
-    end = first + reader.fill(round - first + round_size + input.max_overrun)
-    if end <= round { return }
+    first = max(done - 1, 0)
+    wanted = min(packer.pieces_wanted(), max_buffered_pieces)
+    end = first + reader.fill(done - first + wanted * piece_size + input.max_overrun)
 
     text = reader.buffered()
-    packer.add(parallel.map(piece_starts(round, end), start => {
-      input.read_piece(
-        start,
-        piece_size,
-        (at, edit buffer) => input.copy_into(edit buffer, text[at - first..]),
-      )
+    packer.add(parallel.map(piece_starts(done, end, wanted), start => {
+      packer.examine(input.read_piece(start, piece_size, (at, edit buffer) => {
+        input.copy_into(edit buffer, text[at - first..])
+      }))
     }))
 
-    round += round_size
-    if end <= round { return }
-    reader.skip(round - 1 - first)
+    done += wanted * piece_size
+    if end <= done { return }
+    reader.skip(done - 1 - first)
   }
 }
 
-fn piece_starts(round: Size, end: Size) -> List<Size> {
-  List.filled_by(
-    min((end - round).ceil_div(piece_size), pieces_per_round),
-    i => round + i * piece_size,
-  )
+fn piece_starts(start: Size, end: Size, most: Size) -> List<Size> {
+  List.filled_by(min((end - start).ceil_div(piece_size), most), i => start + i * piece_size)
 }
 
 fn unpack(source: Path?, output: Path?) {

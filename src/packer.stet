@@ -1,18 +1,16 @@
 // Turns pieces of the input into an archive.
 import parallel
 import ./archive { Header }
-import ./batch { Batch, Shelf }
+import ./batch { Shelf }
 import ./block { Columns, Settings, Writer }
-import ./input { Piece, Refusal }
+import ./input { Piece, Refusal, Summary }
 import ./layout { Layout }
 import ./linker { Linker }
 import ./memory { Budget, Load }
 import ./pages
+import ./round
 import ./tally { Tally }
 import ./vote
-
-// The archive depends on which pieces are added together, so they always come this many at a time.
-pub const pieces_per_round = linker.round_letters / input.piece_size
 
 pub type Packer {
   settings: Settings,
@@ -20,6 +18,7 @@ pub type Packer {
   linker: Linker,
   load: Load = Load {},
   tally: Tally = Tally {},
+  pieces_in_round: Size = 0,
 }
 
 pub fn Packer.new(settings: Settings, budget: Budget) -> Packer {
@@ -29,39 +28,46 @@ pub fn Packer.new(settings: Settings, budget: Budget) -> Packer {
 // The number of lines that have been accepted.
 pub fn Packer.count(self) -> Size { @load.count }
 
-// A packer that has refused a line can't be used again.
-pub fn Packer.add(edit self, take pieces: List<Piece>) {
-  var batches = List<Batch>()
-  for piece in take pieces {
-    first_number = @count()
-    @accept(piece)
-    @tally.add_all(
-      if @settings.is_ordered {
-        piece.numbered.renumbered(first_number, piece.unnumbered)
-      } else {
-        piece.unnumbered
-      }
-    )
-    batches.push(Batch { ..take piece.batch, first_number })
-  }
-
-  @linker.add(batches, @load.allowed(@budget))
+// The most pieces that may be examined before they're added.
+pub fn Packer.pieces_wanted(self) -> Size {
+  @linker.round_letters / input.piece_size - @pieces_in_round
 }
 
-// The input may be a stream that ends at any line, so the budget has to hold after each one.
-fn Packer.accept(edit self, piece: Piece) {
-  whole = Load { count: @load.count + piece.batch.fragments.size, words: @load.words + piece.words }
+pub type Examined { summary: Summary, job: round.Job }
+
+// Does most of the work on a piece. Any core can call this.
+pub fn Packer.examine(self, take piece: Piece) -> Examined {
+  Examined { job: @linker.prepare(piece.batch), summary: take piece.summary }
+}
+
+// Pieces have to be added in order. A packer that has refused a line can't be used again.
+pub fn Packer.add(edit self, take pieces: List<Examined>) {
+  require pieces.size <= @pieces_wanted()
+
+  @pieces_in_round += pieces.size
+  for piece in take pieces {
+    first_number = @count()
+    @accept(piece.summary)
+    @linker.add(take piece.job, first_number)
+  }
+
+  if @pieces_wanted() == 0 {
+    @linker.end_round(@load.allowed(@budget))
+    @pieces_in_round = 0
+  }
+}
+
+fn Packer.accept(edit self, piece: Summary) {
+  numbered = piece.numbered.renumbered(@count(), piece.unnumbered)
+  @tally.add_all(if @settings.is_ordered { numbered } else { piece.unnumbered })
+
+  // The input may be a stream that ends at any line, so the budget has to hold after each one.
+  whole = Load { count: @load.count + piece.words.size, words: @load.words + piece.total_words }
   if whole.words <= memory.max_words and whole.bytes() <= @load.allowed(@budget) {
     @load = whole
   } else {
-    for fragment in piece.batch.fragments {
-      has_unknowns =
-        piece.batch.count_unknowns(fragment.start, Int(fragment.start) + fragment.length) > 0
-      next = Load {
-        count: @load.count + 1,
-        words: @load.words + memory.words_for(fragment.length, has_unknowns),
-      }
-
+    for words in piece.words {
+      next = Load { count: @load.count + 1, words: @load.words + words }
       if next.words > memory.max_words { fail Refusal.too_many }
       if not next.fits(@budget) { fail Refusal.over_budget(next.bytes().ceil_div(next.count)) }
       @load = next

@@ -4,7 +4,7 @@ import ./helpers { piece_of }
 
 fn packer_of(text: Str) -> Packer {
   var made = Packer(Settings { mismatch_limit: 8, is_ordered: false }, 128)
-  made.add([piece_of(text, 0, 100)])
+  made.add([made.examine(piece_of(text, 0, 100))])
   made
 }
 

@@ -80,6 +80,11 @@ pub inline fn Planes.prefetch(self, start: Int, end: Int) {
   }
 }
 
+// Fetches the first kilobyte, after which the processor sees for itself what's being read.
+pub inline fn Planes.prefetch_start(self) {
+  for at in 0..min(@bytes.size, 1024) by 64 { @bytes.prefetch(at) }
+}
+
 // Sets the 64 letters from `position` on, to every bit of `letters`.
 pub inline fn Planes.store(edit self, position: Size, letters: Window) {
   require position % 8 == 0

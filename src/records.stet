@@ -211,12 +211,15 @@ pub inline fn Records.at(self, address: Size) -> Record {
   record_at(@bytes, address, @has_numbers).0
 }
 
-// Gives each record the place that `new_place` returns for it.
-pub inline fn Records.move_each(edit self, new_place: fn(Record) -> u64) {
+// Adds to each record's number, and then gives it the place that `new_place` returns for it.
+pub inline fn Records.move_each(edit self, added: u32, new_place: fn(Record) -> u64) {
   var start: Size = 0
   while start < @size {
     (record, end) = record_at(@bytes, start, @has_numbers)
-    place = new_place(record)
+    head = Head { ..record.head, number: record.head.number + added * u32(@has_numbers) }
+    number_at = end - Int(record.edit_count) * record.edit_size - 4
+    place = new_place(Record { ..record, head })
+    if @has_numbers { @bytes.store_le32(number_at, head.number) }
     @bytes.store_le64(start, (place << 16) | @bytes.load_le16(start))
     start = end
   }

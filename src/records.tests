@@ -51,8 +51,8 @@ test "a group has its own records, in order" (seed: u32, count: u8, has_numbers:
 
 test "a record can be moved" {
   var kept = records_of([(Head { place: 1, length: 9, number: 7 }, [Edit(3, 2)])], true)
-  kept.move_each(record => record.head.place + 4)
-  expect plain_records(kept) == [(Head { place: 5, length: 9, number: 7 }, [Edit(3, 2)])]
+  kept.move_each(10, record => record.head.place + 4)
+  expect plain_records(kept) == [(Head { place: 5, length: 9, number: 17 }, [Edit(3, 2)])]
 }
 
 test "a change to the letters adds, alters or removes an edit, and leaves an N" {

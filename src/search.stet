@@ -19,6 +19,14 @@ import ./sampling { Key }
 // it doesn't fit the end of the second, that end needs mending.
 pub type Wish = start | extend(Place) | bridge(Place, Place) | mend(Place, spoiled: Place)
 
+pub inline fn Wish.each_place(self, visit: fn(Place)) {
+  match self {
+    :start => {}
+    :extend(place) => visit(place)
+    :bridge(first, second) | :mend(first, second) => for place in [first, second] { visit(place) }
+  }
+}
+
 // `gain` is how many letters it would add, and `hashes` is where its new seeds are in the findings'
 // list.
 pub data Request { fragment: Fragment, wish: Wish, gain: Size, hashes: (u32, u32) }
@@ -179,10 +187,7 @@ inline fn Searcher.add_member(
   is_member = chain.margin(place.start(fragment.length), fragment.length) >= 0
     and chain.find_edits(@source, fragment, place, edit_limit(fragment, @settings), edit edits)
   if is_member {
-    members.add(
-      Head { place: packed, length: fragment.length, number: @source.number_of(fragment) },
-      edits,
-    )
+    members.add(Head { place: packed, length: fragment.length, number: fragment.number }, edits)
   }
 
   is_member

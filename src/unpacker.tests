@@ -6,11 +6,10 @@ import ./packer { Packer }
 import ./samples { awkward_run }
 import ./helpers { hash_of, piece_of_lines, planes_of }
 
+// The budget is so large that the first round leaves room for an index.
 fn packed(texts: [List<u8>], settings: Settings) -> List<u8> {
-  var packer = Packer(settings, 128), out = List<u8>()
-  for round in texts.chunks(60) {
-    packer.add(round.chunks(20).map(lines => piece_of_lines(lines)))
-  }
+  var packer = Packer(settings, 1 << 20), out = List<u8>()
+  for lines in texts.chunks(20) { packer.add([packer.examine(piece_of_lines(lines))]) }
 
   packer.finish(piece => out.extend(piece))
   out

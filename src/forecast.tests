@@ -1,0 +1,13 @@
+test "the drafts grow by what's chained at first, and level off at the genome's size" {
+  expect 990_000 < Trend {}.after(1_000_000) <= 1_000_000
+  half_done = Trend { drafted: 50_000_000, drafted_before: 50_000_000, new_share: 0.5 }
+  expect 99_000_000 < half_done.after(1 << 40) < 101_000_000
+}
+
+test "an index waits for memory, or at the end makes do with fewer seeds" {
+  trend = Trend { fragment_length: 150 }
+  expect trend.shape_for_more(1 << 20, 1 << 20) is none
+  expect trend.shape_for_more(1 << 20, 1 << 30) is some(shape) and shape.holds(1 << 20)
+  expect trend.last_shape(1 << 20, 1 << 22, 1 << 30, 1 << 30).rarity == 3
+  expect trend.last_shape(1 << 20, 1 << 22, 1 << 20, 1 << 21).rarity == 4
+}

@@ -1,0 +1,201 @@
+// One round of chaining, in which each batch of fragments is a job.
+//
+// All cores search. One then decides which requests to grant, so that no chain gets two changes,
+// and all cores make those. So the chains don't depend on the number of cores.
+import ./batch { Batch, Fragment, Shelf }
+import ./block { Settings }
+import ./draft { Draft, Growth }
+import ./forecast
+import ./index { Index, Seeds }
+import ./records { Edits, Head, Records }
+import ./sampling { Rarity }
+import ./search { Request, Wish }
+
+// A fragment that has lost this many rounds to others becomes a loner.
+pub const max_tries = 24
+
+// What has become of some fragments. Their numbers count from `first_number`.
+pub data Outcome {
+  members: Records = Records(false),
+  misfits: Shelf = Shelf.empty(),
+  postponed: Shelf = Shelf.empty(),
+  tries: Size = 0,
+  first_number: Size = 0,
+}
+
+pub type Job {
+  pub searched: Outcome,
+  pub readonly fragment_count: Size,
+  pub readonly letter_count: Size,
+  // This has only the fragments that made requests.
+  source: Batch = Batch(0),
+  requests: List<Request> = [],
+  hashes: List<u32> = [],
+  // Those that start a chain get the ids from `first_id` on.
+  is_granted: List<Bool> = [],
+  first_id: Size = 0,
+}
+
+// Puts all of the fragments off until a later round.
+pub fn Job.postponing(source: Batch) -> Job {
+  postponed = Shelf(source, source.fragments)
+  Job {
+    searched: Outcome { postponed },
+    fragment_count: postponed.count,
+    letter_count: postponed.letter_count,
+  }
+}
+
+// The batch is finished with here, while it's still in this core's cache.
+pub fn Job.new(source: Batch, chains: Draft, seeds: Index, settings: Settings) -> Job {
+  var found = search.search(source, chains, seeds, settings)
+  found.members.trim()
+  asking = Shelf(source, found.requests.map(request => request.fragment)).batch()
+  for i, edit request in found.requests { request.fragment = asking.fragments[i] }
+  Job {
+    searched: Outcome { members: take found.members, misfits: Shelf(source, found.misfits) },
+    fragment_count: source.fragments.size,
+    letter_count: source.fragments.sum(fragment => Int(fragment.length)),
+    source: asking,
+    requests: take found.requests,
+    hashes: take found.hashes,
+  }
+}
+
+// How many letters its requests would add to the chains.
+pub fn Job.gain(self) -> Size { @requests.sum(request => request.gain) }
+
+// What has been promised in this round: a bit for each chain, and a Bloom filter of new seeds. Two
+// fragments that overlap each other would otherwise add the same letters to two chains.
+type Promises { chains: List<u64>, seeds: List<u64> }
+
+inline fn Promises.make(edit self, wish: Wish, hashes: [u32]) -> Bool {
+  ids = match wish {
+    :start => return @take_seeds(hashes)
+    :extend(place) => [place.chain, place.chain]
+    :bridge(first, second) | :mend(first, second) => [first.chain, second.chain]
+  }
+
+  if ids.any(id => (@chains[id / 64] >> (id % 64)) & 1 == 1) or not @take_seeds(hashes) {
+    return false
+  }
+
+  for id in ids { @chains[id / 64] |= u64(1) << (id % 64) }
+  true
+}
+
+inline fn Promises.seed_bits(self, hash: u32) -> (Size, u64) {
+  mixed = u64(hash) *% 0x9e37_79b9_7f4a_7c15
+  var bits = u64(0)
+  for k in 0..4 { bits |= u64(1) << Int((mixed >> (40 + 6 * k)) % 64) }
+  ((hash * @seeds.size) >> 32, bits)
+}
+
+inline fn Promises.take_seeds(edit self, hashes: [u32]) -> Bool {
+  var taken = 0
+  for hash in hashes {
+    (word, bits) = @seed_bits(hash)
+    taken += Int(@seeds[word] & bits == bits)
+  }
+
+  // Among very many seeds, a few are likely to be the filter's mistakes.
+  if taken > hashes.size / 64 { return false }
+  for hash in hashes {
+    (word, bits) = @seed_bits(hash)
+    @seeds[word] |= bits
+  }
+
+  true
+}
+
+// Grants requests in order, as far as they don't clash and the memory lasts.
+pub simd fn grant(edit jobs: [Job], chain_count: Size, free_bytes: Size) {
+  var promises = Promises {
+    chains: List.filled(chain_count.ceil_div(64), 0),
+    seeds: List.filled(1 + jobs.sum(job => job.hashes.size) / 3, 0),
+  }
+
+  var room = free_bytes, next_id = chain_count
+  for edit job in jobs {
+    job.first_id = next_id
+    job.is_granted = List.filled(job.requests.size, false)
+    for i, request in job.requests {
+      started = Int(request.wish is :start)
+      cost = forecast.draft_bytes(started, request.gain)
+      if cost > room or next_id + started > draft.max_chains {
+        job.searched.tries = max(job.searched.tries, max_tries - 2)  // Memory seldom turns up.
+      } else if promises.make(request.wish, job.hashes[request.hashes.0..request.hashes.1]) {
+        job.is_granted[i] = true
+        room -= cost
+        next_id += started
+      }
+    }
+  }
+}
+
+pub data Grown { outcome: Outcome, growths: List<Growth>, seeds: Seeds }
+
+// Works out the changes that were granted, and makes their fragments members.
+pub simd fn Job.grow(self, chains: Draft, settings: Settings, rarity: Rarity) -> Grown {
+  var members = Records(settings.is_ordered), misfits = List<Fragment>(), refused = List<Fragment>()
+  var growths = List<Growth>(), next_id = @first_id, edits = Edits.new()
+  growths.reserve_exact(@requests.size)
+  for request in @requests {
+    request.wish.each_place(place => chains.chains.prefetch(place.chain))
+  }
+
+  for i, request in @requests {
+    if @requests.get(i + 2) is some(later) {
+      later.wish.each_place(place => chains.chains[place.chain].letters.prefetch_start())
+    }
+
+    fragment = request.fragment
+    if not @is_granted[i] {
+      refused.push(fragment)
+      continue
+    }
+
+    limit = search.edit_limit(fragment, settings)
+    if fulfill(request, @source, chains, limit, edit next_id) is some(growth)
+        and growth.chain.find_edits(@source, fragment, growth.place, limit, edit edits) {
+      members.add(
+        Head { place: growth.place.packed(), length: fragment.length, number: fragment.number },
+        edits,
+      )
+      growths.push(growth)
+    } else {
+      misfits.push(fragment)
+    }
+  }
+
+  members.trim()
+  outcome = Outcome {
+    members,
+    misfits: Shelf(@source, misfits),
+    postponed: Shelf(@source, refused),
+    tries: @searched.tries + 1,
+    first_number: @searched.first_number,
+  }
+
+  seeds = Seeds.of_growths(growths, rarity)
+  Grown { outcome, growths, seeds }
+}
+
+// If two chains can't be merged, one of them is lengthened.
+inline fn fulfill(
+  request: Request,
+  source: Batch,
+  chains: Draft,
+  limit: Int,
+  edit next_id: Size,
+) -> Growth? {
+  fragment = request.fragment
+  match request.wish {
+    :start => draft.start_chain(replace(edit next_id, next_id + 1), source, fragment)
+    :extend(place) => chains.extend(source, fragment, place)
+    :mend(place, spoiled) =>
+      chains.mend(source, fragment, place, spoiled) else chains.extend(source, fragment, place)
+    :bridge(first, second) => chains.bridge(source, fragment, first, second, 2 * limit)
+      else chains.extend(source, fragment, chains.better(first, second, fragment.length))
+  }
+}
