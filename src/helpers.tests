@@ -17,17 +17,15 @@ pub fn hash_of(text: [u8], padding: u8 = 0) -> u64 {
 // Returns a block's fragments and their numbers.
 pub fn fragments_in(bytes: [u8], settings: Settings, total: Size) -> List<(List<u8>, u32)> {
   header = Header { settings, tally: Tally { count: total } }
-  decoded = pages.decode(bytes, header)
-  var found = List<(List<u8>, u32)>(), lines = Lines.new()
-  for page in decoded.pages {
-    lines.spell(page, [decoded.letters], header)
-    var at = 0
-    page.each((_, record) => {
-      found.push((lines.text()[at..at + record.head.length].list(), record.head.number))
-      at += Int(record.head.length) + 1
-    })
+  (letters, listing) = pages.decode(bytes, header)
+  var texts = List<List<u8>>(), lines = Lines.new(), found = List<(List<u8>, u32)>()
+  for index in 0..listing.page_count() {
+    lines.spell(listing, index, [letters], header)
+    for line in lines.text().split_inclusive('\n') { texts.push(line[..line.size - 1]) }
   }
 
+  pages.decode_records(bytes, header, 0).1
+    .each((_, record) => found.push((texts[found.size], record.head.number)))
   found
 }
 

@@ -1,11 +1,11 @@
-// Decodes a block into *pages* of records, and spells a page as lines of text.
+// Decodes a block into a *listing* of its fragments, and spells that as text, a *page* at a time.
 //
-// A record's place has the index of its block's letters, its position in those, and its strand. Its
-// edits count from the start of the fragment as it's read.
+// A fragment's place has the index of its block's letters, its position in those, and its strand.
+// Its edits count along it as it's read.
 import ./archive { Header }
 import ./block { Columns }
 import ./damage { Damage }
-import ./planes { Planes }
+import ./planes { Planes, row_size }
 import ./records { Change, Edit, Edits, Head, Records }
 import ./tally { Tally }
 
@@ -29,82 +29,85 @@ inline fn Spot.at(place: u64) -> Spot {
   }
 }
 
-// Cuts a series of records into pages.
-type Pager { has_numbers: Bool, full: List<Records> = [], last: Records, text_size: Size = 0 }
+// The offsets of the edits count from the start of the page's text.
+data Page { heads: List<Head> = [], edits: List<Edit> = [], text_size: Size = 0 }
 
-fn Pager.new(has_numbers: Bool) -> Pager { Pager { has_numbers, last: Records(has_numbers) } }
-
-inline fn Pager.add(edit self, head: Head, edits: Edits) {
-  @last.add(head, edits)
-  @text_size += Int(head.length) + 1
-  if @text_size >= page_size { @end_page() }
+pub type Listing {
+  pages: List<Page> = [],
+  // If a block's fragments cover its letters many times, both strands are spelled here just once.
+  strands: List<u8> = [],
 }
 
-fn Pager.end_page(edit self) {
-  if @text_size > 0 { @full.push(replace(edit @last, Records(@has_numbers))) }
-  @text_size = 0
+pub fn Listing.empty() -> Listing { Listing {} }
+pub fn Listing.page_count(self) -> Size { @pages.size }
+pub fn Listing.fragment_count(self) -> Size { @pages.sum(page => page.heads.size) }
+
+// Adds a fragment to the open page, which already has its edits.
+inline fn Listing.add(edit self, edit open: Page, head: Head) {
+  open.heads.push(head)
+  open.text_size += Int(head.length) + 1
+  if open.text_size >= page_size { @close(edit open) }
 }
 
-fn Pager.finish(take self) -> List<Records> {
-  @end_page()
-  take @full
+fn Listing.close(edit self, edit open: Page) {
+  if open.heads.is_empty() { return }
+  var next = Page {}
+  next.heads.reserve_exact(open.heads.size + 8)
+  next.edits.reserve_exact(open.edits.size + 128)
+  @pages.push(replace(edit open, next))
 }
-
-pub data Decoded { letters: Planes, pages: List<Records>, count: Size }
 
 // How far the columns have been read.
 data Progress { fragments: Size = 0, gaps: Size = 0, letters: Size = 0, number: Size = 0 }
 
-// `source` is the index that the letters will have when the pages are spelled. A block is refused
-// if a member is over the archive's mismatch limit.
-pub simd fn decode(bytes: [u8], header: Header, source: Size = 0) -> Decoded {
+// Calls `visit` with each fragment, and the range of the gaps that are its edits. `source` is the
+// index that the letters will have when it's spelled. A block is refused if a member is over the
+// archive's mismatch limit.
+inline fn each_fragment(
+  columns: Columns,
+  header: Header,
+  source: Size,
+  visit: fn(Head, Size, Size) fails Damage,
+) {
   require source < max_sources
 
-  columns = Columns.decode(bytes, header.settings)
   if not columns_agree(columns, header) { fail Damage.malformed }
 
-  var pager = Pager(header.settings.is_ordered), edits = Edits.new(), done = Progress {}
+  var done = Progress {}
   for shape in columns.layout[2..].chunks(2) {
     var position: Size = 0
     for _ in 0..shape[1] {
       index = done.fragments
       position += columns.shifts[index]
       if position + columns.lengths[index] > shape[0] { fail Damage.malformed }
-      done.read_edits(
-        columns,
-        columns.mismatch_counts[index],
-        edit edits,
-        gap => columns.changes[gap],
-      )
       spot = Spot {
         source,
         position: done.letters + position,
         is_reversed: columns.strands[index] == 1,
       }
 
-      pager.add(done.read_head(columns, spot, header), edits)
+      visit(
+        done.read_head(columns, spot, header),
+        done.gaps,
+        done.gaps + columns.mismatch_counts[index],
+      )
+      done.gaps += columns.mismatch_counts[index]
     }
 
     done.letters += Int(shape[0]).round_up(4)
   }
 
   for count in columns.unknown_counts {
-    done.read_edits(columns, count, edit edits, _ => records.to_unknown)
-    head =
-      done.read_head(columns, Spot { source, position: done.letters, is_reversed: false }, header)
-    pager.add(head, edits)
+    spot = Spot { source, position: done.letters, is_reversed: false }
+    head = done.read_head(columns, spot, header)
+    visit(head, done.gaps, done.gaps + count)
+    done.gaps += count
     done.letters += Int(head.length).round_up(4)
-  }
-
-  Decoded {
-    letters: Planes.from_packed(columns.letters),
-    pages: pager.finish(),
-    count: done.fragments,
   }
 }
 
 // Whether each column has just as many numbers as the others call for, within a block's limits.
-inline fn columns_agree(columns: Columns, header: Header) -> Bool {
+simd fn columns_agree(columns: Columns, header: Header) -> Bool {
   [chains, loners, ..] = columns.layout else return false
   if columns.layout.size != 2 + 2 * Int(chains) { return false }
 
@@ -126,25 +129,6 @@ inline fn columns_agree(columns: Columns, header: Header) -> Bool {
     and columns.steps.all(step => step < header.tally.count)
 }
 
-inline fn Progress.read_edits(
-  edit self,
-  columns: Columns,
-  count: Size,
-  edit edits: Edits,
-  change_at: fn(Size) -> Change,
-) {
-  length = columns.lengths[@fragments]
-  edits.clear_for(length)
-  var offset = -1
-  for gap in @gaps..@gaps + count {
-    offset += Int(columns.gaps[gap]) + 1
-    if offset >= length { fail Damage.malformed }
-    edits.add(Edit(offset, change_at(gap)))
-  }
-
-  @gaps += count
-}
-
 inline fn Progress.read_head(edit self, columns: Columns, spot: Spot, header: Header) -> Head {
   if header.settings.is_ordered {
     @number += columns.steps[@fragments]
@@ -155,9 +139,67 @@ inline fn Progress.read_head(edit self, columns: Columns, spot: Spot, header: He
   Head { place: spot.place(), length: columns.lengths[@fragments - 1], number: u32(@number) }
 }
 
-// Returns pages of the fragments numbered from `first` to `end`, which have to be just what `found`
-// has, in any order.
-pub simd fn in_order(found: Records, first: Size, end: Size) -> List<Records> {
+// The gaps that have no change are the loners' Ns.
+inline fn each_edit(
+  columns: Columns,
+  start: Size,
+  end: Size,
+  length: Size,
+  visit: fn(Size, Change),
+) {
+  var offset = -1
+  for gap in start..end {
+    offset += Int(columns.gaps[gap]) + 1
+    if offset >= length { fail Damage.malformed }
+    visit(offset, columns.changes.get(gap) else records.to_unknown)
+  }
+}
+
+// Returns a block's letters, which are the only source that its listing needs.
+pub simd fn decode(bytes: [u8], header: Header) -> (Planes, Listing) {
+  columns = Columns.decode(bytes, header.settings)
+  var listing = Listing {}, open = Page {}
+  each_fragment(columns, header, 0, (head, start, end) => {
+    each_edit(
+      columns,
+      start,
+      end,
+      head.length,
+      (offset, change) => open.edits.push(Edit(open.text_size + offset, change)),
+    )
+    listing.add(edit open, head)
+  })
+
+  listing.close(edit open)
+  letters = Planes.from_packed(columns.letters)
+  span = 4 * columns.letters.size
+  if 8 * span <= listing.pages.sum(page => page.text_size) {
+    listing.strands = List.filled(2 * span + row_size, 0)
+    for strand in 0..2 {
+      letters.spell(0, span, strand == 1, edit listing.strands[strand * span..])
+    }
+  }
+
+  (letters, listing)
+}
+
+// Returns a block's letters, its fragments as records, and their count, for them to wait in memory.
+pub simd fn decode_records(bytes: [u8], header: Header, source: Size) -> (Planes, Records, Size) {
+  columns = Columns.decode(bytes, header.settings)
+  var found = Records(true), edits = Edits.new()
+  found.expect_about(columns.lengths.size)
+  each_fragment(columns, header, source, (head, start, end) => {
+    edits.clear_for(head.length)
+    each_edit(columns, start, end, head.length, (offset, change) => edits.add(Edit(offset, change)))
+    found.add(head, edits)
+  })
+
+  (Planes.from_packed(columns.letters), found, columns.lengths.size)
+}
+
+// Lists the fragments numbered from `first` to `end`, which have to be just what `found` has, in
+// any order.
+pub simd fn in_order(found: Records, first: Size, end: Size) -> Listing {
   missing = u32.max_value()
   var addresses = List.filled(end - first, missing), count = 0
   found.each((address, record) => {
@@ -168,13 +210,15 @@ pub simd fn in_order(found: Records, first: Size, end: Size) -> List<Records> {
   if count > addresses.size { fail Damage.wrong_fragments }
   if addresses.has(missing) { fail Damage.malformed }
 
-  var pager = Pager(true)
+  var listing = Listing {}, open = Page {}
   for address in addresses {
-    pager.text_size += Int(pager.last.add_from(found, address).length) + 1
-    if pager.text_size >= page_size { pager.end_page() }
+    record = found.at(address)
+    for i in 0..Int(record.edit_count) { open.edits.push(record.edit_at(i).moved(open.text_size)) }
+    listing.add(edit open, record.head)
   }
 
-  pager.finish()
+  listing.close(edit open)
+  listing
 }
 
 // The text of a page and its tally. The buffer is used again for the next page.
@@ -186,52 +230,64 @@ pub fn Lines.text(self) -> [u8] { @buffer[..@size] }
 
 pub fn Lines.clear(edit self) { (@size, @tally) = (0, Tally {}) }
 
-// How many lines ahead their letters are fetched.
-const lookahead = 12
+pub fn Lines.spell(edit self, listing: Listing, index: Size, sources: [Planes], header: Header) {
+  page = listing.pages[index]
+  @size = page.text_size
+  @buffer.grow_to(@size + row_size, 0)
+  if listing.strands.is_empty() {
+    spell_lines(page.heads, sources, edit @buffer)
+  } else {
+    copy_lines(page.heads, listing.strands, edit @buffer)
+  }
 
-pub simd fn Lines.spell(edit self, page: Records, sources: [Planes], header: Header) {
-  var heads = List<Head>(), size: Size = 0
-  page.each((_, record) => {
-    heads.push(record.head)
-    size += Int(record.head.length) + 1
-  })
+  for item in page.edits {
+    edit letter = @buffer[item.offset()]
+    letter = changed(letter, item.change())
+  }
 
-  @size = size
-  @buffer.grow_to(size + planes.row_size, 0)
-  edit text = @buffer[..]
+  @tally = tally_lines(page.heads, @buffer, header)
+}
+
+simd fn spell_lines(heads: [Head], sources: [Planes], edit text: [u8]) {
   var at: Size = 0
-  for i, head in heads {
-    if heads.get(i + lookahead) is some(later) {
-      ahead = Spot.at(later.place)
-      sources[ahead.source].prefetch(ahead.position, ahead.position + later.length)
+  for some_heads in heads.chunks(64) {
+    for head in some_heads {
+      spot = Spot.at(head.place)
+      sources[spot.source].prefetch(spot.position, spot.position + head.length)
     }
 
+    for head in some_heads {
+      spot = Spot.at(head.place)
+      sources[spot.source].spell(spot.position, head.length, spot.is_reversed, edit text[at..])
+      text[at + head.length] = '\n'
+      at += Int(head.length) + 1
+    }
+  }
+}
+
+simd fn copy_lines(heads: [Head], strands: [u8], edit text: [u8]) {
+  var at: Size = 0
+  for head in heads {
     spot = Spot.at(head.place)
-    sources[spot.source].spell(spot.position, head.length, spot.is_reversed, edit text[at..])
+    mirrored = strands.size - row_size - spot.position - head.length
+    start = if spot.is_reversed { mirrored } else { spot.position }
+    for done in 0..Int(head.length) by row_size {
+      text[at + done..][..row_size].copy_from(strands[start + done..][..row_size])
+    }
+
     text[at + head.length] = '\n'
     at += Int(head.length) + 1
   }
+}
 
-  at = 0
-  page.each((_, record) => {
-    for i in 0..Int(record.edit_count) {
-      item = record.edit_at(i)
-      edit letter = text[at + item.offset()]
-      letter = changed(letter, item.change())
-    }
-
-    at += Int(record.head.length) + 1
-  })
-
-  // This is a pass of its own, since a load of a row that's just been edited would have to wait.
-  var lines = Tally {}
-  at = 0
+simd fn tally_lines(heads: [Head], text: [u8], header: Header) -> Tally {
+  var lines = Tally {}, at: Size = 0
   for head in heads {
     lines.add(header.hash(text[at..], head.length, head.number))
     at += Int(head.length) + 1
   }
 
-  @tally = lines
+  lines
 }
 
 inline fn changed(letter: u8, change: Change) -> u8 {
@@ -241,11 +297,11 @@ inline fn changed(letter: u8, change: Change) -> u8 {
 
 // Decodes a block all the way to its text, and returns the tally of that.
 pub fn tally_block(bytes: [u8], header: Header) -> Tally {
-  decoded = decode(bytes, header)
-  sources = [take decoded.letters]
+  (letters, listing) = decode(bytes, header)
+  sources = [letters]
   var total = Tally {}, lines = Lines.new()
-  for page in decoded.pages {
-    lines.spell(page, sources, header)
+  for index in 0..listing.page_count() {
+    lines.spell(listing, index, sources, header)
     total.add_all(lines.tally)
   }
 

@@ -23,6 +23,8 @@ pub inline fn Edit.new(offset: Size, change: Change) -> Edit {
 pub inline fn Edit.offset(self) -> Size { @bits >> 2 }
 pub inline fn Edit.change(self) -> Change { u8(@bits & 3) }
 
+pub inline fn Edit.moved(self, distance: Size) -> Edit { Edit { bits: u32(@bits + 4 * distance) } }
+
 const long_length = 255
 
 // Records and edits are copied in whole strides, since a loop that depends on their number is
@@ -172,17 +174,6 @@ pub inline fn Records.add(edit self, head: Head, edits: Edits) {
   }
 
   @size += at + edit_size * edits.count
-}
-
-// Adds a copy of one of `source`'s records, and returns its head.
-pub inline fn Records.add_from(edit self, source: Records, address: Size) -> Head {
-  require source.has_numbers == @has_numbers
-
-  (record, end) = record_at(source.bytes, address, @has_numbers)
-  @make_room(end - address)
-  copy_strides(edit @bytes[@size..], source.bytes[address..], end - address)
-  @size += end - address
-  record.head
 }
 
 inline fn copy_strides(edit to: [u8], from: [u8], size: Size) {

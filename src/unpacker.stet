@@ -6,9 +6,9 @@ import parallel
 import ./archive { Header }
 import ./block
 import ./damage { Damage }
-import ./pages { Lines }
+import ./pages { Lines, Listing }
 import ./planes { Planes }
-import ./records { Grouped, Records }
+import ./records { Grouped }
 import ./tally { Tally }
 
 // This is about a block's worth.
@@ -22,7 +22,8 @@ pub type Unpacker {
   decoded_count: Size = 0,
   spelled: Tally = Tally {},
   supply: Supply = :nothing,
-  ready: List<Records> = [],
+  listing: Listing = Listing.empty(),
+  pages_spelled: Size = 0,
   // The letters of the latest block, or of all of them if the order is kept. The fragments then
   // wait in `parts` until they've all arrived, in groups of neighboring numbers.
   sources: List<Planes> = [],
@@ -38,6 +39,8 @@ pub fn Unpacker.new<E>(next_bytes: fn(Size) -> List<u8> fails E) -> Unpacker {
 }
 
 fn Unpacker.count_left(self) -> Int { @header.tally.count - @decoded_count }
+
+fn Unpacker.pages_left(self) -> Size { @listing.page_count() - @pages_spelled }
 
 // Each block has a table of the groups, so there are at most 2,048 of them.
 fn Unpacker.group_bits(self) -> Size { max(u64(@header.tally.count).bit_width() - 11, 14) }
@@ -56,9 +59,8 @@ fn Unpacker.read_parts<E>(edit self, next_bytes: fn(Size) -> List<u8> fails E) {
 
   bits = @group_bits()
   results = parallel.filled_by(wanted, i => {
-    decoded = pages.decode(blocks[i], @header, @sources.size + i)
-    grouped = Grouped(decoded.pages, @group_count(), head => head.number >> bits)
-    (take decoded.letters, grouped, decoded.count)
+    (letters, found, count) = pages.decode_records(blocks[i], @header, @sources.size + i)
+    (letters, Grouped([found], @group_count(), head => head.number >> bits), count)
   })
 
   for (letters, grouped, count) in take results {
@@ -71,13 +73,13 @@ fn Unpacker.read_parts<E>(edit self, next_bytes: fn(Size) -> List<u8> fails E) {
 // Reads what the next call of `spell` needs. Returns false once every fragment has been spelled,
 // and the archive has been found to be whole.
 pub fn Unpacker.read<E>(edit self, next_bytes: fn(Size) -> List<u8> fails E) -> Bool {
-  if @ready.size > pages_at_once { return true }
+  if @pages_left() > pages_at_once { return true }
   if @count_left() > 0 {
     @supply = :from_block(archive.read_block(next_bytes))
   } else if @groups_begun < @group_count() {
     @supply = :from_group(@groups_begun)
     @groups_begun += 1
-  } else if @ready.is_empty() {
+  } else if @pages_left() == 0 {
     if @spelled != @header.tally { fail Damage.wrong_fragments }
     if not next_bytes(1).is_empty() { fail Damage.trailing_bytes }
     return false
@@ -88,35 +90,33 @@ pub fn Unpacker.read<E>(edit self, next_bytes: fn(Size) -> List<u8> fails E) -> 
 
 // Replaces `texts` with the next lines, if any are ready, and meanwhile decodes those after them.
 pub fn Unpacker.spell(edit self, edit texts: List<Lines>) {
-  count = min(@ready.size, pages_at_once)
+  count = min(@pages_left(), pages_at_once)
   texts.grow_to(count, Lines.new())
   for edit lines in texts[count..] { lines.clear() }
 
-  var next_pages = List<Records>(), next_letters: Planes? = none, next_count = 0
+  var next_listing: Listing? = none, next_letters: Planes? = none
   _ = parallel.both_complete(
-    () => texts[..count].parallel_each(
-      (i, edit lines) => lines.spell(@ready[i], @sources, @header)
-    ),
+    () => texts[..count].parallel_each((i, edit lines) => {
+      lines.spell(@listing, @pages_spelled + i, @sources, @header)
+    }),
     () => match @supply {
       :nothing => {}
-      :from_group(group) => next_pages = @pages_of(group)
-      :from_block(bytes) => {
-        decoded = pages.decode(bytes, @header)
-        (next_pages, next_letters, next_count) =
-          (take decoded.pages, take decoded.letters, decoded.count)
-      }
+      :from_group(group) => next_listing = @listing_of(group)
+      :from_block(bytes) => (next_letters, next_listing) = pages.decode(bytes, @header)
     },
   )
 
   for lines in texts { @spelled.add_all(lines.tally) }
+  @pages_spelled += count
   @supply = :nothing
-  @ready.remove_range(0, count)
-  @ready.append(next_pages)
-  @decoded_count += next_count
-  if take next_letters is some(letters) { @sources = [letters] }
+  if take next_listing is some(listing) { (@listing, @pages_spelled) = (listing, 0) }
+  if take next_letters is some(letters) {
+    @sources = [letters]
+    @decoded_count += @listing.fragment_count()
+  }
 }
 
-fn Unpacker.pages_of(self, group: Size) -> List<Records> {
+fn Unpacker.listing_of(self, group: Size) -> Listing {
   first = group << @group_bits()
   end = min(first + (1 << @group_bits()), @header.tally.count)
   pages.in_order(records.gather(@parts, group, true), first, end)
