@@ -7,7 +7,7 @@ import ./column
 import ./damage { Damage }
 import ./entropy
 import ./planes { Planes }
-import ./records { Edits, Head }
+import ./records { Edit, Head }
 
 // These keep the memory for one block fixed, both in packing and in unpacking.
 pub const max_fragments = 65_535
@@ -123,17 +123,26 @@ pub type Writer {
 
 pub fn Writer.new(settings: Settings, total: Size) -> Writer { Writer { settings, total } }
 
-// Returns false, and changes nothing, if the fragment is over the mismatch limit. Its edits count
-// along it as it's read.
+pub fn Writer.reserve(edit self, members: Size, edits: Size) {
+  @columns.lengths.reserve(members)
+  @columns.shifts.reserve(members)
+  @columns.strands.reserve(members)
+  @columns.mismatch_counts.reserve(members)
+  @columns.gaps.reserve(edits)
+  @columns.changes.reserve(edits)
+}
+
+// Returns false, and changes nothing, if the fragment is over the mismatch limit. Its place and its
+// edits are at positions of the consensus, and the edits are in the order in which it's read.
 pub inline fn Writer.add_member(
   edit self,
   consensus: Planes,
-  start: Size,
-  is_reversed: Bool,
   head: Head,
-  edits: Edits,
+  is_reversed: Bool,
+  edits: [Edit],
 ) -> Bool {
-  if edits.count > @settings.mismatch_limit { return false }
+  if edits.size > @settings.mismatch_limit { return false }
+  start = Int(head.place)
   if start >= @chain_end {
     @end_chain(consensus)
     (@chain_start, @last_start) = (start, start)
@@ -141,17 +150,18 @@ pub inline fn Writer.add_member(
 
   @columns.shifts.push(u32(start - @last_start))
   @columns.strands.push(u8(is_reversed))
-  @columns.mismatch_counts.push(u8(edits.count))
+  @columns.mismatch_counts.push(u8(edits.size))
   @put_length_and_number(head.length, head.number)
   @last_start = start
   @chain_end = max(@chain_end, start + head.length)
   @member_count += 1
 
   var done: Size = 0
-  for item in edits.all() {
-    @columns.gaps.push(u16(item.offset() - done))
+  for item in edits {
+    offset = records.mirrored_if(is_reversed, item.offset() - start, head.length)
+    @columns.gaps.push(u16(offset - done))
     @columns.changes.push(item.change())
-    done = item.offset() + 1
+    done = offset + 1
   }
 
   true

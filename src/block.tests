@@ -1,6 +1,5 @@
 import random
 import ./helpers { fragments_in, planes_of }
-import ./records { Edit }
 import ./samples { misread, other_strand, plain_mismatches, random_letters }
 
 const total = 100
@@ -22,20 +21,15 @@ fn Sample.add_member(
 ) -> Bool {
   covered = genome[start..start + text.size]
   right = if is_reversed { other_strand(covered) } else { covered.list() }
-  var edits = Edits.new()
-  edits.clear_for(text.size)
+  var edits = List<Edit>()
   for at in plain_mismatches(text, genome, start, is_reversed) {
     code = "ACGT".find_or_end(right[at])
-    edits.add(Edit(at, u8(code ^ ("ACGT".find(text[at]) else code))))
+    position = if is_reversed { start + text.size - 1 - at } else { start + at }
+    edits.push(Edit(position, u8(code ^ ("ACGT".find(text[at]) else code))))
   }
 
-  is_added = @writer.add_member(
-    planes_of(genome),
-    start,
-    is_reversed,
-    Head { place: 0, length: u16(text.size), number },
-    edits,
-  )
+  head = Head { place: u64(start), length: u16(text.size), number }
+  is_added = @writer.add_member(planes_of(genome), head, is_reversed, edits)
   if is_added { @expected.push((text, number)) }
   is_added
 }

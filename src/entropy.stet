@@ -115,7 +115,7 @@ fn Divider.new(weight: u16) -> Divider {
 fn Divider.quotient(self, state: u64) -> u64 { (2 * state).mul_high(@reciprocal) >> @shift }
 
 // `n` is the number of states.
-simd fn encode_weighted<n>(symbols: [u8], weights: [u16], edit out: List<u8>) {
+fn encode_weighted<n>(symbols: [u8], weights: [u16], edit out: List<u8>) {
   shares = shares_for(weights)
   var dividers = [Divider(1); 256]
   for symbol, weight in weights {

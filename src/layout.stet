@@ -4,7 +4,7 @@ import parallel
 import ./block
 import ./draft { Draft, Patch, Place }
 import ./planes { Planes }
-import ./records { Edits, Grouped, Head, Record, Records }
+import ./records { Edits, Grouped, Head, Record, Records, mirrored_if }
 
 // This is the most that the starts of a region's members can be apart.
 const max_region_span = 1 << 17
@@ -23,11 +23,6 @@ pub inline fn Spot.unpack(bits: u64) -> Spot {
 }
 
 pub inline fn Spot.is_reversed(self) -> Bool { @is_turned != @was_reversed }
-
-// Counts an offset from the other end of a sequence, if it should be.
-pub inline fn mirrored_if(should: Bool, offset: Int, length: Int) -> Int {
-  offset + Int(should) * (length - 1 - 2 * offset)
-}
 
 // Some members of the drafts, whose numbers count from `first_number`.
 pub data Members { records: Records, first_number: Size }

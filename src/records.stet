@@ -25,6 +25,12 @@ pub inline fn Edit.change(self) -> Change { u8(@bits & 3) }
 
 pub inline fn Edit.moved(self, distance: Size) -> Edit { Edit { bits: u32(@bits + 4 * distance) } }
 
+// Counts an offset from the other end of a sequence, if it should be.
+pub inline fn mirrored_if(should: Bool, offset: Int, length: Int) -> Int {
+  mirrored = length - 1 - offset
+  if should { mirrored } else { offset }
+}
+
 const long_length = 255
 
 // Records and edits are copied in whole strides, since a loop that depends on their number is

@@ -4,20 +4,34 @@
 // where most of the members don't agree with it. Those positions are *contested*, and only there is
 // each change counted.
 import ./block { Columns, Settings, Writer }
-import ./layout { Layout, Spot, mirrored_if }
+import ./layout { Layout, Spot }
 import ./planes { Planes }
-import ./records { Change, Edit, Edits, Record, Records }
+import ./records { Change, Edit, Edits, Head, Records, mirrored_if }
 
-// Positions count from the start of the region.
-data Member { address: u32, start: u32, end: u32 }
-
-// The members of one block, and all their edits, at their positions.
-data Ballots {
-  members: List<Member> = [],
-  edits: List<Edit> = [],
-  load: block.Load = block.Load {},
-  span: Size = 0,
+// Positions count from the start of the region. A member's edits are at positions too, but they're
+// in the order in which the fragment is read.
+data Member {
+  start: u32,
+  number: u32,
+  first_edit: u32,
+  edit_count: u16,
+  length: u16,
+  is_reversed: Bool,
 }
+
+inline fn Member.end(self) -> Size { Int(@start) + @length }
+
+inline fn Member.edits_in(self, edits: [Edit]) -> [Edit] {
+  edits[@first_edit..Int(@first_edit) + @edit_count]
+}
+
+// How far along the fragment a position is.
+inline fn Member.offset_of(self, position: Size) -> Int {
+  mirrored_if(@is_reversed, position - @start, @length)
+}
+
+// The members of one block, and all their edits.
+data Ballots { members: List<Member> = [], edits: List<Edit> = [], span: Size = 0 }
 
 // Passes `emit` the blocks for one region. `total` is the number of fragments in the archive.
 pub inline fn each_block(
@@ -35,96 +49,63 @@ pub inline fn each_block(
   }
 }
 
-simd fn next_block(
+fn next_block(
   members: Records,
   edit address: Size,
   letters: Planes,
   origin: Size,
   take writer: Writer,
 ) -> Columns {
-  first = address
-  ballots = collect(members, edit address, origin)
-  outcome = count_votes(ballots)
-
+  var ballots = collect(members, edit address, origin)
+  winners = vote(edit ballots)
   var consensus = Planes(ballots.span)
   consensus.fill(0, ballots.span, position => letters.window(origin + position))
-  for winner in outcome.winners { consensus.change(winner.offset(), winner.change()) }
+  for winner in winners { consensus.change(winner.offset(), winner.change()) }
 
-  sorted = sort_members(ballots)
-  var edits = Edits.new(), loners = List<Member>()
-  for i, member in sorted {
-    record = members.at(first + member.address)
-    outcome.find_edits(record, member, edit edits)
-
-    // One fragment isn't a chain, and the vote can put a member over the limit.
-    is_alone =
-      member.start >= writer.chain_end and (sorted.get(i + 1)?.start else member.end) >= member.end
-    if is_alone
-        or not writer.add_member(
-          consensus,
-          member.start,
-          Spot.unpack(record.head.place).is_reversed(),
-          record.head,
-          edits,
-        ) {
-      loners.push(member)
-    }
-  }
-
-  writer.end_chain(consensus)
-  for member in loners {
-    record = members.at(first + member.address)
-    outcome.find_edits(record, member, edit edits)
-    write_loner(edit writer, consensus, member, record, edits)
+  ballots.members = sorted_members(ballots)
+  for loner in write_members(edit writer, consensus, ballots) {
+    write_loner(edit writer, consensus, loner, loner.edits_in(ballots.edits))
   }
 
   writer.finish()
 }
 
 // Takes as many members as a block can hold. The vote never adds to their edits in all.
-simd fn collect(members: Records, edit address: Size, origin: Size) -> Ballots {
-  var ballots = Ballots {}, at = address
-  while at < members.size_in_bytes() {
-    (record, next) = members.read(at)
-    length = record.head.length
-    if not ballots.load.add(length, record.edit_count) { break }
+simd fn collect(source: Records, edit address: Size, origin: Size) -> Ballots {
+  var members = List<Member>()
+  var edits = List<Edit>()
+  var span: Size = 0
+  var load = block.Load {}
+  var at = address
+  members.reserve(min((source.size_in_bytes() - at) / 8, block.max_fragments))
+  edits.reserve(block.max_fragments)
+  while at < source.size_in_bytes() {
+    (record, next) = source.read(at)
+    (length, edit_count, first_edit) = (record.head.length, record.edit_count, load.edits)
+    if not load.add(length, edit_count) { break }
 
     spot = Spot.unpack(record.head.place)
-    start = spot.start - origin
-    ballots.members.push(Member {
-      address: u32(at - address),
-      start: u32(start),
-      end: u32(start + length),
+    start = u32(spot.start - origin)
+    members.push(Member {
+      start,
+      number: record.head.number,
+      first_edit: u32(first_edit),
+      edit_count,
+      length,
+      is_reversed: spot.is_reversed(),
     })
 
-    ballots.span = max(ballots.span, start + length)
-    for i in 0..Int(record.edit_count) {
-      item = record.edit_at(i)
-      ballots.edits.push(
-        Edit(start + mirrored_if(spot.is_turned, item.offset(), length), item.change())
-      )
+    span = max(span, Int(start) + length)
+    for i in 0..Int(edit_count) {
+      item = record.edit_at(mirrored_if(spot.was_reversed, i, edit_count))
+      edits.push(Edit(start + mirrored_if(spot.is_turned, item.offset(), length), item.change()))
     }
 
     at = next
   }
 
   address = at
-  ballots
-}
-
-// This is a counting sort by start. A block has no more members than a u16 can count.
-simd fn sort_members(ballots: Ballots) -> List<Member> {
-  var slots = List.filled(ballots.span, u16(0)), total = u16(0)
-  for member in ballots.members { slots[member.start] += 1 }
-  for edit slot in slots { total += replace(edit slot, total) }
-
-  var sorted = copy ballots.members
-  for member in ballots.members {
-    sorted[slots[member.start]] = member
-    slots[member.start] += 1
-  }
-
-  sorted
+  Ballots { members, edits, span }
 }
 
 // `winners` has the change at each contested position, which is 0 if the draft's letter stays.
@@ -139,7 +120,7 @@ simd fn count_votes(ballots: Ballots) -> Outcome {
   var ranks = List.filled(ballots.span + 1, i32(0))
   for member in ballots.members {
     ranks[member.start] += 1
-    ranks[member.end] -= 1
+    ranks[member.end()] -= 1
   }
 
   for item in ballots.edits {
@@ -174,71 +155,100 @@ fn Contest.winner(self) -> Change {
   winner
 }
 
-// Lists how a member differs from the consensus, counting along the fragment as it's read.
-inline fn Outcome.find_edits(self, record: Record, member: Member, edit edits: Edits) {
-  spot = Spot.unpack(record.head.place)
-  length = record.head.length
-  edits.clear_for(length)
+// Makes the members' edits those to the consensus, and returns how that differs from the draft.
+simd fn vote(edit ballots: Ballots) -> List<Edit> {
+  Outcome { ranks, winners } = count_votes(ballots)
 
-  var contests_met = 0
-  for i in 0..Int(record.edit_count) {
-    item = record.edit_at(mirrored_if(spot.was_reversed, i, record.edit_count))
-    position = member.start + mirrored_if(spot.is_turned, item.offset(), length)
-    rank = @ranks[position]
-    is_contested = @ranks[position + 1] != rank
-    change =
-      item.change() ^ (@change_at(rank) * u8(is_contested & (item.change() != records.to_unknown)))
-    edits.add_if(
-      (change != 0) | (item.change() == records.to_unknown),
-      Edit(mirrored_if(spot.was_reversed, item.offset(), length), change),
-    )
-    contests_met += Int(is_contested)
+  // Each of `before` counts the earlier edits that were kept, and those that were in a contest.
+  var kept = copy ballots.edits, before = List.filled(kept.size + 1, (u32(0), u32(0)))
+  var kept_count = u32(0), contested_count = u32(0)
+  for i, item in ballots.edits {
+    rank = ranks[item.offset()]
+    is_contested = ranks[item.offset() + 1] != rank
+    is_unknown = item.change() == records.to_unknown
+    won = winners.get(rank)?.change() else 0
+    change = item.change() ^ (won * u8(is_contested & (not is_unknown)))
+    kept[kept_count] = Edit(item.offset(), change)
+    kept_count += u32((change != 0) | is_unknown)
+    contested_count += u32(is_contested)
+    before[i + 1] = (kept_count, contested_count)
   }
 
-  // That's all, unless it agreed with the draft in some contest.
-  if contests_met < @ranks[member.end] - @ranks[member.start] {
-    @find_edits_slowly(record, member, edit edits)
+  kept.truncate(kept_count)
+  for edit member in ballots.members {
+    (first, last) = (before[member.first_edit], before[Int(member.first_edit) + member.edit_count])
+    (low, high) = (ranks[member.start], ranks[member.end()])
+    if Int(last.1) - first.1 == Int(high) - low {
+      (member.first_edit, member.edit_count) = (first.0, u16(last.0 - first.0))
+    } else {
+      // It agreed with the draft in some contest, which is rare.
+      rebased = rebase(member, ballots.edits, winners[low..high])
+      (member.first_edit, member.edit_count) = (u32(kept.size), u16(rebased.size))
+      kept.append(rebased)
+    }
   }
+
+  ballots.edits = kept
+  winners
 }
 
-inline fn Outcome.change_at(self, rank: Int) -> Change { @winners.get(rank)?.change() else 0 }
-
-fn Outcome.find_edits_slowly(self, record: Record, member: Member, edit edits: Edits) {
-  spot = Spot.unpack(record.head.place)
-  length = record.head.length
-  edits.clear_for(length)
-  for i in 0..Int(record.edit_count) {
-    item = record.edit_at(mirrored_if(spot.was_reversed, i, record.edit_count))
-    edits.add(Edit(mirrored_if(spot.was_reversed, item.offset(), length), item.change()))
+fn rebase(member: Member, all_edits: [Edit], winners: [Edit]) -> List<Edit> {
+  var edits = Edits.new()
+  edits.clear_for(member.edit_count + winners.size)
+  own = member.edits_in(all_edits)
+  for i in 0..own.size { edits.add(own[mirrored_if(member.is_reversed, i, own.size)]) }
+  for winner in winners {
+    if winner.change() != 0 { edits.rebase(winner.offset(), winner.change()) }
   }
 
-  for winner in @winners[@ranks[member.start]..@ranks[member.end]] {
-    if winner.change() == 0 { continue }
-    edits.rebase(
-      mirrored_if(spot.is_reversed(), winner.offset() - member.start, length),
-      winner.change(),
-    )
-  }
+  if member.is_reversed { edits.all().reversed() } else { edits.all().list() }
 }
 
-simd fn write_loner(
-  edit writer: Writer,
-  consensus: Planes,
-  member: Member,
-  record: Record,
-  edits: Edits,
-) {
-  is_reversed = Spot.unpack(record.head.place).is_reversed()
-  var letters = Planes(record.head.length), unknowns = List<Size>()
-  letters.fill(0, record.head.length, offset => {
-    if not is_reversed { return consensus.window(member.start + offset) }
-    consensus.window(member.end - offset - planes.window_size).other_strand()
+// This is a counting sort by start. A block has no more members than a u16 can count.
+simd fn sorted_members(ballots: Ballots) -> List<Member> {
+  var slots = List.filled(ballots.span, u16(0)), total = u16(0)
+  for member in ballots.members { slots[member.start] += 1 }
+  for edit slot in slots { total += replace(edit slot, total) }
+
+  var sorted = copy ballots.members
+  for member in ballots.members {
+    sorted[slots[member.start]] = member
+    slots[member.start] += 1
+  }
+
+  sorted
+}
+
+// Returns the loners. One fragment isn't a chain, and the vote can put a member over the limit.
+simd fn write_members(edit writer: Writer, consensus: Planes, ballots: Ballots) -> List<Member> {
+  var loners = List<Member>()
+  writer.reserve(ballots.members.size, ballots.edits.size)
+  for i, member in ballots.members {
+    is_alone = member.start >= writer.chain_end
+      and (i + 1 == ballots.members.size or ballots.members[i + 1].start >= member.end())
+    head = Head { place: member.start, length: member.length, number: member.number }
+    edits = member.edits_in(ballots.edits)
+    if is_alone or not writer.add_member(consensus, head, member.is_reversed, edits) {
+      loners.push(member)
+    }
+  }
+
+  writer.end_chain(consensus)
+  loners
+}
+
+simd fn write_loner(edit writer: Writer, consensus: Planes, member: Member, edits: [Edit]) {
+  var letters = Planes(member.length), unknowns = List<Size>()
+  letters.fill(0, member.length, offset => {
+    if not member.is_reversed { return consensus.window(member.start + offset) }
+    consensus.window(member.end() - offset - planes.window_size).other_strand()
   })
 
-  for item in edits.all() {
-    letters.change(item.offset(), item.change())
-    if item.change() == records.to_unknown { unknowns.push(item.offset()) }
+  for item in edits {
+    offset = member.offset_of(item.offset())
+    letters.change(offset, item.change())
+    if item.change() == records.to_unknown { unknowns.push(offset) }
   }
 
-  writer.add_loner(letters, 0, record.head.length, record.head.number, unknowns)
+  writer.add_loner(letters, 0, member.length, member.number, unknowns)
 }

@@ -52,7 +52,15 @@ test "voting agrees with a plain count of every vote" (seed: u32, count: u8) {
   for _ in 0..count % 16 {
     start = rng.below(20)
     end = start + 1 + rng.below(20)
-    ballots.members.push(Member { address: 0, start: u32(start), end: u32(end) })
+    ballots.members.push(Member {
+      start: u32(start),
+      length: u16(end - start),
+      number: 0,
+      first_edit: 0,
+      edit_count: 0,
+      is_reversed: false,
+    })
+
     for position in start..end {
       // 0 agrees with the draft, and 4 is an N.
       choice = rng.below(5)
