@@ -34,14 +34,14 @@ pub inline fn Window.changes(self, other: Window) -> Window {
 
 // Sets a bit for each letter in which two windows differ.
 pub inline fn Window.differing(self, other: Window) -> u64 {
-  tested claim every i in 0..56 { (result >> i) & 1 == u64(@code_at(i) != other.code_at(i)) }
+  claim every i in 0..56 { (result >> i) & 1 == u64(@code_at(i) != other.code_at(i)) } by bits
 
   (@high ^ other.high) | (@low ^ other.low)
 }
 
 // Returns the same letters as they read on the other strand.
 pub inline fn Window.other_strand(self) -> Window {
-  tested claim every i in 0..56 { result.code_at(i) == 3 - @code_at(55 - i) }
+  claim every i in 0..56 { result.code_at(i) == 3 - @code_at(55 - i) } by bits
 
   Window { high: (~@high).reverse_bits() >> 8, low: (~@low).reverse_bits() >> 8 }
 }
