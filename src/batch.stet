@@ -36,12 +36,9 @@ pub inline fn Batch.count_unknowns(self, start: Int, end: Int) -> Int {
 pub inline fn Batch.list_unknowns(self, fragment: Fragment, edit offsets: List<Size>) {
   offsets.clear()
   for done in 0..Int(fragment.length) by window_size {
-    var marks = planes.bits_at(@unknowns, fragment.start + done)
+    marks = planes.bits_at(@unknowns, fragment.start + done)
       & planes.first_letters(fragment.length - done)
-    while marks != 0 {
-      offsets.push(done + marks.trailing_zeros())
-      marks &= marks - 1
-    }
+    planes.each_bit(marks, index => offsets.push(done + index))
   }
 }
 
@@ -49,7 +46,7 @@ pub inline fn Batch.list_unknowns(self, fragment: Fragment, edit offsets: List<S
 // that says whether it has an N. Then each of its windows has its high bits, its low bits and, if
 // there's an N, its marks for those, all in whole bytes.
 pub type Shelf {
-  bytes: List<u8>,
+  chunks: List<List<u8>>,
   pub readonly count: Size,
   pub readonly letter_count: Size,
   // This is added to each number.
@@ -58,9 +55,12 @@ pub type Shelf {
 
 const head_size = 7
 
-pub fn Shelf.empty() -> Shelf { Shelf { bytes: [], count: 0, letter_count: 0 } }
+// Shelves are freed and made all the time. Chunks of one size leave no gaps that can't be used.
+const chunk_size = 4096
 
-pub fn Shelf.size_in_bytes(self) -> Size { @bytes.size }
+pub fn Shelf.empty() -> Shelf { Shelf { chunks: [], count: 0, letter_count: 0 } }
+
+pub fn Shelf.size_in_bytes(self) -> Size { @chunks.sum(chunk => chunk.size) }
 
 pub simd fn Shelf.new(source: Batch, chosen: [Fragment]) -> Shelf {
   if chosen.is_empty() { return Shelf.empty() }
@@ -84,33 +84,38 @@ pub simd fn Shelf.new(source: Batch, chosen: [Fragment]) -> Shelf {
     }
   }
 
-  Shelf { bytes: bytes[..at + 8].list(), count: chosen.size, letter_count }
+  Shelf {
+    chunks: bytes[..at + 8].chunks(chunk_size).map(chunk => chunk.list()),
+    count: chosen.size,
+    letter_count,
+  }
 }
 
 pub simd fn Shelf.batch(self) -> Batch {
+  bytes = @chunks.flatten()
   var made = Batch(@letter_count + 7 * @count), at = 0, start = 0
   made.fragments.reserve_exact(@count)
   for _ in 0..@count {
-    length = @bytes.load_le16(at)
+    length = bytes.load_le16(at)
     made.fragments.push(Fragment {
       start: u32(start),
       length,
-      number: u32(@first_number + @bytes.load_le32(at + 2)),
+      number: u32(@first_number + bytes.load_le32(at + 2)),
     })
 
-    has_unknowns = @bytes[at + 6] == 1
+    has_unknowns = bytes[at + 6] == 1
     at += head_size
 
     for done in 0..Int(length) by window_size {
       size = min(length - done, window_size).ceil_div(8)
       made.letters.store(start, Window {
-        high: @bytes.load_le64(at),
-        low: @bytes.load_le64(at + size),
+        high: bytes.load_le64(at),
+        low: bytes.load_le64(at + size),
       })
 
       made.unknowns.store_le64(
         start / 8,
-        if has_unknowns { @bytes.load_le64(at + 2 * size) } else { 0 },
+        if has_unknowns { bytes.load_le64(at + 2 * size) } else { 0 },
       )
       at += size * (2 + Int(has_unknowns))
       start += 8 * size

@@ -68,8 +68,11 @@ pub fn Trend.last_shape(
 
   planned = @planned(round_letters, letters_left)
   var rarity = @rarity(planned)
-  if @letters_within(total_room, rarity) < @after(round_letters + letters_left) {
-    rarity = min(rarity + 1, 8)
+  expected = @after(round_letters + letters_left)
+
+  // Rarer seeds miss short overlaps, which matters less where the genome is covered several times.
+  for _ in 0..(if letters_left > 2 * expected { 2 } else { 1 }) {
+    if @letters_within(total_room, rarity) < expected { rarity = min(rarity + 1, 8) }
   }
 
   wanted = min(planned * 4 / 3, @letters_within(total_room, rarity)) >> rarity

@@ -10,4 +10,7 @@ test "an index waits for memory, or at the end makes do with fewer seeds" {
   expect trend.shape_for_more(1 << 20, 1 << 30) is some(shape) and shape.holds(1 << 20)
   expect trend.last_shape(1 << 20, 1 << 22, 1 << 30, 1 << 30).rarity == 3
   expect trend.last_shape(1 << 20, 1 << 22, 1 << 20, 1 << 21).rarity == 4
+
+  deep = Trend { ..trend, drafted: 1 << 22, drafted_before: 1 << 22, new_share: 0.5 }
+  expect deep.last_shape(1 << 20, 1 << 28, 1 << 20, 1 << 21).rarity == 5
 }

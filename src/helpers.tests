@@ -1,7 +1,7 @@
 // Conversions between plain lists of letters and the program's types, for several modules' tests.
 import ./archive { Header }
 import ./batch { Batch }
-import ./block { Settings }
+import ./block { Columns, Settings }
 import ./draft { Draft, Growth }
 import ./input { Piece }
 import ./linker { Linked, Linker }
@@ -24,8 +24,12 @@ pub fn fragments_in(bytes: [u8], settings: Settings, total: Size) -> List<(List<
     for line in lines.text().split_inclusive('\n') { texts.push(line[..line.size - 1]) }
   }
 
-  pages.decode_records(bytes, header, 0).1
-    .each((_, record) => found.push((texts[found.size], record.head.number)))
+  pages.each_fragment(
+    Columns.decode(bytes, settings),
+    header,
+    0,
+    (head, _, _) => found.push((texts[found.size], head.number)),
+  )
   found
 }
 

@@ -1,7 +1,7 @@
 // Chains the fragments as they arrive, a round at a time, within the memory that's allowed.
 //
-// `allowed` is always the memory for all that the linker keeps. It has to be enough to shelve every
-// fragment.
+// `allowed` is always the memory for all that the linker keeps. It may go over that to shelve
+// fragments, which the budget always has room for.
 import parallel
 import ./batch { Batch, Shelf }
 import ./block { Settings }
@@ -41,6 +41,7 @@ pub type Linker {
   loners: List<Shelf> = [],
   postponed: Deque<Postponed> = Deque(),
   kept_bytes: Size = 0,
+  most_kept_bytes: Size = 0,
   postponed_letters: Size = 0,
 }
 
@@ -91,8 +92,8 @@ fn Linker.drain(edit self, allowed: Size) {
     @plan_round(allowed)
     letter_count = min(@round_letters, @postponed_letters)
     if not @shape().holds(@trend.after(letter_count)) {
-      // Fragments free most of their shelves' memory as they join.
-      total_room = max(allowed - @kept_bytes, 0) + @postponed_letters / 5
+      // The drafts' letters will go where the shelves were.
+      total_room = max(allowed - @most_kept_bytes, 0) + @trend.after(@postponed_letters) / 4
       shape = @trend.last_shape(
         letter_count,
         @postponed_letters - letter_count,
@@ -165,6 +166,8 @@ fn Linker.keep(edit self, edit outcome: Outcome) {
   @kept_bytes += taken.members.size_in_bytes()
     + taken.misfits.size_in_bytes()
     + taken.postponed.size_in_bytes()
+  @most_kept_bytes = max(@most_kept_bytes, @kept_bytes)
+
   if taken.members.size_in_bytes() > 0 {
     @members.push(Members { records: take taken.members, first_number })
   }
@@ -188,8 +191,10 @@ fn Linker.make_index(edit self, shape: Shape) {
   @seeds = Index(@chains, shape.rarity, shape.slot_count, @first_id)
 }
 
+// What the shelves free can hold the drafts' letters, but not the index or other large lists.
 fn Linker.room_for_index(self, allowed: Size) -> Size {
-  max(allowed - @kept_bytes - forecast.draft_bytes(@chains.chains.size, @chains.letter_count), 0)
+  small = max(@kept_bytes + forecast.draft_bytes(0, @chains.letter_count), @most_kept_bytes)
+  max(allowed - small - forecast.draft_bytes(@chains.chains.size, 0), 0)
 }
 
 // The layout's copy of the drafts will take the index's place.

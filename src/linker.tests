@@ -37,7 +37,7 @@ test "with no memory for chains, every fragment is a loner" {
 test "two misfits that overlap make a chain of their own" {
   var rng = random.new(1)
   genome = random_letters(edit rng, 300)
-  misfit = genome[100..190].list() + random_letters(edit rng, 10)
+  misfit = genome[100..190].list() + random_letters(edit rng, 20)
   made = linked([genome, misfit, misfit], exact)
   expect made.chains.live_count() == 2 and made.loners.is_empty()
 }

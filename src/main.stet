@@ -11,6 +11,7 @@ import parallel
 import ./block { Settings }
 import ./damage { Damage }
 import ./input { Refusal, piece_size }
+import ./memory
 import ./packer { Packer }
 import ./pages { Lines }
 import ./unpacker { Unpacker }
@@ -51,6 +52,7 @@ fn pack(source: Path?, output: Path?, options: PackOptions) {
     fail BadLine { number: packer.count() + 1, refusal }
   }
 
+  cores.at_most(memory.cores_for_blocks(packer.count()))
   io.save_or_print(output, write => packer.finish(write))
 }
 
@@ -113,6 +115,9 @@ fn piece_starts(start: Size, end: Size, most: Size) -> List<Size> {
 fn unpack(source: Path?, output: Path?) {
   check_distinct(source, output)
   var reader = io.reader_or_stdin(source)
+
+  // More cores would take memory, and still wait for the one that writes.
+  cores.at_most(4)
   if output is some(path) and is_plain_file(path) {
     file_changes.save_by_writer(path, (edit writer) => unpack_to_file(edit reader, edit writer))
     return

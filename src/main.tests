@@ -44,14 +44,14 @@ test "chains change the order, unless it's to be kept" with scenarios {
 }
 
 test "--mismatches decides whether a fragment joins" with scenarios {
-  // A chain is unpacked from its start, so these two change places only if they're chained.
+  // A chain is unpacked from its start, so `left`, which is outvoted, comes first only if it joins.
   (left, right) = ("AAGCTTCAGGATCCGTTACGATCGGA\n", "CTTCAGGATCCGTTACGATCGCCTTC\n")
-  pair = "{right}{left}"
+  given = "{right}{right}{left}"
   with_tool(() => {
-    expect run_command("pack - packed --mismatches 2", input: "N\n{pair}") == CommandResult {}
-    expect run_command("unpack packed -").stdout == "{left}{right}N\n"
-    expect run_command("pack - packed --mismatches 1", input: "N\n{pair}") == CommandResult {}
-    expect run_command("unpack packed -").stdout == "{pair}N\n"
+    expect run_command("pack - packed --mismatches 2", input: "N\n{given}") == CommandResult {}
+    expect run_command("unpack packed -").stdout == "{left}{right}{right}N\n"
+    expect run_command("pack - packed --mismatches 1", input: "N\n{given}") == CommandResult {}
+    expect run_command("unpack packed -").stdout == "{given}N\n"
   })
 }
 

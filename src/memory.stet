@@ -45,6 +45,16 @@ pub fn Load.fits(self, budget: Budget) -> Bool {
   @bytes() <= @allowed(budget)
 }
 
+// What the linker may count on. The rest is for the gaps that the allocator leaves.
+pub fn Load.usable(self, budget: Budget) -> Size {
+  claim result <= budget * @count + (4 << 20)
+
+  max(@allowed(budget) - @bytes() / 10, 0)
+}
+
 // Making a block takes some megabytes. The allowance has room for a few at once, and every fragment
 // has bytes to spare for more, once the index is gone.
-pub fn blocks_at_once(count: Size) -> Size { min(4 + 4 * (count >> 20), 64) }
+pub fn cores_for_blocks(count: Size) -> Size { 4 + (count >> 21) }
+
+// How many finished blocks may wait to be written.
+pub fn blocks_at_once(count: Size) -> Size { min(4 + 4 * (count >> 20), 128) }

@@ -52,7 +52,7 @@ pub fn Packer.add(edit self, take pieces: List<Examined>) {
   }
 
   if @pieces_wanted() == 0 {
-    @linker.end_round(@load.allowed(@budget))
+    @linker.end_round(@load.usable(@budget))
     @pieces_in_round = 0
   }
 }
@@ -90,8 +90,7 @@ pub fn Packer.finish<E>(edit self, write: fn([u8]) fails E) {
   header = Header { settings: @settings, tally: @tally }
   write(header.encode())
 
-  allowed = @load.allowed(@budget)
-  linked = replace(edit @linker, Linker(@settings)).finish(allowed)
+  linked = replace(edit @linker, Linker(@settings)).finish(@load.usable(@budget))
   placed = Layout(take linked.chains, take linked.members, header.settings.is_ordered)
   jobs = List.filled_by(placed.region_starts.size, i => Job.region(i)) + loner_jobs(linked.loners)
 

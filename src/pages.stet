@@ -6,22 +6,24 @@ import ./archive { Header }
 import ./block { Columns }
 import ./damage { Damage }
 import ./planes { Planes, row_size }
-import ./records { Change, Edit, Edits, Head, Records }
+import ./records { Change, Edit, Head }
 import ./tally { Tally }
 
-// A page ends once it has this much text, so that the text stays in a core's cache.
+// A page ends once it has this many bytes of text and edits, so that it stays in a core's cache.
 const page_size = 1 << 18
 
 const position_bits = 24
-pub const max_sources = 1 << (records.place_bits - position_bits - 1)
 
-data Spot { source: Size, position: Size, is_reversed: Bool }
+// This leaves a place's top bit free.
+pub const max_sources = 1 << (records.place_bits - position_bits - 2)
 
-inline fn Spot.place(self) -> u64 {
+pub data Spot { source: Size, position: Size, is_reversed: Bool }
+
+pub inline fn Spot.place(self) -> u64 {
   u64((@source << (position_bits + 1)) + 2 * @position + Int(@is_reversed))
 }
 
-inline fn Spot.at(place: u64) -> Spot {
+pub inline fn Spot.at(place: u64) -> Spot {
   Spot {
     source: Int(place >> (position_bits + 1)),
     position: Int((place >> 1) % (1 << position_bits)),
@@ -30,7 +32,7 @@ inline fn Spot.at(place: u64) -> Spot {
 }
 
 // The offsets of the edits count from the start of the page's text.
-data Page { heads: List<Head> = [], edits: List<Edit> = [], text_size: Size = 0 }
+pub data Page { heads: List<Head> = [], edits: List<Edit> = [], text_size: Size = 0 }
 
 pub type Listing {
   pages: List<Page> = [],
@@ -42,14 +44,16 @@ pub fn Listing.empty() -> Listing { Listing {} }
 pub fn Listing.page_count(self) -> Size { @pages.size }
 pub fn Listing.fragment_count(self) -> Size { @pages.sum(page => page.heads.size) }
 
+pub fn Listing.discard_first(edit self, count: Size) { @pages.remove_range(0, count) }
+
 // Adds a fragment to the open page, which already has its edits.
-inline fn Listing.add(edit self, edit open: Page, head: Head) {
+pub inline fn Listing.add(edit self, edit open: Page, head: Head) {
   open.heads.push(head)
   open.text_size += Int(head.length) + 1
-  if open.text_size >= page_size { @close(edit open) }
+  if open.text_size + 4 * open.edits.size >= page_size { @close(edit open) }
 }
 
-fn Listing.close(edit self, edit open: Page) {
+pub fn Listing.close(edit self, edit open: Page) {
   if open.heads.is_empty() { return }
   var next = Page {}
   next.heads.reserve_exact(open.heads.size + 8)
@@ -63,7 +67,7 @@ data Progress { fragments: Size = 0, gaps: Size = 0, letters: Size = 0, number: 
 // Calls `visit` with each fragment, and the range of the gaps that are its edits. `source` is the
 // index that the letters will have when it's spelled. A block is refused if a member is over the
 // archive's mismatch limit.
-inline fn each_fragment(
+pub inline fn each_fragment(
   columns: Columns,
   header: Header,
   source: Size,
@@ -140,7 +144,7 @@ inline fn Progress.read_head(edit self, columns: Columns, spot: Spot, header: He
 }
 
 // The gaps that have no change are the loners' Ns.
-inline fn each_edit(
+pub inline fn each_edit(
   columns: Columns,
   start: Size,
   end: Size,
@@ -181,44 +185,6 @@ pub simd fn decode(bytes: [u8], header: Header) -> (Planes, Listing) {
   }
 
   (letters, listing)
-}
-
-// Returns a block's letters, its fragments as records, and their count, for them to wait in memory.
-pub simd fn decode_records(bytes: [u8], header: Header, source: Size) -> (Planes, Records, Size) {
-  columns = Columns.decode(bytes, header.settings)
-  var found = Records(true), edits = Edits.new()
-  found.expect_about(columns.lengths.size)
-  each_fragment(columns, header, source, (head, start, end) => {
-    edits.clear_for(head.length)
-    each_edit(columns, start, end, head.length, (offset, change) => edits.add(Edit(offset, change)))
-    found.add(head, edits)
-  })
-
-  (Planes.from_packed(columns.letters), found, columns.lengths.size)
-}
-
-// Lists the fragments numbered from `first` to `end`, which have to be just what `found` has, in
-// any order.
-pub simd fn in_order(found: Records, first: Size, end: Size) -> Listing {
-  missing = u32.max_value()
-  var addresses = List.filled(end - first, missing), count = 0
-  found.each((address, record) => {
-    addresses[record.head.number - first] = u32(address)
-    count += 1
-  })
-
-  if count > addresses.size { fail Damage.wrong_fragments }
-  if addresses.has(missing) { fail Damage.malformed }
-
-  var listing = Listing {}, open = Page {}
-  for address in addresses {
-    record = found.at(address)
-    for i in 0..Int(record.edit_count) { open.edits.push(record.edit_at(i).moved(open.text_size)) }
-    listing.add(edit open, record.head)
-  }
-
-  listing.close(edit open)
-  listing
 }
 
 // The text of a page and its tally. The buffer is used again for the next page.

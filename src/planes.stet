@@ -51,6 +51,15 @@ pub inline fn bits_at(plane: [u8], position: Int) -> u64 {
   plane.load_le64(position >> 3) >> (position & 7)
 }
 
+// Calls `visit` with the index of each bit that's set, in order.
+pub inline fn each_bit(bits: u64, visit: fn(Size)) {
+  var rest = bits
+  while rest != 0 {
+    visit(rest.trailing_zeros())
+    rest &= rest - 1
+  }
+}
+
 // The bytes are the high plane and then the low one, with padding before and after the two. So a
 // window may start anywhere that overlaps the letters, though what lies outside them means nothing.
 pub type Planes { bytes: List<u8> }
@@ -70,6 +79,24 @@ pub inline fn Planes.window(self, position: Int) -> Window {
     high: @bytes.load_le64(padding + byte) >> (position & 7),
     low: @bytes.load_le64(@low_start() + byte) >> (position & 7),
   }
+}
+
+// Returns the letters at `offset` in a stretch, as it reads on either strand.
+pub inline fn Planes.strand_window(
+  self,
+  start: Int,
+  length: Int,
+  is_reversed: Bool,
+  offset: Int,
+) -> Window {
+  if not is_reversed { return @window(start + offset) }
+  @window(start + length - offset - window_size).other_strand()
+}
+
+pub simd fn Planes.part(self, start: Size, length: Size) -> Planes {
+  var made = Planes(length)
+  made.fill(0, length, offset => @window(start + offset))
+  made
 }
 
 // Fetches both ends of a stretch, which is all of a short one.

@@ -44,11 +44,7 @@ pub inline fn seed_near(letters: Planes, start: Int, last: Int, rarity: Rarity) 
 // Visits the seeds that start from `low` to `high`.
 pub inline fn each_seed(letters: Planes, low: Int, high: Int, rarity: Rarity, visit: fn(Int)) {
   for start in low..high by group {
-    var marks = sampled(letters, start, high - start, rarity)
-    while marks != 0 {
-      visit(start + marks.trailing_zeros())
-      marks &= marks - 1
-    }
+    planes.each_bit(sampled(letters, start, high - start, rarity), index => visit(start + index))
   }
 }
 

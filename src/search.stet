@@ -193,10 +193,14 @@ inline fn Searcher.add_member(
   is_member
 }
 
-// A member's record has to fit in the memory that's set aside for the fragment.
+// A draft has errors of its own, so a low mismatch limit would turn away fragments that are within
+// it of the consensus. It's applied after the vote, when they join the chain that's stored.
+const min_edit_limit = 8
+
+// A member's record also has to fit in the memory that's set aside for the fragment.
 pub inline fn edit_limit(fragment: Fragment, settings: Settings) -> Int {
   min(
-    Int(settings.mismatch_limit),
+    max(Int(settings.mismatch_limit), min_edit_limit),
     records.edits_within(memory.least_bytes_for(fragment.length), fragment.length),
   )
 }

@@ -7,7 +7,7 @@ fn sample_genome() -> List<u8> {
   random_letters(edit rng, 1000)
 }
 
-fn findings_for(text: [u8], chain_texts: [List<u8>], mismatch_limit: u8 = 2) -> Findings {
+fn findings_for(text: [u8], chain_texts: [List<u8>], mismatch_limit: u8 = 8) -> Findings {
   chains = draft_of(chain_texts)
   search(batch_of([text.list()]), chains, Index(chains, 2, 4096), Settings {
     mismatch_limit,
@@ -50,16 +50,20 @@ test "a fragment lies within a chain, sticks out of one, bridges two or overlaps
 
 test "a fragment joins at the limit and not above it, and an N counts" {
   genome = sample_genome()
-  var text = with_errors(genome[100..250], [10, 140])
+  var text = with_errors(genome[100..250], [10, 20, 30, 100, 110, 120, 130, 140])
   expect findings_for(text, [genome]).places().size == 1
   text[0] = 'N'
-  expect findings_for(text, [genome]).misfits.size == 1
-  expect findings_for(text, [genome], 3).places().size == 1
+  expect findings_for(text, [genome]).places().is_empty()
+  expect findings_for(text, [genome], 9).places().size == 1
 }
 
 test "a fragment finds its own copy of a repeat, though others own all its seeds" {
   repeat = sample_genome()[..150].list()
-  copies = [with_errors(repeat, [30, 90]), with_errors(repeat, [60, 120]), repeat]
-  expect findings_for(repeat, copies, 0).places()
+  copies = [
+    with_errors(repeat, [0, 1, 2, 3, 4, 5, 6, 30, 90]),
+    with_errors(repeat, [60, 120, 143, 144, 145, 146, 147, 148, 149]),
+    repeat,
+  ]
+  expect findings_for(repeat, copies).places()
     == [Place { chain: 2, offset: 0, is_reversed: false }]
 }

@@ -1,9 +1,10 @@
 // These tests pack fragments and unpack them again, in memory.
 import codec
+import random
 import ./archive { Header }
 import ./block { Settings, Writer }
 import ./packer { Packer }
-import ./samples { awkward_run }
+import ./samples { awkward_run, random_letters }
 import ./helpers { hash_of, piece_of_lines, planes_of }
 
 // The budget is so large that the first round leaves room for an index.
@@ -102,4 +103,12 @@ test "an archive that version 1 wrote can be read" {
     "AAGCTTCAGGATCCGTTACGATCGNA",
     "ATGCTTCAGGATCCGTTACGATCGGA",
   ]
+}
+
+test "fragments that are mostly Ns wait as letters, and keep their order" (seed: u32) {
+  var rng = random.new(seed)
+  var texts =
+    awkward_run(seed, 20) + List.filled_by(20, i => random_letters(edit rng, 20 * i, "ACGTNNNN"))
+  rng.shuffle(edit texts)
+  expect unpacked(packed(texts, Settings { mismatch_limit: 8, is_ordered: true })) == texts
 }

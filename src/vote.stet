@@ -58,8 +58,7 @@ fn next_block(
 ) -> Columns {
   var ballots = collect(members, edit address, origin)
   winners = vote(edit ballots)
-  var consensus = Planes(ballots.span)
-  consensus.fill(0, ballots.span, position => letters.window(origin + position))
+  var consensus = letters.part(origin, ballots.span)
   for winner in winners { consensus.change(winner.offset(), winner.change()) }
 
   ballots.members = sorted_members(ballots)
@@ -240,8 +239,7 @@ simd fn write_members(edit writer: Writer, consensus: Planes, ballots: Ballots) 
 simd fn write_loner(edit writer: Writer, consensus: Planes, member: Member, edits: [Edit]) {
   var letters = Planes(member.length), unknowns = List<Size>()
   letters.fill(0, member.length, offset => {
-    if not member.is_reversed { return consensus.window(member.start + offset) }
-    consensus.window(member.end() - offset - planes.window_size).other_strand()
+    consensus.strand_window(member.start, member.length, member.is_reversed, offset)
   })
 
   for item in edits {

@@ -103,3 +103,9 @@ test "one fragment isn't a chain" {
   blocks = blocks_of([copy shared_end.bytes], Settings { mismatch_limit: 0, is_ordered: false })
   expect blocks[0].layout == [0, 1]
 }
+
+test "the limit is on mismatches with the consensus, and not with the first fragment" {
+  texts = ["AA", "CC", "CA", "CA"].map(start => concat([start, shared_end]))
+  expect blocks_of(texts, Settings { mismatch_limit: 1, is_ordered: false })[0].layout
+    == [1, 0, 28, 4]
+}

@@ -1,0 +1,141 @@
+// Puts an archive's fragments back in their original order.
+//
+// They wait as records until they've all arrived, in groups of neighboring numbers. Then one group
+// at a time is gathered from all the blocks, and sorted.
+import ./archive { Header }
+import ./block { Columns }
+import ./damage { Damage }
+import ./pages { Listing, Page, Spot }
+import ./planes { Planes, window_size }
+import ./records { Edit, Edits, Grouped, Head, Records }
+
+// Each block has a table of the groups, so there are at most 2,048 of them.
+fn group_bits(total: Size) -> Size { max(u64(total).bit_width() - 11, 14) }
+
+pub fn group_count(total: Size) -> Size { total.ceil_div(1 << group_bits(total)) }
+
+// A place with this bit is followed by as many letters again, in which each C marks an N.
+const has_marks: u64 = 1 << (records.place_bits - 1)
+
+// One block's fragments, while they wait.
+pub data Part { letters: Planes, grouped: Grouped, count: Size }
+
+// `source` is the index that the letters will have when they're spelled.
+pub simd fn Part.decode(bytes: [u8], header: Header, source: Size) -> Part {
+  columns = Columns.decode(bytes, header.settings)
+  count = columns.lengths.size
+  var letters = Planes.from_packed(columns.letters), found = Records(true), edits = Edits.new()
+  found.expect_about(count)
+
+  // The budget has room for each fragment's letters and a few bytes more, so edits mustn't take
+  // more.
+  if 3 * columns.gaps.size + columns.letters.size
+      > 9 * count + columns.lengths.sum(length => Int(length)) / 4 {
+    letters = write_out(columns, header, source, letters, edit found)
+  } else {
+    pages.each_fragment(columns, header, source, (head, start, end) => {
+      edits.clear_for(head.length)
+      pages.each_edit(
+        columns,
+        start,
+        end,
+        head.length,
+        (offset, change) => edits.add(Edit(offset, change)),
+      )
+      found.add(head, edits)
+    })
+  }
+
+  bits = group_bits(header.tally.count)
+  Part {
+    letters,
+    grouped: Grouped([found], group_count(header.tally.count), head => head.number >> bits),
+    count,
+  }
+}
+
+// Gives each fragment letters of its own and no edits, and returns all those letters.
+simd fn write_out(
+  columns: Columns,
+  header: Header,
+  source: Size,
+  stored: Planes,
+  edit found: Records,
+) -> Planes {
+  var letters = Planes(2 * block.max_letters), at: Size = 0
+  no_edits = Edits.new()
+  pages.each_fragment(columns, header, source, (head, start, end) => {
+    (spot, length) = (Spot.at(head.place), Int(head.length))
+    letters.fill(
+      at,
+      at + length,
+      position => stored.strand_window(spot.position, length, spot.is_reversed, position - at),
+    )
+
+    var mark = u64(0)
+    pages.each_edit(columns, start, end, length, (offset, change) => {
+      letters.change(at + offset, change)
+      if change == records.to_unknown {
+        letters.change(at + length + offset, 1)
+        mark = has_marks
+      }
+    })
+
+    found.add(
+      Head { ..head, place: Spot { source, position: at, is_reversed: false }.place() | mark },
+      no_edits,
+    )
+    at += if mark == 0 { length } else { 2 * length }
+  })
+
+  letters.part(0, at)
+}
+
+// One group's records, and the addresses of those that are still to be listed, with the last first.
+pub type Group { found: Records = Records(true), addresses: List<u32> = [] }
+
+pub fn Group.empty() -> Group { Group {} }
+pub fn Group.is_empty(self) -> Bool { @addresses.is_empty() }
+
+// Fails unless each of the group's numbers is there just once.
+pub simd fn Group.new(parts: [Grouped], group: Size, total: Size) -> Group {
+  found = records.gather(parts, group, true)
+  first = group << group_bits(total)
+  end = min(first + (1 << group_bits(total)), total)
+
+  missing = u32.max_value()
+  var addresses = List.filled(end - first, missing), count = 0
+  found.each((address, record) => {
+    addresses[end - 1 - record.head.number] = u32(address)
+    count += 1
+  })
+
+  if count > addresses.size { fail Damage.wrong_fragments }
+  if addresses.has(missing) { fail Damage.malformed }
+  Group { found, addresses }
+}
+
+// Lists the group's next fragments, up to a number of pages.
+pub simd fn Group.next_listing(edit self, sources: [Planes], page_count: Size) -> Listing {
+  var listing = Listing.empty(), open = Page {}
+  while listing.page_count() < page_count and @addresses.pop() is some(address) {
+    record = @found.at(address)
+    head = Head { ..record.head, place: record.head.place & ~has_marks }
+    for i in 0..Int(record.edit_count) { open.edits.push(record.edit_at(i).moved(open.text_size)) }
+    if head.place != record.head.place { add_unknowns(edit open, head, sources) }
+    listing.add(edit open, head)
+  }
+
+  listing.close(edit open)
+  listing
+}
+
+fn add_unknowns(edit page: Page, head: Head, sources: [Planes]) {
+  spot = Spot.at(head.place)
+  for done in 0..Int(head.length) by window_size {
+    marks = sources[spot.source].window(spot.position + head.length + done).low
+    planes.each_bit(marks & planes.first_letters(head.length - done), index => {
+      page.edits.push(Edit(page.text_size + done + index, records.to_unknown))
+    })
+  }
+}
