@@ -26,7 +26,7 @@ def half_unknown():
 
 
 def identical():
-    """One bucket holds every entry, and each chain is as deep as a block allows."""
+    """There's only one seed, and its chain is deeper than a block allows."""
     return [b"A" * 64] * 1_000_000
 
 
@@ -40,6 +40,13 @@ def adapter():
     """The fragments share both their ends, and nothing else."""
     start, end = letters(42), letters(42)
     return (start + letters(172) + end for _ in range(100_000))
+
+
+def shallow():
+    """The genome is covered five times, so its drafts and their index want more than there is."""
+    genome = b"".join(letters(1_000_000) for _ in range(60))
+    starts = (rng.randrange(len(genome) - 150) for _ in range(2_000_000))
+    return (genome[start:start + 150] for start in starts)
 
 
 def longest():

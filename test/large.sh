@@ -23,7 +23,7 @@ check() {
 check 75 22
 sort out | cksum | cmp expected -
 
-# This has room for only one seed at each end, so errors hide more fragments.
+# This has room for fewer seeds, so errors hide more fragments.
 check 59 28
 sort out | cksum | cmp expected -
 
@@ -31,5 +31,13 @@ sort out | cksum | cmp expected -
 check 75 44 --ordered
 cmp in out
 
-# The archive doesn't depend on the number of cores.
+# The archive doesn't depend on the number of cores, or on whether the input is a pipe.
 STET_CORES=1 "$PROGRAM" pack in - --memory 75 --ordered | cmp packed -
+cat in | "$PROGRAM" pack - - --memory 75 --ordered | cmp packed -
+
+# This run has repeats and bad ends.
+count=1000000
+python3 "$here/simulate.py" $count 150 30 0.005 messy > in
+sort in | cksum > expected
+check 128 54
+sort out | cksum | cmp expected -

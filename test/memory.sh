@@ -21,4 +21,5 @@ check identical 57 0
 check pairs 57 8
 check adapter 106 8
 check adapter 106 255
+check shallow 65 8
 check longest 16700 8
