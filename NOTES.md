@@ -7,8 +7,8 @@ SPEC.md is a short brief. These are the choices that its owner may want to chang
 - **How short is "short"?** At most 65,535 letters. Memory can't be bounded without some limit.
 - **Who sets the bytes per fragment?** The user, with `--memory`. No program can run in a hundred
   bytes, so a fixed allowance comes on top. Input that can't fit is refused.
-- **What is the mismatch limit measured against?** The consensus, both as it stands when the fragment
-  joins and as it's finally stored. An N always counts as a mismatch.
+- **What is the mismatch limit measured against?** The consensus that's finally stored, which is
+  voted once a chain is complete. An N always counts as a mismatch.
 
 ## Rules that must always hold
 1. I get every fragment back exactly as often as it went in, on its original strand, with its errors
@@ -26,6 +26,9 @@ SPEC.md is a short brief. These are the choices that its owner may want to chang
 - The memory budget is an average, and has to hold after every line. So input that starts with many
   long fragments can be refused even though short ones follow.
 - A fragment of under 21 letters never joins a chain, and nor does one with more Ns than the limit.
+- A fragment within the limit may still be stored whole. However high the limit, one is placed only
+  where at most 6 of its letters differ, and 4 more for every 32 that it has: 26 of 150.
+- Without `--ordered`, the order in which fragments come back can change with the program's version.
 - An archive holds at most 32 GiB of packed fragments, which is about 700 million of 150 letters.
 - The same input and options always give the same archive.
 - When `unpack` writes to a stream, it may print some fragments before it finds damage and exits with 1.

@@ -25,52 +25,57 @@ The input has one fragment on each line, in the letters A, C, G, T and N.
 | `--mismatches N` | 8 | The most letters, up to 255, in which a fragment may differ from its chain's consensus. An N counts as one |
 | `--memory BYTES` | 128 | The most memory for each fragment, on top of a fixed 48 MiB. Unpacking stays within it too |
 
-Fragments of 100 letters need 57 bytes each, and pack best with 73. For 150 letters that's 65 and 81,
-and the default is enough for 384. One that has an N needs another byte for every four letters. If the
-fragments don't fit, `pack` refuses them and says how much they've needed so far.
+Fragments of 100 letters need a budget of 58 bytes each. For 150 letters that's 66, and the default is
+enough for 384. One that has an N needs another byte for every four letters. If the fragments don't
+fit, `pack` refuses them and says how much they've needed so far. A deep run uses much less than its
+budget. A shallow one uses most of it, and packs worse if it's tight: at 5x, fragments of 150 letters
+want about 85 bytes, and with 66 the archive is over twice as large.
 
 It exits with 1 if the input is refused or the archive is damaged, and with 2 for a wrong command line
 or a file that can't be read or written.
 
 ## Size and speed
-These are simulated runs on a random genome, with the default options. Real genomes have repeats, and
-it hasn't been tried on a real run. Packing uses two cores.
+These are simulated runs with the default options, on four cores. It hasn't been tried on a real run.
+In the *messy* one, a quarter of the genome is repeats and a tenth of the fragments have a bad end.
+`unpack` spends most of its time writing, so it depends on the disk.
 
-| Fragments | Coverage | Errors | Text | Archive | `pack` | Its memory | `unpack` |
-|-|-|-|-|-|-|-|-|
-| 5 million of 100 letters | 30x | 1% | 505 MB | 13.4 MB | 3.5 s | 384 MB | 0.5 s |
-| The same, `--ordered` | 30x | 1% | 505 MB | 27.5 MB | 3.9 s | 387 MB | 0.9 s |
-| 30 million of 100 letters | 30x | 1% | 3,030 MB | 80.2 MB | 25 s | 2,236 MB | 3.0 s |
-| 2 million of 150 letters | 5x | 0.3% | 302 MB | 18.2 MB | 3.1 s | 179 MB | 0.2 s |
-| 2 million of 100 letters | 0.2x | 1% | 202 MB | 47.1 MB | 4.7 s | 166 MB | 0.2 s |
+| Fragments | Coverage | Errors | Text | Archive | `pack` | `unpack` |
+|-|-|-|-|-|-|-|
+| 5 million of 150 letters, messy | 30x | 0.5% | 755 MB | 32.2 MB | 2.0 s, 226 MB | 0.4 s, 22 MB |
+| The same, `--ordered` | 30x | 0.5% | 755 MB | 46.1 MB | 2.0 s, 240 MB | 0.5 s, 120 MB |
+| 20 million of 150 letters | 30x | 0.5% | 3,020 MB | 58.3 MB | 6 s, 531 MB | 1 to 4 s, 20 MB |
+| The same, `--ordered` | 30x | 0.5% | 3,020 MB | 119.8 MB | 7 s, 624 MB | 2.5 to 4 s, 365 MB |
+| 2 million of 150 letters | 5x | 0.3% | 302 MB | 18.5 MB | 1.4 s, 239 MB | 0.2 s, 8 MB |
+| 2 million of 100 letters | 0.2x | 1% | 202 MB | 49.5 MB | 1.8 s, 276 MB | 0.2 s, 16 MB |
 
-For the first, gzip gives 154 MB and xz 125 MB. Repeats slow packing down, most of all with a low
-mismatch limit: a million fragments of a made-up genome with many repeats took 3.6 s, and 36 s
-with `--mismatches 0`.
+It's made for fragments in random order, as a sequencer gives them. If they're sorted by their place
+in the genome, `pack` takes at least three times as long, and a messy run's archive is a third larger.
 
 The format is described at the top of src/archive.stet, src/block.stet, src/column.stet and
 src/entropy.stet.
 
 ## What's proved, checked and tested
 **Proved**
-- Every member of a finished chain is within the mismatch limit of its final consensus, by the
-  program's own count of mismatches. That holds because each member is counted again on every run.
-  That the count is right is only tested.
-- The bit tricks that reverse and complement 32 letters, and that mark where two words differ, are
-  right for every word.
-- The plan for the fragments and their index never exceeds the memory budget, and refuses only what
-  wouldn't fit with the smallest index. That the program uses no more than it planned is only tested.
+- The bit tricks that reverse and complement 56 letters, and that mark where two such stretches
+  differ, are right for all letters.
+- The test of the memory budget fails just when the fragments, as they were counted, are over it. The
+  memory that chaining is allowed is within the budget, and an index is planned within the room that
+  it's given, or 128 KiB more. Counting what's in use, and so the real peak, is only tested.
+- The entropy decoder never returns more bytes than its caller allows.
 
 **Checked on every run**
 - `pack` decodes each block that it writes, and finishes only if the count and a 64-bit digest of
   those fragments match the input's. With `--ordered`, the digest covers each one's place.
-- The decoder refuses a chain's member that has more mismatches than the archive's limit.
+- The decoder refuses a chain's member that has more mismatches than the archive's limit. So `pack`
+  never finishes with one.
 - `unpack` checks each block's CRC before decoding it, and the count and digest at the end.
 
 **Only tested**
 - Every fragment comes back exactly, and in order if asked: on generated runs, and through the built
   program on three million fragments and on extreme inputs.
-- Mismatch counts, joining and voting agree with plain versions that work a letter at a time.
+- Reading lines, mismatch counts and voting agree with plain versions that work a letter at a time.
+- The archive is the same on one core as on several, and from a pipe as from a file.
+- Archives in the first version of the format can still be read.
 - Overlapping fragments do get chained, and the archive is as small as expected.
 - Peak memory is within the budget, in packing and in unpacking.
 - An archive that's cut short or has a bit flipped is refused, and a damaged block doesn't crash the
