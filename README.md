@@ -25,7 +25,7 @@ The input has one fragment on each line, in the letters A, C, G, T and N.
 | `--mismatches N` | 8 | The most letters, up to 255, in which a fragment may differ from its chain's consensus. An N counts as one |
 | `--memory BYTES` | 128 | The most memory for each fragment, on top of a fixed 48 MiB. Unpacking stays within it too |
 
-Fragments of 100 letters need a budget of 58 bytes each. For 150 letters that's 66, and the default is
+Fragments of 100 letters need a budget of 57 bytes each. For 150 letters that's 65, and the default is
 enough for 384. One that has an N needs another byte for every four letters. If the fragments don't
 fit, `pack` refuses them and says how much they've needed so far. A deep run uses much less than its
 budget. A shallow one uses most of it, and packs worse if it's tight: at 5x, fragments of 150 letters
