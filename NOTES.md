@@ -1,25 +1,26 @@
 # Notes
 
 ## Open questions
-SPEC.md is a short brief. These are the choices that its owner may want to change.
-- **What is the input?** One fragment on each line, in the letters A, C, G, T and N. FASTQ and FASTA
-  are refused, since their names and qualities would be lost without the user having asked.
-- **How short is "short"?** At most 65,535 letters. Memory can't be bounded without some limit.
-- **Who sets the bytes per fragment?** The user, with `--memory`. No program can run in a hundred
-  bytes, so a fixed allowance comes on top. Input that can't fit is refused.
-- **What is the mismatch limit measured against?** The consensus that's finally stored, which is
-  voted once a chain is complete. An N always counts as a mismatch.
+None.
 
 ## Rules that must always hold
 1. I get every fragment back exactly as often as it went in, on its original strand, with its errors
    and Ns intact.
 2. When I ask for the order to be kept, the whole list comes back identical.
 3. No fragment is in a chain with more mismatches than the limit that I set.
-4. Memory stays within the bytes per fragment that I set, plus the fixed allowance.
+4. Packing and unpacking never take more than the bytes per fragment that I set, plus 48 MiB.
 5. A damaged or incomplete archive is reported, and never passed off as my data.
 6. A run that fails leaves my files as they were.
+7. However tight the budget, I get every fragment back exactly, and in order if I asked for that.
 
 ## Other rules
+- The input has one fragment on each line, in the letters A, C, G, T and N. FASTQ and FASTA are
+  refused, since their names and qualities would be lost without the user having asked.
+- A fragment has at most 65,535 letters.
+- The user sets the bytes per fragment with `--memory`, and a fixed allowance comes on top. Input
+  that can't fit is refused.
+- The mismatch limit is measured against the consensus that's finally stored, which is voted once a
+  chain is complete. An N always counts as a mismatch.
 - An empty line is a fragment with no letters. Lower-case letters and other IUPAC codes are refused.
 - Line endings aren't data. CR LF, a missing last newline and a byte-order mark are accepted, and
   every line comes back ending in LF.
