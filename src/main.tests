@@ -80,6 +80,50 @@ test "fragments that don't fit in the memory are refused, and nothing is written
   })
 }
 
+fn expect_round_trip(options: Str, fragments: [Text]) {
+  text = "{fragments.join("\n")}\n"
+  with_tool(() => {
+    write_file("in", text)
+    expect run_command("pack in packed --ordered {options}") == CommandResult {}
+    expect run_command("unpack packed -") == CommandResult { stdout: text }
+  })
+}
+
+test "short fragments that overlap come back on a tight budget" with scenarios {
+  expect_round_trip("--memory 33", [
+    "TGTACTGTACAGGAACTTATAG",
+    "TAAGTTCCTGTACAGTACAACC",
+    "GTTGTACTGTACAGGAACTTAT",
+    "TATAAGTTCCTGTACAGTACAA",
+    "GTTGTACTGTACAGGAACTTAT",
+    "TCTATAAGTTCCTGTACAGTAC",
+  ])
+}
+
+test "noisy copies of one fragment come back on a tight budget" with scenarios {
+  expect_round_trip("--memory 65 --mismatches 30", [
+    "GGTTGTACTGTACAGGAATTTATAGAATAATTCTAGATGTTCCAAACGAGCCTCCCGATACTATCGAAATATTTC"
+      + "CGTAGTAATACGTCTGCCAAAGTAATGCGGTACATACTAGTGTACATCCTTTCCGCCCACTTGCGACTTCTTGGT",
+    "GGTTGTACTGTACAGGAACTTATCGAATAATTCTGGATGTTCCAAACGAGTCTCCCGTTAGTATTGAAATATTTT"
+      + "CGGGGTTACACGTCTGCCAAAGTAATGCAGTCCATACTAGTGTAGATCCTTTCCGCCCACTTGCCACTTGTTGGT",
+    "GGTTATACTCGACAGGAACTTATAGAATAATACTGGATGGTCCAAACGAGCCTCCCGATAGTGTCGAAATATTTC"
+      + "GCTAGTTATACGTCTGCGAAAGTAACGCAGTCCATACTAGTGTACATACTCTCCGCCCACTGGCCACTTCTTGGT",
+    "GGTCGTACTGTACAGGATCTTATAGAATAATTCTGGGTGTTCCAAACGAGCCTCCCGATAGTATAGAACTATTTC"
+      + "CGTAGTTATTAGTCTGCCAAAGTTATGCAGTCCCTACTAGTGTACGTCCTTTCCGCCCACTTGCCACTTCTTGGT",
+    "GGCTGTACTGTCCAGGACCTTATTGAATAATACTAGATGTTCCAAACGAGCCTCCCAATAGTATCGAAATAATTC"
+      + "CGTAGTTATACGTCTTCCAAAGAAATGAAGCCCATACGAGTGTACATCCTGTCCGCCCACTTGCCACTTCCAGGT",
+  ])
+}
+
+test "a few fragments come back on a budget of one byte" with scenarios {
+  expect_round_trip("--memory 1", [
+    "ACGTN",
+    "",
+    "GGTTGTACTGTACAGGAACTTATAGAATAATTCTGGATGTTCCAAACGAGCCTCCCGATAGTATCGAAATATTTC"
+      + "CGTAGTTATACGTCTGCCAAAGTAATGCAGTCCATACTAGTGTACATCCTTTCCGCCCACTTGCCACTTCTTGGT",
+  ])
+}
+
 test "a bad archive leaves the output as it was" with scenarios {
   with_tool(() => {
     expect run_command("pack in packed") == CommandResult {}
