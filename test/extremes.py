@@ -1,4 +1,4 @@
-"""Prints input that strains the limits of a block, a chain or the index, for memory.sh.
+"""Prints input that strains the limits of a block, a chain or the index, for the scripts beside it.
 
 usage: python3 extremes.py KIND
 """
@@ -53,6 +53,27 @@ def longest():
     genome = letters(3_000_000)
     starts = (rng.randrange(len(genome) - 65_535) for _ in range(500))
     return (genome[start:start + 65_535] for start in starts)
+
+
+def longest_apart():
+    """The budget has less than 2% to spare, and the fixed allowance is small beside it."""
+    return (letters(65_535) for _ in range(25_000))
+
+
+def noisy_copies():
+    """All the members are in one place, and their edits take more room than their letters."""
+    original = letters(150)
+    for _ in range(3_000_000):
+        fragment = bytearray(original)
+        for position, letter in zip(rng.choices(range(150), k=20), letters(20)):
+            fragment[position] = letter
+        yield fragment
+
+
+def short_then_long():
+    """The long fragments need all that the short ones left of the budget."""
+    yield from (letters(40) for _ in range(2_000_000))
+    yield from (letters(65_535) for _ in range(10_000))
 
 
 sys.stdout.buffer.writelines(line + b"\n" for line in globals()[sys.argv[1]]())

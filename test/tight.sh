@@ -1,0 +1,21 @@
+#!/bin/sh
+# Packs and unpacks inputs that are large enough for the fixed allowance to hide little.
+set -eu
+here=$(dirname "$0")
+
+# usage: check BYTES_PER_FRAGMENT MISMATCH_LIMIT GENERATOR ARGUMENT...
+check() {
+  budget=$1 limit=$2 generator=$3
+  shift 3
+  python3 "$here/$generator" "$@" > in
+  count=$(wc -l < in)
+  python3 "$here/within.py" "$budget" "$count" \
+    "$PROGRAM" pack in packed --ordered --memory "$budget" --mismatches "$limit"
+  python3 "$here/within.py" "$budget" "$count" "$PROGRAM" unpack packed - > out
+  cmp in out
+}
+
+check 64 8 simulate.py 10000000 22 30 0.01
+check 65 30 extremes.py noisy_copies
+check 16500 8 extremes.py longest_apart
+check 122 8 extremes.py short_then_long
