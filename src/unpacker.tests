@@ -4,7 +4,7 @@ import random
 import ./archive { Header }
 import ./block { Settings, Writer }
 import ./packer { Packer }
-import ./samples { awkward_run, random_letters }
+import ./samples { awkward_run, other_strand, random_letters }
 import ./helpers { hash_of, piece_of_lines, planes_of }
 
 // The budget is so large that the first round leaves room for an index.
@@ -110,5 +110,12 @@ test "fragments that are mostly Ns wait as letters, and keep their order" (seed:
   var texts =
     awkward_run(seed, 20) + List.filled_by(20, i => random_letters(edit rng, 20 * i, "ACGTNNNN"))
   rng.shuffle(edit texts)
+  expect unpacked(packed(texts, Settings { mismatch_limit: 8, is_ordered: true })) == texts
+}
+
+test "an empty fragment comes back, though the letters after it end a chain" {
+  // As the input is packed into bits, a line's end reads as a C.
+  text = copy "AAGCTTCAGGATCCGTTACGATCGGATTCG".bytes
+  texts = List.filled(1000, text) + [[], other_strand(text)[1..].list()]
   expect unpacked(packed(texts, Settings { mismatch_limit: 8, is_ordered: true })) == texts
 }
