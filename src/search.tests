@@ -67,3 +67,21 @@ test "a fragment finds its own copy of a repeat, though others own all its seeds
   expect findings_for(repeat, copies).places()
     == [Place { chain: 2, offset: 0, is_reversed: false }]
 }
+
+test "a fragment that's shorter than a seed is a misfit, whatever comes after it" (seed: u32) {
+  var rng = random.new(seed)
+  genome = sample_genome()
+  chains = draft_of([genome])
+
+  // Each line is a stretch of the genome, and one letter between them makes way for the line's end.
+  var texts = List<List<u8>>(), at = 0
+  while at < 900 {
+    texts.push(genome[at..at + rng.below(30)].list())
+    at += texts[texts.size - 1].size + 1
+  }
+
+  settings = Settings { mismatch_limit: 8, is_ordered: true }
+  found = search(batch_of(texts), chains, Index(chains, 0, 4096), settings)
+  expect found.misfits.count(fragment => fragment.length < 21)
+    == texts.count(text => text.size < 21)
+}
