@@ -60,10 +60,20 @@ const max_seeds_per_end = 48
 pub fn search(source: Batch, chains: Draft, seeds: Index, settings: Settings) -> Findings {
   searcher = Searcher { source, chains, seeds, settings }
   var found = Findings { members: Records(settings.is_ordered) }, unplaced = List<u32>()
-  found.members.expect_about(source.fragments.size)
+  seedless_count = source.fragments.count(fragment => fragment.length < sampling.length)
+  found.misfits.reserve_exact(seedless_count)
+  found.members.expect_about(source.fragments.size - seedless_count)
   for first in 0..source.fragments.size by fragments_at_once {
-    count = min(source.fragments.size - first, fragments_at_once)
-    var pending = List.filled_by(count, i => u32(first + i))
+    var pending = List<u32>()
+    pending.reserve_exact(fragments_at_once)
+    for i, fragment in source.fragments[first..].first_items(fragments_at_once) {
+      if fragment.length < sampling.length {
+        found.misfits.push(fragment)
+      } else {
+        pending.push(u32(first + i))
+      }
+    }
+
     for eighths in quick_eighths {
       var probes = searcher.look_up_one_seed(edit pending, eighths)
       searcher.locate(edit probes)
@@ -98,7 +108,7 @@ simd fn Searcher.look_up_one_seed(self, edit pending: List<u32>, eighths: Int) -
   var probes = List.filled(pending.size, Probe {})
   for i, which in pending {
     fragment = @source.fragments[which]
-    last = max(fragment.length - Int(sampling.length), 0)
+    last = fragment.length - Int(sampling.length)
     position = sampling.seed_near(
       @source.letters,
       fragment.start + last * eighths / 8,
