@@ -1,5 +1,6 @@
 // Some fragments that are being chained, on both strands, and a shelf for those that have to wait.
 import ./planes { Planes, Window, window_size }
+import ./spool { Queue }
 
 pub data Fragment { start: u32, length: u16, number: u32 }
 
@@ -42,28 +43,24 @@ pub inline fn Batch.list_unknowns(self, fragment: Fragment, edit offsets: List<S
   }
 }
 
+// `first_number` is added to each fragment's number. `tries` is how many rounds they've lost.
+pub data Label { count: u32 = 0, letter_count: u32 = 0, first_number: u32 = 0, tries: u8 = 0 }
+
 // Keeps fragments in little more than two bits a letter. Each has its length, its number and a byte
 // that says whether it has an N. Then each of its windows has its high bits, its low bits and, if
 // there's an N, its marks for those, all in whole bytes.
-pub type Shelf {
-  chunks: List<List<u8>>,
-  pub readonly count: Size,
-  pub readonly letter_count: Size,
-  // This is added to each number.
-  pub first_number: Size = 0,
+pub data Shelf { label: Label = Label {}, bytes: List<u8> = [] }
+
+pub type Shelves = Queue<Label>
+
+pub fn shelf_at(shelves: Shelves, index: Size) -> Shelf {
+  Shelf { label: shelves.label(index), bytes: shelves.bytes_of(index) }
 }
 
 const head_size = 7
 
-// Shelves are freed and made all the time. Chunks of one size leave no gaps that can't be used.
-const chunk_size = 4096
-
-pub fn Shelf.empty() -> Shelf { Shelf { chunks: [], count: 0, letter_count: 0 } }
-
-pub fn Shelf.size_in_bytes(self) -> Size { @chunks.sum(chunk => chunk.size) }
-
 pub simd fn Shelf.new(source: Batch, chosen: [Fragment]) -> Shelf {
-  if chosen.is_empty() { return Shelf.empty() }
+  if chosen.is_empty() { return Shelf {} }
   letter_count = chosen.sum(fragment => Int(fragment.length))
   var bytes = List.filled((head_size + 3) * chosen.size + 3 * letter_count / 8 + 8, u8(0)), at = 0
   for fragment in chosen {
@@ -84,23 +81,20 @@ pub simd fn Shelf.new(source: Batch, chosen: [Fragment]) -> Shelf {
     }
   }
 
-  Shelf {
-    chunks: bytes[..at + 8].chunks(chunk_size).map(chunk => chunk.list()),
-    count: chosen.size,
-    letter_count,
-  }
+  bytes.truncate(at + 8)
+  Shelf { label: Label { count: u32(chosen.size), letter_count: u32(letter_count) }, bytes }
 }
 
 pub simd fn Shelf.batch(self) -> Batch {
-  bytes = @chunks.flatten()
-  var made = Batch(@letter_count + 7 * @count), at = 0, start = 0
-  made.fragments.reserve_exact(@count)
-  for _ in 0..@count {
+  Shelf { label, bytes } = self
+  var made = Batch(label.letter_count + 7 * Int(label.count)), at = 0, start = 0
+  made.fragments.reserve_exact(label.count)
+  for _ in 0..label.count {
     length = bytes.load_le16(at)
     made.fragments.push(Fragment {
       start: u32(start),
       length,
-      number: u32(@first_number + bytes.load_le32(at + 2)),
+      number: label.first_number + bytes.load_le32(at + 2),
     })
 
     has_unknowns = bytes[at + 6] == 1

@@ -10,7 +10,9 @@ test "a shelf gives back the fragments that were chosen" (seed: u32, shapes: Lis
 
   source = batch_of(texts)
   chosen = source.fragments.filter(_ => rng.chance(0.7))
-  back = Shelf { ..Shelf(source, chosen), first_number: 100 }.batch()
+  var shelf = Shelf(source, chosen)
+  shelf.label.first_number = 100
+  back = shelf.batch()
   expect texts_in(back) == chosen.map(fragment => texts[fragment.number])
   expect texts_in(back, is_reversed: true) == texts_in(back).map(text => other_strand(text))
   expect back.fragments.map(fragment => fragment.number)

@@ -77,6 +77,10 @@ pub fn draft_of(texts: [List<u8>]) -> Draft {
   made
 }
 
+pub fn loner_count(made: Linked) -> Size {
+  List.filled_by(made.loners.count(), i => Int(made.loners.label(i).count)).sum()
+}
+
 // Chains the fragments in small batches, so that several compete in each round.
 pub fn linked(texts: [List<u8>], settings: Settings, allowed: Size = 1 << 24) -> Linked {
   var made = Linker(settings)

@@ -1,6 +1,6 @@
 import random
 import ./block { Settings }
-import ./helpers { linked, spelled }
+import ./helpers { linked, loner_count, spelled }
 import ./samples { awkward_run, other_strand, random_letters, sequence }
 
 // Spells a member from the layout's letters and its edits, a letter at a time.
@@ -37,7 +37,7 @@ test "each member is in one region, and still reads as it did after merges and p
     })
   }
 
-  expect seen.size + found.loners.sum(shelf => shelf.count) == texts.size
+  expect seen.size + loner_count(found) == texts.size
 }
 
 test "a region ends when a block is full, or at its longest span" {

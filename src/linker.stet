@@ -3,7 +3,7 @@
 // `allowed` is always the memory for all that the linker keeps. It may go over that to shelve
 // fragments, which the budget always has room for.
 import parallel
-import ./batch { Batch, Shelf }
+import ./batch { Batch, Label, Shelf, Shelves }
 import ./block { Settings }
 import ./draft { Chain, Draft }
 import ./forecast { Shape, Trend }
@@ -19,9 +19,7 @@ const max_round_letters = 1 << 26
 // While a round lasts, a letter that turns out to be new can take this much.
 const round_bytes_per_letter = 12
 
-data Postponed { shelf: Shelf, tries: Size }
-
-pub data Linked { chains: Draft, members: List<Members>, loners: List<Shelf> }
+pub data Linked { chains: Draft, members: List<Members>, loners: Shelves }
 
 pub type Linker {
   settings: Settings,
@@ -35,12 +33,12 @@ pub type Linker {
   jobs: List<Job> = [],
   pub readonly round_letters: Size = min_round_letters,
   is_searching: Bool = false,
-  // Every fragment of the earlier rounds is in one of these four, which take `kept_bytes`.
+  // Every fragment of the earlier rounds is in one of these four.
   members: List<Members> = [],
-  misfits: List<Shelf> = [],
-  loners: List<Shelf> = [],
-  postponed: Deque<Postponed> = Deque(),
-  kept_bytes: Size = 0,
+  member_bytes: Size = 0,
+  misfits: Shelves = Shelves.new(),
+  loners: Shelves = Shelves.new(),
+  postponed: Shelves = Shelves.new(),
   most_kept_bytes: Size = 0,
   postponed_letters: Size = 0,
 }
@@ -78,17 +76,22 @@ pub fn Linker.finish(take self, allowed: Size) -> Linked {
   // Misfits often overlap each other, as two with bad ends do. So they get an index of their own.
   (@seeds, @first_id, @settled_letters) = (Index.empty(), @chains.chains.size, @chains.letter_count)
   @trend = Trend { fragment_length: @trend.fragment_length }
-  for shelf in @misfits.take() { @postpone(shelf, max_tries - 2) }
+  while @misfits.count() > 0 {
+    shelf = batch.shelf_at(@misfits, 0)
+    @misfits.discard_first(1)
+    @postpone(Label { ..shelf.label, tries: max_tries - 2 }, shelf.bytes)
+  }
+
   @drain(allowed)
 
-  @loners.append(@misfits.take())
+  @loners.append(take @misfits)
   Linked { chains: take @chains, members: take @members, loners: take @loners }
 }
 
 // Runs rounds until no fragment is postponed.
 fn Linker.drain(edit self, allowed: Size) {
   @is_searching = true
-  while not @postponed.is_empty() {
+  while @postponed.count() > 0 {
     @plan_round(allowed)
     letter_count = min(@round_letters, @postponed_letters)
     if not @shape().holds(@trend.after(letter_count)) {
@@ -117,18 +120,23 @@ fn Linker.plan_round(edit self, allowed: Size) {
 
 // Adds jobs for about this many of the postponed letters.
 fn Linker.resume(edit self, letter_count: Size) {
-  var chosen = List<Postponed>(), total = 0
-  while total < letter_count and @postponed.pop_front() is some(next) {
-    total += next.shelf.letter_count + next.shelf.count
-    @postponed_letters -= next.shelf.letter_count
-    @kept_bytes -= next.shelf.size_in_bytes()
-    chosen.push(next)
+  var count: Size = 0, total = 0
+  while total < letter_count and count < @postponed.count() {
+    label = @postponed.label(count)
+    total += Int(label.letter_count) + label.count
+    @postponed_letters -= label.letter_count
+    count += 1
   }
 
-  for i, job in take parallel.map(chosen, next => @prepare(next.shelf.batch())) {
+  for i, job in take parallel.filled_by(
+    count,
+    k => @prepare(batch.shelf_at(@postponed, k).batch()),
+  ) {
     @jobs.push(job)
-    @jobs[@jobs.size - 1].searched.tries = chosen[i].tries
+    @jobs[@jobs.size - 1].searched.tries = @postponed.label(i).tries
   }
+
+  @postponed.discard_first(count)
 }
 
 // Keeps what the round's jobs have found, and makes the changes that they ask for.
@@ -162,24 +170,32 @@ fn Linker.settle(edit self, allowed: Size) {
 fn Linker.keep(edit self, edit outcome: Outcome) {
   (tries, first_number) = (outcome.tries, outcome.first_number)
   var taken = replace(edit outcome, Outcome { tries, first_number })
-  (taken.misfits.first_number, taken.postponed.first_number) = (first_number, first_number)
-  @kept_bytes += taken.members.size_in_bytes()
-    + taken.misfits.size_in_bytes()
-    + taken.postponed.size_in_bytes()
-  @most_kept_bytes = max(@most_kept_bytes, @kept_bytes)
-
   if taken.members.size_in_bytes() > 0 {
+    @member_bytes += taken.members.size_in_bytes()
     @members.push(Members { records: take taken.members, first_number })
   }
 
-  if taken.misfits.count > 0 { @misfits.push(take taken.misfits) }
-  if taken.postponed.count > 0 { @postpone(take taken.postponed, tries) }
+  Outcome { misfits, postponed, .. } = taken
+  if misfits.label.count > 0 {
+    @misfits.push(Label { ..misfits.label, first_number: u32(first_number) }, misfits.bytes)
+  }
+
+  if postponed.label.count > 0 {
+    label = Label { ..postponed.label, first_number: u32(first_number), tries: u8(tries) }
+    @postpone(label, postponed.bytes)
+  }
+
+  @most_kept_bytes = max(@most_kept_bytes, @kept_bytes())
 }
 
-fn Linker.postpone(edit self, take shelf: Shelf, tries: Size) {
-  if tries >= max_tries { return @loners.push(shelf) }
-  @postponed_letters += shelf.letter_count
-  @postponed.push_back(Postponed { shelf, tries })
+fn Linker.postpone(edit self, label: Label, shelved: [u8]) {
+  if label.tries >= max_tries { return @loners.push(label, shelved) }
+  @postponed_letters += label.letter_count
+  @postponed.push(label, shelved)
+}
+
+fn Linker.kept_bytes(self) -> Size {
+  @member_bytes + @misfits.size_in_bytes() + @loners.size_in_bytes() + @postponed.size_in_bytes()
 }
 
 fn Linker.shape(self) -> Shape {
@@ -193,7 +209,7 @@ fn Linker.make_index(edit self, shape: Shape) {
 
 // What the shelves free can hold the drafts' letters, but not the index or other large lists.
 fn Linker.room_for_index(self, allowed: Size) -> Size {
-  small = max(@kept_bytes + forecast.draft_bytes(0, @chains.letter_count), @most_kept_bytes)
+  small = max(@kept_bytes() + forecast.draft_bytes(0, @chains.letter_count), @most_kept_bytes)
   max(allowed - small - forecast.draft_bytes(@chains.chains.size, 0), 0)
 }
 

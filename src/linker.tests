@@ -1,5 +1,5 @@
 import random
-import ./helpers { linked, spelled }
+import ./helpers { linked, loner_count, spelled }
 import ./samples { other_strand, random_letters, sequence }
 
 const exact = Settings { mismatch_limit: 0, is_ordered: false }
@@ -14,7 +14,7 @@ test "fragments that tile a genome make one chain, whichever comes first" (seed:
 
   rng.shuffle(edit texts)
   made = linked(texts, exact)
-  expect made.chains.live_count() == 1 and made.loners.is_empty()
+  expect made.chains.live_count() == 1 and loner_count(made) == 0
   chain = try made.chains.chains.first_where(chain => chain.span() > 0)
   expect [genome, other_strand(genome)].has(
     spelled(chain.letters, chain.start - chain.origin(), chain.span())
@@ -24,14 +24,14 @@ test "fragments that tile a genome make one chain, whichever comes first" (seed:
 test "duplicates start just one chain" {
   var rng = random.new(1)
   made = linked(List.filled(30, random_letters(edit rng, 40, each("A", "ACGT"))), exact)
-  expect made.chains.chains.size == 1 and made.loners.is_empty()
+  expect made.chains.chains.size == 1 and loner_count(made) == 0
 }
 
 test "with no memory for chains, every fragment is a loner" {
   var rng = random.new(1)
   genome = random_letters(edit rng, 200)
   made = linked(sequence(edit rng, genome, 20, 60, 60, 0), exact, allowed: 0)
-  expect made.chains.chains.is_empty() and made.loners.sum(shelf => shelf.count) == 20
+  expect made.chains.chains.is_empty() and loner_count(made) == 20
 }
 
 test "two misfits that overlap make a chain of their own" {
@@ -39,7 +39,7 @@ test "two misfits that overlap make a chain of their own" {
   genome = random_letters(edit rng, 300)
   misfit = genome[100..190].list() + random_letters(edit rng, 20)
   made = linked([genome, misfit, misfit], exact)
-  expect made.chains.live_count() == 2 and made.loners.is_empty()
+  expect made.chains.live_count() == 2 and loner_count(made) == 0
 }
 
 test "a chain that took a bad end is mended" {
@@ -47,7 +47,7 @@ test "a chain that took a bad end is mended" {
   genome = random_letters(edit rng, 500)
   spoiled = genome[..260].list() + random_letters(edit rng, 30)
   made = linked([spoiled, genome[300..].list(), genome[230..330].list()], exact)
-  expect made.chains.live_count() == 1 and made.loners.is_empty()
+  expect made.chains.live_count() == 1 and loner_count(made) == 0
   chain = made.chains.chains[1]
   expect spelled(chain.letters, chain.start - chain.origin(), chain.span()) == genome
 }

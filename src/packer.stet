@@ -1,7 +1,7 @@
 // Turns pieces of the input into an archive.
 import parallel
 import ./archive { Header }
-import ./batch { Shelf }
+import ./batch { Shelves }
 import ./block { Columns, Settings, Writer }
 import ./input { Piece, Refusal, Summary }
 import ./layout { Layout }
@@ -108,11 +108,11 @@ pub fn Packer.finish<E>(edit self, write: fn([u8]) fails E) {
 }
 
 // Each job is about a block's worth.
-fn loner_jobs(shelves: [Shelf]) -> List<Job> {
+fn loner_jobs(shelves: Shelves) -> List<Job> {
   var jobs = List<Job>(), first: Size = 0, letter_count = 0
-  for i, shelf in shelves {
-    letter_count += shelf.letter_count + shelf.count
-    if letter_count >= block.max_letters / 2 or i + 1 == shelves.size {
+  for i in 0..shelves.count() {
+    letter_count += Int(shelves.label(i).letter_count) + shelves.label(i).count
+    if letter_count >= block.max_letters / 2 or i + 1 == shelves.count() {
       jobs.push(:loners(first, i + 1))
       (first, letter_count) = (i + 1, 0)
     }
@@ -121,7 +121,7 @@ fn loner_jobs(shelves: [Shelf]) -> List<Job> {
   jobs
 }
 
-fn run(job: Job, placed: Layout, shelves: [Shelf], header: Header) -> Output {
+fn run(job: Job, placed: Layout, shelves: Shelves, header: Header) -> Output {
   var output = Output {}
   match job {
     :region(region) => vote.each_block(
@@ -131,17 +131,17 @@ fn run(job: Job, placed: Layout, shelves: [Shelf], header: Header) -> Output {
       header.tally.count,
       made => output.add(made, header),
     )
-    :loners(first, end) => output.add_loners(shelves[first..end], header)
+    :loners(first, end) => output.add_loners(shelves, first, end, header)
   }
 
   output
 }
 
-simd fn Output.add_loners(edit self, shelves: [Shelf], header: Header) {
+simd fn Output.add_loners(edit self, shelves: Shelves, first: Size, end: Size, header: Header) {
   empty = Writer(header.settings, header.tally.count)
   var writer = copy empty, load = block.Load {}, unknowns = List<Size>()
-  for shelf in shelves {
-    source = shelf.batch()
+  for i in first..end {
+    source = batch.shelf_at(shelves, i).batch()
     for fragment in source.fragments {
       source.list_unknowns(fragment, edit unknowns)
       while not load.add(fragment.length, u16(unknowns.size)) {

@@ -17,8 +17,8 @@ pub const max_tries = 24
 // What has become of some fragments. Their numbers count from `first_number`.
 pub data Outcome {
   members: Records = Records(false),
-  misfits: Shelf = Shelf.empty(),
-  postponed: Shelf = Shelf.empty(),
+  misfits: Shelf = Shelf {},
+  postponed: Shelf = Shelf {},
   tries: Size = 0,
   first_number: Size = 0,
 }
@@ -41,8 +41,8 @@ pub fn Job.postponing(source: Batch) -> Job {
   postponed = Shelf(source, source.fragments)
   Job {
     searched: Outcome { postponed },
-    fragment_count: postponed.count,
-    letter_count: postponed.letter_count,
+    fragment_count: postponed.label.count,
+    letter_count: postponed.label.letter_count,
   }
 }
 
