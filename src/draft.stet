@@ -5,6 +5,8 @@
 // lengthen one, or bridge two, which are then merged.
 import parallel
 import ./batch { Batch, Fragment }
+import ./heap { Blocks }
+import ./paged { Paged }
 import ./planes { Planes, Window, window_size }
 import ./records { Change, Edit, Edits }
 
@@ -129,10 +131,17 @@ inline fn Chain.moved_window(self, place: Place, position: Int) -> Window {
 }
 
 // A letter that a merge changed. The members that were compared with the old one have to be edited.
-pub data Patch { position: Int, change: Change }
+pub data Patch { bits: Int }
+
+pub inline fn Patch.new(position: Int, change: Change) -> Patch {
+  Patch { bits: 4 * position + change }
+}
+
+pub inline fn Patch.position(self) -> Int { @bits >> 2 }
+pub inline fn Patch.change(self) -> Change { u8(@bits & 3) }
 
 // The chain `absorbed` went to `place`. There it covers `start` to `end`, and has these patches.
-pub data Merge { absorbed: u32, place: u64, start: i32, end: i32, patch_count: u32 }
+pub data Merge { place: u64, absorbed: u32, start: i32, end: i32, patch_count: u32 }
 
 // A chain's next version, and the place of the fragment that made it. The letters from `new_start`
 // to `new_end` were in no chain before. Those two cross if merged chains overlapped.
@@ -197,11 +206,12 @@ pub simd fn start_chain(id: Size, source: Batch, fragment: Fragment) -> Growth {
 
 // A chain that's been absorbed is empty, and its entry in `homes` leads to where it went.
 pub type Draft {
-  pub readonly chains: List<Chain> = [],
-  homes: List<u64> = [],
-  pub readonly merges: List<Merge> = [],
-  pub readonly patches: List<Patch> = [],
+  pub readonly chains: Paged<Chain> = Paged<Chain>.new(),
+  homes: Paged<u64> = Paged<u64>.new(),
+  pub readonly merges: Paged<Merge> = Paged<Merge>.new(),
+  pub readonly patches: Paged<Patch> = Paged<Patch>.new(),
   pub readonly letter_count: Size = 0,
+  letter_blocks: Blocks = Blocks.new(),
   // How many merges there were when `homes` last led straight to live chains, and a guess at the
   // extra steps that `follow` has taken since.
   shortened_at: Size = 0,
@@ -212,17 +222,31 @@ pub fn Draft.new() -> Draft { Draft {} }
 
 pub fn Draft.live_count(self) -> Size { @chains.size - @merges.size }
 
+// What the drafts' lists take for a chain, apart from its letters, for a merge and for a patch.
+pub const chain_bytes = 42
+pub const merge_bytes = 25
+pub const patch_bytes = 8
+
+pub fn Draft.size_in_bytes(self) -> Size {
+  chain_bytes * @chains.size
+    + merge_bytes * @merges.size
+    + patch_bytes * @patches.size
+    + @letter_blocks.bytes
+}
+
 pub inline fn Draft.prefetch_home(self, place: Place) { @homes.prefetch(place.chain) }
 
 // Returns the same place on the chain that has it now.
 pub inline fn Draft.follow(self, place: Place) -> Place {
-  var found = place, home = Place.unpack(@homes[place.chain])
+  var found = place, home = Place.unpack(@homes.at(place.chain))
   loop {
     found = home.of_part(found.offset, found.is_reversed)
-    home = Place.unpack(@homes[found.chain])
+    home = Place.unpack(@homes.at(found.chain))
     if home.chain == found.chain { return found }
   }
 }
+
+const homes_at_once = 1 << 16
 
 // Makes `follow` take one step again, once its detours have cost as much as that will. `calls` is
 // about how often it has been called since the last time that this was.
@@ -230,13 +254,20 @@ pub fn Draft.shorten_paths(edit self, calls: Size) {
   @detours += calls * (@merges.size - @shortened_at) / max(@live_count(), 1)
   if @detours <= @chains.size / 2 { return }
   @detours = 0
-  @homes = parallel.map(@homes, home => @follow(Place.unpack(home)).packed())
+  for first in 0..@homes.size by homes_at_once {
+    shortened = parallel.filled_by(min(@homes.size - first, homes_at_once), i => {
+      @follow(Place.unpack(@homes.at(first + i))).packed()
+    })
+
+    for i, home in shortened { @homes.at(first + i) = home }
+  }
+
   @shortened_at = @merges.size
 }
 
 // Returns the place at which more of a fragment overlaps its chain.
 pub fn Draft.better(self, first: Place, second: Place, length: Size) -> Place {
-  [first, second].max_by(place => @chains[place.chain].overlap(place.start(length), length))
+  [first, second].max_by(place => @chains.at(place.chain).overlap(place.start(length), length))
     else first
 }
 
@@ -244,7 +275,7 @@ pub fn Draft.better(self, first: Place, second: Place, length: Size) -> Place {
 pub simd fn Draft.extend(self, source: Batch, fragment: Fragment, place: Place) -> Growth? {
   start = place.start(fragment.length)
   if start < -reach or start + fragment.length >= reach { return none }
-  @chains[place.chain].widened(start, start + fragment.length, source, fragment, place)
+  @chains.at(place.chain).widened(start, start + fragment.length, source, fragment, place)
 }
 
 // Merges the two chains that a fragment overlaps. The longer keeps its letters. Returns none if the
@@ -259,9 +290,9 @@ pub simd fn Draft.bridge(
 ) -> Growth? {
   require first.chain != second.chain
 
-  is_first_longer = @chains[first.chain].span() >= @chains[second.chain].span()
+  is_first_longer = @chains.at(first.chain).span() >= @chains.at(second.chain).span()
   (place, other) = if is_first_longer { (first, second) } else { (second, first) }
-  @absorb(@chains[place.chain], source, fragment, place, other, limit)
+  @absorb(@chains.at(place.chain), source, fragment, place, other, limit)
 }
 
 // A chain stops growing if it takes the bad end of a fragment. This merges such a chain into the
@@ -290,7 +321,7 @@ simd fn Draft.absorb(
   other: Place,
   limit: Int,
 ) -> Growth? {
-  absorbed = @chains[other.chain]
+  absorbed = @chains.at(other.chain)
   moved = place.of_whole(other.offset, other.is_reversed)
   start = moved.of_part(absorbed.start, false).start(absorbed.span())
   end = start + absorbed.span()
@@ -319,7 +350,7 @@ simd fn Draft.absorb(
   for position in max(start, Int(kept.start))..end {
     if growth.patches.size == count { break }
     change = kept.window(position).changes(absorbed.moved_window(moved, position)).code_at(0)
-    if change != 0 { growth.patches.push(Patch { position, change }) }
+    if change != 0 { growth.patches.push(Patch(position, change)) }
   }
 
   growth
@@ -337,22 +368,28 @@ pub fn Draft.apply(edit self, edit growths: [Growth]) -> List<Chain> {
   for edit growth in growths {
     id = growth.place.chain
     @letter_count += growth.chain.span()
+    @letter_blocks.add(growth.chain.letters.size_in_bytes())
     grown = replace(edit growth.chain, Chain {})
     if id == @chains.size {
       @chains.push(grown)
       @homes.push(growth.place.packed())
     } else {
-      outdated.push(replace(edit @chains[id], grown))
+      outdated.push(replace(edit @chains.at(id), grown))
     }
 
     if growth.merge is some(merge) {
-      outdated.push(replace(edit @chains[merge.absorbed], Chain {}))
-      @homes[merge.absorbed] = merge.place
+      outdated.push(replace(edit @chains.at(merge.absorbed), Chain {}))
+      @homes.at(merge.absorbed) = merge.place
       @merges.push(merge)
-      @patches.extend(growth.patches)
+      for patch in growth.patches { @patches.push(patch) }
     }
   }
 
   @letter_count -= outdated.sum(chain => chain.span())
   outdated
+}
+
+// Counts the old versions as freed. That comes last in a round, since all its new ones came first.
+pub fn Draft.forget(edit self, outdated: [Chain]) {
+  for chain in outdated { @letter_blocks.remove(chain.letters.size_in_bytes()) }
 }

@@ -12,7 +12,8 @@ fn edits_of(text: [u8], letters: [u8], start: Int, is_reversed: Bool, limit: Int
   source = batch_of([text.list()])
   place = place_at(0, start, text.size, is_reversed)
   var edits = Edits.new()
-  is_within = draft_of([letters.list()]).chains[0]
+  is_within = draft_of([letters.list()]).chains
+    .at(0)
     .find_edits(source, source.fragments[0], place, limit, edit edits)
   if is_within { edits.all().list() } else { none }
 }
@@ -43,7 +44,7 @@ test "mismatches agree with a plain version" (
 
   source = batch_of([text])
   place = place_at(0, start, length, is_reversed)
-  expect draft_of([letters]).chains[0].count_wrong(source, source.fragments[0], place)
+  expect draft_of([letters]).chains.at(0).count_wrong(source, source.fragments[0], place)
     == expected.size - text.count(letter => letter == 'N')
 }
 
@@ -52,7 +53,7 @@ test "a draft grows both ways, from either strand, and keeps the letters that it
   source = batch_of([copy "CCGTAC".bytes, copy "TTAA".bytes])
   adopt(edit made, try made.extend(source, source.fragments[0], place_at(0, 2, 6, true)))
   adopt(edit made, try made.extend(source, source.fragments[1], place_at(0, -2, 4, false)))
-  expect made.chains[0].text() == "TTACGTACGG".bytes and made.letter_count == 10
+  expect made.chains.at(0).text() == "TTACGTACGG".bytes and made.letter_count == 10
 }
 
 test "a draft stops at both ends of its reach" {
@@ -90,7 +91,8 @@ test "a bridge merges two chains on any strands, and notes the letters that it c
   growth = try made.bridge(source, source.fragments[0], first, second, 1)
   expect (growth.new_start, growth.new_end) == (200, cut)
   adopt(edit made, growth)
-  expect made.chains[0].text() == genome and made.live_count() == 1 and made.letter_count == 300
+  expect made.chains.at(0).text() == genome and made.live_count() == 1 and made.letter_count == 300
   expect made.follow(first) == second
-  expect made.patches == if cut < 200 { [Patch { position: cut, change: 3 }] } else { [] }
+  expect List.filled_by(made.patches.size, i => made.patches.at(i))
+    == if cut < 200 { [Patch(cut, 3)] } else { [] }
 }

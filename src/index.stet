@@ -88,7 +88,7 @@ pub fn Index.new(chains: Draft, rarity: Rarity, slot_count: Size, first_id: Size
   // Each job is a run of chains with some 8,000 seeds, so few of them are waiting at a time.
   var jobs = List<(Size, Size)>(), first = first_id, letter_count = 0
   for id in first_id..chains.chains.size {
-    letter_count += chains.chains[id].span()
+    letter_count += chains.chains.at(id).span()
     if letter_count >= 8192 << rarity or id + 1 == chains.chains.size {
       jobs.push((first, id + 1))
       (first, letter_count) = (id + 1, 0)
@@ -98,7 +98,7 @@ pub fn Index.new(chains: Draft, rarity: Rarity, slot_count: Size, first_id: Size
   for wave in jobs.chunks(32) {
     made.insert(chains, parallel.map(wave, ((start, end)) => {
       var seeds = List<Seed>()
-      for id in start..end { add_chain(edit seeds, id, chains.chains[id], rarity) }
+      for id in start..end { add_chain(edit seeds, id, chains.chains.at(id), rarity) }
       Seeds(seeds)
     }))
   }
@@ -177,7 +177,7 @@ simd fn insert_part(
 
   for seed in repeated {
     place = Place.unpack(seed.place)
-    chains.chains[place.chain].prefetch(place.start(sampling.length) - sampling.flank, 0)
+    chains.chains.at(place.chain).prefetch(place.start(sampling.length) - sampling.flank, 0)
   }
 
   long_seeds = repeated.filter_map(seed => seed.with_flanks(chains))
@@ -190,7 +190,7 @@ simd fn insert_part(
 
 inline fn Seed.with_flanks(self, chains: Draft) -> Seed? {
   place = Place.unpack(@place)
-  chain = chains.chains[place.chain]
+  chain = chains.chains.at(place.chain)
   start = place.start(sampling.length)
   if not sampling.has_flanks(start, chain.start, chain.end) { return none }
 

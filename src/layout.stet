@@ -86,7 +86,8 @@ data Atlas {
 fn Atlas.new(take chains: Draft) -> Atlas {
   var made = Atlas { letters: Planes(chains.letter_count + 14 * chains.live_count()) }
   made.homes.reserve_exact(chains.chains.size)
-  for chain in chains.chains {
+  for id in 0..chains.chains.size {
+    chain = chains.chains.at(id)
     made.homes.push(Home.at(Place {
       chain: 0,
       offset: made.span - chain.origin(),
@@ -99,10 +100,12 @@ fn Atlas.new(take chains: Draft) -> Atlas {
   }
 
   // Going backward, the chain that a merge kept already has its home.
-  var unused = chains.patches[..]
-  for merge in reverse chains.merges {
-    made.homes[merge.absorbed] = made.home_after(merge, unused.last_items(merge.patch_count))
-    unused = unused[..unused.size - merge.patch_count]
+  var end = chains.patches.size
+  for i in reverse 0..chains.merges.size {
+    merge = chains.merges.at(i)
+    end -= merge.patch_count
+    own = List.filled_by(merge.patch_count, k => chains.patches.at(end + k))
+    made.homes[merge.absorbed] = made.home_after(merge, own)
   }
 
   made
@@ -114,13 +117,13 @@ inline fn Atlas.home_after(edit self, merge: draft.Merge, own: [Patch]) -> Home 
   kept = @homes[moved.chain]
   first_patch = u32(@patches.size)
   for patch in own {
-    @patches.push(Patch { ..patch, position: kept.place().of_part(patch.position, false).start(1) })
+    @patches.push(Patch(kept.place().of_part(patch.position(), false).start(1), patch.change()))
   }
 
   span = merge.end - merge.start
   start = kept.place().of_part(merge.start, false).start(span)
   for i in kept.first_patch..kept.end_patch {
-    if start <= @patches[i].position < start + span { @patches.push(@patches[i]) }
+    if start <= @patches[i].position() < start + span { @patches.push(@patches[i]) }
   }
 
   Home {
@@ -167,7 +170,7 @@ simd fn Mover.move_all(edit self, edit members: Members, atlas: Atlas) {
     @weights[start / bin_size] += max(Int(length), block.max_letters.ceil_div(block.max_fragments))
 
     patches = atlas.patches[home.first_patch..home.end_patch]
-    if not patches.any(patch => start <= patch.position < start + length) { return spot.packed() }
+    if not patches.any(patch => start <= patch.position() < start + length) { return spot.packed() }
     @add_patched(record, spot, patches)
     Spot { ..spot, start: @weights.size * bin_size }.packed()
   })
@@ -176,9 +179,9 @@ simd fn Mover.move_all(edit self, edit members: Members, atlas: Atlas) {
 fn Mover.add_patched(edit self, record: Record, spot: Spot, patches: [Patch]) {
   @edits.load(record)
   for patch in patches {
-    offset = patch.position - spot.start
+    offset = patch.position() - spot.start
     if 0 <= offset < record.head.length {
-      @edits.rebase(mirrored_if(spot.is_turned, offset, record.head.length), patch.change)
+      @edits.rebase(mirrored_if(spot.is_turned, offset, record.head.length), patch.change())
     }
   }
 

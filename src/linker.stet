@@ -159,6 +159,7 @@ fn Linker.settle(edit self, allowed: Size) {
     new_seeds.push(replace(edit next.seeds, Seeds.empty()))
   }
 
+  for chains in outdated { @chains.forget(chains) }
   _ = parallel.both_complete(() => @seeds.insert(@chains, new_seeds), () => outdated.clear())
   @chains.shorten_paths(fragment_count)
 
@@ -209,8 +210,7 @@ fn Linker.make_index(edit self, shape: Shape) {
 
 // What the shelves free can hold the drafts' letters, but not the index or other large lists.
 fn Linker.room_for_index(self, allowed: Size) -> Size {
-  small = max(@kept_bytes() + forecast.draft_bytes(0, @chains.letter_count), @most_kept_bytes)
-  max(allowed - small - forecast.draft_bytes(@chains.chains.size, 0), 0)
+  max(allowed - @most_kept_bytes - @chains.size_in_bytes(), 0)
 }
 
 // The layout's copy of the drafts will take the index's place.

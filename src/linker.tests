@@ -1,4 +1,5 @@
 import random
+import ./draft { Place }
 import ./helpers { linked, loner_count, spelled }
 import ./samples { other_strand, random_letters, sequence }
 
@@ -15,7 +16,7 @@ test "fragments that tile a genome make one chain, whichever comes first" (seed:
   rng.shuffle(edit texts)
   made = linked(texts, exact)
   expect made.chains.live_count() == 1 and loner_count(made) == 0
-  chain = try made.chains.chains.first_where(chain => chain.span() > 0)
+  chain = made.chains.chains.at(made.chains.follow(Place.unpack(0)).chain)
   expect [genome, other_strand(genome)].has(
     spelled(chain.letters, chain.start - chain.origin(), chain.span())
   )
@@ -31,7 +32,7 @@ test "with no memory for chains, every fragment is a loner" {
   var rng = random.new(1)
   genome = random_letters(edit rng, 200)
   made = linked(sequence(edit rng, genome, 20, 60, 60, 0), exact, allowed: 0)
-  expect made.chains.chains.is_empty() and loner_count(made) == 20
+  expect made.chains.chains.size == 0 and loner_count(made) == 20
 }
 
 test "two misfits that overlap make a chain of their own" {
@@ -48,6 +49,6 @@ test "a chain that took a bad end is mended" {
   spoiled = genome[..260].list() + random_letters(edit rng, 30)
   made = linked([spoiled, genome[300..].list(), genome[230..330].list()], exact)
   expect made.chains.live_count() == 1 and loner_count(made) == 0
-  chain = made.chains.chains[1]
+  chain = made.chains.chains.at(1)
   expect spelled(chain.letters, chain.start - chain.origin(), chain.span()) == genome
 }

@@ -64,9 +64,13 @@ pub inline fn each_bit(bits: u64, visit: fn(Size)) {
 // window may start anywhere that overlaps the letters, though what lies outside them means nothing.
 pub type Planes { bytes: List<u8> }
 
+pub inline fn bytes_for(capacity: Size) -> Size { 2 * capacity.ceil_div(8) + 2 * padding }
+
 pub fn Planes.new(capacity: Size) -> Planes {
-  Planes { bytes: List.filled(2 * capacity.ceil_div(8) + 2 * padding, 0) }
+  Planes { bytes: List.filled(bytes_for(capacity), 0) }
 }
+
+pub inline fn Planes.size_in_bytes(self) -> Size { @bytes.size }
 
 // This takes no memory, and can't be read.
 pub fn Planes.empty() -> Planes { Planes { bytes: [] } }

@@ -146,7 +146,7 @@ pub simd fn Job.grow(self, chains: Draft, settings: Settings, rarity: Rarity) ->
 
   for i, request in @requests {
     if @requests.get(i + 2) is some(later) {
-      later.wish.each_place(place => chains.chains[place.chain].letters.prefetch_start())
+      later.wish.each_place(place => chains.chains.at(place.chain).letters.prefetch_start())
     }
 
     fragment = request.fragment

@@ -156,7 +156,7 @@ inline fn Searcher.prefetch_letters(self, probe: Probe) {
   if probe.value == nowhere { return }
   place = Place.unpack(probe.value)
   length = @source.fragments[probe.fragment].length
-  @chains.chains[place.chain].prefetch(place.start(length), length)
+  @chains.chains.at(place.chain).prefetch(place.start(length), length)
 }
 
 simd fn Searcher.add_members(
@@ -193,7 +193,7 @@ inline fn Searcher.add_member(
   edit edits: Edits,
 ) -> Bool {
   place = Place.unpack(packed)
-  chain = @chains.chains[place.chain]
+  chain = @chains.chains.at(place.chain)
   is_member = chain.margin(place.start(fragment.length), fragment.length) >= 0
     and chain.find_edits(@source, fragment, place, edit_limit(fragment, @settings), edit edits)
   if is_member {
@@ -224,7 +224,7 @@ inline fn Searcher.mismatches_at(
   count: Size,
 ) -> Int {
   letters = @source.letters.window(@source.start_of(fragment, place.is_reversed) + offset)
-  drafted = @chains.chains[place.chain].window(place.start(fragment.length) + offset)
+  drafted = @chains.chains.at(place.chain).window(place.start(fragment.length) + offset)
   (drafted.differing(letters) & planes.first_letters(count)).count_ones()
 }
 
@@ -233,7 +233,7 @@ inline fn Searcher.mismatches_at(
 inline fn Searcher.has_bad_end(self, fragment: Fragment, place: Place, margin: Size) -> Bool {
   length = Int(fragment.length)
   length >= 2 * window_size
-    and @chains.chains[place.chain].margin(place.start(length), length) >= margin
+    and @chains.chains.at(place.chain).margin(place.start(length), length) >= margin
     and [0, length - window_size].any(
       offset => @mismatches_at(fragment, place, offset, window_size) <= 2
     )
@@ -241,7 +241,7 @@ inline fn Searcher.has_bad_end(self, fragment: Fragment, place: Place, margin: S
 
 // If the chain ends within the fragment, it's probably the chain's end that's bad.
 inline fn Searcher.meets_bad_end(self, fragment: Fragment, place: Place) -> Bool {
-  chain = @chains.chains[place.chain]
+  chain = @chains.chains.at(place.chain)
   start = place.start(fragment.length)
   if (start < chain.start) == (start + fragment.length > chain.end) { return false }
   offset = if start < chain.start { fragment.length - sampling.length } else { 0 }
@@ -384,7 +384,7 @@ inline fn Searcher.decide(
 
     // A short overlap is allowed only its share of the mismatches.
     place = Place.unpack(lead.value)
-    chain = @chains.chains[place.chain]
+    chain = @chains.chains.at(place.chain)
     overlap = chain.overlap(place.start(length), length)
     if (chain.count_wrong(@source, fragment, place) - 1) * length >= limit * overlap {
       if @meets_bad_end(fragment, place) { spoiled = place }
