@@ -220,6 +220,10 @@ pub type Draft {
 
 pub fn Draft.new() -> Draft { Draft {} }
 
+pub fn Draft.into_parts(take self) -> (Paged<Chain>, Paged<Merge>, Paged<Patch>) {
+  (take @chains, take @merges, take @patches)
+}
+
 pub fn Draft.live_count(self) -> Size { @chains.size - @merges.size }
 
 // What the drafts' lists take for a chain, apart from its letters, for a merge and for a patch.

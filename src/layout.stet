@@ -2,9 +2,12 @@
 // usually fills one block, and is voted on and coded by itself.
 import parallel
 import ./block
-import ./draft { Draft, Patch, Place }
+import ./draft { Draft, Merge, Patch, Place }
+import ./memory
+import ./paged { Paged }
 import ./planes { Planes }
 import ./records { Edits, Grouped, Head, Record, Records, mirrored_if }
+import ./spool { Queue }
 
 // This is the most that the starts of a region's members can be apart.
 const max_region_span = 1 << 17
@@ -16,56 +19,77 @@ const bin_size = 1 << 11
 // since have been turned around. `was_reversed` is its strand on that chain.
 pub data Spot { start: Size, is_turned: Bool, was_reversed: Bool }
 
-inline fn Spot.packed(self) -> u64 { u64(4 * @start + 2 * Int(@is_turned) + Int(@was_reversed)) }
-
-pub inline fn Spot.unpack(bits: u64) -> Spot {
-  Spot { start: Int(bits >> 2), is_turned: bits & 2 != 0, was_reversed: bits & 1 != 0 }
-}
-
 pub inline fn Spot.is_reversed(self) -> Bool { @is_turned != @was_reversed }
 
-// Some members of the drafts, whose numbers count from `first_number`.
-pub data Members { records: Records, first_number: Size }
+// Records of the drafts' members. Each parcel's label is what its numbers count from.
+pub type Members = Queue<u32>
 
-// The memory that it takes to lay these drafts out, on top of their own.
-pub fn bytes_for(chains: Draft) -> Size { 16 * chains.chains.size + chains.letter_count / 4 }
+// The memory that it takes to lay these out, on top of their own: a copy of the letters, weights
+// and tables that take a third as much again, and the members that are being sorted.
+pub fn bytes_for(chains: Draft, members: Members) -> Size {
+  most_span(chains) / 3 + members.size_in_bytes() / 32
+}
 
+// Each chain starts and ends on a whole byte.
+fn most_span(chains: Draft) -> Size { chains.letter_count + 14 * chains.live_count() }
+
+// A member keeps its place on the chain that it joined, and is patched only as it's read. So the
+// records are never larger than when they were counted.
 pub type Layout {
   pub readonly letters: Planes,
-  pub readonly region_starts: List<Size>,
-  parts: List<Grouped>,
+  pub readonly region_starts: List<Size> = [],
+  // There's one for every chain, even those that were absorbed.
+  homes: Paged<Home> = Paged<Home>.new(),
+  patches: Paged<Patch>,
+  parts: List<Grouped> = [],
   has_numbers: Bool,
 }
 
-pub fn Layout.members_of(self, region: Size) -> Records {
-  records.gather(@parts, region, @has_numbers)
+pub fn Layout.size_in_bytes(self) -> Size {
+  @letters.size_in_bytes()
+    + home_bytes * @homes.size
+    + draft.patch_bytes * @patches.size
+    + @parts.sum(part => part.size_in_bytes())
 }
 
-pub fn Layout.new(take chains: Draft, take joined: List<Members>, has_numbers: Bool) -> Layout {
-  var atlas = Atlas(chains)
-  var members = List<Records>()
-  weights = move_members(joined, edit members, atlas, has_numbers)
-  (region_starts, regions) = cut_regions(weights)
-  letters = replace(edit atlas, Atlas {}).letters
+// This is enough records for any block.
+const gathered_at_once = 2 << 20
 
-  // Each part is freed as soon as it's sorted, so there's never a second copy of them all.
-  part_size = max(members.size.ceil_div(256), 16)
-  var parts = List.filled(members.size.ceil_div(part_size), Grouped.empty())
-  parallel.each_index(parts.size, i => {
-    edit sources = members.chunk_up_to(i, part_size)
-    parts[i] = group_by_region(sources, regions, region_starts.size + 1)
-    sources.fill(Records(has_numbers))
+// Returns some of a region's members, after `skipped` bytes of them, and the size of them all.
+pub fn Layout.members_of(self, region: Size, skipped: Size) -> (Records, Size) {
+  records.gather(@parts, region, @has_numbers, skipped, gathered_at_once)
+}
+
+// `usable` is the memory for the layout.
+pub fn Layout.new(
+  take drafts: Draft,
+  take joined: Members,
+  has_numbers: Bool,
+  usable: Size,
+) -> Layout {
+  letters = Planes(most_span(drafts))
+  var (chains, merges, patches) = drafts.into_parts()
+  var made = Layout { letters, patches, has_numbers }, span: Size = 0
+  chains.drain(chain => {
+    made.homes.push(Home.at(Place { chain: 0, offset: span - chain.origin(), is_reversed: false }))
+    if chain.span() > 0 {
+      made.letters.copy_from(span, chain.letters)
+      span += (chain.end - chain.origin()).round_up(8)
+    }
   })
 
-  Layout { letters, region_starts, parts, has_numbers }
+  made.follow_merges(merges)
+  (region_starts, regions) = cut_regions(made.weigh(joined, span.ceil_div(bin_size)))
+  made.region_starts = region_starts
+  made.sort(joined, regions, usable)
+  made
 }
 
-simd fn group_by_region(sources: [Records], regions: [u32], count: Size) -> Grouped {
-  Grouped(sources, count, head => regions[Spot.unpack(head.place).start / bin_size])
-}
+// Where a chain's position 0 has ended up. Its members need some of the layout's patches, and
+// unless that's none, they then need those of the chain `later`.
+data Home { offset_and_strand: Int, first_patch: u32 = 0, end_patch: u32 = 0, later: u32 = 0 }
 
-// Where a chain's position 0 has ended up, and which of the atlas's patches its members need.
-data Home { offset_and_strand: Int = 0, first_patch: u32 = 0, end_patch: u32 = 0 }
+const home_bytes = 25
 
 fn Home.at(place: Place) -> Home {
   Home { offset_and_strand: 2 * place.offset + Int(place.is_reversed) }
@@ -75,120 +99,139 @@ inline fn Home.place(self) -> Place {
   Place { chain: 0, offset: @offset_and_strand >> 1, is_reversed: @offset_and_strand & 1 == 1 }
 }
 
-// It has a home for every chain, even those that were absorbed.
-data Atlas {
-  letters: Planes = Planes.empty(),
-  span: Size = 0,
-  homes: List<Home> = [],
-  patches: List<Patch> = [],
+// Going backward, the chain that a merge kept already has its home.
+fn Layout.follow_merges(edit self, take merges: Paged<Merge>) {
+  var end_patch = u32(@patches.size)
+  for i in reverse 0..merges.size {
+    merge = merges.at(i)
+    moved = Place.unpack(merge.place)
+    kept = @homes.at(moved.chain).place()
+    first_patch = end_patch - merge.patch_count
+    for k in first_patch..end_patch {
+      edit patch = @patches.at(k)
+      patch = Patch(kept.of_part(patch.position(), false).start(1), patch.change())
+    }
+
+    // An absorbed chain needs its own patches, and those of later merges that fall within it.
+    span = merge.end - merge.start
+    later = @next_patched(moved.chain, kept.of_part(merge.start, false).start(span), span)
+    home = Home.at(kept.of_part(moved.offset, moved.is_reversed))
+    @homes.at(merge.absorbed) = if merge.patch_count == 0 {
+      Home { ..@homes.at(later), offset_and_strand: home.offset_and_strand }
+    } else {
+      Home { ..home, first_patch, end_patch, later: u32(later) }
+    }
+
+    end_patch = first_patch
+  }
 }
 
-fn Atlas.new(take chains: Draft) -> Atlas {
-  var made = Atlas { letters: Planes(chains.letter_count + 14 * chains.live_count()) }
-  made.homes.reserve_exact(chains.chains.size)
-  for id in 0..chains.chains.size {
-    chain = chains.chains.at(id)
-    made.homes.push(Home.at(Place {
-      chain: 0,
-      offset: made.span - chain.origin(),
-      is_reversed: false,
+// Returns the first chain from this one on that has a patch within a stretch, or has no patches.
+inline fn Layout.next_patched(self, first: Size, start: Int, length: Int) -> Size {
+  var chain = first
+  loop {
+    home = @homes.at(chain)
+    if home.first_patch == home.end_patch { return chain }
+    for i in home.first_patch..home.end_patch {
+      if start <= @patches.at(i).position() < start + length { return chain }
+    }
+
+    chain = home.later
+  }
+}
+
+pub inline fn Layout.spot_of(self, head: Head) -> Spot {
+  place = Place.unpack(head.place)
+  home = @homes.at(place.chain).place()
+  Spot {
+    start: home.of_part(place.offset, place.is_reversed).start(head.length),
+    is_turned: home.is_reversed,
+    was_reversed: place.is_reversed,
+  }
+}
+
+// Sets `edits` to how a member differs from the layout's letters.
+pub inline fn Layout.load_edits(self, record: Record, spot: Spot, edit edits: Edits) {
+  edits.load(record)
+  var home = @homes.at(Place.unpack(record.head.place).chain)
+  while home.first_patch < home.end_patch {
+    for i in home.first_patch..home.end_patch {
+      patch = @patches.at(i)
+      offset = patch.position() - spot.start
+      if 0 <= offset < record.head.length {
+        edits.rebase(mirrored_if(spot.is_turned, offset, record.head.length), patch.change())
+      }
+    }
+
+    home = @homes.at(home.later)
+  }
+}
+
+// Returns a parcel's records, with their homes on the way to the cache.
+inline fn Layout.fetch(self, members: Members, index: Size) -> Records {
+  found = Records.stored(members.bytes_of(index), @has_numbers)
+  found.each((_, record) => @homes.prefetch(Place.unpack(record.head.place).chain))
+  found
+}
+
+// Returns how much of a block the members in each bin would fill.
+fn Layout.weigh(self, members: Members, bin_count: Size) -> List<Int> {
+  share_count = 8
+  shares = parallel.filled_by(share_count, share => {
+    var weights = List.filled(bin_count, 0)
+    for index in share..members.count() by share_count {
+      @fetch(members, index).each((_, record) => {
+        weights[@spot_of(record.head).start / bin_size] += max(
+          Int(record.head.length),
+          block.max_letters.ceil_div(block.max_fragments),
+        )
+      })
+    }
+
+    weights
+  })
+
+  List.filled_by(bin_count, bin => shares.sum(weights => weights[bin]))
+}
+
+// The members are freed as they're sorted, so there's never a second copy of them all.
+fn Layout.sort(edit self, take members: Members, regions: [u32], usable: Size) {
+  part_size = max(members.size_in_bytes() / 256, 1 << 18)
+
+  // Sorting a part takes six times its size, and its last parcel may take it over `part_size`.
+  for_work = memory.for_work(usable, @size_in_bytes() + members.size_in_bytes())
+  parts_at_once = (for_work / (6 * (part_size + (1 << 19)))).clamp(1, 16)
+  while members.count() > 0 {
+    var cuts: List<Size> = [0]
+    while cuts.size <= parts_at_once and cuts[cuts.size - 1] < members.count() {
+      cuts.push(members.end_of_run(cuts[cuts.size - 1], part_size))
+    }
+
+    @parts.append(parallel.filled_by(cuts.size - 1, i => {
+      @sorted_part(members, cuts[i], cuts[i + 1], regions)
     }))
 
-    if chain.span() == 0 { continue }
-    made.letters.copy_from(made.span, chain.letters)
-    made.span += (chain.end - chain.origin()).round_up(8)
-  }
-
-  // Going backward, the chain that a merge kept already has its home.
-  var end = chains.patches.size
-  for i in reverse 0..chains.merges.size {
-    merge = chains.merges.at(i)
-    end -= merge.patch_count
-    own = List.filled_by(merge.patch_count, k => chains.patches.at(end + k))
-    made.homes[merge.absorbed] = made.home_after(merge, own)
-  }
-
-  made
-}
-
-// An absorbed chain needs its own patches, and those of later merges that fall within it.
-inline fn Atlas.home_after(edit self, merge: draft.Merge, own: [Patch]) -> Home {
-  moved = Place.unpack(merge.place)
-  kept = @homes[moved.chain]
-  first_patch = u32(@patches.size)
-  for patch in own {
-    @patches.push(Patch(kept.place().of_part(patch.position(), false).start(1), patch.change()))
-  }
-
-  span = merge.end - merge.start
-  start = kept.place().of_part(merge.start, false).start(span)
-  for i in kept.first_patch..kept.end_patch {
-    if start <= @patches[i].position() < start + span { @patches.push(@patches[i]) }
-  }
-
-  Home {
-    ..Home.at(kept.place().of_part(moved.offset, moved.is_reversed)),
-    first_patch,
-    end_patch: u32(@patches.size),
+    members.discard_first(cuts[cuts.size - 1])
   }
 }
 
-// Gives each member its spot, and returns how much of a block the members in each bin would fill.
-fn move_members(
-  take members: List<Members>,
-  edit moved: List<Records>,
-  atlas: Atlas,
-  has_numbers: Bool,
-) -> List<Int> {
-  bin_count = atlas.span.ceil_div(bin_size)
-  share = max(members.size.ceil_div(16), 1)
-  var movers =
-    List.filled(members.size.ceil_div(share), Mover { weights: [], patched: Records(has_numbers) })
-  parallel.each_index(movers.size, i => {
-    movers[i].weights = List.filled(bin_count, 0)
-    for edit source in members.chunk_up_to(i, share) { movers[i].move_all(edit source, atlas) }
+simd fn Layout.sorted_part(
+  self,
+  members: Members,
+  first: Size,
+  end: Size,
+  regions: [u32],
+) -> Grouped {
+  sources = List.filled_by(end - first, i => {
+    var found = @fetch(members, first + i)
+    found.renumber(members.label(first + i))
+    found
   })
 
-  weights = List.filled_by(bin_count, bin => movers.sum(mover => mover.weights[bin]))
-  for source in take members { moved.push(take source.records) }
-  for mover in take movers { moved.push(take mover.patched) }
-  weights
+  Grouped(sources, @region_starts.size, head => regions[@spot_of(head).start / bin_size])
 }
 
-// A patch changes the size of a record. So the new one goes in `patched`, and the old one is moved
-// past the last bin, where no region has it.
-type Mover { weights: List<Int>, patched: Records, edits: Edits = Edits.new() }
-
-simd fn Mover.move_all(edit self, edit members: Members, atlas: Atlas) {
-  members.records.each((_, record) => atlas.homes.prefetch(Place.unpack(record.head.place).chain))
-  members.records.move_each(u32(members.first_number), record => {
-    place = Place.unpack(record.head.place)
-    home = atlas.homes[place.chain]
-    length = record.head.length
-    start = home.place().of_part(place.offset, place.is_reversed).start(length)
-    spot = Spot { start, is_turned: home.place().is_reversed, was_reversed: place.is_reversed }
-    @weights[start / bin_size] += max(Int(length), block.max_letters.ceil_div(block.max_fragments))
-
-    patches = atlas.patches[home.first_patch..home.end_patch]
-    if not patches.any(patch => start <= patch.position() < start + length) { return spot.packed() }
-    @add_patched(record, spot, patches)
-    Spot { ..spot, start: @weights.size * bin_size }.packed()
-  })
-}
-
-fn Mover.add_patched(edit self, record: Record, spot: Spot, patches: [Patch]) {
-  @edits.load(record)
-  for patch in patches {
-    offset = patch.position() - spot.start
-    if 0 <= offset < record.head.length {
-      @edits.rebase(mirrored_if(spot.is_turned, offset, record.head.length), patch.change())
-    }
-  }
-
-  @patched.add(Head { ..record.head, place: spot.packed() }, @edits)
-}
-
-// Returns where each region starts, and each bin's region. One more bin follows, in no region.
+// Returns where each region starts, and each bin's region.
 fn cut_regions(weights: [Int]) -> (List<Size>, List<u32>) {
   var starts = List<Size>(), regions = List<u32>(), total = 0
   for bin, weight in weights {
@@ -204,6 +247,5 @@ fn cut_regions(weights: [Int]) -> (List<Size>, List<u32>) {
     regions.push(u32(starts.size - 1))
   }
 
-  regions.push(u32(starts.size))
   (starts, regions)
 }

@@ -5,10 +5,11 @@ import ./samples { awkward_run, other_strand, random_letters, sequence }
 
 // Spells a member from the layout's letters and its edits, a letter at a time.
 fn plain_text(made: Layout, record: Record) -> List<u8> {
-  spot = Spot.unpack(record.head.place)
+  spot = made.spot_of(record.head)
+  var edits = Edits.new()
+  made.load_edits(record, spot, edit edits)
   var text = spelled(made.letters, spot.start, record.head.length, spot.is_turned)
-  for i in 0..Int(record.edit_count) {
-    item = record.edit_at(i)
+  for item in edits.all() {
     code = "ACGT".find(text[item.offset()]) else panic("a letter was edited twice")
     text[item.offset()] = if item.change() == records.to_unknown {
       'N'
@@ -28,11 +29,11 @@ test "each member is in one region, and still reads as it did after merges and p
   genome = random_letters(edit rng, 1500)
   texts = awkward_run(seed, count / 4) + sequence(edit rng, genome, count, 70, 90, 4)
   found = linked(texts, Settings { mismatch_limit: 12, is_ordered: true })
-  made = Layout(found.chains, found.members, true)
+  made = Layout(found.chains, found.members, true, 0)
 
   var seen = Set<u32>()
   for region in 0..made.region_starts.size {
-    made.members_of(region).each((_, record) => {
+    made.members_of(region, 0).0.each((_, record) => {
       expect plain_text(made, record) == texts[record.head.number] and seen.add(record.head.number)
     })
   }
@@ -43,6 +44,6 @@ test "each member is in one region, and still reads as it did after merges and p
 test "a region ends when a block is full, or at its longest span" {
   half = block.max_letters / 2
   expect cut_regions([half, half, 1, 3 * half, 0])
-    == ([0, 2 * bin_size, 3 * bin_size, 4 * bin_size], [0, 0, 1, 2, 3, 4])
+    == ([0, 2 * bin_size, 3 * bin_size, 4 * bin_size], [0, 0, 1, 2, 3])
   expect cut_regions(List.filled(65, 1)).0 == [0, max_region_span]
 }

@@ -19,7 +19,7 @@ const max_round_letters = 1 << 26
 // While a round lasts, a letter that turns out to be new can take this much.
 const round_bytes_per_letter = 12
 
-pub data Linked { chains: Draft, members: List<Members>, loners: Shelves }
+pub data Linked { chains: Draft, members: Members, loners: Shelves }
 
 pub type Linker {
   settings: Settings,
@@ -34,8 +34,7 @@ pub type Linker {
   pub readonly round_letters: Size = min_round_letters,
   is_searching: Bool = false,
   // Every fragment of the earlier rounds is in one of these four.
-  members: List<Members> = [],
-  member_bytes: Size = 0,
+  members: Members = Members.new(),
   misfits: Shelves = Shelves.new(),
   loners: Shelves = Shelves.new(),
   postponed: Shelves = Shelves.new(),
@@ -172,8 +171,7 @@ fn Linker.keep(edit self, edit outcome: Outcome) {
   (tries, first_number) = (outcome.tries, outcome.first_number)
   var taken = replace(edit outcome, Outcome { tries, first_number })
   if taken.members.size_in_bytes() > 0 {
-    @member_bytes += taken.members.size_in_bytes()
-    @members.push(Members { records: take taken.members, first_number })
+    @members.push(u32(first_number), taken.members.to_store())
   }
 
   Outcome { misfits, postponed, .. } = taken
@@ -196,7 +194,10 @@ fn Linker.postpone(edit self, label: Label, shelved: [u8]) {
 }
 
 fn Linker.kept_bytes(self) -> Size {
-  @member_bytes + @misfits.size_in_bytes() + @loners.size_in_bytes() + @postponed.size_in_bytes()
+  @members.size_in_bytes()
+    + @misfits.size_in_bytes()
+    + @loners.size_in_bytes()
+    + @postponed.size_in_bytes()
 }
 
 fn Linker.shape(self) -> Shape {
@@ -217,7 +218,7 @@ fn Linker.room_for_index(self, allowed: Size) -> Size {
 fn Linker.room(self, allowed: Size) -> Size {
   max(
     @room_for_index(allowed)
-      - max(index.slot_size * @seeds.slot_count(), layout.bytes_for(@chains)),
+      - max(index.slot_size * @seeds.slot_count(), layout.bytes_for(@chains, @members)),
     0,
   )
 }

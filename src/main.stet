@@ -11,7 +11,6 @@ import parallel
 import ./block { Settings }
 import ./damage { Damage }
 import ./input { Refusal, piece_size }
-import ./memory
 import ./packer { Packer }
 import ./pages { Lines }
 import ./unpacker { Unpacker }
@@ -52,7 +51,6 @@ fn pack(source: Path?, output: Path?, options: PackOptions) {
     fail BadLine { number: packer.count() + 1, refusal }
   }
 
-  cores.at_most(memory.cores_for_blocks(packer.count()))
   io.save_or_print(output, write => packer.finish(write))
 }
 

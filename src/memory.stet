@@ -10,6 +10,12 @@
 // fragments aren't refused. The rest is for a round, some blocks and the program itself.
 const spare = 4 << 20
 
+// The allowance also has this much for the work in hand, however little else is free.
+const least_for_work = 24 << 20
+
+// The memory for a round or for some blocks, when `used` of what's `usable` is taken.
+pub fn for_work(usable: Size, used: Size) -> Int { least_for_work + max(usable - used, 0) }
+
 // Every fragment has a word, so a fragment's number fits in a u32.
 pub const max_words = 0xffff_ffff
 
@@ -51,10 +57,3 @@ pub fn Load.usable(self, budget: Budget) -> Size {
 
   max(@allowed(budget) - @bytes() / 10, 0)
 }
-
-// Making a block takes some megabytes. The allowance has room for a few at once, and every fragment
-// has bytes to spare for more, once the index is gone.
-pub fn cores_for_blocks(count: Size) -> Size { 4 + (count >> 21) }
-
-// How many finished blocks may wait to be written.
-pub fn blocks_at_once(count: Size) -> Size { min(4 + 4 * (count >> 20), 128) }

@@ -99,7 +99,7 @@ pub fn Group.is_empty(self) -> Bool { @addresses.is_empty() }
 
 // Fails unless each of the group's numbers is there just once.
 pub simd fn Group.new(parts: [Grouped], group: Size, total: Size) -> Group {
-  found = records.gather(parts, group, true)
+  (found, _) = records.gather(parts, group, true)
   first = group << group_bits(total)
   end = min(first + (1 << group_bits(total)), total)
 

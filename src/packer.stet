@@ -5,7 +5,7 @@ import ./batch { Shelves }
 import ./block { Columns, Settings, Writer }
 import ./input { Piece, Refusal, Summary }
 import ./layout { Layout }
-import ./linker { Linker }
+import ./linker { Linked, Linker }
 import ./memory { Budget, Load }
 import ./pages
 import ./round
@@ -77,11 +77,21 @@ fn Packer.accept(edit self, piece: Summary) {
   if piece.refusal is some(refusal) { fail refusal }
 }
 
-// A region of the layout, or a run of the loners' shelves.
-type Job = region(Size) | loners(Size, Size)
+// The next block of a region of the layout, or a run of the loners' shelves.
+type Job = region(Size, skipped: Size) | loners(Size, Size)
 
-// Some blocks as they're written, and the tally of what they decode to.
-data Output { bytes: List<u8> = [], decoded: Tally = Tally {} }
+// The most memory that a job takes, from gathering its fragments to decoding them again.
+fn Job.most_bytes(self) -> Size {
+  match self {
+    :region(_, _) => 12 << 20
+    :loners(_, _) => 6 << 20
+  }
+}
+
+const max_jobs_at_once = 128
+
+// Some blocks as they're written, the tally of what they decode to, and what's left of their job.
+data Output { bytes: List<u8> = [], decoded: Tally = Tally {}, rest: Job? = none }
 
 // Passes the archive to `write`, a piece at a time. People delete what they've packed, so each
 // block is decoded again here, and this doesn't return unless the fragments are those that were
@@ -90,21 +100,42 @@ pub fn Packer.finish<E>(edit self, write: fn([u8]) fails E) {
   header = Header { settings: @settings, tally: @tally }
   write(header.encode())
 
-  linked = replace(edit @linker, Linker(@settings)).finish(@load.usable(@budget))
-  placed = Layout(take linked.chains, take linked.members, header.settings.is_ordered)
-  jobs = List.filled_by(placed.region_starts.size, i => Job.region(i)) + loner_jobs(linked.loners)
+  usable = @load.usable(@budget)
+  Linked { chains, members, loners } = replace(edit @linker, Linker(@settings)).finish(usable)
+  placed =
+    Layout(chains, members, header.settings.is_ordered, max(usable - loners.size_in_bytes(), 0))
+  for_work = memory.for_work(usable, placed.size_in_bytes() + loners.size_in_bytes())
 
+  var jobs =
+    Deque.of(List.filled_by(placed.region_starts.size, i => Job.region(i, 0)) + loner_jobs(loners))
   var decoded = Tally {}
-  for wave in jobs.chunks(memory.blocks_at_once(header.tally.count)) {
-    for output in parallel.map(wave, job => run(job, placed, linked.loners, header)) {
+  while not jobs.is_empty() {
+    outputs = parallel.map(next_wave(edit jobs, for_work), job => run(job, placed, loners, header))
+    for output in outputs {
       write(output.bytes)
       decoded.add_all(output.decoded)
+    }
+
+    for output in reverse outputs {
+      if output.rest is some(job) { jobs.push_front(job) }
     }
   }
 
   if decoded != header.tally {
     panic("the archive doesn't hold the fragments that were read")
   }
+}
+
+// Takes as many of the first jobs as some memory is sure to hold.
+fn next_wave(edit jobs: Deque<Job>, for_work: Int) -> List<Job> {
+  var wave = List<Job>(), left = for_work
+  while wave.size < max_jobs_at_once and jobs.first() is some(job) and job.most_bytes() <= left {
+    left -= job.most_bytes()
+    wave.push(job)
+    jobs.pop_front()
+  }
+
+  wave
 }
 
 // Each job is about a block's worth.
@@ -124,13 +155,12 @@ fn loner_jobs(shelves: Shelves) -> List<Job> {
 fn run(job: Job, placed: Layout, shelves: Shelves, header: Header) -> Output {
   var output = Output {}
   match job {
-    :region(region) => vote.each_block(
-      placed,
-      region,
-      header.settings,
-      header.tally.count,
-      made => output.add(made, header),
-    )
+    :region(region, skipped) => {
+      (made, next) =
+        vote.block_of(placed, region, skipped, Writer(header.settings, header.tally.count))
+      if made is some(columns) { output.add(columns, header) }
+      output.rest = next.map(size => Job.region(region, size))
+    }
     :loners(first, end) => output.add_loners(shelves, first, end, header)
   }
 

@@ -4,6 +4,7 @@
 // 4 for its number, if the order is kept, and 2 for each edit. A *long* record, for a fragment of
 // 255 letters or more, has 255 as that length. Its real length and count follow at 2 bytes each,
 // and its edits take 3.
+import ./spool { Spool }
 
 pub const max_length = 65_535
 pub const place_bits = 48
@@ -144,6 +145,13 @@ pub type Records { has_numbers: Bool, bytes: List<u8> = [], size: Size = 0 }
 
 pub fn Records.new(has_numbers: Bool) -> Records { Records { has_numbers } }
 
+// What `Records.stored` needs to make these again.
+pub fn Records.to_store(self) -> [u8] { @bytes[..@size + stride] }
+
+pub fn Records.stored(take bytes: List<u8>, has_numbers: Bool) -> Records {
+  Records { has_numbers, size: bytes.size - stride, bytes }
+}
+
 pub fn Records.size_in_bytes(self) -> Size { @size }
 
 // Makes room for this many typical records.
@@ -186,7 +194,7 @@ inline fn copy_strides(edit to: [u8], from: [u8], size: Size) {
   for done in 0..size by stride { to[done..done + stride].copy_from(from[done..done + stride]) }
 }
 
-// Frees the spare room, for records that will be kept for long.
+// Frees the spare room.
 pub fn Records.trim(edit self) { @bytes = @bytes.first_items(@size + stride).list() }
 
 // Calls `visit` with each record, and the address that `at` finds it by.
@@ -208,27 +216,28 @@ pub inline fn Records.at(self, address: Size) -> Record {
   record_at(@bytes, address, @has_numbers).0
 }
 
-// Adds to each record's number, and then gives it the place that `new_place` returns for it.
-pub inline fn Records.move_each(edit self, added: u32, new_place: fn(Record) -> u64) {
+// Adds to each record's number.
+pub fn Records.renumber(edit self, added: u32) {
+  if not @has_numbers { return }
   var start: Size = 0
   while start < @size {
-    (record, end) = record_at(@bytes, start, @has_numbers)
-    head = Head { ..record.head, number: record.head.number + added * u32(@has_numbers) }
-    number_at = end - Int(record.edit_count) * record.edit_size - 4
-    place = new_place(Record { ..record, head })
-    if @has_numbers { @bytes.store_le32(number_at, head.number) }
-    @bytes.store_le64(start, (place << 16) | @bytes.load_le16(start))
+    (record, end) = record_at(@bytes, start, true)
+    @bytes.store_le32(
+      end - Int(record.edit_count) * record.edit_size - 4,
+      record.head.number + added,
+    )
     start = end
   }
 }
 
-// Records that have been sorted into numbered groups. A group that has any is followed by a stride.
-pub type Grouped { bytes: List<u8>, starts: List<u32> }
+// Records that have been sorted into numbered groups. `starts` leaves out the empty groups before
+// `first_group` and after the last that has any.
+pub type Grouped { bytes: Spool = Spool.new(), first_group: Size = 0, starts: List<u32> = [0] }
 
-pub fn Grouped.empty() -> Grouped { Grouped { bytes: [], starts: [] } }
+pub fn Grouped.size_in_bytes(self) -> Size { @bytes.end + 4 * @starts.size }
 
 pub inline fn Grouped.new(sources: [Records], count: Size, group_of: fn(Head) -> Size) -> Grouped {
-  var ends = List.filled(count + 1, u32(0)), moves = List<(u32, u32)>()
+  var ends = List.filled(count, u32(0)), moves = List<(u32, u32)>()
   for source in sources {
     var start: Size = 0
     while start < source.size {
@@ -240,6 +249,7 @@ pub inline fn Grouped.new(sources: [Records], count: Size, group_of: fn(Head) ->
     }
   }
 
+  // While they're sorted, a group that has any is followed by a stride.
   var total = u32(0)
   for edit end in ends {
     size = replace(edit end, total)
@@ -260,25 +270,57 @@ pub inline fn Grouped.new(sources: [Records], count: Size, group_of: fn(Head) ->
     }
   }
 
-  Grouped { bytes, starts }
+  Grouped.from_sorted(bytes, starts, ends)
 }
 
-inline fn Grouped.bytes_of(self, group: Size) -> [u8] {
-  (start, next) = (@starts[group], @starts[group + 1])
-  @bytes[start..if next == start { start } else { next - stride }]
-}
-
-// Returns one group's records from all of the parts, in order.
-pub fn gather(parts: [Grouped], group: Size, has_numbers: Bool) -> Records {
-  var size: Size = 0, bytes = List<u8>()
-  for part in parts {
-    found = part.bytes_of(group)
-    found.prefetch(0)
-    size += found.size
+fn Grouped.from_sorted(sorted: [u8], starts: [u32], ends: [u32]) -> Grouped {
+  var made = Grouped {}
+  for group, start in starts {
+    if ends[group] == start { continue }
+    if made.bytes.end == 0 { made.first_group = group }
+    made.starts.grow_to(group - made.first_group + 1, u32(made.bytes.end))
+    made.bytes.add(sorted[start..ends[group]])
+    made.starts.push(u32(made.bytes.end))
   }
 
-  bytes.reserve_exact(size + stride)
-  for part in parts { bytes.extend(part.bytes_of(group)) }
+  made.bytes.trim()
+  made.starts.shrink_to_fit()
+  made
+}
+
+inline fn Grouped.range_of(self, group: Size) -> (Size, Size) {
+  index = group - @first_group
+  if 0 <= index < @starts.size - 1 { (@starts[index], @starts[index + 1]) } else { (0, 0) }
+}
+
+const max_record_size = 16 + 3 * max_length
+
+// Returns one group's records from all of the parts, in order, and the size of them all. It leaves
+// out the first `skipped` bytes, and the records that start `most` bytes or more after those.
+pub fn gather(
+  parts: [Grouped],
+  group: Size,
+  has_numbers: Bool,
+  skipped: Size = 0,
+  most: Size = 1 << 48,
+) -> (Records, Size) {
+  var total: Size = 0
+  for part in parts {
+    (start, end) = part.range_of(group)
+    part.bytes.prefetch(start)
+    total += end - start
+  }
+
+  wanted = min(total - skipped, most + max_record_size)
+  var bytes = List<u8>(), passed: Size = 0
+  bytes.reserve_exact(wanted + stride)
+  for part in parts {
+    (start, end) = part.range_of(group)
+    from = start + max(skipped - passed, 0)
+    part.bytes.read(from, min(end, from + wanted - bytes.size), edit bytes)
+    passed += end - start
+  }
+
   bytes.grow_by(stride, 0)
-  Records { has_numbers, bytes, size }
+  (Records { has_numbers, bytes, size: min(wanted, most) }, total)
 }

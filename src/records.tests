@@ -44,15 +44,31 @@ test "a group has its own records, in order" (seed: u32, count: u8, has_numbers:
   sources = items.chunks(5).map(chunk => records_of(chunk, has_numbers))
   parts = sources.chunks(2).map(chunk => Grouped(chunk, 4, head => Int(head.place % 4)))
   for group in 0..4 {
-    expect plain_records(gather(parts, group, has_numbers))
+    expect plain_records(gather(parts, group, has_numbers).0)
       == items.filter(((head, _)) => head.place % 4 == u64(group))
   }
 }
 
-test "a record can be moved" {
-  var kept = records_of([(Head { place: 1, length: 9, number: 7 }, [Edit(3, 2)])], true)
-  kept.move_each(10, record => record.head.place + 4)
-  expect plain_records(kept) == [(Head { place: 5, length: 9, number: 17 }, [Edit(3, 2)])]
+test "a group can be gathered a little at a time" (seed: u32, count: u8, most: u8) {
+  items = sample(seed, count % 32, true)
+  parts = items.chunks(5).map(chunk => Grouped([records_of(chunk, true)], 3, _ => 1))
+  var found = List<Listed>(), skipped: Size = 0
+  while found.size < items.size {
+    (some_records, _) = gather(parts, 1, true, skipped, Int(most) + 1)
+    found.append(plain_records(some_records))
+    var address: Size = 0
+    while address < some_records.size { address = some_records.read(address).1 }
+    skipped += address
+  }
+
+  expect found == items and gather(parts, 1, true).1 == skipped
+}
+
+test "records can be stored and renumbered" {
+  kept = records_of([(Head { place: 1, length: 9, number: 7 }, [Edit(3, 2)])], true)
+  var back = Records.stored(kept.to_store().list(), true)
+  back.renumber(10)
+  expect plain_records(back) == [(Head { place: 1, length: 9, number: 17 }, [Edit(3, 2)])]
 }
 
 test "a change to the letters adds, alters or removes an edit, and leaves an N" {

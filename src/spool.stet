@@ -40,6 +40,18 @@ pub fn Spool.read(self, start: Size, end: Size, edit out: List<u8>) {
   }
 }
 
+pub fn Spool.prefetch(self, address: Size) {
+  if @pages.get(address / page_size - @released_pages) is some(page) {
+    page.prefetch(address % page_size)
+  }
+}
+
+// Frees the spare room, once nothing more will be added.
+pub fn Spool.trim(edit self) {
+  if edit @pages.last() is some(page) { page.shrink_to_fit() }
+  @pages.shrink_to_fit()
+}
+
 // Frees the pages that lie wholly before an address.
 pub fn Spool.release(edit self, address: Size) {
   while @released_pages < address / page_size {
@@ -74,6 +86,13 @@ pub fn Queue.bytes_of(self, index: Size) -> List<u8> {
   out.reserve_exact(parcel.end - parcel.start)
   @bytes.read(parcel.start, parcel.end, edit out)
   out
+}
+
+// Returns the end of the fewest parcels from `first` on that have `size` bytes, or of them all.
+pub fn Queue.end_of_run(self, first: Size, size: Size) -> Size {
+  var end = first + 1
+  while end < @count() and @parcels[end].start < @parcels[first].start + size { end += 1 }
+  end
 }
 
 pub fn Queue.discard_first(edit self, count: Size) {

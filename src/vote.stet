@@ -3,8 +3,8 @@
 // Most votes agree with the draft, so those aren't counted one by one. A letter can only change
 // where most of the members don't agree with it. Those positions are *contested*, and only there is
 // each change counted.
-import ./block { Columns, Settings, Writer }
-import ./layout { Layout, Spot }
+import ./block { Columns, Writer }
+import ./layout { Layout }
 import ./planes { Planes }
 import ./records { Change, Edit, Edits, Head, Records, mirrored_if }
 
@@ -33,30 +33,29 @@ inline fn Member.offset_of(self, position: Size) -> Int {
 // The members of one block, and all their edits.
 data Ballots { members: List<Member> = [], edits: List<Edit> = [], span: Size = 0 }
 
-// Passes `emit` the blocks for one region. `total` is the number of fragments in the archive.
-pub inline fn each_block(
+// Returns a block of a region's members, after the first `skipped` bytes of them, unless there are
+// none. If some are left over, it also returns what to skip for the next block.
+pub fn block_of(
   placed: Layout,
   region: Size,
-  settings: Settings,
-  total: Size,
-  emit: fn(Columns),
-) {
-  members = placed.members_of(region)
+  skipped: Size,
+  take writer: Writer,
+) -> (Columns?, Size?) {
+  (members, total) = placed.members_of(region, skipped)
+  if total == 0 { return (none, none) }
   origin = placed.region_starts[region]
-  var address: Size = 0
-  while address < members.size_in_bytes() {
-    emit(next_block(members, edit address, placed.letters, origin, Writer(settings, total)))
-  }
+  (ballots, size) = collect(members, placed, origin)
+  _ = take members
+  made = make_block(ballots, placed.letters, origin, writer)
+  (made, if skipped + size < total { skipped + size } else { none })
 }
 
-fn next_block(
-  members: Records,
-  edit address: Size,
+fn make_block(
+  take ballots: Ballots,
   letters: Planes,
   origin: Size,
   take writer: Writer,
 ) -> Columns {
-  var ballots = collect(members, edit address, origin)
   winners = vote(edit ballots)
   var consensus = letters.part(origin, ballots.span)
   for winner in winners { consensus.change(winner.offset(), winner.change()) }
@@ -69,21 +68,24 @@ fn next_block(
   writer.finish()
 }
 
-// Takes as many members as a block can hold. The vote never adds to their edits in all.
-simd fn collect(source: Records, edit address: Size, origin: Size) -> Ballots {
+// Takes as many members as a block can hold, and returns the size of their records too. The vote
+// never adds to their edits in all.
+simd fn collect(source: Records, placed: Layout, origin: Size) -> (Ballots, Size) {
   var members = List<Member>()
   var edits = List<Edit>()
   var span: Size = 0
   var load = block.Load {}
-  var at = address
-  members.reserve(min((source.size_in_bytes() - at) / 8, block.max_fragments))
+  var own = Edits.new()
+  var at: Size = 0
+  members.reserve(min(source.size_in_bytes() / 8, block.max_fragments))
   edits.reserve(block.max_fragments)
   while at < source.size_in_bytes() {
     (record, next) = source.read(at)
-    (length, edit_count, first_edit) = (record.head.length, record.edit_count, load.edits)
+    spot = placed.spot_of(record.head)
+    placed.load_edits(record, spot, edit own)
+    (length, edit_count, first_edit) = (record.head.length, u16(own.count), load.edits)
     if not load.add(length, edit_count) { break }
 
-    spot = Spot.unpack(record.head.place)
     start = u32(spot.start - origin)
     members.push(Member {
       start,
@@ -96,15 +98,14 @@ simd fn collect(source: Records, edit address: Size, origin: Size) -> Ballots {
 
     span = max(span, Int(start) + length)
     for i in 0..Int(edit_count) {
-      item = record.edit_at(mirrored_if(spot.was_reversed, i, edit_count))
+      item = own.all()[mirrored_if(spot.was_reversed, i, edit_count)]
       edits.push(Edit(start + mirrored_if(spot.is_turned, item.offset(), length), item.change()))
     }
 
     at = next
   }
 
-  address = at
-  Ballots { members, edits, span }
+  (Ballots { members, edits, span }, at)
 }
 
 // `winners` has the change at each contested position, which is 0 if the draft's letter stays.

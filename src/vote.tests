@@ -1,13 +1,16 @@
 import random
+import ./block { Settings }
 import ./helpers { fragments_in, linked, spelled }
 import ./samples { awkward_run, other_strand, plain_mismatches, random_letters, sequence }
 
 fn blocks_of(texts: [List<u8>], settings: Settings) -> List<Columns> {
   found = linked(texts, settings)
-  placed = Layout(found.chains, found.members, settings.is_ordered)
+  placed = Layout(found.chains, found.members, settings.is_ordered, 0)
   var blocks = List<Columns>()
   for region in 0..placed.region_starts.size {
-    each_block(placed, region, settings, texts.size, made => blocks.push(made))
+    (made, rest) = block_of(placed, region, 0, Writer(settings, texts.size))
+    expect rest is none
+    if made is some(columns) { blocks.push(columns) }
   }
 
   blocks
