@@ -53,29 +53,54 @@ inline fn Seed.new(id: Size, chain: Chain, at: Int) -> Seed {
   Seed { hash: key.hash, place: place.packed() }
 }
 
-simd fn add_chain(edit seeds: List<Seed>, id: Size, chain: Chain, rarity: Rarity) {
-  (start, end) = (chain.start - chain.origin(), chain.end - chain.origin())
-  sampling.each_seed_of(chain.letters, start, end, rarity, at => seeds.push(Seed(id, chain, at)))
+// Some sequences have many times their share of the sample, and the rest of theirs are left out.
+pub inline fn most_seeds(letter_count: Size, rarity: Rarity) -> Size {
+  ((letter_count + sampling.length) >> rarity) * 5 / 4 + 2
 }
 
-// Returns the seeds that no chain had before.
-pub simd fn Seeds.of_growths(growths: [Growth], rarity: Rarity) -> Seeds {
-  var seeds = List<Seed>()
-  seeds.reserve(16 * growths.size)
+// A few seeds may by chance be well over their share.
+const spare_seeds = 256
+
+// What a seed takes while it waits, before and after it's sorted.
+pub const seed_bytes = 36
+
+type Gatherer { seeds: List<Seed>, most: Size }
+
+fn Gatherer.new(most_seeds: Size) -> Gatherer {
+  var made = Gatherer { seeds: [], most: most_seeds + spare_seeds }
+  made.seeds.reserve_exact(made.most)
+  made
+}
+
+inline fn Gatherer.add(edit self, id: Size, chain: Chain, at: Int) {
+  if @seeds.size < @most { @seeds.push(Seed(id, chain, at)) }
+}
+
+// All or part of a chain.
+data Stretch { id: Size, start: Int, end: Int }
+
+simd fn Gatherer.add_stretch(edit self, stretch: Stretch, chain: Chain, rarity: Rarity) {
+  (start, end) = (stretch.start - chain.origin(), stretch.end - chain.origin())
+  sampling.each_seed_of(chain.letters, start, end, rarity, at => @add(stretch.id, chain, at))
+}
+
+// Returns the seeds that no chain had before. `most` is the sum of the growths' `most_seeds`.
+pub simd fn Seeds.of_growths(growths: [Growth], rarity: Rarity, most: Size) -> Seeds {
+  var found = Gatherer(most)
   for growth in growths {
     id = growth.place.chain
     chain = growth.chain
     if growth.new_start == chain.start and growth.new_end == chain.end {
-      add_chain(edit seeds, id, chain, rarity)
+      found.add_stretch(Stretch { id, start: chain.start, end: chain.end }, chain, rarity)
       continue
     }
 
     low = max(growth.new_start - sampling.length + 1, Int(chain.start)) - chain.origin()
     high = min(growth.new_end, chain.end - sampling.length + 1) - chain.origin()
-    sampling.each_seed(chain.letters, low, high, rarity, at => seeds.push(Seed(id, chain, at)))
+    sampling.each_seed(chain.letters, low, high, rarity, at => found.add(id, chain, at))
   }
 
-  Seeds(seeds)
+  Seeds(found.seeds)
 }
 
 // This takes no memory, and can't be searched.
@@ -85,25 +110,39 @@ pub fn Index.empty() -> Index { Index { rarity: 0, slots: [] } }
 pub fn Index.new(chains: Draft, rarity: Rarity, slot_count: Size, first_id: Size = 0) -> Index {
   var made = Index { rarity, slots: List.filled(slot_count.round_up(part_count * bucket_size), 0) }
 
-  // Each job is a run of chains with some 8,000 seeds, so few of them are waiting at a time.
-  var jobs = List<(Size, Size)>(), first = first_id, letter_count = 0
+  var wave = List<Stretch>(), seed_count = 0
   for id in first_id..chains.chains.size {
-    letter_count += chains.chains.at(id).span()
-    if letter_count >= 8192 << rarity or id + 1 == chains.chains.size {
-      jobs.push((first, id + 1))
-      (first, letter_count) = (id + 1, 0)
+    chain = chains.chains.at(id)
+    longest = seeds_per_stretch << rarity
+    for start in Int(chain.start)..chain.end - sampling.length + 1 by longest {
+      end = min(start + longest + sampling.length - 1, Int(chain.end))
+      wave.push(Stretch { id, start, end })
+      seed_count += most_seeds(end - start, rarity)
+      if seed_count >= seeds_per_wave or wave.size >= seeds_per_wave / 8 {
+        made.add_stretches(chains, wave.take())
+        seed_count = 0
+      }
     }
   }
 
-  for wave in jobs.chunks(32) {
-    made.insert(chains, parallel.map(wave, ((start, end)) => {
-      var seeds = List<Seed>()
-      for id in start..end { add_chain(edit seeds, id, chains.chains.at(id), rarity) }
-      Seeds(seeds)
-    }))
-  }
-
+  made.add_stretches(chains, wave)
   made
+}
+
+// These bound the seeds that are waiting while an index is made.
+const seeds_per_stretch = 1 << 13
+const seeds_per_wave = 1 << 18
+
+fn Index.add_stretches(edit self, chains: Draft, wave: [Stretch]) {
+  rarity = @rarity
+  @insert(chains, parallel.map(wave.chunks(wave.size / 32 + 1).list(), stretches => {
+    var found = Gatherer(stretches.sum(stretch => most_seeds(stretch.end - stretch.start, rarity)))
+    for stretch in stretches {
+      found.add_stretch(stretch, chains.chains.at(stretch.id), rarity)
+    }
+
+    Seeds(found.seeds)
+  }))
 }
 
 pub fn Index.slot_count(self) -> Size { @slots.size }
@@ -138,10 +177,16 @@ pub fn Index.insert(edit self, chains: Draft, waiting: [Seeds]) {
   slot_count = @slots.size
   @slots.parallel_chunks(slot_count / part_count, (first, edit slots) => {
     var seeds = List<Seed>()
-    for next in waiting { seeds.extend(next.in_part(first / slots.size)) }
-    for some_seeds in seeds.chunks(512) {
-      insert_part(edit slots, first, slot_count, some_seeds, chains)
+    for next in waiting {
+      for some_seeds in next.in_part(first / slots.size).chunks(256) {
+        seeds.extend(some_seeds)
+        if seeds.size < 256 { continue }
+        insert_part(edit slots, first, slot_count, seeds, chains)
+        seeds.clear()
+      }
     }
+
+    insert_part(edit slots, first, slot_count, seeds, chains)
   })
 }
 

@@ -1,5 +1,5 @@
 import random
-import ./helpers { draft_of, planes_of }
+import ./helpers { batch_of, draft_of, planes_of }
 import ./samples { other_strand, random_letters }
 
 test "each seed finds its chain's place and strand" (
@@ -42,4 +42,22 @@ test "a table that's too small keeps the seeds that came first" {
   made = Index(draft_of([text]), 0, 1)
   expect made.find(sampling.key_at(planes_of(text), 0).hash) != 0
   expect made.find(sampling.key_at(planes_of(text), 1970).hash) == 0
+}
+
+test "a long chain is indexed across the cuts between its stretches" {
+  var rng = random.new(1)
+  text = random_letters(edit rng, 2 * seeds_per_stretch + 100)
+  made = Index(draft_of([text]), 0, 1 << 20)
+  letters = planes_of(text)
+  for at in 0..text.size - sampling.length + 1 {
+    key = sampling.key_at(letters, at)
+    expect Place.unpack(made.find(key.hash)).offset == key.offset(at)
+  }
+}
+
+test "a sequence that's all seeds gets little more than its share of them" {
+  source = batch_of([copy "AAGG".repeat(10_000).bytes])
+  growth = draft.start_chain(0, source, source.fragments[0])
+  most = most_seeds(40_000, 1)
+  expect Seeds.of_growths([growth], 1, most).sorted.size == most + spare_seeds
 }

@@ -30,8 +30,13 @@ pub fn bytes_for(chains: Draft, members: Members) -> Size {
   most_span(chains) / 3 + members.size_in_bytes() / 32
 }
 
+// The most that a new chain, or some more letters, add to that.
+pub fn bytes_for_chain(letter_count: Size) -> Size { (letter_count + most_padding).ceil_div(3) }
+
 // Each chain starts and ends on a whole byte.
-fn most_span(chains: Draft) -> Size { chains.letter_count + 14 * chains.live_count() }
+const most_padding = 14
+
+fn most_span(chains: Draft) -> Size { chains.letter_count + most_padding * chains.live_count() }
 
 // A member keeps its place on the chain that it joined, and is patched only as it's read. So the
 // records are never larger than when they were counted.

@@ -9,6 +9,7 @@ import ./draft { Chain, Draft }
 import ./forecast { Shape, Trend }
 import ./index { Index, Seeds }
 import ./layout { Members }
+import ./memory
 import ./round { Job, Outcome, max_tries }
 
 // Rounds are as large as they can be with about this many new letters. More would clash too often.
@@ -149,7 +150,13 @@ fn Linker.settle(edit self, allowed: Size) {
   @trend.fragment_length = letter_count / max(fragment_count, 1)
   if not @is_searching { return }
 
-  round.grant(edit jobs, @chains.chains.size, @room(allowed))
+  round.grant(
+    edit jobs,
+    @chains.chains.size,
+    @room(allowed),
+    memory.for_work(@room(allowed), 0),
+    true,
+  )
   var grown = parallel.map(jobs, job => job.grow(@chains, @settings, @seeds.rarity))
   var outdated = List<List<Chain>>(), new_seeds = List<Seeds>()
   for edit next in grown {

@@ -136,6 +136,8 @@ inline fn record_at(bytes: [u8], start: Size, has_numbers: Bool) -> (Record, Siz
   )
 }
 
+pub inline fn most_bytes(edit_count: Size) -> Size { 16 + 3 * edit_count }
+
 // The most edits that a record of at most `size` bytes is sure to have room for.
 pub fn edits_within(size: Size, length: Size) -> Int {
   if length < long_length { (size - 12) / 2 } else { (size - 16) / 3 }
@@ -162,7 +164,7 @@ inline fn Records.make_room(edit self, size: Size) {
 }
 
 pub inline fn Records.add(edit self, head: Head, edits: Edits) {
-  @make_room(16 + 3 * edits.count)
+  @make_room(most_bytes(edits.count))
   edit bytes = @bytes[@size..]
   is_long = head.length >= long_length
   sizes = if is_long { u64(long_length) } else { u64(head.length) | u64(edits.count << 8) }
@@ -293,8 +295,6 @@ inline fn Grouped.range_of(self, group: Size) -> (Size, Size) {
   if 0 <= index < @starts.size - 1 { (@starts[index], @starts[index + 1]) } else { (0, 0) }
 }
 
-const max_record_size = 16 + 3 * max_length
-
 // Returns one group's records from all of the parts, in order, and the size of them all. It leaves
 // out the first `skipped` bytes, and the records that start `most` bytes or more after those.
 pub fn gather(
@@ -311,7 +311,7 @@ pub fn gather(
     total += end - start
   }
 
-  wanted = min(total - skipped, most + max_record_size)
+  wanted = min(total - skipped, most + most_bytes(max_length))
   var bytes = List<u8>(), passed: Size = 0
   bytes.reserve_exact(wanted + stride)
   for part in parts {

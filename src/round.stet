@@ -5,8 +5,10 @@
 import ./batch { Batch, Fragment, Shelf }
 import ./block { Settings }
 import ./draft { Draft, Growth }
-import ./forecast
+import ./heap
 import ./index { Index, Seeds }
+import ./layout
+import ./planes
 import ./records { Edits, Head, Records }
 import ./sampling { Rarity }
 import ./search { Request, Wish }
@@ -30,10 +32,42 @@ pub type Job {
   // This has only the fragments that made requests.
   source: Batch = Batch(0),
   requests: List<Request> = [],
+  costs: List<Cost> = [],
   hashes: List<u32> = [],
+  // What those fragments take on a shelf.
+  pub readonly shelved_bytes: Size = 0,
   // Those that start a chain get the ids from `first_id` on.
   is_granted: List<Bool> = [],
   first_id: Size = 0,
+}
+
+// The most that a request takes if it's granted: from then on, and besides that until the round
+// ends.
+data Cost { lasting: u32, passing: u32 }
+
+// A growth, and the chains that it outdates.
+const growth_bytes = 256
+
+fn Cost.of(request: Request, chains: Draft, settings: Settings, rarity: Rarity) -> Cost {
+  limit = search.edit_limit(request.fragment, settings)
+  var span = Int(request.fragment.length)
+  request.wish.each_place(place => { span += chains.chains.at(place.chain).span() })
+  listed = match request.wish {
+    :start => draft.chain_bytes
+    :extend(_) => 0
+    :bridge(_, _) => draft.merge_bytes + draft.patch_bytes * 2 * limit
+    :mend(_, _) => draft.merge_bytes + draft.patch_bytes * (request.fragment.length / 2)
+  }
+
+  // The old versions of its chains stay until the round ends, and then leave gaps.
+  lists = listed + records.most_bytes(limit)
+  letters = heap.block_size(planes.bytes_for(span + 7)) + layout.bytes_for_chain(request.gain)
+  Cost {
+    lasting: u32(lists + letters),
+    passing: u32(
+      growth_bytes + 2 * lists + index.seed_bytes * index.most_seeds(request.gain, rarity)
+    ),
+  }
 }
 
 // Puts all of the fragments off until a later round.
@@ -50,16 +84,31 @@ pub fn Job.postponing(source: Batch) -> Job {
 pub fn Job.new(source: Batch, chains: Draft, seeds: Index, settings: Settings) -> Job {
   var found = search.search(source, chains, seeds, settings)
   found.members.trim()
-  asking = Shelf(source, found.requests.map(request => request.fragment)).batch()
+  found.requests.shrink_to_fit()
+  found.hashes.shrink_to_fit()
+  shelved = Shelf(source, found.requests.map(request => request.fragment))
+  asking = shelved.batch()
   for i, edit request in found.requests { request.fragment = asking.fragments[i] }
   Job {
     searched: Outcome { members: take found.members, misfits: Shelf(source, found.misfits) },
     fragment_count: source.fragments.size,
     letter_count: source.fragments.sum(fragment => Int(fragment.length)),
     source: asking,
+    costs: found.requests.map(request => Cost.of(request, chains, settings, seeds.rarity)),
+    shelved_bytes: shelved.bytes.size,
     requests: take found.requests,
     hashes: take found.hashes,
   }
+}
+
+// What its fragments would take if no request were granted.
+pub fn Job.kept_bytes(self) -> Size {
+  @searched.members.size_in_bytes() + @searched.misfits.bytes.size + @shelved_bytes
+}
+
+// What its requests take until the round ends, counting the shelf for those that are refused.
+pub fn Job.size_in_bytes(self) -> Size {
+  160 * @requests.size + 8 * @hashes.size + @source.span + 2 * @shelved_bytes + (8 << 10)
 }
 
 // How many letters its requests would add to the chains.
@@ -108,25 +157,36 @@ inline fn Promises.take_seeds(edit self, hashes: [u32]) -> Bool {
   true
 }
 
-// Grants requests in order, as far as they don't clash and the memory lasts.
-pub simd fn grant(edit jobs: [Job], chain_count: Size, free_bytes: Size) {
+// Grants requests in order, as far as they don't clash and the memory lasts. They may keep
+// `lasting_room`, and take `round_room` in all. `is_final` says that no more memory will come.
+pub simd fn grant(
+  edit jobs: [Job],
+  chain_count: Size,
+  lasting_room: Int,
+  round_room: Int,
+  is_final: Bool,
+) {
   var promises = Promises {
     chains: List.filled(chain_count.ceil_div(64), 0),
     seeds: List.filled(1 + jobs.sum(job => job.hashes.size) / 3, 0),
   }
 
-  var room = free_bytes, next_id = chain_count
+  var lasting = lasting_room - jobs.sum(job => job.shelved_bytes)
+  var in_all = round_room - jobs.sum(job => job.size_in_bytes())
+  var next_id = chain_count
   for edit job in jobs {
     job.first_id = next_id
     job.is_granted = List.filled(job.requests.size, false)
     for i, request in job.requests {
       started = Int(request.wish is :start)
-      cost = forecast.draft_bytes(started, request.gain)
-      if cost > room or next_id + started > draft.max_chains {
-        job.searched.tries = max(job.searched.tries, max_tries - 2)  // Memory seldom turns up.
-      } else if promises.make(request.wish, job.hashes[request.hashes.0..request.hashes.1]) {
+      cost = job.costs[i]
+      if cost.lasting > lasting or next_id + started > draft.max_chains {
+        if is_final { job.searched.tries = max(job.searched.tries, max_tries - 2) }
+      } else if cost.lasting + cost.passing <= in_all
+          and promises.make(request.wish, job.hashes[request.hashes.0..request.hashes.1]) {
         job.is_granted[i] = true
-        room -= cost
+        lasting -= cost.lasting
+        in_all -= cost.lasting + cost.passing
         next_id += started
       }
     }
@@ -139,7 +199,8 @@ pub data Grown { outcome: Outcome, growths: List<Growth>, seeds: Seeds }
 pub simd fn Job.grow(self, chains: Draft, settings: Settings, rarity: Rarity) -> Grown {
   var members = Records(settings.is_ordered), misfits = List<Fragment>(), refused = List<Fragment>()
   var growths = List<Growth>(), next_id = @first_id, edits = Edits.new()
-  growths.reserve_exact(@requests.size)
+  var most_seeds: Size = 0
+  growths.reserve_exact(@is_granted.count(is_granted => is_granted))
   for request in @requests {
     request.wish.each_place(place => chains.chains.prefetch(place.chain))
   }
@@ -163,6 +224,7 @@ pub simd fn Job.grow(self, chains: Draft, settings: Settings, rarity: Rarity) ->
         edits,
       )
       growths.push(growth)
+      most_seeds += index.most_seeds(request.gain, rarity)
     } else {
       misfits.push(fragment)
     }
@@ -177,7 +239,7 @@ pub simd fn Job.grow(self, chains: Draft, settings: Settings, rarity: Rarity) ->
     first_number: @searched.first_number,
   }
 
-  seeds = Seeds.of_growths(growths, rarity)
+  seeds = Seeds.of_growths(growths, rarity, most_seeds)
   Grown { outcome, growths, seeds }
 }
 
