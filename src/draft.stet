@@ -209,7 +209,7 @@ pub type Draft {
   pub readonly chains: Paged<Chain> = Paged<Chain>.new(),
   homes: Paged<u64> = Paged<u64>.new(),
   pub readonly merges: Paged<Merge> = Paged<Merge>.new(),
-  pub readonly patches: Paged<Patch> = Paged<Patch>.new(),
+  pub patches: Paged<Patch> = Paged<Patch>.new(),
   pub readonly letter_count: Size = 0,
   letter_blocks: Blocks = Blocks.new(),
   // How many merges there were when `homes` last led straight to live chains, and a guess at the
@@ -219,10 +219,6 @@ pub type Draft {
 }
 
 pub fn Draft.new() -> Draft { Draft {} }
-
-pub fn Draft.into_parts(take self) -> (Paged<Chain>, Paged<Merge>, Paged<Patch>) {
-  (take @chains, take @merges, take @patches)
-}
 
 pub fn Draft.live_count(self) -> Size { @chains.size - @merges.size }
 

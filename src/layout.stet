@@ -2,7 +2,7 @@
 // usually fills one block, and is voted on and coded by itself.
 import parallel
 import ./block
-import ./draft { Draft, Merge, Patch, Place }
+import ./draft { Draft, Patch, Place }
 import ./memory
 import ./paged { Paged }
 import ./planes { Planes }
@@ -24,37 +24,51 @@ pub inline fn Spot.is_reversed(self) -> Bool { @is_turned != @was_reversed }
 // Records of the drafts' members. Each parcel's label is what its numbers count from.
 pub type Members = Queue<u32>
 
-// The memory that it takes to lay these out, on top of their own: a copy of the letters, weights
-// and tables that take a third as much again, and the members that are being sorted.
+// The memory that it takes to lay these out, on top of their own: the homes, the tables of bins and
+// regions, and the members that are being sorted.
 pub fn bytes_for(chains: Draft, members: Members) -> Size {
-  most_span(chains) / 3 + members.size_in_bytes() / 32
+  bytes_for_chains(chains.chains.size, chains.letter_count) + members.size_in_bytes() / 32
 }
 
-// The most that a new chain, or some more letters, add to that.
-pub fn bytes_for_chain(letter_count: Size) -> Size { (letter_count + most_padding).ceil_div(3) }
+pub fn bytes_for_chains(count: Size, letter_count: Size) -> Size {
+  home_bytes * count + letter_count.ceil_div(20)
+}
 
-// Each chain starts and ends on a whole byte.
-const most_padding = 14
-
-fn most_span(chains: Draft) -> Size { chains.letter_count + most_padding * chains.live_count() }
-
-// A member keeps its place on the chain that it joined, and is patched only as it's read. So the
-// records are never larger than when they were counted.
+// The letters stay in their chains. A member keeps its place on the chain that it joined, and is
+// patched only as it's read. So neither takes more than it did when it was counted.
 pub type Layout {
-  pub readonly letters: Planes,
+  drafts: Draft,
   pub readonly region_starts: List<Size> = [],
   // There's one for every chain, even those that were absorbed.
   homes: Paged<Home> = Paged<Home>.new(),
-  patches: Paged<Patch>,
+  // The chain that has each bin's first letter.
+  first_chains: List<u32> = [],
   parts: List<Grouped> = [],
   has_numbers: Bool,
 }
 
 pub fn Layout.size_in_bytes(self) -> Size {
-  @letters.size_in_bytes()
-    + home_bytes * @homes.size
-    + draft.patch_bytes * @patches.size
+  @drafts.size_in_bytes()
+    + bytes_for_chains(@homes.size, @drafts.letter_count)
     + @parts.sum(part => part.size_in_bytes())
+}
+
+// Returns a stretch of the letters.
+pub simd fn Layout.letters(self, start: Size, length: Size) -> Planes {
+  var made = Planes(length), id = Int(@first_chains[start / bin_size]), done: Size = 0
+  while done < length {
+    chain = @drafts.chains.at(id)
+    shift = start - @homes.at(id).place().offset
+    if chain.span() > 0 and chain.end - shift > done {
+      end = min(chain.end - shift, length)
+      made.fill(done, end, position => chain.window(position + shift))
+      done = end
+    }
+
+    id += 1
+  }
+
+  made
 }
 
 // This is enough records for any block.
@@ -72,25 +86,23 @@ pub fn Layout.new(
   has_numbers: Bool,
   usable: Size,
 ) -> Layout {
-  letters = Planes(most_span(drafts))
-  var (chains, merges, patches) = drafts.into_parts()
-  var made = Layout { letters, patches, has_numbers }, span: Size = 0
-  chains.drain(chain => {
-    made.homes.push(Home.at(Place { chain: 0, offset: span - chain.origin(), is_reversed: false }))
-    if chain.span() > 0 {
-      made.letters.copy_from(span, chain.letters)
-      span += (chain.end - chain.origin()).round_up(8)
-    }
-  })
+  var made = Layout { drafts, has_numbers }, span: Size = 0
+  made.first_chains.reserve_exact(made.drafts.letter_count.ceil_div(bin_size))
+  for id in 0..made.drafts.chains.size {
+    chain = made.drafts.chains.at(id)
+    made.homes.push(Home.at(Place { chain: 0, offset: span - chain.start, is_reversed: false }))
+    span += chain.span()
+    made.first_chains.grow_to(span.ceil_div(bin_size), u32(id))
+  }
 
-  made.follow_merges(merges)
-  (region_starts, regions) = cut_regions(made.weigh(joined, span.ceil_div(bin_size)))
+  made.follow_merges()
+  (region_starts, regions) = cut_regions(made.weigh(joined, made.first_chains.size))
   made.region_starts = region_starts
   made.sort(joined, regions, usable)
   made
 }
 
-// Where a chain's position 0 has ended up. Its members need some of the layout's patches, and
+// Where a chain's position 0 has ended up. Its members need some of the patches, and
 // unless that's none, they then need those of the chain `later`.
 data Home { offset_and_strand: Int, first_patch: u32 = 0, end_patch: u32 = 0, later: u32 = 0 }
 
@@ -104,16 +116,17 @@ inline fn Home.place(self) -> Place {
   Place { chain: 0, offset: @offset_and_strand >> 1, is_reversed: @offset_and_strand & 1 == 1 }
 }
 
-// Going backward, the chain that a merge kept already has its home.
-fn Layout.follow_merges(edit self, take merges: Paged<Merge>) {
-  var end_patch = u32(@patches.size)
-  for i in reverse 0..merges.size {
-    merge = merges.at(i)
+// Going backward, the chain that a merge kept already has its home. The patches are moved to their
+// positions in the layout.
+fn Layout.follow_merges(edit self) {
+  var end_patch = u32(@drafts.patches.size)
+  for i in reverse 0..@drafts.merges.size {
+    merge = @drafts.merges.at(i)
     moved = Place.unpack(merge.place)
     kept = @homes.at(moved.chain).place()
     first_patch = end_patch - merge.patch_count
     for k in first_patch..end_patch {
-      edit patch = @patches.at(k)
+      edit patch = @drafts.patches.at(k)
       patch = Patch(kept.of_part(patch.position(), false).start(1), patch.change())
     }
 
@@ -138,7 +151,7 @@ inline fn Layout.next_patched(self, first: Size, start: Int, length: Int) -> Siz
     home = @homes.at(chain)
     if home.first_patch == home.end_patch { return chain }
     for i in home.first_patch..home.end_patch {
-      if start <= @patches.at(i).position() < start + length { return chain }
+      if start <= @drafts.patches.at(i).position() < start + length { return chain }
     }
 
     chain = home.later
@@ -161,7 +174,7 @@ pub inline fn Layout.load_edits(self, record: Record, spot: Spot, edit edits: Ed
   var home = @homes.at(Place.unpack(record.head.place).chain)
   while home.first_patch < home.end_patch {
     for i in home.first_patch..home.end_patch {
-      patch = @patches.at(i)
+      patch = @drafts.patches.at(i)
       offset = patch.position() - spot.start
       if 0 <= offset < record.head.length {
         edits.rebase(mirrored_if(spot.is_turned, offset, record.head.length), patch.change())

@@ -8,7 +8,8 @@ fn plain_text(made: Layout, record: Record) -> List<u8> {
   spot = made.spot_of(record.head)
   var edits = Edits.new()
   made.load_edits(record, spot, edit edits)
-  var text = spelled(made.letters, spot.start, record.head.length, spot.is_turned)
+  var text =
+    spelled(made.letters(spot.start, record.head.length), 0, record.head.length, spot.is_turned)
   for item in edits.all() {
     code = "ACGT".find(text[item.offset()]) else panic("a letter was edited twice")
     text[item.offset()] = if item.change() == records.to_unknown {

@@ -24,12 +24,3 @@ pub inline fn Paged.push(edit self, take item: T) {
   @pages[@size / page_items].push(item)
   @size += 1
 }
-
-// Passes `visit` each item in order, and frees each page as it's finished.
-pub inline fn Paged.drain(edit self, visit: fn(T)) {
-  for page in take @pages.take() {
-    for item in page { visit(item) }
-  }
-
-  @size = 0
-}

@@ -61,7 +61,8 @@ fn Cost.of(request: Request, chains: Draft, settings: Settings, rarity: Rarity) 
 
   // The old versions of its chains stay until the round ends, and then leave gaps.
   lists = listed + records.most_bytes(limit)
-  letters = heap.block_size(planes.bytes_for(span + 7)) + layout.bytes_for_chain(request.gain)
+  letters = heap.block_size(planes.bytes_for(span + 7))
+    + layout.bytes_for_chains(Int(request.wish is :start), request.gain)
   Cost {
     lasting: u32(lists + letters),
     passing: u32(

@@ -46,18 +46,13 @@ pub fn block_of(
   origin = placed.region_starts[region]
   (ballots, size) = collect(members, placed, origin)
   _ = take members
-  made = make_block(ballots, placed.letters, origin, writer)
+  made = make_block(ballots, placed, origin, writer)
   (made, if skipped + size < total { skipped + size } else { none })
 }
 
-fn make_block(
-  take ballots: Ballots,
-  letters: Planes,
-  origin: Size,
-  take writer: Writer,
-) -> Columns {
+fn make_block(take ballots: Ballots, placed: Layout, origin: Size, take writer: Writer) -> Columns {
   winners = vote(edit ballots)
-  var consensus = letters.part(origin, ballots.span)
+  var consensus = placed.letters(origin, ballots.span)
   for winner in winners { consensus.change(winner.offset(), winner.change()) }
 
   ballots.members = sorted_members(ballots)
