@@ -50,13 +50,14 @@ const growth_bytes = 256
 
 fn Cost.of(request: Request, chains: Draft, settings: Settings, rarity: Rarity) -> Cost {
   limit = search.edit_limit(request.fragment, settings)
-  var span = Int(request.fragment.length)
+  length = Int(request.fragment.length)
+  var span = length
   request.wish.each_place(place => { span += chains.chains.at(place.chain).span() })
   listed = match request.wish {
     :start => draft.chain_bytes
     :extend(_) => 0
     :bridge(_, _) => draft.merge_bytes + draft.patch_bytes * 2 * limit
-    :mend(_, _) => draft.merge_bytes + draft.patch_bytes * (request.fragment.length / 2)
+    :mend(_, _) => draft.merge_bytes + draft.patch_bytes * (length / 2)
   }
 
   // The old versions of its chains stay until the round ends, and then leave gaps.
