@@ -6,7 +6,7 @@ import ./draft { Draft, Patch, Place }
 import ./memory
 import ./paged { Paged }
 import ./planes { Planes }
-import ./records { Edits, Grouped, Head, Record, Records, mirrored_if }
+import ./records { Edits, Grouped, Groups, Head, Record, Records, mirrored_if }
 import ./spool { Queue }
 
 // This is the most that the starts of a region's members can be apart.
@@ -43,14 +43,14 @@ pub type Layout {
   homes: Paged<Home> = Paged<Home>.new(),
   // The chain that has each bin's first letter.
   first_chains: List<u32> = [],
-  parts: List<Grouped> = [],
+  regions: Groups,
   has_numbers: Bool,
 }
 
 pub fn Layout.size_in_bytes(self) -> Size {
   @drafts.size_in_bytes()
     + bytes_for_chains(@homes.size, @drafts.letter_count)
-    + @parts.sum(part => part.size_in_bytes())
+    + @regions.size_in_bytes()
 }
 
 // Returns a stretch of the letters.
@@ -76,7 +76,7 @@ const gathered_at_once = 2 << 20
 
 // Returns some of a region's members, after `skipped` bytes of them, and the size of them all.
 pub fn Layout.members_of(self, region: Size, skipped: Size) -> (Records, Size) {
-  records.gather(@parts, region, @has_numbers, skipped, gathered_at_once)
+  @regions.gather(region, skipped, gathered_at_once)
 }
 
 // `usable` is the memory for the layout.
@@ -86,7 +86,7 @@ pub fn Layout.new(
   has_numbers: Bool,
   usable: Size,
 ) -> Layout {
-  var made = Layout { drafts, has_numbers }, span: Size = 0
+  var made = Layout { drafts, regions: Groups(has_numbers), has_numbers }, span: Size = 0
   made.first_chains.reserve_exact(made.drafts.letter_count.ceil_div(bin_size))
   for id in 0..made.drafts.chains.size {
     chain = made.drafts.chains.at(id)
@@ -96,9 +96,9 @@ pub fn Layout.new(
   }
 
   made.follow_merges()
-  (region_starts, regions) = cut_regions(made.weigh(joined, made.first_chains.size))
+  (region_starts, bins) = cut_regions(made.weigh(joined, made.first_chains.size))
   made.region_starts = region_starts
-  made.sort(joined, regions, usable)
+  made.sort(joined, bins, usable)
   made
 }
 
@@ -212,8 +212,9 @@ fn Layout.weigh(self, members: Members, bin_count: Size) -> List<Int> {
   List.filled_by(bin_count, bin => shares.sum(weights => weights[bin]))
 }
 
-// The members are freed as they're sorted, so there's never a second copy of them all.
-fn Layout.sort(edit self, take members: Members, regions: [u32], usable: Size) {
+// The members are freed as they're sorted, so there's never a second copy of them all. `bins` has
+// each bin's region.
+fn Layout.sort(edit self, take members: Members, bins: [u32], usable: Size) {
   part_size = max(members.size_in_bytes() / 256, 1 << 18)
 
   // Sorting a part takes six times its size, and its last parcel may take it over `part_size`.
@@ -225,28 +226,21 @@ fn Layout.sort(edit self, take members: Members, regions: [u32], usable: Size) {
       cuts.push(members.end_of_run(cuts[cuts.size - 1], part_size))
     }
 
-    @parts.append(parallel.filled_by(cuts.size - 1, i => {
-      @sorted_part(members, cuts[i], cuts[i + 1], regions)
-    }))
-
+    parts =
+      parallel.filled_by(cuts.size - 1, i => @sorted_part(members, cuts[i], cuts[i + 1], bins))
     members.discard_first(cuts[cuts.size - 1])
+    for part in parts { @regions.add(part) }
   }
 }
 
-simd fn Layout.sorted_part(
-  self,
-  members: Members,
-  first: Size,
-  end: Size,
-  regions: [u32],
-) -> Grouped {
+simd fn Layout.sorted_part(self, members: Members, first: Size, end: Size, bins: [u32]) -> Grouped {
   sources = List.filled_by(end - first, i => {
     var found = @fetch(members, first + i)
     found.renumber(members.label(first + i))
     found
   })
 
-  Grouped(sources, @region_starts.size, head => regions[@spot_of(head).start / bin_size])
+  Grouped(sources, @region_starts.size, head => bins[@spot_of(head).start / bin_size])
 }
 
 // Returns where each region starts, and each bin's region.

@@ -7,7 +7,7 @@ import ./block { Columns }
 import ./damage { Damage }
 import ./pages { Listing, Page, Spot }
 import ./planes { Planes, window_size }
-import ./records { Edit, Edits, Grouped, Head, Records }
+import ./records { Edit, Edits, Grouped, Groups, Head, Records }
 
 // Each block has a table of the groups, so there are at most 2,048 of them.
 fn group_bits(total: Size) -> Size { max(u64(total).bit_width() - 11, 14) }
@@ -98,8 +98,8 @@ pub fn Group.empty() -> Group { Group {} }
 pub fn Group.is_empty(self) -> Bool { @addresses.is_empty() }
 
 // Fails unless each of the group's numbers is there just once.
-pub simd fn Group.new(parts: [Grouped], group: Size, total: Size) -> Group {
-  (found, _) = records.gather(parts, group, true)
+pub simd fn Group.new(parts: Groups, group: Size, total: Size) -> Group {
+  (found, _) = parts.gather(group)
   first = group << group_bits(total)
   end = min(first + (1 << group_bits(total)), total)
 

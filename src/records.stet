@@ -232,11 +232,8 @@ pub fn Records.renumber(edit self, added: u32) {
   }
 }
 
-// Records that have been sorted into numbered groups. `starts` leaves out the empty groups before
-// `first_group` and after the last that has any.
-pub type Grouped { bytes: Spool = Spool.new(), first_group: Size = 0, starts: List<u32> = [0] }
-
-pub fn Grouped.size_in_bytes(self) -> Size { @bytes.end + 4 * @starts.size }
+// Records that have been sorted into numbered groups. A group that has any is followed by a stride.
+pub type Grouped { bytes: List<u8>, starts: List<u32>, ends: List<u32> }
 
 pub inline fn Grouped.new(sources: [Records], count: Size, group_of: fn(Head) -> Size) -> Grouped {
   var ends = List.filled(count, u32(0)), moves = List<(u32, u32)>()
@@ -251,7 +248,6 @@ pub inline fn Grouped.new(sources: [Records], count: Size, group_of: fn(Head) ->
     }
   }
 
-  // While they're sorted, a group that has any is followed by a stride.
   var total = u32(0)
   for edit end in ends {
     size = replace(edit end, total)
@@ -272,55 +268,67 @@ pub inline fn Grouped.new(sources: [Records], count: Size, group_of: fn(Head) ->
     }
   }
 
-  Grouped.from_sorted(bytes, starts, ends)
+  Grouped { bytes, starts, ends }
 }
 
-fn Grouped.from_sorted(sorted: [u8], starts: [u32], ends: [u32]) -> Grouped {
-  var made = Grouped {}
-  for group, start in starts {
-    if ends[group] == start { continue }
-    if made.bytes.end == 0 { made.first_group = group }
-    made.starts.grow_to(group - made.first_group + 1, u32(made.bytes.end))
-    made.bytes.add(sorted[start..ends[group]])
-    made.starts.push(u32(made.bytes.end))
+// Where a part's groups start, counting from `address`. It leaves out the empty groups before
+// `first_group`, and those after the last that has any.
+data Part { address: Size, first_group: Size = 0, starts: List<u32> = [0] }
+
+// Keeps many parts that were each sorted into the same groups.
+pub type Groups { has_numbers: Bool, bytes: Spool = Spool.new(), parts: List<Part> = [] }
+
+pub fn Groups.new(has_numbers: Bool) -> Groups { Groups { has_numbers } }
+
+pub fn Groups.size_in_bytes(self) -> Size {
+  @bytes.size_in_bytes() + @parts.sum(part => 5 * part.starts.size)
+}
+
+pub fn Groups.add(edit self, sorted: Grouped) {
+  var part = Part { address: @bytes.end }
+  for group, start in sorted.starts {
+    if sorted.ends[group] == start { continue }
+    if @bytes.end == part.address { part.first_group = group }
+    part.starts.grow_to(group - part.first_group + 1, u32(@bytes.end - part.address))
+    @bytes.add(sorted.bytes[start..sorted.ends[group]])
+    part.starts.push(u32(@bytes.end - part.address))
   }
 
-  made.bytes.trim()
-  made.starts.shrink_to_fit()
-  made
+  part.starts.shrink_to_fit()
+  @parts.push(part)
 }
 
-inline fn Grouped.range_of(self, group: Size) -> (Size, Size) {
+inline fn Part.range_of(self, group: Size) -> (Size, Size) {
   index = group - @first_group
-  if 0 <= index < @starts.size - 1 { (@starts[index], @starts[index + 1]) } else { (0, 0) }
+  if not (0 <= index < @starts.size - 1) { return (@address, @address) }
+  (@address + @starts[index], @address + @starts[index + 1])
 }
 
 // Returns one group's records from all of the parts, in order, and the size of them all. It leaves
 // out the first `skipped` bytes, and the records that start `most` bytes or more after those.
-pub fn gather(
-  parts: [Grouped],
+pub fn Groups.gather(
+  self,
   group: Size,
-  has_numbers: Bool,
   skipped: Size = 0,
   most: Size = 1 << 48,
 ) -> (Records, Size) {
   var total: Size = 0
-  for part in parts {
+  for part in @parts {
     (start, end) = part.range_of(group)
-    part.bytes.prefetch(start)
+    @bytes.prefetch(start)
     total += end - start
   }
 
   wanted = min(total - skipped, most + most_bytes(max_length))
   var bytes = List<u8>(), passed: Size = 0
   bytes.reserve_exact(wanted + stride)
-  for part in parts {
+  for part in @parts {
     (start, end) = part.range_of(group)
     from = start + max(skipped - passed, 0)
-    part.bytes.read(from, min(end, from + wanted - bytes.size), edit bytes)
+    @bytes.read(from, min(end, from + wanted - bytes.size), edit bytes)
     passed += end - start
   }
 
   bytes.grow_by(stride, 0)
-  (Records { has_numbers, bytes, size: min(wanted, most) }, total)
+  (Records { has_numbers: @has_numbers, bytes, size: min(wanted, most) }, total)
 }

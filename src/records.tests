@@ -42,26 +42,28 @@ test "records come back as they were added" (seed: u32, count: u8, has_numbers: 
 test "a group has its own records, in order" (seed: u32, count: u8, has_numbers: Bool) {
   items = sample(seed, count % 32, has_numbers)
   sources = items.chunks(5).map(chunk => records_of(chunk, has_numbers))
-  parts = sources.chunks(2).map(chunk => Grouped(chunk, 4, head => Int(head.place % 4)))
+  var parts = Groups(has_numbers)
+  for chunk in sources.chunks(2) { parts.add(Grouped(chunk, 4, head => Int(head.place % 4))) }
   for group in 0..4 {
-    expect plain_records(gather(parts, group, has_numbers).0)
+    expect plain_records(parts.gather(group).0)
       == items.filter(((head, _)) => head.place % 4 == u64(group))
   }
 }
 
 test "a group can be gathered a little at a time" (seed: u32, count: u8, most: u8) {
   items = sample(seed, count % 32, true)
-  parts = items.chunks(5).map(chunk => Grouped([records_of(chunk, true)], 3, _ => 1))
+  var parts = Groups(true)
+  for chunk in items.chunks(5) { parts.add(Grouped([records_of(chunk, true)], 3, _ => 1)) }
   var found = List<Listed>(), skipped: Size = 0
   while found.size < items.size {
-    (some_records, _) = gather(parts, 1, true, skipped, Int(most) + 1)
+    (some_records, _) = parts.gather(1, skipped, Int(most) + 1)
     found.append(plain_records(some_records))
     var address: Size = 0
     while address < some_records.size { address = some_records.read(address).1 }
     skipped += address
   }
 
-  expect found == items and gather(parts, 1, true).1 == skipped
+  expect found == items and parts.gather(1).1 == skipped
 }
 
 test "records can be stored and renumbered" {

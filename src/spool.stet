@@ -1,9 +1,11 @@
 // Bytes that are kept for long, in pages of one size.
 //
-// A list of any other size is rounded up by as much as a quarter, and leaves a gap when it's freed.
-// A page is neither: it takes just its size, and the next page takes its place.
+// A shorter list is rounded up by as much as a quarter, and is put among the lists that come and
+// go, where it leaves gaps that can't be used. A page is so large that the allocator maps it by
+// itself.
 
-const page_size = 1 << 15
+// With the allocator's header, this fills what it maps.
+const page_size = (17 << 16) - 4096
 
 // An address counts from the first byte that was ever added.
 pub type Spool {
@@ -13,6 +15,9 @@ pub type Spool {
 }
 
 pub fn Spool.new() -> Spool { Spool {} }
+
+// The end of the last page takes no memory until it's written.
+pub fn Spool.size_in_bytes(self) -> Size { @end - @released_pages * page_size + 4096 * @pages.size }
 
 pub fn Spool.add(edit self, bytes: [u8]) {
   var rest = bytes
@@ -46,12 +51,6 @@ pub fn Spool.prefetch(self, address: Size) {
   }
 }
 
-// Frees the spare room, once nothing more will be added.
-pub fn Spool.trim(edit self) {
-  if edit @pages.last() is some(page) { page.shrink_to_fit() }
-  @pages.shrink_to_fit()
-}
-
 // Frees the pages that lie wholly before an address.
 pub fn Spool.release(edit self, address: Size) {
   while @released_pages < address / page_size {
@@ -70,10 +69,8 @@ pub fn Queue.new<T: Plain>() -> Queue<T> { Queue<T> {} }
 pub fn Queue.count(self) -> Size { @parcels.size }
 pub fn Queue.label(self, index: Size) -> T { @parcels[index].label }
 
-// A page has a little bookkeeping, and a parcel has its label in a list with room to grow.
-pub fn Queue.size_in_bytes(self) -> Size {
-  (page_size + 256) * @bytes.pages.size + 128 * @parcels.size
-}
+// A parcel has its label in a list with room to grow.
+pub fn Queue.size_in_bytes(self) -> Size { @bytes.size_in_bytes() + 128 * @parcels.size }
 
 pub fn Queue.push(edit self, label: T, bytes: [u8]) {
   @parcels.push_back(Parcel { label, start: @bytes.end, end: @bytes.end + bytes.size })

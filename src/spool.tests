@@ -3,9 +3,10 @@ test "a queue agrees with a plain list, and keeps only the pages that it needs" 
   steps: List<(u8, u8)>,
 ) {
   var queue = Queue<Size>.new(), plain = List<(Size, List<u8>)>()
-  for label, (eighths, discarded) in steps.first_items(12) {
+  pattern = List.filled(3 * page_size / 251, List.filled_by(251, i => u8(i))).flatten()
+  for label, (eighths, discarded) in steps.first_items(6) {
     size = max(Int(eighths % 18) * page_size / 8 + eighths % 3 - 1, 0)
-    bytes = List.filled_by(size, i => u8.wrap(label + i % 251))
+    bytes = pattern[label..][..size].list()
     queue.push(label, bytes)
     plain.push((label, bytes))
 
@@ -15,7 +16,7 @@ test "a queue agrees with a plain list, and keeps only the pages that it needs" 
     expect List.filled_by(queue.count(), i => (queue.label(i), queue.bytes_of(i))) == plain
 
     held = plain.sum(parcel => parcel.1.size)
-    expect held <= queue.size_in_bytes() <= held + 3 * page_size
+    expect held <= queue.size_in_bytes() <= held + page_size + (64 << 10)
   }
 }
 

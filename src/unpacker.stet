@@ -9,7 +9,7 @@ import ./damage { Damage }
 import ./order { Group, Part }
 import ./pages { Lines, Listing }
 import ./planes { Planes }
-import ./records { Grouped }
+import ./records { Groups }
 import ./tally { Tally }
 
 // This is about a block's worth.
@@ -27,7 +27,7 @@ pub type Unpacker {
   // The letters of the latest block, or of all of them if the order is kept. The fragments then
   // wait in `parts`.
   sources: List<Planes> = [],
-  parts: List<Grouped> = [],
+  parts: Groups = Groups(true),
   groups_begun: Size = 0,
   group: Group = Group.empty(),
 }
@@ -58,7 +58,7 @@ fn Unpacker.read_parts<E>(edit self, next_bytes: fn(Size) -> List<u8> fails E) {
     i => Part.decode(blocks[i], @header, @sources.size + i),
   ) {
     @sources.push(take part.letters)
-    @parts.push(take part.grouped)
+    @parts.add(part.grouped)
     @decoded_count += part.count
   }
 }
