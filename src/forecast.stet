@@ -63,6 +63,7 @@ pub fn Trend.last_shape(
   letters_left: Size,
   room: Size,
   total_room: Size,
+  least_rarity: Rarity = 0,
 ) -> Shape {
   claim 8 * result.slot_count <= room + (128 << 10)
 
@@ -75,6 +76,7 @@ pub fn Trend.last_shape(
     if @letters_within(total_room, rarity) < expected { rarity = min(rarity + 1, 8) }
   }
 
+  rarity = max(rarity, least_rarity)
   wanted = min(planned * 4 / 3, @letters_within(total_room, rarity)) >> rarity
   Shape { rarity, slot_count: min(wanted, room / slot_size / 8 * 7) + min_slots }
 }

@@ -1,5 +1,8 @@
 // What the allocator takes for lists of bytes, as it was measured.
 
+// A list of this size goes back to the system as soon as it's freed. A smaller one may not.
+pub const returned_at_once = 32 << 20
+
 // It has four sizes of block for each doubling, and all are multiples of 16.
 inline fn step_bits(size: Size) -> Size { max(u64(max(size - 1, 0)).bit_width() - 3, 4) }
 

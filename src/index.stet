@@ -145,6 +145,7 @@ fn Index.add_stretches(edit self, chains: Draft, wave: [Stretch]) {
   }))
 }
 
+pub fn Index.size_in_bytes(self) -> Size { slot_size * @slots.size }
 pub fn Index.slot_count(self) -> Size { @slots.size }
 
 inline fn bucket_start(hash: u64, slot_count: Size) -> Size {

@@ -84,7 +84,7 @@ pub fn Layout.new(
   take drafts: Draft,
   take joined: Members,
   has_numbers: Bool,
-  usable: Size,
+  usable: Int,
 ) -> Layout {
   var made = Layout { drafts, regions: Groups(has_numbers), has_numbers }, span: Size = 0
   made.first_chains.reserve_exact(made.drafts.letter_count.ceil_div(bin_size))
@@ -214,11 +214,11 @@ fn Layout.weigh(self, members: Members, bin_count: Size) -> List<Int> {
 
 // The members are freed as they're sorted, so there's never a second copy of them all. `bins` has
 // each bin's region.
-fn Layout.sort(edit self, take members: Members, bins: [u32], usable: Size) {
+fn Layout.sort(edit self, take members: Members, bins: [u32], usable: Int) {
   part_size = max(members.size_in_bytes() / 256, 1 << 18)
 
   // Sorting a part takes six times its size, and its last parcel may take it over `part_size`.
-  for_work = memory.for_work(usable, @size_in_bytes() + members.size_in_bytes())
+  for_work = memory.for_work(usable - @size_in_bytes() - members.size_in_bytes())
   parts_at_once = (for_work / (6 * (part_size + (1 << 19)))).clamp(1, 16)
   while members.count() > 0 {
     var cuts: List<Size> = [0]

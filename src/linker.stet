@@ -1,15 +1,15 @@
 // Chains the fragments as they arrive, a round at a time, within the memory that's allowed.
 //
-// `allowed` is always the memory for all that the linker keeps. It may go over that to shelve
-// fragments, which the budget always has room for.
+// The linker may go over its limits to shelve fragments, which the budget always has room for.
 import parallel
 import ./batch { Batch, Label, Shelf, Shelves }
 import ./block { Settings }
 import ./draft { Chain, Draft }
 import ./forecast { Shape, Trend }
+import ./heap
 import ./index { Index, Seeds }
 import ./layout { Members }
-import ./memory
+import ./memory { Limits }
 import ./round { Job, Outcome, max_tries }
 
 // Rounds are as large as they can be with about this many new letters. More would clash too often.
@@ -17,8 +17,11 @@ const new_letters_per_round = 1 << 21
 const min_round_letters = 1 << 20
 const max_round_letters = 1 << 26
 
-// While a round lasts, a letter that turns out to be new can take this much.
-const round_bytes_per_letter = 12
+// While a round lasts, its search can take 12 bytes a letter. The rest is for the changes.
+const round_bytes_per_letter = 16
+
+// A fragment takes as much in a round as this many letters do, however short it is.
+const letters_per_fragment = 4
 
 pub data Linked { chains: Draft, members: Members, loners: Shelves }
 
@@ -39,8 +42,13 @@ pub type Linker {
   misfits: Shelves = Shelves.new(),
   loners: Shelves = Shelves.new(),
   postponed: Shelves = Shelves.new(),
-  most_kept_bytes: Size = 0,
   postponed_letters: Size = 0,
+  // How much more the fragments that were last resumed took than their shelves, as a share of
+  // those.
+  swelling: F64 = 0.0,
+  // The allocator may hold on to what small indexes and the largest round have taken.
+  small_index_bytes: Size = 0,
+  most_round_bytes: Int = 0,
 }
 
 pub fn Linker.new(settings: Settings) -> Linker { Linker { settings } }
@@ -55,23 +63,29 @@ pub fn Linker.add(edit self, take job: Job, first_number: Size) {
   @jobs.push(job)
 }
 
-pub fn Linker.end_round(edit self, allowed: Size) {
-  if @is_searching and @postponed_letters >= min_round_letters { @resume(@round_letters / 2) }
-  @settle(allowed)
+pub fn Linker.end_round(edit self, limits: Limits) {
+  if @is_searching and @postponed_letters >= min_round_letters {
+    @resume(@round_letters / 2, limits)
+  }
 
-  @plan_round(allowed)
+  @settle(limits)
+  if @seeds.size_in_bytes() > @room_for_index(limits) { @seeds = Index.empty() }
+
+  @round_letters = max(@next_round_letters(limits) * 2 / 3, min_round_letters)
   needed = @trend.after(@round_letters * 3 / 2)
   if not @shape().holds(needed)
-      and @trend.shape_for_more(@round_letters * 3 / 2, @room_for_index(allowed)) is some(shape) {
+      and @trend.shape_for_more(@round_letters * 3 / 2, @room_for_index(limits)) is some(shape)
+      and kept_when_freed(shape) <= @room(limits) {
     @make_index(shape)
   }
 
-  @is_searching = @shape().holds(needed) and needed - @trend.drafted <= @room(allowed)
+  @is_searching = @shape().holds(needed) and 2 * (needed - @trend.drafted) <= @room(limits)
 }
 
-pub fn Linker.finish(take self, allowed: Size) -> Linked {
-  @settle(allowed)
-  @drain(allowed)
+pub fn Linker.finish(take self, usable: Size) -> Linked {
+  limits = Limits { usable }
+  @settle(limits)
+  @drain(limits)
 
   // Misfits often overlap each other, as two with bad ends do. So they get an index of their own.
   (@seeds, @first_id, @settled_letters) = (Index.empty(), @chains.chains.size, @chains.letter_count)
@@ -82,67 +96,93 @@ pub fn Linker.finish(take self, allowed: Size) -> Linked {
     @postpone(Label { ..shelf.label, tries: max_tries - 2 }, shelf.bytes)
   }
 
-  @drain(allowed)
+  @drain(limits)
 
   @loners.append(take @misfits)
   Linked { chains: take @chains, members: take @members, loners: take @loners }
 }
 
 // Runs rounds until no fragment is postponed.
-fn Linker.drain(edit self, allowed: Size) {
+fn Linker.drain(edit self, limits: Limits) {
+  // Searching leaves gaps in the memory, which there's room for only within what's usable.
+  if @laid_out_bytes() > limits.usable {
+    @postponed_letters = 0
+    return @loners.append(replace(edit @postponed, Shelves.new()))
+  }
+
   @is_searching = true
   while @postponed.count() > 0 {
-    @plan_round(allowed)
-    letter_count = min(@round_letters, @postponed_letters)
-    if not @shape().holds(@trend.after(letter_count)) {
-      // The drafts' letters will go where the shelves were.
-      total_room = max(allowed - @most_kept_bytes, 0) + @trend.after(@postponed_letters) / 4
-      shape = @trend.last_shape(
-        letter_count,
-        @postponed_letters - letter_count,
-        @room_for_index(allowed),
-        total_room,
-      )
-      if shape.rarity > @seeds.rarity or shape.slot_count > @seeds.slot_count() * 9 / 8 {
-        @make_index(shape)
-      }
-    }
-
-    @resume(@round_letters)
-    @settle(allowed)
+    @plan_last_index(limits)
+    @resume(@next_round_letters(limits), limits)
+    @settle(limits)
   }
 }
 
-fn Linker.plan_round(edit self, allowed: Size) {
-  wanted = (F64(new_letters_per_round) / @trend.new_share).to_int_clamped(0, max_round_letters)
-  @round_letters = max(min(wanted, @room(allowed) / round_bytes_per_letter), min_round_letters)
+// Makes the index again if it's full and can be better, or if it's taking the drafts' room.
+fn Linker.plan_last_index(edit self, limits: Limits) {
+  letter_count = min(@next_round_letters(limits), @postponed_letters)
+  is_full = not @shape().holds(@trend.after(letter_count))
+  if not is_full and @room(limits) > letter_count { return }
+
+  // About a third of the shelves' memory will be free for the drafts by the time that it's needed.
+  room = max(@room_for_index(limits) - @expected_swelling(), 0)
+  shape = @trend.last_shape(
+    letter_count,
+    @postponed_letters - letter_count,
+    room,
+    room + @chains.size_in_bytes() + @postponed.size_in_bytes() / 3,
+    @seeds.rarity,
+  )
+  if shape.rarity > @seeds.rarity or (is_full and shape.slot_count > @seeds.slot_count() * 9 / 8) {
+    @make_index(shape)
+  }
+}
+
+fn Linker.next_round_letters(self, limits: Limits) -> Size {
+  share = F64(if limits.lasting is none { 2 } else { 3 }) / 2.0
+  wanted =
+    (share * F64(new_letters_per_round) / @trend.new_share).to_int_clamped(0, max_round_letters)
+  min(wanted, @room_for_work(limits) / round_bytes_per_letter)
 }
 
 // Adds jobs for about this many of the postponed letters.
-fn Linker.resume(edit self, letter_count: Size) {
+fn Linker.resume(edit self, letter_count: Size, limits: Limits) {
   var count: Size = 0, total = 0
   while total < letter_count and count < @postponed.count() {
     label = @postponed.label(count)
-    total += Int(label.letter_count) + label.count
+    total += label.letter_count + letters_per_fragment * Int(label.count)
     @postponed_letters -= label.letter_count
     count += 1
   }
 
+  // A member with many edits takes more than it did on its shelf, and there may be no room for
+  // that.
+  var room = @room(limits), total_growth = 0, shelved = 0
   for i, job in take parallel.filled_by(
     count,
     k => @prepare(batch.shelf_at(@postponed, k).batch()),
   ) {
+    growth = job.kept_bytes() - @postponed.size_of(i)
+    (total_growth, shelved) = (total_growth + growth, shelved + @postponed.size_of(i))
+    if growth > max(room, 0) {
+      @loners.push(@postponed.label(i), @postponed.bytes_of(i))
+      continue
+    }
+
+    room -= growth
     @jobs.push(job)
     @jobs[@jobs.size - 1].searched.tries = @postponed.label(i).tries
   }
 
+  @swelling = F64(total_growth) / F64(shelved + 1)
   @postponed.discard_first(count)
 }
 
 // Keeps what the round's jobs have found, and makes the changes that they ask for.
-fn Linker.settle(edit self, allowed: Size) {
+fn Linker.settle(edit self, limits: Limits) {
   var jobs = @jobs.take()
   if jobs.is_empty() { return }
+  found_bytes = jobs.sum(job => job.kept_bytes())
   for edit job in jobs { @keep(edit job.searched) }
 
   fragment_count = jobs.sum(job => job.fragment_count)
@@ -150,13 +190,14 @@ fn Linker.settle(edit self, allowed: Size) {
   @trend.fragment_length = letter_count / max(fragment_count, 1)
   if not @is_searching { return }
 
-  round.grant(
+  round_bytes = found_bytes + round.grant(
     edit jobs,
     @chains.chains.size,
-    @room(allowed),
-    memory.for_work(@room(allowed), 0),
-    true,
+    @room(limits) - @expected_swelling(),
+    @room_for_work(limits),
+    limits.lasting is none,
   )
+  @most_round_bytes = max(@most_round_bytes, round_bytes)
   var grown = parallel.map(jobs, job => job.grow(@chains, @settings, @seeds.rarity))
   var outdated = List<List<Chain>>(), new_seeds = List<Seeds>()
   for edit next in grown {
@@ -190,21 +231,12 @@ fn Linker.keep(edit self, edit outcome: Outcome) {
     label = Label { ..postponed.label, first_number: u32(first_number), tries: u8(tries) }
     @postpone(label, postponed.bytes)
   }
-
-  @most_kept_bytes = max(@most_kept_bytes, @kept_bytes())
 }
 
 fn Linker.postpone(edit self, label: Label, shelved: [u8]) {
   if label.tries >= max_tries { return @loners.push(label, shelved) }
   @postponed_letters += label.letter_count
   @postponed.push(label, shelved)
-}
-
-fn Linker.kept_bytes(self) -> Size {
-  @members.size_in_bytes()
-    + @misfits.size_in_bytes()
-    + @loners.size_in_bytes()
-    + @postponed.size_in_bytes()
 }
 
 fn Linker.shape(self) -> Shape {
@@ -214,18 +246,43 @@ fn Linker.shape(self) -> Shape {
 fn Linker.make_index(edit self, shape: Shape) {
   @seeds = Index.empty()  // The old table is freed first.
   @seeds = Index(@chains, shape.rarity, shape.slot_count, @first_id)
+  @small_index_bytes += kept_when_freed(shape)
 }
 
-// What the shelves free can hold the drafts' letters, but not the index or other large lists.
-fn Linker.room_for_index(self, allowed: Size) -> Size {
-  max(allowed - @most_kept_bytes - @chains.size_in_bytes(), 0)
+fn kept_when_freed(shape: Shape) -> Size {
+  size = index.slot_size * shape.slot_count
+  if size < heap.returned_at_once { size } else { 0 }
 }
 
-// The layout's copy of the drafts will take the index's place.
-fn Linker.room(self, allowed: Size) -> Size {
-  max(
-    @room_for_index(allowed)
-      - max(index.slot_size * @seeds.slot_count(), layout.bytes_for(@chains, @members)),
-    0,
-  )
+// All that can't be given up again.
+fn Linker.lasting_bytes(self) -> Size {
+  @members.size_in_bytes()
+    + @misfits.size_in_bytes()
+    + @loners.size_in_bytes()
+    + @postponed.size_in_bytes()
+    + @chains.size_in_bytes()
+}
+
+// Members save more than new chains do, so this much is kept for those that are still to come.
+fn Linker.expected_swelling(self) -> Size {
+  size = @postponed.size_in_bytes()
+  (@swelling * F64(size)).to_int_clamped(0, size)
+}
+
+fn Linker.room_for_index(self, limits: Limits) -> Size { max(limits.usable - @lasting_bytes(), 0) }
+
+fn Linker.laid_out_bytes(self) -> Size { @lasting_bytes() + layout.bytes_for(@chains, @members) }
+
+// What's free for a round, or for what lasts. The layout will take the index's place.
+fn Linker.free_bytes(self, limits: Limits, round_bytes: Int) -> Int {
+  free = limits.usable - max(@laid_out_bytes(), @lasting_bytes() + @seeds.size_in_bytes())
+  lasting = limits.lasting else return free
+  min(free, lasting - @laid_out_bytes() - @small_index_bytes - round_bytes)
+}
+
+fn Linker.room_for_work(self, limits: Limits) -> Size { memory.for_work(@free_bytes(limits, 0)) }
+
+// How much more may last.
+fn Linker.room(self, limits: Limits) -> Int {
+  @free_bytes(limits, max(@most_round_bytes - memory.usual_for_work, 0))
 }

@@ -1,4 +1,5 @@
 import random
+import ./layout
 import ./draft { Place }
 import ./helpers { linked, loner_count, spelled }
 import ./samples { other_strand, random_letters, sequence }
@@ -33,6 +34,23 @@ test "with no memory for chains, every fragment is a loner" {
   genome = random_letters(edit rng, 200)
   made = linked(sequence(edit rng, genome, 20, 60, 60, 0), exact, allowed: 0)
   expect made.chains.chains.size == 0 and loner_count(made) == 20
+}
+
+test "however little memory there is, all that's kept fits it or there are no chains" (
+  seed: u32,
+  spare: u8,
+) {
+  var rng = random.new(seed)
+  genome = random_letters(edit rng, 20_000)
+  usable = 150_000 + 500 * Int(spare)
+  texts = sequence(edit rng, genome, 700, 21, 200, rng.below(30))
+  made = linked(texts, Settings { mismatch_limit: 30, is_ordered: true }, usable)
+  expect made.chains.chains.size == 0
+    or made.chains.size_in_bytes()
+        + made.members.size_in_bytes()
+        + made.loners.size_in_bytes()
+        + layout.bytes_for(made.chains, made.members)
+      <= usable
 }
 
 test "two misfits that overlap make a chain of their own" {

@@ -1,20 +1,27 @@
 // Keeps a run within a number of bytes for each fragment, plus a fixed allowance.
 //
 // Input is accepted only if the budget would hold it with no chains at all: each fragment's
-// letters, in *words* of 32, and 24 bytes more. A member of a chain takes much less. The linker
-// spends what's left on drafts and their index, and all else is bounded by the size of a round or a
-// block. Unpacking needs at most the letters and a record for each fragment, so it fits wherever
-// packing did.
+// letters, in *words* of 32, and 24 bytes more. A member of a chain never takes more, and mostly
+// much less. The linker spends what's left on drafts, their index and larger rounds. Unpacking
+// needs at most the letters and a record for each fragment, so it fits wherever packing did.
 
-// The allowance is 48 MiB. This is the part of it that's left for what grows, so that a few long
-// fragments aren't refused. The rest is for a round, some blocks and the program itself.
+// The allowance is 48 MiB. These are three parts of it, and the rest is for the program itself and
+// for the allocator. The first is so that a few long fragments aren't refused.
 const spare = 4 << 20
 
-// The allowance also has this much for the work in hand, however little else is free.
-const least_for_work = 24 << 20
+// This is for drafts that the fragments so far haven't paid for.
+const for_first_chains = 4 << 20
 
-// The memory for a round or for some blocks, when `used` of what's `usable` is taken.
-pub fn for_work(usable: Size, used: Size) -> Int { least_for_work + max(usable - used, 0) }
+// This is for the work in hand, which is a round or some blocks.
+pub const usual_for_work = 24 << 20
+
+// The memory for the work in hand, when so much of what's usable is free. It does with less if the
+// fragments alone are over that.
+pub fn for_work(free: Int) -> Size {
+  claim usual_for_work / 2 <= result <= usual_for_work + max(free, 0)
+
+  usual_for_work + free.clamp(-usual_for_work / 2, 1 << 48)
+}
 
 // Every fragment has a word, so a fragment's number fits in a u32.
 pub const max_words = 0xffff_ffff
@@ -51,9 +58,21 @@ pub fn Load.fits(self, budget: Budget) -> Bool {
   @bytes() <= @allowed(budget)
 }
 
-// What the linker may count on. The rest is for the gaps that the allocator leaves.
+// The memory that what's counted may take. The allocator holds on to more, which has been freed. As
+// it was measured, that's up to a quarter more until it's 64 MiB, and in a large heap an eighth.
 pub fn Load.usable(self, budget: Budget) -> Size {
-  claim result <= budget * @count + (4 << 20)
+  claim 8 * result <= 7 * (budget * @count + (4 << 20))
 
-  max(@allowed(budget) - @bytes() / 10, 0)
+  allowed = @allowed(budget)
+  allowed - max(min(allowed / 9 * 2, 72 << 20), allowed.ceil_div(8))
+}
+
+// `lasting` is for what can't be given up again, which is all but the index and the work in hand.
+// It's none once the input has ended.
+pub data Limits { usable: Size, lasting: Size? = none }
+
+// The fragments that are still to come may need all that the budget has left, and be accepted. So
+// what lasts may take only what the fragments so far were counted for.
+pub fn Load.limits_so_far(self, budget: Budget) -> Limits {
+  Limits { usable: @usable(budget), lasting: @bytes() + for_first_chains }
 }

@@ -22,3 +22,9 @@ test "no fragments, and a few long ones, fit any budget" {
 test "the largest load fits the largest budget" {
   expect Load { count: max_words, words: max_words }.fits(u32.max_value())
 }
+
+test "what lasts is kept to what the fragments so far count for, however large the budget" {
+  load = Load { count: 1_000_000, words: 2_000_000 }
+  limits = load.limits_so_far(each(33, 128, 100_000))
+  expect limits.lasting == 32_250_000 + (4 << 20)
+}

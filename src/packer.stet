@@ -52,7 +52,7 @@ pub fn Packer.add(edit self, take pieces: List<Examined>) {
   }
 
   if @pieces_wanted() == 0 {
-    @linker.end_round(@load.usable(@budget))
+    @linker.end_round(@load.limits_so_far(@budget))
     @pieces_in_round = 0
   }
 }
@@ -102,9 +102,8 @@ pub fn Packer.finish<E>(edit self, write: fn([u8]) fails E) {
 
   usable = @load.usable(@budget)
   Linked { chains, members, loners } = replace(edit @linker, Linker(@settings)).finish(usable)
-  placed =
-    Layout(chains, members, header.settings.is_ordered, max(usable - loners.size_in_bytes(), 0))
-  for_work = memory.for_work(usable, placed.size_in_bytes() + loners.size_in_bytes())
+  placed = Layout(chains, members, header.settings.is_ordered, usable - loners.size_in_bytes())
+  for_work = memory.for_work(usable - placed.size_in_bytes() - loners.size_in_bytes())
 
   var jobs =
     Deque.of(List.filled_by(placed.region_starts.size, i => Job.region(i, 0)) + loner_jobs(loners))

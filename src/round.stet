@@ -161,13 +161,14 @@ inline fn Promises.take_seeds(edit self, hashes: [u32]) -> Bool {
 
 // Grants requests in order, as far as they don't clash and the memory lasts. They may keep
 // `lasting_room`, and take `round_room` in all. `is_final` says that no more memory will come.
+// Returns how much the round takes.
 pub simd fn grant(
   edit jobs: [Job],
   chain_count: Size,
   lasting_room: Int,
   round_room: Int,
   is_final: Bool,
-) {
+) -> Int {
   var promises = Promises {
     chains: List.filled(chain_count.ceil_div(64), 0),
     seeds: List.filled(1 + jobs.sum(job => job.hashes.size) / 3, 0),
@@ -193,6 +194,8 @@ pub simd fn grant(
       }
     }
   }
+
+  round_room - in_all
 }
 
 pub data Grown { outcome: Outcome, growths: List<Growth>, seeds: Seeds }

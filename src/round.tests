@@ -12,7 +12,7 @@ test "a request of any kind and length keeps no more than it was charged" {
 
   settings = Settings { mismatch_limit: 8, is_ordered: true }
   var jobs = [Job(source, chains, Index(chains, 0, 8 * length), settings)]
-  grant(edit jobs, 2, 1 << 30, 1 << 30, false)
+  _ = grant(edit jobs, 2, 1 << 30, 1 << 30, false)
   var grown = jobs[0].grow(chains, settings, 0)
   before = chains.size_in_bytes()
   _ = chains.apply(edit grown.growths)

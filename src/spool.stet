@@ -68,6 +68,7 @@ pub fn Queue.new<T: Plain>() -> Queue<T> { Queue<T> {} }
 
 pub fn Queue.count(self) -> Size { @parcels.size }
 pub fn Queue.label(self, index: Size) -> T { @parcels[index].label }
+pub fn Queue.size_of(self, index: Size) -> Size { @parcels[index].end - @parcels[index].start }
 
 // A parcel has its label in a list with room to grow.
 pub fn Queue.size_in_bytes(self) -> Size { @bytes.size_in_bytes() + 128 * @parcels.size }
