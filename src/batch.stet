@@ -46,9 +46,10 @@ pub inline fn Batch.list_unknowns(self, fragment: Fragment, edit offsets: List<S
 // `first_number` is added to each fragment's number. `tries` is how many rounds they've lost.
 pub data Label { count: u32 = 0, letter_count: u32 = 0, first_number: u32 = 0, tries: u8 = 0 }
 
-// Keeps fragments in little more than two bits a letter. Each has its length, its number and a byte
-// that says whether it has an N. Then each of its windows has its high bits, its low bits and, if
-// there's an N, its marks for those, all in whole bytes.
+// Keeps fragments in little more than two bits a letter. Each starts with a byte that has a bit for
+// whether it has an N, a bit for whether its length follows, and how far its number is past the
+// last. If that's 0, its number follows too. Then each of its windows has its high bits, its low
+// bits and, if there's an N, its marks for those, all in whole bytes.
 pub data Shelf { label: Label = Label {}, bytes: List<u8> = [] }
 
 pub type Shelves = Queue<Label>
@@ -57,19 +58,27 @@ pub fn shelf_at(shelves: Shelves, index: Size) -> Shelf {
   Shelf { label: shelves.label(index), bytes: shelves.bytes_of(index) }
 }
 
-const head_size = 7
+const max_head_size = 7
+const max_step = 63
 
 pub simd fn Shelf.new(source: Batch, chosen: [Fragment]) -> Shelf {
   if chosen.is_empty() { return Shelf {} }
   letter_count = chosen.sum(fragment => Int(fragment.length))
-  var bytes = List.filled((head_size + 3) * chosen.size + 3 * letter_count / 8 + 8, u8(0)), at = 0
+  var bytes = List.filled((max_head_size + 3) * chosen.size + 3 * letter_count / 8 + 8, u8(0))
+  var at = 0
+  var last = Fragment { start: 0, length: 0, number: 0 }
   for fragment in chosen {
     (start, end) = (Int(fragment.start), Int(fragment.start) + fragment.length)
     has_unknowns = source.count_unknowns(start, end) > 0
-    bytes.store_le16(at, fragment.length)
-    bytes.store_le32(at + 2, fragment.number)
-    bytes[at + 6] = u8(has_unknowns)
-    at += head_size
+    has_length = fragment.length != last.length
+    distance = Int(fragment.number) - last.number
+    step = if 0 <= distance <= max_step { distance } else { 0 }
+    bytes[at] = u8(4 * step + 2 * Int(has_length) + Int(has_unknowns))
+    bytes.store_le16(at + 1, fragment.length)
+    at += 1 + 2 * Int(has_length)
+    bytes.store_le32(at, fragment.number)
+    at += 4 * Int(step == 0)
+    last = fragment
 
     for position in start..end by window_size {
       size = min(end - position, window_size).ceil_div(8)
@@ -89,16 +98,14 @@ pub simd fn Shelf.batch(self) -> Batch {
   Shelf { label, bytes } = self
   var made = Batch(label.letter_count + 7 * Int(label.count)), at = 0, start = 0
   made.fragments.reserve_exact(label.count)
+  var length = u16(0), number = u32(0)
   for _ in 0..label.count {
-    length = bytes.load_le16(at)
-    made.fragments.push(Fragment {
-      start: u32(start),
-      length,
-      number: label.first_number + bytes.load_le32(at + 2),
-    })
-
-    has_unknowns = bytes[at + 6] == 1
-    at += head_size
+    (step, has_length, has_unknowns) = (bytes[at] >> 2, bytes[at] & 2 != 0, bytes[at] & 1 != 0)
+    if has_length { length = bytes.load_le16(at + 1) }
+    at += 1 + 2 * Int(has_length)
+    number = if step == 0 { bytes.load_le32(at) } else { number + step }
+    at += 4 * Int(step == 0)
+    made.fragments.push(Fragment { start: u32(start), length, number: label.first_number + number })
 
     for done in 0..Int(length) by window_size {
       size = min(length - done, window_size).ceil_div(8)

@@ -86,11 +86,15 @@ pub fn Job.postponing(source: Batch) -> Job {
 pub fn Job.new(source: Batch, chains: Draft, seeds: Index, settings: Settings) -> Job {
   var found = search.search(source, chains, seeds, settings)
   found.members.trim()
-  found.requests.shrink_to_fit()
   found.hashes.shrink_to_fit()
+
+  // Fragments take the least room on a shelf when they're in order.
+  found.requests.sort_by_int(request => request.fragment.number)
   shelved = Shelf(source, found.requests.map(request => request.fragment))
   asking = shelved.batch()
   for i, edit request in found.requests { request.fragment = asking.fragments[i] }
+  found.requests.sort_by_int(request => urgency(request))
+  found.requests.shrink_to_fit()
   Job {
     searched: Outcome { members: take found.members, misfits: Shelf(source, found.misfits) },
     fragment_count: source.fragments.size,
@@ -101,6 +105,11 @@ pub fn Job.new(source: Batch, chains: Draft, seeds: Index, settings: Settings) -
     requests: take found.requests,
     hashes: take found.hashes,
   }
+}
+
+// The bridges come first and then the largest gains, since a chain takes one change at a time.
+fn urgency(request: Request) -> Int {
+  if request.wish is :bridge(_, _) { 0 } else { u64(request.gain).leading_zeros() }
 }
 
 // What its fragments would take if no request were granted.
@@ -236,6 +245,7 @@ pub simd fn Job.grow(self, chains: Draft, settings: Settings, rarity: Rarity) ->
   }
 
   members.trim()
+  refused.sort_by_int(fragment => fragment.number)
   outcome = Outcome {
     members,
     misfits: Shelf(@source, misfits),

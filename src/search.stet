@@ -55,8 +55,6 @@ const quick_eighths = [0, 7, 4, 2, 6]
 // A long fragment tries only about this many seeds at each end.
 const max_seeds_per_end = 48
 
-// The requests have the bridges first and then the largest gains, since a chain takes one change at
-// a time.
 pub fn search(source: Batch, chains: Draft, seeds: Index, settings: Settings) -> Findings {
   searcher = Searcher { source, chains, seeds, settings }
   var found = Findings { members: Records(settings.is_ordered) }, unplaced = List<u32>()
@@ -85,12 +83,7 @@ pub fn search(source: Batch, chains: Draft, seeds: Index, settings: Settings) ->
 
   var rest = unplaced[..]
   while not rest.is_empty() { rest = rest[searcher.search_fully(rest, edit found)..] }
-  found.requests.sort_by_int(request => urgency(request))
   found
-}
-
-fn urgency(request: Request) -> Int {
-  if request.wish is :bridge(_, _) { 0 } else { u64(request.gain).leading_zeros() }
 }
 
 inline fn Searcher.probe(self, which: u32, start: Int, position: Int) -> Probe {
