@@ -56,7 +56,8 @@ pub fn Trend.shape_for_more(self, round_letters: Size, room: Size) -> Shape? {
 }
 
 // Plans an index for the last of the fragments, with the memory that there is. `room` is what it
-// may take now, and `total_room` is what it and the drafts may take in the end.
+// may take now, and `total_room` is what it and the drafts may take in the end. `is_starved`
+// says that the drafts have already run out of room.
 pub fn Trend.last_shape(
   self,
   round_letters: Size,
@@ -64,6 +65,7 @@ pub fn Trend.last_shape(
   room: Size,
   total_room: Size,
   least_rarity: Rarity = 0,
+  is_starved: Bool = false,
 ) -> Shape {
   claim 8 * result.slot_count <= room + (128 << 10)
 
@@ -72,8 +74,8 @@ pub fn Trend.last_shape(
   expected = @after(round_letters + letters_left)
 
   // Rarer seeds miss short overlaps, which matters less where the genome is covered several times.
-  for _ in 0..(if letters_left > 2 * expected { 2 } else { 1 }) {
-    if @letters_within(total_room, rarity) < expected { rarity = min(rarity + 1, 8) }
+  for _ in 0..(if letters_left > 2 * expected or is_starved { 2 } else { 1 }) {
+    if @letters_within(total_room, rarity) < planned { rarity = min(rarity + 1, 8) }
   }
 
   rarity = max(rarity, least_rarity)

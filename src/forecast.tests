@@ -14,3 +14,9 @@ test "an index waits for memory, or at the end makes do with fewer seeds" {
   deep = Trend { ..trend, drafted: 1 << 22, drafted_before: 1 << 22, new_share: 0.5 }
   expect deep.last_shape(1 << 20, 1 << 28, 1 << 20, 1 << 21).rarity == 5
 }
+
+test "an index takes still fewer seeds once the drafts are starved, and never more again" {
+  trend = Trend { fragment_length: 150 }
+  expect trend.last_shape(1 << 20, 1 << 22, 1 << 20, 1 << 21, is_starved: true).rarity == 5
+  expect trend.last_shape(1 << 20, 1 << 22, 1 << 30, 1 << 30, least_rarity: 5).rarity == 5
+}

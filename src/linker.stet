@@ -122,7 +122,8 @@ fn Linker.drain(edit self, limits: Limits) {
 fn Linker.plan_last_index(edit self, limits: Limits) {
   letter_count = min(@next_round_letters(limits), @postponed_letters)
   is_full = not @shape().holds(@trend.after(letter_count))
-  if not is_full and @room(limits) > letter_count { return }
+  is_starved = @room(limits) <= letter_count
+  if not is_full and not is_starved { return }
 
   // About a third of the shelves' memory will be free for the drafts by the time that it's needed.
   room = max(@room_for_index(limits) - @expected_swelling(), 0)
@@ -132,8 +133,11 @@ fn Linker.plan_last_index(edit self, limits: Limits) {
     room,
     room + @chains.size_in_bytes() + @postponed.size_in_bytes() / 3,
     @seeds.rarity,
+    is_starved,
   )
-  if shape.rarity > @seeds.rarity or (is_full and shape.slot_count > @seeds.slot_count() * 9 / 8) {
+  if shape.rarity > @seeds.rarity
+      or (is_full and shape.slot_count > @seeds.slot_count() * 9 / 8)
+      or (not is_full and shape.slot_count < @seeds.slot_count() / 2) {
     @make_index(shape)
   }
 }
