@@ -59,12 +59,12 @@ pub fn Load.fits(self, budget: Budget) -> Bool {
 }
 
 // The memory that what's counted may take. The allocator holds on to more, which has been freed. As
-// it was measured, that's up to a quarter more until it's 64 MiB, and in a large heap an eighth.
+// it was measured, that's up to a third more until it's some 80 MiB, and in a large heap an eighth.
 pub fn Load.usable(self, budget: Budget) -> Size {
   claim 8 * result <= 7 * (budget * @count + (4 << 20))
 
   allowed = @allowed(budget)
-  allowed - max(min(allowed / 9 * 2, 72 << 20), allowed.ceil_div(8))
+  allowed - max(min(allowed / 4, 84 << 20), allowed.ceil_div(8))
 }
 
 // `lasting` is for what can't be given up again, which is all but the index and the work in hand.

@@ -17,21 +17,57 @@ pub fn group_count(total: Size) -> Size { total.ceil_div(1 << group_bits(total))
 // A place with this bit is followed by as many letters again, in which each C marks an N.
 const has_marks: u64 = 1 << (records.place_bits - 1)
 
-// One block's fragments, while they wait.
-pub data Part { letters: Planes, grouped: Grouped, count: Size }
+// The letters of all the blocks, end to end. Like a spool's pages, each source fills what the
+// allocator maps for it. They overlap, so that any fragment is whole in the one where it starts.
+pub type Letters {
+  pub readonly sources: List<Planes> = [],
+  block_starts: List<Size> = [],
+  end: Size = 0,
+}
 
-// `source` is the index that the letters will have when they're spelled.
+const source_letters = 4 * ((57 << 16) - 4096 - 16)
+const source_step = source_letters - records.max_length
+
+pub fn Letters.new() -> Letters { Letters {} }
+
+pub simd fn Letters.add(edit self, letters: Planes, count: Size) {
+  start = @end
+  @block_starts.push(start)
+  @end += count
+  while @sources.size <= @end / source_step { @sources.push(Planes(source_letters)) }
+
+  for index in max(start - records.max_length, 0) / source_step..@sources.size {
+    shift = index * source_step - start
+    @sources[index].fill(
+      max(-shift, 0),
+      min(count - shift, source_letters),
+      position => letters.window(position + shift),
+    )
+  }
+}
+
+// Given a spot in a block, returns the spot in the sources that's `offset` letters after it.
+inline fn Letters.locate(self, spot: Spot, offset: Size = 0) -> Spot {
+  position = @block_starts[spot.source] + spot.position + offset
+  Spot { ..spot, source: position / source_step, position: position % source_step }
+}
+
+// One block's fragments, while they wait.
+pub data Part { letters: Planes, letter_count: Size, grouped: Grouped, count: Size }
+
+// `source` is the block's index.
 pub simd fn Part.decode(bytes: [u8], header: Header, source: Size) -> Part {
   columns = Columns.decode(bytes, header.settings)
   count = columns.lengths.size
   var letters = Planes.from_packed(columns.letters), found = Records(true), edits = Edits.new()
+  var letter_count = 4 * columns.letters.size
   found.expect_about(count)
 
   // The budget has room for each fragment's letters and a few bytes more, so edits mustn't take
   // more.
   if 3 * columns.gaps.size + columns.letters.size
       > 9 * count + columns.lengths.sum(length => Int(length)) / 4 {
-    letters = write_out(columns, header, source, letters, edit found)
+    (letters, letter_count) = write_out(columns, header, source, letters, edit found)
   } else {
     pages.each_fragment(columns, header, source, (head, start, end) => {
       edits.clear_for(head.length)
@@ -49,19 +85,20 @@ pub simd fn Part.decode(bytes: [u8], header: Header, source: Size) -> Part {
   bits = group_bits(header.tally.count)
   Part {
     letters,
+    letter_count,
     grouped: Grouped([found], group_count(header.tally.count), head => head.number >> bits),
     count,
   }
 }
 
-// Gives each fragment letters of its own and no edits, and returns all those letters.
+// Gives each fragment letters of its own and no edits, and returns those and their count.
 simd fn write_out(
   columns: Columns,
   header: Header,
   source: Size,
   stored: Planes,
   edit found: Records,
-) -> Planes {
+) -> (Planes, Size) {
   var letters = Planes(2 * block.max_letters), at: Size = 0
   no_edits = Edits.new()
   pages.each_fragment(columns, header, source, (head, start, end) => {
@@ -88,7 +125,7 @@ simd fn write_out(
     at += if mark == 0 { length } else { 2 * length }
   })
 
-  letters.part(0, at)
+  (letters.part(0, at), at)
 }
 
 // One group's records, and the addresses of those that are still to be listed, with the last first.
@@ -116,25 +153,28 @@ pub simd fn Group.new(parts: Groups, group: Size, total: Size) -> Group {
 }
 
 // Lists the group's next fragments, up to a number of pages.
-pub simd fn Group.next_listing(edit self, sources: [Planes], page_count: Size) -> Listing {
+pub simd fn Group.next_listing(edit self, letters: Letters, page_count: Size) -> Listing {
   var listing = Listing.empty(), open = Page {}
   while listing.page_count() < page_count and @addresses.pop() is some(address) {
     record = @found.at(address)
-    head = Head { ..record.head, place: record.head.place & ~has_marks }
+    spot = Spot.at(record.head.place & ~has_marks)
     for i in 0..Int(record.edit_count) { open.edits.push(record.edit_at(i).moved(open.text_size)) }
-    if head.place != record.head.place { add_unknowns(edit open, head, sources) }
-    listing.add(edit open, head)
+    if record.head.place & has_marks != 0 {
+      add_unknowns(edit open, letters, spot, record.head.length)
+    }
+
+    listing.add(edit open, Head { ..record.head, place: letters.locate(spot).place() })
   }
 
   listing.close(edit open)
   listing
 }
 
-fn add_unknowns(edit page: Page, head: Head, sources: [Planes]) {
-  spot = Spot.at(head.place)
-  for done in 0..Int(head.length) by window_size {
-    marks = sources[spot.source].window(spot.position + head.length + done).low
-    planes.each_bit(marks & planes.first_letters(head.length - done), index => {
+fn add_unknowns(edit page: Page, letters: Letters, spot: Spot, length: Size) {
+  marked = letters.locate(spot, length)
+  for done in 0..length by window_size {
+    marks = letters.sources[marked.source].window(marked.position + done).low
+    planes.each_bit(marks & planes.first_letters(length - done), index => {
       page.edits.push(Edit(page.text_size + done + index, records.to_unknown))
     })
   }

@@ -6,7 +6,7 @@ import parallel
 import ./archive { Header }
 import ./block
 import ./damage { Damage }
-import ./order { Group, Part }
+import ./order { Group, Letters, Part }
 import ./pages { Lines, Listing }
 import ./planes { Planes }
 import ./records { Groups }
@@ -24,9 +24,10 @@ pub type Unpacker {
   spelled: Tally = Tally {},
   supply: Supply = :nothing,
   listing: Listing = Listing.empty(),
-  // The letters of the latest block, or of all of them if the order is kept. The fragments then
-  // wait in `parts`.
+  // These are the letters of the latest block. If the order is kept, those of all the blocks wait
+  // in `letters` instead, and their fragments in `parts`.
   sources: List<Planes> = [],
+  letters: Letters = Letters.new(),
   parts: Groups = Groups(true),
   groups_begun: Size = 0,
   group: Group = Group.empty(),
@@ -35,7 +36,7 @@ pub type Unpacker {
 // `next_bytes` returns as many of the archive's bytes as it's asked for, or fewer at its end.
 pub fn Unpacker.new<E>(next_bytes: fn(Size) -> List<u8> fails E) -> Unpacker {
   var made = Unpacker { header: archive.read_header(next_bytes) }
-  while made.header.settings.is_ordered and made.count_left() > 0 { made.read_parts(next_bytes) }
+  if made.header.settings.is_ordered { made.read_parts(next_bytes) }
   made
 }
 
@@ -45,21 +46,34 @@ fn Unpacker.has_groups_left(self) -> Bool {
   @header.settings.is_ordered and @groups_begun < order.group_count(@header.tally.count)
 }
 
+// One core puts some blocks away while the others decode the next.
 fn Unpacker.read_parts<E>(edit self, next_bytes: fn(Size) -> List<u8> fails E) {
-  // A block's count isn't known until it's decoded, so this reads only those that must be there.
-  // Version 1 put so many edits in a block that one can take half of the fixed allowance.
-  wanted =
-    min(@count_left().ceil_div(block.max_fragments), if @header.version == 1 { 1 } else { 16 })
-  if @sources.size + wanted > pages.max_sources { fail Damage.malformed }
-  blocks = List.filled_by(wanted, _ => archive.read_block(next_bytes))
+  header = @header
+  var decoded = List<Part>(), block_count: Size = 0
+  while @count_left() > 0 or not decoded.is_empty() {
+    // A block's count isn't known until it's decoded, so this reads only those that must be there.
+    // Each takes some megabytes as it's decoded, and version 1 put so many edits in a block that
+    // one can take half of the fixed allowance.
+    wanted = min(
+      max(@count_left(), 0).ceil_div(block.max_fragments),
+      if header.version == 1 { 1 } else { 4 },
+    )
+    if block_count + wanted > pages.max_sources { fail Damage.malformed }
+    blocks = List.filled_by(wanted, _ => archive.read_block(next_bytes))
 
-  for part in take parallel.filled_by(
-    wanted,
-    i => Part.decode(blocks[i], @header, @sources.size + i),
-  ) {
-    @sources.push(take part.letters)
-    @parts.add(part.grouped)
-    @decoded_count += part.count
+    (_, next) = parallel.both_complete(
+      () => {
+        for part in take decoded.take() {
+          @letters.add(part.letters, part.letter_count)
+          @parts.add(part.grouped)
+        }
+      },
+      () => parallel.filled_by(wanted, i => Part.decode(blocks[i], header, block_count + i)),
+    )
+
+    decoded = next
+    block_count += wanted
+    @decoded_count += decoded.sum(part => part.count)
   }
 }
 
@@ -86,10 +100,11 @@ pub fn Unpacker.spell(edit self, edit texts: List<Lines>) {
   texts.grow_to(count, Lines.new())
   for edit lines in texts[count..] { lines.clear() }
 
+  sources = if @header.settings.is_ordered { @letters.sources[..] } else { @sources[..] }
   var next_listing: Listing? = none, next_letters: Planes? = none
   _ = parallel.both_complete(
     () => texts[..count].parallel_each((i, edit lines) => {
-      lines.spell(@listing, i, @sources, @header)
+      lines.spell(@listing, i, sources, @header)
     }),
     () => match @supply {
       :nothing => {}
@@ -99,7 +114,7 @@ pub fn Unpacker.spell(edit self, edit texts: List<Lines>) {
           @groups_begun += 1
         }
 
-        next_listing = @group.next_listing(@sources, pages_at_once)
+        next_listing = @group.next_listing(@letters, pages_at_once)
       }
       :from_block(bytes) => (next_letters, next_listing) = pages.decode(bytes, @header)
     },
