@@ -6,7 +6,7 @@ import ./draft { Draft, Patch, Place }
 import ./memory
 import ./paged { Paged }
 import ./planes { Planes }
-import ./records { Edits, Grouped, Groups, Head, Record, Records, mirrored_if }
+import ./records { Change, Grouped, Groups, Head, Records, mirrored_if }
 import ./spool { Queue }
 
 // This is the most that the starts of a region's members can be apart.
@@ -168,16 +168,15 @@ pub inline fn Layout.spot_of(self, head: Head) -> Spot {
   }
 }
 
-// Sets `edits` to how a member differs from the layout's letters.
-pub inline fn Layout.load_edits(self, record: Record, spot: Spot, edit edits: Edits) {
-  edits.load(record)
-  var home = @homes.at(Place.unpack(record.head.place).chain)
+// Visits the patches that fall within a member, with their offsets along the chain that it joined.
+pub inline fn Layout.each_patch(self, head: Head, spot: Spot, visit: fn(Size, Change)) {
+  var home = @homes.at(Place.unpack(head.place).chain)
   while home.first_patch < home.end_patch {
     for i in home.first_patch..home.end_patch {
       patch = @drafts.patches.at(i)
       offset = patch.position() - spot.start
-      if 0 <= offset < record.head.length {
-        edits.rebase(mirrored_if(spot.is_turned, offset, record.head.length), patch.change())
+      if u64.wrap(offset) < head.length {
+        visit(mirrored_if(spot.is_turned, offset, head.length), patch.change())
       }
     }
 

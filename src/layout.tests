@@ -1,13 +1,15 @@
 import random
 import ./block { Settings }
 import ./helpers { linked, loner_count, spelled }
+import ./records { Edits, Record }
 import ./samples { awkward_run, other_strand, random_letters, sequence }
 
 // Spells a member from the layout's letters and its edits, a letter at a time.
 fn plain_text(made: Layout, record: Record) -> List<u8> {
   spot = made.spot_of(record.head)
   var edits = Edits.new()
-  made.load_edits(record, spot, edit edits)
+  edits.load(record)
+  made.each_patch(record.head, spot, (offset, change) => edits.rebase(offset, change))
   var text =
     spelled(made.letters(spot.start, record.head.length), 0, record.head.length, spot.is_turned)
   for item in edits.all() {

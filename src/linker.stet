@@ -17,8 +17,8 @@ const new_letters_per_round = 1 << 21
 const min_round_letters = 1 << 20
 const max_round_letters = 1 << 26
 
-// While a round lasts, its search can take 12 bytes a letter. The rest is for the changes.
-const round_bytes_per_letter = 16
+// While a round lasts, any letter can take this much. One that's new takes about as much again.
+const round_bytes_per_letter = 10.0
 
 // A fragment takes as much in a round as this many letters do, however short it is.
 const letters_per_fragment = 4
@@ -71,10 +71,16 @@ pub fn Linker.end_round(edit self, limits: Limits) {
   @settle(limits)
   if @seeds.size_in_bytes() > @room_for_index(limits) { @seeds = Index.empty() }
 
-  @round_letters = max(@next_round_letters(limits) * 2 / 3, min_round_letters)
+  // A third of the round is left for postponed fragments, if there are enough.
+  in_all = @next_round_letters(3 * new_letters_per_round / 2, limits)
+  shared = if @postponed_letters >= min_round_letters { in_all / 3 } else { 0 }
+  @round_letters = max(in_all - shared, min_round_letters)
   needed = @trend.after(@round_letters * 3 / 2)
+
+  // Rounds will be larger once there's more memory.
+  planned = max(@round_letters, new_letters_per_round) * 3 / 2
   if not @shape().holds(needed)
-      and @trend.shape_for_more(@round_letters * 3 / 2, @room_for_index(limits)) is some(shape)
+      and @trend.shape_for_more(planned, @room_for_index(limits)) is some(shape)
       and kept_when_freed(shape) <= @room(limits) {
     @make_index(shape)
   }
@@ -113,14 +119,14 @@ fn Linker.drain(edit self, limits: Limits) {
   @is_searching = true
   while @postponed.count() > 0 {
     @plan_last_index(limits)
-    @resume(@next_round_letters(limits), limits)
+    @resume(@next_round_letters(new_letters_per_round, limits), limits)
     @settle(limits)
   }
 }
 
 // Makes the index again if it's full and can be better, or if it's taking the drafts' room.
 fn Linker.plan_last_index(edit self, limits: Limits) {
-  letter_count = min(@next_round_letters(limits), @postponed_letters)
+  letter_count = min(@next_round_letters(new_letters_per_round, limits), @postponed_letters)
   is_full = not @shape().holds(@trend.after(letter_count))
   is_starved = @room(limits) <= letter_count
   if not is_full and not is_starved { return }
@@ -142,11 +148,10 @@ fn Linker.plan_last_index(edit self, limits: Limits) {
   }
 }
 
-fn Linker.next_round_letters(self, limits: Limits) -> Size {
-  share = F64(if limits.lasting is none { 2 } else { 3 }) / 2.0
-  wanted =
-    (share * F64(new_letters_per_round) / @trend.new_share).to_int_clamped(0, max_round_letters)
-  min(wanted, @room_for_work(limits) / round_bytes_per_letter)
+fn Linker.next_round_letters(self, new_letters: Size, limits: Limits) -> Size {
+  wanted = F64(new_letters) / @trend.new_share
+  affordable = F64(@room_for_work(limits)) / (round_bytes_per_letter * (1.0 + @trend.new_share))
+  min(wanted, affordable).to_int_clamped(0, max_round_letters)
 }
 
 // Adds jobs for about this many of the postponed letters.

@@ -56,7 +56,7 @@ fn Unpacker.read_parts<E>(edit self, next_bytes: fn(Size) -> List<u8> fails E) {
     // one can take half of the fixed allowance.
     wanted = min(
       max(@count_left(), 0).ceil_div(block.max_fragments),
-      if header.version == 1 { 1 } else { 4 },
+      if header.version == 1 { 1 } else { 8 },
     )
     if block_count + wanted > pages.max_sources { fail Damage.malformed }
     blocks = List.filled_by(wanted, _ => archive.read_block(next_bytes))

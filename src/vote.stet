@@ -70,15 +70,21 @@ simd fn collect(source: Records, placed: Layout, origin: Size) -> (Ballots, Size
   var edits = List<Edit>()
   var span: Size = 0
   var load = block.Load {}
-  var own = Edits.new()
+  var patched = Edits.new()
   var at: Size = 0
   members.reserve(min(source.size_in_bytes() / 8, block.max_fragments))
   edits.reserve(block.max_fragments)
   while at < source.size_in_bytes() {
     (record, next) = source.read(at)
     spot = placed.spot_of(record.head)
-    placed.load_edits(record, spot, edit own)
-    (length, edit_count, first_edit) = (record.head.length, u16(own.count), load.edits)
+    var is_patched = false
+    placed.each_patch(record.head, spot, (offset, change) => {
+      if not replace(edit is_patched, true) { patched.load(record) }
+      patched.rebase(offset, change)
+    })
+
+    edit_count = if is_patched { u16(patched.count) } else { record.edit_count }
+    (length, first_edit) = (record.head.length, load.edits)
     if not load.add(length, edit_count) { break }
 
     start = u32(spot.start - origin)
@@ -93,7 +99,8 @@ simd fn collect(source: Records, placed: Layout, origin: Size) -> (Ballots, Size
 
     span = max(span, Int(start) + length)
     for i in 0..Int(edit_count) {
-      item = own.all()[mirrored_if(spot.was_reversed, i, edit_count)]
+      index = mirrored_if(spot.was_reversed, i, edit_count)
+      item = if is_patched { patched.all()[index] } else { record.edit_at(index) }
       edits.push(Edit(start + mirrored_if(spot.is_turned, item.offset(), length), item.change()))
     }
 
