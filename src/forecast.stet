@@ -5,11 +5,6 @@ import ./sampling { Rarity }
 
 const min_slots = 1 << 14
 
-// What drafts take, with the allocator's rounding. Chains that have been absorbed count too.
-pub inline fn draft_bytes(chain_count: Size, letter_count: Size) -> Size {
-  64 * chain_count + letter_count / 3
-}
-
 // `drafted` is how many letters the indexed drafts have, and `drafted_before` is how many they had
 // before the last round. `new_share` is the share of that round's letters that they lacked.
 pub data Trend {
@@ -26,6 +21,12 @@ pub fn Trend.after(self, letter_count: Size) -> Size {
   missing = max(genome_size - F64(@drafted), genome_size * @new_share)
   added = missing * (1.0 - (-F64(letter_count) / genome_size).exp())
   @drafted + added.to_int_clamped(0, letter_count)
+}
+
+// About what this many more letters of drafts will take, with their chains and the allocator's
+// gaps.
+pub fn Trend.bytes_for(self, letter_count: Size) -> Size {
+  64 * (letter_count / max(@fragment_length, 1)) + letter_count / 3
 }
 
 pub data Shape { rarity: Rarity, slot_count: Size }
@@ -86,6 +87,5 @@ pub fn Trend.last_shape(
 // How many letters of drafts fit in some memory, together with a full index.
 fn Trend.letters_within(self, bytes: Size, rarity: Rarity) -> Size {
   unit = 1 << 16
-  bytes / (draft_bytes(unit / max(@fragment_length, 1), unit) + ((unit * slot_size) >> rarity))
-    * unit
+  bytes / (@bytes_for(unit) + ((unit * slot_size) >> rarity)) * unit
 }

@@ -85,7 +85,8 @@ pub fn Linker.end_round(edit self, limits: Limits) {
     @make_index(shape)
   }
 
-  @is_searching = @shape().holds(needed) and 2 * (needed - @trend.drafted) <= @room(limits)
+  @is_searching =
+    @shape().holds(needed) and 2 * @trend.bytes_for(needed - @trend.drafted) <= @room(limits)
 }
 
 pub fn Linker.finish(take self, usable: Size) -> Linked {

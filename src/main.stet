@@ -11,6 +11,7 @@ import parallel
 import ./block { Settings }
 import ./damage { Damage }
 import ./input { Refusal, piece_size }
+import ./memory
 import ./packer { Packer }
 import ./pages { Lines }
 import ./unpacker { Unpacker }
@@ -68,6 +69,7 @@ fn read_fragments(source: Path?, edit packer: Packer) {
 // All cores read at once. As with a stream's reader, a file that has grown is read up to the size
 // that it had, and one that has shrunk is an error.
 fn read_in_parallel(file: io.File, size: Size, edit packer: Packer) {
+  cores.at_most(memory.cores_for(size))
   var done: Size = 0
   while done < size {
     starts = piece_starts(done, size, packer.pieces_wanted())
@@ -86,6 +88,7 @@ fn read_in_parallel(file: io.File, size: Size, edit packer: Packer) {
 const max_buffered_pieces = 16
 
 fn read_stream(take reader: io.Reader, edit packer: Packer) {
+  cores.at_most(memory.cores_for(0))
   var done: Size = 0
   loop {
     // A piece also looks at the byte before it.

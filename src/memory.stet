@@ -5,7 +5,7 @@
 // much less. The linker spends what's left on drafts, their index and larger rounds. Unpacking
 // needs at most the letters and a record for each fragment, so it fits wherever packing did.
 
-// The allowance is 48 MiB. These are three parts of it, and the rest is for the program itself and
+// The allowance is 48 MiB. These are four parts of it, and the rest is for the program itself and
 // for the allocator. The first is so that a few long fragments aren't refused.
 const spare = 4 << 20
 
@@ -13,14 +13,20 @@ const spare = 4 << 20
 const for_first_chains = 4 << 20
 
 // This is for the work in hand, which is a round or some blocks.
-pub const usual_for_work = 24 << 20
+pub const usual_for_work = 16 << 20
+
+// And this is added to what's usable, for whichever of those needs it.
+const for_any = 5 << 20
+
+// One block always has to fit.
+pub const least_for_work = 12 << 20
 
 // The memory for the work in hand, when so much of what's usable is free. It does with less if the
 // fragments alone are over that.
 pub fn for_work(free: Int) -> Size {
-  claim usual_for_work / 2 <= result <= usual_for_work + max(free, 0)
+  claim least_for_work <= result <= usual_for_work + max(free, 0)
 
-  usual_for_work + free.clamp(-usual_for_work / 2, 1 << 48)
+  max(usual_for_work + min(free, 1 << 48), least_for_work)
 }
 
 // Every fragment has a word, so a fragment's number fits in a u32.
@@ -61,10 +67,10 @@ pub fn Load.fits(self, budget: Budget) -> Bool {
 // The memory that what's counted may take. The allocator holds on to more, which has been freed. As
 // it was measured, that's up to a third more until it's some 80 MiB, and in a large heap an eighth.
 pub fn Load.usable(self, budget: Budget) -> Size {
-  claim 8 * result <= 7 * (budget * @count + (4 << 20))
+  claim 8 * (result - (5 << 20)) <= 7 * (budget * @count + (4 << 20))
 
   allowed = @allowed(budget)
-  allowed - max(min(allowed / 4, 84 << 20), allowed.ceil_div(8))
+  allowed - max(min(allowed / 4, 84 << 20), allowed.ceil_div(8)) + for_any
 }
 
 // `lasting` is for what can't be given up again, which is all but the index and the work in hand.
@@ -76,3 +82,7 @@ pub data Limits { usable: Size, lasting: Size? = none }
 pub fn Load.limits_so_far(self, budget: Budget) -> Limits {
   Limits { usable: @usable(budget), lasting: @bytes() + for_first_chains }
 }
+
+// Each core keeps some of what it has freed. The allowance has room for a few, and a large input
+// always has a little to spare for more.
+pub fn cores_for(input_size: Size) -> Size { 8 + (input_size >> 30) }

@@ -83,8 +83,8 @@ type Job = region(Size, skipped: Size) | loners(Size, Size)
 // The most memory that a job takes, from gathering its fragments to decoding them again.
 fn Job.most_bytes(self) -> Size {
   match self {
-    :region(_, _) => 12 << 20
-    :loners(_, _) => 6 << 20
+    :region(_, _) => memory.least_for_work
+    :loners(_, _) => memory.least_for_work / 2
   }
 }
 
