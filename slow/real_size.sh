@@ -20,6 +20,6 @@ check() {
   fi
 }
 
-check 128 660 20000000 150 1 0.005 messy
-check 80 300 10000000 150 3 0.003 messy
+check 128 630 20000000 150 1 0.005 messy
+check 80 230 10000000 150 3 0.003 messy
 check 16630 2000 120000 65535 2 0

@@ -17,5 +17,6 @@ check() {
 
 check 64 8 simulate.py 10000000 22 30 0.01
 check 65 30 extremes.py noisy_copies
+python3 "$here/within.py" 65 3000000 "$PROGRAM" pack in packed --memory 65 --mismatches 30
 check 16500 8 extremes.py longest_apart
 check 122 8 extremes.py short_then_long
