@@ -26,6 +26,8 @@ None.
   every line comes back ending in LF.
 - The memory budget is an average, and has to hold after every line. So input that starts with many
   long fragments can be refused even though short ones follow.
+- Where memory is short, fragments are stored whole, so the archive grows and nothing more is refused.
+- `pack` uses at most 8 cores, and one more for each GiB of an input file, since each takes memory.
 - A fragment of under 21 letters never joins a chain, and nor does one with more Ns than the limit.
 - A fragment within the limit may still be stored whole. However high the limit, one is placed only
   where at most 6 of its letters differ, and 4 more for every 32 that it has: 26 of 150.

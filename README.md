@@ -29,7 +29,8 @@ Fragments of 100 letters need a budget of 57 bytes each. For 150 letters that's 
 enough for 384. One that has an N needs another byte for every four letters. If the fragments don't
 fit, `pack` refuses them and says how much they've needed so far. A deep run uses much less than its
 budget. A shallow one uses most of it, and packs worse if it's tight: at 5x, fragments of 150 letters
-want about 85 bytes, and with 66 the archive is over twice as large.
+want about 85 bytes. With 75 the archive is a fifth larger, and on the least budget it can be over
+three times as large.
 
 It exits with 1 if the input is refused or the archive is damaged, and with 2 for a wrong command line
 or a file that can't be read or written.
@@ -41,12 +42,12 @@ In the *messy* one, a quarter of the genome is repeats and a tenth of the fragme
 
 | Fragments | Coverage | Errors | Text | Archive | `pack` | `unpack` |
 |-|-|-|-|-|-|-|
-| 5 million of 150 letters, messy | 30x | 0.5% | 755 MB | 32.2 MB | 2.0 s, 226 MB | 0.4 s, 22 MB |
-| The same, `--ordered` | 30x | 0.5% | 755 MB | 46.1 MB | 2.0 s, 240 MB | 0.5 s, 120 MB |
-| 20 million of 150 letters | 30x | 0.5% | 3,020 MB | 58.3 MB | 6 s, 531 MB | 1 to 4 s, 20 MB |
-| The same, `--ordered` | 30x | 0.5% | 3,020 MB | 119.8 MB | 7 s, 624 MB | 2.5 to 4 s, 365 MB |
-| 2 million of 150 letters | 5x | 0.3% | 302 MB | 18.5 MB | 1.4 s, 239 MB | 0.2 s, 8 MB |
-| 2 million of 100 letters | 0.2x | 1% | 202 MB | 49.5 MB | 1.8 s, 276 MB | 0.2 s, 16 MB |
+| 5 million of 150 letters, messy | 30x | 0.5% | 755 MB | 32.2 MB | 2.0 s, 198 MB | 0.4 s, 23 MB |
+| The same, `--ordered` | 30x | 0.5% | 755 MB | 46.1 MB | 2.0 s, 218 MB | 0.5 s, 113 MB |
+| 20 million of 150 letters | 30x | 0.5% | 3,020 MB | 58.4 MB | 6 s, 446 MB | 1 to 4 s, 24 MB |
+| The same, `--ordered` | 30x | 0.5% | 3,020 MB | 119.9 MB | 7 s, 527 MB | 2.5 to 4 s, 321 MB |
+| 2 million of 150 letters | 5x | 0.3% | 302 MB | 18.5 MB | 1.4 s, 217 MB | 0.2 s, 8 MB |
+| 2 million of 100 letters | 0.2x | 1% | 202 MB | 49.2 MB | 1.8 s, 231 MB | 0.2 s, 19 MB |
 
 It's made for fragments in random order, as a sequencer gives them. If they're sorted by their place
 in the genome, `pack` takes at least three times as long, and a messy run's archive is a third larger.
@@ -59,8 +60,9 @@ src/entropy.stet.
 - The bit tricks that reverse and complement 56 letters, and that mark where two such stretches
   differ, are right for all letters.
 - The test of the memory budget fails just when the fragments, as they were counted, are over it. The
-  memory that chaining is allowed is within the budget, and an index is planned within the room that
-  it's given, or 128 KiB more. Counting what's in use, and so the real peak, is only tested.
+  memory that chaining may count on is at most seven eighths of the budget, plus 8.5 MiB of the fixed
+  allowance. An index is planned within the room that it's given, or 128 KiB more. Counting what's
+  in use, and so the real peak, is only tested.
 - The entropy decoder never returns more bytes than its caller allows.
 
 **Checked on every run**
@@ -77,7 +79,10 @@ src/entropy.stet.
 - The archive is the same on one core as on several, and from a pipe as from a file.
 - Archives in the first version of the format can still be read.
 - Overlapping fragments do get chained, and the archive is as small as expected.
-- Peak memory is within the budget, in packing and in unpacking.
+- Peak memory is within the budget, in packing and in unpacking: on extreme inputs, and on drawn
+  ones of any length, coverage and options, with budgets near their least. The scripts in slow/ try
+  more and larger ones. The margin for the allocator comes from measuring it on Linux, so run those
+  again after an upgrade of Stet.
 - An archive that's cut short or has a bit flipped is refused, and a damaged block doesn't crash the
   decoder.
 - After a failure, a kill or a power loss, an output file is the old one or the whole new one.

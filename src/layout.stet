@@ -102,8 +102,8 @@ pub fn Layout.new(
   made
 }
 
-// Where a chain's position 0 has ended up. Its members need some of the patches, and
-// unless that's none, they then need those of the chain `later`.
+// Where a chain's position 0 has ended up. Its members need the patches in this range, and unless
+// it's empty, those that the chain `later` needs.
 data Home { offset_and_strand: Int, first_patch: u32 = 0, end_patch: u32 = 0, later: u32 = 0 }
 
 const home_bytes = 25

@@ -5,17 +5,17 @@
 // much less. The linker spends what's left on drafts, their index and larger rounds. Unpacking
 // needs at most the letters and a record for each fragment, so it fits wherever packing did.
 
-// The allowance is 48 MiB. These are four parts of it, and the rest is for the program itself and
-// for the allocator. The first is so that a few long fragments aren't refused.
+// The allowance is 48 MiB. Four parts of it follow, and the rest is for the program itself and for
+// the allocator. This one is so that a few long fragments aren't refused.
 const spare = 4 << 20
 
-// This is for drafts that the fragments so far haven't paid for.
+// For drafts that the fragments so far haven't paid for.
 const for_first_chains = 4 << 20
 
-// This is for the work in hand, which is a round or some blocks.
+// For the work in hand, which is a round or some blocks.
 pub const usual_for_work = 16 << 20
 
-// And this is added to what's usable, for whichever of those needs it.
+// For either the work or what's kept, so it's added to what's usable.
 const for_any = 5 << 20
 
 // One block always has to fit.
