@@ -69,6 +69,10 @@ pub fn Load.fits(self, budget: Budget) -> Bool {
 pub fn Load.usable(self, budget: Budget) -> Size {
   claim 8 * (result - (5 << 20)) <= 7 * (budget * @count + (4 << 20))
 
+  // Together with the work in hand, that leaves the program and the allocator 23 of the 48 MiB.
+  claim result + usual_for_work <= budget * @count + (25 << 20)
+  claim 4 * result >= 3 * @allowed(budget)
+
   allowed = @allowed(budget)
   allowed - max(min(allowed / 4, 84 << 20), allowed.ceil_div(8)) + for_any
 }
