@@ -5,11 +5,14 @@ import ./sampling { Rarity }
 
 const min_slots = 1 << 14
 
+// An input has at most 2^37 letters. Unlike those, the room for them can be as large as any Size.
+pub type LetterCount = Size where it <= 1 << 40
+
 // `drafted` is how many letters the indexed drafts have, and `drafted_before` is how many they had
 // before the last round. `new_share` is the share of that round's letters that they lacked.
 pub data Trend {
-  drafted: Size = 0,
-  drafted_before: Size = 0,
+  drafted: LetterCount = 0,
+  drafted_before: LetterCount = 0,
   new_share: F64 = 1.0,
   fragment_length: Size = 1,
 }
@@ -47,7 +50,8 @@ fn Trend.rarity(self, letter_count: Size) -> Rarity {
 
 // Plans an index while the input is still arriving. Returns none if it would take too much of
 // `room`, since later fragments will bring more memory with them.
-pub fn Trend.shape_for_more(self, round_letters: Size, room: Size) -> Shape? {
+pub fn Trend.shape_for_more(self, round_letters: LetterCount, room: Size) -> Shape? {
+  claim never panics
   claim if result is some(shape) { 8 * shape.slot_count <= room }
 
   planned = @planned(round_letters, 1 << 40)
@@ -61,13 +65,14 @@ pub fn Trend.shape_for_more(self, round_letters: Size, room: Size) -> Shape? {
 // says that the drafts have already run out of room.
 pub fn Trend.last_shape(
   self,
-  round_letters: Size,
-  letters_left: Size,
+  round_letters: LetterCount,
+  letters_left: LetterCount,
   room: Size,
   total_room: Size,
   least_rarity: Rarity = 0,
   is_starved: Bool = false,
 ) -> Shape {
+  claim never panics
   claim 8 * result.slot_count <= room + (128 << 10)
 
   planned = @planned(round_letters, letters_left)
@@ -84,8 +89,9 @@ pub fn Trend.last_shape(
   Shape { rarity, slot_count: min(wanted, room / slot_size / 8 * 7) + min_slots }
 }
 
-// How many letters of drafts fit in some memory, together with a full index.
-fn Trend.letters_within(self, bytes: Size, rarity: Rarity) -> Size {
+// How many letters of drafts fit in some memory, together with a full index. That can be more than
+// a Size holds.
+fn Trend.letters_within(self, bytes: Size, rarity: Rarity) -> Int {
   unit = 1 << 16
   bytes / (@bytes_for(unit) + ((unit * slot_size) >> rarity)) * unit
 }

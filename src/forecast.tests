@@ -20,3 +20,8 @@ test "an index takes still fewer seeds once the drafts are starved, and never mo
   expect trend.last_shape(1 << 20, 1 << 22, 1 << 20, 1 << 21, is_starved: true).rarity == 5
   expect trend.last_shape(1 << 20, 1 << 22, 1 << 30, 1 << 30, least_rarity: 5).rarity == 5
 }
+
+test "an index is planned for long fragments on the largest budget" {
+  trend = Trend { fragment_length: 60_000 }
+  expect trend.last_shape(1 << 21, 1 << 24, 1 << 56, 1 << 56).holds(1 << 21)
+}

@@ -76,4 +76,10 @@ def short_then_long():
     yield from (letters(65_535) for _ in range(10_000))
 
 
+def empty_then_misfits():
+    """On the largest budget, the long fragments have room for more letters than can be counted."""
+    yield from [b""] * 17_000_000
+    yield from (letters(60_000, b"ACGT" * 63 + b"NNNN") for _ in range(300))
+
+
 sys.stdout.buffer.writelines(line + b"\n" for line in globals()[sys.argv[1]]())

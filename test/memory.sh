@@ -24,5 +24,8 @@ check adapter 106 255
 check shallow 65 8
 check longest 16700 8
 
+# The largest budget is an extreme too.
+check empty_then_misfits 4294967295 8
+
 # On small inputs, it's the fixed allowance that's tight.
 "$here/budget.py" 200 212 50
