@@ -41,6 +41,25 @@ pub data Columns {
   steps: List<u32> = [],
 }
 
+// What the decoder accepts of each column by itself.
+pub spec fn Columns.is_within_limits(self, settings: Settings) -> Bool {
+  @letters.size <= max_letter_bytes
+    and @layout.size <= 2 + 2 * max_fragments
+    and @lengths.size <= max_fragments
+    and @shifts.size <= max_fragments
+    and @strands.size <= max_fragments
+    and @mismatch_counts.size <= max_fragments
+    and @unknown_counts.size <= max_fragments
+    and @gaps.size <= max_letters
+    and @changes.size <= max_letters
+    and @steps.size <= max_fragments
+    and (every number in @layout { number <= max_span })
+    and (every shift in @shifts { shift <= max_span })
+    and (every strand in @strands { strand <= 1 })
+    and (every count in @mismatch_counts { count <= settings.mismatch_limit })
+    and (every change in @changes { change <= 3 })
+}
+
 pub simd fn Columns.encode(self) -> List<u8> {
   var out = List<u8>()
   entropy.encode(@letters, edit out)
@@ -58,6 +77,8 @@ pub simd fn Columns.encode(self) -> List<u8> {
 
 // This checks each column by itself. That they agree is checked in pages.stet.
 pub simd fn Columns.decode(bytes: [u8], settings: Settings) -> Columns {
+  claim if succeeds { result.is_within_limits(settings) }
+
   var input = cursor.new(bytes)
   columns = (Columns {
     letters: entropy.decode(edit input, max_letter_bytes),
@@ -93,9 +114,27 @@ const max_edits = 1 << 18
 
 // What has been chosen for a block so far.
 pub data Load { fragments: Size = 0, letters: Size = 0, edits: Size = 0 }
+  where fragments <= max_fragments and letters <= max_letters and edits <= max_edits
 
 // Returns false, and changes nothing, if the block has no room for this fragment.
 pub inline fn Load.add(edit self, length: u16, edit_count: u16) -> Bool {
+  claim never panics
+  claim if result {
+    @fragments == old @fragments + 1
+      and @letters == old @letters + length
+      and @edits == old @edits + edit_count
+  } else {
+    self == old self
+  }
+
+  claim result
+    == (old @fragments < max_fragments
+      and old @letters + length <= max_letters
+      and old @edits + edit_count <= max_edits)
+
+  // Any fragment fits an empty block, so none is left waiting for ever.
+  claim if old self == Load {} { result }
+
   if @fragments == max_fragments
       or @letters + length > max_letters
       or @edits + edit_count > max_edits {

@@ -50,6 +50,17 @@ pub inline fn decode<T: Plain>(
   max_number: u32,
   item_of: fn(u32) -> T,
 ) -> List<T> {
+  // This says only that `item_of` doesn't panic, so that the item's type holds any such number.
+  proved require every number: u32 {
+    if number <= max_number { identical(item_of(number), item_of(number)) }
+  }
+
+  claim if succeeds {
+    result.size <= max_count and every item in result {
+      any number: u32 { number <= max_number and item == item_of(number) }
+    }
+  }
+
   first = entropy.decode(edit input, max_count)
   if first.is_empty() { return [] }
   join(first, decode_rest(edit input, count_continued(first), 1), max_number, item_of)
@@ -76,6 +87,16 @@ inline fn join<T: Plain>(
   max_number: u32,
   item_of: fn(u32) -> T,
 ) -> List<T> {
+  proved require every number: u32 {
+    if number <= max_number { identical(item_of(number), item_of(number)) }
+  }
+
+  claim if succeeds {
+    result.size == plane.size and every item in result {
+      any number: u32 { number <= max_number and item == item_of(number) }
+    }
+  }
+
   if rest.is_empty() {
     if plane.any(byte => byte > max_number) { fail Damage.malformed }
     return plane.map(byte => item_of(byte))

@@ -5,7 +5,7 @@
 import masks
 import ./batch { Batch, Fragment }
 import ./memory
-import ./planes { Window, row_size }
+import ./planes { Window, is_letter, letter_for, row_size }
 import ./records { max_length }
 import ./tally { Tally }
 
@@ -105,16 +105,30 @@ simd fn parse(text: [u8], size: Size) -> Piece {
 
 // Packs the text with no regard for lines. All that isn't A, C, G or T is marked as unknown.
 inline fn pack_letters(text: [u8], size: Size, edit made: Batch) {
-  // Each of the four is at the index of its low four bits, and no other byte is.
-  known: [u8; 16] = [1, 'A', 0, 'C', 'T', 0, 0, 'G', 0, 0, 0, 0, 0, 0, 0, 0]
   for start in 0..size by row_size {
     source = text[start..start + row_size]
     var row = [u8(0); row_size]
     for k in 0..row_size { row[k] = source[k] }
-    high = masks.bitmask_x64(k => row[k] & 4 != 0)
-    made.letters.store(start, Window { high, low: high ^ masks.bitmask_x64(k => row[k] & 2 != 0) })
-    made.unknowns.store_le64(start / 8, masks.bitmask_x64(k => known[row[k] & 15] != row[k]))
+    made.letters.store(start, codes_of(row))
+    made.unknowns.store_le64(start / 8, unknowns_of(row))
   }
+}
+
+inline fn codes_of(row: [u8; row_size]) -> Window {
+  claim every k in 0..64 {
+    if is_letter(row[k]) { letter_for(result.code_at(k)) == row[k] }
+  }
+
+  high = masks.bitmask_x64(k => row[k] & 4 != 0)
+  Window { high, low: high ^ masks.bitmask_x64(k => row[k] & 2 != 0) }
+}
+
+inline fn unknowns_of(row: [u8; row_size]) -> u64 {
+  claim every k in 0..64 { ((result >> k) & 1 == 0) == is_letter(row[k]) }
+
+  // Each of the four is at the index of its low four bits, and no other byte is.
+  known: [u8; 16] = [1, 'A', 0, 'C', 'T', 0, 0, 'G', 0, 0, 0, 0, 0, 0, 0, 0]
+  masks.bitmask_x64(k => known[row[k] & 15] != row[k])
 }
 
 // Only the bytes that are marked as unknown have to be looked at.

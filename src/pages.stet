@@ -5,7 +5,7 @@
 import ./archive { Header }
 import ./block { Columns }
 import ./damage { Damage }
-import ./planes { Planes, row_size }
+import ./planes { Planes, letter_for, row_size }
 import ./records { Change, Edit, Head }
 import ./tally { Tally }
 
@@ -257,6 +257,12 @@ simd fn tally_lines(heads: [Head], text: [u8], header: Header) -> Tally {
 }
 
 inline fn changed(letter: u8, change: Change) -> u8 {
+  claim every code in 0..4 {
+    if letter == letter_for(code) {
+      result == if change == records.to_unknown { 'N' } else { letter_for(u8(code) ^ change) }
+    }
+  }
+
   // Bits 1 and 2 number the letters in the order A, C, T, G, and each has its four changes here.
   "NCGTNATGNGCANTAC"[2 * (letter & 6) + change]
 }

@@ -15,6 +15,17 @@ pub const mirror_step = 8 * row_size
 
 const padding = 8
 
+pub spec fn is_letter(byte: u8) -> Bool { byte is 'A' | 'C' | 'G' | 'T' }
+
+pub spec fn letter_for(code: Int) -> u8 {
+  match code {
+    0 => 'A'
+    1 => 'C'
+    2 => 'G'
+    else => 'T'
+  }
+}
+
 // The first letter is in the lowest bits. The bits above `window_size` mean nothing.
 pub data Window { high: u64, low: u64 }
 
@@ -44,6 +55,31 @@ pub inline fn Window.other_strand(self) -> Window {
   claim every i in 0..56 { result.code_at(i) == 3 - @code_at(55 - i) } by bits
 
   Window { high: (~@high).reverse_bits() >> 8, low: (~@low).reverse_bits() >> 8 }
+}
+
+// Writes a window's letters at the start of a row, as they read on either strand.
+inline fn Window.spell(self, is_reversed: Bool, edit row: [u8]) {
+  claim every i in 0..56 {
+    row[i] == letter_for(if is_reversed { 3 - @code_at(55 - i) } else { @code_at(i) })
+  }
+
+  // The strand is a coin toss, so this chooses between values and doesn't branch.
+  flip = u64(0) -% u64(is_reversed)
+  high = (@high ^ flip) <<% (8 * Int(is_reversed))
+  low = (@low ^ flip) <<% (8 * Int(is_reversed))
+
+  var forward = [u8(0); row_size], backward = [u8(0); row_size]
+  for k in 0..row_size {
+    is_low = (low >> k) & 1 != 0
+    early: u8 = if is_low { 'C' } else { 'A' }
+    late: u8 = if is_low { 'T' } else { 'G' }
+    forward[k] = if (high >> k) & 1 != 0 { late } else { early }
+  }
+
+  for k in 0..row_size { backward[k] = forward[row_size - 1 - k] }
+  for k in 0..row_size {
+    row[k] = if (flip >> k) & 1 != 0 { backward[k] } else { forward[k] }
+  }
 }
 
 // Returns at least `window_size` bits of a plane, from `position` on.
@@ -176,26 +212,9 @@ pub fn Planes.copy_from(edit self, position: Size, source: Planes) {
 
 // Writes a stretch of the letters at the start of `text`, as it reads on either strand.
 pub inline fn Planes.spell(self, start: Size, length: Size, is_reversed: Bool, edit text: [u8]) {
-  // The strand is a coin toss, so this chooses between values and doesn't branch.
-  flip = u64(0) -% u64(is_reversed)
   for done in 0..length by window_size {
     letters = @window(start + if is_reversed { length - done - window_size } else { done })
-    high = (letters.high ^ flip) <<% (8 * Int(is_reversed))
-    low = (letters.low ^ flip) <<% (8 * Int(is_reversed))
-
-    var forward = [u8(0); row_size], backward = [u8(0); row_size]
-    for k in 0..row_size {
-      is_low = (low >> k) & 1 != 0
-      early: u8 = if is_low { 'C' } else { 'A' }
-      late: u8 = if is_low { 'T' } else { 'G' }
-      forward[k] = if (high >> k) & 1 != 0 { late } else { early }
-    }
-
-    for k in 0..row_size { backward[k] = forward[row_size - 1 - k] }
-    edit row = text[done..done + row_size]
-    for k in 0..row_size {
-      row[k] = if (flip >> k) & 1 != 0 { backward[k] } else { forward[k] }
-    }
+    letters.spell(is_reversed, edit text[done..done + row_size])
   }
 }
 
