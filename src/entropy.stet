@@ -9,9 +9,12 @@
 //
 // Weights are the highest value, and then a varint for each value up to it. A code is a varint for
 // its size, its 64-bit states, and then 32-bit refills.
+part proofs/entropy
+
 import cursor
 import leb128
 import ./damage { Damage }
+import ./entropy_format as format
 
 const plain = 0
 const constant = 1
@@ -41,6 +44,7 @@ pub fn encode(symbols: [u8], edit out: List<u8>) {
   }
 
   counts = count_values(symbols)
+  proof counts_add_up(counts, symbols)
   weights = weights_for(counts, symbols.size)
   if estimate_size(counts, weights) >= F64(symbols.size) {
     out.push(plain)
@@ -55,24 +59,50 @@ pub fn encode(symbols: [u8], edit out: List<u8>) {
 }
 
 fn count_values(symbols: [u8]) -> List<Int> {
+  claim result.size == 256 and every value, count in result { count == symbols.count_of(u8(value)) }
+
   // With one table, a run of one value would wait on its own count.
   var counts = [[0; 256]; lanes]
   for turn in 0..symbols.size / lanes {
-    for lane in 0..lanes { counts[lane][symbols[turn * lanes + lane]] += 1 }
+    invariant are_counts_of(counts, symbols[..turn * lanes])
+
+    for lane in 0..lanes {
+      invariant are_counts_of(counts, symbols[..turn * lanes + lane])
+
+      counts[lane][symbols[turn * lanes + lane]] += 1
+    }
   }
 
-  for symbol in symbols.last_items(symbols.size % lanes) { counts[0][symbol] += 1 }
+  for at in symbols.size / lanes * lanes..symbols.size {
+    invariant are_counts_of(counts, symbols[..at])
+
+    counts[0][symbols[at]] += 1
+  }
+
   List.filled_by(256, value => counts.sum(lane => lane[value]))
 }
 
 // Scales the counts so that they add up to the total weight, and none that occurs gets 0.
 fn weights_for(counts: [Int], size: Size) -> List<u16> {
+  proved require counts.size == 256, counts.sum() == size, every count in counts { count >= 0 }
+  claim format.are_weights(result)
+  claim every value, count in counts { count == 0 or format.weight_of(result, value) > 0 }
+
   highest = counts.find_last_where(count => count > 0) else panic("there are symbols")
   var weights = List.filled(highest + 1, u16(0)), weight_left = total_weight, size_left = Int(size)
 
   // The rarest go first, so that what they get above their share comes out of all the others.
-  for value in List.filled_by(highest + 1, i => i).sorted_by(i => counts[i]) {
+  values = List.filled_by(highest + 1, i => i).sorted_by(i => counts[i])
+  proof sorting_keeps_values(values, counts, highest + 1)
+  for done, value in values {
+    invariant weights.size == highest + 1 and weights.sum() + weight_left == total_weight
+    invariant size_left == values[done..].sum(later => counts.get(later) else 0)
+    invariant if done < values.size { weight_left >= values.size - done } else { weight_left == 0 }
+    invariant every i, other in values { (weights[other] > 0) == (i < done and counts[other] > 0) }
+
     if counts[value] == 0 { continue }
+    proof least_is_below_average(values[done..], counts, counts[value])
+    proof share_leaves_enough(counts[value], size_left, weight_left, values.size - done)
     weights[value] = u16(max(1, (counts[value] * weight_left + size_left / 2) / size_left))
     weight_left -= weights[value]
     size_left -= counts[value]
@@ -92,9 +122,28 @@ fn estimate_size(counts: [Int], weights: [u16]) -> F64 {
   bits / 8.0 + F64(weights.size + 10)
 }
 
+spec fn Share.is_for(self, weights: [u16], symbol: Int) -> Bool {
+  @weight == format.weight_of(weights, symbol)
+    and @start == (if symbol < weights.size { format.first_slot(weights, symbol) } else { 0 })
+}
+
 fn shares_for(weights: [u16]) -> [Share; 256] {
+  proved require format.are_weights(weights)
+  claim never panics
+  claim every symbol in 0..256 { result[symbol].is_for(weights, symbol) }
+
   var shares = [Share { start: 0, weight: 0 }; 256], start = u16(0)
   for symbol, weight in weights {
+    invariant start == format.first_slot(weights, symbol)
+    invariant every other in 0..256 {
+      if other < symbol {
+        shares[other].is_for(weights, other)
+      } else {
+        shares[other] == Share { start: 0, weight: 0 }
+      }
+    }
+
+    proof slots_are_within_total(weights, symbol + 1)
     shares[symbol] = Share { start, weight }
     start += weight
   }
@@ -116,6 +165,8 @@ fn Divider.quotient(self, state: u64) -> u64 { (2 * state).mul_high(@reciprocal)
 
 // `n` is the number of states.
 fn encode_weighted<n>(symbols: [u8], weights: [u16], edit out: List<u8>) {
+  proved require format.are_weights(weights)
+
   shares = shares_for(weights)
   var dividers = [Divider(1); 256]
   for symbol, weight in weights {
@@ -164,7 +215,12 @@ inline fn push_symbol(
 
 // A few bytes can stand for any number of symbols, so the caller says how many it will accept.
 pub fn decode(edit input: cursor.Cursor, max_size: Size) -> List<u8> {
+  require max_size <= u32.max_value()
+  claim never panics
   claim if succeeds { result.size <= max_size }
+  claim if format.read(old input.rest) is some(found) and found.symbols.size <= max_size {
+    succeeds and result == found.symbols and input.rest == found.rest
+  }
 
   size = input.varint_size()
   if size > max_size { fail Damage.malformed }
@@ -185,47 +241,96 @@ pub fn decode(edit input: cursor.Cursor, max_size: Size) -> List<u8> {
 }
 
 fn read_weights(edit input: cursor.Cursor) -> List<u16> {
-  highest = input.u8()
-  weights = List.filled_by(Int(highest) + 1, _ => u16.of(input.varint()) else fail Damage.malformed)
+  claim if succeeds { format.are_weights(result) }
+  claim if format.read_table(old input.rest) is some(found) {
+    succeeds and result == found.weights and input.rest == found.rest
+  }
+
+  count = Int(input.u8()) + 1
+  spec listed = input.rest
+  var weights = List<u16>()
+  for i in 0..count {
+    invariant format.read_weights(listed, i) == format.Weights { weights, rest: input.rest }
+
+    prove if format.read_weights(listed, count) is not none {
+      format.read_weights(listed, i + 1) is not none
+    }
+
+    weights.push(u16.of(input.varint()) else fail Damage.malformed)
+  }
+
   if weights.sum(weight => Int(weight)) != total_weight { fail Damage.malformed }
   weights
 }
 
 // `n` is the number of states.
 simd fn decode_weighted<n>(code: [u8], weights: [u16], size: Size) -> List<u8> {
+  proved require format.are_weights(weights), size <= u32.max_value()
+  claim never panics
   claim if succeeds { result.size == size }
+  claim if format.read_code(weights, code, n, size) is some(symbols) {
+    succeeds and result == symbols
+  }
 
   shares = shares_for(weights)
   var owners = [u8(0); total_weight]
   for symbol, share in shares {
+    invariant every slot in 0..min(format.first_slot(weights, symbol), total_weight) {
+      owners[slot] == format.owner(weights, slot, 255)
+    }
+
+    prove every slot in format.first_slot(weights, symbol)..format.first_slot(weights, symbol + 1) {
+      format.owner(weights, slot, 255) == symbol
+    } by {
+      owner_is(weights, slot, symbol, 255)
+    }
+
+    proof slots_are_within_total(weights, symbol + 1)
     owners[share.start..share.start + share.weight].fill(u8(symbol))
   }
 
+  proof slots_are_shared_out(weights)
   var states = [u64(0); n]
   for lane in 0..n {
+    invariant 8 * lane <= code.size and every done in 0..lane {
+      states[done] == little_endian(code[8 * done..8 * done + 8]) and states[done] < 1 << 63
+    }
+
     states[lane] = code.le64(8 * lane) else fail Damage.malformed
     if states[lane] >> 63 != 0 { fail Damage.malformed }
   }
 
   var symbols = List.filled(size, u8(0)), at = 8 * n
+  spec whole = format.read_code(weights, code, n, size)
+  prove states[..] == format.states_in(code, n)
   turns = size / n
   for turn in 0..turns {
+    invariant is_on_course(whole, weights, states, code, at, symbols, turn * n)
+    invariant 0 <= at <= 8 * n + 4 * turn * n
+
     for lane in 0..n {
+      invariant is_on_course(whole, weights, states, code, at, symbols, turn * n + lane)
+      invariant 0 <= at <= 8 * n + 4 * (turn * n + lane)
+
+      proof stays_on_course(whole, weights, states, code, at, symbols, turn * n + lane, lane)
       (symbols[turn * n + lane], states[lane]) =
-        pop_symbol(states[lane], owners, shares, code, edit at)
+        pop_symbol(states[lane], owners, shares, code, edit at, proof_only(weights))
     }
   }
 
   for lane in 0..n {
-    if turns * n + lane < size {
-      (symbols[turns * n + lane], states[lane]) =
-        pop_symbol(states[lane], owners, shares, code, edit at)
-    }
+    invariant is_on_course(whole, weights, states, code, at, symbols, min(turns * n + lane, size))
+    invariant 0 <= at <= 8 * n + 4 * (turns * n + lane)
 
-    if states[lane] != lowest_state { fail Damage.malformed }
+    if turns * n + lane < size {
+      proof stays_on_course(whole, weights, states, code, at, symbols, turns * n + lane, lane)
+      (symbols[turns * n + lane], states[lane]) =
+        pop_symbol(states[lane], owners, shares, code, edit at, proof_only(weights))
+    }
   }
 
-  if at != code.size { fail Damage.malformed }
+  proof course_ends(whole, weights, states, code, at, symbols)
+  if at != code.size or states.any(state => state != lowest_state) { fail Damage.malformed }
   symbols
 }
 
@@ -237,11 +342,25 @@ inline fn pop_symbol(
   shares: [Share; 256],
   code: [u8],
   edit at: Int,
+  weights: ProofOnly<List<u16>>,
 ) -> (u8, u64) {
+  proved require every slot in 0..total_weight { owners[slot] == format.owner(weights, slot, 255) }
+  proved require every symbol in 0..256 { shares[symbol].is_for(weights, symbol) }
+  proved require format.are_weights(weights), 0 <= at < 1 << 40
+  claim never panics
+  claim result.0 == format.symbol_in(weights, state)
+  claim at == old at + format.refill_size(weights, state)
+  claim if 0 <= old at and at <= code.size {
+    result.1 == format.next_state(weights, state, code[old at..])
+  }
+
   slot = state & (total_weight - 1)
   symbol = owners[Int(slot)]
   share = shares[symbol]
+  proof slots_are_shared_out(weights)
+  proof owner_has_slot(weights, slot, 255)
   rest = u64(share.weight) * (state >> weight_bits) + (slot - u64(share.start))
+  prove rest == format.without_symbol(weights, state)
   refilled = (rest <<% 32) | u64(code.le32(at) else 0)
   at += 4 * Int(rest < lowest_state)
   (symbol, if rest < lowest_state { refilled } else { rest })
