@@ -36,9 +36,14 @@ const lowest_state: u64 = 1 << 31
 data Share { start: u16, weight: u16 }
 
 pub fn encode(symbols: [u8], edit out: List<u8>) {
+  claim out.starts_with(old out) and format.is_code(out[old out.size..], symbols) by {
+    code_has_parts(out[old out.size..], symbols)
+  }
+
   leb128.put(edit out, u64(symbols.size))
   first = symbols.first() else return
   if symbols[1..] == symbols[..symbols.size - 1] {
+    prove every i in 0..symbols.size { symbols[i] == first }
     out.extend([constant, first])
     return
   }
@@ -154,22 +159,48 @@ fn shares_for(weights: [u16]) -> [Share; 256] {
 // Divides any state by a weight, exactly, with a multiplication.
 data Divider { reciprocal: u64, shift: u8 where it < 64 }
 
+// The reciprocal is rounded up by too little to change any quotient.
+spec fn Divider.is_for(self, weight: Int) -> Bool {
+  weight > 0 and 0 <= @reciprocal * weight - (1 << 63) * (1 << @shift) < 1 << @shift
+}
+
 fn Divider.new(weight: u16) -> Divider {
   require weight > 0
+  claim result.is_for(weight)
 
   shift = u64(weight - 1).bit_width()
   Divider { reciprocal: u64(((i128(1) << (63 + shift)) + weight - 1) / weight), shift: u8(shift) }
 }
 
-fn Divider.quotient(self, state: u64) -> u64 { (2 * state).mul_high(@reciprocal) >> @shift }
+fn Divider.quotient(self, state: u64) -> u64 {
+  claim every weight: u16 {
+    if @is_for(weight) { weight > 0 and result == state / weight }
+  }
+
+  prove every weight: u16 {
+    if @is_for(weight) and state < 1 << 63 {
+      weight > 0 and state * @reciprocal / ((1 << 63) * (1 << @shift)) == state / weight
+    }
+  } by {
+    reciprocal_divides(state, weight, @reciprocal, 1 << @shift)
+  }
+
+  proof divides_in_steps(state * @reciprocal, 1 << @shift)
+
+  (2 * state).mul_high(@reciprocal) >> @shift
+}
 
 // `n` is the number of states.
 fn encode_weighted<n>(symbols: [u8], weights: [u16], edit out: List<u8>) {
   proved require format.are_weights(weights)
+  proved require every symbol in symbols { format.weight_of(weights, symbol) > 0 }
+  claim out.starts_with(old out) and is_weighted(out[old out.size..], n, symbols)
 
   shares = shares_for(weights)
   var dividers = [Divider(1); 256]
   for symbol, weight in weights {
+    invariant every done in 0..symbol { weights[done] == 0 or dividers[done].is_for(weights[done]) }
+
     if weight > 0 { dividers[symbol] = Divider(weight) }
   }
 
@@ -179,38 +210,129 @@ fn encode_weighted<n>(symbols: [u8], weights: [u16], edit out: List<u8>) {
   var states = [lowest_state; n]
   turns = symbols.size / n
   for lane in reverse 0..n {
+    invariant has_coded(weights, states, code, at, symbols, min(turns * n + lane, symbols.size))
+
     if symbols.get(turns * n + lane) is some(symbol) {
-      states[lane] = push_symbol(states[lane], shares[symbol], dividers[symbol], edit code, edit at)
+      spec (states_before, refills) = (states, code[at..])
+      states[lane] =
+        push_symbol(states[lane], symbol, shares, dividers, edit code, edit at, proof_only(weights))
+      proof codes_one_more(
+        weights,
+        states_before,
+        refills,
+        states[lane],
+        code[at..],
+        symbols,
+        turns * n + lane,
+        lane,
+      )
     }
   }
 
   for turn in reverse 0..turns {
+    invariant has_coded(weights, states, code, at, symbols, turn * n)
+
     for lane in reverse 0..n {
+      invariant has_coded(weights, states, code, at, symbols, turn * n + lane)
+
       symbol = symbols[turn * n + lane]
-      states[lane] = push_symbol(states[lane], shares[symbol], dividers[symbol], edit code, edit at)
+      spec (states_before, refills) = (states, code[at..])
+      states[lane] =
+        push_symbol(states[lane], symbol, shares, dividers, edit code, edit at, proof_only(weights))
+      proof codes_one_more(
+        weights,
+        states_before,
+        refills,
+        states[lane],
+        code[at..],
+        symbols,
+        turn * n + lane,
+        lane,
+      )
     }
   }
 
+  spec refills = code[at..]
   at -= 8 * n
-  for lane in 0..n { code.store_le64(at + 8 * lane, states[lane]) }
-  out.push(u8(weights.size - 1))
-  for weight in weights { leb128.put(edit out, weight) }
+  put_states(states, edit code[at..])
+  prove code[at..][8 * n..] == refills
+  prove format.states_in(code[at..], n) == states[..]
+  prove format.read_code(weights, code[at..], n, symbols.size) == symbols
+  put_weights(weights, edit out)
   cursor.put_length_prefixed(edit out, code[at..])
+  proof weighted_has_parts(out[old out.size..], weights, code[at..], n, symbols)
+}
+
+inline fn put_states(states: [u64], edit code: [u8]) {
+  claim 8 * states.size <= code.size and code[8 * states.size..] == (old code)[8 * states.size..]
+  claim every lane, state in states { little_endian(code[8 * lane..8 * lane + 8]) == state }
+
+  for lane, state in states {
+    invariant 8 * lane <= code.size and code[8 * lane..] == (old code)[8 * lane..]
+    invariant every done in 0..lane { code.load_le64(8 * done) == states[done] }
+
+    code.store_le64(8 * lane, state)
+  }
+
+  prove every lane, state in states { little_endian(code[8 * lane..8 * lane + 8]) == state } by {
+    loads_64(code, 8 * lane)
+  }
+}
+
+fn put_weights(weights: [u16], edit out: List<u8>) {
+  claim out == old out + [u8.wrap(weights.size - 1)] + weight_bytes(weights)
+
+  out.push(u8(weights.size - 1))
+  for i, weight in weights {
+    invariant out == old out + [u8.wrap(weights.size - 1)] + weight_bytes(weights[..i])
+
+    leb128.put(edit out, weight)
+  }
 }
 
 // Whether a refill is needed can't be predicted, so one is always stored, and kept only if it is.
 inline fn push_symbol(
   state: u64,
-  share: Share,
-  divider: Divider,
+  symbol: u8,
+  shares: [Share; 256],
+  dividers: [Divider; 256],
   edit code: [u8],
   edit at: Int,
+  weights: ProofOnly<List<u16>>,
 ) -> u64 {
+  proved require format.are_weights(weights), is_state(state), at <= code.size
+  proved require shares[symbol].is_for(weights, symbol),
+    dividers[symbol].is_for(shares[symbol].weight)
+  claim 0 <= at <= code.size
+    and is_pushed(weights, state, (old code)[old at..], symbol, result, code[at..])
+
+  (share, divider) = (shares[symbol], dividers[symbol])
   refills = Int(state >= u64(share.weight) << (63 - weight_bits))
   code.store_le32(at - 4, u32.wrap(state))
   at -= 4 * refills
   rest = state >> (32 * refills)
-  rest + share.start + divider.quotient(rest) * (total_weight - share.weight)
+  quotient = divider.quotient(rest)
+  prove share.weight > 0 and quotient == rest / share.weight
+  next = rest + share.start + quotient * (total_weight - share.weight)
+  proof symbol_comes_off(weights, symbol, rest, next)
+  prove code[old at..] == (old code)[old at..]
+  prove if refills == 1 { little_endian(code[at..at + 4]) == state % (1 << 32) } by {
+    loads_32(code, at)
+  }
+
+  next
+}
+
+// Decoding undoes encoding, whatever follows the code.
+pub fn reads_back(symbols: [u8], later: [u8]) -> Bool {
+  claim succeeds and result
+
+  var bytes = List<u8>()
+  encode(symbols, edit bytes)
+  proof format.code_is_read(bytes, symbols, later)
+  bytes.extend(later)
+  var input = cursor.new(bytes)
+  decode(edit input, symbols.size) == symbols and input.rest == later
 }
 
 // A few bytes can stand for any number of symbols, so the caller says how many it will accept.

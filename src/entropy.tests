@@ -85,3 +85,8 @@ test "a long string's states take turns, however many symbols are left over" {
     expect (decoded(changed) catch _ { [] }) != symbols
   }
 }
+
+// The proof is about calls that return.
+test "a code reads back, whatever follows it" (pattern: List<u8>, repeats: u8, later: List<u8>) {
+  expect reads_back(pattern.repeat(repeats % 40), later)
+}

@@ -171,3 +171,23 @@ pub spec fn read(bytes: [u8]) -> Reading? {
     else => none
   }
 }
+
+// Any bytes at all.
+pub spec data Later { bytes: List<u8> }
+
+// The code stands for these symbols, and a reader stops at its end.
+pub spec fn is_code(code: [u8], symbols: [u8]) -> Bool {
+  opaque
+
+  every later: Later {
+    read(code + later.bytes) == Reading { symbols, rest: later.bytes }
+  }
+}
+
+pub proof fn code_is_read(code: [u8], symbols: [u8], rest: [u8]) {
+  require is_code(code, symbols)
+  claim read(code + rest) == Reading { symbols, rest }
+
+  spec later = Later { bytes: rest }
+  prove read(code + later.bytes) == Reading { symbols, rest: later.bytes }
+}

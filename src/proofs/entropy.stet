@@ -157,3 +157,191 @@ proof fn share_leaves_enough(count: Int, size: Int, weight: Int, value_count: In
   prove count * weight <= count * value_count * (weight - value_count + 1)
   prove count * weight <= size * (weight - value_count + 1)
 }
+
+// ## Encoding
+
+proof fn reciprocal_divides(state: Int, weight: Int, reciprocal: Int, power: Int) {
+  require 0 <= state < 1 << 63, weight > 0, 0 <= reciprocal * weight - (1 << 63) * power < power
+  claim state * reciprocal / ((1 << 63) * power) == state / weight
+
+  spec (scale, quotient) = ((1 << 63) * power, state / weight)
+  spec excess = reciprocal * weight - scale
+  prove 0 <= state * excess < scale
+  prove state * reciprocal * weight == state * scale + state * excess
+  prove quotient * weight * scale <= state * scale
+  prove (state + 1) * scale <= (quotient + 1) * weight * scale
+  prove quotient * scale <= state * reciprocal < (quotient + 1) * scale
+}
+
+proof fn divides_in_steps(number: Int, power: Int) {
+  require number >= 0, power > 0
+  claim number / (1 << 63) / power == number / ((1 << 63) * power)
+}
+
+spec fn is_state(state: Int) -> Bool { lowest_state <= state < 1 << 63 }
+
+proof fn symbol_comes_off(weights: [u16], symbol: u8, rest: Int, next: Int) {
+  spec (weight, start) = (format.weight_of(weights, symbol), format.first_slot(weights, symbol))
+
+  require format.are_weights(weights), weight > 0, weight * (1 << 17) <= rest < weight * (1 << 49)
+  require next == rest + start + rest / weight * (total_weight - weight)
+
+  claim is_state(next)
+  claim format.symbol_in(weights, next) == symbol and format.without_symbol(weights, next) == rest
+
+  slots_are_within_total(weights, symbol + 1)
+  prove next == rest / weight * total_weight + (start + rest % weight)
+  prove 1 << 17 <= rest / weight < 1 << 49
+  prove next % total_weight == start + rest % weight and next / total_weight == rest / weight
+  owner_is(weights, start + rest % weight, symbol, 255)
+}
+
+// From `next` and its refills, the decoder gets the symbol, and is back at `state` and its refills.
+spec fn is_pushed(
+  weights: [u16],
+  state: u64,
+  refills: [u8],
+  symbol: u8,
+  next: u64,
+  next_refills: [u8],
+) -> Bool {
+  used = format.refill_size(weights, next)
+  is_state(next)
+    and format.symbol_in(weights, next) == symbol
+    and used <= next_refills.size
+    and next_refills[used..] == refills
+    and format.next_state(weights, next, next_refills) == state
+}
+
+spec fn stands_for(weights: [u16], states: [u64], refills: [u8], symbols: [u8], from: Int) -> Bool {
+  opaque
+
+  0 <= from <= symbols.size
+    and format.read_symbols(weights, states, refills, from, symbols.size) == symbols[from..]
+}
+
+spec fn has_coded(
+  weights: [u16],
+  states: [u64],
+  code: [u8],
+  at: Int,
+  symbols: [u8],
+  from: Int,
+) -> Bool {
+  0 <= at <= code.size
+    and (every state in states { is_state(state) })
+    and stands_for(weights, states, code[at..], symbols, from)
+}
+
+proof fn codes_one_more(
+  weights: [u16],
+  states: [u64],
+  refills: [u8],
+  next: u64,
+  next_refills: [u8],
+  symbols: [u8],
+  index: Int,
+  lane: Int,
+) {
+  require 0 <= index < symbols.size,
+    states.size > 0,
+    lane == index % states.size,
+    is_state(states[lane])
+  require stands_for(weights, states, refills, symbols, index + 1)
+  require is_pushed(weights, states[lane], refills, symbols[index], next, next_refills)
+  claim stands_for(weights, states.with_item_at(lane, next), next_refills, symbols, index)
+
+  prove states.with_item_at(lane, next).with_item_at(lane, states[lane]) == states
+  prove symbols[index..] == [symbols[index]] + symbols[index + 1..]
+}
+
+proof fn number_is_read(number: Int, rest: [u8]) {
+  require 0 <= number <= u64.max_value()
+  claim format.read_number(leb128.encoding(number) + rest) == format.Number { value: number, rest }
+
+  leb128.reads_back(leb128.encoding(number) + rest, u64(number))
+}
+
+spec fn weight_bytes(weights: [u16]) -> List<u8> {
+  last = weights.last() else return []
+  weight_bytes(weights[..weights.size - 1]) + leb128.encoding(last)
+}
+
+proof fn weights_are_read(weights: [u16], rest: [u8]) {
+  decreases weights.size
+  claim format.read_weights(weight_bytes(weights) + rest, weights.size)
+    == format.Weights { weights, rest }
+
+  if weights.last() is some(last) {
+    spec earlier = weights[..weights.size - 1]
+    weights_are_read(earlier, leb128.encoding(last) + rest)
+    number_is_read(last, rest)
+    prove weight_bytes(weights) + rest == weight_bytes(earlier) + (leb128.encoding(last) + rest)
+  }
+}
+
+spec fn is_weighted(body: [u8], lane_count: Int, symbols: [u8]) -> Bool {
+  opaque
+
+  every later: format.Later {
+    format.read_weighted(body + later.bytes, lane_count, symbols.size)
+      == format.Reading { symbols, rest: later.bytes }
+  }
+}
+
+proof fn weighted_has_parts(
+  body: [u8],
+  weights: [u16],
+  code: [u8],
+  lane_count: Int,
+  symbols: [u8],
+) {
+  require format.are_weights(weights), code.size <= u64.max_value()
+  require format.read_code(weights, code, lane_count, symbols.size) == symbols
+  require body
+    == [u8.wrap(weights.size - 1)] + weight_bytes(weights) + leb128.encoding(code.size) + code
+  claim is_weighted(body, lane_count, symbols)
+
+  prove every later: format.Later {
+    format.read_weighted(body + later.bytes, lane_count, symbols.size)
+      == format.Reading { symbols, rest: later.bytes }
+  } by {
+    spec after_table = leb128.encoding(code.size) + (code + later.bytes)
+    weights_are_read(weights, after_table)
+    number_is_read(code.size, code + later.bytes)
+    prove (body + later.bytes)[1..] == weight_bytes(weights) + after_table
+    prove format.read_table(body + later.bytes) == format.Weights { weights, rest: after_table }
+    prove (code + later.bytes)[..code.size] == code
+  }
+}
+
+// What may follow the count of some symbols.
+spec fn is_body(body: [u8], symbols: [u8]) -> Bool {
+  method = body.first() else return symbols.is_empty()
+  not symbols.is_empty() and match method {
+    0 => body[1..] == symbols
+    1 => body.size == 2 and symbols == repeated_byte(body[1], symbols.size)
+    2 => is_weighted(body[1..], 1, symbols)
+    3 => is_weighted(body[1..], 4, symbols)
+    else => false
+  }
+}
+
+proof fn code_has_parts(code: [u8], symbols: [u8]) {
+  spec count = leb128.encoding(symbols.size)
+
+  require symbols.size <= u64.max_value(),
+    code.starts_with(count),
+    is_body(code[count.size..], symbols)
+
+  claim format.is_code(code, symbols)
+
+  prove every later: format.Later {
+    format.read(code + later.bytes) == format.Reading { symbols, rest: later.bytes }
+  } by {
+    spec body = code[count.size..]
+    number_is_read(symbols.size, body + later.bytes)
+    prove code + later.bytes == count + (body + later.bytes)
+    prove if body.size > 0 { (body + later.bytes)[1..] == body[1..] + later.bytes }
+  }
+}
