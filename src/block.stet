@@ -4,8 +4,10 @@
 // The letters are each chain's consensus and then each loner, all starting on a whole byte.
 import cursor
 import ./column
+import ./column_format
 import ./damage { Damage }
 import ./entropy
+import ./entropy_format
 import ./planes { Planes }
 import ./records { Edit, Head }
 
@@ -60,9 +62,42 @@ pub spec fn Columns.is_within_limits(self, settings: Settings) -> Bool {
     and (every change in @changes { change <= 3 })
 }
 
+// What's left of some bytes after a column of these numbers, if that's how they start.
+spec fn after_column(bytes: List<u8>?, numbers: [Int]) -> List<u8>? {
+  found = try column_format.read(try bytes, 0)
+  if found.numbers == numbers { found.rest } else { none }
+}
+
+// The bytes stand for these columns, and for nothing more.
+pub spec fn Columns.is_coded_as(self, bytes: [u8]) -> Bool {
+  opaque
+
+  letters = entropy_format.read(bytes) else return false
+  var rest = after_column(letters.rest, @layout.map(number => Int(number)))
+  rest = after_column(rest, @lengths.map(length => Int(length)))
+  rest = after_column(rest, @shifts.map(shift => Int(shift)))
+  rest = after_column(rest, @strands.map(strand => Int(strand)))
+  rest = after_column(rest, @mismatch_counts.map(count => Int(count)))
+  rest = after_column(rest, @unknown_counts.map(count => Int(count)))
+  rest = after_column(rest, @gaps.map(gap => Int(gap)))
+  rest = after_column(rest, @changes.map(change => Int(change)))
+  rest = after_column(rest, @steps.map(step => Int(step)))
+  letters.symbols == @letters and rest is some(left) and left.is_empty()
+}
+
+// Decoding a block undoes encoding it.
+pub fn reads_back(made: Columns, settings: Settings) -> Bool {
+  claim if made.is_within_limits(settings) { succeeds and result }
+
+  Columns.decode(made.encode(), settings) == made
+}
+
 pub simd fn Columns.encode(self) -> List<u8> {
+  claim @is_coded_as(result)
+
   var out = List<u8>()
   entropy.encode(@letters, edit out)
+  spec letters_code = out
   column.encode(@layout, edit out, number => number)
   column.encode(@lengths, edit out, length => length)
   column.encode(@shifts, edit out, shift => shift)
@@ -72,12 +107,20 @@ pub simd fn Columns.encode(self) -> List<u8> {
   column.encode(@gaps, edit out, gap => gap)
   column.encode(@changes, edit out, change => change)
   column.encode(@steps, edit out, step => step)
+
+  spec whole = entropy_format.Later { bytes: out }
+  proof entropy_format.code_is_read(letters_code, @letters, whole.bytes[letters_code.size..])
+  prove whole.bytes == letters_code + whole.bytes[letters_code.size..]
   out
 }
 
 // This checks each column by itself. That they agree is checked in pages.stet.
 pub simd fn Columns.decode(bytes: [u8], settings: Settings) -> Columns {
+  claim never panics except ["deep recursion"]
   claim if succeeds { result.is_within_limits(settings) }
+  claim every made: Columns {
+    if made.is_coded_as(bytes) and made.is_within_limits(settings) { succeeds and result == made }
+  }
 
   var input = cursor.new(bytes)
   columns = (Columns {

@@ -73,6 +73,7 @@ test "decoding undoes encoding" (seed: u32, member_count: u8, loner_count: u8) {
   made = sample(seed, member_count % 20, loner_count % 10)
   expect made.expected.size == member_count % 20 + loner_count % 10
   expect decoded(made.encoded(), 5) == made.texts()
+  expect reads_back(made.writer.finish(), made.writer.settings)
 }
 
 test "each fragment's number comes back if the order is kept" (seed: u32) {

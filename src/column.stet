@@ -10,13 +10,24 @@ import cursor
 import ./column_format as format
 import ./damage { Damage }
 import ./entropy
-import ./entropy_format
+import ./entropy_format { Later }
 
 const plane_count = 5
 
 pub inline fn encode<T: Plain>(items: [T], edit out: List<u8>, number_of: fn(T) -> u32) {
   spec numbers = items.map(item => Int(number_of(item)))
   claim out.starts_with(old out) and format.is_code(out[old out.size..], numbers, 0)
+
+  // So it's read from there, whatever else is written.
+  claim every whole: Later {
+    if whole.bytes.starts_with(out) {
+      format.read(whole.bytes[old out.size..], 0)
+        == format.Reading { numbers, rest: whole.bytes[out.size..] }
+    }
+  } by {
+    format.code_is_read(out[old out.size..], numbers, 0, whole.bytes[out.size..])
+    prove whole.bytes[old out.size..] == out[old out.size..] + whole.bytes[out.size..]
+  }
 
   rest = encode_plane(items, edit out, number_of)
   spec start = out.size - old out.size
@@ -84,6 +95,8 @@ pub inline fn decode<T: Plain>(
   max_number: u32,
   item_of: fn(u32) -> T,
 ) -> List<T> {
+  require max_count <= u32.max_value()
+
   // This says only that `item_of` doesn't panic, so that the item's type holds any such number.
   proved require every number: u32 {
     if number <= max_number { identical(item_of(number), item_of(number)) }
@@ -112,6 +125,8 @@ pub inline fn decode<T: Plain>(
 // Reads the planes from `depth` on, which have what's left of `count` numbers.
 simd fn decode_rest(edit input: cursor.Cursor, count: Size, depth: Size) -> List<u32>
     fails Damage | cursor.Error {
+  require count <= u32.max_value()
+  claim never panics except ["deep recursion"]
   claim if succeeds { result.size == count }
   claim if format.read(old input.rest, depth) is some(found) and found.numbers.size == count {
     succeeds and widened(result) == found.numbers and input.rest == found.rest

@@ -24,6 +24,8 @@ pub spec fn joined(plane: [u8], highs: [Int]) -> List<Int> {
 
 // Reads the planes from `depth` on. They end with an empty one, or with the fifth.
 pub spec fn read(bytes: [u8], depth: Int) -> Reading? {
+  opaque
+
   decreases 5 - depth
 
   if depth >= 5 { return Reading { numbers: [], rest: bytes } }
