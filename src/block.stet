@@ -62,6 +62,14 @@ pub spec fn Columns.is_within_limits(self, settings: Settings) -> Bool {
     and (every change in @changes { change <= 3 })
 }
 
+// A member is stored as its consensus and a change for each mismatch, and has no other letters.
+// Each has a count that's within the limit, and the block has no change beyond those counts.
+pub spec fn Columns.keeps_mismatch_limit(self, settings: Settings) -> Bool {
+  @mismatch_counts.size == @shifts.size
+    and (every count in @mismatch_counts { count <= settings.mismatch_limit })
+    and @changes.size == @mismatch_counts.sum()
+}
+
 // What's left of some bytes after a column of these numbers, if that's how they start.
 spec fn after_column(bytes: List<u8>?, numbers: [Int]) -> List<u8>? {
   found = try column_format.read(try bytes, 0)
@@ -191,7 +199,7 @@ pub inline fn Load.add(edit self, length: u16, edit_count: u16) -> Bool {
 // Makes a block from members, in order of position, and then loners. Members that overlap make a
 // chain.
 pub type Writer {
-  settings: Settings,
+  pub readonly settings: Settings,
   // The number of fragments in the whole archive.
   total: Size,
   columns: Columns = Columns { layout: [0, 0] },
@@ -202,6 +210,8 @@ pub type Writer {
   last_start: Size = 0,
   member_count: u32 = 0,
 }
+  claim @columns.keeps_mismatch_limit(@settings)
+  claim every method { @settings == old @settings }
 
 pub fn Writer.new(settings: Settings, total: Size) -> Writer { Writer { settings, total } }
 
@@ -223,6 +233,13 @@ pub inline fn Writer.add_member(
   is_reversed: Bool,
   edits: [Edit],
 ) -> Bool {
+  claim result == (edits.size <= @settings.mismatch_limit)
+  claim if result {
+    @columns.changes == old @columns.changes + edits.map(item => item.change())
+  } else {
+    self == old self
+  }
+
   if edits.size > @settings.mismatch_limit { return false }
   start = Int(head.place)
   if start >= @chain_end {
@@ -230,16 +247,18 @@ pub inline fn Writer.add_member(
     (@chain_start, @last_start) = (start, start)
   }
 
+  @put_length_and_number(head.length, head.number)
   @columns.shifts.push(u32(start - @last_start))
   @columns.strands.push(u8(is_reversed))
   @columns.mismatch_counts.push(u8(edits.size))
-  @put_length_and_number(head.length, head.number)
   @last_start = start
   @chain_end = max(@chain_end, start + head.length)
   @member_count += 1
 
   var done: Size = 0
-  for item in edits {
+  for i, item in edits {
+    invariant @columns.changes == old @columns.changes + edits[..i].map(earlier => earlier.change())
+
     offset = records.mirrored_if(is_reversed, item.offset() - start, head.length)
     @columns.gaps.push(u16(offset - done))
     @columns.changes.push(item.change())
@@ -291,6 +310,7 @@ inline fn Writer.put_length_and_number(edit self, length: u16, number: u32) {
 
 pub fn Writer.finish(take self) -> Columns {
   require @member_count == 0
+  claim result.keeps_mismatch_limit(@settings)
 
   take @columns
 }

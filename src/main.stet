@@ -43,6 +43,10 @@ fn check_distinct(source: Path?, output: Path?) {
 }
 
 fn pack(source: Path?, output: Path?, options: PackOptions) {
+  claim before Packer.finish(packer, _) {
+    packer.settings == Settings { mismatch_limit: options.mismatches, is_ordered: options.ordered }
+  }
+
   check_distinct(source, output)
   var packer = Packer(
     Settings { mismatch_limit: options.mismatches, is_ordered: options.ordered },

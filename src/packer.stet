@@ -13,13 +13,14 @@ import ./tally { Tally }
 import ./vote
 
 pub type Packer {
-  settings: Settings,
+  pub readonly settings: Settings,
   budget: Budget,
   linker: Linker,
   load: Load = Load {},
   tally: Tally = Tally {},
   pieces_in_round: Size = 0,
 }
+  claim every method { @settings == old @settings }
 
 pub fn Packer.new(settings: Settings, budget: Budget) -> Packer {
   Packer { settings, budget, linker: Linker(settings) }
@@ -97,6 +98,10 @@ data Output { bytes: List<u8> = [], decoded: Tally = Tally {}, rest: Job? = none
 // block is decoded again here, and this doesn't return unless the fragments are those that were
 // added.
 pub fn Packer.finish<E>(edit self, write: fn([u8]) fails E) {
+  // Every block comes from `run_wave`, and is within the mismatch limit that the user set.
+  claim before run_wave(_, _, _, used) { used.settings == old @settings }
+  claim never uses Columns.encode except [run_wave]
+
   header = Header { settings: @settings, tally: @tally }
   write(header.encode())
 
@@ -109,7 +114,7 @@ pub fn Packer.finish<E>(edit self, write: fn([u8]) fails E) {
     Deque.of(List.filled_by(placed.region_starts.size, i => Job.region(i, 0)) + loner_jobs(loners))
   var decoded = Tally {}
   while not jobs.is_empty() {
-    outputs = parallel.map(next_wave(edit jobs, for_work), job => run(job, placed, loners, header))
+    outputs = run_wave(next_wave(edit jobs, for_work), placed, loners, header)
     for output in outputs {
       write(output.bytes)
       decoded.add_all(output.decoded)
@@ -151,7 +156,13 @@ fn loner_jobs(shelves: Shelves) -> List<Job> {
   jobs
 }
 
+fn run_wave(wave: [Job], placed: Layout, shelves: Shelves, header: Header) -> List<Output> {
+  parallel.map(wave, job => run(job, placed, shelves, header))
+}
+
 fn run(job: Job, placed: Layout, shelves: Shelves, header: Header) -> Output {
+  claim before Columns.encode(made) { made.keeps_mismatch_limit(header.settings) }
+
   var output = Output {}
   match job {
     :region(region, skipped) => {

@@ -206,12 +206,20 @@ pub fn Lines.spell(edit self, listing: Listing, index: Size, sources: [Planes], 
     copy_lines(page.heads, listing.strands, edit @buffer)
   }
 
-  for item in page.edits {
-    edit letter = @buffer[item.offset()]
-    letter = changed(letter, item.change())
+  apply_edits(page.edits, edit @buffer)
+  @tally = tally_lines(page.heads, @buffer, header)
+}
+
+inline fn apply_edits(edits: [Edit], edit text: [u8]) {
+  // So a member that has so many edits differs from its consensus in at most so many letters.
+  claim every at in 0..text.size {
+    text[at] == (old text)[at] or any item in edits { item.offset() == at }
   }
 
-  @tally = tally_lines(page.heads, @buffer, header)
+  for item in edits {
+    edit letter = text[item.offset()]
+    letter = changed(letter, item.change())
+  }
 }
 
 simd fn spell_lines(heads: [Head], sources: [Planes], edit text: [u8]) {

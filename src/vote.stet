@@ -41,6 +41,8 @@ pub fn block_of(
   skipped: Size,
   take writer: Writer,
 ) -> (Columns?, Size?) {
+  claim if result.0 is some(made) { made.keeps_mismatch_limit(writer.settings) }
+
   (members, total) = placed.members_of(region, skipped)
   if total == 0 { return (none, none) }
   origin = placed.region_starts[region]
