@@ -14,6 +14,8 @@ fn group_bits(total: Size) -> Size { max(u64(total).bit_width() - 11, 14) }
 
 pub fn group_count(total: Size) -> Size { total.ceil_div(1 << group_bits(total)) }
 
+pub fn group_start(group: Size, total: Size) -> Size { min(group << group_bits(total), total) }
+
 // A place with this bit is followed by as many letters again, in which each C marks an N.
 const has_marks: u64 = 1 << (records.place_bits - 1)
 
@@ -134,22 +136,85 @@ pub type Group { found: Records = Records(true), addresses: List<u32> = [] }
 pub fn Group.empty() -> Group { Group {} }
 pub fn Group.is_empty(self) -> Bool { @addresses.is_empty() }
 
-// Fails unless each of the group's numbers is there just once.
-pub simd fn Group.new(parts: Groups, group: Size, total: Size) -> Group {
-  (found, _) = parts.gather(group)
-  first = group << group_bits(total)
-  end = min(first + (1 << group_bits(total)), total)
+// A fragment's number, and the address of its record.
+pub data Entry { number: u32, address: u32 } where address < missing
 
-  missing = u32.max_value()
-  var addresses = List.filled(end - first, missing), count = 0
+const missing = 0xffff_ffff
+
+// A group's records in the order in which they came. Its numbers should be from `first` to `end`.
+pub type Gathered {
+  found: Records,
+  pub readonly entries: List<Entry>,
+  pub readonly first: Size,
+  pub readonly end: Size,
+}
+
+pub simd fn Gathered.new(parts: Groups, group: Size, total: Size) -> Gathered {
+  claim result.first == group_start(group, total) and result.end == group_start(group + 1, total)
+
+  (found, size) = parts.gather(group)
+  (first, end) = (group_start(group, total), group_start(group + 1, total))
+  var entries = List<Entry>()
+  entries.reserve_exact(min(end - first, size / 12))
   found.each((address, record) => {
-    addresses[end - 1 - record.head.number] = u32(address)
-    count += 1
+    entries.push(Entry { number: record.head.number, address: u32(address) })
   })
 
-  if count > addresses.size { fail Damage.wrong_fragments }
+  Gathered { found, entries, first, end }
+}
+
+// Fails unless each of the group's numbers is there just once.
+pub simd fn Gathered.in_order(take self) -> Group {
+  Group { addresses: addresses_in_order(@entries, @first, @end), found: take @found }
+}
+
+// There's an entry for each number, and no other.
+spec fn has_each_once(entries: [Entry], first: Int, end: Int) -> Bool {
+  entries.size == end - first and every number in first..end {
+    any entry in entries { entry.number == number }
+  }
+}
+
+// The last number's address comes first.
+inline fn addresses_in_order(entries: [Entry], first: Size, end: Size) -> List<u32> {
+  require first <= end <= u32.max_value()
+  claim never panics
+  claim succeeds == has_each_once(entries, first, end)
+  claim if succeeds {
+    result.size == entries.size and every number in first..end {
+      any entry in entries {
+        entry.number == number and entry.address == result[end - 1 - number]
+      }
+    }
+  }
+
+  if entries.size > end - first { fail Damage.wrong_fragments }
+  var addresses = List.filled(end - first, u32(missing))
+  for i, entry in entries {
+    invariant addresses.size == end - first
+    invariant addresses.count(address => address != missing) <= i
+    invariant every earlier in entries[..i] {
+      if first <= earlier.number < end { addresses[end - 1 - earlier.number] != missing }
+    }
+
+    invariant every at, address in addresses {
+      address == missing or any earlier in entries {
+        earlier.number == end - 1 - at and earlier.address == address
+      }
+    }
+
+    if first <= entry.number < end { addresses[end - 1 - entry.number] = entry.address }
+  }
+
+  prove if has_each_once(entries, first, end) {
+    every at in 0..addresses.size {
+      (any entry in entries { entry.number == end - 1 - at }) and addresses[at] != missing
+    }
+  }
+
   if addresses.has(missing) { fail Damage.malformed }
-  Group { found, addresses }
+  prove every number in first..end { addresses[end - 1 - number] != missing }
+  addresses
 }
 
 // Lists the group's next fragments, up to a number of pages.

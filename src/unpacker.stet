@@ -6,7 +6,7 @@ import parallel
 import ./archive { Header }
 import ./block
 import ./damage { Damage }
-import ./order { Group, Letters, Part }
+import ./order { Gathered, Group, Letters, Part }
 import ./pages { Lines, Listing }
 import ./planes { Planes }
 import ./records { Groups }
@@ -110,7 +110,7 @@ pub fn Unpacker.spell(edit self, edit texts: List<Lines>) {
       :nothing => {}
       :from_group => {
         if @group.is_empty() {
-          @group = Group(@parts, @groups_begun, @header.tally.count)
+          @group = Gathered(@parts, @groups_begun, @header.tally.count).in_order()
           @groups_begun += 1
         }
 
