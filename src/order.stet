@@ -48,6 +48,13 @@ pub simd fn Letters.add(edit self, letters: Planes, count: Size) {
   }
 }
 
+// Frees the sources that no later block will be in. The letters so far can't be read after that.
+pub fn Letters.forget(edit self) {
+  for edit source in @sources[..max(@end - records.max_length, 0) / source_step] {
+    source = Planes.empty()
+  }
+}
+
 // Given a spot in a block, returns the spot in the sources that's `offset` letters after it.
 inline fn Letters.locate(self, spot: Spot, offset: Size = 0) -> Spot {
   position = @block_starts[spot.source] + spot.position + offset
@@ -56,6 +63,11 @@ inline fn Letters.locate(self, spot: Spot, offset: Size = 0) -> Spot {
 
 // One block's fragments, while they wait.
 pub data Part { letters: Planes, letter_count: Size, grouped: Grouped, count: Size }
+
+pub fn Part.put_away(self, edit letters: Letters, edit parts: Groups) {
+  letters.add(@letters, @letter_count)
+  parts.add(@grouped)
+}
 
 // `source` is the block's index.
 pub simd fn Part.decode(bytes: [u8], header: Header, source: Size) -> Part {
@@ -166,6 +178,10 @@ pub simd fn Gathered.new(parts: Groups, group: Size, total: Size) -> Gathered {
 // Fails unless each of the group's numbers is there just once.
 pub simd fn Gathered.in_order(take self) -> Group {
   Group { addresses: addresses_in_order(@entries, @first, @end), found: take @found }
+}
+
+pub fn Gathered.as_they_came(take self) -> Group {
+  Group { addresses: @entries.map(entry => entry.address), found: take @found }
 }
 
 // There's an entry for each number, and no other.

@@ -16,3 +16,16 @@ test "the longest fragment is whole in one source, wherever it and its block sta
       == text[position..][..records.max_length]
   }
 }
+
+test "a block is whole in its sources, though the letters before it were forgotten" {
+  var rng = random.new(1), letters = Letters.new()
+  text = random_letters(edit rng, 1000)
+  before = source_step + each(-1, 0, records.max_length - 1, records.max_length)
+  letters.add(Planes(before), before)
+  letters.forget()
+  expect (letters.sources[0].size_in_bytes() == 0) == (before >= source_letters)
+
+  letters.add(planes_of(text), text.size)
+  spot = letters.locate(Spot { source: 1, position: 0, is_reversed: false })
+  expect spelled(letters.sources[spot.source], spot.position, text.size) == text
+}

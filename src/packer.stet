@@ -1,13 +1,13 @@
 // Turns pieces of the input into an archive.
 import parallel
 import ./archive { Header }
+import ./audit { Audit }
 import ./batch { Shelves }
 import ./block { Columns, Settings, Writer }
 import ./input { Piece, Refusal, Summary }
 import ./layout { Layout }
 import ./linker { Linked, Linker }
 import ./memory { Budget, Load }
-import ./pages
 import ./round
 import ./tally { Tally }
 import ./vote
@@ -91,43 +91,64 @@ fn Job.most_bytes(self) -> Size {
 
 const max_jobs_at_once = 128
 
-// Some blocks as they're written, the tally of what they decode to, and what's left of their job.
-data Output { bytes: List<u8> = [], decoded: Tally = Tally {}, rest: Job? = none }
+// Some blocks as they're written, each with its prefix, and what's left of their job.
+data Output { frames: List<List<u8>> = [], rest: Job? = none }
 
-// Passes the archive to `write`, a piece at a time. People delete what they've packed, so each
-// block is decoded again here, and this doesn't return unless the fragments are those that were
-// added.
+// Passes the archive to `write`, a piece at a time. People delete what they've packed, so all
+// of it is read back here, and this doesn't return unless the fragments are those that were added.
 pub fn Packer.finish<E>(edit self, write: fn([u8]) fails E) {
   // Every block comes from `run_wave`, and is within the mismatch limit that the user set.
   claim before run_wave(_, _, _, used) { used.settings == old @settings }
   claim never uses Columns.encode except [run_wave]
 
-  header = Header { settings: @settings, tally: @tally }
-  write(header.encode())
+  // What's written is what the audit has read, and it ends only when that gives back every
+  // fragment.
+  claim before write_header(bytes, _) { Audit.new(bytes) returned _ }
+  claim before write_frames(frames, _) {
+    last Audit.add(_, audited, _) returned _ and audited == frames
+  }
 
-  usable = @load.usable(@budget)
+  claim if succeeds {
+    write_header.calls.size == 1
+      and write_frames.calls.size == Audit.add.calls.size
+      and last Audit.gives_back(_, packed) returned true
+      and packed == old @tally
+  }
+
+  header = Header { settings: @settings, tally: @tally }
+  header_bytes = header.encode()
+  var checked = Audit(header_bytes) catch _ { panic("the archive's header can't be read") }
+  write_header(header_bytes, write)
+
+  usable = @load.usable(@budget) - audit.bytes_for(header)
   Linked { chains, members, loners } = replace(edit @linker, Linker(@settings)).finish(usable)
   placed = Layout(chains, members, header.settings.is_ordered, usable - loners.size_in_bytes())
   for_work = memory.for_work(usable - placed.size_in_bytes() - loners.size_in_bytes())
 
   var jobs =
     Deque.of(List.filled_by(placed.region_starts.size, i => Job.region(i, 0)) + loner_jobs(loners))
-  var decoded = Tally {}
   while not jobs.is_empty() {
     outputs = run_wave(next_wave(edit jobs, for_work), placed, loners, header)
-    for output in outputs {
-      write(output.bytes)
-      decoded.add_all(output.decoded)
-    }
-
     for output in reverse outputs {
       if output.rest is some(job) { jobs.push_front(job) }
     }
+
+    var frames = List<List<u8>>()
+    for output in take outputs { frames.append(take output.frames) }
+    checked.add(frames, for_work) catch _ { panic("a block that was just coded can't be read") }
+    write_frames(frames, write)
   }
 
-  if decoded != header.tally {
+  if not checked.gives_back(header.tally) {
     panic("the archive doesn't hold the fragments that were read")
   }
+}
+
+// A claim can name these, and can't name `write`.
+fn write_header<E>(bytes: [u8], write: fn([u8]) fails E) { write(bytes) }
+
+fn write_frames<E>(frames: [List<u8>], write: fn([u8]) fails E) {
+  for frame in frames { write(frame) }
 }
 
 // Takes as many of the first jobs as some memory is sure to hold.
@@ -168,7 +189,7 @@ fn run(job: Job, placed: Layout, shelves: Shelves, header: Header) -> Output {
     :region(region, skipped) => {
       (made, next) =
         vote.block_of(placed, region, skipped, Writer(header.settings, header.tally.count))
-      if made is some(columns) { output.add(columns, header) }
+      if made is some(columns) { output.add(columns) }
       output.rest = next.map(size => Job.region(region, size))
     }
     :loners(first, end) => output.add_loners(shelves, first, end, header)
@@ -185,7 +206,7 @@ simd fn Output.add_loners(edit self, shelves: Shelves, first: Size, end: Size, h
     for fragment in source.fragments {
       source.list_unknowns(fragment, edit unknowns)
       while not load.add(fragment.length, u16(unknowns.size)) {
-        @add(replace(edit writer, empty).finish(), header)
+        @add(replace(edit writer, empty).finish())
         load = block.Load {}
       }
 
@@ -193,14 +214,10 @@ simd fn Output.add_loners(edit self, shelves: Shelves, first: Size, end: Size, h
     }
   }
 
-  @add(writer.finish(), header)
+  @add(writer.finish())
 }
 
-fn Output.add(edit self, made: Columns, header: Header) {
+fn Output.add(edit self, made: Columns) {
   bytes = made.encode()
-  @bytes.append(archive.block_prefix(bytes))
-  @bytes.extend(bytes)
-  @decoded.add_all(pages.tally_block(bytes, header) catch _ {
-    panic("a block that was just coded can't be decoded")
-  })
+  @frames.push(archive.block_prefix(bytes) + bytes)
 }

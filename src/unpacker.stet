@@ -63,10 +63,7 @@ fn Unpacker.read_parts<E>(edit self, next_bytes: fn(Size) -> List<u8> fails E) {
 
     (_, next) = parallel.both_complete(
       () => {
-        for part in take decoded.take() {
-          @letters.add(part.letters, part.letter_count)
-          @parts.add(part.grouped)
-        }
+        for part in take decoded.take() { part.put_away(edit @letters, edit @parts) }
       },
       () => parallel.filled_by(wanted, i => Part.decode(blocks[i], header, block_count + i)),
     )
