@@ -4,6 +4,11 @@ import ./spool { Queue }
 
 pub data Fragment { start: u32, length: u16, number: u32 }
 
+// How many of some fragments have this number.
+pub spec fn copies_in(fragments: [Fragment], number: Int) -> Int {
+  fragments.count(fragment => fragment.number == number)
+}
+
 // The letters from `span` on are the other strand of those before it. `unknowns` is a third plane,
 // which marks the Ns.
 pub data Batch { span: Size, letters: Planes, unknowns: List<u8>, fragments: List<Fragment> = [] }

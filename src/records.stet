@@ -143,9 +143,17 @@ pub fn edits_within(size: Size, length: Size) -> Int {
   if length < long_length { (size - 12) / 2 } else { (size - 16) / 3 }
 }
 
-pub type Records { has_numbers: Bool, bytes: List<u8> = [], size: Size = 0 }
+pub type Records {
+  has_numbers: Bool,
+  bytes: List<u8> = [],
+  size: Size = 0,
+  // The number of each fragment that `add` was given, even where the records don't keep it.
+  pub readonly added: ProofOnly<List<u32>> = proof_only([]),
+}
 
 pub fn Records.new(has_numbers: Bool) -> Records { Records { has_numbers } }
+
+pub spec fn Records.copies(self, number: Int) -> Int { @added.count(each => each == number) }
 
 // What `Records.stored` needs to make these again.
 pub fn Records.to_store(self) -> [u8] { @bytes[..@size + stride] }
@@ -164,6 +172,9 @@ inline fn Records.make_room(edit self, size: Size) {
 }
 
 pub inline fn Records.add(edit self, head: Head, edits: Edits) {
+  claim @added == old @added + [head.number]
+
+  @added = proof_only(@added + [head.number])
   @make_room(most_bytes(edits.count))
   edit bytes = @bytes[@size..]
   is_long = head.length >= long_length

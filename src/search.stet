@@ -6,7 +6,7 @@
 //
 // A lookup is four cache misses, each of which needs the one before. So each step is done for many
 // fragments before the next is, after a short loop that prefetches what it will read.
-import ./batch { Batch, Fragment }
+import ./batch { Batch, Fragment, copies_in }
 import ./block { Settings }
 import ./draft { Draft, Place }
 import ./index { Index }
@@ -40,11 +40,26 @@ pub data Findings {
   misfits: List<Fragment> = [],
 }
 
+pub spec fn copies_asking(requests: [Request], number: Int) -> Int {
+  requests.count(request => request.fragment.number == number)
+}
+
+pub spec fn Findings.copies(self, number: Int) -> Int {
+  @members.copies(number) + copies_asking(@requests, number) + copies_in(@misfits, number)
+}
+
 // The seed at `offset` in one of the batch's fragments. As the lookup goes on, `value` is its hash,
 // then its slot in the index, and then the fragment's packed place.
 data Probe { value: u64 = 0, fragment: u32 = 0, offset: u16 = 0, is_reversed: Bool = false }
 
 type Searcher { source: read Batch, chains: read Draft, seeds: read Index, settings: Settings }
+
+// How many of the batch's fragments at these indexes have this number.
+spec fn copies_at(source: Batch, indexes: [u32], number: Int) -> Int {
+  indexes.count(index => index < source.fragments.size and source.fragments[index].number == number)
+}
+
+spec fn indexes_of(probes: [Probe]) -> List<u32> { probes.map(probe => probe.fragment) }
 
 const fragments_at_once = 256
 const probes_at_once = 256
@@ -56,15 +71,31 @@ const quick_eighths = [0, 7, 4, 2, 6]
 const max_seeds_per_end = 48
 
 pub fn search(source: Batch, chains: Draft, seeds: Index, settings: Settings) -> Findings {
+  // Each fragment becomes just one of a member, a request and a misfit.
+  claim every number: Int { result.copies(number) == copies_in(source.fragments, number) }
+
   searcher = Searcher { source, chains, seeds, settings }
   var found = Findings { members: Records(settings.is_ordered) }, unplaced = List<u32>()
   seedless_count = source.fragments.count(fragment => fragment.length < sampling.length)
   found.misfits.reserve_exact(seedless_count)
   found.members.expect_about(source.fragments.size - seedless_count)
   for first in 0..source.fragments.size by fragments_at_once {
+    invariant every number: Int {
+      found.copies(number) + copies_at(source, unplaced, number)
+        == copies_in(source.fragments[..min(first, source.fragments.size)], number)
+    }
+
+    spec end = min(first + fragments_at_once, source.fragments.size)
     var pending = List<u32>()
     pending.reserve_exact(fragments_at_once)
     for i, fragment in source.fragments[first..].first_items(fragments_at_once) {
+      invariant every number: Int {
+        found.copies(number)
+            + copies_at(source, unplaced, number)
+            + copies_at(source, pending, number)
+          == copies_in(source.fragments[..first + i], number)
+      }
+
       if fragment.length < sampling.length {
         found.misfits.push(fragment)
       } else {
@@ -73,6 +104,13 @@ pub fn search(source: Batch, chains: Draft, seeds: Index, settings: Settings) ->
     }
 
     for eighths in quick_eighths {
+      invariant every number: Int {
+        found.copies(number)
+            + copies_at(source, unplaced, number)
+            + copies_at(source, pending, number)
+          == copies_in(source.fragments[..end], number)
+      }
+
       var probes = searcher.look_up_one_seed(edit pending, eighths)
       searcher.locate(edit probes)
       searcher.add_members(probes, edit found, edit unplaced)
@@ -82,7 +120,14 @@ pub fn search(source: Batch, chains: Draft, seeds: Index, settings: Settings) ->
   }
 
   var rest = unplaced[..]
-  while not rest.is_empty() { rest = rest[searcher.search_fully(rest, edit found)..] }
+  while not rest.is_empty() {
+    invariant every number: Int {
+      found.copies(number) + copies_at(source, rest, number) == copies_in(source.fragments, number)
+    }
+
+    rest = rest[searcher.search_fully(rest, edit found)..]
+  }
+
   found
 }
 
@@ -98,8 +143,16 @@ inline fn Searcher.probe(self, which: u32, start: Int, position: Int) -> Probe {
 
 // Returns the probes that found a seed with just one place, and takes those out of `pending`.
 simd fn Searcher.look_up_one_seed(self, edit pending: List<u32>, eighths: Int) -> List<Probe> {
+  claim every number: Int {
+    copies_at(@source, pending, number) + copies_at(@source, indexes_of(result), number)
+      == copies_at(@source, old pending, number)
+  }
+
   var probes = List.filled(pending.size, Probe {})
   for i, which in pending {
+    invariant probes.size == pending.size
+      and every done in 0..i { probes[done].fragment == pending[done] }
+
     fragment = @source.fragments[which]
     last = fragment.length - Int(sampling.length)
     position = sampling.seed_near(
@@ -114,6 +167,14 @@ simd fn Searcher.look_up_one_seed(self, edit pending: List<u32>, eighths: Int) -
 
   var hits = 0
   for i in 0..probes.size {
+    invariant 0 <= hits <= i and probes.size == pending.size == old pending.size
+    invariant every later in i..probes.size { probes[later].fragment == (old pending)[later] }
+    invariant every number: Int {
+      copies_at(@source, pending[..i - hits], number)
+          + copies_at(@source, indexes_of(probes[..hits]), number)
+        == copies_at(@source, (old pending)[..i], number)
+    }
+
     probe = probes[i]
     slot = @seeds.find(probe.value)
     probes[hits] = Probe { ..probe, value: slot }
@@ -130,6 +191,8 @@ const nowhere = u64.max_value()
 
 // Turns each probe's slot into its fragment's place, or into nowhere if that's out of reach.
 simd fn Searcher.locate(self, edit probes: [Probe]) {
+  claim indexes_of(probes) == indexes_of(old probes)
+
   for probe in probes { @chains.prefetch_home(Place.unpack(probe.value)) }
   for edit probe in probes {
     place = probe.whole(@chains.follow(Place.unpack(probe.value)))
@@ -158,10 +221,24 @@ simd fn Searcher.add_members(
   edit found: Findings,
   edit unplaced: List<u32>,
 ) {
+  claim every number: Int {
+    found.copies(number) + copies_at(@source, unplaced, number)
+      == (old found).copies(number)
+        + copies_at(@source, old unplaced, number)
+        + copies_at(@source, indexes_of(located), number)
+  }
+
   for probe in located { @prefetch_letters(probe) }
 
   var edits = Edits.new()
-  for probe in located {
+  for i, probe in located {
+    invariant every number: Int {
+      found.copies(number) + copies_at(@source, unplaced, number)
+        == (old found).copies(number)
+          + copies_at(@source, old unplaced, number)
+          + copies_at(@source, indexes_of(located[..i]), number)
+    }
+
     fragment = @source.fragments[probe.fragment]
     if probe.value != nowhere {
       if @add_member(fragment, probe.value, edit found.members, edit edits) { continue }
@@ -185,6 +262,9 @@ inline fn Searcher.add_member(
   edit members: Records,
   edit edits: Edits,
 ) -> Bool {
+  claim members.added
+    == if result { old members.added + [fragment.number] } else { old members.added }
+
   place = Place.unpack(packed)
   chain = @chains.chains.at(place.chain)
   is_member = chain.margin(place.start(fragment.length), fragment.length) >= 0
@@ -246,6 +326,11 @@ data Survey { fragment: Fragment, leads: (u32, u32), hashes: (u32, u32), is_new:
 
 // Deals with as many of the first fragments as it can look up at once, and returns how many.
 simd fn Searcher.search_fully(self, unplaced: [u32], edit found: Findings) -> Size {
+  claim result <= unplaced.size and every number: Int {
+    found.copies(number)
+      == (old found).copies(number) + copies_at(@source, unplaced[..result], number)
+  }
+
   var probes = List<Probe>(), ends = List<Size>()
   probes.reserve(2 * probes_at_once)
   for which in unplaced {
@@ -257,6 +342,12 @@ simd fn Searcher.search_fully(self, unplaced: [u32], edit found: Findings) -> Si
   slots = @look_up_all(edit probes)
   var leads = List<Probe>(), surveys = List<Survey>(), start: Size = 0
   for i, end in ends {
+    invariant surveys.size == i <= unplaced.size
+    invariant every done in 0..i {
+      unplaced[done] < @source.fragments.size
+        and surveys[done].fragment == @source.fragments[unplaced[done]]
+    }
+
     fragment = @source.fragments[unplaced[i]]
     surveys.push(
       survey(fragment, probes[start..end], slots[start..end], edit leads, edit found.hashes)
@@ -268,7 +359,11 @@ simd fn Searcher.search_fully(self, unplaced: [u32], edit found: Findings) -> Si
   for lead in leads { @prefetch_letters(lead) }
 
   var edits = Edits.new()
-  for next in surveys {
+  for i, next in surveys {
+    invariant every number: Int {
+      found.copies(number) == (old found).copies(number) + copies_at(@source, unplaced[..i], number)
+    }
+
     @decide(next, leads[next.leads.0..next.leads.1], edit found, edit edits)
   }
 
@@ -357,6 +452,10 @@ inline fn Searcher.decide(
   edit found: Findings,
   edit edits: Edits,
 ) {
+  claim every number: Int {
+    found.copies(number) == (old found).copies(number) + Int(surveyed.fragment.number == number)
+  }
+
   fragment = surveyed.fragment
   length = Int(fragment.length)
   limit = edit_limit(fragment, @settings)
@@ -370,6 +469,8 @@ inline fn Searcher.decide(
   var last = nowhere
   var is_new = surveyed.is_new
   for lead in leads {
+    invariant found.members.added == old found.members.added
+
     if replace(edit last, lead.value) == lead.value or lead.value == nowhere { continue }
     if wish is :start and @add_member(fragment, lead.value, edit found.members, edit edits) {
       return
