@@ -1,4 +1,6 @@
 // Some fragments that are being chained, on both strands, and a shelf for those that have to wait.
+part proofs/batch
+
 import ./planes { Planes, Window, window_size }
 import ./spool { Queue }
 
@@ -63,56 +65,151 @@ pub fn shelf_at(shelves: Shelves, index: Size) -> Shelf {
   Shelf { label: shelves.label(index), bytes: shelves.bytes_of(index) }
 }
 
+// How many of the fragments on a shelf have this number, before `first_number` is added.
+pub spec fn copies_shelved(bytes: [u8], count: Int, number: Int) -> Int {
+  opaque
+
+  shelved(bytes, count).numbers.count(each => each == number)
+}
+
+pub spec fn Shelf.copies(self, number: Int) -> Int { copies_shelved(@bytes, @label.count, number) }
+
 const max_head_size = 7
 const max_step = 63
 
 pub simd fn Shelf.new(source: Batch, chosen: [Fragment]) -> Shelf {
+  claim result.label.count == chosen.size and result.label.first_number == 0
+  claim shelved(result.bytes, chosen.size).numbers == chosen.map(fragment => Int(fragment.number))
+  claim every number: Int { result.copies(number) == copies_in(chosen, number) }
+
   if chosen.is_empty() { return Shelf {} }
   letter_count = chosen.sum(fragment => Int(fragment.length))
   var bytes = List.filled((max_head_size + 3) * chosen.size + 3 * letter_count / 8 + 8, u8(0))
   var at = 0
   var last = Fragment { start: 0, length: 0, number: 0 }
-  for fragment in chosen {
-    (start, end) = (Int(fragment.start), Int(fragment.start) + fragment.length)
-    has_unknowns = source.count_unknowns(start, end) > 0
-    has_length = fragment.length != last.length
-    distance = Int(fragment.number) - last.number
-    step = if 0 <= distance <= max_step { distance } else { 0 }
-    bytes[at] = u8(4 * step + 2 * Int(has_length) + Int(has_unknowns))
-    bytes.store_le16(at + 1, fragment.length)
-    at += 1 + 2 * Int(has_length)
-    bytes.store_le32(at, fragment.number)
-    at += 4 * Int(step == 0)
-    last = fragment
-
-    for position in start..end by window_size {
-      size = min(end - position, window_size).ceil_div(8)
-      window = source.letters.window(position)
-      bytes.store_le64(at, window.high)
-      bytes.store_le64(at + size, window.low)
-      bytes.store_le64(at + 2 * size, planes.bits_at(source.unknowns, position))
-      at += size * (2 + Int(has_unknowns))
+  for i, fragment in chosen {
+    invariant 0 <= at <= bytes.size
+      and last.number == (if i == 0 { 0 } else { chosen[i - 1].number })
+    invariant shelved(bytes, i) == Shelved {
+      numbers: chosen[..i].map(done => Int(done.number)),
+      length: last.length,
+      end: at,
     }
+
+    spec earlier = bytes
+    put_fragment(source, fragment, last, edit bytes, edit at, proof_only(shelved(bytes, i)))
+    proof later_bytes_are_ignored(earlier, bytes, i)
+    last = fragment
   }
 
+  spec whole = bytes
   bytes.truncate(at + 8)
+  proof later_bytes_are_ignored(whole, bytes, chosen.size)
   Shelf { label: Label { count: u32(chosen.size), letter_count: u32(letter_count) }, bytes }
 }
 
+// `before` is what's on the shelf so far, which ends with `last`.
+inline fn put_fragment(
+  source: Batch,
+  fragment: Fragment,
+  last: Fragment,
+  edit bytes: [u8],
+  edit at: Int,
+  before: ProofOnly<Shelved>,
+) {
+  proved require before.end == at,
+    before.length == last.length,
+    (before.numbers.last() else 0) == last.number
+  claim 0 <= old at < at <= bytes.size and bytes[..old at] == (old bytes)[..old at]
+  claim with_next(bytes, before) == Shelved {
+    numbers: before.numbers + [Int(fragment.number)],
+    length: fragment.length,
+    end: at,
+  }
+
+  (start, end) = (Int(fragment.start), Int(fragment.start) + fragment.length)
+  has_unknowns = source.count_unknowns(start, end) > 0
+  has_length = fragment.length != last.length
+  distance = Int(fragment.number) - last.number
+  step = if 0 <= distance <= max_step { distance } else { 0 }
+  bytes[at] = u8(4 * step + 2 * Int(has_length) + Int(has_unknowns))
+  bytes.store_le16(at + 1, fragment.length)
+  at += 1 + 2 * Int(has_length)
+  bytes.store_le32(at, fragment.number)
+  at += 4 * Int(step == 0)
+
+  spec (with_head, head_end) = (bytes, at)
+  prove if has_length { number_in(bytes, old at + 1, 2) == fragment.length } by {
+    loads_16(bytes, old at + 1)
+  }
+
+  prove if step == 0 { number_in(bytes, at - 4, 4) == fragment.number } by {
+    loads_32(bytes, at - 4)
+  }
+
+  prove number_in(bytes, old at, 1) == 4 * step + 2 * Int(has_length) + Int(has_unknowns)
+  for position in start..end by window_size {
+    invariant at == head_end + letter_bytes(min(position, end) - start, has_unknowns)
+    invariant at <= bytes.size and bytes[..head_end] == with_head[..head_end]
+
+    size = min(end - position, window_size).ceil_div(8)
+    prove (position - start) % 8 == 0
+    prove (position - start).ceil_div(8) + size
+      == (min(position + window_size, end) - start).ceil_div(8)
+    window = source.letters.window(position)
+    bytes.store_le64(at, window.high)
+    bytes.store_le64(at + size, window.low)
+    bytes.store_le64(at + 2 * size, planes.bits_at(source.unknowns, position))
+    at += size * (2 + Int(has_unknowns))
+  }
+
+  prove at == head_end + letter_bytes(fragment.length, has_unknowns)
+  prove number_in(bytes, old at, 1) == number_in(with_head, old at, 1)
+  prove if has_length {
+    number_in(bytes, old at + 1, 2) == number_in(with_head, old at + 1, 2)
+  }
+
+  prove if step == 0 {
+    number_in(bytes, head_end - 4, 4) == number_in(with_head, head_end - 4, 4)
+  }
+}
+
 pub simd fn Shelf.batch(self) -> Batch {
+  claim result.fragments.map(fragment => fragment.number - Int(@label.first_number))
+    == shelved(@bytes, @label.count).numbers
+  claim every number: Int {
+    copies_in(result.fragments, number) == @copies(number - @label.first_number)
+  }
+
   Shelf { label, bytes } = self
   var made = Batch(label.letter_count + 7 * Int(label.count)), at = 0, start = 0
   made.fragments.reserve_exact(label.count)
   var length = u16(0), number = u32(0)
-  for _ in 0..label.count {
+  for i in 0..label.count {
+    invariant shelved(bytes, i) == Shelved {
+      numbers: made.fragments.map(done => done.number - Int(label.first_number)),
+      length,
+      end: at,
+    }
+
+    invariant number == (shelved(bytes, i).numbers.last() else 0)
+
     (step, has_length, has_unknowns) = (bytes[at] >> 2, bytes[at] & 2 != 0, bytes[at] & 1 != 0)
+    spec flags = number_in(bytes, at, 1)
+    prove flags == bytes[at]
+      and step == flags / 4
+      and has_length == (flags / 2 % 2 == 1)
+      and has_unknowns == (flags % 2 == 1)
     if has_length { length = bytes.load_le16(at + 1) }
     at += 1 + 2 * Int(has_length)
     number = if step == 0 { bytes.load_le32(at) } else { number + step }
     at += 4 * Int(step == 0)
     made.fragments.push(Fragment { start: u32(start), length, number: label.first_number + number })
 
+    spec head_end = at
     for done in 0..Int(length) by window_size {
+      invariant at == head_end + letter_bytes(min(done, length), has_unknowns)
+
       size = min(length - done, window_size).ceil_div(8)
       made.letters.store(start, Window {
         high: bytes.load_le64(at),
@@ -126,6 +223,8 @@ pub simd fn Shelf.batch(self) -> Batch {
       at += size * (2 + Int(has_unknowns))
       start += 8 * size
     }
+
+    prove at == head_end + letter_bytes(length, has_unknowns)
   }
 
   made.add_other_strand()
