@@ -150,6 +150,7 @@ pub type Records {
   // The number of each fragment that `add` was given, even where the records don't keep it.
   pub readonly added: ProofOnly<List<u32>> = proof_only([]),
 }
+  claim @added.size <= @size
 
 pub fn Records.new(has_numbers: Bool) -> Records { Records { has_numbers } }
 
@@ -174,7 +175,6 @@ inline fn Records.make_room(edit self, size: Size) {
 pub inline fn Records.add(edit self, head: Head, edits: Edits) {
   claim @added == old @added + [head.number]
 
-  @added = proof_only(@added + [head.number])
   @make_room(most_bytes(edits.count))
   edit bytes = @bytes[@size..]
   is_long = head.length >= long_length
@@ -201,6 +201,7 @@ pub inline fn Records.add(edit self, head: Head, edits: Edits) {
   }
 
   @size += at + edit_size * edits.count
+  @added = proof_only(@added + [head.number])
 }
 
 inline fn copy_strides(edit to: [u8], from: [u8], size: Size) {

@@ -2,7 +2,7 @@
 //
 // All cores search. One then decides which requests to grant, so that no chain gets two changes,
 // and all cores make those. So the chains don't depend on the number of cores.
-import ./batch { Batch, Fragment, Shelf }
+import ./batch { Batch, Fragment, Shelf, copies_in }
 import ./block { Settings }
 import ./draft { Draft, Growth }
 import ./heap
@@ -11,7 +11,7 @@ import ./layout
 import ./planes
 import ./records { Edits, Head, Records }
 import ./sampling { Rarity }
-import ./search { Request, Wish }
+import ./search { Request, Wish, copies_asking }
 
 // A fragment that has lost this many rounds to others becomes a loner.
 pub const max_tries = 24
@@ -25,13 +25,18 @@ pub data Outcome {
   first_number: Size = 0,
 }
 
+// How many of the fragments have this number, before `first_number` is added.
+pub spec fn Outcome.copies(self, number: Int) -> Int {
+  @members.copies(number) + @misfits.copies(number) + @postponed.copies(number)
+}
+
 pub type Job {
   pub searched: Outcome,
   pub readonly fragment_count: Size,
   pub readonly letter_count: Size,
   // This has only the fragments that made requests.
   source: Batch = Batch(0),
-  requests: List<Request> = [],
+  pub readonly requests: List<Request> = [],
   costs: List<Cost> = [],
   hashes: List<u32> = [],
   // What those fragments take on a shelf.
@@ -39,6 +44,16 @@ pub type Job {
   // Those that start a chain get the ids from `first_id` on.
   is_granted: List<Bool> = [],
   first_id: Size = 0,
+}
+
+pub spec fn Job.copies(self, number: Int) -> Int {
+  @searched.copies(number) + copies_asking(@requests, number)
+}
+
+// The job has each fragment of the batch, once.
+pub spec fn Job.is_for(self, source: Batch) -> Bool {
+  @searched.first_number == 0
+    and every number: Int { @copies(number) == copies_in(source.fragments, number) }
 }
 
 // The most that a request takes if it's granted: from then on, and besides that until the round
@@ -74,6 +89,8 @@ fn Cost.of(request: Request, chains: Draft, settings: Settings, rarity: Rarity) 
 
 // Puts all of the fragments off until a later round.
 pub fn Job.postponing(source: Batch) -> Job {
+  claim result.is_for(source) and result.requests.is_empty()
+
   postponed = Shelf(source, source.fragments)
   Job {
     searched: Outcome { postponed },
@@ -84,16 +101,27 @@ pub fn Job.postponing(source: Batch) -> Job {
 
 // The batch is finished with here, while it's still in this core's cache.
 pub fn Job.new(source: Batch, chains: Draft, seeds: Index, settings: Settings) -> Job {
+  claim result.is_for(source)
+
   var found = search.search(source, chains, seeds, settings)
   found.members.trim()
   found.hashes.shrink_to_fit()
 
   // Fragments take the least room on a shelf when they're in order.
+  spec unsorted = found.requests
   found.requests.sort_by_int(request => request.fragment.number)
+  proof order_is_ignored(found.requests, unsorted)
+  spec in_order = found.requests
   shelved = Shelf(source, found.requests.map(request => request.fragment))
   asking = shelved.batch()
   for i, edit request in found.requests { request.fragment = asking.fragments[i] }
+  prove every number: Int {
+    copies_asking(found.requests, number) == copies_asking(in_order, number)
+  }
+
+  spec by_number = found.requests
   found.requests.sort_by_int(request => urgency(request))
+  proof order_is_ignored(found.requests, by_number)
   found.requests.shrink_to_fit()
   Job {
     searched: Outcome { members: take found.members, misfits: Shelf(source, found.misfits) },
@@ -104,6 +132,13 @@ pub fn Job.new(source: Batch, chains: Draft, seeds: Index, settings: Settings) -
     shelved_bytes: shelved.bytes.size,
     requests: take found.requests,
     hashes: take found.hashes,
+  }
+}
+
+proof fn order_is_ignored(first: [Request], second: [Request]) {
+  require is_permutation(first, second)
+  claim every number: Int {
+    copies_asking(first, number) == copies_asking(second, number)
   }
 }
 
@@ -178,6 +213,11 @@ pub simd fn grant(
   round_room: Int,
   is_final: Bool,
 ) -> Int {
+  claim every i, job in jobs {
+    job.requests == (old jobs)[i].requests
+      and job.searched.first_number == (old jobs)[i].searched.first_number
+  }
+
   var promises = Promises {
     chains: List.filled(chain_count.ceil_div(64), 0),
     seeds: List.filled(1 + jobs.sum(job => job.hashes.size) / 3, 0),
@@ -211,6 +251,13 @@ pub data Grown { outcome: Outcome, growths: List<Growth>, seeds: Seeds }
 
 // Works out the changes that were granted, and makes their fragments members.
 pub simd fn Job.grow(self, chains: Draft, settings: Settings, rarity: Rarity) -> Grown {
+  // Each fragment that made a request becomes a member or a misfit, or is postponed.
+  claim every number: Int {
+    result.outcome.copies(number) == copies_asking(@requests, number)
+  }
+
+  claim result.outcome.first_number == @searched.first_number
+
   var members = Records(settings.is_ordered), misfits = List<Fragment>(), refused = List<Fragment>()
   var growths = List<Growth>(), next_id = @first_id, edits = Edits.new()
   var most_seeds: Size = 0
@@ -220,6 +267,11 @@ pub simd fn Job.grow(self, chains: Draft, settings: Settings, rarity: Rarity) ->
   }
 
   for i, request in @requests {
+    invariant every number: Int {
+      members.copies(number) + copies_in(misfits, number) + copies_in(refused, number)
+        == copies_asking(@requests[..i], number)
+    }
+
     if @requests.get(i + 2) is some(later) {
       later.wish.each_place(place => chains.chains.at(place.chain).letters.prefetch_start())
     }
