@@ -2,7 +2,7 @@
 part proofs/batch
 
 import ./planes { Planes, Window, window_size }
-import ./spool { Queue }
+import ./spool { Item, Queue }
 
 pub data Fragment { start: u32, length: u16, number: u32 }
 
@@ -61,13 +61,27 @@ pub data Shelf { label: Label = Label {}, bytes: List<u8> = [] }
 
 pub type Shelves = Queue<Label>
 
+pub spec fn copies_labeled(label: Label, bytes: [u8], number: Int) -> Int {
+  copies_shelved(bytes, label.count, number - label.first_number)
+}
+
+pub spec fn copies_on(shelves: [Item<Label>], number: Int) -> Int {
+  shelves.sum(shelf => copies_labeled(shelf.label, shelf.bytes, number))
+}
+
 pub fn shelf_at(shelves: Shelves, index: Size) -> Shelf {
+  claim index < shelves.items().size
+  claim result.label == shelves.items()[index].label
+    and result.bytes == shelves.items()[index].bytes
+
   Shelf { label: shelves.label(index), bytes: shelves.bytes_of(index) }
 }
 
 // How many of the fragments on a shelf have this number, before `first_number` is added.
 pub spec fn copies_shelved(bytes: [u8], count: Int, number: Int) -> Int {
   opaque
+
+  claim if count == 0 { result == 0 }
 
   shelved(bytes, count).numbers.count(each => each == number)
 }

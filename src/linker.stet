@@ -2,7 +2,7 @@
 //
 // The linker may go over its limits to shelve fragments, which the budget always has room for.
 import parallel
-import ./batch { Batch, Label, Shelf, Shelves }
+import ./batch { Batch, Label, Shelf, Shelves, copies_labeled, copies_on }
 import ./block { Settings }
 import ./draft { Chain, Draft }
 import ./forecast { Shape, Trend }
@@ -11,6 +11,7 @@ import ./index { Index, Seeds }
 import ./layout { Members }
 import ./memory { Limits }
 import ./round { Job, Outcome, max_tries }
+import ./search { copies_asking }
 
 // Rounds are as large as they can be with about this many new letters. More would clash too often.
 const new_letters_per_round = 1 << 21
@@ -23,7 +24,16 @@ const round_bytes_per_letter = 10.0
 // A fragment takes as much in a round as this many letters do, however short it is.
 const letters_per_fragment = 4
 
-pub data Linked { chains: Draft, members: Members, loners: Shelves }
+// The numbers of the fragments that have become members. Their records don't always keep those.
+pub spec data Numbers { all: List<Int> }
+
+pub spec fn Numbers.copies(self, number: Int) -> Int { @all.count(each => each == number) }
+
+pub data Linked { chains: Draft, members: Members, loners: Shelves, joined: ProofOnly<Numbers> }
+
+pub spec fn Linked.copies(self, number: Int) -> Int {
+  @joined.copies(number) + copies_on(@loners.items(), number)
+}
 
 pub type Linker {
   settings: Settings,
@@ -36,9 +46,10 @@ pub type Linker {
   // These are about the round that's being gathered.
   jobs: List<Job> = [],
   pub readonly round_letters: Size = min_round_letters,
-  is_searching: Bool = false,
+  pub readonly is_searching: Bool = false,
   // Every fragment of the earlier rounds is in one of these four.
   members: Members = Members.new(),
+  joined: ProofOnly<Numbers> = proof_only(Numbers { all: [] }),
   misfits: Shelves = Shelves.new(),
   loners: Shelves = Shelves.new(),
   postponed: Shelves = Shelves.new(),
@@ -50,20 +61,52 @@ pub type Linker {
   small_index_bytes: Size = 0,
   most_round_bytes: Int = 0,
 }
+  // A round that doesn't search answers no requests, so their fragments would be lost.
+  claim @is_searching or every job in @jobs { job.requests.is_empty() }
 
-pub fn Linker.new(settings: Settings) -> Linker { Linker { settings } }
+// In how many places the linker has the fragment with this number.
+pub spec fn Linker.copies(self, number: Int) -> Int {
+  @joined.copies(number)
+    + copies_on(@misfits.items(), number)
+    + copies_on(@loners.items(), number)
+    + copies_on(@postponed.items(), number)
+    + copies_in_jobs(@jobs, number)
+}
+
+spec fn copies_in_jobs(jobs: [Job], number: Int) -> Int {
+  jobs.sum(job => job.copies(number - job.searched.first_number))
+}
+
+spec fn copies_requested(jobs: [Job], number: Int) -> Int {
+  jobs.sum(job => copies_asking(job.requests, number - job.searched.first_number))
+}
+
+pub fn Linker.new(settings: Settings) -> Linker {
+  claim every number: u32 { result.copies(number) == 0 }
+
+  Linker { settings }
+}
 
 // Any core can do this. The job has to be added before the round ends.
 pub fn Linker.prepare(self, source: Batch) -> Job {
+  claim result.is_for(source)
+
   if @is_searching { Job(source, @chains, @seeds, @settings) } else { Job.postponing(source) }
 }
 
 pub fn Linker.add(edit self, take job: Job, first_number: Size) {
+  require @is_searching or job.requests.is_empty()
+  claim every number: u32 {
+    @copies(number) == (old self).copies(number) + (old job).copies(number - first_number)
+  }
+
   job.searched.first_number = first_number
   @jobs.push(job)
 }
 
 pub fn Linker.end_round(edit self, limits: Limits) {
+  claim every number: u32 { @copies(number) == (old self).copies(number) }
+
   if @is_searching and @postponed_letters >= min_round_letters {
     @resume(@round_letters / 2, limits)
   }
@@ -90,6 +133,8 @@ pub fn Linker.end_round(edit self, limits: Limits) {
 }
 
 pub fn Linker.finish(take self, usable: Size) -> Linked {
+  claim every number: u32 { result.copies(number) == (old self).copies(number) }
+
   limits = Limits { usable }
   @settle(limits)
   @drain(limits)
@@ -98,6 +143,9 @@ pub fn Linker.finish(take self, usable: Size) -> Linked {
   (@seeds, @first_id, @settled_letters) = (Index.empty(), @chains.chains.size, @chains.letter_count)
   @trend = Trend { fragment_length: @trend.fragment_length }
   while @misfits.count() > 0 {
+    invariant @jobs.is_empty()
+      and every number: u32 { @copies(number) == (old self).copies(number) }
+
     shelf = batch.shelf_at(@misfits, 0)
     @misfits.discard_first(1)
     @postpone(Label { ..shelf.label, tries: max_tries - 2 }, shelf.bytes)
@@ -106,11 +154,15 @@ pub fn Linker.finish(take self, usable: Size) -> Linked {
   @drain(limits)
 
   @loners.append(take @misfits)
-  Linked { chains: take @chains, members: take @members, loners: take @loners }
+  Linked { chains: take @chains, members: take @members, loners: take @loners, joined: @joined }
 }
 
 // Runs rounds until no fragment is postponed.
 fn Linker.drain(edit self, limits: Limits) {
+  proved require @jobs.is_empty()
+  claim @jobs.is_empty() and @postponed.items().is_empty()
+  claim every number: u32 { @copies(number) == (old self).copies(number) }
+
   // Searching leaves gaps in the memory, which there's room for only within what's usable.
   if @laid_out_bytes() > limits.usable {
     @postponed_letters = 0
@@ -119,6 +171,9 @@ fn Linker.drain(edit self, limits: Limits) {
 
   @is_searching = true
   while @postponed.count() > 0 {
+    invariant @jobs.is_empty()
+      and every number: u32 { @copies(number) == (old self).copies(number) }
+
     @plan_last_index(limits)
     @resume(@next_round_letters(new_letters_per_round, limits), limits)
     @settle(limits)
@@ -157,6 +212,9 @@ fn Linker.next_round_letters(self, new_letters: Size, limits: Limits) -> Size {
 
 // Adds jobs for about this many of the postponed letters.
 fn Linker.resume(edit self, letter_count: Size, limits: Limits) {
+  proved require @is_searching
+  claim every number: u32 { @copies(number) == (old self).copies(number) }
+
   var count: Size = 0, total = 0
   while total < letter_count and count < @postponed.count() {
     label = @postponed.label(count)
@@ -168,10 +226,14 @@ fn Linker.resume(edit self, letter_count: Size, limits: Limits) {
   // A member with many edits takes more than it did on its shelf, and there may be no room for
   // that.
   var room = @room(limits), total_growth = 0, shelved = 0
-  for i, job in take parallel.filled_by(
-    count,
-    k => @prepare(batch.shelf_at(@postponed, k).batch()),
-  ) {
+  resumed = parallel.filled_by(count, k => @prepare_postponed(k))
+  spec shelves = @postponed.items()
+  for i, job in take resumed {
+    invariant identical(@postponed.items(), shelves)
+    invariant every number: u32 {
+      @copies(number) == (old self).copies(number) + copies_on(shelves[..i], number)
+    }
+
     growth = job.kept_bytes() - @postponed.size_of(i)
     (total_growth, shelved) = (total_growth + growth, shelved + @postponed.size_of(i))
     if growth > max(room, 0) {
@@ -188,18 +250,42 @@ fn Linker.resume(edit self, letter_count: Size, limits: Limits) {
   @postponed.discard_first(count)
 }
 
+fn Linker.prepare_postponed(self, index: Size) -> Job {
+  claim index < @postponed.items().size and result.searched.first_number == 0
+  claim every number: u32 {
+    result.copies(number)
+      == copies_labeled(@postponed.items()[index].label, @postponed.items()[index].bytes, number)
+  }
+
+  @prepare(batch.shelf_at(@postponed, index).batch())
+}
+
 // Keeps what the round's jobs have found, and makes the changes that they ask for.
 fn Linker.settle(edit self, limits: Limits) {
+  claim @jobs.is_empty()
+  claim every number: u32 { @copies(number) == (old self).copies(number) }
+
   var jobs = @jobs.take()
   if jobs.is_empty() { return }
   found_bytes = jobs.sum(job => job.kept_bytes())
-  for edit job in jobs { @keep(edit job.searched) }
+  for i, edit job in jobs {
+    invariant @jobs.is_empty() and jobs[i..] == (old @jobs)[i..]
+    invariant every number: u32 {
+      @copies(number)
+          + copies_requested(jobs[..i], number)
+          + copies_in_jobs((old @jobs)[i..], number)
+        == (old self).copies(number)
+    }
+
+    @keep(edit job.searched)
+  }
 
   fragment_count = jobs.sum(job => job.fragment_count)
   letter_count = jobs.sum(job => job.letter_count)
   @trend.fragment_length = letter_count / max(fragment_count, 1)
   if not @is_searching { return }
 
+  spec ungranted = jobs
   round_bytes = found_bytes + round.grant(
     edit jobs,
     @chains.chains.size,
@@ -210,7 +296,22 @@ fn Linker.settle(edit self, limits: Limits) {
   @most_round_bytes = max(@most_round_bytes, round_bytes)
   var grown = parallel.map(jobs, job => job.grow(@chains, @settings, @seeds.rarity))
   var outdated = List<List<Chain>>(), new_seeds = List<Seeds>()
-  for edit next in grown {
+  prove every number: u32 {
+    copies_requested(jobs, number) == copies_requested(ungranted, number)
+  }
+
+  for i, edit next in grown {
+    invariant @jobs.is_empty() and grown.size == jobs.size
+    invariant every later in i..grown.size {
+      grown[later].outcome.first_number == jobs[later].searched.first_number and every number: Int {
+        grown[later].outcome.copies(number) == copies_asking(jobs[later].requests, number)
+      }
+    }
+
+    invariant every number: u32 {
+      @copies(number) + copies_requested(jobs[i..], number) == (old self).copies(number)
+    }
+
     @keep(edit next.outcome)
     outdated.push(@chains.apply(edit next.growths))
     new_seeds.push(replace(edit next.seeds, Seeds.empty()))
@@ -226,10 +327,19 @@ fn Linker.settle(edit self, limits: Limits) {
 
 // Takes the fragments out of an outcome.
 fn Linker.keep(edit self, edit outcome: Outcome) {
+  claim outcome.first_number == old outcome.first_number
+  claim every number: u32 {
+    @copies(number)
+      == (old self).copies(number) + (old outcome).copies(number - outcome.first_number)
+  }
+
   (tries, first_number) = (outcome.tries, outcome.first_number)
   var taken = replace(edit outcome, Outcome { tries, first_number })
   if taken.members.size_in_bytes() > 0 {
     @members.push(u32(first_number), taken.members.to_store())
+    @joined = proof_only(
+      Numbers { all: @joined.all + taken.members.added.map(number => number + first_number) }
+    )
   }
 
   Outcome { misfits, postponed, .. } = taken
@@ -244,6 +354,10 @@ fn Linker.keep(edit self, edit outcome: Outcome) {
 }
 
 fn Linker.postpone(edit self, label: Label, shelved: [u8]) {
+  claim every number: u32 {
+    @copies(number) == (old self).copies(number) + copies_labeled(label, shelved, number)
+  }
+
   if label.tries >= max_tries { return @loners.push(label, shelved) }
   @postponed_letters += label.letter_count
   @postponed.push(label, shelved)

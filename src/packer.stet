@@ -121,7 +121,7 @@ pub fn Packer.finish<E>(edit self, write: fn([u8]) fails E) {
   write_header(header_bytes, write)
 
   usable = @load.usable(@budget) - audit.bytes_for(header)
-  Linked { chains, members, loners } = replace(edit @linker, Linker(@settings)).finish(usable)
+  Linked { chains, members, loners, .. } = replace(edit @linker, Linker(@settings)).finish(usable)
   placed = Layout(chains, members, header.settings.is_ordered, usable - loners.size_in_bytes())
   for_work = memory.for_work(usable - placed.size_in_bytes() - loners.size_in_bytes())
 
