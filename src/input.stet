@@ -43,7 +43,9 @@ pub data Summary {
   refusal: Refusal?,
 }
 
-pub data Piece { batch: Batch, summary: Summary }
+pub type Piece { pub readonly batch: Batch, pub readonly summary: Summary }
+  claim @summary.words.size == @batch.fragments.size
+  claim every i, fragment in @batch.fragments { fragment.number == i }
 
 // `read_at` fills a buffer from an offset in the input, and returns how many bytes there were.
 pub inline fn read_piece<E>(
@@ -133,6 +135,10 @@ inline fn unknowns_of(row: [u8; row_size]) -> u64 {
 
 // Only the bytes that are marked as unknown have to be looked at.
 inline fn find_fragments(text: [u8], edit made: Batch, edit words: List<u16>) -> Refusal? {
+  proved require made.fragments.is_empty() and words.is_empty()
+  claim words.size == made.fragments.size
+    and every i, fragment in made.fragments { fragment.number == i }
+
   var start = 0
   while start < text.size {
     var end = next_mark(made.unknowns, start, text.size)

@@ -2,7 +2,7 @@
 import parallel
 import ./archive { Header }
 import ./audit { Audit }
-import ./batch { Shelves }
+import ./batch { Fragment, Shelves }
 import ./block { Columns, Settings, Writer }
 import ./input { Piece, Refusal, Summary }
 import ./layout { Layout }
@@ -19,7 +19,10 @@ pub type Packer {
   load: Load = Load {},
   tally: Tally = Tally {},
   pieces_in_round: Size = 0,
+  linked_count: Size = 0,
 }
+  // Each line that has been added is in exactly one place.
+  claim every number: u32 { @linker.copies(number) == Int(number < @linked_count) }
   claim every method { @settings == old @settings }
 
 pub fn Packer.new(settings: Settings, budget: Budget) -> Packer {
@@ -35,10 +38,27 @@ pub fn Packer.pieces_wanted(self) -> Size {
 }
 
 pub type Examined { summary: Summary, job: round.Job }
+  claim every number: Int {
+    @job.copies(number) == Int(0 <= number < @summary.words.size)
+  }
+
+proof fn numbers_are_apart(fragments: [Fragment]) {
+  require every i, fragment in fragments { fragment.number == i }
+  claim every number: Int {
+    batch.copies_in(fragments, number) == Int(0 <= number < fragments.size)
+  }
+
+  prove every end in 0..fragments.size + 1 {
+    every number: Int {
+      batch.copies_in(fragments[..end], number) == Int(0 <= number < end)
+    }
+  }
+}
 
 // Does most of the work on a piece. Any core can call this.
 pub fn Packer.examine(self, take piece: Piece) -> Examined {
-  Examined { job: @linker.prepare(piece.batch), summary: take piece.summary }
+  proof numbers_are_apart(piece.batch.fragments)
+  Examined { job: @linker.prepare(piece.batch), summary: piece.summary }
 }
 
 // Pieces have to be added in order. A packer that has refused a line can't be used again.
@@ -47,9 +67,9 @@ pub fn Packer.add(edit self, take pieces: List<Examined>) {
 
   @pieces_in_round += pieces.size
   for piece in take pieces {
-    first_number = @count()
     @accept(piece.summary)
-    @linker.add(take piece.job, first_number)
+    @linker.add(take piece.job, @linked_count)
+    @linked_count += piece.summary.words.size
   }
 
   if @pieces_wanted() == 0 {
@@ -121,7 +141,7 @@ pub fn Packer.finish<E>(edit self, write: fn([u8]) fails E) {
   write_header(header_bytes, write)
 
   usable = @load.usable(@budget) - audit.bytes_for(header)
-  Linked { chains, members, loners, .. } = replace(edit @linker, Linker(@settings)).finish(usable)
+  Linked { chains, members, loners, .. } = @finish_linking(usable)
   placed = Layout(chains, members, header.settings.is_ordered, usable - loners.size_in_bytes())
   for_work = memory.for_work(usable - placed.size_in_bytes() - loners.size_in_bytes())
 
@@ -142,6 +162,15 @@ pub fn Packer.finish<E>(edit self, write: fn([u8]) fails E) {
   if not checked.gives_back(header.tally) {
     panic("the archive doesn't hold the fragments that were read")
   }
+}
+
+fn Packer.finish_linking(edit self, usable: Size) -> Linked {
+  // Each fragment ends up as a member or as a loner, and just once.
+  claim every number: u32 { result.copies(number) == Int(number < old @linked_count) }
+
+  unfinished = replace(edit @linker, Linker(@settings))
+  @linked_count = 0
+  unfinished.finish(usable)
 }
 
 // A claim can name these, and can't name `write`.
