@@ -209,7 +209,10 @@ pub type Writer {
   pub readonly chain_end: Size = 0,
   last_start: Size = 0,
   member_count: u32 = 0,
+  // The number of each fragment so far, even if the order isn't kept.
+  pub readonly numbers: ProofOnly<List<u32>> = proof_only([]),
 }
+  claim @numbers.size == @columns.lengths.size
   claim @columns.keeps_mismatch_limit(@settings)
   claim every method { @settings == old @settings }
 
@@ -236,6 +239,7 @@ pub inline fn Writer.add_member(
   claim result == (edits.size <= @settings.mismatch_limit)
   claim if result {
     @columns.changes == old @columns.changes + edits.map(item => item.change())
+      and @numbers == old @numbers + [head.number]
   } else {
     self == old self
   }
@@ -287,6 +291,7 @@ pub inline fn Writer.add_loner(
   unknowns: [Size],
 ) {
   require @member_count == 0
+  claim @numbers == old @numbers + [number]
 
   @columns.layout[1] += 1
   @columns.unknown_counts.push(u16(unknowns.size))
@@ -302,6 +307,7 @@ pub inline fn Writer.add_loner(
 
 inline fn Writer.put_length_and_number(edit self, length: u16, number: u32) {
   @columns.lengths.push(length)
+  @numbers = proof_only(@numbers + [number])
   if @settings.is_ordered {
     @columns.steps.push(u32(Int(number) - @last_number + @total * Int(number < @last_number)))
     @last_number = number
@@ -310,7 +316,7 @@ inline fn Writer.put_length_and_number(edit self, length: u16, number: u32) {
 
 pub fn Writer.finish(take self) -> Columns {
   require @member_count == 0
-  claim result.keeps_mismatch_limit(@settings)
+  claim result.keeps_mismatch_limit(@settings) and result.lengths.size == @numbers.size
 
   take @columns
 }

@@ -3,6 +3,8 @@
 // Most votes agree with the draft, so those aren't counted one by one. A letter can only change
 // where most of the members don't agree with it. Those positions are *contested*, and only there is
 // each change counted.
+part proofs/vote
+
 import ./block { Columns, Writer }
 import ./layout { Layout }
 import ./planes { Planes }
@@ -30,6 +32,10 @@ inline fn Member.offset_of(self, position: Size) -> Int {
   mirrored_if(@is_reversed, position - @start, @length)
 }
 
+spec fn copies_among(members: [Member], number: u32) -> Int {
+  members.count(member => member.number == number)
+}
+
 // The members of one block, and all their edits.
 data Ballots { members: List<Member> = [], edits: List<Edit> = [], span: Size = 0 }
 
@@ -53,12 +59,27 @@ pub fn block_of(
 }
 
 fn make_block(take ballots: Ballots, placed: Layout, origin: Size, take writer: Writer) -> Columns {
+  // Each member is written just once, in a chain or as a loner.
+  claim before Writer.finish(full) {
+    every number: u32 {
+      full.numbers.count_of(number)
+        == (old writer).numbers.count_of(number) + copies_among((old ballots).members, number)
+    }
+  }
+
   winners = vote(edit ballots)
   var consensus = placed.letters(origin, ballots.span)
   for winner in winners { consensus.change(winner.offset(), winner.change()) }
 
   ballots.members = sorted_members(ballots)
-  for loner in write_members(edit writer, consensus, ballots) {
+  loners = write_members(edit writer, consensus, ballots)
+  for i, loner in loners {
+    invariant writer.settings == (old writer).settings
+    invariant every number: u32 {
+      writer.numbers.count_of(number) + copies_among(loners[i..], number)
+        == (old writer).numbers.count_of(number) + copies_among((old ballots).members, number)
+    }
+
     write_loner(edit writer, consensus, loner, loner.edits_in(ballots.edits))
   }
 
@@ -161,6 +182,12 @@ fn Contest.winner(self) -> Change {
 
 // Makes the members' edits those to the consensus, and returns how that differs from the draft.
 simd fn vote(edit ballots: Ballots) -> List<Edit> {
+  claim ballots.members.map(member => member.number)
+    == (old ballots).members.map(member => member.number)
+  claim every number: u32 {
+    copies_among(ballots.members, number) == copies_among((old ballots).members, number)
+  }
+
   Outcome { ranks, winners } = count_votes(ballots)
 
   // Each of `before` counts the earlier edits that were kept, and those that were in a contest.
@@ -210,14 +237,60 @@ fn rebase(member: Member, all_edits: [Edit], winners: [Edit]) -> List<Edit> {
 
 // This is a counting sort by start. A block has no more members than a u16 can count.
 simd fn sorted_members(ballots: Ballots) -> List<Member> {
-  var slots = List.filled(ballots.span, u16(0)), total = u16(0)
-  for member in ballots.members { slots[member.start] += 1 }
-  for edit slot in slots { total += replace(edit slot, total) }
+  claim every number: u32 {
+    copies_among(result, number) == copies_among(ballots.members, number)
+  }
 
-  var sorted = copy ballots.members
-  for member in ballots.members {
+  members = ballots.members[..]
+  var slots = List.filled(ballots.span, u16(0)), total = u16(0)
+  for i, member in members {
+    invariant slots.size == ballots.span
+      and every done in members[..i] { done.start < ballots.span }
+    invariant every start, slot in slots { slot == starting_at(members[..i], start).size }
+
+    slots[member.start] += 1
+  }
+
+  for start, edit slot in slots {
+    invariant slots.size == ballots.span and total == count_before(members, start)
+    invariant every other in 0..slots.size {
+      slots[other]
+        == if other < start {
+          count_before(members, other)
+        } else {
+          starting_at(members, other).size
+        }
+    }
+
+    proof counts_step(members, start)
+    total += replace(edit slot, total)
+  }
+
+  var sorted = members.list()
+  for i, member in members {
+    invariant sorted.size == members.size and slots.size == ballots.span
+    invariant every start, slot in slots { is_placed(sorted, members, i, start, slot) }
+
+    prove every start, slot in slots {
+      is_placed(
+        sorted.with_item_at(slots[member.start], member),
+        members,
+        i + 1,
+        start,
+        slot + Int(start == member.start),
+      )
+    } by {
+      places_one_more(sorted, members, i, start, slot, slots[member.start])
+    }
+
     sorted[slots[member.start]] = member
     slots[member.start] += 1
+  }
+
+  prove every number: u32 {
+    copies_among(sorted, number) == copies_among(members, number)
+  } by {
+    all_are_placed(sorted, members, slots, slots.size, number)
   }
 
   sorted
@@ -225,9 +298,19 @@ simd fn sorted_members(ballots: Ballots) -> List<Member> {
 
 // Returns the loners. One fragment isn't a chain, and the vote can put a member over the limit.
 simd fn write_members(edit writer: Writer, consensus: Planes, ballots: Ballots) -> List<Member> {
+  claim writer.settings == (old writer).settings and every number: u32 {
+    writer.numbers.count_of(number) + copies_among(result, number)
+      == (old writer).numbers.count_of(number) + copies_among(ballots.members, number)
+  }
+
   var loners = List<Member>()
   writer.reserve(ballots.members.size, ballots.edits.size)
   for i, member in ballots.members {
+    invariant writer.settings == (old writer).settings and every number: u32 {
+      writer.numbers.count_of(number) + copies_among(loners, number)
+        == (old writer).numbers.count_of(number) + copies_among(ballots.members[..i], number)
+    }
+
     is_alone = member.start >= writer.chain_end
       and (i + 1 == ballots.members.size or ballots.members[i + 1].start >= member.end())
     head = Head { place: member.start, length: member.length, number: member.number }
