@@ -278,7 +278,7 @@ pub simd fn Writer.end_chain(edit self, consensus: Planes) {
   (start, span) = (@chain_start, @chain_end - @chain_start)
   @columns.layout[0] += 1
   @columns.layout.extend([u32(span), replace(edit @member_count, 0)])
-  planes.put_packed(edit @columns.letters, span, offset => consensus.window(start + offset))
+  consensus.put_packed(start, span, edit @columns.letters)
 }
 
 // `unknowns` has the offset of each N, in order.
@@ -296,7 +296,7 @@ pub inline fn Writer.add_loner(
   @columns.layout[1] += 1
   @columns.unknown_counts.push(u16(unknowns.size))
   @put_length_and_number(length, number)
-  planes.put_packed(edit @columns.letters, length, offset => letters.window(start + offset))
+  letters.put_packed(start, length, edit @columns.letters)
 
   var done: Size = 0
   for offset in unknowns {

@@ -3,6 +3,7 @@
 // A, C, G and T have the codes 0 to 3, so flipping both bits gives the complement. A vector turns
 // text into planes, or back, in a few instructions, and one load from each plane gets the letters
 // at any position.
+import cursor/low_bits { bit_at }
 
 // How many letters are read at once. A load has 64 bits, and up to 7 come before the position.
 pub const window_size = 56
@@ -84,6 +85,11 @@ inline fn Window.spell(self, is_reversed: Bool, edit row: [u8]) {
 
 // Returns at least `window_size` bits of a plane, from `position` on.
 pub inline fn bits_at(plane: [u8], position: Int) -> u64 {
+  claim every i in 0..56 { (result >> i) & 1 == bit_at(plane, position + i) } by {
+    low_bits.shifted_load_matches(plane, position)
+    prove Int(has_bit(result, i)) == bit_at(plane, position + i)
+  }
+
   plane.load_le64(position >> 3) >> (position & 7)
 }
 
@@ -113,7 +119,21 @@ pub fn Planes.empty() -> Planes { Planes { bytes: [] } }
 
 inline fn Planes.low_start(self) -> Size { @bytes.size / 2 }
 
+// The code of the letter at a position.
+pub spec fn Planes.code(self, position: Int) -> Int {
+  claim 0 <= result <= 3
+
+  2 * bit_at(@bytes, 8 * padding + position) + bit_at(@bytes, 8 * (@bytes.size / 2) + position)
+}
+
 pub inline fn Planes.window(self, position: Int) -> Window {
+  claim every i in 0..56 { result.code_at(i) == @code(position + i) } by {
+    low_bits.shifted_load_matches(@bytes, 8 * padding + position)
+    low_bits.shifted_load_matches(@bytes, 8 * (@bytes.size / 2) + position)
+    prove Int(has_bit(result.high, i)) == bit_at(@bytes, 8 * padding + position + i)
+    prove Int(has_bit(result.low, i)) == bit_at(@bytes, 8 * (@bytes.size / 2) + position + i)
+  }
+
   byte = position >> 3
   Window {
     high: @bytes.load_le64(padding + byte) >> (position & 7),
@@ -210,42 +230,166 @@ pub fn Planes.copy_from(edit self, position: Size, source: Planes) {
   }
 }
 
+// The letter at an offset in a stretch, as it reads on either strand.
+pub spec fn Planes.letter(self, start: Int, length: Int, is_reversed: Bool, offset: Int) -> u8 {
+  letter_for(
+    if is_reversed { 3 - @code(start + length - 1 - offset) } else { @code(start + offset) }
+  )
+}
+
 // Writes a stretch of the letters at the start of `text`, as it reads on either strand.
 pub inline fn Planes.spell(self, start: Size, length: Size, is_reversed: Bool, edit text: [u8]) {
+  claim length <= text.size
+    and every i in 0..length { text[i] == @letter(start, length, is_reversed, i) }
+
   for done in 0..length by window_size {
+    invariant min(done, length) <= text.size
+      and every i in 0..min(done, length) { text[i] == @letter(start, length, is_reversed, i) }
+
     letters = @window(start + if is_reversed { length - done - window_size } else { done })
     letters.spell(is_reversed, edit text[done..done + row_size])
+    prove every i in done..done + window_size {
+      text[i] == @letter(start, length, is_reversed, i)
+    } by {
+      prove text[i] == text[done..done + row_size][i - done]
+      prove letters.code_at(if is_reversed { 55 - (i - done) } else { i - done })
+        == @code(start + if is_reversed { length - 1 - i } else { i })
+    }
   }
 }
 
 // An archive has four letters in each byte, with the first in the lowest two bits.
+pub spec fn packed_code(packed: [u8], index: Int) -> Int {
+  bit_at(packed, 2 * index) + 2 * bit_at(packed, 2 * index + 1)
+}
+
 pub simd fn Planes.from_packed(packed: [u8]) -> Planes {
+  claim every i in 0..4 * packed.size { result.code(i) == packed_code(packed, i) }
+
   words = packed.size.ceil_div(8)
   var planes = Planes(32 * words)
   for i in 0..words {
+    invariant planes.bytes.size == 8 * words + 2 * padding
+    invariant every done in 0..32 * i { planes.code(done) == packed_code(packed, done) }
+
     word = packed.le64(8 * i) else packed[8 * i..].load_le64_padded()
-    planes.bytes.store_le32(padding + 4 * i, even_bits(word >> 1))
-    planes.bytes.store_le32(planes.low_start() + 4 * i, even_bits(word))
+    proof loads_word(packed, 8 * i, word)
+    spec before = planes.bytes
+    store_bits(edit planes.bytes, padding + 4 * i, even_bits(word >> 1))
+    store_bits(edit planes.bytes, planes.low_start() + 4 * i, even_bits(word))
+    prove every done in 32 * i..32 * i + 32 { planes.code(done) == packed_code(packed, done) } by {
+      spec k = done - 32 * i
+      prove Int(has_bit(word, 2 * k)) == bit_at(packed, 2 * done)
+      prove Int(has_bit(word, 2 * k + 1)) == bit_at(packed, 2 * done + 1)
+      prove has_bit(word >> 1, 2 * k) == has_bit(word, 2 * k + 1)
+    }
   }
 
   planes
 }
 
-// Appends `length` letters as an archive has them, given a function for those at each offset.
-pub inline fn put_packed(edit packed: List<u8>, length: Size, window_at: fn(Int) -> Window) {
-  end = packed.size + length.ceil_div(4)
-  for done in 0..length by 32 {
-    letters = window_at(done)
-    mask = first_letters(length - done)
-    packed.put_le64(
-      (spread(u32.wrap(letters.high & mask)) << 1) | spread(u32.wrap(letters.low & mask))
-    )
+proof fn loads_word(bytes: [u8], at: Int, word: u64) {
+  require 0 <= at <= bytes.size
+  require word
+    == if at + 8 <= bytes.size { Int(bytes.load_le64(at)) } else { little_endian(bytes[at..]) }
+  claim low_bits.word_matches(word, bytes, 8 * at, 0, 64)
+
+  if at + 8 <= bytes.size {
+    low_bits.load_matches(bytes, at)
+  } else {
+    low_bits.padded_load_matches(word, bytes, at)
+  }
+}
+
+inline fn store_bits(edit bytes: [u8], at: Size, bits: u32) {
+  claim every i: Int {
+    bit_at(bytes, i)
+      == if 8 * at <= i < 8 * at + 32 {
+        Int(has_bit(u64(bits), i - 8 * at))
+      } else {
+        bit_at(old bytes, i)
+      }
+  } by {
+    if 8 * at <= i < 8 * at + 32 {
+      prove bytes[i / 8] == u8.wrap(bits >> (8 * (i / 8 - at))) by { cases i / 8 - at }
+      bit_of_byte(bits, i / 8 - at, i % 8)
+    }
   }
 
+  bytes.store_le32(at, bits)
+}
+
+proof fn bit_of_byte(bits: u32, byte: Int, bit: Int) {
+  require 0 <= byte < 4, 0 <= bit < 8
+  claim Int(u8.wrap(bits >> (8 * byte)) >> bit) % 2
+    == Int(has_bit(u64(bits), 8 * byte + bit)) by bits
+}
+
+// Appends a stretch of the letters as an archive has them.
+pub inline fn Planes.put_packed(self, start: Size, length: Size, edit packed: List<u8>) {
+  claim packed.starts_with(old packed) and packed.size == old packed.size + length.ceil_div(4)
+  claim every i in 0..length {
+    packed_code(packed, 4 * old packed.size + i) == @code(start + i)
+  }
+
+  end = packed.size + length.ceil_div(4)
+  for done in 0..length by 32 {
+    invariant packed.starts_with(old packed)
+      and packed.size == old packed.size + 8 * min(done, length).ceil_div(32)
+    invariant every i in 0..min(done, length) {
+      packed_code(packed, 4 * old packed.size + i) == @code(start + i)
+    }
+
+    letters = @window(start + done)
+    word = letters.interleaved(length - done)
+    spec before = packed
+    packed.put_le64(word)
+    proof low_bits.load_matches(packed, before.size)
+    prove every i in 0..done {
+      packed_code(packed, 4 * old packed.size + i) == packed_code(before, 4 * old packed.size + i)
+    }
+
+    prove every i in done..min(done + 32, length) {
+      packed_code(packed, 4 * old packed.size + i) == @code(start + i)
+    } by {
+      prove Int(has_bit(word, 2 * (i - done))) == bit_at(packed, 2 * (4 * old packed.size + i))
+      prove Int(has_bit(word, 2 * (i - done) + 1))
+        == bit_at(packed, 2 * (4 * old packed.size + i) + 1)
+      prove letters.code_at(i - done) == @code(start + i)
+    }
+  }
+
+  spec whole = packed
   packed.truncate(end)
+  prove every i in 0..length {
+    packed_code(packed, 4 * old packed.size + i) == packed_code(whole, 4 * old packed.size + i)
+  }
+}
+
+// The codes of the first `count` letters, up to 32 of them, side by side.
+inline fn Window.interleaved(self, count: Size) -> u64 {
+  claim every i in 0..32 {
+    i >= count or Int(has_bit(result, 2 * i)) + 2 * Int(has_bit(result, 2 * i + 1)) == @code_at(i)
+  } by bits
+
+  mask = first_letters(count)
+  (spread(u32.wrap(@high & mask)) << 1) | spread(u32.wrap(@low & mask))
+}
+
+// Letters that were packed into a block are spelled as they were, on either strand.
+pub fn spells_back(letters: Planes, start: Size, length: Size, is_reversed: Bool) -> Bool {
+  claim result
+
+  var packed = List<u8>(), before = List.filled(length + row_size, u8(0)), after = copy before
+  letters.put_packed(start, length, edit packed)
+  letters.spell(start, length, is_reversed, edit before)
+  Planes.from_packed(packed).spell(0, length, is_reversed, edit after)
+  after[..length] == before[..length]
 }
 
 fn even_bits(word: u64) -> u32 {
+  claim every i in 0..32 { has_bit(u64(result), i) == has_bit(word, 2 * i) } by bits
+
   var bits = word & 0x5555_5555_5555_5555
   bits = (bits | (bits >> 1)) & 0x3333_3333_3333_3333
   bits = (bits | (bits >> 2)) & 0x0f0f_0f0f_0f0f_0f0f

@@ -15,8 +15,9 @@ test "any stretch can be spelled on either strand, and packed" (seed: u32, start
   expect spelled(letters, start, length) == text[start..]
   expect spelled(letters, start, length, is_reversed: true) == other_strand(text[start..])
 
-  put_packed(edit packed, length, offset => letters.window(offset + start))
+  letters.put_packed(start, length, edit packed)
   expect packed == [7] + plain_packed(text[start..])
+  expect spells_back(letters, start, length, each(false, true))
 }
 
 test "filling and copying change only their own letters" (seed: u32, start: u8, length: u8) {
