@@ -4,6 +4,8 @@
 // 4 for its number, if the order is kept, and 2 for each edit. A *long* record, for a fragment of
 // 255 letters or more, has 255 as that length. Its real length and count follow at 2 bytes each,
 // and its edits take 3.
+part proofs/records
+
 import ./spool { Spool }
 
 pub const max_length = 65_535
@@ -107,6 +109,14 @@ pub data Head { place: u64, length: u16, number: u32 }
 pub type Record { pub head: Head, pub edit_count: u16, edit_size: u8, edit_bytes: [u8] }
 
 pub inline fn Record.edit_at(self, index: Size) -> Edit {
+  claim every item: Edit {
+    if @edit_size is 2 | 3
+        and item.bits < (if @edit_size == 2 { 1 << 16 } else { 1 << 24 })
+        and is_edit_at(@edit_bytes, index, @edit_size, item) {
+      result == item
+    }
+  }
+
   mask: u32 = if @edit_size == 2 { 0xffff } else { 0xff_ffff }
   Edit { bits: @edit_bytes.load_le32(index * @edit_size) & mask }
 }
@@ -175,11 +185,26 @@ inline fn Records.make_room(edit self, size: Size) {
 pub inline fn Records.add(edit self, head: Head, edits: Edits) {
   claim @added == old @added + [head.number]
 
+  // The earlier records stay, and this one comes after them.
+  claim @bytes[..old @size].starts_with((old @bytes).first_items(old @size))
+  claim if can_keep(head, edits.all()) {
+    has_record(@bytes[old @size..], head, edits.all(), @has_numbers)
+  }
+
+  claim @size == old @size + head_size(head, @has_numbers) + edit_size_for(head) * edits.count
+
   @make_room(most_bytes(edits.count))
-  edit bytes = @bytes[@size..]
+  @size += put_record(edit @bytes[@size..], head, edits, @has_numbers)
+  @added = proof_only(@added + [head.number])
+}
+
+// Returns the record's size.
+inline fn put_record(edit bytes: [u8], head: Head, edits: Edits, has_numbers: Bool) -> Size {
+  claim result == head_size(head, has_numbers) + edit_size_for(head) * edits.count
+  claim if can_keep(head, edits.all()) { has_record(bytes, head, edits.all(), has_numbers) }
+
   is_long = head.length >= long_length
-  sizes = if is_long { u64(long_length) } else { u64(head.length) | u64(edits.count << 8) }
-  bytes.store_le64(0, (head.place << 16) | sizes)
+  bytes.store_le64(0, first_word(head, edits.count))
 
   var at = 8
   if is_long {
@@ -189,19 +214,66 @@ pub inline fn Records.add(edit self, head: Head, edits: Edits) {
   }
 
   bytes.store_le32(at, head.number)
-  at += 4 * Int(@has_numbers)
+  at += 4 * Int(has_numbers)
 
+  spec with_head = bytes.list()
   edit_size = if is_long { 3 } else { 2 }
-  if is_long or edits.count > edits_per_stride {
-    for i, item in edits.all() { bytes.store_le32(at + edit_size * i, item.bits) }
+  put_edits(edit bytes[at..], edits, edit_size)
+  prove bytes[..at] == with_head[..at]
+  prove bytes.load_le64(0) == with_head.load_le64(0)
+  at + edit_size * edits.count
+}
+
+inline fn first_word(head: Head, edit_count: Size) -> u64 {
+  claim if head.place < 1 << place_bits and edit_count <= head.length {
+    is_first_word(result, head, edit_count)
+  } by bits
+
+  sizes = if head.length >= long_length {
+    u64(long_length)
   } else {
-    items = edits.items[..edits_per_stride]
-    edit row = bytes[at..at + stride]
-    for k in 0..edits_per_stride { row.store_le16(2 * k, u16.wrap(items[k].bits)) }
+    u64(head.length) | u64(edit_count << 8)
   }
 
-  @size += at + edit_size * edits.count
-  @added = proof_only(@added + [head.number])
+  (head.place << 16) | sizes
+}
+
+inline fn put_edits(edit bytes: [u8], edits: Edits, edit_size: Size) {
+  require edit_size is 2 | 3
+  claim has_edits(bytes, edits.all(), edit_size)
+
+  if edit_size == 3 or edits.count > edits_per_stride {
+    for i, item in edits.all() {
+      invariant has_edits(bytes, edits.all()[..i], edit_size)
+
+      bytes.store_le32(edit_size * i, item.bits)
+    }
+  } else {
+    items = edits.items[..edits_per_stride]
+    edit row = bytes[..stride]
+    for k in 0..edits_per_stride {
+      invariant has_edits(row, items[..k], 2)
+
+      row.store_le16(2 * k, u16.wrap(items[k].bits))
+    }
+  }
+}
+
+// A record that's added is read back as it was given.
+pub fn reads_back(take kept: Records, head: Head, edits: Edits) -> Bool {
+  claim if can_keep(head, edits.all()) { result }
+
+  address = kept.size
+  kept.add(head, edits)
+  (record, end) = kept.read(address)
+  proof head_is_read(kept.bytes, address)
+  prove every i, item in edits.all() {
+    if can_keep(head, edits.all()) { is_edit_at(record.edit_bytes, i, record.edit_size, item) }
+  }
+
+  end == kept.size
+    and record.head == Head { ..head, number: if kept.has_numbers { head.number } else { 0 } }
+    and List.filled_by(record.edit_count, i => record.edit_at(i)) == edits.all()
 }
 
 inline fn copy_strides(edit to: [u8], from: [u8], size: Size) {

@@ -80,3 +80,11 @@ test "a change to the letters adds, alters or removes an edit, and leaves an N" 
   for offset in [2, 3, 4, 6, 9] { edits.rebase(offset, 1) }
   expect edits.all() == [Edit(3, 1), Edit(4, 3), Edit(6, to_unknown), Edit(9, 1)]
 }
+
+// The proof is about calls that return.
+test "a record that's added to others is read back" (seed: u32, has_numbers: Bool) {
+  items = sample(seed, 3, has_numbers)
+  var edits = Edits.new()
+  edits.load(records_of(items, has_numbers).at(0))
+  expect reads_back(records_of(items, has_numbers), items[0].0, edits)
+}
