@@ -309,9 +309,22 @@ inline fn Writer.put_length_and_number(edit self, length: u16, number: u32) {
   @columns.lengths.push(length)
   @numbers = proof_only(@numbers + [number])
   if @settings.is_ordered {
-    @columns.steps.push(u32(Int(number) - @last_number + @total * Int(number < @last_number)))
+    @columns.steps.push(step_between(@last_number, number, @total))
     @last_number = number
   }
+}
+
+inline fn step_between(last: u32, number: u32, total: Size) -> u32 {
+  claim if last < total and number < total {
+    result < total and number_after(last, result, total) == number
+  }
+
+  u32(Int(number) - last + total * Int(number < last))
+}
+
+pub inline fn number_after(last: Size, step: u32, total: Size) -> Size {
+  sum = last + step
+  sum - total * Int(sum >= total)
 }
 
 pub fn Writer.finish(take self) -> Columns {

@@ -24,6 +24,10 @@ pub const max_chains = 1 << (records.place_bits - chain_shift)
 pub data Place { chain: Size, offset: Int, is_reversed: Bool }
 
 pub inline fn Place.packed(self) -> u64 {
+  claim if @is_in_reach() and @chain < max_chains {
+    Place.unpack(result) == self and result < 1 << records.place_bits
+  }
+
   u64((@chain << chain_shift) + 2 * (@offset + reach) + Int(@is_reversed))
 }
 

@@ -43,6 +43,9 @@ fn check_distinct(source: Path?, output: Path?) {
 }
 
 fn pack(source: Path?, output: Path?, options: PackOptions) {
+  // It succeeds only if all the input was read, and the archive was found to give it back.
+  claim before Packer.finish(_, _) { read_fragments returned _ }
+  claim if succeeds { Packer.finish returned _ }
   claim before Packer.finish(packer, _) {
     packer.settings == Settings { mismatch_limit: options.mismatches, is_ordered: options.ordered }
   }
@@ -118,6 +121,9 @@ fn piece_starts(start: Size, end: Size, most: Size) -> List<Size> {
 }
 
 fn unpack(source: Path?, output: Path?) {
+  // It succeeds only if the archive was whole, and its fragments are those that were packed.
+  claim if succeeds { Unpacker.read returned false }
+
   check_distinct(source, output)
   var reader = io.reader_or_stdin(source)
 
@@ -145,6 +151,8 @@ fn is_plain_file(path: Path) -> Bool {
 
 // Unlike a stream, a file can be written while other cores spell the next lines.
 fn unpack_to_file(edit reader: io.Reader, edit writer: file_changes.Writer) {
+  claim if succeeds { Unpacker.read returned false }
+
   var unpacker = Unpacker(size => next_bytes(edit reader, size))
   var texts = List<Lines>(), next_texts = List<Lines>()
   while unpacker.read(size => next_bytes(edit reader, size)) {

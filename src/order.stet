@@ -57,6 +57,10 @@ pub fn Letters.forget(edit self) {
 
 // Given a spot in a block, returns the spot in the sources that's `offset` letters after it.
 inline fn Letters.locate(self, spot: Spot, offset: Size = 0) -> Spot {
+  // The longest fragment is whole in that source, and a place has room for the position.
+  claim result.position + records.max_length <= source_letters
+  claim result.fits() or result.source >= pages.max_sources
+
   position = @block_starts[spot.source] + spot.position + offset
   Spot { ..spot, source: position / source_step, position: position % source_step }
 }

@@ -79,6 +79,11 @@ pub fn Packer.add(edit self, take pieces: List<Examined>) {
 }
 
 fn Packer.accept(edit self, piece: Summary) {
+  // A piece is accepted whole, with no bad line in it, or the run ends.
+  claim if succeeds {
+    piece.refusal is none and @count() == (old self).count() + piece.words.size
+  }
+
   numbered = piece.numbered.renumbered(@count(), piece.unnumbered)
   @tally.add_all(if @settings.is_ordered { numbered } else { piece.unnumbered })
 

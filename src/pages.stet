@@ -19,7 +19,14 @@ pub const max_sources = 1 << (records.place_bits - position_bits - 2)
 
 pub data Spot { source: Size, position: Size, is_reversed: Bool }
 
+// Whether a place has room for it.
+pub spec fn Spot.fits(self) -> Bool { @source < max_sources and @position < 1 << position_bits }
+
 pub inline fn Spot.place(self) -> u64 {
+  claim if @fits() {
+    Spot.at(result) == self and result < 1 << (records.place_bits - 1)
+  }
+
   u64((@source << (position_bits + 1)) + 2 * @position + Int(@is_reversed))
 }
 
@@ -135,8 +142,7 @@ simd fn columns_agree(columns: Columns, header: Header) -> Bool {
 
 inline fn Progress.read_head(edit self, columns: Columns, spot: Spot, header: Header) -> Head {
   if header.settings.is_ordered {
-    @number += columns.steps[@fragments]
-    @number -= header.tally.count * Int(@number >= header.tally.count)
+    @number = block.number_after(@number, columns.steps[@fragments], header.tally.count)
   }
 
   @fragments += 1

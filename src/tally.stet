@@ -16,6 +16,11 @@ pub fn Tally.add_all(edit self, other: Tally) {
   @digest = @digest +% other.digest
 }
 
+pub spec fn Tally.is_sum_of(self, first: Tally, others: [Tally]) -> Bool {
+  @count == first.count + others.sum(other => other.count)
+    and @digest == (first.digest + others.sum(other => other.digest)) % (1 << 64)
+}
+
 // Makes a fragment's hash cover its number. That's 0, and changes nothing, unless order is kept.
 pub inline fn numbered(hash: u64, number: Size) -> u64 { hash *% u64(2 * number + 1) }
 

@@ -77,6 +77,9 @@ fn Unpacker.read_parts<E>(edit self, next_bytes: fn(Size) -> List<u8> fails E) {
 // Reads what the next call of `spell` needs. Returns false once every fragment has been spelled,
 // and the archive has been found to be whole.
 pub fn Unpacker.read<E>(edit self, next_bytes: fn(Size) -> List<u8> fails E) -> Bool {
+  claim if succeeds and not result { @spelled == @header.tally and @listing.page_count() == 0 }
+  claim @spelled == old @spelled and @header == old @header
+
   if @listing.page_count() > pages_at_once { return true }
   if @count_left() > 0 {
     @supply = :from_block(archive.read_block(next_bytes))
@@ -93,6 +96,13 @@ pub fn Unpacker.read<E>(edit self, next_bytes: fn(Size) -> List<u8> fails E) -> 
 
 // Replaces `texts` with the next lines, if any are ready, and meanwhile decodes those after them.
 pub fn Unpacker.spell(edit self, edit texts: List<Lines>) {
+  // The tally covers just the lines that the caller gets.
+  claim if succeeds {
+    @spelled.is_sum_of(old @spelled, texts.map(lines => lines.tally))
+  }
+
+  claim @header == old @header
+
   count = min(@listing.page_count(), pages_at_once)
   texts.grow_to(count, Lines.new())
   for edit lines in texts[count..] { lines.clear() }
@@ -117,7 +127,12 @@ pub fn Unpacker.spell(edit self, edit texts: List<Lines>) {
     },
   )
 
-  for lines in texts { @spelled.add_all(lines.tally) }
+  for i, lines in texts {
+    invariant @spelled.is_sum_of(old @spelled, texts[..i].map(done => done.tally))
+
+    @spelled.add_all(lines.tally)
+  }
+
   @listing.discard_first(count)
   @supply = :nothing
   if take next_listing is some(listing) { @listing = listing }
