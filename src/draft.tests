@@ -96,3 +96,22 @@ test "a bridge merges two chains on any strands, and notes the letters that it c
   expect List.filled_by(made.patches.size, i => made.patches.at(i))
     == if cut < 200 { [Patch(cut, 3)] } else { [] }
 }
+
+test "two chains aren't merged beyond half of the reach" {
+  source = batch_of([copy "A".repeat(65_535).bytes])
+  fragment = source.fragments[0]
+  var made = draft_of([['A'], ['A']])
+  for start in [0, 65_000] {
+    adopt(edit made, try made.extend(source, fragment, place_at(0, start, 65_535, false)))
+  }
+
+  start = merge_reach - 65_535 + each(0, 1)
+  merged = made.bridge(
+    source,
+    fragment,
+    place_at(0, start, 65_535, false),
+    place_at(1, -65_534, 65_535, false),
+    0,
+  )
+  expect (merged is none) == (start + 65_535 > merge_reach)
+}

@@ -1,14 +1,16 @@
 // Conversions between plain lists of letters and the program's types, for several modules' tests.
 import ./archive { Header }
 import ./batch { Batch }
-import ./block { Columns, Settings }
+import ./block { Columns, Settings, Writer }
 import ./draft { Draft, Growth }
 import ./input { Piece }
+import ./layout { Layout }
 import ./linker { Linked, Linker }
 import ./pages { Lines }
 import ./planes { Planes }
 import ./samples { plain_packed }
 import ./tally { Tally }
+import ./vote
 
 pub fn hash_of(text: [u8], padding: u8 = 0) -> u64 {
   tally.hash_line(text.list() + List.filled(tally.row_size, padding), text.size)
@@ -79,6 +81,25 @@ pub fn draft_of(texts: [List<u8>]) -> Draft {
 
 pub fn loner_count(made: Linked) -> Size {
   List.filled_by(made.loners.count(), i => Int(made.loners.label(i).count)).sum()
+}
+
+// Returns the members, as their blocks spell them, and the loners, all in the order of their
+// numbers.
+pub fn numbered_texts(made: Linked, settings: Settings, total: Size) -> List<(List<u8>, u32)> {
+  placed = Layout(made.chains, made.members, settings.is_ordered, 0)
+  var found = List<(List<u8>, u32)>()
+  for region in 0..placed.region_starts.size {
+    if vote.block_of(placed, region, 0, Writer(settings, total)).0 is some(columns) {
+      found.append(fragments_in(columns.encode(), settings, total))
+    }
+  }
+
+  for index in 0..made.loners.count() {
+    source = batch.shelf_at(made.loners, index).batch()
+    for i, text in texts_in(source) { found.push((text, source.fragments[i].number)) }
+  }
+
+  found.sorted_by(((_, number)) => number)
 }
 
 // Chains the fragments in small batches, so that several compete in each round.

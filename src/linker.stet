@@ -37,6 +37,8 @@ pub spec fn Linked.copies(self, number: Int) -> Int {
 
 pub type Linker {
   settings: Settings,
+  // Tests lower this, to reach with little input what follows a large round.
+  least_round: Size = min_round_letters,
   chains: Draft = Draft.new(),
   // The index leaves out the chains before `first_id`, which have `settled_letters`.
   seeds: Index = Index.empty(),
@@ -107,17 +109,15 @@ pub fn Linker.add(edit self, take job: Job, first_number: Size) {
 pub fn Linker.end_round(edit self, limits: Limits) {
   claim every number: u32 { @copies(number) == (old self).copies(number) }
 
-  if @is_searching and @postponed_letters >= min_round_letters {
-    @resume(@round_letters / 2, limits)
-  }
+  if @is_searching and @postponed_letters >= @least_round { @resume(@round_letters / 2, limits) }
 
   @settle(limits)
   if @seeds.size_in_bytes() > @room_for_index(limits) { @seeds = Index.empty() }
 
   // A third of the round is left for postponed fragments, if there are enough.
   in_all = @next_round_letters(3 * new_letters_per_round / 2, limits)
-  shared = if @postponed_letters >= min_round_letters { in_all / 3 } else { 0 }
-  @round_letters = max(in_all - shared, min_round_letters)
+  shared = if @postponed_letters >= @least_round { in_all / 3 } else { 0 }
+  @round_letters = max(in_all - shared, @least_round)
   needed = @trend.after(@round_letters * 3 / 2)
 
   // Rounds will be larger once there's more memory.

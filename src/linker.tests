@@ -1,8 +1,8 @@
 import random
 import ./layout
 import ./draft { Place }
-import ./helpers { linked, loner_count, spelled }
-import ./samples { other_strand, random_letters, sequence }
+import ./helpers { batch_of, linked, loner_count, numbered_texts, spelled }
+import ./samples { awkward_run, other_strand, random_letters, sequence }
 
 const exact = Settings { mismatch_limit: 0, is_ordered: false }
 
@@ -69,4 +69,53 @@ test "a chain that took a bad end is mended" {
   expect made.chains.live_count() == 1 and loner_count(made) == 0
   chain = made.chains.chains.at(1)
   expect spelled(chain.letters, chain.start - chain.origin(), chain.span()) == genome
+}
+
+// How much memory a round has. With plenty, it searches the chains that earlier rounds made.
+table Plenty  | usable: Size {
+  none_at_all | 0
+  little      | 300_000
+  plenty      | 1 << 28
+  most        | 1 << 56
+}
+
+test "every fragment comes back from rounds whose memory comes and goes" (
+  seed: u32,
+  rounds: [Plenty; 5],
+  mismatch_limit: u8,
+) {
+  var rng = random.new(seed)
+  genome = random_letters(edit rng, 2000)
+  var texts = awkward_run(seed, 40) + sequence(edit rng, genome, 60, 0, 600, rng.below(12))
+  texts.append(List.filled(10, []))
+  rng.shuffle(edit texts)
+
+  settings = Settings { mismatch_limit: mismatch_limit % 32, is_ordered: true }
+  var made = Linker { settings, least_round: 100 }, count = 0
+  for i, round_texts in texts.chunks(texts.size.ceil_div(rounds.size)).list() {
+    for some_texts in round_texts.chunks(7) {
+      made.add(made.prepare(batch_of(some_texts)), count)
+      count += some_texts.size
+    }
+
+    if i + 1 < rounds.size {
+      made.end_round(Limits { usable: rounds[i].usable, lasting: rounds[i].usable })
+    }
+  }
+
+  expect numbered_texts(made.finish(rounds[4].usable), settings, count)
+    == List.filled_by(count, i => (texts[i], u32(i)))
+}
+
+test "a round with memory searches, and takes up what was put off before it" {
+  var rng = random.new(1), made = Linker { settings: exact, least_round: 100 }
+  made.add(made.prepare(batch_of([random_letters(edit rng, 200)])), 0)
+  made.end_round(Limits { usable: Plenty.plenty.usable })
+  expect made.is_searching and made.postponed.count() == 1
+
+  made.end_round(Limits { usable: Plenty.plenty.usable })
+  expect made.postponed.count() == 0 and made.chains.live_count() == 1
+
+  made.end_round(Limits { usable: Plenty.little.usable })
+  expect not made.is_searching and made.seeds.slot_count() == 0
 }

@@ -163,3 +163,20 @@ test "whatever fails, the unpacked file is the old one or the new one" with scen
     check_all_or_nothing("unpack packed out")
   })
 }
+
+test "a file of several pieces gives the same archive as a stream, and its bad line is found"
+    with scenarios {
+  set_time_limit(120s)
+  text = "{"ACGTTGCAN".repeat(3000)}\r\n\n".repeat(45)
+  with_tool(() => {
+    write_file("in", text)
+    expect run_command("pack in packed --ordered") == CommandResult {}
+    expect run_command("pack - piped --ordered", input: text) == CommandResult {}
+    expect read_file_bytes("piped") == saved_archive()
+    expect run_command("unpack packed out") == CommandResult {}
+    expect read_file("out") == text.replace("\r", "")
+
+    write_file("in", "{text}AC-\n")
+    expect run_command("pack in packed") == refused(1, "line 91: column 3 isn't A, C, G, T or N")
+  })
+}

@@ -21,3 +21,9 @@ test "packing stops if the archive wouldn't give back what was read" {
   sim.allow_panics(1)
   expect tasks.isolated(() => finish_as("ACGT", "ACGA")) fails tasks.StopReport { .. }
 }
+
+test "the line that takes the fragments over 32 GiB is refused" {
+  var made = Packer { ..packer_of(""), load: Load { count: 1 << 30, words: memory.max_words - 4 } }
+  expect made.add([made.examine(piece_of("A\nC\n\n", 0, 100))]) fails Refusal.too_many
+  expect made.count() == (1 << 30) + 2
+}

@@ -119,3 +119,35 @@ test "an empty fragment comes back, though the letters after it end a chain" {
   texts = List.filled(1000, text) + [[], other_strand(text)[1..].list()]
   expect unpacked(packed(texts, Settings { mismatch_limit: 8, is_ordered: true })) == texts
 }
+
+test "more fragments than a block holds come back, in one chain and as loners" {
+  set_time_limit(120s)
+  var rng = random.new(1), out = List<u8>()
+  copied = random_letters(edit rng, 22)
+  texts = List.filled_by(2 * (block.max_fragments + 9), i => {
+    if i % 2 == 0 { copied } else { random_letters(edit rng, i % 7, "ACGTN") }
+  })
+
+  is_ordered = each(false, true)
+  var packer = Packer(Settings { mismatch_limit: 8, is_ordered }, 128)
+  packer.add([packer.examine(piece_of_lines(texts))])
+  packer.finish(piece => out.extend(piece))
+  back = unpacked(out)
+  expect if is_ordered { back == texts } else { back.sorted() == texts.sorted() }
+}
+
+// Such an archive gets past the checksums, and as far as the code that restores the order.
+test "a block that's changed and given a right checksum is refused, or gives the same fragments" {
+  texts = awkward_run(1, 8) + [copy "N".repeat(each(1, 200)).bytes]
+  bytes = packed(texts, Settings { mismatch_limit: 8, is_ordered: true })
+  start = 27 + 8
+  end = start + bytes.load_le32(27)
+  for at in 0..end - start {
+    for value in [u8(0), 1, 0x7f, 0xff] {
+      var altered = bytes[start..end].list()
+      altered[at] = value
+      forgery = concat([bytes[..27], archive.block_prefix(altered), altered, bytes[end..]])
+      expect (unpacked(forgery) catch Damage(_) { texts }) == texts
+    }
+  }
+}
