@@ -15,7 +15,6 @@ import ./search { copies_asking }
 
 // Rounds are as large as they can be with about this many new letters. More would clash too often.
 const new_letters_per_round = 1 << 21
-const min_round_letters = 1 << 20
 const max_round_letters = 1 << 26
 
 // While a round lasts, any letter can take this much. One that's new takes about as much again.
@@ -38,7 +37,7 @@ pub spec fn Linked.copies(self, number: Int) -> Int {
 pub type Linker {
   settings: Settings,
   // Tests lower this, to reach with little input what follows a large round.
-  least_round: Size = min_round_letters,
+  new_letters: Size = new_letters_per_round,
   chains: Draft = Draft.new(),
   // The index leaves out the chains before `first_id`, which have `settled_letters`.
   seeds: Index = Index.empty(),
@@ -47,7 +46,7 @@ pub type Linker {
   trend: Trend = Trend {},
   // These are about the round that's being gathered.
   jobs: List<Job> = [],
-  pub readonly round_letters: Size = min_round_letters,
+  pub readonly round_letters: Size = new_letters_per_round / 2,
   pub readonly is_searching: Bool = false,
   // Every fragment of the earlier rounds is in one of these four.
   members: Members = Members.new(),
@@ -109,19 +108,19 @@ pub fn Linker.add(edit self, take job: Job, first_number: Size) {
 pub fn Linker.end_round(edit self, limits: Limits) {
   claim every number: u32 { @copies(number) == (old self).copies(number) }
 
-  if @is_searching and @postponed_letters >= @least_round { @resume(@round_letters / 2, limits) }
+  if @is_searching and @postponed_letters >= @min_round() { @resume(@round_letters / 2, limits) }
 
   @settle(limits)
   if @seeds.size_in_bytes() > @room_for_index(limits) { @seeds = Index.empty() }
 
   // A third of the round is left for postponed fragments, if there are enough.
-  in_all = @next_round_letters(3 * new_letters_per_round / 2, limits)
-  shared = if @postponed_letters >= @least_round { in_all / 3 } else { 0 }
-  @round_letters = max(in_all - shared, @least_round)
+  in_all = @next_round_letters(3 * @new_letters / 2, limits)
+  shared = if @postponed_letters >= @min_round() { in_all / 3 } else { 0 }
+  @round_letters = max(in_all - shared, @min_round())
   needed = @trend.after(@round_letters * 3 / 2)
 
   // Rounds will be larger once there's more memory.
-  planned = max(@round_letters, new_letters_per_round) * 3 / 2
+  planned = max(@round_letters, @new_letters) * 3 / 2
   if not @shape().holds(needed)
       and @trend.shape_for_more(planned, @room_for_index(limits)) is some(shape)
       and kept_when_freed(shape) <= @room(limits) {
@@ -175,14 +174,14 @@ fn Linker.drain(edit self, limits: Limits) {
       and every number: u32 { @copies(number) == (old self).copies(number) }
 
     @plan_last_index(limits)
-    @resume(@next_round_letters(new_letters_per_round, limits), limits)
+    @resume(@next_round_letters(@new_letters, limits), limits)
     @settle(limits)
   }
 }
 
 // Makes the index again if it's full and can be better, or if it's taking the drafts' room.
 fn Linker.plan_last_index(edit self, limits: Limits) {
-  letter_count = min(@next_round_letters(new_letters_per_round, limits), @postponed_letters)
+  letter_count = min(@next_round_letters(@new_letters, limits), @postponed_letters)
   is_full = not @shape().holds(@trend.after(letter_count))
   is_starved = @room(limits) <= letter_count
   if not is_full and not is_starved { return }
@@ -203,6 +202,8 @@ fn Linker.plan_last_index(edit self, limits: Limits) {
     @make_index(shape)
   }
 }
+
+fn Linker.min_round(self) -> Size { @new_letters / 2 }
 
 fn Linker.next_round_letters(self, new_letters: Size, limits: Limits) -> Size {
   wanted = F64(new_letters) / @trend.new_share

@@ -74,7 +74,7 @@ test "a chain that took a bad end is mended" {
 // How much memory a round has. With plenty, it searches the chains that earlier rounds made.
 table Plenty  | usable: Size {
   none_at_all | 0
-  little      | 300_000
+  little      | 100_000
   plenty      | 1 << 28
   most        | 1 << 56
 }
@@ -91,7 +91,7 @@ test "every fragment comes back from rounds whose memory comes and goes" (
   rng.shuffle(edit texts)
 
   settings = Settings { mismatch_limit: mismatch_limit % 32, is_ordered: true }
-  var made = Linker { settings, least_round: 100 }, count = 0
+  var made = Linker { settings, new_letters: 400 }, count = 0
   for i, round_texts in texts.chunks(texts.size.ceil_div(rounds.size)).list() {
     for some_texts in round_texts.chunks(7) {
       made.add(made.prepare(batch_of(some_texts)), count)
@@ -108,7 +108,7 @@ test "every fragment comes back from rounds whose memory comes and goes" (
 }
 
 test "a round with memory searches, and takes up what was put off before it" {
-  var rng = random.new(1), made = Linker { settings: exact, least_round: 100 }
+  var rng = random.new(1), made = Linker { settings: exact, new_letters: 400 }
   made.add(made.prepare(batch_of([random_letters(edit rng, 200)])), 0)
   made.end_round(Limits { usable: Plenty.plenty.usable })
   expect made.is_searching and made.postponed.count() == 1

@@ -16,6 +16,11 @@ def empty():
     return [b""] * 3_000_000
 
 
+def many_short():
+    """There are so many that their order is restored in larger groups."""
+    return [letters(number % 5, b"ACGTACGN") for number in range(1009)] * 34_000
+
+
 def unknown():
     """Every letter is an N, which has an entry in a column."""
     return [b"N" * 100] * 200_000

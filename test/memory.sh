@@ -15,6 +15,7 @@ check() {
 }
 
 check empty 25 8
+check many_short 36 8
 check unknown 90 8
 check half_unknown 90 255
 check identical 57 0
