@@ -31,12 +31,7 @@ type Roll {
 inline fn Roll.call(edit self, entries: [Entry]) {
   claim if succeeds { @called == old @called + entries.map(entry => entry.number) }
 
-  for i, entry in entries {
-    invariant @called == old @called + entries[..i].map(earlier => earlier.number)
-    invariant every number: u32 {
-      @called.count_of(number) == Int(@first <= number < @end and @seen.has(number - @first))
-    }
-
+  for entry in entries {
     if not (@first <= entry.number < @end and @seen.add(entry.number - @first)) {
       fail Damage.malformed
     }

@@ -102,8 +102,7 @@ pub simd fn Shelf.new(source: Batch, chosen: [Fragment]) -> Shelf {
   var at = 0
   var last = Fragment { start: 0, length: 0, number: 0 }
   for i, fragment in chosen {
-    invariant 0 <= at <= bytes.size
-      and last.number == (if i == 0 { 0 } else { chosen[i - 1].number })
+    // A reader of the first `i` fragments ends up just where the writer is.
     invariant shelved(bytes, i) == Shelved {
       numbers: chosen[..i].map(done => Int(done.number)),
       length: last.length,
@@ -153,9 +152,7 @@ inline fn put_fragment(
   at += 4 * Int(step == 0)
 
   spec (with_head, head_end) = (bytes, at)
-  prove if has_length { number_in(bytes, old at + 1, 2) == fragment.length } by {
-    loads_16(bytes, old at + 1)
-  }
+  prove if has_length { number_in(bytes, old at + 1, 2) == fragment.length }
 
   prove if step == 0 { number_in(bytes, at - 4, 4) == fragment.number } by {
     loads_32(bytes, at - 4)

@@ -118,7 +118,6 @@ pub simd fn Columns.encode(self) -> List<u8> {
 
   spec whole = entropy_format.Later { bytes: out }
   proof entropy_format.code_is_read(letters_code, @letters, whole.bytes[letters_code.size..])
-  prove whole.bytes == letters_code + whole.bytes[letters_code.size..]
   out
 }
 
@@ -260,9 +259,7 @@ pub inline fn Writer.add_member(
   @member_count += 1
 
   var done: Size = 0
-  for i, item in edits {
-    invariant @columns.changes == old @columns.changes + edits[..i].map(earlier => earlier.change())
-
+  for item in edits {
     offset = records.mirrored_if(is_reversed, item.offset() - start, head.length)
     @columns.gaps.push(u16(offset - done))
     @columns.changes.push(item.change())

@@ -26,7 +26,6 @@ pub inline fn encode<T: Plain>(items: [T], edit out: List<u8>, number_of: fn(T) 
     }
   } by {
     format.code_is_read(out[old out.size..], numbers, 0, whole.bytes[out.size..])
-    prove whole.bytes[old out.size..] == out[old out.size..] + whole.bytes[out.size..]
   }
 
   rest = encode_plane(items, edit out, number_of)

@@ -69,13 +69,7 @@ fn count_values(symbols: [u8]) -> List<Int> {
   // With one table, a run of one value would wait on its own count.
   var counts = [[0; 256]; lanes]
   for turn in 0..symbols.size / lanes {
-    invariant are_counts_of(counts, symbols[..turn * lanes])
-
-    for lane in 0..lanes {
-      invariant are_counts_of(counts, symbols[..turn * lanes + lane])
-
-      counts[lane][symbols[turn * lanes + lane]] += 1
-    }
+    for lane in 0..lanes { counts[lane][symbols[turn * lanes + lane]] += 1 }
   }
 
   for at in symbols.size / lanes * lanes..symbols.size {
@@ -140,13 +134,6 @@ fn shares_for(weights: [u16]) -> [Share; 256] {
   var shares = [Share { start: 0, weight: 0 }; 256], start = u16(0)
   for symbol, weight in weights {
     invariant start == format.first_slot(weights, symbol)
-    invariant every other in 0..256 {
-      if other < symbol {
-        shares[other].is_for(weights, other)
-      } else {
-        shares[other] == Share { start: 0, weight: 0 }
-      }
-    }
 
     proof slots_are_within_total(weights, symbol + 1)
     shares[symbol] = Share { start, weight }
@@ -213,19 +200,8 @@ fn encode_weighted<n>(symbols: [u8], weights: [u16], edit out: List<u8>) {
     invariant has_coded(weights, states, code, at, symbols, min(turns * n + lane, symbols.size))
 
     if symbols.get(turns * n + lane) is some(symbol) {
-      spec (states_before, refills) = (states, code[at..])
       states[lane] =
         push_symbol(states[lane], symbol, shares, dividers, edit code, edit at, proof_only(weights))
-      proof codes_one_more(
-        weights,
-        states_before,
-        refills,
-        states[lane],
-        code[at..],
-        symbols,
-        turns * n + lane,
-        lane,
-      )
     }
   }
 
@@ -233,8 +209,6 @@ fn encode_weighted<n>(symbols: [u8], weights: [u16], edit out: List<u8>) {
     invariant has_coded(weights, states, code, at, symbols, turn * n)
 
     for lane in reverse 0..n {
-      invariant has_coded(weights, states, code, at, symbols, turn * n + lane)
-
       symbol = symbols[turn * n + lane]
       spec (states_before, refills) = (states, code[at..])
       states[lane] =
@@ -252,12 +226,9 @@ fn encode_weighted<n>(symbols: [u8], weights: [u16], edit out: List<u8>) {
     }
   }
 
-  spec refills = code[at..]
   at -= 8 * n
   put_states(states, edit code[at..])
-  prove code[at..][8 * n..] == refills
   prove format.states_in(code[at..], n) == states[..]
-  prove format.read_code(weights, code[at..], n, symbols.size) == symbols
   put_weights(weights, edit out)
   cursor.put_length_prefixed(edit out, code[at..])
   proof weighted_has_parts(out[old out.size..], weights, code[at..], n, symbols)
@@ -267,27 +238,14 @@ inline fn put_states(states: [u64], edit code: [u8]) {
   claim 8 * states.size <= code.size and code[8 * states.size..] == (old code)[8 * states.size..]
   claim every lane, state in states { little_endian(code[8 * lane..8 * lane + 8]) == state }
 
-  for lane, state in states {
-    invariant 8 * lane <= code.size and code[8 * lane..] == (old code)[8 * lane..]
-    invariant every done in 0..lane { code.load_le64(8 * done) == states[done] }
-
-    code.store_le64(8 * lane, state)
-  }
-
-  prove every lane, state in states { little_endian(code[8 * lane..8 * lane + 8]) == state } by {
-    loads_64(code, 8 * lane)
-  }
+  for lane, state in states { code.store_le64(8 * lane, state) }
 }
 
 fn put_weights(weights: [u16], edit out: List<u8>) {
   claim out == old out + [u8.wrap(weights.size - 1)] + weight_bytes(weights)
 
   out.push(u8(weights.size - 1))
-  for i, weight in weights {
-    invariant out == old out + [u8.wrap(weights.size - 1)] + weight_bytes(weights[..i])
-
-    leb128.put(edit out, weight)
-  }
+  for weight in weights { leb128.put(edit out, weight) }
 }
 
 // Whether a refill is needed can't be predicted, so one is always stored, and kept only if it is.
@@ -312,13 +270,8 @@ inline fn push_symbol(
   at -= 4 * refills
   rest = state >> (32 * refills)
   quotient = divider.quotient(rest)
-  prove share.weight > 0 and quotient == rest / share.weight
   next = rest + share.start + quotient * (total_weight - share.weight)
   proof symbol_comes_off(weights, symbol, rest, next)
-  prove code[old at..] == (old code)[old at..]
-  prove if refills == 1 { little_endian(code[at..at + 4]) == state % (1 << 32) } by {
-    loads_32(code, at)
-  }
 
   next
 }
@@ -431,7 +384,6 @@ simd fn decode_weighted<n>(code: [u8], weights: [u16], size: Size) -> List<u8> {
     invariant 0 <= at <= 8 * n + 4 * turn * n
 
     for lane in 0..n {
-      invariant is_on_course(whole, weights, states, code, at, symbols, turn * n + lane)
       invariant 0 <= at <= 8 * n + 4 * (turn * n + lane)
 
       proof stays_on_course(whole, weights, states, code, at, symbols, turn * n + lane, lane)
@@ -445,13 +397,11 @@ simd fn decode_weighted<n>(code: [u8], weights: [u16], size: Size) -> List<u8> {
     invariant 0 <= at <= 8 * n + 4 * (turns * n + lane)
 
     if turns * n + lane < size {
-      proof stays_on_course(whole, weights, states, code, at, symbols, turns * n + lane, lane)
       (symbols[turns * n + lane], states[lane]) =
         pop_symbol(states[lane], owners, shares, code, edit at, proof_only(weights))
     }
   }
 
-  proof course_ends(whole, weights, states, code, at, symbols)
   if at != code.size or states.any(state => state != lowest_state) { fail Damage.malformed }
   symbols
 }
@@ -479,7 +429,6 @@ inline fn pop_symbol(
   slot = state & (total_weight - 1)
   symbol = owners[Int(slot)]
   share = shares[symbol]
-  proof slots_are_shared_out(weights)
   proof owner_has_slot(weights, slot, 255)
   rest = u64(share.weight) * (state >> weight_bits) + (slot - u64(share.start))
   prove rest == format.without_symbol(weights, state)

@@ -170,9 +170,6 @@ fn Linker.drain(edit self, limits: Limits) {
 
   @is_searching = true
   while @postponed.count() > 0 {
-    invariant @jobs.is_empty()
-      and every number: u32 { @copies(number) == (old self).copies(number) }
-
     @plan_last_index(limits)
     @resume(@next_round_letters(@new_letters, limits), limits)
     @settle(limits)

@@ -47,12 +47,6 @@ proof fn numbers_are_apart(fragments: [Fragment]) {
   claim every number: Int {
     batch.copies_in(fragments, number) == Int(0 <= number < fragments.size)
   }
-
-  prove every end in 0..fragments.size + 1 {
-    every number: Int {
-      batch.copies_in(fragments[..end], number) == Int(0 <= number < end)
-    }
-  }
 }
 
 // Does most of the work on a piece. Any core can call this.

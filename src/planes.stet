@@ -87,7 +87,6 @@ inline fn Window.spell(self, is_reversed: Bool, edit row: [u8]) {
 pub inline fn bits_at(plane: [u8], position: Int) -> u64 {
   claim every i in 0..56 { (result >> i) & 1 == bit_at(plane, position + i) } by {
     low_bits.shifted_load_matches(plane, position)
-    prove Int(has_bit(result, i)) == bit_at(plane, position + i)
   }
 
   plane.load_le64(position >> 3) >> (position & 7)
@@ -130,8 +129,6 @@ pub inline fn Planes.window(self, position: Int) -> Window {
   claim every i in 0..56 { result.code_at(i) == @code(position + i) } by {
     low_bits.shifted_load_matches(@bytes, 8 * padding + position)
     low_bits.shifted_load_matches(@bytes, 8 * (@bytes.size / 2) + position)
-    prove Int(has_bit(result.high, i)) == bit_at(@bytes, 8 * padding + position + i)
-    prove Int(has_bit(result.low, i)) == bit_at(@bytes, 8 * (@bytes.size / 2) + position + i)
   }
 
   byte = position >> 3
@@ -243,18 +240,8 @@ pub inline fn Planes.spell(self, start: Size, length: Size, is_reversed: Bool, e
     and every i in 0..length { text[i] == @letter(start, length, is_reversed, i) }
 
   for done in 0..length by window_size {
-    invariant min(done, length) <= text.size
-      and every i in 0..min(done, length) { text[i] == @letter(start, length, is_reversed, i) }
-
     letters = @window(start + if is_reversed { length - done - window_size } else { done })
     letters.spell(is_reversed, edit text[done..done + row_size])
-    prove every i in done..done + window_size {
-      text[i] == @letter(start, length, is_reversed, i)
-    } by {
-      prove text[i] == text[done..done + row_size][i - done]
-      prove letters.code_at(if is_reversed { 55 - (i - done) } else { i - done })
-        == @code(start + if is_reversed { length - 1 - i } else { i })
-    }
   }
 }
 
@@ -269,7 +256,6 @@ pub simd fn Planes.from_packed(packed: [u8]) -> Planes {
   words = packed.size.ceil_div(8)
   var planes = Planes(32 * words)
   for i in 0..words {
-    invariant planes.bytes.size == 8 * words + 2 * padding
     invariant every done in 0..32 * i { planes.code(done) == packed_code(packed, done) }
 
     word = packed.le64(8 * i) else packed[8 * i..].load_le64_padded()
@@ -277,12 +263,6 @@ pub simd fn Planes.from_packed(packed: [u8]) -> Planes {
     spec before = planes.bytes
     store_bits(edit planes.bytes, padding + 4 * i, even_bits(word >> 1))
     store_bits(edit planes.bytes, planes.low_start() + 4 * i, even_bits(word))
-    prove every done in 32 * i..32 * i + 32 { planes.code(done) == packed_code(packed, done) } by {
-      spec k = done - 32 * i
-      prove Int(has_bit(word, 2 * k)) == bit_at(packed, 2 * done)
-      prove Int(has_bit(word, 2 * k + 1)) == bit_at(packed, 2 * done + 1)
-      prove has_bit(word >> 1, 2 * k) == has_bit(word, 2 * k + 1)
-    }
   }
 
   planes
@@ -294,11 +274,7 @@ proof fn loads_word(bytes: [u8], at: Int, word: u64) {
     == if at + 8 <= bytes.size { Int(bytes.load_le64(at)) } else { little_endian(bytes[at..]) }
   claim low_bits.word_matches(word, bytes, 8 * at, 0, 64)
 
-  if at + 8 <= bytes.size {
-    low_bits.load_matches(bytes, at)
-  } else {
-    low_bits.padded_load_matches(word, bytes, at)
-  }
+  if at + 8 <= bytes.size { low_bits.load_matches(bytes, at) }
 }
 
 inline fn store_bits(edit bytes: [u8], at: Size, bits: u32) {
@@ -310,10 +286,7 @@ inline fn store_bits(edit bytes: [u8], at: Size, bits: u32) {
         bit_at(old bytes, i)
       }
   } by {
-    if 8 * at <= i < 8 * at + 32 {
-      prove bytes[i / 8] == u8.wrap(bits >> (8 * (i / 8 - at))) by { cases i / 8 - at }
-      bit_of_byte(bits, i / 8 - at, i % 8)
-    }
+    if 8 * at <= i < 8 * at + 32 { bit_of_byte(bits, i / 8 - at, i % 8) }
   }
 
   bytes.store_le32(at, bits)

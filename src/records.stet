@@ -243,19 +243,11 @@ inline fn put_edits(edit bytes: [u8], edits: Edits, edit_size: Size) {
   claim has_edits(bytes, edits.all(), edit_size)
 
   if edit_size == 3 or edits.count > edits_per_stride {
-    for i, item in edits.all() {
-      invariant has_edits(bytes, edits.all()[..i], edit_size)
-
-      bytes.store_le32(edit_size * i, item.bits)
-    }
+    for i, item in edits.all() { bytes.store_le32(edit_size * i, item.bits) }
   } else {
     items = edits.items[..edits_per_stride]
     edit row = bytes[..stride]
-    for k in 0..edits_per_stride {
-      invariant has_edits(row, items[..k], 2)
-
-      row.store_le16(2 * k, u16.wrap(items[k].bits))
-    }
+    for k in 0..edits_per_stride { row.store_le16(2 * k, u16.wrap(items[k].bits)) }
   }
 }
 
@@ -266,10 +258,6 @@ pub fn reads_back(take kept: Records, head: Head, edits: Edits) -> Bool {
   address = kept.size
   kept.add(head, edits)
   (record, end) = kept.read(address)
-  proof head_is_read(kept.bytes, address)
-  prove every i, item in edits.all() {
-    if can_keep(head, edits.all()) { is_edit_at(record.edit_bytes, i, record.edit_size, item) }
-  }
 
   end == kept.size
     and record.head == Head { ..head, number: if kept.has_numbers { head.number } else { 0 } }

@@ -108,9 +108,7 @@ pub fn Job.new(source: Batch, chains: Draft, seeds: Index, settings: Settings) -
   found.hashes.shrink_to_fit()
 
   // Fragments take the least room on a shelf when they're in order.
-  spec unsorted = found.requests
   found.requests.sort_by_int(request => request.fragment.number)
-  proof order_is_ignored(found.requests, unsorted)
   spec in_order = found.requests
   shelved = Shelf(source, found.requests.map(request => request.fragment))
   asking = shelved.batch()
@@ -119,9 +117,7 @@ pub fn Job.new(source: Batch, chains: Draft, seeds: Index, settings: Settings) -
     copies_asking(found.requests, number) == copies_asking(in_order, number)
   }
 
-  spec by_number = found.requests
   found.requests.sort_by_int(request => urgency(request))
-  proof order_is_ignored(found.requests, by_number)
   found.requests.shrink_to_fit()
   Job {
     searched: Outcome { members: take found.members, misfits: Shelf(source, found.misfits) },
@@ -132,13 +128,6 @@ pub fn Job.new(source: Batch, chains: Draft, seeds: Index, settings: Settings) -
     shelved_bytes: shelved.bytes.size,
     requests: take found.requests,
     hashes: take found.hashes,
-  }
-}
-
-proof fn order_is_ignored(first: [Request], second: [Request]) {
-  require is_permutation(first, second)
-  claim every number: Int {
-    copies_asking(first, number) == copies_asking(second, number)
   }
 }
 

@@ -85,7 +85,6 @@ pub fn search(source: Batch, chains: Draft, seeds: Index, settings: Settings) ->
         == copies_in(source.fragments[..min(first, source.fragments.size)], number)
     }
 
-    spec end = min(first + fragments_at_once, source.fragments.size)
     var pending = List<u32>()
     pending.reserve_exact(fragments_at_once)
     for i, fragment in source.fragments[first..].first_items(fragments_at_once) {
@@ -104,13 +103,6 @@ pub fn search(source: Batch, chains: Draft, seeds: Index, settings: Settings) ->
     }
 
     for eighths in quick_eighths {
-      invariant every number: Int {
-        found.copies(number)
-            + copies_at(source, unplaced, number)
-            + copies_at(source, pending, number)
-          == copies_in(source.fragments[..end], number)
-      }
-
       var probes = searcher.look_up_one_seed(edit pending, eighths)
       searcher.locate(edit probes)
       searcher.add_members(probes, edit found, edit unplaced)

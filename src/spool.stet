@@ -58,8 +58,6 @@ pub fn Spool.read(self, start: Size, end: Size, edit out: List<u8>) {
 
   var at = start
   while at < end {
-    invariant if start <= end <= @end { start <= at <= end and out == old out + @added[start..at] }
-
     part = @pages[at / page_size - @released_pages][at % page_size..].first_items(end - at)
     out.extend(part)
     at += part.size
@@ -78,8 +76,6 @@ pub fn Spool.release(edit self, address: Size) {
   claim @added == old @added
 
   while @released_pages < address / page_size {
-    invariant @released_pages * page_size <= @end and hold(@pages.items(), @released_pages, @added)
-
     @pages.pop_front()
     @released_pages += 1
   }

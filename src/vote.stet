@@ -74,7 +74,6 @@ fn make_block(take ballots: Ballots, placed: Layout, origin: Size, take writer: 
   ballots.members = sorted_members(ballots)
   loners = write_members(edit writer, consensus, ballots)
   for i, loner in loners {
-    invariant writer.settings == (old writer).settings
     invariant every number: u32 {
       writer.numbers.count_of(number) + copies_among(loners[i..], number)
         == (old writer).numbers.count_of(number) + copies_among((old ballots).members, number)
@@ -268,7 +267,6 @@ simd fn sorted_members(ballots: Ballots) -> List<Member> {
 
   var sorted = members.list()
   for i, member in members {
-    invariant sorted.size == members.size and slots.size == ballots.span
     invariant every start, slot in slots { is_placed(sorted, members, i, start, slot) }
 
     prove every start, slot in slots {

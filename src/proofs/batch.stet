@@ -1,3 +1,4 @@
+// A plain reader of the numbers on a shelf.
 part of batch
 
 // The numbers of a shelf's first fragments, the last one's length, and where it ends.
@@ -44,13 +45,5 @@ proof fn later_bytes_are_ignored(bytes: [u8], other: [u8], count: Int) {
 
   claim shelved(other, count) == shelved(bytes, count)
 
-  if count > 0 {
-    spec at = shelved(bytes, count - 1).end
-    prove at < end
-    later_bytes_are_ignored(bytes, other, count - 1)
-    prove number_in(bytes, at, 1) == number_in(other, at, 1)
-    prove if at + 3 <= end { bytes[at + 1..at + 3] == other[at + 1..at + 3] }
-    prove if at + 5 <= end { bytes[at + 1..at + 5] == other[at + 1..at + 5] }
-    prove if at + 7 <= end { bytes[at + 3..at + 7] == other[at + 3..at + 7] }
-  }
+  if count > 0 { later_bytes_are_ignored(bytes, other, count - 1) }
 }

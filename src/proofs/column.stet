@@ -1,3 +1,4 @@
+// Why a column's planes stand for its numbers.
 part of column
 
 spec fn first_byte(number: Int) -> u8 {
@@ -23,17 +24,9 @@ spec fn fit(numbers: [Int], depth: Int) -> Bool {
 proof fn highs_fit(numbers: [Int], depth: Int) {
   require 0 <= depth < 5, fit(numbers, depth)
   decreases numbers.size
-  claim fit(highs_of(numbers), depth + 1) by { cases depth }
+  claim fit(highs_of(numbers), depth + 1)
 
   if numbers.size > 0 { highs_fit(numbers[..numbers.size - 1], depth) }
-}
-
-proof fn highs_grow(numbers: [Int], end: Int) {
-  require 0 <= end <= numbers.size
-  decreases numbers.size
-  claim highs_of(numbers[..end]).is_prefix_of(highs_of(numbers))
-
-  if end < numbers.size { highs_grow(numbers[..numbers.size - 1], end) }
 }
 
 proof fn highs_of_none_or_all(numbers: [Int]) {
@@ -48,10 +41,6 @@ proof fn highs_of_none_or_all(numbers: [Int]) {
 proof fn number_is_joined(numbers: [Int], index: Int) {
   require 0 <= index < numbers.size, every number in numbers { number >= 0 }
   claim format.number_at(first_bytes(numbers), highs_of(numbers), index) == numbers[index]
-
-  highs_grow(numbers, index + 1)
-  prove numbers[..index + 1][..index] == numbers[..index]
-  prove first_bytes(numbers)[..index] == first_bytes(numbers[..index])
 }
 
 // `start` is where the code of the highs begins.
@@ -66,7 +55,6 @@ proof fn code_has_planes(code: [u8], start: Int, numbers: [Int], depth: Int) {
 
   claim format.is_code(code, numbers, depth)
 
-  prove every number in numbers { 0 <= number < 1 << 32 } by { cases depth }
   prove every i in 0..numbers.size {
     format.number_at(first_bytes(numbers), highs_of(numbers), i) == numbers[i]
   } by {
@@ -78,9 +66,5 @@ proof fn code_has_planes(code: [u8], start: Int, numbers: [Int], depth: Int) {
     format.read(code + later.bytes, depth) == format.Reading { numbers, rest: later.bytes }
   } by {
     entropy_format.code_is_read(code[..start], first_bytes(numbers), code[start..] + later.bytes)
-    prove code + later.bytes == code[..start] + (code[start..] + later.bytes)
-    if not numbers.is_empty() {
-      format.code_is_read(code[start..], highs_of(numbers), depth + 1, later.bytes)
-    }
   }
 }

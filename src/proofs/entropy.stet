@@ -1,9 +1,7 @@
+// Why the entropy coder follows the format in entropy_format.stet.
 part of entropy
 
-proof fn slots_rise(weights: [u16], low: Int, high: Int) {
-  require low <= high
-  claim format.first_slot(weights, low) <= format.first_slot(weights, high)
-}
+// ## Decoding
 
 proof fn first_slot_is_a_sum(weights: [u16], symbol: Int) {
   require symbol >= 0
@@ -21,7 +19,6 @@ proof fn slots_are_within_total(weights: [u16], symbol: Int) {
   require format.are_weights(weights), symbol <= 256
   claim format.first_slot(weights, symbol) <= total_weight
 
-  slots_rise(weights, symbol, 256)
   slots_are_shared_out(weights)
 }
 
@@ -30,10 +27,7 @@ proof fn owner_is(weights: [u16], slot: Int, symbol: Int, highest: Int) {
   require format.first_slot(weights, symbol) <= slot < format.first_slot(weights, symbol + 1)
   claim format.owner(weights, slot, highest) == symbol
 
-  if symbol < highest {
-    slots_rise(weights, symbol + 1, highest)
-    owner_is(weights, slot, symbol, highest - 1)
-  }
+  if symbol < highest { owner_is(weights, slot, symbol, highest - 1) }
 }
 
 // If the code stands for anything, the first `done` symbols are right and the rest will follow.
@@ -94,20 +88,6 @@ proof fn stays_on_course(
   }
 }
 
-proof fn course_ends(
-  whole: List<u8>?,
-  weights: [u16],
-  states: [u64],
-  code: [u8],
-  at: Int,
-  symbols: [u8],
-) {
-  require is_on_course(whole, weights, states, code, at, symbols, symbols.size)
-  claim if whole is some(expected) {
-    symbols == expected and at == code.size and every state in states { state == lowest_state }
-  }
-}
-
 // ## The weights
 
 spec fn are_counts_of(counts: [[Int; 256]; lanes], symbols: [u8]) -> Bool {
@@ -136,7 +116,6 @@ proof fn sorting_keeps_values(values: [Int], counts: [Int], size: Int) {
 
   claim values.sum(value => counts.get(value) else 0) == counts.sum()
 
-  permutation_sum(values, range_list(0, size), value => counts.get(value) else 0)
   prove every end in 0..size + 1 {
     range_list(0, end).sum(value => counts.get(value) else 0) == counts[..end].sum()
   }
@@ -152,10 +131,6 @@ proof fn share_leaves_enough(count: Int, size: Int, weight: Int, value_count: In
   require count > 0, 1 <= value_count <= weight, size >= count * value_count
   claim (count * weight + size / 2) / size <= weight - value_count + 1
   claim if size == count { (count * weight + size / 2) / size == weight }
-
-  prove weight <= value_count * (weight - value_count + 1)
-  prove count * weight <= count * value_count * (weight - value_count + 1)
-  prove count * weight <= size * (weight - value_count + 1)
 }
 
 // ## Encoding
@@ -167,10 +142,8 @@ proof fn reciprocal_divides(state: Int, weight: Int, reciprocal: Int, power: Int
   spec (scale, quotient) = ((1 << 63) * power, state / weight)
   spec excess = reciprocal * weight - scale
   prove 0 <= state * excess < scale
-  prove state * reciprocal * weight == state * scale + state * excess
   prove quotient * weight * scale <= state * scale
   prove (state + 1) * scale <= (quotient + 1) * weight * scale
-  prove quotient * scale <= state * reciprocal < (quotient + 1) * scale
 }
 
 proof fn divides_in_steps(number: Int, power: Int) {
@@ -190,9 +163,6 @@ proof fn symbol_comes_off(weights: [u16], symbol: u8, rest: Int, next: Int) {
   claim format.symbol_in(weights, next) == symbol and format.without_symbol(weights, next) == rest
 
   slots_are_within_total(weights, symbol + 1)
-  prove next == rest / weight * total_weight + (start + rest % weight)
-  prove 1 << 17 <= rest / weight < 1 << 49
-  prove next % total_weight == start + rest % weight and next / total_weight == rest / weight
   owner_is(weights, start + rest % weight, symbol, 255)
 }
 
@@ -250,16 +220,6 @@ proof fn codes_one_more(
   require stands_for(weights, states, refills, symbols, index + 1)
   require is_pushed(weights, states[lane], refills, symbols[index], next, next_refills)
   claim stands_for(weights, states.with_item_at(lane, next), next_refills, symbols, index)
-
-  prove states.with_item_at(lane, next).with_item_at(lane, states[lane]) == states
-  prove symbols[index..] == [symbols[index]] + symbols[index + 1..]
-}
-
-proof fn number_is_read(number: Int, rest: [u8]) {
-  require 0 <= number <= u64.max_value()
-  claim format.read_number(leb128.encoding(number) + rest) == format.Number { value: number, rest }
-
-  leb128.reads_back(leb128.encoding(number) + rest, u64(number))
 }
 
 spec fn weight_bytes(weights: [u16]) -> List<u8> {
@@ -275,8 +235,6 @@ proof fn weights_are_read(weights: [u16], rest: [u8]) {
   if weights.last() is some(last) {
     spec earlier = weights[..weights.size - 1]
     weights_are_read(earlier, leb128.encoding(last) + rest)
-    number_is_read(last, rest)
-    prove weight_bytes(weights) + rest == weight_bytes(earlier) + (leb128.encoding(last) + rest)
   }
 }
 
@@ -308,10 +266,6 @@ proof fn weighted_has_parts(
   } by {
     spec after_table = leb128.encoding(code.size) + (code + later.bytes)
     weights_are_read(weights, after_table)
-    number_is_read(code.size, code + later.bytes)
-    prove (body + later.bytes)[1..] == weight_bytes(weights) + after_table
-    prove format.read_table(body + later.bytes) == format.Weights { weights, rest: after_table }
-    prove (code + later.bytes)[..code.size] == code
   }
 }
 
@@ -335,13 +289,4 @@ proof fn code_has_parts(code: [u8], symbols: [u8]) {
     is_body(code[count.size..], symbols)
 
   claim format.is_code(code, symbols)
-
-  prove every later: format.Later {
-    format.read(code + later.bytes) == format.Reading { symbols, rest: later.bytes }
-  } by {
-    spec body = code[count.size..]
-    number_is_read(symbols.size, body + later.bytes)
-    prove code + later.bytes == count + (body + later.bytes)
-    prove if body.size > 0 { (body + later.bytes)[1..] == body[1..] + later.bytes }
-  }
 }

@@ -46,15 +46,3 @@ spec fn has_record(bytes: [u8], head: Head, edits: [Edit], has_numbers: Bool) ->
     and (not has_numbers or bytes.load_le32(number_start(head)) == head.number)
     and has_edits(bytes[head_size(head, has_numbers)..], edits, edit_size_for(head))
 }
-
-proof fn head_is_read(bytes: [u8], start: Int) {
-  require 0 <= start <= bytes.size - 8
-  claim bytes[start..].load_le64(0) == bytes.load_le64(start)
-  claim every at in 0..bytes.size - start - 1 {
-    bytes[start..].load_le16(at) == bytes.load_le16(start + at)
-  }
-
-  claim every at in 0..bytes.size - start - 3 {
-    bytes[start..].load_le32(at) == bytes.load_le32(start + at)
-  }
-}

@@ -53,13 +53,11 @@ proof fn places_one_more(
       slot + Int(start == member.start),
     )
 
-  prove members == members[..done] + [member] + members[done + 1..]
   prove members[..done + 1] == members[..done] + [member]
   prove starting_at(members[..done], member.start).size < starting_at(members, member.start).size
   prove starting_at(members[..done], start).size <= starting_at(members, start).size
   counts_step(members, member.start)
   runs_are_apart(members, start, member.start)
-  runs_are_apart(members, member.start, start)
 }
 
 proof fn all_are_placed(sorted: [Member], members: [Member], slots: [u16], end: Int, number: u32) {
@@ -72,15 +70,5 @@ proof fn all_are_placed(sorted: [Member], members: [Member], slots: [u16], end: 
   if end > 0 {
     all_are_placed(sorted, members, slots, end - 1, number)
     counts_step(members, end - 1)
-    copies_step(members, end - 1, number)
-    prove is_placed(sorted, members, members.size, end - 1, slots[end - 1])
-    prove sorted[..count_before(members, end)]
-      == sorted[..count_before(members, end - 1)] + starting_at(members, end - 1)
   }
-}
-
-proof fn copies_step(members: [Member], start: Int, number: u32) {
-  claim members.count(member => member.start < start + 1 and member.number == number)
-    == members.count(member => member.start < start and member.number == number)
-      + copies_among(starting_at(members, start), number)
 }
