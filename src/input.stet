@@ -43,8 +43,12 @@ pub data Summary {
   refusal: Refusal?,
 }
 
+pub spec fn Summary.counts_each_line(self) -> Bool {
+  @unnumbered.count == @words.size and @numbered.count == @words.size
+}
+
 pub type Piece { pub readonly batch: Batch, pub readonly summary: Summary }
-  claim @summary.words.size == @batch.fragments.size
+  claim @summary.counts_each_line() and @summary.words.size == @batch.fragments.size
   claim every i, fragment in @batch.fragments { fragment.number == i }
 
 // `read_at` fills a buffer from an offset in the input, and returns how many bytes there were.

@@ -38,6 +38,7 @@ pub fn Packer.pieces_wanted(self) -> Size {
 }
 
 pub type Examined { summary: Summary, job: round.Job }
+  claim @summary.counts_each_line()
   claim every number: Int {
     @job.copies(number) == Int(0 <= number < @summary.words.size)
   }
@@ -59,6 +60,13 @@ pub fn Packer.examine(self, take piece: Piece) -> Examined {
 pub fn Packer.add(edit self, take pieces: List<Examined>) {
   require pieces.size <= @pieces_wanted()
 
+  // Every line of every piece is linked and tallied.
+  spec line_count = (old pieces).sum(piece => piece.summary.words.size)
+  claim if succeeds {
+    @linked_count == old @linked_count + line_count
+      and @tally.count == old @tally.count + line_count
+  }
+
   @pieces_in_round += pieces.size
   for piece in take pieces {
     @accept(piece.summary)
@@ -73,6 +81,9 @@ pub fn Packer.add(edit self, take pieces: List<Examined>) {
 }
 
 fn Packer.accept(edit self, piece: Summary) {
+  proved require piece.counts_each_line()
+  claim if succeeds { @tally.count == old @tally.count + piece.words.size }
+
   // A piece is accepted whole, with no bad line in it, or the run ends.
   claim if succeeds {
     piece.refusal is none and @count() == (old self).count() + piece.words.size

@@ -260,7 +260,6 @@ pub simd fn Planes.from_packed(packed: [u8]) -> Planes {
 
     word = packed.le64(8 * i) else packed[8 * i..].load_le64_padded()
     proof loads_word(packed, 8 * i, word)
-    spec before = planes.bytes
     store_bits(edit planes.bytes, padding + 4 * i, even_bits(word >> 1))
     store_bits(edit planes.bytes, planes.low_start() + 4 * i, even_bits(word))
   }
