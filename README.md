@@ -53,29 +53,54 @@ It's made for fragments in random order, as a sequencer gives them. If they're s
 in the genome, `pack` takes at least three times as long, and a messy run's archive is a third larger.
 
 The format is described at the top of src/archive.stet, src/block.stet, src/column.stet and
-src/entropy.stet.
+src/entropy.stet. For the proofs, src/column_format.stet and src/entropy_format.stet state the last
+two exactly.
 
 ## What's proved, checked and tested
+That every fragment comes back is proved in parts, and checked as a whole on every run. A proof is
+about runs that finish, so it doesn't rule out a crash unless it says so.
+
 **Proved**
-- The bit tricks that reverse and complement 56 letters, and that mark where two such stretches
-  differ, are right for all letters.
-- The test of the memory budget fails just when the fragments, as they were counted, are over it. The
-  memory that chaining may count on is at most seven eighths of the budget, plus 8.5 MiB of the fixed
-  allowance. An index is planned within the room that it's given, or 128 KiB more. Counting what's
-  in use, and so the real peak, is only tested.
-- The entropy decoder never returns more bytes than its caller allows.
+- *The mismatch limit.* No block that `pack` codes has a member with more changes to its consensus
+  than the limit that you set, and no block is decoded that has one. Applying changes alters no other
+  letter. That the changes give your fragment is checked on every run.
+- *One place for each fragment.* Each line that's handed to the packer becomes one member or one
+  loner, however the rounds go and however little memory there is. Each member that's taken into a
+  block is written there once, in a chain or as a loner. These proofs follow a fragment's number, and
+  not its letters. They leave out the step between, which deals members and loners out to blocks.
+- *Decoding undoes encoding,* for the entropy coder, for a column of numbers, and for a whole block's
+  columns if they're within the decoder's limits. So it does for packed letters, on either strand,
+  for the step from one fragment's number to the next, and for a member's record in memory. Turning
+  fragments into columns and back isn't proved, and nor are finding mismatches, merging and voting.
+- *Order.* `unpack` sorts a group of fragments into the order of their numbers if each number is there
+  once, and refuses it if not.
+- *The checks below can't be skipped.* `pack` succeeds only if what it wrote was read back and
+  matched, and `unpack` only if the count and digest of the lines that it spelled matched.
+- *Letters.* In a row of input, A, C, G and T get their codes and every other byte is marked. Codes
+  and changes are spelled as the right letters. The bit tricks that reverse, complement and compare
+  56 letters are right.
+- *Limits.* A fragment is counted into a block just if the block has room for it. No column is
+  decoded that has too many numbers or one that's too large, and no bytes can crash that decoding.
+- *Memory.* The test of the budget fails just when the fragments, as they were counted, are over it.
+  The memory that chaining may count on is at most seven eighths of the budget, plus 8.5 MiB of the
+  fixed allowance. An index is planned within the room that it's given, or 128 KiB more, and no budget
+  can crash that planning. Counting what's in use, and so the real peak, is only tested.
 
 **Checked on every run**
-- `pack` decodes each block that it writes, and finishes only if the count and a 64-bit digest of
-  those fragments match the input's. With `--ordered`, the digest covers each one's place.
-- The decoder refuses a chain's member that has more mismatches than the archive's limit. So `pack`
-  never finishes with one.
+- `pack` reads back the header and each block as it writes them, with the code that `unpack` runs. It
+  finishes only if the count and a 64-bit digest of those fragments match the input's.
+- With `--ordered`, it also puts each block away and gathers and spells its fragments again, as
+  `unpack` does to restore the order. The digest covers each fragment's place, and each place has to
+  come exactly once. It takes a few blocks at a time and sorts none, since there's no room to hold
+  them all. The sorting is proved, and the loops that drive `unpack` are only tested.
 - `unpack` checks each block's CRC before decoding it, and the count and digest at the end.
 
 **Only tested**
-- Every fragment comes back exactly, and in order if asked: on generated runs, and through the built
-  program on three million fragments and on extreme inputs.
-- Reading lines, mismatch counts and voting agree with plain versions that work a letter at a time.
+- Every fragment comes back exactly, and in order if asked: on generated runs, with memory that comes
+  and goes between rounds, and through the built program on up to 34 million fragments, on extreme
+  inputs and on drawn ones with repeats, mixed lengths and budgets from the least to the largest.
+- Cutting the input into lines, mismatch counts and voting agree with plain versions that work a
+  letter at a time. The checks above start from those lines, so they wouldn't see one that was lost.
 - The archive is the same on one core as on several, and from a pipe as from a file.
 - Archives in the first version of the format can still be read.
 - Overlapping fragments do get chained, and the archive is as small as expected.
