@@ -119,6 +119,11 @@ fn Job.most_bytes(self) -> Size {
   }
 }
 
+// The same job, once so many of the first shelves have gone.
+fn Job.after_discarding(self, count: Size) -> Job {
+  if self is :loners(first, end) { :loners(first - count, end - count) } else { self }
+}
+
 const max_jobs_at_once = 128
 
 // Some blocks as they're written, each with its prefix, and what's left of their job.
@@ -151,14 +156,30 @@ pub fn Packer.finish<E>(edit self, write: fn([u8]) fails E) {
   write_header(header_bytes, write)
 
   usable = @load.usable(@budget) - audit.bytes_for(header)
-  Linked { chains, members, loners, .. } = @finish_linking(usable)
-  placed = Layout(chains, members, header.settings.is_ordered, usable - loners.size_in_bytes())
+  linked = @finish_linking(usable)
+  var loners = take linked.loners
+  placed = Layout(
+    take linked.chains,
+    take linked.members,
+    header.settings.is_ordered,
+    usable - loners.size_in_bytes(),
+  )
   for_work = memory.for_work(usable - placed.size_in_bytes() - loners.size_in_bytes())
 
   var jobs =
     Deque.of(List.filled_by(placed.region_starts.size, i => Job.region(i, 0)) + loner_jobs(loners))
+  var discarded: Size = 0
   while not jobs.is_empty() {
-    outputs = run_wave(next_wave(edit jobs, for_work), placed, loners, header)
+    wave = next_wave(edit jobs, for_work).map(job => job.after_discarding(discarded))
+    outputs = run_wave(wave, placed, loners, header)
+
+    // The shelves alone may fill the budget, and each core keeps more and more of what it has
+    // freed.
+    if wave.last() is some(:loners(_, end)) {
+      loners.discard_first(end)
+      discarded += end
+    }
+
     for output in reverse outputs {
       if output.rest is some(job) { jobs.push_front(job) }
     }

@@ -20,3 +20,6 @@ check 65 30 extremes.py noisy_copies
 python3 "$here/within.py" 65 3000000 "$PROGRAM" pack in packed --memory 65 --mismatches 30
 check 16500 8 extremes.py longest_apart
 check 122 8 extremes.py short_then_long
+
+# Long fragments of uneven length, all stored whole, whose blocks leave the allocator many gaps.
+"$here/budget.py" 327 328 110
