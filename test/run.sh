@@ -34,3 +34,13 @@ expect_text err 'no such file or folder'
 
 expect_exit 0 "$PROGRAM" --help
 expect_text out usage
+
+# A - that's redirected to or from the other file is that file.
+cp in kept
+expect_exit 2 "$PROGRAM" pack - in < in
+expect_text err 'the output would replace the input'
+cmp in kept
+
+cp packed kept
+expect_exit 2 sh -c '"$PROGRAM" unpack packed - >> packed'
+cmp packed kept
