@@ -35,4 +35,5 @@ None.
 - An archive holds at most 32 GiB of packed fragments, which is about 700 million of 150 letters.
 - The same input and options always give the same archive.
 - When `unpack` writes to a stream, it may print some fragments before it finds damage and exits with 1.
-- An output that's the same file as the input is refused. Any other file there is replaced.
+- An output that's the same file as the input is refused, even if either is a redirected `-`. Any
+  other file there is replaced.

@@ -110,4 +110,5 @@ about runs that finish, so it doesn't rule out a crash unless it says so.
   again after an upgrade of Stet.
 - An archive that's cut short or has a bit flipped is refused, and a damaged block doesn't crash the
   decoder.
+- An output that's the input is refused, whether it's reached by a name, a link or a redirection.
 - After a failure, a kill or a power loss, an output file is the old one or the whole new one.

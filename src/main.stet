@@ -37,9 +37,17 @@ data BadLine { number: Int, refusal: Refusal }
 type SameFile {}
 
 fn check_distinct(source: Path?, output: Path?) {
-  if source is some(first) and output is some(second) and io.is_same_file(first, second) {
-    fail SameFile {}
-  }
+  first = file_behind(source, "/dev/stdin") else return
+  second = file_behind(output, "/dev/stdout") else return
+  if first.is_same_file(second) { fail SameFile {} }
+}
+
+// What an operand leads to. A stream counts only if it's redirected to a regular file, since both
+// streams can be one terminal or socket.
+fn file_behind(operand: Path?, stream: Path) -> io.Stat? {
+  if operand is some(path) { return io.stat(path) }
+  found = try io.stat(stream)
+  if found.kind is :file { found } else { none }
 }
 
 fn pack(source: Path?, output: Path?, options: PackOptions) {
