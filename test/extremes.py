@@ -65,6 +65,12 @@ def longest_apart():
     return (letters(65_535) for _ in range(25_000))
 
 
+def long_unknown():
+    """Each first fragment all but fills a page of text and edits, and the second overfills it."""
+    for number in range(3000):
+        yield from [b"N" * 52_400, b"N" * (20_000 + number % 16 * 3000)]
+
+
 def noisy_copies():
     """All the members are in one place, and their edits take more room than their letters."""
     original = letters(150)

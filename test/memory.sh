@@ -24,6 +24,7 @@ check adapter 106 8
 check adapter 106 255
 check shallow 65 8
 check longest 16700 8
+check long_unknown 23427 8
 
 # The largest budget is an extreme too.
 check empty_then_misfits 4294967295 8
