@@ -1,6 +1,7 @@
 // These tests pack fragments and unpack them again, in memory.
 import codec
 import random
+import sim
 import ./archive { Header }
 import ./block { Settings, Writer }
 import ./packer { Packer }
@@ -149,5 +150,23 @@ test "a block that's changed and given a right checksum is refused, or gives the
       forgery = concat([bytes[..27], archive.block_prefix(altered), altered, bytes[end..]])
       expect (unpacked(forgery) catch Damage(_) { texts }) == texts
     }
+  }
+}
+
+// Two listings are in hand at once, and each core keeps some that it has freed. The budget has
+// nothing for those, so they have to fit in the fixed allowance.
+test "a listing takes a few megabytes, whatever its fragments' lengths and Ns" {
+  set_time_limit(120s)
+  var rng = random.new(1), at = 0
+  (longest, letters) = (each(2000, 30_000, records.max_length), each("ACGT", "ACGTNNNN", "N"))
+  text = random_letters(edit rng, longest, letters)
+  texts = List.filled_by(4_000_000 / longest, _ => text[rng.below(longest / 2)..].list())
+  bytes = packed(texts, Settings { mismatch_limit: 8, is_ordered: true })
+
+  unpacker = Unpacker(size => next_piece(bytes, edit at, size))
+  var group = Gathered(unpacker.parts, 0, texts.size).in_order()
+  while not group.is_empty() {
+    taken = sim.bytes_allocated(() => { _ = group.next_listing(unpacker.letters, pages_at_once) })
+    expect taken <= 7 << 20
   }
 }
