@@ -237,10 +237,10 @@ inline fn addresses_in_order(entries: [Entry], first: Size, end: Size) -> List<u
   addresses
 }
 
-// Lists the group's next fragments, up to a number of pages.
+// Lists the group's next fragments, in at most so many pages, and in fewer if they're large.
 pub simd fn Group.next_listing(edit self, letters: Letters, page_count: Size) -> Listing {
   var listing = Listing.empty(), open = Page {}
-  while listing.page_count() < page_count and @addresses.pop() is some(address) {
+  while not listing.fills(page_count) and @addresses.pop() is some(address) {
     record = @found.at(address)
     spot = Spot.at(record.head.place & ~has_marks)
     for i in 0..Int(record.edit_count) { open.edits.push(record.edit_at(i).moved(open.text_size)) }

@@ -41,8 +41,12 @@ pub inline fn Spot.at(place: u64) -> Spot {
 // The offsets of the edits count from the start of the page's text.
 pub data Page { heads: List<Head> = [], edits: List<Edit> = [], text_size: Size = 0 }
 
+inline fn Page.size(self) -> Size { @text_size + 4 * @edits.size }
+
 pub type Listing {
   pages: List<Page> = [],
+  // The sum of the pages' sizes.
+  size: Size = 0,
   // If a block's fragments cover its letters many times, both strands are spelled here just once.
   strands: List<u8> = [],
 }
@@ -51,21 +55,30 @@ pub fn Listing.empty() -> Listing { Listing {} }
 pub fn Listing.page_count(self) -> Size { @pages.size }
 pub fn Listing.fragment_count(self) -> Size { @pages.sum(page => page.heads.size) }
 
-pub fn Listing.discard_first(edit self, count: Size) { @pages.remove_range(0, count) }
+// Whether it's as large as this many pages should be. A long fragment can make one over twice that.
+pub fn Listing.fills(self, page_count: Size) -> Bool { @size >= page_count * page_size }
+
+pub fn Listing.discard_first(edit self, count: Size) {
+  @size -= @pages[..count].sum(page => page.size())
+  @pages.remove_range(0, count)
+}
 
 // Adds a fragment to the open page, which already has its edits.
 pub inline fn Listing.add(edit self, edit open: Page, head: Head) {
   open.heads.push(head)
   open.text_size += Int(head.length) + 1
-  if open.text_size + 4 * open.edits.size >= page_size { @close(edit open) }
+  if open.size() >= page_size { @close(edit open) }
 }
 
 pub fn Listing.close(edit self, edit open: Page) {
   if open.heads.is_empty() { return }
-  var next = Page {}
-  next.heads.reserve_exact(open.heads.size + 8)
-  next.edits.reserve_exact(open.edits.size + 128)
-  @pages.push(replace(edit open, next))
+
+  // A copy has no spare room, and the open page's lists don't have to grow again.
+  @pages.push(copy open)
+  @size += open.size()
+  open.heads.clear()
+  open.edits.clear()
+  open.text_size = 0
 }
 
 // How far the columns have been read.
