@@ -54,6 +54,15 @@ def shallow():
     return (genome[start:start + 150] for start in starts)
 
 
+def many_indexes():
+    """The index is made again and again, smaller and larger, as the drafts run out of room."""
+    genome = letters(2_583_000)
+    starts = (rng.randrange(len(genome) - 21) for _ in range(984_000))
+    yield from (genome[start:start + 21] for start in starts)
+    yield from (letters(8) for _ in range(1_000_000))
+    yield from (letters(32, b"ACGT" * 3 + b"ACNN") for _ in range(53_000))
+
+
 def longest():
     genome = letters(3_000_000)
     starts = (rng.randrange(len(genome) - 65_535) for _ in range(500))

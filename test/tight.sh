@@ -23,3 +23,9 @@ check 122 8 extremes.py short_then_long
 
 # Long fragments of uneven length, all stored whole, whose blocks leave the allocator many gaps.
 "$here/budget.py" 327 328 110
+
+# This one's peak depends on which core gets which block, so it's packed many times.
+check 31 255 extremes.py many_indexes
+for _ in $(seq 20); do
+  python3 "$here/within.py" 31 "$count" "$PROGRAM" pack in packed --ordered --memory 31 --mismatches 255
+done
