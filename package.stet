@@ -6,3 +6,8 @@ limits src/main.stet
   may read $1, /dev/stdin, /dev/stdout
   may edit $2
   only src/main may use files
+
+limits test/freed_index.stet
+  may read /proc/self/status
+  may edit $SKIP_FILE
+  only test/freed_index may use files
