@@ -1,7 +1,15 @@
 // What the allocator takes for lists of bytes, as it was measured.
 
 // A list of this size goes back to the system as soon as it's freed. A smaller one may not.
-pub const returned_at_once = 32 << 20
+const returned_at_once = 32 << 20
+
+// Returns a list of zeros that goes back to the system as soon as it's freed. Its spare room is
+// never touched, and so takes no memory.
+pub fn returnable_zeros(count: Size) -> List<u64> {
+  var zeros = List.filled(max(count, returned_at_once / 8), u64(0))
+  zeros.truncate(count)
+  zeros
+}
 
 // It has four sizes of block for each doubling, and all are multiples of 16.
 inline fn step_bits(size: Size) -> Size { max(u64(max(size - 1, 0)).bit_width() - 3, 4) }

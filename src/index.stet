@@ -5,6 +5,7 @@
 // is full is left out, since a fragment has others.
 import parallel
 import ./draft { Chain, Draft, Growth, Place }
+import ./heap
 import ./planes { Planes }
 import ./records { place_bits }
 import ./sampling { Key, Rarity }
@@ -108,7 +109,10 @@ pub fn Index.empty() -> Index { Index { rarity: 0, slots: [] } }
 
 // Indexes the chains from `first_id` on.
 pub fn Index.new(chains: Draft, rarity: Rarity, slot_count: Size, first_id: Size = 0) -> Index {
-  var made = Index { rarity, slots: List.filled(slot_count.round_up(part_count * bucket_size), 0) }
+  var made = Index {
+    rarity,
+    slots: heap.returnable_zeros(slot_count.round_up(part_count * bucket_size)),
+  }
 
   var wave = List<Stretch>(), seed_count = 0
   for id in first_id..chains.chains.size {

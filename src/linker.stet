@@ -6,7 +6,6 @@ import ./batch { Batch, Label, Shelf, Shelves, copies_labeled, copies_on }
 import ./block { Settings }
 import ./draft { Chain, Draft }
 import ./forecast { Shape, Trend }
-import ./heap
 import ./index { Index, Seeds }
 import ./layout { Members }
 import ./memory { Limits }
@@ -58,8 +57,7 @@ pub type Linker {
   // How much more the fragments that were last resumed took than their shelves, as a share of
   // those.
   swelling: F64 = 0.0,
-  // The allocator may hold on to what small indexes and the largest round have taken.
-  small_index_bytes: Size = 0,
+  // The allocator may hold on to what the largest round has taken.
   most_round_bytes: Int = 0,
 }
   // A round that doesn't search answers no requests, so their fragments would be lost.
@@ -122,8 +120,7 @@ pub fn Linker.end_round(edit self, limits: Limits) {
   // Rounds will be larger once there's more memory.
   planned = max(@round_letters, @new_letters) * 3 / 2
   if not @shape().holds(needed)
-      and @trend.shape_for_more(planned, @room_for_index(limits)) is some(shape)
-      and kept_when_freed(shape) <= @room(limits) {
+      and @trend.shape_for_more(planned, @room_for_index(limits)) is some(shape) {
     @make_index(shape)
   }
 
@@ -368,12 +365,6 @@ fn Linker.shape(self) -> Shape {
 fn Linker.make_index(edit self, shape: Shape) {
   @seeds = Index.empty()  // The old table is freed first.
   @seeds = Index(@chains, shape.rarity, shape.slot_count, @first_id)
-  @small_index_bytes += kept_when_freed(shape)
-}
-
-fn kept_when_freed(shape: Shape) -> Size {
-  size = index.slot_size * shape.slot_count
-  if size < heap.returned_at_once { size } else { 0 }
 }
 
 // All that can't be given up again.
@@ -399,7 +390,7 @@ fn Linker.laid_out_bytes(self) -> Size { @lasting_bytes() + layout.bytes_for(@ch
 fn Linker.free_bytes(self, limits: Limits, round_bytes: Int) -> Int {
   free = limits.usable - max(@laid_out_bytes(), @lasting_bytes() + @seeds.size_in_bytes())
   lasting = limits.lasting else return free
-  min(free, lasting - @laid_out_bytes() - @small_index_bytes - round_bytes)
+  min(free, lasting - @laid_out_bytes() - round_bytes)
 }
 
 fn Linker.room_for_work(self, limits: Limits) -> Size { memory.for_work(@free_bytes(limits, 0)) }
