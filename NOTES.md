@@ -1,7 +1,12 @@
 # Notes
 
 ## Open questions
-None.
+- Should `pack` refuse an input file that grows while it's being read? Today it packs the bytes that
+  were there when it began, and succeeds, even if that cuts a fragment short. It does the same with a
+  pipe whose writer dies. Refusing a last line with no newline would catch most of both.
+- Should Ctrl-C remove the half-written output? Today your files stay as they were, but a hidden
+  `.NAME.….saving~` is left beside the output, until the next run that writes to that name.
+- Is a file with only a byte-order mark empty? Today it's one fragment with no letters.
 
 ## Rules that must always hold
 1. I get every fragment back exactly as often as it went in, on its original strand, with its errors

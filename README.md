@@ -67,15 +67,17 @@ about runs that finish, so it doesn't rule out a crash unless it says so.
 - *One place for each fragment.* Each line that's handed to the packer becomes one member or one
   loner, however the rounds go and however little memory there is. Each member that's taken into a
   block is written there once, in a chain or as a loner. These proofs follow a fragment's number, and
-  not its letters. They leave out the step between, which deals members and loners out to blocks.
+  not its letters. They leave out the steps between, which store the members and deal them and the
+  loners out to blocks.
 - *Decoding undoes encoding,* for the entropy coder, for a column of numbers, and for a whole block's
   columns if they're within the decoder's limits. So it does for packed letters, on either strand,
   for the step from one fragment's number to the next, and for a member's record in memory. Turning
   fragments into columns and back isn't proved, and nor are finding mismatches, merging and voting.
 - *Order.* `unpack` sorts a group of fragments into the order of their numbers if each number is there
   once, and refuses it if not.
-- *The checks below can't be skipped.* `pack` succeeds only if what it wrote was read back and
-  matched, and `unpack` only if the count and digest of the lines that it spelled matched.
+- *The checks below can't be skipped.* `pack` succeeds only if its check was given every block and
+  passed, and `unpack` only if the count and digest of the lines that it spelled matched. Writing
+  those blocks and lines out is only tested.
 - *Letters.* In a row of input, A, C, G and T get their codes and every other byte is marked. Codes
   and changes are spelled as the right letters. The bit tricks that reverse, complement and compare
   56 letters are right.
@@ -87,8 +89,9 @@ about runs that finish, so it doesn't rule out a crash unless it says so.
   can crash that planning. Counting what's in use, and so the real peak, is only tested.
 
 **Checked on every run**
-- `pack` reads back the header and each block as it writes them, with the code that `unpack` runs. It
-  finishes only if the count and a 64-bit digest of those fragments match the input's.
+- `pack` decodes the header and each block before it writes them, with the code that `unpack` runs. It
+  finishes only if the count and a 64-bit digest of those fragments match the input's. That's done in
+  memory, so to check the copy on disk, run `readpack unpack run.orp /dev/null`.
 - With `--ordered`, it also puts each block away and gathers and spells its fragments again, as
   `unpack` does to restore the order. The digest covers each fragment's place, and each place has to
   come exactly once. It takes a few blocks at a time and sorts none, since there's no room to hold
@@ -107,7 +110,8 @@ about runs that finish, so it doesn't rule out a crash unless it says so.
 - Peak memory is within the budget, in packing and in unpacking: on extreme inputs, and on drawn
   ones of any length, coverage and options, with budgets near their least. The scripts in slow/ try
   more and larger ones. The margin for the allocator comes from measuring it on Linux, so run those
-  again after an upgrade of Stet.
+  again after an upgrade of Stet. It's thinnest, at some 7 MiB, for a run of about 5x on its least
+  budget.
 - An archive that's cut short or has a bit flipped is refused, and a damaged block doesn't crash the
   decoder.
 - An output that's the input is refused, whether it's reached by a name, a link or a redirection.
