@@ -1,4 +1,5 @@
 // These tests run the real main on a simulated machine.
+import sim
 import server/scenarios {
   CommandResult, check_all_or_nothing, read_file, read_file_bytes, run_command, write_file,
 }
@@ -179,4 +180,59 @@ test "a file of several pieces gives the same archive as a stream, and its bad l
     write_file("in", "{text}AC-\n")
     expect run_command("pack in packed") == refused(1, "line 91: column 3 isn't A, C, G, T or N")
   })
+}
+
+// Every line of `first` and `second` differs, so a read that comes after the change shows.
+fn expect_whole_or_refused(first: Str, second: Str) {
+  with_tool(() => {
+    var refusals = 0
+    for operation in 1..100 {
+      write_file("in", first)
+      write_file("packed", "old")
+      (outcome, change) = sim.pause_at_file_operation(
+        operation,
+        1m,
+        () => run_command("pack in packed --ordered"),
+        _ => write_file("in", second),
+      )
+
+      if outcome == CommandResult {} {
+        back = run_command("unpack packed -").stdout
+        is_whole = back == first.replace("\r", "") or back == second.replace("\r", "")
+        expect is_whole
+      } else {
+        expect outcome == refused(2, "the input changed while it was being read")
+        expect read_file("packed") == "old"
+        refusals += 1
+      }
+
+      if change is none { break }
+      expect operation < 99  // So no operation was left out.
+    }
+
+    expect refusals > 0
+  })
+}
+
+test "whenever a small file changes its size, it's packed whole or refused" with scenarios {
+  // Cut to the size of the shorter, the longest ends in half a CR LF, which is a bad letter.
+  (first, second) = each(
+    ("", "GG\n"),
+    ("AC\n", "GGTT\n"),
+    ("AC\n", "GG\r\nTT\n"),
+    ("GGTT\n", "AC\n"),
+    ("GGTT\n", ""),
+  )
+  expect_whole_or_refused(first, second)
+}
+
+test "whenever a file of several pieces changes its size, it's packed whole or refused"
+    with scenarios {
+  set_time_limit(120s)
+  (shorter, longer) = ("{"A".repeat(999)}\n".repeat(270), "{"C".repeat(998)}\n".repeat(280))
+  if each(true, false) {
+    expect_whole_or_refused(shorter, longer)
+  } else {
+    expect_whole_or_refused(longer, shorter)
+  }
 }

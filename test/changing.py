@@ -1,14 +1,20 @@
 #!/usr/bin/env python3
-"""Changes a file while `pack` is reading it. The built program is in $PROGRAM."""
+"""Changes a file while `pack` is reading it, however it was given. The program is in $PROGRAM."""
 import os
 import signal
 import subprocess
 import sys
 import time
+from subprocess import PIPE
 
 LINE = b"ACGTTGCAAG" * 15 + b"\n"
 TEXT = (LINE * 700_000)[:100_000_000]
-REFUSED = (2, b"readpack: the input changed while it was being read\n")
+REFUSED = (2, b"", b"readpack: the input changed while it was being read\n")
+
+
+def read(path):
+    with open(path, "rb") as file:
+        return file.read()
 
 
 def write(path, contents, mode="wb"):
@@ -33,18 +39,18 @@ def pause_while_reading(process):
 
 
 def pack_during(change, script):
-    """Returns the exit code and the message of a run that was sure to meet the change."""
+    """Returns the exit code, the output and the message of a run that was sure to meet the change."""
     for _ in range(20):
         write("in", TEXT)
         write("packed", b"old")
-        process = subprocess.Popen(["sh", "-c", script], stderr=subprocess.PIPE)
+        process = subprocess.Popen(["sh", "-c", script], stdout=PIPE, stderr=PIPE)
         is_reading = pause_while_reading(process)
         if is_reading:
             change()
         process.send_signal(signal.SIGCONT)
-        message = process.communicate()[1]
+        printed, message = process.communicate()
         if is_reading:
-            return process.returncode, message
+            return process.returncode, printed, message
     sys.exit(f"{script}: it was never caught reading: {message}")
 
 
@@ -52,16 +58,49 @@ def grow():
     write("in", LINE, "ab")
 
 
+def grow_by_half_an_ending():
+    write("in", b"\r", "ab")
+
+
 def shrink():
     os.truncate("in", len(TEXT) * 3 // 4)
+
+
+def empty():
+    os.truncate("in", 0)
+
+
+def touch():
+    os.utime("in", (0, 0))
+
+
+def replace():
+    write("other", LINE)
+    os.rename("other", "in")
 
 
 if not os.path.exists("/proc/self/io"):
     write(os.environ["SKIP_FILE"], b"there's no /proc to say how much has been read")
     sys.exit()
 
-script = 'exec "$PROGRAM" pack in packed --ordered'
-for change in [grow, shrink]:
-    outcome = pack_during(change, script)
-    assert outcome == REFUSED, (script, change.__name__, outcome)
-    assert open("packed", "rb").read() == b"old" and sorted(os.listdir()) == ["in", "packed"]
+# The last two can only be read as streams: one is open for writing, and one is partly read.
+for script in [
+    'exec "$PROGRAM" pack in packed',
+    'exec "$PROGRAM" pack in -',
+    'exec "$PROGRAM" pack /dev/stdin packed < in',
+    'exec "$PROGRAM" pack - packed < in',
+    'exec "$PROGRAM" pack - packed <> in',
+    'exec < in; read -r first; exec "$PROGRAM" pack - packed',
+]:
+    for change in [grow, grow_by_half_an_ending, shrink, empty]:
+        outcome = pack_during(change, script)
+        assert outcome == REFUSED, (script, change.__name__, outcome)
+        assert read("packed") == b"old" and sorted(os.listdir()) == ["in", "packed"]
+
+    # These leave the size of the file that's being read as it was.
+    write("in", TEXT)
+    printed = subprocess.check_output(["sh", "-c", script])
+    expected = read("packed")
+    for change in [touch, replace]:
+        assert pack_during(change, script) == (0, printed, b""), (script, change.__name__)
+        assert read("packed") == expected
