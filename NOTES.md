@@ -1,9 +1,6 @@
 # Notes
 
 ## Open questions
-- Should `pack` refuse an input file that grows while it's being read? Today it packs the bytes that
-  were there when it began, and succeeds, even if that cuts a fragment short. It does the same with a
-  pipe whose writer dies. Refusing a last line with no newline would catch most of both.
 - Should Ctrl-C remove the half-written output? Today your files stay as they were, but a hidden
   `.NAME.….saving~` is left beside the output, until the next run that writes to that name.
 - Is a file with only a byte-order mark empty? Today it's one fragment with no letters.
@@ -17,6 +14,7 @@
 5. A damaged or incomplete archive is reported, and never passed off as my data.
 6. A run that fails leaves my files as they were.
 7. However tight the budget, I get every fragment back exactly, and in order if I asked for that.
+8. `pack` never succeeds on a file whose size changed while it was being read.
 
 ## Other rules
 - The input has one fragment on each line, in the letters A, C, G, T and N. FASTQ and FASTA are
@@ -27,6 +25,8 @@
 - The mismatch limit is measured against the consensus that's finally stored, which is voted once a
   chain is complete. An N always counts as a mismatch.
 - An empty line is a fragment with no letters. Lower-case letters and other IUPAC codes are refused.
+- A file that changed is reported as that, even if it has a bad line too. Only the size of the file
+  that was opened counts, so it may be touched, renamed or replaced meanwhile.
 - Line endings aren't data. CR LF, a missing last newline and a byte-order mark are accepted, and
   every line comes back ending in LF.
 - The memory budget is an average, and has to hold after every line. So input that starts with many

@@ -17,7 +17,13 @@ The input has one fragment on each line, in the letters A, C, G, T and N.
 
 `-` is standard input or output. To pack the letters of a FASTQ file, without its names or qualities:
 
+    set -o pipefail
     awk 'NR % 4 == 2' run.fastq | out/readpack pack - run.orp
+
+Pack a file only once it's complete. If its size when `pack` has finished reading isn't what it was at
+the start, `pack` says that it changed while it was being read, and writes no archive. But it can't tell
+that a file's writer has paused, or that a pipe's writer has died, and then it packs what has arrived.
+With `pipefail`, the pipeline fails if its writer does, so check that before you delete anything.
 
 | Option of `pack` | Default | Meaning |
 |-|-|-|
@@ -33,7 +39,7 @@ want about 85 bytes. With 75 the archive is a fifth larger, and on the least bud
 three times as large.
 
 It exits with 1 if the input is refused or the archive is damaged, and with 2 for a wrong command line
-or a file that can't be read or written.
+or a file that can't be read or written, or that changed while `pack` was reading it.
 
 ## Size and speed
 These are simulated runs with the default options, on four cores. It hasn't been tried on a real run.
@@ -115,4 +121,5 @@ about runs that finish, so it doesn't rule out a crash unless it says so.
 - An archive that's cut short or has a bit flipped is refused, and a damaged block doesn't crash the
   decoder.
 - An output that's the input is refused, whether it's reached by a name, a link or a redirection.
+- A file that grows or shrinks while `pack` reads it is refused, whether it's named or redirected.
 - After a failure, a kill or a power loss, an output file is the old one or the whole new one.

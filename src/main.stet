@@ -35,6 +35,7 @@ PackOptions is cli.Cli { mismatches as "--mismatches N", memory as "--memory BYT
 
 data BadLine { number: Int, refusal: Refusal }
 type SameFile {}
+type InputChanged {}
 
 fn check_distinct(source: Path?, output: Path?) {
   first = file_behind(source, "/dev/stdin") else return
@@ -72,12 +73,30 @@ fn pack(source: Path?, output: Path?, options: PackOptions) {
 
 fn read_fragments(source: Path?, edit packer: Packer) {
   opened = if source is some(path) { io.open(path) } else { io.open_stdin() }
-  file = take opened else return read_stream(io.stdin(), edit packer)
-  found = file.stat()
-  if found.kind is :file and found.size > piece_size {
-    read_in_parallel(file, found.size, edit packer)
+  size = size_if_regular(opened)
+  read_input(opened, size, edit packer) catch e {
+    // A read that's cut short is `busy`, even if the file has grown back since. And a change can
+    // make a good line look bad, by cutting its CR LF in two.
+    has_shrunk = size is not none and e is io.Error(io.Error { reason: :busy, .. })
+    if has_shrunk or size_if_regular(opened) != size { fail InputChanged {} }
+    fail e
+  }
+
+  if size_if_regular(opened) != size { fail InputChanged {} }
+}
+
+// Standard input may be a regular file even if it wasn't opened as one, as when it's partly read.
+fn size_if_regular(opened: io.File?) -> Int? {
+  found = if opened is some(file) { file.stat() } else { try io.stat("/dev/stdin") }
+  if found.kind is :file { found.size } else { none }
+}
+
+fn read_input(opened: io.File?, size: Int?, edit packer: Packer) {
+  file = opened else return read_stream(io.stdin(), edit packer)
+  if size is some(known) and known > piece_size {
+    read_in_parallel(file, known, edit packer)
   } else {
-    read_stream(file.into_reader(), edit packer)
+    read_stream(file.reader(), edit packer)
   }
 }
 
@@ -198,6 +217,7 @@ fn main() -> u8 {
       BadLine(line) => io.report(1, "readpack: line {line.number}: {line.refusal}")
       Damage(found) => io.report(1, "readpack: {found.message}")
       SameFile(_) => io.report(2, "readpack: the output would replace the input")
+      InputChanged(_) => io.report(2, "readpack: the input changed while it was being read")
       io.Error(error) => io.report(2, "readpack: {error}")
     }
   }
