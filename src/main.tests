@@ -34,6 +34,22 @@ test "line endings aren't part of a fragment, and no fragments make an archive t
   })
 }
 
+test "a byte-order mark alone is an empty input" with scenarios {
+  with_tool(() => {
+    for (input, output) in [
+      ("\u{feff}", ""),
+      ("\u{feff}\r\n", "\n"),
+      ("\u{feff}ACGTN\n\nGGT", "ACGTN\n\nGGT\n"),
+    ] {
+      write_file("in", input)
+      for command in ["pack in packed", "pack in packed --ordered", "pack - packed --ordered"] {
+        expect run_command(command, input: input) == CommandResult {}
+        expect run_command("unpack packed -") == CommandResult { stdout: output }
+      }
+    }
+  })
+}
+
 test "chains change the order, unless it's to be kept" with scenarios {
   (left, right) = ("AAGCTTCAGGATCCGTTACGATCGGA\n", "CTTCAGGATCCGTTACGATCGGATTC\n")
   with_tool(() => {
