@@ -6,9 +6,8 @@ type Outcome = (List<List<u8>>, Refusal?)
 
 fn plain_read(text: [u8]) -> Outcome {
   var texts = List<List<u8>>()
-  for i, whole in text.split_inclusive('\n') {
-    marked = whole.strip_suffix("\r\n") else whole.strip_suffix("\n") else whole
-    line = if i == 0 { marked.strip_prefix(byte_order_mark) else marked } else { marked }
+  for whole in (text.strip_prefix(byte_order_mark) else text).split_inclusive('\n') {
+    line = whole.strip_suffix("\r\n") else whole.strip_suffix("\n") else whole
     if line.size > max_length { return (texts, :too_long) }
     if line.find_where(byte => not "ACGTN".has(byte)) is some(at) {
       return (texts, :bad_letter(at + 1))
@@ -51,6 +50,12 @@ test "pieces of any size agree with a plain reading" (
 test "odd endings agree with a plain reading" {
   text = each("", "\n", "\r", "AC\r", "A\r\r\n", "\u{feff}", "\u{feff}\n", "A\n\u{feff}A")
   expect read_in_pieces(text, 4) == plain_read(text)
+}
+
+test "a byte-order mark never adds, removes or changes a fragment" {
+  parts = ["", "A", "N", "\r", "\n", "x"]
+  text = "{each(parts)}{each(parts)}{each(parts)}"
+  expect read_in_pieces("\u{feff}{text}", each(4, 5, 100)) == read_in_pieces(text, 100)
 }
 
 test "every byte but the five letters and a line's end is refused" {
