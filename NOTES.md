@@ -3,7 +3,6 @@
 ## Open questions
 - Should Ctrl-C remove the half-written output? Today your files stay as they were, but a hidden
   `.NAME.….saving~` is left beside the output, until the next run that writes to that name.
-- Is a file with only a byte-order mark empty? Today it's one fragment with no letters.
 
 ## Rules that must always hold
 1. I get every fragment back exactly as often as it went in, on its original strand, with its errors
@@ -28,7 +27,8 @@
 - A file that changed is reported as that, even if it has a bad line too. Only the size of the file
   that was opened counts, so it may be touched, renamed or replaced meanwhile.
 - Line endings aren't data. CR LF, a missing last newline and a byte-order mark are accepted, and
-  every line comes back ending in LF.
+  every line comes back ending in LF. A mark alone is an empty input, and with a line ending it's one
+  empty fragment.
 - The memory budget is an average, and has to hold after every line. So input that starts with many
   long fragments can be refused even though short ones follow.
 - Where memory is short, fragments are stored whole, so the archive grows and nothing more is refused.

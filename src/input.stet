@@ -77,9 +77,6 @@ pub inline fn read_piece<E>(
   }
 
   if not text.starts_with(byte_order_mark) { return parse(text, end) }
-
-  // A mark alone is a line with no letters.
-  if end == byte_order_mark.size { (text[byte_order_mark.size], end) = ('\n', end + 1) }
   parse(text[byte_order_mark.size..], end - byte_order_mark.size)
 }
 
