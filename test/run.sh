@@ -44,3 +44,16 @@ cmp in kept
 cp packed kept
 expect_exit 2 sh -c '"$PROGRAM" unpack packed - >> packed'
 cmp packed kept
+
+# The budget has to hold after every line, though the empty lines would bring the average under it.
+fragments() { python3 -c "print(('ACGTTGCAAG' * 15 + '\n') * $1 + '\n' * 100_000, end='')"; }
+
+fragments 132105 > in
+for input in in -; do
+  expect_exit 1 "$PROGRAM" pack $input refused --memory 33 < in
+  expect_text err 'line 132105: the fragments so far need 65 bytes each'
+  test ! -e refused
+done
+
+fragments 132104 > in
+expect_exit 0 "$PROGRAM" pack in packed --memory 33
