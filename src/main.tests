@@ -1,7 +1,9 @@
 // These tests run the real main on a simulated machine.
 import sim
+import unix { SignalKind }
 import server/scenarios {
   CommandResult, check_all_or_nothing, read_file, read_file_bytes, run_command, write_file,
+  main_host, start_command,
 }
 
 const reads = "ACGT\n\nGGNNA\nACGT\n"
@@ -251,4 +253,49 @@ test "whenever a file of several pieces changes its size, it's packed whole or r
   } else {
     expect_whole_or_refused(longer, shorter)
   }
+}
+
+fn file_names() -> List<Text> { main_host().edit_disk(disk => disk.files.keys().sorted()) }
+
+test "whenever a signal comes, it ends the run and leaves only an old or a whole output"
+    with scenarios {
+  (signal, exit_code) = each((SignalKind.int, 130), (SignalKind.term, 143), (SignalKind.hup, 129))
+  command = each("pack in out", "unpack packed out")
+  with_tool(() => {
+    expect run_command("pack in packed") == CommandResult {}
+    expect run_command(command) == CommandResult {}
+    (whole, names) = (read_file_bytes("out"), file_names())
+    for operation in 1..100 {
+      write_file("out", "old")
+      process = start_command(command)
+      (ended, sent) = sim.pause_at_file_operation(
+        operation,
+        1m,
+        () => process.wait_for_exit(1s),
+        _ => process.signal(signal),
+      )
+
+      expect file_names() == names
+      expect process.stderr() == ""
+      if sent is none { break }
+      expect ended == exit_code
+      expect read_file("out") == "old" or read_file_bytes("out") == whole
+      expect operation < 99  // So no operation was left out.
+    }
+  })
+}
+
+test "whichever change to the disk fails, no other file is left" with scenarios {
+  command = each("pack in out", "unpack packed out")
+  with_tool(() => {
+    expect run_command("pack in packed") == CommandResult {}
+    write_file("out", "old")
+    names = file_names()
+    for passed in 0..20 {
+      main_host().edit_disk(disk => { disk.failing_changes = [passed] })
+      exit_code = run_command(command).exit_code
+      expect file_names() == names
+      if passed == 19 { expect exit_code == 0 }  // So no change was left out.
+    }
+  })
 }
