@@ -12,7 +12,7 @@ import ./block { Settings }
 import ./damage { Damage }
 import ./input { Refusal, piece_size }
 import ./memory
-import ./packer { Packer }
+import ./packer { Packer, Plan }
 import ./pages { Lines }
 import ./unpacker { Unpacker }
 
@@ -53,10 +53,15 @@ fn file_behind(operand: Path?, stream: Path) -> io.Stat? {
 
 fn pack(source: Path?, output: Path?, options: PackOptions) {
   // It succeeds only if all the input was read, and the archive was found to give it back.
-  claim before Packer.finish(_, _) { read_fragments returned _ }
-  claim if succeeds { Packer.finish returned _ }
-  claim before Packer.finish(packer, _) {
-    packer.settings == Settings { mismatch_limit: options.mismatches, is_ordered: options.ordered }
+  claim before Packer.finish(_) { read_fragments returned _ }
+  claim before Plan.write(plan) {
+    last Packer.finish returned made and made.header == plan.header
+  }
+
+  claim if succeeds { Plan.write returned _ }
+  claim before Plan.write(plan) {
+    plan.header.settings
+      == Settings { mismatch_limit: options.mismatches, is_ordered: options.ordered }
   }
 
   check_distinct(source, output)
@@ -68,7 +73,8 @@ fn pack(source: Path?, output: Path?, options: PackOptions) {
     fail BadLine { number: packer.count() + 1, refusal }
   }
 
-  io.save_or_print(output, write => packer.finish(write))
+  var plan = packer.finish()
+  io.save_or_print(output, write => plan.write(write))
 }
 
 fn read_fragments(source: Path?, edit packer: Packer) {

@@ -129,11 +129,42 @@ const max_jobs_at_once = 128
 // Some blocks as they're written, each with its prefix, and what's left of their job.
 data Output { frames: List<List<u8>> = [], rest: Job? = none }
 
+// All the fragments in their places, ready to be coded. `for_work` is the memory for that.
+pub type Plan { pub readonly header: Header, placed: Layout, loners: Shelves, for_work: Size }
+
+// Does the rest of the chaining, which can take most of the run.
+pub fn Packer.finish(edit self) -> Plan {
+  claim result.header.settings == old @settings and result.header.tally == old @tally
+
+  header = Header { settings: @settings, tally: @tally }
+  usable = @load.usable(@budget) - audit.bytes_for(header)
+  linked = @finish_linking(usable)
+  loners = take linked.loners
+  placed = Layout(
+    take linked.chains,
+    take linked.members,
+    header.settings.is_ordered,
+    usable - loners.size_in_bytes(),
+  )
+  for_work = memory.for_work(usable - placed.size_in_bytes() - loners.size_in_bytes())
+  Plan { header, placed, loners, for_work }
+}
+
+fn Packer.finish_linking(edit self, usable: Size) -> Linked {
+  // Each fragment ends up as a member or as a loner, and just once.
+  claim every number: u32 { result.copies(number) == Int(number < old @linked_count) }
+
+  unfinished = replace(edit @linker, Linker(@settings))
+  @linked_count = 0
+  unfinished.finish(usable)
+}
+
 // Passes the archive to `write`, a piece at a time. People delete what they've packed, so all
 // of it is read back here, and this doesn't return unless the fragments are those that were added.
-pub fn Packer.finish<E>(edit self, write: fn([u8]) fails E) {
+// A plan can be written only once.
+pub fn Plan.write<E>(edit self, write: fn([u8]) fails E) {
   // Every block comes from `run_wave`, and is within the mismatch limit that the user set.
-  claim before run_wave(_, _, _, used) { used.settings == old @settings }
+  claim before run_wave(_, _, _, used) { used.settings == old @header.settings }
   claim never uses Columns.encode except [run_wave]
 
   // What's written is what the audit has read, and it ends only when that gives back every
@@ -147,36 +178,26 @@ pub fn Packer.finish<E>(edit self, write: fn([u8]) fails E) {
     write_header.calls.size == 1
       and write_frames.calls.size == Audit.add.calls.size
       and last Audit.gives_back(_, packed) returned true
-      and packed == old @tally
+      and packed == old @header.tally
   }
 
-  header = Header { settings: @settings, tally: @tally }
+  header = @header
   header_bytes = header.encode()
   var checked = Audit(header_bytes) catch _ { panic("the archive's header can't be read") }
   write_header(header_bytes, write)
 
-  usable = @load.usable(@budget) - audit.bytes_for(header)
-  linked = @finish_linking(usable)
-  var loners = take linked.loners
-  placed = Layout(
-    take linked.chains,
-    take linked.members,
-    header.settings.is_ordered,
-    usable - loners.size_in_bytes(),
+  var jobs = Deque.of(
+    List.filled_by(@placed.region_starts.size, i => Job.region(i, 0)) + loner_jobs(@loners)
   )
-  for_work = memory.for_work(usable - placed.size_in_bytes() - loners.size_in_bytes())
-
-  var jobs =
-    Deque.of(List.filled_by(placed.region_starts.size, i => Job.region(i, 0)) + loner_jobs(loners))
   var discarded: Size = 0
   while not jobs.is_empty() {
-    wave = next_wave(edit jobs, for_work).map(job => job.after_discarding(discarded))
-    outputs = run_wave(wave, placed, loners, header)
+    wave = next_wave(edit jobs, @for_work).map(job => job.after_discarding(discarded))
+    outputs = run_wave(wave, @placed, @loners, header)
 
     // The shelves alone may fill the budget, and each core keeps more and more of what it has
     // freed.
     if wave.last() is some(:loners(_, end)) {
-      loners.discard_first(end)
+      @loners.discard_first(end)
       discarded += end
     }
 
@@ -186,22 +207,13 @@ pub fn Packer.finish<E>(edit self, write: fn([u8]) fails E) {
 
     var frames = List<List<u8>>()
     for output in take outputs { frames.append(take output.frames) }
-    checked.add(frames, for_work) catch _ { panic("a block that was just coded can't be read") }
+    checked.add(frames, @for_work) catch _ { panic("a block that was just coded can't be read") }
     write_frames(frames, write)
   }
 
   if not checked.gives_back(header.tally) {
     panic("the archive doesn't hold the fragments that were read")
   }
-}
-
-fn Packer.finish_linking(edit self, usable: Size) -> Linked {
-  // Each fragment ends up as a member or as a loner, and just once.
-  claim every number: u32 { result.copies(number) == Int(number < old @linked_count) }
-
-  unfinished = replace(edit @linker, Linker(@settings))
-  @linked_count = 0
-  unfinished.finish(usable)
 }
 
 // A claim can name these, and can't name `write`.

@@ -11,7 +11,8 @@ fn packer_of(text: Str) -> Packer {
 // `claimed` is what the packer is made to believe that it read.
 fn finish_as(text: Str, claimed: Str) {
   var made = Packer { ..packer_of(text), tally: packer_of(claimed).tally }
-  made.finish(_ => {})
+  var plan = made.finish()
+  plan.write(_ => {})
 }
 
 test "packing stops if the archive wouldn't give back what was read" {

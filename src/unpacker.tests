@@ -13,7 +13,8 @@ fn packed(texts: [List<u8>], settings: Settings) -> List<u8> {
   var packer = Packer(settings, 1 << 20), out = List<u8>()
   for lines in texts.chunks(20) { packer.add([packer.examine(piece_of_lines(lines))]) }
 
-  packer.finish(piece => out.extend(piece))
+  var plan = packer.finish()
+  plan.write(piece => out.extend(piece))
   out
 }
 
@@ -132,7 +133,8 @@ test "more fragments than a block holds come back, in one chain and as loners" {
   is_ordered = each(false, true)
   var packer = Packer(Settings { mismatch_limit: 8, is_ordered }, 128)
   packer.add([packer.examine(piece_of_lines(texts))])
-  packer.finish(piece => out.extend(piece))
+  var plan = packer.finish()
+  plan.write(piece => out.extend(piece))
   back = unpacked(out)
   expect if is_ordered { back == texts } else { back.sorted() == texts.sorted() }
 }
