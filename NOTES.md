@@ -1,9 +1,5 @@
 # Notes
 
-## Open questions
-- Should Ctrl-C remove the half-written output? Today your files stay as they were, but a hidden
-  `.NAME.….saving~` is left beside the output, until the next run that writes to that name.
-
 ## Rules that must always hold
 1. I get every fragment back exactly as often as it went in, on its original strand, with its errors
    and Ns intact.
@@ -14,6 +10,7 @@
 6. A run that fails leaves my files as they were.
 7. However tight the budget, I get every fragment back exactly, and in order if I asked for that.
 8. `pack` never succeeds on a file whose size changed while it was being read.
+9. A run that fails, or that I stop with one Ctrl-C, leaves no half-written file behind, hidden or not.
 
 ## Other rules
 - The input has one fragment on each line, in the letters A, C, G, T and N. FASTQ and FASTA are
@@ -40,5 +37,7 @@
 - An archive holds at most 32 GiB of packed fragments, which is about 700 million of 150 letters.
 - The same input and options always give the same archive.
 - When `unpack` writes to a stream, it may print some fragments before it finds damage and exits with 1.
+- What has gone to a stream isn't taken back after a failure or a signal, even if `-` is redirected
+  to a file.
 - An output that's the same file as the input is refused, even if either is a redirected `-`. Any
   other file there is replaced.

@@ -8,6 +8,8 @@ import cores
 import file_changes
 import io
 import parallel
+import sockets
+import tasks
 import ./block { Settings }
 import ./damage { Damage }
 import ./input { Refusal, piece_size }
@@ -36,6 +38,7 @@ PackOptions is cli.Cli { mismatches as "--mismatches N", memory as "--memory BYT
 data BadLine { number: Int, refusal: Refusal }
 type SameFile {}
 type InputChanged {}
+type Interrupted {}
 
 fn check_distinct(source: Path?, output: Path?) {
   first = file_behind(source, "/dev/stdin") else return
@@ -49,6 +52,33 @@ fn file_behind(operand: Path?, stream: Path) -> io.Stat? {
   if operand is some(path) { return io.stat(path) }
   found = try io.stat(stream)
   if found.kind is :file { found } else { none }
+}
+
+// A file is saved under a hidden name, so a signal has to make `save` fail, which removes that. At
+// any other time, and for a stream, whose writes may block, a signal is left to end the program.
+fn undo_at_signal<E>(output: Path?, save: fn() fails E) {
+  if is_stream(output) { return save() }
+  (_, received) = sockets.until_signal([:int, :term, :hup], forever, () => {
+    save() catch e {
+      // Ctrl-C also ends a pipe's writer, and the input isn't to be blamed for that.
+      stop_if_signaled()
+      fail e
+    }
+  })
+
+  if received is some(signal) { Signals.exit_with_signal(signal) }
+}
+
+// If that can't be told, saving will say why.
+fn is_stream(output: Path?) -> Bool {
+  path = output else return true
+  found = io.stat(path) catch _ { return false }
+  (found?.kind else :file) is not :file
+}
+
+// Unless it's waiting, a save notices a signal only here.
+fn stop_if_signaled() {
+  if not tasks.yield_now() { fail Interrupted {} }
 }
 
 fn pack(source: Path?, output: Path?, options: PackOptions) {
@@ -74,7 +104,12 @@ fn pack(source: Path?, output: Path?, options: PackOptions) {
   }
 
   var plan = packer.finish()
-  io.save_or_print(output, write => plan.write(write))
+  undo_at_signal(output, () => io.save_or_print(output, write => {
+    plan.write(bytes => {
+      stop_if_signaled()
+      write(bytes)
+    })
+  }))
 }
 
 fn read_fragments(source: Path?, edit packer: Packer) {
@@ -162,6 +197,12 @@ fn unpack(source: Path?, output: Path?) {
 
   // More cores would take memory, and still wait for the one that writes.
   cores.at_most(4)
+  undo_at_signal(output, () => write_fragments(edit reader, output))
+}
+
+fn write_fragments(edit reader: io.Reader, output: Path?) {
+  claim if succeeds { Unpacker.read returned false }
+
   if output is some(path) and is_plain_file(path) {
     file_changes.save_by_writer(path, (edit writer) => unpack_to_file(edit reader, edit writer))
     return
@@ -170,6 +211,7 @@ fn unpack(source: Path?, output: Path?) {
   io.save_or_print(output, write => {
     var unpacker = Unpacker(size => next_bytes(edit reader, size)), texts = List<Lines>()
     while unpacker.read(size => next_bytes(edit reader, size)) {
+      stop_if_signaled()
       unpacker.spell(edit texts)
       for lines in texts { write(lines.text()) }
     }
@@ -189,6 +231,7 @@ fn unpack_to_file(edit reader: io.Reader, edit writer: file_changes.Writer) {
   var unpacker = Unpacker(size => next_bytes(edit reader, size))
   var texts = List<Lines>(), next_texts = List<Lines>()
   while unpacker.read(size => next_bytes(edit reader, size)) {
+    stop_if_signaled()
     _ = parallel.both_complete(
       () => {
         for lines in texts { writer.add(lines.text()) }
@@ -203,6 +246,7 @@ fn unpack_to_file(edit reader: io.Reader, edit writer: file_changes.Writer) {
 }
 
 fn next_bytes(edit reader: io.Reader, size: Size) -> List<u8> {
+  stop_if_signaled()
   _ = reader.fill(size)
   bytes = reader.buffered().first_items(size).list()
   reader.skip(bytes.size)
@@ -224,6 +268,7 @@ fn main() -> u8 {
       Damage(found) => io.report(1, "readpack: {found.message}")
       SameFile(_) => io.report(2, "readpack: the output would replace the input")
       InputChanged(_) => io.report(2, "readpack: the input changed while it was being read")
+      Interrupted(_) => 2  // With any code but 0, the program ends by the signal instead.
       io.Error(error) => io.report(2, "readpack: {error}")
     }
   }
