@@ -81,6 +81,9 @@ fn stop_if_signaled() {
   if not tasks.yield_now() { fail Interrupted {} }
 }
 
+// For each core. More would make a signal wait, and with fewer the cores would wait for each other.
+const jobs_between_signals = 8
+
 fn pack(source: Path?, output: Path?, options: PackOptions) {
   // It succeeds only if all the input was read, and the archive was found to give it back.
   claim before Packer.finish(_) { read_fragments returned _ }
@@ -105,7 +108,7 @@ fn pack(source: Path?, output: Path?, options: PackOptions) {
 
   var plan = packer.finish()
   undo_at_signal(output, () => io.save_or_print(output, write => {
-    plan.write(bytes => {
+    plan.write(jobs_between_signals * cores.count(), bytes => {
       stop_if_signaled()
       write(bytes)
     })

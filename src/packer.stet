@@ -161,11 +161,14 @@ fn Packer.finish_linking(edit self, usable: Size) -> Linked {
 
 // Passes the archive to `write`, a piece at a time. People delete what they've packed, so all
 // of it is read back here, and this doesn't return unless the fragments are those that were added.
-// A plan can be written only once.
-pub fn Plan.write<E>(edit self, write: fn([u8]) fails E) {
-  // Every block comes from `run_wave`, and is within the mismatch limit that the user set.
-  claim before run_wave(_, _, _, used) { used.settings == old @header.settings }
-  claim never uses Columns.encode except [run_wave]
+// A plan can be written only once. No more than `jobs_per_step` are run between two writes, and
+// the archive is the same for any number.
+pub fn Plan.write<E>(edit self, jobs_per_step: Size, write: fn([u8]) fails E) {
+  require jobs_per_step > 0
+
+  // Every block comes from `run_jobs`, and is within the mismatch limit that the user set.
+  claim before run_jobs(_, _, _, used) { used.settings == old @header.settings }
+  claim never uses Columns.encode except [run_jobs]
 
   // What's written is what the audit has read, and it ends only when that gives back every
   // fragment.
@@ -191,24 +194,27 @@ pub fn Plan.write<E>(edit self, write: fn([u8]) fails E) {
   )
   var discarded: Size = 0
   while not jobs.is_empty() {
-    wave = next_wave(edit jobs, @for_work).map(job => job.after_discarding(discarded))
-    outputs = run_wave(wave, @placed, @loners, header)
+    // What's left of a job waits for the next wave, so the steps don't change the blocks' order.
+    var rests = List<Job>()
+    for step in next_wave(edit jobs, @for_work).chunks(jobs_per_step) {
+      running = step.map(job => job.after_discarding(discarded))
+      outputs = run_jobs(running, @placed, @loners, header)
 
-    // The shelves alone may fill the budget, and each core keeps more and more of what it has
-    // freed.
-    if wave.last() is some(:loners(_, end)) {
-      @loners.discard_first(end)
-      discarded += end
+      // The shelves alone may fill the budget, and each core keeps more and more of what it has
+      // freed.
+      if running.last() is some(:loners(_, end)) {
+        @loners.discard_first(end)
+        discarded += end
+      }
+
+      rests.append(outputs.filter_map(output => output.rest))
+      var frames = List<List<u8>>()
+      for output in take outputs { frames.append(take output.frames) }
+      checked.add(frames, @for_work) catch _ { panic("a block that was just coded can't be read") }
+      write_frames(frames, write)
     }
 
-    for output in reverse outputs {
-      if output.rest is some(job) { jobs.push_front(job) }
-    }
-
-    var frames = List<List<u8>>()
-    for output in take outputs { frames.append(take output.frames) }
-    checked.add(frames, @for_work) catch _ { panic("a block that was just coded can't be read") }
-    write_frames(frames, write)
+    for job in reverse rests { jobs.push_front(job) }
   }
 
   if not checked.gives_back(header.tally) {
@@ -249,8 +255,8 @@ fn loner_jobs(shelves: Shelves) -> List<Job> {
   jobs
 }
 
-fn run_wave(wave: [Job], placed: Layout, shelves: Shelves, header: Header) -> List<Output> {
-  parallel.map(wave, job => run(job, placed, shelves, header))
+fn run_jobs(jobs: [Job], placed: Layout, shelves: Shelves, header: Header) -> List<Output> {
+  parallel.map(jobs, job => run(job, placed, shelves, header))
 }
 
 fn run(job: Job, placed: Layout, shelves: Shelves, header: Header) -> Output {

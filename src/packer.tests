@@ -12,7 +12,7 @@ fn packer_of(text: Str) -> Packer {
 fn finish_as(text: Str, claimed: Str) {
   var made = Packer { ..packer_of(text), tally: packer_of(claimed).tally }
   var plan = made.finish()
-  plan.write(_ => {})
+  plan.write(2, _ => {})
 }
 
 test "packing stops if the archive wouldn't give back what was read" {

@@ -14,7 +14,7 @@ fn packed(texts: [List<u8>], settings: Settings) -> List<u8> {
   for lines in texts.chunks(20) { packer.add([packer.examine(piece_of_lines(lines))]) }
 
   var plan = packer.finish()
-  plan.write(piece => out.extend(piece))
+  plan.write(2, piece => out.extend(piece))
   out
 }
 
@@ -133,10 +133,14 @@ test "more fragments than a block holds come back, in one chain and as loners" {
   is_ordered = each(false, true)
   var packer = Packer(Settings { mismatch_limit: 8, is_ordered }, 128)
   packer.add([packer.examine(piece_of_lines(texts))])
-  var plan = packer.finish()
-  plan.write(piece => out.extend(piece))
+  var plan = packer.finish(), same_plan = copy plan, in_steps = List<u8>()
+  plan.write(128, piece => out.extend(piece))
   back = unpacked(out)
   expect if is_ordered { back == texts } else { back.sorted() == texts.sorted() }
+
+  // The chain's second block comes in the same place, however few jobs are run at once.
+  same_plan.write(1, piece => in_steps.extend(piece))
+  expect in_steps == out
 }
 
 // Such an archive gets past the checksums, and as far as the code that restores the order.
