@@ -38,7 +38,6 @@ PackOptions is cli.Cli { mismatches as "--mismatches N", memory as "--memory BYT
 data BadLine { number: Int, refusal: Refusal }
 type SameFile {}
 type InputChanged {}
-type Interrupted {}
 
 fn check_distinct(source: Path?, output: Path?) {
   first = file_behind(source, "/dev/stdin") else return
@@ -58,15 +57,22 @@ fn file_behind(operand: Path?, stream: Path) -> io.Stat? {
 // any other time, and for a stream, whose writes may block, a signal is left to end the program.
 fn undo_at_signal<E>(output: Path?, save: fn() fails E) {
   if is_stream(output) { return save() }
-  (_, received) = sockets.until_signal([:int, :term, :hup], forever, () => {
+  (is_saved, received) = sockets.until_signal([:int, :term, :hup], forever, () => {
     save() catch e {
-      // Ctrl-C also ends a pipe's writer, and the input isn't to be blamed for that.
-      stop_if_signaled()
-      fail e
+      // After a signal nothing is reported, since Ctrl-C may have cut the input short too.
+      if tasks.yield_now() { fail e }
+      return false
     }
+
+    true
   })
 
-  if received is some(signal) { Signals.exit_with_signal(signal) }
+  if is_saved and received is none { return }
+
+  // Returning would free each chain first, which can take seconds.
+  signal = received else panic("only a signal cancels a save")
+  Signals.exit_with_signal(signal)
+  tasks.quit(signal.exit_code())
 }
 
 // If that can't be told, saving will say why.
@@ -78,7 +84,7 @@ fn is_stream(output: Path?) -> Bool {
 
 // Unless it's waiting, a save notices a signal only here.
 fn stop_if_signaled() {
-  if not tasks.yield_now() { fail Interrupted {} }
+  if not tasks.yield_now() { fail io.Error { path: "", reason: :canceled } }
 }
 
 // For each core. More would make a signal wait, and with fewer the cores would wait for each other.
@@ -271,7 +277,6 @@ fn main() -> u8 {
       Damage(found) => io.report(1, "readpack: {found.message}")
       SameFile(_) => io.report(2, "readpack: the output would replace the input")
       InputChanged(_) => io.report(2, "readpack: the input changed while it was being read")
-      Interrupted(_) => 2  // With any code but 0, the program ends by the signal instead.
       io.Error(error) => io.report(2, "readpack: {error}")
     }
   }

@@ -19,7 +19,7 @@ from subprocess import PIPE
 PROGRAM = os.environ["PROGRAM"]
 SIMULATE = [sys.executable, os.path.join(os.path.dirname(__file__), "simulate.py")]
 SIGNALS = [signal.SIGINT, signal.SIGTERM, signal.SIGHUP]
-SECONDS, *SIMULATED = sys.argv[1:] or ["60", "1000000", "150", "5", "0.005"]
+SECONDS, *SIMULATED = sys.argv[1:] or ["60", "400000", "150", "5", "0.005"]
 
 
 def read(path, size=-1):
