@@ -1,4 +1,6 @@
+import io
 import sim
+import system { FakeDisk }
 import tasks
 import ./helpers { piece_of }
 
@@ -12,15 +14,18 @@ fn packer_of(text: Str) -> Packer {
 fn finish_as(text: Str, claimed: Str) {
   var made = Packer { ..packer_of(text), tally: packer_of(claimed).tally }
   var plan = made.finish()
-  plan.write(2, _ => {})
+  io.save_with("packed", write => plan.write(2, write))
 }
 
-test "packing stops if the archive wouldn't give back what was read" {
+test "packing stops if the archive wouldn't give back what was read, and leaves no file"
+    with Fs, Disk, FileInfo, FileControl = FakeDisk.new() {
   expect tasks.isolated(() => finish_as("ACGT", "ACGT")) succeeds
+  io.remove("packed")
 
   // This stands for a bug anywhere between reading a line and coding it.
   sim.allow_panics(1)
   expect tasks.isolated(() => finish_as("ACGT", "ACGA")) fails tasks.StopReport { .. }
+  expect Fs.files.keys() == []
 }
 
 test "the line that takes the fragments over 32 GiB is refused" {
