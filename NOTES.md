@@ -1,5 +1,10 @@
 # Notes
 
+## Open questions
+- Does rule 9 cover a crash? If the system refuses memory while the output is being written, as under
+  `ulimit -v`, the program ends at once with 102 and leaves the hidden file, as a kill does. Only a
+  second process could remove it, and the program may start none. Today a crash counts as a kill.
+
 ## Rules that must always hold
 1. I get every fragment back exactly as often as it went in, on its original strand, with its errors
    and Ns intact.

@@ -44,8 +44,9 @@ or a file that can't be read or written, or that changed while `pack` was readin
 An output file is written under a hidden name beside it, `.NAME.….saving~`, and then renamed. After
 SIGINT (Ctrl-C), SIGTERM or SIGHUP, both commands remove that file and end by the signal, within about
 a second. The output is then as it was, or the whole new one if that was already in place. A signal
-that was ignored at the start, as under `nohup`, stays ignored. SIGKILL, a second Ctrl-C or a power
-loss may still leave the hidden file, until the next run that writes to that name.
+that was ignored at the start, as under `nohup`, stays ignored. A run that fails removes it too. SIGKILL
+or any other signal, a second Ctrl-C, a power loss, or a crash such as running out of memory may still
+leave the hidden file, until the next run that writes to that name.
 
 ## Size and speed
 These are simulated runs with the default options, on four cores. It hasn't been tried on a real run.
@@ -129,5 +130,5 @@ about runs that finish, so it doesn't rule out a crash unless it says so.
 - An output that's the input is refused, whether it's reached by a name, a link or a redirection.
 - A file that grows or shrinks while `pack` reads it is refused, whether it's named or redirected.
 - After a failure, a kill or a power loss, an output file is the old one or the whole new one.
-- After SIGINT, SIGTERM, SIGHUP or a disk's error, no hidden file is left. Those signals end a run
-  promptly, whether it's working or waiting.
+- After SIGINT, SIGTERM, SIGHUP, a disk's error or a failed check, no hidden file is left. Those signals
+  end a run promptly, whether it's working or waiting.

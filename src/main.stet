@@ -14,7 +14,7 @@ import ./block { Settings }
 import ./damage { Damage }
 import ./input { Refusal, piece_size }
 import ./memory
-import ./packer { Packer, Plan }
+import ./packer { Fault, Packer, Plan }
 import ./pages { Lines }
 import ./unpacker { Unpacker }
 
@@ -277,6 +277,7 @@ fn main() -> u8 {
       Damage(found) => io.report(1, "readpack: {found.message}")
       SameFile(_) => io.report(2, "readpack: the output would replace the input")
       InputChanged(_) => io.report(2, "readpack: the input changed while it was being read")
+      Fault(fault) => panic("{fault.message}")
       io.Error(error) => io.report(2, "readpack: {error}")
     }
   }

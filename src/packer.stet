@@ -159,8 +159,15 @@ fn Packer.finish_linking(edit self, usable: Size) -> Linked {
   unfinished.finish(usable)
 }
 
+// Only a bug can cause these. They aren't panics, since one would leave a half-written file behind.
+pub table Fault   | message: Str {
+  bad_header      | "the archive's header can't be read"
+  bad_block       | "a block that was just coded can't be read"
+  wrong_fragments | "the archive doesn't hold the fragments that were read"
+}
+
 // Passes the archive to `write`, a piece at a time. People delete what they've packed, so all
-// of it is read back here, and this doesn't return unless the fragments are those that were added.
+// of it is read back here, and this fails unless the fragments are those that were added.
 // A plan can be written only once. No more than `jobs_per_step` are run between two writes, and
 // the archive is the same for any number.
 pub fn Plan.write<E>(edit self, jobs_per_step: Size, write: fn([u8]) fails E) {
@@ -186,7 +193,7 @@ pub fn Plan.write<E>(edit self, jobs_per_step: Size, write: fn([u8]) fails E) {
 
   header = @header
   header_bytes = header.encode()
-  var checked = Audit(header_bytes) catch _ { panic("the archive's header can't be read") }
+  var checked = Audit(header_bytes) catch _ { fail Fault.bad_header }
   write_header(header_bytes, write)
 
   var jobs = Deque.of(
@@ -210,16 +217,14 @@ pub fn Plan.write<E>(edit self, jobs_per_step: Size, write: fn([u8]) fails E) {
       rests.append(outputs.filter_map(output => output.rest))
       var frames = List<List<u8>>()
       for output in take outputs { frames.append(take output.frames) }
-      checked.add(frames, @for_work) catch _ { panic("a block that was just coded can't be read") }
+      checked.add(frames, @for_work) catch _ { fail Fault.bad_block }
       write_frames(frames, write)
     }
 
     for job in reverse rests { jobs.push_front(job) }
   }
 
-  if not checked.gives_back(header.tally) {
-    panic("the archive doesn't hold the fragments that were read")
-  }
+  if not checked.gives_back(header.tally) { fail Fault.wrong_fragments }
 }
 
 // A claim can name these, and can't name `write`.

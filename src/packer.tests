@@ -1,7 +1,5 @@
 import io
-import sim
 import system { FakeDisk }
-import tasks
 import ./helpers { piece_of }
 
 fn packer_of(text: Str) -> Packer {
@@ -19,12 +17,11 @@ fn finish_as(text: Str, claimed: Str) {
 
 test "packing stops if the archive wouldn't give back what was read, and leaves no file"
     with Fs, Disk, FileInfo, FileControl = FakeDisk.new() {
-  expect tasks.isolated(() => finish_as("ACGT", "ACGT")) succeeds
+  expect finish_as("ACGT", "ACGT") succeeds
   io.remove("packed")
 
   // This stands for a bug anywhere between reading a line and coding it.
-  sim.allow_panics(1)
-  expect tasks.isolated(() => finish_as("ACGT", "ACGA")) fails tasks.StopReport { .. }
+  expect finish_as("ACGT", "ACGA") fails Fault.wrong_fragments
   expect Fs.files.keys() == []
 }
 
