@@ -8,11 +8,10 @@ import cores
 import file_changes
 import io
 import parallel
-import sockets
-import tasks
 import ./block { Settings }
 import ./damage { Damage }
 import ./input { Refusal, piece_size }
+import ./interrupt { Watch }
 import ./memory
 import ./packer { Fault, Packer, Plan }
 import ./pages { Lines }
@@ -55,24 +54,8 @@ fn file_behind(operand: Path?, stream: Path) -> io.Stat? {
 
 // A file is saved under a hidden name, so a signal has to make `save` fail, which removes that. At
 // any other time, and for a stream, whose writes may block, a signal is left to end the program.
-fn undo_at_signal<E>(output: Path?, save: fn() fails E) {
-  if is_stream(output) { return save() }
-  (is_saved, received) = sockets.until_signal([:int, :term, :hup], forever, () => {
-    save() catch e {
-      // After a signal nothing is reported, since Ctrl-C may have cut the input short too.
-      if tasks.yield_now() { fail e }
-      return false
-    }
-
-    true
-  })
-
-  if is_saved and received is none { return }
-
-  // Returning would free each chain first, which can take seconds.
-  signal = received else panic("only a signal cancels a save")
-  Signals.exit_with_signal(signal)
-  tasks.quit(signal.exit_code())
+fn undo_at_signal<E>(output: Path?, save: fn(Watch) fails E) {
+  if is_stream(output) { save(interrupt.unwatched()) } else { interrupt.watching(save) }
 }
 
 // If that can't be told, saving will say why.
@@ -80,11 +63,6 @@ fn is_stream(output: Path?) -> Bool {
   path = output else return true
   found = io.stat(path) catch _ { return false }
   (found?.kind else :file) is not :file
-}
-
-// Unless it's waiting, a save notices a signal only here.
-fn stop_if_signaled() {
-  if not tasks.yield_now() { fail io.Error { path: "", reason: :canceled } }
 }
 
 // For each core. More would make a signal wait, and with fewer the cores would wait for each other.
@@ -113,9 +91,9 @@ fn pack(source: Path?, output: Path?, options: PackOptions) {
   }
 
   var plan = packer.finish()
-  undo_at_signal(output, () => io.save_or_print(output, write => {
+  undo_at_signal(output, watch => io.save_or_print(output, write => {
     plan.write(jobs_between_signals * cores.count(), bytes => {
-      stop_if_signaled()
+      watch.check()
       write(bytes)
     })
   }))
@@ -206,21 +184,24 @@ fn unpack(source: Path?, output: Path?) {
 
   // More cores would take memory, and still wait for the one that writes.
   cores.at_most(4)
-  undo_at_signal(output, () => write_fragments(edit reader, output))
+  undo_at_signal(output, watch => write_fragments(edit reader, output, watch))
 }
 
-fn write_fragments(edit reader: io.Reader, output: Path?) {
+fn write_fragments(edit reader: io.Reader, output: Path?, watch: Watch) {
   claim if succeeds { Unpacker.read returned false }
 
   if output is some(path) and is_plain_file(path) {
-    file_changes.save_by_writer(path, (edit writer) => unpack_to_file(edit reader, edit writer))
+    file_changes.save_by_writer(
+      path,
+      (edit writer) => unpack_to_file(edit reader, edit writer, watch),
+    )
     return
   }
 
   io.save_or_print(output, write => {
-    var unpacker = Unpacker(size => next_bytes(edit reader, size)), texts = List<Lines>()
-    while unpacker.read(size => next_bytes(edit reader, size)) {
-      stop_if_signaled()
+    var unpacker = Unpacker(size => next_bytes(edit reader, size, watch)), texts = List<Lines>()
+    while unpacker.read(size => next_bytes(edit reader, size, watch)) {
+      watch.check()
       unpacker.spell(edit texts)
       for lines in texts { write(lines.text()) }
     }
@@ -234,13 +215,13 @@ fn is_plain_file(path: Path) -> Bool {
 }
 
 // Unlike a stream, a file can be written while other cores spell the next lines.
-fn unpack_to_file(edit reader: io.Reader, edit writer: file_changes.Writer) {
+fn unpack_to_file(edit reader: io.Reader, edit writer: file_changes.Writer, watch: Watch) {
   claim if succeeds { Unpacker.read returned false }
 
-  var unpacker = Unpacker(size => next_bytes(edit reader, size))
+  var unpacker = Unpacker(size => next_bytes(edit reader, size, watch))
   var texts = List<Lines>(), next_texts = List<Lines>()
-  while unpacker.read(size => next_bytes(edit reader, size)) {
-    stop_if_signaled()
+  while unpacker.read(size => next_bytes(edit reader, size, watch)) {
+    watch.check()
     _ = parallel.both_complete(
       () => {
         for lines in texts { writer.add(lines.text()) }
@@ -254,9 +235,8 @@ fn unpack_to_file(edit reader: io.Reader, edit writer: file_changes.Writer) {
   for lines in texts { writer.add(lines.text()) }
 }
 
-fn next_bytes(edit reader: io.Reader, size: Size) -> List<u8> {
-  stop_if_signaled()
-  _ = reader.fill(size)
+fn next_bytes(edit reader: io.Reader, size: Size, watch: Watch) -> List<u8> {
+  watch.wait_for(() => { _ = reader.fill(size) })
   bytes = reader.buffered().first_items(size).list()
   reader.skip(bytes.size)
   bytes

@@ -51,6 +51,10 @@ def seconds_worked(process):
     return int(fields[11]) / os.sysconf("SC_CLK_TCK")
 
 
+def bytes_written(process):
+    return int(read(f"/proc/{process.pid}/io").split()[3])
+
+
 def has_ended(process):
     """This leaves the process in /proc."""
     return os.waitid(os.P_PID, process.pid, os.WEXITED | os.WNOHANG | os.WNOWAIT) is not None
@@ -93,6 +97,12 @@ def stop_at_work(command, made):
             await_hidden_file(process)
         time.sleep(share * seconds)
         stop(process, next(kinds), made)
+
+    # Nothing can interrupt the last sync, so there mustn't be much left for it to do.
+    process = start(command.format("work/out"))
+    while process.poll() is None and bytes_written(process) < os.path.getsize(made):
+        time.sleep(0.001)
+    stop(process, next(kinds), made)
 
 
 def give_all_but_the_end(process, pipe):
@@ -138,7 +148,7 @@ def check_ignored(kind):
         assert process.returncode == 0 and filecmp.cmp("work/out", whole, shallow=False), kind
 
 
-if not os.path.exists("/proc/self/task"):
+if not os.path.exists("/proc/self/io"):
     with open(os.environ["SKIP_FILE"], "w") as file:
         file.write("there's no /proc to say how much work has been done")
     sys.exit()
