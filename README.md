@@ -41,12 +41,13 @@ three times as large.
 It exits with 1 if the input is refused or the archive is damaged, and with 2 for a wrong command line
 or a file that can't be read or written, or that changed while `pack` was reading it.
 
-An output file is written under a hidden name beside it, `.NAME.….saving~`, and then renamed. After
-SIGINT (Ctrl-C), SIGTERM or SIGHUP, both commands remove that file and end by the signal, within about
-a second. The output is then as it was, or the whole new one if that was already in place. A signal
-that was ignored at the start, as under `nohup`, stays ignored. A run that fails removes it too. SIGKILL
-or any other signal, a second Ctrl-C, a power loss, or a crash such as running out of memory may still
-leave the hidden file, until the next run that writes to that name.
+An output file is written under a hidden name beside it, `.NAME.….saving~`, and then renamed. A run that
+fails removes that file. So do both commands after SIGINT (Ctrl-C), SIGTERM or SIGHUP, and then they end
+by that signal. On 20 million fragments that takes up to about a second, most of it for the disk to
+free the space. The output is as it was, or the whole new one if that was already in place. A signal
+that was ignored at the start, as under `nohup`, stays ignored. SIGKILL or any other signal, a second
+Ctrl-C, a power loss, or a crash such as running out of memory may still leave the hidden file, until
+the next run that writes to that name.
 
 ## Size and speed
 These are simulated runs with the default options, on four cores. It hasn't been tried on a real run.
