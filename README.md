@@ -43,11 +43,13 @@ or a file that can't be read or written, or that changed while `pack` was readin
 
 An output file is written under a hidden name beside it, `.NAME.….saving~`, and then renamed. A run that
 fails removes that file. So do both commands after SIGINT (Ctrl-C), SIGTERM or SIGHUP, and then they end
-by that signal. On 20 million fragments that takes up to about a second, most of it for the disk to
-free the space. The output is as it was, or the whole new one if that was already in place. A signal
-that was ignored at the start, as under `nohup`, stays ignored. SIGKILL or any other signal, a second
-Ctrl-C, a power loss, or a crash such as running out of memory may still leave the hidden file, until
-the next run that writes to that name.
+by that signal. On 20 million fragments that takes well under a second, plus the time that `rm` would
+take to free the space, which was 1.4 s for all 3 GB. The output is as it was, or the whole new one if
+that was already in place.
+
+A signal that was ignored at the start, as under `nohup`, stays ignored. SIGKILL or any other signal, a
+second Ctrl-C, a power loss, or a crash such as running out of memory may still leave the hidden file,
+until the next run that writes to that name.
 
 ## Size and speed
 These are simulated runs with the default options, on four cores. It hasn't been tried on a real run.

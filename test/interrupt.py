@@ -4,9 +4,11 @@ promptly and in silence, and leave only the old output or the whole new one.
 
 usage: interrupt.py [SECONDS COUNT LENGTH COVERAGE ERROR_RATE [messy]], with the program in $PROGRAM
 
-SECONDS is the most that stopping may take. By default that's long, since other scripts run beside
-this one, but no core may ever work for more than a second after the signal.
+SECONDS is the most that stopping may take, apart from the disk's time to free the hidden file. By
+default it's long, since other scripts run beside this one, but the main thread may never work for
+more than a second after the signal.
 """
+import contextlib
 import filecmp
 import itertools
 import os
@@ -60,17 +62,26 @@ def has_ended(process):
     return os.waitid(os.P_PID, process.pid, os.WEXITED | os.WNOHANG | os.WNOWAIT) is not None
 
 
+def hold_hidden_file():
+    """A file's space is freed by whoever closes it last, and takes as long as it would for rm."""
+    for name in set(os.listdir("work")) - {"out"}:
+        with contextlib.suppress(FileNotFoundError):
+            return open(f"work/{name}", "rb")
+    return contextlib.nullcontext()
+
+
 def stop(process, kind, whole=None):
     """A run that doesn't wait may finish first, and then its output is the same as `whole`."""
     case = (process.args[1:], kind.name)
     if process.poll() is None:
-        worked, deadline = seconds_worked(process), time.monotonic() + float(SECONDS)
-        os.kill(process.pid, kind)
-        while not has_ended(process):
-            if time.monotonic() > deadline:
-                process.kill()
-                sys.exit(f"{case}: it didn't stop in time")
-            time.sleep(0.005)
+        with hold_hidden_file():
+            worked, deadline = seconds_worked(process), time.monotonic() + float(SECONDS)
+            os.kill(process.pid, kind)
+            while not has_ended(process):
+                if time.monotonic() > deadline:
+                    process.kill()
+                    sys.exit(f"{case}: it didn't stop in time")
+                time.sleep(0.005)
         assert seconds_worked(process) - worked <= 1, case
 
     outcome = (process.wait(), process.stderr.read(), os.listdir("work"))
