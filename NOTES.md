@@ -1,9 +1,7 @@
 # Notes
 
 ## Open questions
-- Does rule 9 cover a crash? If the system refuses memory while the output is being written, as under
-  `ulimit -v`, the program ends at once with 102 and leaves the hidden file, as a kill does. Only a
-  second process could remove it, and the program may start none. Today a crash counts as a kill.
+None.
 
 ## Rules that must always hold
 1. I get every fragment back exactly as often as it went in, on its original strand, with its errors
@@ -16,10 +14,26 @@
 7. However tight the budget, I get every fragment back exactly, and in order if I asked for that.
 8. `pack` never succeeds on a file whose size changed while it was being read.
 9. A run that fails, or that I stop with one Ctrl-C, leaves no half-written file behind, hidden or not.
+   A crash counts as a kill, and may leave the hidden file.
+10. Every FASTQ record comes back in its place, with its own name, letters, third line and qualities.
+11. A FASTQ that's malformed, or cut off within a record, is refused, and never packed in part.
+12. Names and qualities never take a run over my memory budget.
 
 ## Other rules
-- The input has one fragment on each line, in the letters A, C, G, T and N. FASTQ and FASTA are
-  refused, since their names and qualities would be lost without the user having asked.
+- An input whose first byte, after any byte-order mark, is `@` is FASTQ. Any other has one fragment on
+  each line, in the letters A, C, G, T and N, so FASTA is refused.
+- A FASTQ record is exactly four lines: `@` and a name of up to 65,535 bytes, none of them CR or LF; a
+  fragment; `+`, alone or with that name; and one quality from `!` to `~` for each letter. An empty
+  fourth line needs its ending.
+- A refusal names the first bad line, counting all of the input's lines. If a record's last lines are
+  missing, it names the first of them and says "incomplete".
+- FASTQ always keeps its order, with or without `--ordered`. A record counts as one fragment, and the
+  default budget is 256, where a plain list's is 128.
+- Names and qualities count against the budget as they're packed, which is about a megabyte of input at
+  a time, in equal shares for those records. A record that doesn't fit is named by its first line.
+- On a run of 150 letters, with climbing names and qualities like their neighbors, a FASTQ's archive is
+  no larger than its letters packed with `--ordered` plus its names and its qualities under xz. Each
+  command is quicker than `gzip -1`.
 - A fragment has at most 65,535 letters.
 - The user sets the bytes per fragment with `--memory`, and a fixed allowance comes on top. Input
   that can't fit is refused.
