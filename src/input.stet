@@ -5,6 +5,7 @@
 import masks
 import ./batch { Batch, Fragment }
 import ./memory
+import ./names
 import ./planes { Window, is_letter, letter_for, row_size }
 import ./records { max_length }
 import ./tally { Tally }
@@ -16,10 +17,34 @@ pub const piece_size = 1 << 18
 const usual_overrun = 1024
 pub const max_overrun = max_length + 6
 
-const byte_order_mark: [u8; 3] = [0xef, 0xbb, 0xbf]
+pub const byte_order_mark: [u8; 3] = [0xef, 0xbb, 0xbf]
 
-// Columns count from 1.
-pub type Refusal = bad_letter(column: Int) | too_long | too_many | over_budget(bytes_each: Int)
+// Columns count from 1, and so do the lines of a record.
+pub type Refusal =
+  | bad_letter(column: Int)
+  | too_long
+  | too_many
+  | over_budget(bytes_each: Int)
+  // The rest are only for FASTQ.
+  | no_at_sign
+  | long_name
+  | return_in_name(column: Int)
+  | no_plus_sign
+  | other_name
+  | bad_quality(column: Int)
+  | quality_count(letter_count: Int)
+  | incomplete(line: Int)
+
+// Which line of a FASTQ record it's about.
+pub fn Refusal.line_in_record(self) -> Int {
+  match self {
+    :no_at_sign | :long_name | :return_in_name(_) | :too_many | :over_budget(_) => 1
+    :bad_letter(_) | :too_long => 2
+    :no_plus_sign | :other_name => 3
+    :bad_quality(_) | :quality_count(_) => 4
+    :incomplete(line) => line
+  }
+}
 
 Refusal is Shown {
   fn text(self) -> LogLine {
@@ -29,6 +54,15 @@ Refusal is Shown {
       :too_many => "the fragments take more than 32 GiB when packed, so split the input"
       :over_budget(bytes_each) =>
         "the fragments so far need {bytes_each} bytes each, so raise --memory"
+      :no_at_sign => "a record's first line has to start with @"
+      :long_name => "a name can have at most {names.max_size} bytes"
+      :return_in_name(column) => "column {column} is a CR, which a name can't have"
+      :no_plus_sign => "a record's third line has to start with +"
+      :other_name => "the + has to be alone, or followed by the record's name"
+      :bad_quality(column) => "column {column} isn't a quality from ! to ~"
+      :quality_count(letter_count) =>
+        "there has to be one quality for each letter, and the fragment has {letter_count}"
+      :incomplete(_) => "the input ends before this line, so the last record is incomplete"
     }
   }
 }

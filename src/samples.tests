@@ -75,3 +75,24 @@ pub fn awkward_run(seed: Int, count: Int) -> List<List<u8>> {
   rng.shuffle(edit texts)
   texts
 }
+
+// A FASTQ record for each fragment, as its four lines. Names and third lines are of every kind.
+pub fn fastq_lines(seed: Int, fragments: [List<u8>]) -> List<List<u8>> {
+  var rng = random.new(seed), lines = List<List<u8>>()
+  for i, letters in fragments {
+    name = match rng.below(4) {
+      0 => random_letters(edit rng, rng.below(9), "@+ \t\u{0}\u{e9}0019")
+      1 => []
+      else => copy "run7:{1000 + 37 * i} 1:N:0".bytes
+    }
+
+    lines.push(concat(["@", name]))
+    lines.push(letters)
+    lines.push(concat(["+", name[..name.size * rng.below(2)]]))
+    lines.push(random_letters(edit rng, letters.size, "FFFF:@+!~"))
+  }
+
+  lines
+}
+
+pub fn text_of(lines: [List<u8>]) -> List<u8> { lines.flat_map(line => line + ['\n']) }
