@@ -3,6 +3,7 @@ import ./archive { Header }
 import ./batch { Batch }
 import ./block { Columns, Settings, Writer }
 import ./draft { Draft, Growth }
+import ./fastq { Record }
 import ./input { Piece }
 import ./layout { Layout }
 import ./linker { Linked, Linker }
@@ -110,4 +111,10 @@ pub fn linked(texts: [List<u8>], settings: Settings, allowed: Size = 1 << 24) ->
   }
 
   made.finish(allowed)
+}
+
+pub fn records_in(text: [u8]) -> List<Record> {
+  var found = List<Record>(), at: Size = 0
+  while at < text.size { found.push(fastq.read_record(text, edit at)) }
+  found
 }
