@@ -68,13 +68,15 @@ Refusal is Shown {
 }
 
 // If a line was refused, the rest is about the lines before it. Numbers count from 0.
-// `words` has what each fragment counts for in the memory budget.
+// `words` has what each fragment counts for in the memory budget, and in FASTQ each one counts for
+// `annotation_share` bytes more.
 pub data Summary {
   words: List<u16>,
   total_words: Size,
   unnumbered: Tally,
   numbered: Tally,
   refusal: Refusal?,
+  annotation_share: Size = 0,
 }
 
 pub spec fn Summary.counts_each_line(self) -> Bool {
@@ -112,6 +114,15 @@ pub inline fn read_piece<E>(
 
   if not text.starts_with(byte_order_mark) { return parse(text, end) }
   parse(text[byte_order_mark.size..], end - byte_order_mark.size)
+}
+
+// Makes a piece of some FASTQ records' second lines.
+pub fn piece_of_letters(take lines: List<u8>, annotation_share: Size) -> Piece {
+  size = lines.size
+  lines.grow_by(row_size, 0)
+  var piece = parse(lines, size)
+  piece.summary.annotation_share = annotation_share
+  piece
 }
 
 // Does the work of `read_at` for input that's in memory.

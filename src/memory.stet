@@ -4,6 +4,9 @@
 // letters, in *words* of 32, and 24 bytes more. A member of a chain never takes more, and mostly
 // much less. The linker spends what's left on drafts, their index and larger rounds. Unpacking
 // needs at most the letters and a record for each fragment, so it fits wherever packing did.
+//
+// FASTQ's annotations are coded as they're read, and come off the budget before the fragments get
+// any. Unpacking holds only a few blocks of them at a time.
 
 // The allowance is 48 MiB. Four parts of it follow, and the rest is for the program itself and for
 // the allocator. This one is so that a few long fragments aren't refused.
@@ -43,10 +46,28 @@ pub inline fn words_for(length: Size, has_unknowns: Bool) -> Size {
 // What even the smallest budget that's accepted has for a fragment of this length.
 pub inline fn least_bytes_for(length: Size) -> Size { 16 + 8 * words_for(length, false) }
 
-pub data Load { count: Size = 0, words: Size = 0 }
+// Each record's share of what a block of annotations takes in a spool's queue.
+pub fn annotation_share(block_size: Size, record_count: Size) -> Size {
+  require record_count > 0
+  claim result * record_count >= block_size + 128
+
+  (block_size + block_size.ceil_div(256) + 128).ceil_div(record_count)
+}
+
+pub data Load { count: Size = 0, words: Size = 0, annotation_bytes: Size = 0 }
+
+pub fn Load.with_more(self, count: Size, words: Size, annotation_share: Size) -> Load {
+  Load {
+    count: @count + count,
+    words: @words + words,
+    annotation_bytes: @annotation_bytes + count * annotation_share,
+  }
+}
 
 // What the fragments are sure to fit in.
-pub fn Load.bytes(self) -> Int { 8 * @words + @words.ceil_div(8) + 16 * @count }
+fn Load.fragment_bytes(self) -> Int { 8 * @words + @words.ceil_div(8) + 16 * @count }
+
+pub fn Load.bytes(self) -> Int { @fragment_bytes() + @annotation_bytes }
 
 // The memory for all that grows with the input. No machine has more than a Size can count.
 pub fn Load.allowed(self, budget: Budget) -> Size {
@@ -56,24 +77,27 @@ pub fn Load.allowed(self, budget: Budget) -> Size {
 }
 
 pub fn Load.fits(self, budget: Budget) -> Bool {
-  require @count <= @words <= max_words
+  require @count <= @words <= max_words, @annotation_bytes < 1 << 55
 
   // Input is refused just if it's over the budget, counting a word as 8 bytes and a bit.
-  claim result == (65 * @words + 128 * @count <= 8 * (budget * @count + (4 << 20)))
+  claim result
+    == (65 * @words + 128 * @count + 8 * @annotation_bytes <= 8 * (budget * @count + (4 << 20)))
 
   @bytes() <= @allowed(budget)
 }
 
-// The memory that what's counted may take. The allocator holds on to more, which has been freed. As
-// it was measured, that's up to a third more until it's some 80 MiB, and in a large heap an eighth.
+// The memory that the fragments and their chains may take. The allocator holds on to more, which
+// has been freed. As it was measured, that's up to a third more until it's some 80 MiB, and in a
+// large heap an eighth.
 pub fn Load.usable(self, budget: Budget) -> Size {
-  claim 8 * (result - (5 << 20)) <= 7 * (budget * @count + (4 << 20))
+  spec left = max(budget * @count + (4 << 20) - @annotation_bytes, 0)
+  claim 8 * (result - (5 << 20)) <= 7 * left
 
   // Together with the work in hand, that leaves the program and the allocator 23 of the 48 MiB.
-  claim result + usual_for_work <= budget * @count + (25 << 20)
-  claim 4 * result >= 3 * @allowed(budget)
+  claim result + usual_for_work <= left + (21 << 20)
+  claim 4 * result >= 3 * (@allowed(budget) - @annotation_bytes)
 
-  allowed = @allowed(budget)
+  allowed = max(@allowed(budget) - @annotation_bytes, 0)
   allowed - max(min(allowed / 4, 84 << 20), allowed.ceil_div(8)) + for_any
 }
 
@@ -84,7 +108,7 @@ pub data Limits { usable: Size, lasting: Size? = none }
 // The fragments that are still to come may need all that the budget has left, and be accepted. So
 // what lasts may take only what the fragments so far were counted for.
 pub fn Load.limits_so_far(self, budget: Budget) -> Limits {
-  Limits { usable: @usable(budget), lasting: @bytes() + for_first_chains }
+  Limits { usable: @usable(budget), lasting: @fragment_bytes() + for_first_chains }
 }
 
 // Each core keeps some of what it has freed. The allowance has room for a few, and a large input

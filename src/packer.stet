@@ -93,12 +93,12 @@ fn Packer.accept(edit self, piece: Summary) {
   @tally.add_all(if @settings.is_ordered { numbered } else { piece.unnumbered })
 
   // The input may be a stream that ends at any line, so the budget has to hold after each one.
-  whole = Load { count: @load.count + piece.words.size, words: @load.words + piece.total_words }
+  whole = @load.with_more(piece.words.size, piece.total_words, piece.annotation_share)
   if whole.words <= memory.max_words and whole.bytes() <= @load.allowed(@budget) {
     @load = whole
   } else {
     for words in piece.words {
-      next = Load { count: @load.count + 1, words: @load.words + words }
+      next = @load.with_more(1, words, piece.annotation_share)
       if next.words > memory.max_words { fail Refusal.too_many }
       if not next.fits(@budget) { fail Refusal.over_budget(next.bytes().ceil_div(next.count)) }
       @load = next

@@ -30,3 +30,11 @@ test "the line that takes the fragments over 32 GiB is refused" {
   expect made.add([made.examine(piece_of("A\nC\n\n", 0, 100))]) fails Refusal.too_many
   expect made.count() == (1 << 30) + 2
 }
+
+test "the record whose annotations go over the budget is refused" {
+  // The first four fit in the fixed allowance.
+  var made = packer_of("")
+  piece = input.piece_of_letters("A\n".repeat(9).bytes, 1 << 20)
+  expect made.add([made.examine(piece)]) fails Refusal.over_budget(1_048_609)
+  expect made.count() == 4
+}
