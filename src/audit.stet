@@ -5,8 +5,11 @@
 // positions that they'll have there, and gathered and spelled again. That leaves out only the
 // sorting of each group, which is proved to work if each number is there once. A `Roll` checks
 // that.
+//
+// FASTQ's annotations are spelled as `unpack` spells them too, but the letters aren't put back in.
 import bitset { BitSet }
 import parallel
+import ./annotations { Sheet, Totals }
 import ./archive { Header }
 import ./damage { Damage }
 import ./memory
@@ -93,6 +96,8 @@ pub type Audit {
   block_count: Size = 0,
   letters: Letters = Letters.new(),
   shares: List<Share>,
+  // This is none unless the archive is of FASTQ.
+  pub readonly annotated: Totals?,
 }
 
 // What the rolls take.
@@ -104,7 +109,7 @@ pub fn Audit.new(header_bytes: [u8]) -> Audit {
   var at: Size = 0
   header = archive.read_header(size => next_bytes(header_bytes, edit at, size))
   if at < header_bytes.size { fail Damage.trailing_bytes }
-  Audit { header, shares: shares_for(header) }
+  Audit { header, shares: shares_for(header), annotated: header.annotations.map(_ => Totals {}) }
 }
 
 fn next_bytes(bytes: [u8], edit at: Size, size: Size) -> List<u8> {
@@ -126,6 +131,16 @@ pub fn Audit.add(edit self, frames: [List<u8>], for_work: Size) {
   claim @header == old @header
 
   header = @header
+  if @spelled.count >= header.tally.count and edit @annotated is some(totals) {
+    for some_frames in frames.chunks(blocks_at_once(for_work)) {
+      for spelled in parallel.map(some_frames, frame => Sheet.decode(block_in(frame)).tally) {
+        totals.add_block(spelled)
+      }
+    }
+
+    return
+  }
+
   if header.settings.is_ordered {
     for some_frames in frames.chunks((for_work / memory.least_for_work).clamp(1, 32)) {
       @add_ordered(some_frames)
@@ -134,13 +149,16 @@ pub fn Audit.add(edit self, frames: [List<u8>], for_work: Size) {
     return
   }
 
-  for some_frames in frames.chunks(max(for_work / (memory.least_for_work / 2), 1)) {
+  for some_frames in frames.chunks(blocks_at_once(for_work)) {
     for spelled in parallel.map(some_frames, frame => pages.tally_block(block_in(frame), header)) {
       if spelled.count == 0 { fail Damage.malformed }
       @spelled.add_all(spelled)
     }
   }
 }
+
+// How many blocks can be decoded and spelled within some memory.
+pub fn blocks_at_once(for_work: Size) -> Size { max(for_work / (memory.least_for_work / 2), 1) }
 
 fn Audit.add_ordered(edit self, frames: [List<u8>]) {
   (header, first) = (@header, @block_count)
@@ -160,14 +178,20 @@ fn Audit.add_ordered(edit self, frames: [List<u8>]) {
 }
 
 // Whether `unpack` would accept an archive that ended here, and give back fragments with this
-// tally.
-pub fn Audit.gives_back(self, packed: Tally) -> Bool {
+// tally and, for FASTQ, annotations with these totals.
+pub fn Audit.gives_back(self, packed: Tally, annotations: Totals? = none) -> Bool {
   claim result
-    == (@spelled == packed and @header.tally == packed and every share in @shares {
-      every roll in share.rolls { roll.has_each_once() }
-    })
+    == (@spelled == packed
+      and @header.tally == packed
+      and @annotated == annotations
+      and @header.annotations == annotations
+      and every share in @shares {
+        every roll in share.rolls { roll.has_each_once() }
+      })
 
   @spelled == packed
     and @header.tally == packed
+    and @annotated == annotations
+    and @header.annotations == annotations
     and @shares.all(share => share.rolls.all(roll => roll.is_complete()))
 }

@@ -1,14 +1,17 @@
 // Turns pieces of the input into an archive.
 import parallel
+import ./annotations { Totals }
 import ./archive { Header }
 import ./audit { Audit }
 import ./batch { Fragment, Shelves }
 import ./block { Columns, Settings, Writer }
+import ./chunk { Chunk }
 import ./input { Piece, Refusal, Summary }
 import ./layout { Layout }
 import ./linker { Linked, Linker }
 import ./memory { Budget, Load }
 import ./round
+import ./spool { Queue }
 import ./tally { Tally }
 import ./vote
 
@@ -20,6 +23,9 @@ pub type Packer {
   tally: Tally = Tally {},
   pieces_in_round: Size = 0,
   linked_count: Size = 0,
+  // Only FASTQ has these. Each frame is a block with its prefix, and its label is its count.
+  pub readonly annotations: Totals? = none,
+  annotation_frames: Queue<Size> = Queue.new<Size>(),
 }
   // Each line that has been added is in exactly one place.
   claim every number: u32 { @linker.copies(number) == Int(number < @linked_count) }
@@ -29,7 +35,7 @@ pub fn Packer.new(settings: Settings, budget: Budget) -> Packer {
   Packer { settings, budget, linker: Linker(settings) }
 }
 
-// The number of lines that have been accepted.
+// The number of fragments that have been accepted.
 pub fn Packer.count(self) -> Size { @load.count }
 
 // The most pieces that may be examined before they're added.
@@ -78,6 +84,24 @@ pub fn Packer.add(edit self, take pieces: List<Examined>) {
     @linker.end_round(@load.limits_so_far(@budget))
     @pieces_in_round = 0
   }
+}
+
+// Adds FASTQ's next records, in place of `add`. Chunks have to be added in order.
+pub fn Packer.add_chunk(edit self, chunk: Chunk) {
+  require @settings.is_ordered
+
+  var rest = chunk.pieces[..]
+  while not rest.is_empty() {
+    pieces = rest.first_items(@pieces_wanted())
+    @add(parallel.map(pieces, piece => @examine(piece)))
+    rest = rest[pieces.size..]
+  }
+
+  if chunk.refusal is some(refusal) { fail refusal }
+  var totals = @annotations else Totals {}
+  totals.add_block(chunk.tally)
+  @annotations = totals
+  @annotation_frames.push(chunk.tally.count, chunk.frame)
 }
 
 fn Packer.accept(edit self, piece: Summary) {
@@ -130,13 +154,20 @@ const max_jobs_at_once = 128
 data Output { frames: List<List<u8>> = [], rest: Job? = none }
 
 // All the fragments in their places, ready to be coded. `for_work` is the memory for that.
-pub type Plan { pub readonly header: Header, placed: Layout, loners: Shelves, for_work: Size }
+pub type Plan {
+  pub readonly header: Header,
+  placed: Layout,
+  loners: Shelves,
+  annotation_frames: Queue<Size>,
+  for_work: Size,
+}
 
 // Does the rest of the chaining, which can take most of the run.
 pub fn Packer.finish(edit self) -> Plan {
   claim result.header.settings == old @settings and result.header.tally == old @tally
+  claim result.header.annotations == old @annotations
 
-  header = Header { settings: @settings, tally: @tally }
+  header = Header(@settings, @tally, @annotations)
   usable = @load.usable(@budget) - audit.bytes_for(header)
   linked = @finish_linking(usable)
   loners = take linked.loners
@@ -147,7 +178,8 @@ pub fn Packer.finish(edit self) -> Plan {
     usable - loners.size_in_bytes(),
   )
   for_work = memory.for_work(usable - placed.size_in_bytes() - loners.size_in_bytes())
-  Plan { header, placed, loners, for_work }
+  annotation_frames = replace(edit @annotation_frames, Queue.new<Size>())
+  Plan { header, placed, loners, annotation_frames, for_work }
 }
 
 fn Packer.finish_linking(edit self, usable: Size) -> Linked {
@@ -173,7 +205,8 @@ pub table Fault   | message: Str {
 pub fn Plan.write<E>(edit self, jobs_per_step: Size, write: fn([u8]) fails E) {
   require jobs_per_step > 0
 
-  // Every block comes from `run_jobs`, and is within the mismatch limit that the user set.
+  // Every block of fragments comes from `run_jobs`, and is within the mismatch limit that the user
+  // set.
   claim before run_jobs(_, _, _, used) { used.settings == old @header.settings }
   claim never uses Columns.encode except [run_jobs]
 
@@ -187,8 +220,9 @@ pub fn Plan.write<E>(edit self, jobs_per_step: Size, write: fn([u8]) fails E) {
   claim if succeeds {
     write_header.calls.size == 1
       and write_frames.calls.size == Audit.add.calls.size
-      and last Audit.gives_back(_, packed) returned true
+      and last Audit.gives_back(_, packed, annotated) returned true
       and packed == old @header.tally
+      and annotated == old @header.annotations
   }
 
   header = @header
@@ -224,7 +258,15 @@ pub fn Plan.write<E>(edit self, jobs_per_step: Size, write: fn([u8]) fails E) {
     for job in reverse rests { jobs.push_front(job) }
   }
 
-  if not checked.gives_back(header.tally) { fail Fault.wrong_fragments }
+  while @annotation_frames.count() > 0 {
+    count = min(@annotation_frames.count(), min(jobs_per_step, audit.blocks_at_once(@for_work)))
+    frames = List.filled_by(count, i => @annotation_frames.bytes_of(i))
+    @annotation_frames.discard_first(count)
+    checked.add(frames, @for_work) catch _ { fail Fault.bad_block }
+    write_frames(frames, write)
+  }
+
+  if not checked.gives_back(header.tally, header.annotations) { fail Fault.wrong_fragments }
 }
 
 // A claim can name these, and can't name `write`.

@@ -38,3 +38,32 @@ test "the record whose annotations go over the budget is refused" {
   expect made.add([made.examine(piece)]) fails Refusal.over_budget(1_048_609)
   expect made.count() == 4
 }
+
+fn fastq_packer_of(chunks: [Str]) -> Packer {
+  var made = Packer(Settings { mismatch_limit: 8, is_ordered: true }, 256)
+  for text in chunks { made.add_chunk(Chunk(text)) }
+  made
+}
+
+// `stored` is what the packer's blocks of annotations are made to hold.
+fn write_with(chunks: [Str], stored: [Str]) {
+  var made = Packer {
+    ..fastq_packer_of(chunks),
+    annotation_frames: fastq_packer_of(stored).annotation_frames,
+  }
+
+  var plan = made.finish()
+  plan.write(2, _ => {})
+}
+
+test "packing stops if any record wouldn't get back its own name, third line and qualities" {
+  (first, second) = ("@a\nAC\n+\nIF\n", "@b\nAC\n+b\n##\n")
+  expect write_with([first, second], [first, second]) succeeds
+
+  // Each of these stands for a bug anywhere between reading a record and writing its block.
+  wrong = each("@c\nAC\n+\nIF\n", "@a\nAC\n+a\nIF\n", "@a\nAC\n+\nFI\n", "@a\nA\n+\nI\n")
+  expect write_with([first, second], [wrong, second]) fails Fault.wrong_fragments
+  expect write_with([first, second], [second, first]) fails Fault.wrong_fragments
+  expect write_with([first, second], [first]) fails Fault.wrong_fragments
+  expect write_with([first], [first, first]) fails Fault.wrong_fragments
+}
