@@ -12,10 +12,10 @@ import ./block { Settings }
 import ./damage { Damage }
 import ./input { Refusal, piece_size }
 import ./interrupt { Watch }
+import ./joiner { Joiner }
 import ./memory
 import ./packer { Fault, Packer, Plan }
 import ./pages { Lines }
-import ./unpacker { Unpacker }
 
 // Compresses short DNA fragments by chaining those that overlap. The fragments are lines of A, C,
 // G, T and N. A file can be - for standard input or output.
@@ -176,8 +176,8 @@ fn piece_starts(start: Size, end: Size, most: Size) -> List<Size> {
 }
 
 fn unpack(source: Path?, output: Path?) {
-  // It succeeds only if the archive was whole, and its fragments are those that were packed.
-  claim if succeeds { Unpacker.read returned false }
+  // It succeeds only if the archive was whole, and what it holds is what was packed.
+  claim if succeeds { Joiner.read returned false }
 
   check_distinct(source, output)
   var reader = io.reader_or_stdin(source)
@@ -188,7 +188,7 @@ fn unpack(source: Path?, output: Path?) {
 }
 
 fn write_fragments(edit reader: io.Reader, output: Path?, watch: Watch) {
-  claim if succeeds { Unpacker.read returned false }
+  claim if succeeds { Joiner.read returned false }
 
   if output is some(path) and is_plain_file(path) {
     file_changes.save_by_writer(
@@ -199,10 +199,10 @@ fn write_fragments(edit reader: io.Reader, output: Path?, watch: Watch) {
   }
 
   io.save_or_print(output, write => {
-    var unpacker = Unpacker(size => next_bytes(edit reader, size, watch)), texts = List<Lines>()
-    while unpacker.read(size => next_bytes(edit reader, size, watch)) {
+    var joiner = Joiner(size => next_bytes(edit reader, size, watch)), texts = List<Lines>()
+    while joiner.read(size => next_bytes(edit reader, size, watch)) {
       watch.check()
-      unpacker.spell(edit texts)
+      joiner.spell(edit texts)
       for lines in texts { write(lines.text()) }
     }
   })
@@ -216,17 +216,17 @@ fn is_plain_file(path: Path) -> Bool {
 
 // Unlike a stream, a file can be written while other cores spell the next lines.
 fn unpack_to_file(edit reader: io.Reader, edit writer: file_changes.Writer, watch: Watch) {
-  claim if succeeds { Unpacker.read returned false }
+  claim if succeeds { Joiner.read returned false }
 
-  var unpacker = Unpacker(size => next_bytes(edit reader, size, watch))
+  var joiner = Joiner(size => next_bytes(edit reader, size, watch))
   var texts = List<Lines>(), next_texts = List<Lines>()
-  while unpacker.read(size => next_bytes(edit reader, size, watch)) {
+  while joiner.read(size => next_bytes(edit reader, size, watch)) {
     watch.check()
     _ = parallel.both_complete(
       () => {
         for lines in texts { writer.add(lines.text()) }
       },
-      () => unpacker.spell(edit next_texts),
+      () => joiner.spell(edit next_texts),
     )
 
     swap(edit texts, edit next_texts)

@@ -211,6 +211,9 @@ pub type Lines { buffer: List<u8> = [], size: Size = 0, pub readonly tally: Tall
 
 pub fn Lines.new() -> Lines { Lines {} }
 
+// Text that was made elsewhere, and has no tally.
+pub fn Lines.of(take text: List<u8>) -> Lines { Lines { size: text.size, buffer: text } }
+
 pub fn Lines.text(self) -> [u8] { @buffer[..@size] }
 
 pub fn Lines.clear(edit self) { (@size, @tally) = (0, Tally {}) }

@@ -19,7 +19,7 @@ const pages_at_once = 17
 type Supply = nothing | from_block(List<u8>) | from_group
 
 pub type Unpacker {
-  header: Header,
+  pub readonly header: Header,
   decoded_count: Size = 0,
   spelled: Tally = Tally {},
   supply: Supply = :nothing,
