@@ -1,12 +1,11 @@
 // These tests pack FASTQ and unpack it again, in memory.
 import ./archive { Header }
-import ./block { Settings }
 import ./chunk { Chunk }
 import ./packer { Packer }
 import ./samples { awkward_run, fastq_lines, text_of }
 
 fn packed(chunks: [List<u8>], mismatch_limit: u8 = 8) -> List<u8> {
-  var packer = Packer(Settings { mismatch_limit, is_ordered: true }, 1 << 20), out = List<u8>()
+  var packer = Packer.for_fastq(mismatch_limit, 1 << 20), out = List<u8>()
   for text in chunks { packer.add_chunk(Chunk(text)) }
 
   var plan = packer.finish()

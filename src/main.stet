@@ -9,7 +9,9 @@ import file_changes
 import io
 import parallel
 import ./block { Settings }
+import ./chunk { Chunk }
 import ./damage { Damage }
+import ./fastq
 import ./input { Refusal, piece_size }
 import ./interrupt { Watch }
 import ./joiner { Joiner }
@@ -17,8 +19,8 @@ import ./memory
 import ./packer { Fault, Packer, Plan }
 import ./pages { Lines }
 
-// Compresses short DNA fragments by chaining those that overlap. The fragments are lines of A, C,
-// G, T and N. A file can be - for standard input or output.
+// Compresses short DNA fragments by chaining those that overlap. The input is FASTQ, or lines of A,
+// C, G, T and N. A file can be - for standard input or output.
 data Options { command: Command }
 
 type Command =
@@ -26,10 +28,15 @@ type Command =
   | unpack(archive: cli.FileOrDash, fragments: cli.FileOrDash)             // get the fragments back
 
 data PackOptions {
-  ordered: Bool,       // keep the original order, which takes about 3 more bytes for each fragment
+  ordered: Bool,  // keep the original order, for about 3 more bytes a fragment (FASTQ always does)
   mismatches: u8 = 8,  // the most letters in which a fragment may differ from its chain
-  memory: u32 = 128,   // the most bytes of memory for each fragment, on top of a fixed 48 MiB
+  // the most bytes of memory for each fragment, on top of a fixed 48 MiB (default: 128, or 256 for
+  // FASTQ)
+  memory: u32?,
 }
+
+const plain_budget = 128
+const fastq_budget = 256
 
 Options is cli.Cli { command as "COMMAND" }
 PackOptions is cli.Cli { mismatches as "--mismatches N", memory as "--memory BYTES" }
@@ -77,19 +84,14 @@ fn pack(source: Path?, output: Path?, options: PackOptions) {
 
   claim if succeeds { Plan.write returned _ }
   claim before Plan.write(plan) {
-    plan.header.settings
-      == Settings { mismatch_limit: options.mismatches, is_ordered: options.ordered }
+    plan.header.settings == Settings {
+      mismatch_limit: options.mismatches,
+      is_ordered: options.ordered or plan.header.annotations is not none,
+    }
   }
 
   check_distinct(source, output)
-  var packer = Packer(
-    Settings { mismatch_limit: options.mismatches, is_ordered: options.ordered },
-    options.memory,
-  )
-  read_fragments(source, edit packer) catch Refusal(refusal) {
-    fail BadLine { number: packer.count() + 1, refusal }
-  }
-
+  var packer = read_fragments(source, options)
   var plan = packer.finish()
   undo_at_signal(output, watch => io.save_or_print(output, write => {
     plan.write(jobs_between_signals * cores.count(), bytes => {
@@ -99,10 +101,10 @@ fn pack(source: Path?, output: Path?, options: PackOptions) {
   }))
 }
 
-fn read_fragments(source: Path?, edit packer: Packer) {
+fn read_fragments(source: Path?, options: PackOptions) -> Packer {
   opened = if source is some(path) { io.open(path) } else { io.open_stdin() }
   size = size_if_regular(opened)
-  read_input(opened, size, edit packer) catch e {
+  packer = read_input(opened, size, options) catch e {
     // A read that's cut short is `busy`, even if the file has grown back since. And a change can
     // make a good line look bad, by cutting its CR LF in two.
     has_shrunk = size is not none and e is io.Error(io.Error { reason: :busy, .. })
@@ -111,6 +113,7 @@ fn read_fragments(source: Path?, edit packer: Packer) {
   }
 
   if size_if_regular(opened) != size { fail InputChanged {} }
+  packer
 }
 
 // Standard input may be a regular file even if it wasn't opened as one, as when it's partly read.
@@ -119,12 +122,54 @@ fn size_if_regular(opened: io.File?) -> Int? {
   if found.kind is :file { found.size } else { none }
 }
 
-fn read_input(opened: io.File?, size: Int?, edit packer: Packer) {
-  file = opened else return read_stream(io.stdin(), edit packer)
-  if size is some(known) and known > piece_size {
+fn read_input(opened: io.File?, size: Int?, options: PackOptions) -> Packer {
+  var reader = if opened is some(file) { file.reader() } else { io.stdin() }
+  _ = reader.fill(fastq.telling_size)
+  if fastq.start_of(reader.buffered()) is some(start) {
+    reader.skip(start)
+    var packer = Packer.for_fastq(options.mismatches, options.memory else fastq_budget)
+    read_records(reader, edit packer) catch Refusal(refusal) {
+      fail BadLine { number: 4 * packer.count() + refusal.line_in_record(), refusal }
+    }
+
+    return packer
+  }
+
+  var packer = Packer(
+    Settings { mismatch_limit: options.mismatches, is_ordered: options.ordered },
+    options.memory else plain_budget,
+  )
+  read_lines(opened, size, reader, edit packer) catch Refusal(refusal) {
+    fail BadLine { number: packer.count() + 1, refusal }
+  }
+
+  packer
+}
+
+// Each takes some megabytes as it's taken apart.
+const chunks_at_once = 4
+
+fn read_records(take reader: io.Reader, edit packer: Packer) {
+  cores.at_most(memory.cores_for(0))
+  loop {
+    var texts = List<List<u8>>()
+    while texts.size < chunks_at_once and reader.fill(fastq.max_chunk_size) > 0 {
+      text = fastq.first_chunk(reader.buffered()).list()
+      reader.skip(text.size)
+      texts.push(text)
+    }
+
+    if texts.is_empty() { return }
+    chunks = parallel.map(texts.take(), text => Chunk(text))
+    for made in take chunks { packer.add_chunk(made) }
+  }
+}
+
+fn read_lines(opened: io.File?, size: Int?, take reader: io.Reader, edit packer: Packer) {
+  if opened is some(file) and size is some(known) and known > piece_size {
     read_in_parallel(file, known, edit packer)
   } else {
-    read_stream(file.reader(), edit packer)
+    read_stream(reader, edit packer)
   }
 }
 

@@ -78,7 +78,7 @@ test "a line that isn't a fragment is refused, and nothing is written" with scen
   with_tool(() => {
     expect run_command("pack - packed", input: "AC\nACgT\n")
       == refused(1, "line 2: column 3 isn't A, C, G, T or N")
-    expect run_command("pack - packed", input: "@read1\nACGT\n")
+    expect run_command("pack - packed", input: ">read1\nACGT\n")
       == refused(1, "line 1: column 1 isn't A, C, G, T or N")
     for length in [65_536, 70_000] {
       expect run_command("pack - packed", input: "A\n{"C".repeat(length)}\n")
@@ -141,6 +141,88 @@ test "a few fragments come back on a budget of one byte" with scenarios {
     "GGTTGTACTGTACAGGAACTTATAGAATAATTCTGGATGTTCCAAACGAGCCTCCCGATAGTATCGAAATATTTC"
       + "CGTAGTTATACGTCTGCCAAAGTAATGCAGTCCATACTAGTGTACATCCTTTCCGCCCACTTGCCACTTCTTGGT",
   ])
+}
+
+test "FASTQ comes back whole, with no option" with scenarios {
+  text = [
+    "@A00123:45:HG7KMDSXX:1:1101:2044:1000 1:N:0:ATCACG\n",
+    "GGTTGTACTGTACAGGAACTTATAGAATAATTCTGG\n+\nFFFFFFFFFFFFFFFFFFFFFFFFFFFFFF:,FF:#\n",
+    "@A00123:45:HG7KMDSXX:1:1101:0998:1000 1:N:0:ATCACG\n",
+    "ACATCCAGAATTATTCTATAAGTTCCTGTACAGTAC\n+\n@FFFFFFFFFFFFFFFFFFFFFFFFFFFFFFFFFFF\n",
+    "@SRR001.3 length=36\nTTGTACTGTACAGGAACTNATAGAATAATTCTGGAT\n",
+    "+SRR001.3 length=36\n+IIIIIIIIIIIIIIIII!~~~~~~~~~~~~~~~~~\n",
+    "@\n\n+\n\n",
+    "@r\u{e9} 18446744073709551616\t007 \nACGT\n+\nACGT\n",
+    "@A00123:45:HG7KMDSXX:1:1101:2044:1000 1:N:0:ATCACG\n",
+    "GGTTGTACTGTACAGGAACTTATAGAATAATTCTGG\n+\n####################################\n",
+  ].join("")
+  with_tool(() => {
+    write_file("in", text)
+    expect run_command("pack in packed") == CommandResult {}
+    expect run_command("unpack packed -") == CommandResult { stdout: text }
+    expect run_command("unpack packed out") == CommandResult {}
+    expect read_file("out") == text
+    expect run_command("pack - ordered --ordered", input: text) == CommandResult {}
+    expect read_file_bytes("ordered") == saved_archive()
+  })
+}
+
+test "FASTQ's line endings and byte-order mark aren't data" with scenarios {
+  input = "\u{feff}@a/1\r\nACGTN\r\n+a/1\r\nIIII#\r\n@a/2\r\nGG\r\n+\r\n@+"
+  with_tool(() => {
+    expect run_command("pack - packed --ordered --mismatches 0", input: input) == CommandResult {}
+    expect run_command("unpack packed -")
+      == CommandResult { stdout: "@a/1\nACGTN\n+a/1\nIIII#\n@a/2\nGG\n+\n@+\n" }
+  })
+}
+
+test "FASTQ that's malformed or cut off is refused at its first bad line, and nothing is written"
+    with scenarios {
+  incomplete = "the input ends before this line, so the last record is incomplete"
+  with_tool(() => {
+    for (input, message) in [
+      (
+        "@a\nACGT\n+\nIIII\n@b\nACGT\n+\nIII",
+        "line 8: there has to be one quality for each letter, and the fragment has 4",
+      ),
+      ("@a\nACGT\n+\nIIII\n@b\nACGT\n", "line 7: {incomplete}"),
+      (
+        "@a\nACGT\n+b\nIIII\n@b\nacgt\n+\nIIII\n",
+        "line 3: the + has to be alone, or followed by the record's name",
+      ),
+      ("@a\nACGT\n+\nIIII\n\n", "line 5: a record's first line has to start with @"),
+      ("@a\nAC\nGT\n+\nIIII\n", "line 3: a record's third line has to start with +"),
+      ("@a\nacgt\n+b\nIIII\n", "line 2: column 1 isn't A, C, G, T or N"),
+      ("@a\rb\nA\n+\nI\n", "line 1: column 3 is a CR, which a name can't have"),
+      ("@{"a".repeat(65_536)}\nA\n+\nI\n", "line 1: a name can have at most 65535 bytes"),
+      ("@a\nAC\n+\nI\u{7f}\n", "line 4: column 2 isn't a quality from ! to ~"),
+      ("@a\n\n+\n", "line 4: {incomplete}"),
+      ("@", "line 2: {incomplete}"),
+    ] {
+      expect run_command("pack - -", input: input) == refused(1, message)
+      expect run_command("pack - packed", input: input) == refused(1, message)
+    }
+
+    expect read_file_bytes("packed") is none
+  })
+}
+
+test "FASTQ of several chunks gives the same archive as a stream, and its bad line is found"
+    with scenarios {
+  set_time_limit(120s)
+  text = List.filled_by(fastq.max_records + 9, i => "@{i}\nA\n+\nI\n").join("")
+    + "@{"x".repeat(65_535)}\r\n\n+\n\n".repeat(17)
+  with_tool(() => {
+    write_file("in", text)
+    expect run_command("pack in packed") == CommandResult {}
+    expect run_command("pack - piped", input: text) == CommandResult {}
+    expect read_file_bytes("piped") == saved_archive()
+    expect run_command("unpack packed out") == CommandResult {}
+    expect read_file("out") == text.replace("\r", "")
+
+    write_file("in", "{text}@\nAC-\n")
+    expect run_command("pack in packed") == refused(1, "line 32874: column 3 isn't A, C, G, T or N")
+  })
 }
 
 test "a bad archive leaves the output as it was" with scenarios {

@@ -35,6 +35,11 @@ pub fn Packer.new(settings: Settings, budget: Budget) -> Packer {
   Packer { settings, budget, linker: Linker(settings) }
 }
 
+// Its records have to come through `add_chunk`.
+pub fn Packer.for_fastq(mismatch_limit: u8, budget: Budget) -> Packer {
+  Packer { ..Packer(Settings { mismatch_limit, is_ordered: true }, budget), annotations: Totals {} }
+}
+
 // The number of fragments that have been accepted.
 pub fn Packer.count(self) -> Size { @load.count }
 
@@ -88,7 +93,7 @@ pub fn Packer.add(edit self, take pieces: List<Examined>) {
 
 // Adds FASTQ's next records, in place of `add`. Chunks have to be added in order.
 pub fn Packer.add_chunk(edit self, chunk: Chunk) {
-  require @settings.is_ordered
+  require @annotations is not none
 
   var rest = chunk.pieces[..]
   while not rest.is_empty() {
@@ -98,9 +103,7 @@ pub fn Packer.add_chunk(edit self, chunk: Chunk) {
   }
 
   if chunk.refusal is some(refusal) { fail refusal }
-  var totals = @annotations else Totals {}
-  totals.add_block(chunk.tally)
-  @annotations = totals
+  if edit @annotations is some(totals) { totals.add_block(chunk.tally) }
   @annotation_frames.push(chunk.tally.count, chunk.frame)
 }
 

@@ -40,7 +40,7 @@ test "the record whose annotations go over the budget is refused" {
 }
 
 fn fastq_packer_of(chunks: [Str]) -> Packer {
-  var made = Packer(Settings { mismatch_limit: 8, is_ordered: true }, 256)
+  var made = Packer.for_fastq(8, 256)
   for text in chunks { made.add_chunk(Chunk(text)) }
   made
 }
