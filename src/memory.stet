@@ -86,6 +86,14 @@ pub fn Load.fits(self, budget: Budget) -> Bool {
   @bytes() <= @allowed(budget)
 }
 
+// The cores keep some 20 MiB that they took to code FASTQ's annotations. Until the fragments are
+// many, the fixed allowance has room for that, and they need all that's left to be chained at all.
+fn Load.left_for_fragments(self, budget: Budget) -> Size {
+  if @annotation_bytes == 0 { return @allowed(budget) }
+  left = max(@allowed(budget) - @annotation_bytes, 0)
+  left - min(left / 6, 24 << 20)
+}
+
 // The memory that the fragments and their chains may take. The allocator holds on to more, which
 // has been freed. As it was measured, that's up to a third more until it's some 80 MiB, and in a
 // large heap an eighth.
@@ -95,9 +103,10 @@ pub fn Load.usable(self, budget: Budget) -> Size {
 
   // Together with the work in hand, that leaves the program and the allocator 23 of the 48 MiB.
   claim result + usual_for_work <= left + (21 << 20)
-  claim 4 * result >= 3 * (@allowed(budget) - @annotation_bytes)
+  claim if @annotation_bytes == 0 { 4 * result >= 3 * @allowed(budget) }
+  claim 8 * result >= 5 * (@allowed(budget) - @annotation_bytes)
 
-  allowed = max(@allowed(budget) - @annotation_bytes, 0)
+  allowed = @left_for_fragments(budget)
   allowed - max(min(allowed / 4, 84 << 20), allowed.ceil_div(8)) + for_any
 }
 

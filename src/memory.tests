@@ -29,10 +29,12 @@ test "what lasts is kept to what the fragments so far count for, however large t
   expect limits.lasting == 32_250_000 + (4 << 20)
 }
 
-test "annotations count against the budget, and leave the fragments what a smaller one would" {
+test "annotations count against the budget, and leave the fragments a little less than the rest" {
   plain = Load {}.with_more(10_000_000, 10_000_000 * words_for(150, false), 0)
   annotated = Load {}.with_more(plain.count, plain.words, 100)
   expect annotated.fits(165) and not annotated.fits(164)
   budget = each(65, 128, 1000)
-  expect annotated.limits_so_far(u32(budget + 100)) == plain.limits_so_far(u32(budget))
+  (limits, without) = (annotated.limits_so_far(u32(budget + 100)), plain.limits_so_far(u32(budget)))
+  expect limits.lasting == without.lasting
+  expect 18 << 20 <= without.usable - limits.usable <= 24 << 20
 }

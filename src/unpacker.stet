@@ -15,6 +15,9 @@ import ./tally { Tally }
 // This is about a block's worth.
 const pages_at_once = 17
 
+// FASTQ's annotations need some of the same memory.
+const fastq_pages_at_once = 4
+
 // Where the next pages will come from.
 type Supply = nothing | from_block(List<u8>) | from_group
 
@@ -41,6 +44,10 @@ pub fn Unpacker.new<E>(next_bytes: fn(Size) -> List<u8> fails E) -> Unpacker {
 }
 
 fn Unpacker.count_left(self) -> Int { @header.tally.count - @decoded_count }
+
+fn Unpacker.pages_wanted(self) -> Size {
+  if @header.annotations is none { pages_at_once } else { fastq_pages_at_once }
+}
 
 fn Unpacker.has_groups_left(self) -> Bool {
   @header.settings.is_ordered and @groups_begun < order.group_count(@header.tally.count)
@@ -80,7 +87,7 @@ pub fn Unpacker.read<E>(edit self, next_bytes: fn(Size) -> List<u8> fails E) -> 
   claim if succeeds and not result { @spelled == @header.tally and @listing.page_count() == 0 }
   claim @spelled == old @spelled and @header == old @header
 
-  if @listing.page_count() > pages_at_once { return true }
+  if @listing.page_count() > @pages_wanted() { return true }
   if @count_left() > 0 {
     @supply = :from_block(archive.read_block(next_bytes))
   } else if @has_groups_left() or not @group.is_empty() {
@@ -103,7 +110,8 @@ pub fn Unpacker.spell(edit self, edit texts: List<Lines>) {
 
   claim @header == old @header
 
-  count = min(@listing.page_count(), pages_at_once)
+  wanted = @pages_wanted()
+  count = min(@listing.page_count(), wanted)
   texts.grow_to(count, Lines.new())
   for edit lines in texts[count..] { lines.clear() }
 
@@ -121,7 +129,7 @@ pub fn Unpacker.spell(edit self, edit texts: List<Lines>) {
           @groups_begun += 1
         }
 
-        next_listing = @group.next_listing(@letters, pages_at_once)
+        next_listing = @group.next_listing(@letters, wanted)
       }
       :from_block(bytes) => (next_letters, next_listing) = pages.decode(bytes, @header)
     },

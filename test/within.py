@@ -7,8 +7,9 @@ import subprocess
 import sys
 
 limit = (48 << 20) + int(sys.argv[1]) * int(sys.argv[2])
-subprocess.run(sys.argv[3:], check=True)
+exit_code = subprocess.call(sys.argv[3:])
 unit = 1 if sys.platform == "darwin" else 1024
 peak = resource.getrusage(resource.RUSAGE_CHILDREN).ru_maxrss * unit
 if peak > limit:
     sys.exit(f"{' '.join(sys.argv[4:])}: used {peak} bytes, and the limit is {limit}")
+sys.exit(exit_code and f"{' '.join(sys.argv[4:])}: exited with {exit_code}")
