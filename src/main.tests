@@ -8,6 +8,8 @@ import server/scenarios {
 
 const reads = "ACGT\n\nGGNNA\nACGT\n"
 
+const fastq_reads = "@a\nACGT\n+\nIIF#\n@\n\n+\n\n@b 2\nGGNNA\n+b 2\n@+!~I\n"
+
 fn with_tool(scene: fn()) {
   scenarios.run(main, autostart: false, files: [("in", reads)], scene)
 }
@@ -226,7 +228,9 @@ test "FASTQ of several chunks gives the same archive as a stream, and its bad li
 }
 
 test "a bad archive leaves the output as it was" with scenarios {
+  input = each(reads, fastq_reads)
   with_tool(() => {
+    write_file("in", input)
     expect run_command("pack in packed") == CommandResult {}
     bytes = saved_archive()
     write_file("out", "old")
@@ -322,6 +326,9 @@ test "whenever a small file changes its size, it's packed whole or refused" with
     ("AC\n", "GG\r\nTT\n"),
     ("GGTT\n", "AC\n"),
     ("GGTT\n", ""),
+    ("@a\nA\n+\nI\n", "@b\nC\n+\n#\n@c\nG\n+\n#\n"),
+    ("@a\nA\n+\nI\n", "@b\nCC\n+\n##\n"),
+    ("@b\nC\n+\n#\n@c\nG\n+\n#\n", "@a\nA\n+\nI\n"),
   )
   expect_whole_or_refused(first, second)
 }
@@ -342,8 +349,9 @@ fn file_names() -> List<Text> { main_host().edit_disk(disk => disk.files.keys().
 test "whenever a signal comes, it ends the run and leaves only an old or a whole output"
     with scenarios {
   (signal, exit_code) = each((SignalKind.int, 130), (SignalKind.term, 143), (SignalKind.hup, 129))
-  command = each("pack in out", "unpack packed out")
+  (command, input) = (each("pack in out", "unpack packed out"), each(reads, fastq_reads))
   with_tool(() => {
+    write_file("in", input)
     expect run_command("pack in packed") == CommandResult {}
     expect run_command(command) == CommandResult {}
     (whole, names) = (read_file_bytes("out"), file_names())
@@ -368,8 +376,9 @@ test "whenever a signal comes, it ends the run and leaves only an old or a whole
 }
 
 test "whichever change to the disk fails, no other file is left" with scenarios {
-  command = each("pack in out", "unpack packed out")
+  (command, input) = (each("pack in out", "unpack packed out"), each(reads, fastq_reads))
   with_tool(() => {
+    write_file("in", input)
     expect run_command("pack in packed") == CommandResult {}
     write_file("out", "old")
     names = file_names()

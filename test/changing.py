@@ -1,5 +1,8 @@
 #!/usr/bin/env python3
-"""Changes a file while `pack` is reading it, however it was given. The program is in $PROGRAM."""
+"""Changes a file while `pack` is reading it, however it was given.
+
+usage: changing.py [fastq], with the built program in $PROGRAM
+"""
 import os
 import signal
 import subprocess
@@ -8,7 +11,11 @@ import time
 from subprocess import PIPE
 
 LINE = b"ACGTTGCAAG" * 15 + b"\n"
-TEXT = (LINE * 700_000)[:100_000_000]
+if sys.argv[1:] == ["fastq"]:
+    LINE = b"@read\n" + LINE + b"+\n" + b"FF:F#" * 30 + b"\n"
+    TEXT = LINE * 160_000
+else:
+    TEXT = (LINE * 700_000)[:100_000_000]
 REFUSED = (2, b"", b"readpack: the input changed while it was being read\n")
 
 
@@ -90,7 +97,7 @@ for script in [
     'exec "$PROGRAM" pack /dev/stdin packed < in',
     'exec "$PROGRAM" pack - packed < in',
     'exec "$PROGRAM" pack - packed <> in',
-    'exec < in; read -r first; exec "$PROGRAM" pack - packed',
+    "exec < in; " + "read -r skipped; " * LINE.count(b"\n") + 'exec "$PROGRAM" pack - packed',
 ]:
     for change in [grow, grow_by_half_an_ending, shrink, empty]:
         outcome = pack_during(change, script)

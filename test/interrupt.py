@@ -2,7 +2,8 @@
 """Sends signals to both commands, as they work and as they wait. Each has to end by its signal,
 promptly and in silence, and leave only the old output or the whole new one.
 
-usage: interrupt.py [SECONDS COUNT LENGTH COVERAGE ERROR_RATE [messy]], with the program in $PROGRAM
+usage: interrupt.py [SECONDS [fastq LEVELS] COUNT LENGTH COVERAGE ERROR_RATE [messy]]
+The built program is in $PROGRAM.
 
 SECONDS is the most that stopping may take, apart from the disk's time to free the hidden file. By
 default it's long, since other scripts run beside this one, but the main thread may never work for
@@ -19,9 +20,10 @@ import time
 from subprocess import PIPE
 
 PROGRAM = os.environ["PROGRAM"]
-SIMULATE = [sys.executable, os.path.join(os.path.dirname(__file__), "simulate.py")]
 SIGNALS = [signal.SIGINT, signal.SIGTERM, signal.SIGHUP]
 SECONDS, *SIMULATED = sys.argv[1:] or ["60", "400000", "150", "5", "0.005"]
+IS_FASTQ = SIMULATED[0] == "fastq"
+GENERATOR = os.path.join(os.path.dirname(__file__), "simulate_fastq.py" if IS_FASTQ else "simulate.py")
 
 
 def read(path, size=-1):
@@ -168,12 +170,13 @@ os.mkdir("work")
 os.symlink("work/out", "link")
 os.mkfifo("fifo")
 with open("text", "wb") as text:
-    subprocess.run(SIMULATE + SIMULATED, stdout=text, check=True)
+    subprocess.run([sys.executable, GENERATOR, *SIMULATED[IS_FASTQ:]], stdout=text, check=True)
 
 stop_at_work("pack text {} --ordered", "archive")
 stop_at_work("unpack archive {}", "back")
-stop_at_work("pack text {}", "archive")
-stop_at_work("unpack archive {}", "back")
+if not IS_FASTQ:
+    stop_at_work("pack text {}", "archive")
+    stop_at_work("unpack archive {}", "back")
 for kind in SIGNALS:
     stop_while_waiting(kind)
     check_ignored(kind)
