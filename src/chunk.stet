@@ -2,6 +2,7 @@
 import ./annotations
 import ./archive
 import ./fastq { Record }
+import ./fastq_format
 import ./input { Piece, Refusal, piece_size }
 import ./memory
 import ./tally { Tally }
@@ -12,8 +13,13 @@ pub data Chunk { pieces: List<Piece>, frame: List<u8>, tally: Tally, refusal: Re
 
 // Any core can do this.
 pub fn Chunk.new(text: [u8]) -> Chunk {
+  claim (result.refusal is none) == fastq_format.has_only_records(text, 0)
+
   var found = List<Record>(), piece_starts = List<Size>(), at: Size = 0, refusal: Refusal? = none
   while at < text.size {
+    invariant at <= text.size and refusal is none
+    invariant fastq_format.has_only_records(text, at) == fastq_format.has_only_records(text, 0)
+
     // As in a plain list, a piece has what starts within its bytes of the input. So the size of a
     // round limits the annotations that come during it too.
     is_in_new_piece = at >= piece_starts.size * piece_size

@@ -2,6 +2,7 @@
 //
 // Any line of qualities may look like a name, so only counting the lines from the start tells where
 // a record begins. A chunk depends on nothing but the text, so a file and a stream give the same.
+import ./fastq_format as format
 import ./input { Refusal, byte_order_mark }
 import ./names
 import ./records { max_length }
@@ -26,6 +27,22 @@ const quality_set = ascii_set_where(c => c is '!'..='~')
 // Returns the record at `at`, and moves past it. A line that's too long is reported as that,
 // whatever is in it, so the text may stop anywhere after `max_record_size` bytes.
 pub simd fn read_record(text: [u8], edit at: Size) -> Record {
+  require at <= text.size
+
+  // A record is refused just if it's bad or cut off, and then at its first bad line.
+  claim succeeds == (format.first_bad_line(text, old at) is none)
+  claim if fails Refusal(reason) {
+    format.first_bad_line(text, old at) == reason.line_in_record()
+  }
+
+  claim if succeeds {
+    format.line_of(text, old at, 1) == result.title
+      and format.line_of(text, old at, 2) == result.letters
+      and format.line_of(text, old at, 3) == result.third_line
+      and format.line_of(text, old at, 4) == result.qualities
+      and at == format.line_start(text, old at, 5)
+  }
+
   title = next_line(text, edit at) else fail Refusal.incomplete(1)
   if title.first() != '@' { fail Refusal.no_at_sign }
   if title.size > 1 + names.max_size { fail Refusal.long_name }

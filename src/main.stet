@@ -150,6 +150,8 @@ fn read_input(opened: io.File?, size: Int?, options: PackOptions) -> Packer {
 const chunks_at_once = 4
 
 fn read_records(take reader: io.Reader, edit packer: Packer) {
+  claim if succeeds { Packer.add_chunk.calls.size == fastq.first_chunk.calls.size }
+
   cores.at_most(memory.cores_for(0))
   loop {
     var texts = List<List<u8>>()

@@ -95,6 +95,13 @@ pub fn Packer.add(edit self, take pieces: List<Examined>) {
 pub fn Packer.add_chunk(edit self, chunk: Chunk) {
   require @annotations is not none
 
+  // A chunk is accepted whole, with no bad record in it, or the run ends.
+  claim if succeeds {
+    chunk.refusal is none
+      and @annotation_frames.items().map(item => item.bytes)
+        == (old self).annotation_frames.items().map(item => item.bytes) + [chunk.frame]
+  }
+
   var rest = chunk.pieces[..]
   while not rest.is_empty() {
     pieces = rest.first_items(@pieces_wanted())
@@ -107,6 +114,10 @@ pub fn Packer.add_chunk(edit self, chunk: Chunk) {
   @annotation_frames.push(chunk.tally.count, chunk.frame)
 }
 
+spec fn Packer.is_within_budget(self) -> Bool {
+  8 * @load.words + 16 * @load.count + @load.annotation_bytes <= @budget * @load.count + (4 << 20)
+}
+
 fn Packer.accept(edit self, piece: Summary) {
   proved require piece.counts_each_line()
   claim if succeeds { @tally.count == old @tally.count + piece.words.size }
@@ -115,6 +126,13 @@ fn Packer.accept(edit self, piece: Summary) {
   claim if succeeds {
     piece.refusal is none and @count() == (old self).count() + piece.words.size
   }
+
+  // Its annotations are counted in full, and never take what was within the budget over it.
+  claim if succeeds {
+    @load.annotation_bytes == old @load.annotation_bytes + piece.words.size * piece.annotation_share
+  }
+
+  claim if succeeds and (old self).is_within_budget() { @is_within_budget() }
 
   numbered = piece.numbered.renumbered(@count(), piece.unnumbered)
   @tally.add_all(if @settings.is_ordered { numbered } else { piece.unnumbered })
