@@ -54,6 +54,7 @@ None.
   where at most 6 of its letters differ, and 4 more for every 32 that it has: 26 of 150.
 - Without `--ordered`, the order in which fragments come back can change with the program's version.
 - An archive holds at most 32 GiB of packed fragments, which is about 700 million of 150 letters.
+- For FASTQ, that limit counts only the letters.
 - The same input and options always give the same archive.
 - When `unpack` writes to a stream, it may print some fragments before it finds damage and exits with 1.
 - What has gone to a stream isn't taken back after a failure or a signal, even if `-` is redirected
