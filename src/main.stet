@@ -101,7 +101,14 @@ fn pack(source: Path?, output: Path?, options: PackOptions) {
   }))
 }
 
+spec fn PackOptions.are_kept_by(self, packer: Packer) -> Bool {
+  packer.settings.mismatch_limit == @mismatches
+    and packer.settings.is_ordered == (@ordered or packer.is_for_fastq())
+}
+
 fn read_fragments(source: Path?, options: PackOptions) -> Packer {
+  claim if succeeds { options.are_kept_by(result) }
+
   opened = if source is some(path) { io.open(path) } else { io.open_stdin() }
   size = size_if_regular(opened)
   packer = read_input(opened, size, options) catch e {
@@ -123,6 +130,8 @@ fn size_if_regular(opened: io.File?) -> Int? {
 }
 
 fn read_input(opened: io.File?, size: Int?, options: PackOptions) -> Packer {
+  claim if succeeds { options.are_kept_by(result) }
+
   var reader = if opened is some(file) { file.reader() } else { io.stdin() }
   _ = reader.fill(fastq.telling_size)
   if fastq.start_of(reader.buffered()) is some(start) {

@@ -29,7 +29,11 @@ pub type Packer {
 }
   // Each line that has been added is in exactly one place.
   claim every number: u32 { @linker.copies(number) == Int(number < @linked_count) }
-  claim every method { @settings == old @settings }
+  claim every method {
+    @settings == old @settings and @is_for_fastq() == (old self).is_for_fastq()
+  }
+
+pub spec fn Packer.is_for_fastq(self) -> Bool { @annotations is not none }
 
 pub fn Packer.new(settings: Settings, budget: Budget) -> Packer {
   Packer { settings, budget, linker: Linker(settings) }
@@ -280,6 +284,9 @@ pub fn Plan.write<E>(edit self, jobs_per_step: Size, write: fn([u8]) fails E) {
   }
 
   while @annotation_frames.count() > 0 {
+    // Stating this keeps the proof's search short.
+    invariant write_frames.calls.size == Audit.add.calls.size and write_header.calls.size == 1
+
     count = min(@annotation_frames.count(), min(jobs_per_step, audit.blocks_at_once(@for_work)))
     frames = List.filled_by(count, i => @annotation_frames.bytes_of(i))
     @annotation_frames.discard_first(count)
