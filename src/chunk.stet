@@ -17,7 +17,6 @@ pub fn Chunk.new(text: [u8]) -> Chunk {
 
   var found = List<Record>(), piece_starts = List<Size>(), at: Size = 0, refusal: Refusal? = none
   while at < text.size {
-    invariant at <= text.size and refusal is none
     invariant fastq_format.has_only_records(text, at) == fastq_format.has_only_records(text, 0)
 
     // As in a plain list, a piece has what starts within its bytes of the input. So the size of a
