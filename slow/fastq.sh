@@ -1,6 +1,6 @@
 #!/bin/sh
 # Checks the size and speed of a million FASTQ records, times how long both commands take to stop on
-# five million, and then goes on where test/fastq_budget.py stops. This takes about a quarter of an
+# five million, and then goes on where test/fastq_budget.py stops. This takes about half an
 # hour. Run it on an idle machine, in an empty folder, with the built program in $PROGRAM.
 set -eu
 scripts=$(cd "$(dirname "$0")/../test" && pwd)
